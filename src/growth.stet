@@ -63,7 +63,19 @@ pub fn Term.is_at_most(self, other: Term) -> Bool {
   @factors.all((symbol, pace) => pace.is_at_most(other.pace(symbol)))
 }
 
+// Exponents add, and bases multiply, to the next thousandth.
+spec fn is_product(product: Term, left: Term, right: Term) -> Bool {
+  every symbol: Symbol {
+    product.pace(symbol).factorials == left.pace(symbol).factorials + right.pace(symbol).factorials
+      and product.pace(symbol).base == (left.pace(symbol).base * right.pace(symbol).base).ceil_div(unit)
+      and product.pace(symbol).degree == left.pace(symbol).degree + right.pace(symbol).degree
+      and product.pace(symbol).logs == left.pace(symbol).logs + right.pace(symbol).logs
+  }
+}
+
 pub fn Term.times(self, other: Term) -> Term {
+  claim if succeeds { is_product(result, self, other) }
+
   var factors = copy @factors
   for symbol, pace in other.factors { factors[symbol] = @pace(symbol).times(pace) }
   Term { factors }
@@ -100,6 +112,10 @@ pub fn Growth.symbols(self) -> List<Symbol> {
 }
 
 fn Growth.include(edit self, term: Term) {
+  claim @covers(term)
+  claim every low: Term { if (old self).covers(low) { @covers(low) } }
+  claim every own in @terms { own == term or (old @terms).has(own) }
+
   if @covers(term) { return }
   @terms.retain(own => not own.is_at_most(term))
   @terms.push(term)
@@ -107,12 +123,27 @@ fn Growth.include(edit self, term: Term) {
 
 // Once constants are dropped, this is also the larger of the two.
 pub fn Growth.plus(self, other: Growth) -> Growth {
+  // Neither cost is lost, and none is made up.
+  claim @is_at_most(result) and other.is_at_most(result)
+  claim every term in result.terms { @terms.has(term) or other.terms.has(term) }
+
   var sum = copy self
   for term in other.terms { sum.include(term) }
   sum
 }
 
+spec fn covers_product(growth: Growth, left: Term, right: Term) -> Bool {
+  any product: Term { is_product(product, left, right) and growth.covers(product) }
+}
+
 pub fn Growth.times(self, other: Growth) -> Growth {
+  // The product of any two terms is accounted for.
+  claim if succeeds {
+    every left in @terms {
+      every right in other.terms { covers_product(result, left, right) }
+    }
+  }
+
   var product = Growth {}
   for left in @terms {
     for right in other.terms { product.include(left.times(right)) }
