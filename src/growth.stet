@@ -67,7 +67,8 @@ pub fn Term.is_at_most(self, other: Term) -> Bool {
 spec fn is_product(product: Term, left: Term, right: Term) -> Bool {
   every symbol: Symbol {
     product.pace(symbol).factorials == left.pace(symbol).factorials + right.pace(symbol).factorials
-      and product.pace(symbol).base == (left.pace(symbol).base * right.pace(symbol).base).ceil_div(unit)
+      and product.pace(symbol).base
+        == (left.pace(symbol).base * right.pace(symbol).base).ceil_div(unit)
       and product.pace(symbol).degree == left.pace(symbol).degree + right.pace(symbol).degree
       and product.pace(symbol).logs == left.pace(symbol).logs + right.pace(symbol).logs
   }
@@ -113,7 +114,10 @@ pub fn Growth.symbols(self) -> List<Symbol> {
 
 fn Growth.include(edit self, term: Term) {
   claim @covers(term)
-  claim every low: Term { if (old self).covers(low) { @covers(low) } }
+  claim every low: Term {
+    if (old self).covers(low) { @covers(low) }
+  }
+
   claim every own in @terms { own == term or (old @terms).has(own) }
 
   if @covers(term) { return }

@@ -1,0 +1,1 @@
+# The parser uses only Python's standard library.

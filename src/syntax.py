@@ -1,0 +1,405 @@
+"""Reads a student's file with ast, and translates it to the tree in syntax.stet. It never runs it."""
+from __future__ import annotations
+
+import ast
+import builtins
+import itertools
+import warnings
+from importlib.util import decode_source
+
+from stet import (Action, Arguments, Comprehension, Expression, Form, Function, Header, Kind, Loop,
+                  Module, NotPython, Operator, Parameter, Part, Relation, Slice, Statement, Variable)
+
+MAX_DEPTH = 100  # Deeper code would overflow Python's stack here.
+MAX_INTEGER = 1 << 40  # Leaves room for arithmetic in 64 bits.
+MAX_QUOTE = 60
+
+OPERATORS = {
+    ast.Add: Operator.add, ast.Sub: Operator.subtract, ast.Mult: Operator.multiply,
+    ast.Div: Operator.divide, ast.FloorDiv: Operator.floor_divide, ast.Mod: Operator.remainder,
+    ast.Pow: Operator.power, ast.LShift: Operator.shift_left, ast.RShift: Operator.shift_right,
+    ast.BitAnd: Operator.bitwise, ast.BitOr: Operator.bitwise, ast.BitXor: Operator.bitwise,
+}
+RELATIONS = {
+    ast.Lt: Relation.less, ast.LtE: Relation.at_most, ast.Gt: Relation.greater,
+    ast.GtE: Relation.at_least, ast.Eq: Relation.equal, ast.In: Relation.member, ast.Is: Relation.same,
+}
+OPPOSITES = {ast.NotEq: Relation.equal, ast.NotIn: Relation.member, ast.IsNot: Relation.same}
+DISPLAYS = {ast.List: Kind.list, ast.Tuple: Kind.tuple, ast.Set: Kind.set}
+COMPREHENSIONS = {
+    ast.ListComp: Kind.list, ast.GeneratorExp: Kind.list, ast.SetComp: Kind.set, ast.DictComp: Kind.dict,
+}
+ANNOTATIONS = {
+    "list": Kind.list, "sequence": Kind.list, "tuple": Kind.tuple, "str": Kind.text, "set": Kind.set,
+    "frozenset": Kind.set, "dict": Kind.dict, "mapping": Kind.dict, "deque": Kind.deque,
+}
+DESCRIPTIONS = {
+    ast.Try: "`try`", ast.TryStar: "`try`", ast.With: "`with`", ast.Match: "`match`",
+    ast.ClassDef: "a class", ast.Global: "`global`", ast.Nonlocal: "`nonlocal`", ast.Yield: "`yield`",
+    ast.YieldFrom: "`yield`", ast.Attribute: "an attribute", ast.Starred: "unpacking with `*`",
+    ast.NamedExpr: "`:=`", ast.Lambda: "a lambda that isn't a `key=`",
+}
+DEFINITIONS = (ast.FunctionDef, ast.AsyncFunctionDef)
+SCOPES = (*DEFINITIONS, ast.ClassDef, ast.Lambda, *COMPREHENSIONS)
+
+
+class Unsupported(Exception):
+    pass
+
+
+def refuse(what):
+    raise Unsupported(f"{what} isn't supported")
+
+
+def own_nodes(body):
+    """Yields the nodes of one scope in order, without entering the scopes inside it."""
+    pending = list(reversed(body))
+    while pending:
+        node = pending.pop()
+        yield node
+        if not isinstance(node, SCOPES):
+            pending.extend(reversed(list(ast.iter_child_nodes(node))))
+
+
+def is_fixed(node):
+    """Whether it's made only of literals that nothing can change."""
+    fixed = (ast.Constant, ast.BinOp, ast.UnaryOp, ast.Tuple, ast.operator, ast.unaryop, ast.Load)
+    return all(isinstance(part, fixed) for part in ast.walk(node))
+
+
+def has_call(node):
+    calls = (part for part in ast.walk(node) if isinstance(part, ast.Call))
+    return any(getattr(call.func, "id", None) != "len" for call in calls)
+
+
+def bindings(body):
+    """Yields each name that a scope binds, with its definition, what it imports, or None."""
+    for node in own_nodes(body):
+        match node:
+            case ast.FunctionDef(name) | ast.AsyncFunctionDef(name):
+                yield name, node
+            case ast.Import(names):
+                yield from ((alias.asname or alias.name.split(".")[0], alias.name) for alias in names)
+            case ast.ImportFrom(module, names, level):
+                yield from ((alias.asname or alias.name, f"{'.' * level}{module}.{alias.name}") for alias in names)
+            case ast.Name(name, ast.Store() | ast.Del()) | ast.ClassDef(name):
+                yield name, None
+            case ast.ExceptHandler(name=str(name)) | ast.MatchAs(name=str(name)) | ast.MatchStar(str(name)):
+                yield name, None
+
+
+def annotated(node, path=()):
+    """Yields the collections in an annotation such as `list[str]`, each with the path to it."""
+    outer, inner = (node.value, node.slice) if isinstance(node, ast.Subscript) else (node, None)
+    kind = ANNOTATIONS.get(getattr(outer, "id", getattr(outer, "attr", "")).lower())
+    if kind is None:
+        return
+    yield list(path), kind
+    parts = inner.elts if isinstance(inner, ast.Tuple) else [inner]
+    if kind == Kind.dict and len(parts) == 2:
+        yield from annotated(parts[0], (*path, Part.key))
+        yield from annotated(parts[1], (*path, Part.item))
+    elif kind != Kind.tuple:
+        yield from annotated(parts[0], (*path, Part.item))
+
+
+class Scope:
+    """Maps a name to a Variable, a definition, an imported name, a fixed expression or None."""
+
+    def __init__(self, names, outer=None):
+        self.names, self.outer = names, outer
+
+    def find(self, name):
+        if name in self.names:
+            return self.names[name]
+        if self.outer:
+            return self.outer.find(name)
+        return name if hasattr(builtins, name) and "*" not in self.names else None
+
+
+def file_scope(tree):
+    found = {}
+    for name, meaning in bindings(tree.body):
+        if meaning not in ("math.*", "typing.*", "collections.*"):  # Any other might replace a builtin.
+            found.setdefault(name, []).append(meaning)
+    names = {name: meanings[0] if len(meanings) == 1 else None for name, meanings in found.items()}
+    for node in tree.body:
+        match node:
+            case ast.Assign([ast.Name(name)], value) if len(found[name]) == 1 and is_fixed(value):
+                names[name] = value
+    for node in ast.walk(tree):
+        if isinstance(node, ast.Global):
+            names.update(dict.fromkeys(node.names))
+    return Scope(names)
+
+
+class Translator:
+    def __init__(self, lines):
+        self.lines = [line.encode() for line in lines]  # ast counts columns in bytes.
+        self.ids = itertools.count()
+        self.definitions = []
+        self.positions = {}
+        self.depth = 0
+
+    def declare(self, body, outer, prefix="", is_nested=False):
+        """Numbers every function, and works out the names that each can see."""
+        for node in own_nodes(body):
+            if isinstance(node, ast.ClassDef) and not is_nested:
+                self.declare(node.body, outer, f"{prefix}{node.name}.")
+            elif isinstance(node, DEFINITIONS):
+                scope_id, names = next(self.ids), {}
+                parameters = [(part.arg, None) for part in ast.iter_child_nodes(node.args) if isinstance(part, ast.arg)]
+                for name, meaning in [*parameters, *bindings(node.body)]:
+                    variable = meaning or Variable(scope_id, name)
+                    names[name] = variable if names.get(name, variable) == variable else None
+                scope = Scope(names, outer)
+                self.positions[node] = len(self.definitions)
+                self.definitions.append((node, prefix + node.name, is_nested, scope, scope_id))
+                self.declare(node.body, scope, is_nested=True)
+
+    def function(self, node, name, is_nested, scope, scope_id):
+        positional = node.args.posonlyargs + node.args.args
+        defaults = [None] * (len(positional) - len(node.args.defaults)) + node.args.defaults
+        parameters = [
+            Parameter(
+                Variable(scope_id, parameter.arg),
+                default and self.expression(default, scope, self.default),
+                getattr(parameter.annotation, "id", None) == "float",
+                list(annotated(parameter.annotation)),
+            )
+            for parameter, default in zip(positional + node.args.kwonlyargs, defaults + node.args.kw_defaults)
+        ]
+        refusals = [Statement(part.lineno, Action.unsupported(f"{what} isn't supported"))
+                    for part, what in self.refusals(node)]
+        return Function(name, node.lineno, node.end_lineno, is_nested, parameters,
+                        refusals[:1] or self.block(node.body, scope))
+
+    def refusals(self, node):
+        """Yields what changes the meaning of a whole function, even on a line that never runs."""
+        yield from ((decorator, "a decorator") for decorator in node.decorator_list)
+        if isinstance(node, ast.AsyncFunctionDef):
+            yield node, "`async`"
+        if node.args.vararg or node.args.kwarg:
+            yield node, "a parameter with `*`"
+        for part in own_nodes(node.body):
+            if isinstance(part, (ast.Global, ast.Nonlocal, ast.Yield, ast.YieldFrom)):
+                yield part, DESCRIPTIONS[type(part)]
+
+    def default(self, node, scope):
+        return self.form(node, scope) if is_fixed(node) else refuse(f"the default `{self.quote(node)}`")
+
+    def quote(self, node):
+        lines = self.lines[node.lineno - 1:node.end_lineno]
+        end = node.end_col_offset if len(lines) == 1 else None
+        text = lines[0][node.col_offset:end][:4 * MAX_QUOTE].decode(errors="ignore")
+        return text if len(lines) == 1 and len(text) <= MAX_QUOTE else text[:MAX_QUOTE].rstrip() + "..."
+
+    def nested(self, translate, node, scope, unsupported):
+        self.depth += 1
+        try:
+            return translate(node, scope) if self.depth < MAX_DEPTH else refuse("code that's nested this deeply")
+        except Unsupported as reason:
+            return unsupported(str(reason))
+        finally:
+            self.depth -= 1
+
+    def block(self, body, scope):
+        def is_inert(node):
+            return (isinstance(node, (ast.Pass, ast.Import, ast.ImportFrom))
+                    or isinstance(node, ast.AnnAssign) and not node.value
+                    or isinstance(node, ast.Expr) and isinstance(node.value, ast.Constant)
+                    or isinstance(node, DEFINITIONS) and not node.decorator_list and not has_call(node.args))
+
+        return [Statement(node.lineno, self.nested(self.action, node, scope, Action.unsupported))
+                for node in body if not is_inert(node)]
+
+    def action(self, node, scope):
+        def value(part):
+            return self.expression(part, scope)
+
+        def loop(header):
+            return Action.repeat(Loop(header, self.block(node.body, scope), self.block(node.orelse, scope)))
+
+        match node:
+            case ast.Expr(inner):
+                return Action.evaluate(value(inner))
+            case ast.Assign(targets, inner):
+                return Action.assign([value(target) for target in targets], value(inner))
+            case ast.AnnAssign(target, _, inner):
+                return Action.assign([value(target)], value(inner))
+            case ast.AugAssign(target, operator, inner) if type(operator) in OPERATORS:
+                return Action.update(value(target), OPERATORS[type(operator)], value(inner))
+            case ast.If(test, body, orelse):
+                return Action.branch(value(test), self.block(body, scope), self.block(orelse, scope))
+            case ast.Assert(test, message):
+                throw = Action.throw([value(message)] if message else [])
+                return Action.branch(value(test), [], [Statement(node.lineno, throw)])
+            case ast.For(target, source):
+                return loop(Header.for_each(value(target), value(source)))
+            case ast.While(test):
+                return loop(Header.while_true(value(test)))
+            case ast.Return(inner):
+                return Action.give(value(inner) if inner else self.made(node, Form.other_constant))
+            case ast.Raise(ast.Name(), None):
+                return Action.throw([])
+            case ast.Raise(ast.Call(ast.Name(name), arguments, []), None) if scope.find(name) == name:
+                return Action.throw([value(argument) for argument in arguments])
+            case ast.Delete([ast.Subscript(whole, key)]):
+                return Action.evaluate(self.made(node, Form.method(value(whole), "pop", Arguments([value(key)], []))))
+            case ast.Break():
+                return Action.break_loop
+            case ast.Continue():
+                return Action.continue_loop
+        refuse(DESCRIPTIONS.get(type(node), "this kind of statement"))
+
+    def made(self, node, form):
+        return Expression(next(self.ids), node.lineno, self.quote(node), form)
+
+    def expression(self, node, scope, translate=None):
+        return self.made(node, self.nested(translate or self.form, node, scope, Form.unsupported))
+
+    def form(self, node, scope):
+        def value(part):
+            return part and self.expression(part, scope)
+
+        match node:
+            case ast.Constant(int(number)) if abs(number) <= MAX_INTEGER:
+                return Form.integer(int(number))
+            case ast.Constant(str(text) | bytes(text)):
+                return Form.string(len(text))
+            case ast.Constant():
+                return Form.other_constant
+            case ast.JoinedStr(parts):
+                return Form.template([value(part) for part in parts])
+            case ast.FormattedValue(inner, _, None | ast.JoinedStr([ast.Constant()])):
+                return self.form(inner, scope)
+            case ast.Name(name):
+                return self.name(name, scope)
+            case ast.Attribute(ast.Name(name), "inf" | "pi" | "e") if scope.find(name) == "math":
+                return Form.other_constant
+            case ast.BinOp(base, ast.Pow(), ast.Constant(0.5)):
+                return Form.builtin("math.sqrt", Arguments([value(base)], []))
+            case ast.BinOp(left, operator, right) if type(operator) in OPERATORS:
+                return Form.binary(OPERATORS[type(operator)], value(left), value(right))
+            case ast.UnaryOp(ast.Not(), operand):
+                return Form.opposite(value(operand))
+            case ast.UnaryOp(operator, operand):
+                start = self.made(node, Form.integer(-1 if isinstance(operator, ast.Invert) else 0))
+                sign = Operator.add if isinstance(operator, ast.UAdd) else Operator.subtract
+                return Form.binary(sign, start, value(operand))
+            case ast.BoolOp(operator, [first, *rest]):
+                second = rest[0] if len(rest) == 1 else ast.copy_location(ast.BoolOp(operator, rest), node)
+                return (Form.both if isinstance(operator, ast.And) else Form.either)(value(first), value(second))
+            case ast.Compare(left, [operator], [right]) if type(operator) in RELATIONS:
+                return Form.comparison(RELATIONS[type(operator)], value(left), value(right))
+            case ast.Compare(left, [operator], [right]):
+                return Form.opposite(self.made(node, Form.comparison(OPPOSITES[type(operator)], value(left), value(right))))
+            case ast.Compare(left, [operator, *operators], [middle, *rest]) if not has_call(middle):
+                halves = ast.Compare(left, [operator], [middle]), ast.Compare(middle, operators, rest)
+                return Form.both(*(value(ast.copy_location(half, node)) for half in halves))
+            case ast.IfExp(test, body, orelse):
+                return Form.choice(value(test), value(body), value(orelse))
+            case ast.List(items) | ast.Tuple(items) | ast.Set(items):
+                return Form.display(DISPLAYS[type(node)], [value(item) for item in items])
+            case ast.Dict(keys, values) if None not in keys:
+                pairs = [Form.display(Kind.tuple, [value(key), value(item)]) for key, item in zip(keys, values)]
+                return Form.display(Kind.dict, [self.made(node, pair) for pair in pairs])
+            case ast.ListComp() | ast.SetComp() | ast.DictComp() | ast.GeneratorExp():
+                return self.comprehension(node, scope)
+            case ast.Subscript(whole, ast.Slice(start, stop, step)):
+                return Form.slice(Slice(value(whole), value(start), value(stop), value(step)))
+            case ast.Subscript(whole, key):
+                return Form.index(value(whole), value(key))
+            case ast.Call():
+                return self.call(node, scope)
+        refuse(DESCRIPTIONS.get(type(node), f"`{self.quote(node)}`"))
+
+    def name(self, name, scope):
+        meaning = scope.find(name)
+        if isinstance(meaning, Variable):
+            return Form.variable(meaning)
+        if isinstance(meaning, ast.expr):
+            return self.form(meaning, scope)
+        raise Unsupported(f"`{name}` isn't a parameter, a local variable or a constant")
+
+    def call(self, node, scope):
+        if any(keyword.arg is None for keyword in node.keywords):
+            refuse("unpacking with `**`")
+
+        def arguments(positional=node.args):
+            named = [(keyword.arg, self.expression(keyword.value, scope, self.key if keyword.arg == "key" else None))
+                     for keyword in node.keywords]
+            return Arguments([self.expression(argument, scope) for argument in positional], named)
+
+        match node.func:
+            case ast.Name(name) if isinstance(definition := scope.find(name), DEFINITIONS):
+                return Form.call(self.positions[definition], arguments())
+            case ast.Name(name) if isinstance(builtin := scope.find(name), str):
+                return Form.builtin(builtin, arguments(node.args[:1] if builtin == "isinstance" else node.args))
+            case ast.Attribute(ast.Name(name), member) if isinstance(module := scope.find(name), str):
+                return Form.builtin(f"{module}.{member}", arguments())
+            case ast.Attribute(receiver, member):
+                return Form.method(self.expression(receiver, scope), member, arguments())
+        raise Unsupported(f"`{self.quote(node.func)}` isn't a function that's defined exactly once in this file")
+
+    def inner_scope(self, names, outer):
+        scope_id = next(self.ids)
+        return Scope({name: Variable(scope_id, name) for name in names}, outer)
+
+    def key(self, node, scope):
+        """Translates the value of a `key=`, and writes a function's name as a lambda that calls it."""
+        match node:
+            case ast.Lambda(ast.arguments([], [parameter], None, [], [], None, []), body):
+                name = parameter.arg
+            case ast.Name(function) if not isinstance(scope.find(function), Variable):
+                name = "the item"
+                body = ast.copy_location(ast.Call(node, [ast.copy_location(ast.Name(name), node)], []), node)
+            case _:
+                return self.form(node, scope)
+        inner = self.inner_scope([name], scope)
+        return Form.key_function(inner.find(name), self.expression(body, inner))
+
+    def comprehension(self, node, outer):
+        if self.depth + sum(1 + len(clause.ifs) for clause in node.generators) >= MAX_DEPTH:
+            refuse("code that's nested this deeply")
+        targets = [name for clause in node.generators for name, _ in bindings([clause.target])]
+        scope = self.inner_scope(["the result", *targets], outer)
+        kind = COMPREHENSIONS[type(node)]
+
+        def collected():
+            return self.made(node, Form.variable(scope.find("the result")))._replace(text="the result")
+
+        if kind == Kind.dict:
+            place = self.made(node.key, Form.index(collected(), self.expression(node.key, scope)))
+            action = Action.assign([place], self.expression(node.value, scope))
+        else:
+            item = Arguments([self.expression(node.elt, scope)], [])
+            action = Action.evaluate(self.made(node.elt, Form.method(collected(), "add" if kind == Kind.set else "append", item)))
+        for clause in reversed(node.generators):
+            for test in reversed(clause.ifs):
+                action = Action.branch(self.expression(test, scope), [Statement(node.lineno, action)], [])
+            source = self.expression(clause.iter, outer if clause is node.generators[0] else scope)
+            header = Header.for_each(self.expression(clause.target, scope), source)
+            action = Action.repeat(Loop(header, [Statement(node.lineno, action)], []))
+        start = Action.assign([collected()], self.made(node, Form.display(kind, [])))
+        body = [Statement(node.lineno, start), Statement(node.lineno, action)]
+        return Form.comprehension(Comprehension(scope.find("the result"), body, isinstance(node, ast.GeneratorExp)))
+
+
+def parse(source: bytes) -> Module:
+    try:
+        text = decode_source(source)
+        with warnings.catch_warnings(action="ignore"):
+            tree = ast.parse(text)
+            compile(text, "", "exec", dont_inherit=True)  # Finds what ast allows, such as a stray `break`.
+    except SyntaxError as error:
+        raise NotPython(error.lineno, error.msg) from None
+    except (ValueError, LookupError) as error:
+        raise NotPython(None, str(error)) from None
+    except (RecursionError, MemoryError):
+        raise NotPython(None, "it's nested too deeply for Python") from None
+
+    lines = text.split("\n")
+    translator = Translator(lines)
+    translator.declare(tree.body, file_scope(tree))
+    return Module(lines, [translator.function(*definition) for definition in translator.definitions])

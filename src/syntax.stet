@@ -1,0 +1,106 @@
+// The part of Python that the analysis understands. syntax.py builds it with Python's ast module,
+// resolves each name, and marks anything else as unsupported.
+
+pub data Module { lines: List<Text>, functions: List<Function> }
+
+pub data Function {
+  name: Text,
+  line: Int,
+  last_line: Int,
+  is_nested: Bool,
+  parameters: List<Parameter>,
+  body: List<Statement>,
+}
+
+pub data Parameter {
+  variable: Variable,
+  default: Expression?,
+  is_float: Bool,
+  annotated: List<(List<Part>, Kind)>,  // The collections that its annotation names.
+}
+
+// Leads from a collection to what it holds. A dict's items are its values.
+pub type Part = item | key
+
+pub table Kind | noun: Str {
+  list         | "list"
+  tuple        | "tuple"
+  text         | "string"
+  set          | "set"
+  dict         | "dict"
+  deque        | "deque"
+}
+
+// Each function, comprehension and lambda has a scope of its own.
+pub data Variable { scope: Int, name: Text }
+
+pub data Statement { line: Int, action: Action }
+
+pub type Action =
+  | evaluate(Expression)
+  | assign(targets: List<Expression>, value: Expression)
+  | update(target: Expression, operator: Operator, value: Expression)
+  | branch(condition: Expression, yes: List<Statement>, no: List<Statement>)
+  | repeat(Loop)
+  | give(Expression)
+  | throw(List<Expression>)
+  | break_loop
+  | continue_loop
+  | unsupported(Text)
+
+pub data Loop { header: Header, body: List<Statement>, otherwise: List<Statement> }
+
+pub type Header = for_each(target: Expression, source: Expression) | while_true(Expression)
+
+// `id` is different for each expression in a file, and `text` is how the student wrote it.
+pub data Expression { id: Int, line: Int, text: Text, form: Form }
+
+pub type Form =
+  | integer(Int)    // True and False are 1 and 0.
+  | other_constant  // None, a float or a huge integer
+  | string(Size)
+  | template(List<Expression>)
+  | variable(Variable)
+  | binary(Operator, Expression, Expression)
+  | comparison(Relation, Expression, Expression)
+  | both(Expression, Expression)
+  | either(Expression, Expression)
+  | opposite(Expression)
+  | choice(condition: Expression, yes: Expression, no: Expression)
+  | display(Kind, List<Expression>)  // A dict's items are tuples of a key and a value.
+  | comprehension(Comprehension)
+  | index(Expression, Expression)
+  | slice(Slice)
+  | call(function: Size, arguments: Arguments)
+  | builtin(Text, Arguments)
+  | method(Expression, Text, Arguments)
+  | key_function(Variable, Expression)
+  | unsupported(Text)
+
+// It's written out as the loop that fills `collected`.
+pub data Comprehension { collected: Variable, body: List<Statement>, is_lazy: Bool }
+
+pub data Slice { whole: Expression, start: Expression?, stop: Expression?, step: Expression? }
+
+pub data Arguments { positional: List<Expression>, named: List<(Text, Expression)> }
+
+pub type Operator =
+  | add
+  | subtract
+  | multiply
+  | divide
+  | floor_divide
+  | remainder
+  | power
+  | shift_left
+  | shift_right
+  | bitwise
+
+// `!=`, `not in` and `is not` are the opposites of these.
+pub type Relation = less | at_most | greater | at_least | equal | member | same
+
+pub data NotPython { line: Int?, message: Text }
+
+pub port Parser {
+  parse(source: [u8]) readonly -> Module fails NotPython
+}

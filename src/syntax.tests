@@ -1,0 +1,64 @@
+fn first_action(source: Str) -> Action { Parser.parse(source).functions[0].body[0].action }
+
+fn returned(source: Str) -> Form {
+  :give(expression) = first_action(source) else panic("the source has to begin with a return")
+  expression.form
+}
+
+test "functions, methods and nested functions are all found" {
+  module = Parser.parse("def a():\n  def b(): pass\nclass C:\n  def d(self): pass\n")
+  expect module.functions.map(f => "{f.name} {f.line} {f.is_nested}").join(", ")
+    == "a 1 false, b 2 true, C.d 4 false"
+}
+
+test "a name means what Python would take it to mean" {
+  expect returned("def f(xs): return len(xs)") is :builtin("len", _)
+  expect returned("def f(xs): return len(xs)\ndef len(xs): pass") is :call(1, _)
+  expect returned("def f(len): return len(1)") is :unsupported(_)
+  expect returned("from mine import *\ndef f(xs): return len(xs)") is :unsupported(_)
+  expect returned("from math import sqrt as r\ndef f(n): return r(n)") is :builtin("math.sqrt", _)
+  expect returned("def f(): return g()\ndef g(): pass\ndef g(): pass") is :unsupported(_)
+}
+
+test "a global is a constant only if nothing can change it" {
+  expect returned("N = 9\ndef f(): return N") == :integer(9)
+  expect returned("N = 9\nN += 1\ndef f(): return N") is :unsupported(_)
+  expect returned("N = 9\ndef f(): return N\ndef g():\n  global N") is :unsupported(_)
+  expect returned("N = []\ndef f(): return N") is :unsupported(_)
+}
+
+test "annotations say which inputs are collections" {
+  parameter = Parser.parse("def f(d: dict[str, List[int]]): pass").functions[0].parameters[0]
+  expect parameter.annotated == [([], :dict), ([:key], :text), ([:item], :list)]
+}
+
+test "a yield that never runs still makes a generator" {
+  expect Parser.parse("def f():\n  return 1\n  yield").functions[0].body
+    == [Statement { line: 3, action: :unsupported("`yield` isn't supported") }]
+}
+
+test "what isn't Python is refused" {
+  expect Parser.parse("def f():\n  return (") fails NotPython { line: some(2), .. }
+  expect Parser.parse("def f():\n  break") fails NotPython { line: some(2), .. }
+  expect Parser.parse(concat(["x = '", [0xff], "'"])) fails NotPython { .. }
+  expect Parser.parse(concat(["x", [0]])) fails NotPython { .. }
+  expect Parser.parse("# coding: rot13\n") fails NotPython { .. }
+  expect Parser.parse("x = {"-".repeat(100_000)}1") fails NotPython { .. }
+}
+
+test "deep code doesn't break the parser" {
+  link = each(" + x", " and x", ".copy()", " if x else x")
+  source = "def f(x): return x{link.repeat(each(90, 300))}"
+  expect Parser.parse(source).functions.size == 1
+}
+
+test "nor do long chains of conditions" {
+  count = each(90, 300)
+  expect Parser.parse("def f(x): return [x for y in x{" if x".repeat(count)}]").functions.size == 1
+  expect Parser.parse("def f(x):\n  if x: pass{"\n  elif x: pass".repeat(count)}").functions.size
+    == 1
+}
+
+test "the student's code isn't run" {
+  expect Parser.parse("import os\nos._exit(1)\ndef f(x=exit()): pass").functions.size == 1
+}
