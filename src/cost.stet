@@ -1,0 +1,122 @@
+// What running a piece of code costs: its own work, and the recursive calls that it makes.
+import ./growth { Growth }
+import ./linear { Linear }
+
+// `site` says where the call is. `repeats` has the length of each loop that repeats it.
+pub data Call { site: Int, repeats: List<Linear> = [] }
+
+// One way through the code.
+pub data Route { work: Growth = Growth {}, calls: List<Call> = [] }
+
+// The cost is that of the costliest route. Which one that is isn't known until the recursion is
+// solved, so each different list of calls is kept. `Cost {}` is one step.
+pub data Cost { routes: List<Route> = [Route {}] }
+
+pub fn of(work: Growth) -> Cost { Cost { routes: [Route { work }] } }
+
+// Whether some route makes exactly these calls, and does at least this work.
+pub spec fn Cost.allows(self, calls: [Call], work: Growth) -> Bool {
+  any route in @routes { route.calls == calls and work.is_at_most(route.work) }
+}
+
+fn Cost.include(edit self, route: Route) {
+  claim @allows(route.calls, route.work)
+  claim every calls: List<Call> {
+    every work: Growth {
+      if (old self).allows(calls, work) { @allows(calls, work) }
+    }
+  }
+
+  claim every own in @routes {
+    own.calls == route.calls or (old @routes).any(was => was.calls == own.calls)
+  }
+
+  match @routes.find_where(own => own.calls == route.calls) {
+    some(at) => @routes[at].work = @routes[at].work.plus(route.work)
+    none => @routes.push(route)
+  }
+}
+
+// Whether some route makes the calls of both, and does at least the work of each.
+spec fn Cost.allows_both(self, first: Route, second: Route) -> Bool {
+  any route in @routes {
+    route.calls == first.calls + second.calls
+      and first.work.is_at_most(route.work)
+      and second.work.is_at_most(route.work)
+  }
+}
+
+proof fn keeps_both(pairs: Cost, merged: Cost, first: Route, second: Route) {
+  require pairs.allows_both(first, second)
+  require every route in pairs.routes { merged.allows(route.calls, route.work) }
+  claim merged.allows_both(first, second)
+}
+
+fn Route.then(self, next: Route) -> Route {
+  claim result.calls == @calls + next.calls
+  claim @work.is_at_most(result.work) and next.work.is_at_most(result.work)
+
+  Route { work: @work.plus(next.work), calls: @calls + next.calls }
+}
+
+// The cost of running this and then `next`.
+pub fn Cost.then(self, next: Cost) -> Cost {
+  // Both halves' work counts, and so does each of their calls, even if they're identical.
+  claim every first in @routes {
+    every second in next.routes { result.allows_both(first, second) }
+  }
+
+  var pairs = Cost { routes: [] }
+  for first in @routes {
+    for second in next.routes { pairs.routes.push(first.then(second)) }
+  }
+
+  merged = Cost { routes: [] }.either(pairs)
+  prove every first in @routes {
+    every second in next.routes { merged.allows_both(first, second) }
+  } by {
+    prove pairs.allows_both(first, second)
+    keeps_both(pairs, merged, first, second)
+  }
+
+  merged
+}
+
+// The cost of running either this or `other`.
+pub fn Cost.either(self, other: Cost) -> Cost {
+  // Whichever side is costlier counts, and the calls of the two sides aren't added together.
+  claim every route in @routes { result.allows(route.calls, route.work) }
+  claim every route in other.routes { result.allows(route.calls, route.work) }
+  claim every route in result.routes {
+    @routes.any(own => own.calls == route.calls)
+      or other.routes.any(own => own.calls == route.calls)
+  }
+
+  var choice = copy self
+  for route in other.routes { choice.include(route) }
+  choice
+}
+
+// The most work on any route, leaving out the recursive calls.
+pub fn Cost.work(self) -> Growth {
+  claim every route in @routes { route.work.is_at_most(result) }
+
+  var most = Growth {}
+  for route in @routes { most = most.plus(route.work) }
+  most
+}
+
+pub fn Cost.has_calls(self) -> Bool { @routes.any(route => not route.calls.is_empty()) }
+
+// The cost of running this up to `count` times, where that adds up to `work`. The trips could take
+// different routes, but that costs no more than taking the costliest one every time.
+pub fn Cost.repeated(self, count: Linear, work: Growth) -> Cost {
+  Cost {
+    routes: @routes.map(route => {
+      Route {
+        work,
+        calls: route.calls.map(call => Call { ..call, repeats: call.repeats + [count] }),
+      }
+    }),
+  }
+}
