@@ -22,6 +22,8 @@ pub type Symbols {
   measured: List<Symbol> = [],
 }
 
+pub fn Symbols.new() -> Symbols { Symbols {} }
+
 pub fn Symbols.add(edit self, role: Role = :hidden) -> Symbol {
   symbol = @next
   @next += 1

@@ -1,0 +1,186 @@
+// What the analysis knows of a Python value: its shape, and the sizes in it.
+import ./linear { Linear }
+import ./syntax { Kind, Part }
+
+const max_nesting = 8  // Stops `x = [x]` in a loop from growing forever.
+
+// A parameter of the function that's being explained, or something inside one.
+pub data Input { parameter: Text, path: List<Part> = [] }
+
+// Says where a collection was made. Two values can only be the same object if they share a home.
+// `call` is the call that returned it, and `is_old` means that an earlier trip or call made it.
+pub data Home { site: Int, call: Int? = none, is_old: Bool = false }
+
+pub data Collection {
+  kind: Kind,
+  size: Linear,
+  item: Value = :nothing,  // Stands for any item, so each size in it is only an upper limit.
+  homes: List<Home> = [],
+  origins: List<Input> = [],
+  may_be_scalar: Bool = false,  // On some paths it's None or a number instead.
+}
+
+// The inputs in a value are those that it may have come from.
+pub type Value =
+  | nothing  // There's no value, as in a variable that isn't set yet.
+  | number(Linear, List<Input>)
+  | near(Linear)         // A float that's at least this, and less than this plus 1.
+  | scalar(List<Input>)  // Anything else that's small.
+  | tuple(List<Value>)
+  | collection(Collection)
+  | mixed  // Values of unlike shapes. It can be passed around, but not used.
+
+// A number or a length inside a value.
+pub data Slot { name: Text, is_length: Bool, value: Linear }
+
+pub fn whole(number: Linear) -> Value { :number(number, []) }
+
+pub fn opaque() -> Value { :scalar([]) }
+
+pub fn string(size: Linear) -> Value { :collection(Collection { kind: :text, size }) }
+
+pub fn Value.is_scalar(self) -> Bool { self is :number(_, _) | :near(_) | :scalar(_) }
+
+pub fn Value.origins(self) -> List<Input> {
+  match self {
+    :number(_, origins) | :scalar(origins) => origins
+    :collection(collection) => collection.origins
+    :nothing | :near(_) | :tuple(_) | :mixed => []
+  }
+}
+
+pub fn union<T: Equal + Copy>(a: [T], b: [T]) -> List<T> {
+  var all = copy a
+  for each_one in b { all.push_unique(each_one) }
+  all
+}
+
+// Returns a shape that describes both. Its slots mean nothing until they're filled.
+pub fn unify(a: Value, b: Value, depth: Int = 0) -> Value {
+  if depth > max_nesting { return :mixed }
+  origins = union(a.origins(), b.origins())
+  match (a, b) {
+    (:nothing, :nothing) => :nothing
+    (:nothing, :near(_)) | (:near(_), :nothing) => opaque()
+    (:nothing, only) | (only, :nothing) => unify(only, only, depth)
+    (:number(number, _), :number(_, _)) => :number(number, origins)
+    (:near(x), :near(y)) if x == y => a
+    (:tuple(left), :tuple(right)) if left.size == right.size => {
+      :tuple(List.filled_by(left.size, at => unify(left[at], right[at], depth + 1)))
+    }
+    (:collection(left), :collection(right)) if left.kind == right.kind => :collection(Collection {
+      kind: left.kind,
+      size: left.size,
+      item: unify(left.item, right.item, depth + 1),
+      homes: union(left.homes, right.homes),
+      origins,
+      may_be_scalar: left.may_be_scalar or right.may_be_scalar,
+    })
+    (:collection(one), other) if other.is_scalar() => {
+      :collection(Collection { ..one, origins, may_be_scalar: true })
+    }
+    (other, :collection(one)) if other.is_scalar() => {
+      :collection(Collection { ..one, origins, may_be_scalar: true })
+    }
+    else => if a.is_scalar() and b.is_scalar() { :scalar(origins) } else { :mixed }
+  }
+}
+
+// Returns this value's slots, laid out as in `shape`. Those that it lacks are 0.
+pub fn Value.slots(self, shape: Value, name: Str = "") -> List<Slot> {
+  match shape {
+    :number(_, _) => {
+      value = if self is :number(number, _) { number } else { linear.number(0) }
+      [Slot { name, is_length: false, value }]
+    }
+    :tuple(shapes) => {
+      var slots = List<Slot>()
+      for at, part_shape in shapes {
+        part: Value = if self is :tuple(parts) and parts.size == shapes.size {
+          parts[at]
+        } else {
+          :nothing
+        }
+
+        slots.append(part.slots(part_shape, "{name}[{at}]"))
+      }
+
+      slots
+    }
+    :collection(outline) => {
+      own = if self is :collection(collection) {
+        collection
+      } else {
+        Collection { kind: outline.kind, size: linear.number(0) }
+      }
+
+      var slots = own.item.slots(outline.item, "{name}[...]")
+      slots.insert(0, Slot { name: "len({name})", is_length: true, value: own.size })
+      slots
+    }
+    :nothing | :near(_) | :scalar(_) | :mixed => []
+  }
+}
+
+fn Value.fill_from(edit self, values: [Linear], edit next: Int) {
+  match edit self {
+    :number(number, _) => {
+      number = values[next]
+      next += 1
+    }
+    :tuple(parts) => for edit part in parts { part.fill_from(values, edit next) }
+    :collection(collection) => {
+      collection.size = values[next]
+      next += 1
+      collection.item.fill_from(values, edit next)
+    }
+    :nothing | :near(_) | :scalar(_) | :mixed => {}
+  }
+}
+
+// Returns this shape with a new value in each slot. `value_of` is given the slot's position.
+pub fn Value.filled<E>(take self, value_of: fn(Int) -> Linear fails E) -> Value {
+  values = List.filled_by(@slots(self).size, value_of)
+  var next = 0
+  @fill_from(values, edit next)
+  self
+}
+
+pub fn Value.outline(self) -> Value { @filled(_ => linear.number(0)) }
+
+// Returns it as the item of a collection, where a number's value is forgotten.
+pub fn Value.as_item(self) -> Value {
+  match self {
+    :number(_, _) | :near(_) => :scalar(@origins())
+    :tuple(parts) => :tuple(parts.map(part => part.as_item()))
+    :nothing | :scalar(_) | :collection(_) | :mixed => self
+  }
+}
+
+// Passes every collection in it, outermost first, and whether that's the item of another.
+pub fn Value.edit_collections(edit self, change: fn(edit Collection, Bool), is_item: Bool = false) {
+  match edit self {
+    :tuple(parts) => for edit part in parts { part.edit_collections(change, is_item) }
+    :collection(collection) => {
+      change(edit collection, is_item)
+      collection.item.edit_collections(change, true)
+    }
+    :nothing | :number(_, _) | :near(_) | :scalar(_) | :mixed => {}
+  }
+}
+
+pub fn Value.homes(self) -> List<Home> {
+  match self {
+    :tuple(parts) => parts.flat_map(part => part.homes())
+    :collection(collection) => collection.homes + collection.item.homes()
+    :nothing | :number(_, _) | :near(_) | :scalar(_) | :mixed => []
+  }
+}
+
+pub fn Value.rehomed(take self, new_homes: fn(Home) -> List<Home>) -> Value {
+  @edit_collections((collection, _) => {
+    collection.homes = Set.of(collection.homes.flat_map(new_homes)).into_list()
+  })
+
+  self
+}
