@@ -1,0 +1,99 @@
+// Follows a function line by line with symbols in place of its inputs, and adds up what it costs.
+part statements, expressions, arithmetic
+
+import ./cost { Cost }
+import ./facts { Facts }
+import ./growth { Growth, Pace, Symbol, unit }
+import ./inputs { Setup }
+import ./linear { Linear }
+import ./state { State }
+import ./symbols { Extent, Symbols }
+import ./syntax { Expression, Module, Operator, Relation, Statement, Variable }
+import ./values { Value }
+
+// Loops and calls are followed more than once, so some code would take years without a limit on
+// how many statements are visited.
+const max_effort = 200_000
+
+// A line of the student's code with its cost, or a remark about the line above.
+pub data Step { depth: Int, content: Content }
+
+pub type Content = line(number: Int, cost: Text) | remark(Text)
+
+pub data Explanation { bound: Growth, bound_text: Text, assumptions: List<Text>, steps: List<Step> }
+
+// `is_about_sizes` means that the code is supported, but that a size or a count has no bound.
+pub data Unknown { line: Int, reason: Text, is_about_sizes: Bool = false }
+
+// The expression that's being evaluated never gives a value, as when it reads a variable that isn't
+// set.
+data Unreached {}
+
+// A way to reach some point, and what it cost to get there.
+data Path { state: State, cost: Cost }
+
+type Analysis {
+  module: read Module,
+  setup: Setup,
+  symbols: Symbols,
+  state: State,
+  cost: Cost = Cost {},  // What the current statement has cost so far.
+  steps: List<Step> = [],
+  line: Int = 0,
+  depth: Int = 0,
+  effort: Int = 0,
+  square_roots: Map<Symbol, Linear> = Map(),
+}
+
+pub fn explain(module: Module, function: Size, setup: Setup) -> Explanation {
+  definition = module.functions[function]
+  var symbols = Symbols()
+  state = setup.start(definition, edit symbols)
+  var analysis = Analysis { module, setup, symbols, state }
+  bound = analysis.run_block(definition.body, state).total().work()
+  Explanation {
+    bound,
+    bound_text: analysis.symbols.text(bound),
+    assumptions: setup.describe(definition),
+    steps: analysis.steps,
+  }
+}
+
+fn Analysis.path(self) -> Path { Path { state: @state, cost: @cost } }
+
+fn Analysis.resume(edit self, take path: Path) {
+  Path { state, cost } = take path
+  @state = state
+  @cost = cost
+  if not @state.is_reachable() { fail Unreached {} }
+}
+
+fn Analysis.join(edit self, take a: Path, take b: Path) -> Path {
+  cost = a.cost.either(b.cost)
+  Path { state: a.state.join(b.state, edit @symbols), cost }
+}
+
+fn Analysis.remark(edit self, text: Str) {
+  @steps.push(Step { depth: @depth, content: :remark(text) })
+}
+
+fn unsupported(expression: Expression) -> Unknown {
+  Unknown { line: expression.line, reason: "`{expression.text}` isn't a supported pattern" }
+}
+
+// Returns a new quantity that only the facts describe.
+fn Analysis.fresh(edit self) -> Linear { linear.symbol(@symbols.add()) }
+
+// Returns a new quantity whose absolute value has this order of growth, if one is known.
+fn Analysis.fresh_of_order(edit self, order: Growth?) -> Linear {
+  growth = order else return @fresh()
+  linear.symbol(@symbols.add(:bounded(Extent { growth })))
+}
+
+fn Analysis.fresh_between(edit self, least: Linear, most: Linear) -> Linear {
+  if least == most { return least }
+  quantity = @fresh()
+  @state.facts.add(quantity.minus(least))
+  @state.facts.add(most.minus(quantity))
+  quantity
+}

@@ -1,0 +1,151 @@
+// Evaluates expressions, and splits a path in two at a condition.
+part of analysis
+
+data Fork { yes: Path, no: Path }
+
+fn Fork.opposite(take self) -> Fork { Fork { yes: @no, no: @yes } }
+
+// A value that's still needed is kept with the variables, so that it sees any change to its object.
+fn temporary(expression: Expression) -> Variable {
+  Variable { scope: -1 - expression.id, name: expression.text }
+}
+
+fn Analysis.release(edit self, variable: Variable) -> Value {
+  @state.variables.swap_remove(variable) else panic("it was held")
+}
+
+fn Analysis.evaluate_all(edit self, expressions: [Expression]) -> List<Value> {
+  for expression in expressions {
+    value = @evaluate(expression)
+    @state.variables[temporary(expression)] = value
+  }
+
+  expressions.map(expression => @release(temporary(expression)))
+}
+
+fn Analysis.evaluate_pair(edit self, left: Expression, right: Expression) -> (Value, Value) {
+  first = @evaluate(left)
+  @state.variables[temporary(left)] = first
+  second = @evaluate(right)
+  (@release(temporary(left)), second)
+}
+
+fn Analysis.evaluate(edit self, expression: Expression) -> Value {
+  match expression.form {
+    :integer(number) => values.whole(linear.number(number))
+    :other_constant => values.opaque()
+    :string(size) => values.string(linear.number(size))
+    :variable(variable) => @state.variables.get(variable) else fail Unreached {}
+    :binary(operator, left, right) => {
+      (first, second) = @evaluate_pair(left, right)
+      @arithmetic(operator, first, second)
+    }
+    :comparison(_, _, _) | :opposite(_) => {
+      var fork = @test(expression)
+      fork.yes.state.variables[temporary(expression)] = values.whole(linear.number(1))
+      fork.no.state.variables[temporary(expression)] = values.whole(linear.number(0))
+      @rejoin(fork, expression)
+    }
+    :both(left, right) | :either(left, right) => {
+      first = @evaluate(left)
+      @state.variables[temporary(expression)] = first
+      var fork = @truth(first)
+      if expression.form is :either(_, _) { fork = fork.opposite() }
+      fork.yes = @evaluate_on(fork.yes, right, temporary(expression))
+      @rejoin(fork, expression)
+    }
+    :choice(condition, yes, no) => {
+      var fork = @test(condition)
+      fork.yes = @evaluate_on(fork.yes, yes, temporary(expression))
+      fork.no = @evaluate_on(fork.no, no, temporary(expression))
+      @rejoin(fork, expression)
+    }
+    :unsupported(reason) => fail Unknown { line: expression.line, reason }
+    else => fail unsupported(expression)
+  }
+}
+
+fn Analysis.dead_end(self) -> Path { Path { state: state.unreachable(), cost: @cost } }
+
+// Continues `start` by putting the value of `expression` in a variable.
+fn Analysis.evaluate_on(
+  edit self,
+  take start: Path,
+  expression: Expression,
+  into: Variable,
+) -> Path {
+  value = {
+    @resume(start)
+    @evaluate(expression)
+  } catch Unreached(_) {
+    return @dead_end()
+  }
+
+  @state.variables[into] = value
+  @path()
+}
+
+// Joins the two sides, and returns the value that they left for `expression`.
+fn Analysis.rejoin(edit self, take fork: Fork, expression: Expression) -> Value {
+  joined = @join(fork.yes, fork.no)
+  @resume(joined)
+  @release(temporary(expression))
+}
+
+fn Analysis.test_on(edit self, take start: Path, condition: Expression) -> Fork {
+  {
+    @resume(start)
+    @test(condition)
+  } catch Unreached(_) {
+    Fork { yes: @dead_end(), no: @dead_end() }
+  }
+}
+
+fn Analysis.test(edit self, condition: Expression) -> Fork {
+  match condition.form {
+    :opposite(inner) => @test(inner).opposite()
+    :both(left, right) => {
+      first = @test(left)
+      second = @test_on(first.yes, right)
+      Fork { yes: second.yes, no: @join(first.no, second.no) }
+    }
+    :either(left, right) => {
+      first = @test(left)
+      second = @test_on(first.no, right)
+      Fork { yes: @join(first.yes, second.yes), no: second.no }
+    }
+    :comparison(relation, left, right) => {
+      (first, second) = @evaluate_pair(left, right)
+      @compare_numbers(relation, first, second)
+    }
+    else => {
+      value = @evaluate(condition)
+      @truth(value)
+    }
+  }
+}
+
+fn Analysis.fork(self, take yes: Facts, take no: Facts) -> Fork {
+  Fork {
+    yes: Path { state: State { variables: @state.variables, facts: yes }, cost: @cost },
+    no: Path { state: State { variables: @state.variables, facts: no }, cost: @cost },
+  }
+}
+
+fn Analysis.undecided(self) -> Fork { Fork { yes: @path(), no: @path() } }
+
+fn Analysis.is_zero(self, quantity: Linear) -> Fork {
+  known = @state.facts
+  @fork(
+    known.given(quantity).given(quantity.negated()),
+    known.given(quantity.offset(-1)).either(known.given(quantity.negated().offset(-1))),
+  )
+}
+
+fn Analysis.truth(self, value: Value) -> Fork {
+  match value {
+    :number(number, _) => @is_zero(number).opposite()
+    :collection(collection) if not collection.may_be_scalar => @is_zero(collection.size).opposite()
+    else => @undecided()
+  }
+}

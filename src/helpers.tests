@@ -1,0 +1,18 @@
+import ./answers
+import ./report
+import ./syntax { Parser }
+
+// Returns the bound for the first function in `source`, or the line that's responsible for there
+// being none.
+pub fn bound(source: Str) -> Text {
+  match answers.find(Parser.parse(source), 0) {
+    :bounded(explanation) => explanation.bound_text
+    :unknown(unknown) => "unknown at line {unknown.line}"
+  }
+}
+
+// Returns the report on the first function in `source`, as one line.
+pub fn explained(source: Str) -> Text {
+  module = Parser.parse(source)
+  report.text(module, 0, answers.find(module, 0)).words().filter(word => word != "#").join(" ")
+}

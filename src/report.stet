@@ -1,0 +1,71 @@
+// Lays out an answer for the terminal.
+import printf
+import ./analysis { Step }
+import ./answers { Answer }
+import ./syntax { Module }
+
+const width = 100
+
+// Remarks stay this wide, however deeply they're indented.
+const min_remark_width = 40
+
+pub const cost_model = """
+  These are upper bounds for the worst case. They assume that numbers which steer the code are
+  whole, that no two inputs share an object, and that arithmetic and hashing take one step.
+
+  """
+
+// The student's code could hold anything, including commands for the terminal.
+fn printable(text: Str) -> Text { printf.replace_control_chars(text.replace("\t", " ")) }
+
+fn source_line(module: Module, line: Int) -> Text { printable(module.lines[line - 1].trim()) }
+
+// Breaks a remark between words.
+fn wrapped(text: Str, margin: Str = "  ") -> Text {
+  room = max(width - margin.size, min_remark_width)
+  var lines = List<Text>()
+  for word in printable(text).words() {
+    if edit lines.last() is some(line) and line.char_count() + 1 + word.char_count() <= room {
+      line.add(" {word}")
+    } else {
+      lines.push(word)
+    }
+  }
+
+  lines.map(line => "{margin}{line}\n").join("")
+}
+
+fn steps_text(module: Module, steps: [Step]) -> Text {
+  var cost_width = "cost".size
+  for step in steps {
+    if step.content is :line(_, cost) { cost_width = max(cost_width, cost.char_count()) }
+  }
+
+  var text = "  line  cost\n"
+  for step in steps {
+    match step.content {
+      :line(number, cost) => {
+        code = " ".repeat(2 * step.depth) + source_line(module, number)
+        text.add("{"{number}".pad_start(6)}  {printable(cost).pad_end(cost_width)}  {code}\n")
+      }
+      :remark(remark) =>
+        text.add(wrapped(remark, " ".repeat(10 + cost_width + 2 * step.depth) + "# "))
+    }
+  }
+
+  text
+}
+
+pub fn text(module: Module, function: Size, answer: Answer) -> Text {
+  name = printable(module.functions[function].name)
+  match answer {
+    :bounded(explanation) => {
+      assumptions = explanation.assumptions.map(assumption => wrapped(assumption)).join("")
+      "{name}: {printable(explanation.bound_text)}\n{assumptions}\n{steps_text(module, explanation.steps)}"
+    }
+    :unknown(unknown) => {
+      reason = wrapped("There's no answer because {unknown.reason}.")
+      "{name}: unknown\n  line {unknown.line}: {source_line(module, unknown.line)}\n{reason}"
+    }
+  }
+}

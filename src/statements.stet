@@ -1,0 +1,153 @@
+// Statements in sequence, assignments and branches.
+part of analysis
+
+type Exit = next | broke | continued | returned | raised
+
+// The ways out of a piece of code, each with its cost from the start of that code.
+data Flow { exits: Map<Exit, Path> = Map() }
+
+fn Flow.total(self) -> Cost {
+  var total = Cost {}
+  for _, path in @exits { total = total.either(path.cost) }
+  total
+}
+
+// A path that can't go on has still cost something, so it's kept as one that raised an exception.
+fn Analysis.add_exit(edit self, edit flow: Flow, exit: Exit, take path: Path) {
+  way: Exit = if path.state.is_reachable() { exit } else { :raised }
+  if way is :raised { path.state = state.unreachable() }
+  if flow.exits.swap_remove(way) is some(earlier) { path = @join(earlier, path) }
+  flow.exits[way] = path
+}
+
+// Adds the exits of `later`, which starts once `spent` has been spent.
+fn Analysis.add_exits(edit self, edit flow: Flow, spent: Cost, later: Flow) {
+  for exit, path in later.exits {
+    @add_exit(edit flow, exit, Path { state: path.state, cost: spent.then(path.cost) })
+  }
+}
+
+fn Analysis.leave_by(edit self, exit: Exit) -> Flow {
+  var flow = Flow {}
+  @add_exit(edit flow, exit, @path())
+  flow
+}
+
+fn Analysis.run_block(edit self, body: [Statement], take start: State) -> Flow {
+  var flow = Flow {}
+  @add_exit(edit flow, :next, Path { state: start, cost: Cost {} })
+  for statement in body {
+    Path { state, cost } = flow.exits.swap_remove(:next) else break
+    later = @run_statement(statement, state)
+    @add_exits(edit flow, cost, later)
+  }
+
+  flow
+}
+
+// Runs a statement, and adds its line to the explanation.
+fn Analysis.run_statement(edit self, statement: Statement, take start: State) -> Flow {
+  line = statement.line
+  @effort += 1
+  if @effort > max_effort {
+    fail Unknown { line, reason: "it's inside too many loops or calls to follow" }
+  }
+
+  (outer_line, depth, row) = (@line, @depth, @steps.size)
+  @steps.push(Step { depth, content: :line(line, "") })
+  @line = line
+  @depth += 1
+  @state = start
+  @cost = Cost {}
+  flow = @perform(statement) catch failure {
+    match failure {
+      Unreached(_) => {
+        @remark("This line never finishes, so what follows it doesn't run.")
+        @leave_by(:raised)
+      }
+      linear.TooLarge(_) => fail Unknown { line, reason: "its numbers are too large to follow" }
+      growth.TooSteep(_) => fail Unknown { line, reason: "it grows too steeply to write down" }
+      else => fail failure
+    }
+  }
+
+  @line = outer_line
+  @depth = depth
+  @steps[row].content = :line(line, @symbols.text(flow.total().work()))
+  flow
+}
+
+fn Analysis.perform(edit self, statement: Statement) -> Flow {
+  match statement.action {
+    :evaluate(expression) => _ = @evaluate(expression)
+    :assign(targets, expression) => {
+      value = @evaluate(expression)
+      for target in targets { @assign(target, value) }
+    }
+    :update(target, operator, operand) => @update(target, operator, operand)
+    :branch(condition, yes, no) => return @branch(condition, yes, no)
+    :repeat(_) => fail Unknown { line: statement.line, reason: "loops aren't supported" }
+    :give(expression) => {
+      _ = @evaluate(expression)
+      return @leave_by(:returned)
+    }
+    :throw(arguments) => {
+      _ = @evaluate_all(arguments)
+      return @leave_by(:raised)
+    }
+    :break_loop => return @leave_by(:broke)
+    :continue_loop => return @leave_by(:continued)
+    :unsupported(reason) => fail Unknown { line: statement.line, reason }
+  }
+
+  @leave_by(:next)
+}
+
+fn Analysis.assign(edit self, target: Expression, value: Value) {
+  match target.form {
+    :variable(variable) => @state.variables[variable] = value
+    :unsupported(reason) => fail Unknown { line: target.line, reason }
+    else => fail Unknown {
+      line: target.line,
+      reason: "assigning to `{target.text}` isn't supported",
+    }
+  }
+}
+
+fn Analysis.update(edit self, target: Expression, operator: Operator, operand: Expression) {
+  (left, right) = @evaluate_pair(target, operand)
+  value = @arithmetic(operator, left, right)
+  @assign(target, value)
+}
+
+fn Analysis.run_side(edit self, edit flow: Flow, body: [Statement], start: Path) -> Cost {
+  if not start.state.is_reachable() and not body.is_empty() {
+    @remark("The side on line {body[0].line} can't be reached.")
+  }
+
+  side = @run_block(body, start.state)
+  @add_exits(edit flow, start.cost, side)
+  side.total()
+}
+
+fn Analysis.branch(edit self, condition: Expression, yes: [Statement], no: [Statement]) -> Flow {
+  before = copy @state
+  fork = @test(condition)
+  var flow = Flow {}
+  yes_cost = @run_side(edit flow, yes, fork.yes)
+  if not no.is_empty() { @remark("Otherwise:") }
+  no_cost = @run_side(edit flow, no, fork.no)
+  if not no.is_empty() and (yes_cost != Cost {} or no_cost != Cost {}) {
+    sides = "{@symbols.text(yes_cost.work())} and {@symbols.text(no_cost.work())}"
+    @remark("Only one side runs, so the branch takes the costlier of {sides}.")
+  }
+
+  // If the branch changed nothing, there's no need to remember which side ran.
+  if flow.exits.size == 1
+      and edit flow.exits.get(:next) is some(after)
+      and after.state.variables == before.variables {
+    after.state.facts = before.facts
+  }
+
+  flow
+}
