@@ -1,15 +1,15 @@
 // Follows a function line by line with symbols in place of its inputs, and adds up what it costs.
-part statements, expressions, arithmetic
+part statements, expressions, arithmetic, collections
 
 import ./cost { Cost }
 import ./facts { Facts }
 import ./growth { Growth, Pace, Symbol, unit }
-import ./inputs { Setup }
+import ./inputs { Evidence, Setup }
 import ./linear { Linear }
 import ./state { State }
 import ./symbols { Extent, Symbols }
-import ./syntax { Expression, Module, Operator, Relation, Statement, Variable }
-import ./values { Value }
+import ./syntax { Expression, Kind, Module, Operator, Relation, Statement, Variable }
+import ./values { Collection, Home, Input, Value }
 
 // Loops and calls are followed more than once, so some code would take years without a limit on
 // how many statements are visited.
@@ -29,6 +29,9 @@ pub data Unknown { line: Int, reason: Text, is_about_sizes: Bool = false }
 // set.
 data Unreached {}
 
+// An input has turned out to be something else, so all that was worked out is void.
+data StartAgain { setup: Setup }
+
 // A way to reach some point, and what it cost to get there.
 data Path { state: State, cost: Cost }
 
@@ -45,16 +48,25 @@ type Analysis {
   square_roots: Map<Symbol, Linear> = Map(),
 }
 
-pub fn explain(module: Module, function: Size, setup: Setup) -> Explanation {
+pub fn explain(module: Module, function: Size, edit setup: Setup) -> Explanation {
+  loop {
+    return attempt(module, function, setup) catch StartAgain(again) {
+      setup = again.setup
+      continue
+    }
+  }
+}
+
+fn attempt(module: Module, function: Size, setup: Setup) -> Explanation {
   definition = module.functions[function]
-  var symbols = Symbols()
-  state = setup.start(definition, edit symbols)
-  var analysis = Analysis { module, setup, symbols, state }
-  bound = analysis.run_block(definition.body, state).total().work()
+  source = module.lines[definition.line - 1..definition.last_line].join("\n")
+  start = setup.start(definition, source)
+  var analysis = Analysis { module, setup, symbols: start.symbols, state: start.state }
+  bound = analysis.run_block(definition.body, start.state).total().work()
   Explanation {
     bound,
     bound_text: analysis.symbols.text(bound),
-    assumptions: setup.describe(definition),
+    assumptions: start.assumptions,
     steps: analysis.steps,
   }
 }
@@ -96,4 +108,26 @@ fn Analysis.fresh_between(edit self, least: Linear, most: Linear) -> Linear {
   @state.facts.add(quantity.minus(least))
   @state.facts.add(most.minus(quantity))
   quantity
+}
+
+// Returns `then` where `condition` is at least 0, and `otherwise` elsewhere.
+fn Analysis.piecewise(edit self, condition: Linear, then: Linear, otherwise: Linear) -> Linear {
+  var yes = @state.facts.given(condition), no = @state.facts.given(condition.negated().offset(-1))
+  chosen = @fresh()
+  yes.equate(chosen, then)
+  no.equate(chosen, otherwise)
+  @state.facts = yes.either(no)
+  chosen
+}
+
+fn Analysis.larger(edit self, a: Linear, b: Linear) -> Linear {
+  if @state.facts.entails(a.minus(b)) { return a }
+  if @state.facts.entails(b.minus(a)) { return b }
+  @piecewise(a.minus(b), a, b)
+}
+
+fn Analysis.smaller(edit self, a: Linear, b: Linear) -> Linear {
+  if @state.facts.entails(a.minus(b)) { return b }
+  if @state.facts.entails(b.minus(a)) { return a }
+  @piecewise(a.minus(b), b, a)
 }

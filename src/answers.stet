@@ -6,7 +6,10 @@ import ./syntax { Module }
 pub type Answer = bounded(Explanation) | unknown(Unknown)
 
 pub fn find(module: Module, function: Size) -> Answer {
-  :bounded(analysis.explain(module, function, Setup {}) catch Unknown(unknown) {
+  var setup = Setup(module.functions[function])
+  explanation = analysis.explain(module, function, edit setup) catch Unknown(unknown) {
     return :unknown(unknown)
-  })
+  }
+
+  :bounded(explanation)
 }

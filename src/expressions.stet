@@ -38,7 +38,7 @@ fn Analysis.evaluate(edit self, expression: Expression) -> Value {
     :variable(variable) => @state.variables.get(variable) else fail Unreached {}
     :binary(operator, left, right) => {
       (first, second) = @evaluate_pair(left, right)
-      @arithmetic(operator, first, second)
+      @operate(operator, first, second, expression)
     }
     :comparison(_, _, _) | :opposite(_) => {
       var fork = @test(expression)
@@ -60,6 +60,13 @@ fn Analysis.evaluate(edit self, expression: Expression) -> Value {
       fork.no = @evaluate_on(fork.no, no, temporary(expression))
       @rejoin(fork, expression)
     }
+    :template(parts) => @formatted(@evaluate_all(parts), expression)
+    :display(kind, items) => @display(kind, items, expression)
+    :index(whole, key) => {
+      (first, second) = @evaluate_pair(whole, key)
+      @index(first, second, expression)
+    }
+    :slice(slice) => @slice(slice, expression)
     :unsupported(reason) => fail Unknown { line: expression.line, reason }
     else => fail unsupported(expression)
   }
@@ -116,7 +123,7 @@ fn Analysis.test(edit self, condition: Expression) -> Fork {
     }
     :comparison(relation, left, right) => {
       (first, second) = @evaluate_pair(left, right)
-      @compare_numbers(relation, first, second)
+      @compare(relation, first, second, condition)
     }
     else => {
       value = @evaluate(condition)

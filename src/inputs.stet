@@ -1,26 +1,153 @@
-// What the inputs of the function that's being explained are taken to be.
-import ./linear
+// What the inputs of the function that's being explained are taken to be. Each starts out small,
+// and becomes a collection when the code turns out to use it as one.
+import ./linear { Linear }
 import ./state { State }
 import ./symbols { Symbols }
-import ./syntax { Function }
-import ./values { Input }
+import ./syntax { Function, Kind }
+import ./values { Collection, Home, Input, Value }
 
-pub data Setup {}
+const max_depth = 4  // Stops code that walks a tree of lists from deepening its input forever.
 
-// Returns the state at the top of the function, with a symbol for each input's size.
-pub fn Setup.start(self, function: Function, edit symbols: Symbols) -> State {
-  var start = State {}
+const letters: List<Text> = ["n", "m", "k", "p", "q", "r", "u", "v", "w"]
+
+// Indexing and slicing work on both lists and strings, so without other evidence the name decides.
+const string_names: List<Text> = [
+  "s", "s1", "s2", "string", "text", "word", "sentence", "phrase", "pattern",
+]
+
+const identifier = ascii_set_where(c => c is 'a'..='z' | 'A'..='Z' | '0'..='9' | '_')
+
+// Weakest first. A deque has a list's methods, so those leave room for doubt.
+pub type Evidence = has_items | suggests(Kind) | shows(Kind)
+
+fn Evidence.strength(self) -> Int {
+  match self {
+    :has_items => 0
+    :suggests(_) => 1
+    :shows(_) => 2
+  }
+}
+
+pub data Setup { evidence: Map<Input, Evidence> = Map() }
+
+pub fn Setup.new(function: Function) -> Setup {
+  var setup = Setup {}
   for parameter in function.parameters {
-    name = parameter.variable.name
-    start.variables[parameter.variable] =
-      :number(linear.symbol(symbols.add_named(name)), [Input { parameter: name }])
+    for (path, kind) in parameter.annotated {
+      setup.evidence[Input { parameter: parameter.variable.name, path }] = :shows(kind)
+    }
+  }
+
+  setup
+}
+
+fn Setup.kind(self, input: Input) -> Kind? {
+  match try @evidence.get(input) {
+    :suggests(kind) | :shows(kind) => kind
+    :has_items => if input.path.is_empty() and string_names.has(input.parameter) {
+      :text
+    } else {
+      :list
+    }
+  }
+}
+
+// Returns whether that changed what any of the inputs is taken to be.
+pub fn Setup.learn(edit self, inputs: [Input], evidence: Evidence) -> Bool {
+  var has_changed = false
+  for input in inputs {
+    if input.path.size >= max_depth { continue }
+    if @evidence.get(input) is some(known) and known.strength() >= evidence.strength() { continue }
+    before = @kind(input)
+    @evidence[input] = evidence
+    if @kind(input) != before { has_changed = true }
+  }
+
+  has_changed
+}
+
+// Picks a letter that doesn't mean something else in the student's code.
+pub fn free_letter(source: Str, symbols: Symbols, meaning: Str) -> Text {
+  var names = Set<Text>(), at = 0
+  while at < source.size {
+    end = source.bytes.skip(at, identifier)
+    if end > at { names.add(source[at..end]) }
+    at = end + 1
+  }
+
+  lines = source.lines().map(line => line.replace(" ", ""))
+  unused = letters.filter(letter => not symbols.is_in_use(letter))
+  unused.first_where(letter => lines.has("{letter}={meaning}"))
+    else unused.first_where(letter => not names.has(letter))
+    else "size"
+}
+
+// The state at the top of the function, and the same in words.
+pub data Start {
+  state: State = State {},
+  symbols: Symbols = Symbols(),
+  assumptions: List<Text> = [],
+}
+
+// Returns the value of an input, and a description such as "list of n small items".
+fn Start.build(edit self, setup: Setup, source: Str, input: Input) -> (Value, Text) {
+  kind = setup.kind(input) else return (:scalar([input]), "small items")
+  is_item = not input.path.is_empty()
+  meaning = "len({input.parameter}{"[0]".repeat(input.path.size)})"
+  symbol = @symbols.add_named(free_letter(source, @symbols, meaning))
+  size = linear.symbol(symbol)
+  @state.facts.add(size)
+
+  var item: Value = :nothing, contents = "characters"
+  if kind is :dict {
+    (key, keys) = @build(setup, source, input.inner(:key))
+    (value, held) = @build(setup, source, input.inner(:item))
+    item = :tuple([key, value])
+    contents = "entries (from {keys} to {held})"
+  } else if kind is not :text {
+    (value, held) = @build(setup, source, input.inner(:item))
+    item = value
+    contents = held
+  }
+
+  collection = Collection {
+    kind,
+    size,
+    item,
+    homes: [Home { site: -1 - symbol }],
+    origins: [input],
+  }
+
+  (
+    :collection(collection),
+    "{kind.noun}{if is_item { "s of at most" } else { " of" }} {@symbols.name(symbol)} {contents}",
+  )
+}
+
+pub fn Setup.start(self, function: Function, source: Str) -> Start {
+  var start = Start {}, small = List<Text>()
+  for parameter in function.parameters {
+    input = Input { parameter: parameter.variable.name }
+    if @kind(input) is not none {
+      (value, description) = start.build(self, source, input)
+      start.state.variables[parameter.variable] = value
+      start.assumptions.push("`{input.parameter}` is a {description}.")
+      continue
+    }
+
+    small.push("`{input.parameter}`")
+    start.state.variables[parameter.variable] = if parameter.is_float {
+      :scalar([input])
+    } else {
+      :number(linear.symbol(start.symbols.add_named(input.parameter)), [input])
+    }
+  }
+
+  match small {
+    [] => {}
+    [only] => start.assumptions.push("{only} is a number, or another small value.")
+    else => start.assumptions.push("{small.join(", ")} are numbers, or other small values.")
   }
 
   start
-}
-
-pub fn Setup.describe(self, function: Function) -> List<Text> {
-  function.parameters.map(
-    parameter => "`{parameter.variable.name}` is a number, or another small value."
-  )
 }

@@ -60,7 +60,7 @@ pub fn text(module: Module, function: Size, answer: Answer) -> Text {
   name = printable(module.functions[function].name)
   match answer {
     :bounded(explanation) => {
-      assumptions = explanation.assumptions.map(assumption => wrapped(assumption)).join("")
+      assumptions = wrapped(explanation.assumptions.join(" "))
       "{name}: {printable(explanation.bound_text)}\n{assumptions}\n{steps_text(module, explanation.steps)}"
     }
     :unknown(unknown) => {

@@ -116,7 +116,7 @@ fn Analysis.assign(edit self, target: Expression, value: Value) {
 
 fn Analysis.update(edit self, target: Expression, operator: Operator, operand: Expression) {
   (left, right) = @evaluate_pair(target, operand)
-  value = @arithmetic(operator, left, right)
+  value = @operate(operator, left, right, target)
   @assign(target, value)
 }
 

@@ -7,6 +7,10 @@ const max_nesting = 8  // Stops `x = [x]` in a loop from growing forever.
 // A parameter of the function that's being explained, or something inside one.
 pub data Input { parameter: Text, path: List<Part> = [] }
 
+pub fn Input.inner(self, part: Part) -> Input {
+  Input { parameter: @parameter, path: @path + [part] }
+}
+
 // Says where a collection was made. Two values can only be the same object if they share a home.
 // `call` is the call that returned it, and `is_old` means that an earlier trip or call made it.
 pub data Home { site: Int, call: Int? = none, is_old: Bool = false }
