@@ -1,5 +1,5 @@
 // Follows a function line by line with symbols in place of its inputs, and adds up what it costs.
-part statements, expressions, arithmetic, collections
+part statements, expressions, arithmetic, collections, changes, methods
 
 import ./cost { Cost }
 import ./facts { Facts }
@@ -8,7 +8,7 @@ import ./inputs { Evidence, Setup }
 import ./linear { Linear }
 import ./state { State }
 import ./symbols { Extent, Symbols }
-import ./syntax { Expression, Kind, Module, Operator, Relation, Statement, Variable }
+import ./syntax { Arguments, Expression, Kind, Module, Operator, Relation, Statement, Variable }
 import ./values { Collection, Home, Input, Value }
 
 // Loops and calls are followed more than once, so some code would take years without a limit on

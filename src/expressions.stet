@@ -67,6 +67,7 @@ fn Analysis.evaluate(edit self, expression: Expression) -> Value {
       @index(first, second, expression)
     }
     :slice(slice) => @slice(slice, expression)
+    :method(receiver, name, arguments) => @call_method(receiver, name, arguments, expression)
     :unsupported(reason) => fail Unknown { line: expression.line, reason }
     else => fail unsupported(expression)
   }

@@ -80,10 +80,8 @@ fn Analysis.run_statement(edit self, statement: Statement, take start: State) ->
 fn Analysis.perform(edit self, statement: Statement) -> Flow {
   match statement.action {
     :evaluate(expression) => _ = @evaluate(expression)
-    :assign(targets, expression) => {
-      value = @evaluate(expression)
-      for target in targets { @assign(target, value) }
-    }
+    :assign(targets, expression) =>
+      @assign_all(targets, List.filled(targets.size, @evaluate(expression)))
     :update(target, operator, operand) => @update(target, operator, operand)
     :branch(condition, yes, no) => return @branch(condition, yes, no)
     :repeat(_) => fail Unknown { line: statement.line, reason: "loops aren't supported" }
@@ -101,23 +99,6 @@ fn Analysis.perform(edit self, statement: Statement) -> Flow {
   }
 
   @leave_by(:next)
-}
-
-fn Analysis.assign(edit self, target: Expression, value: Value) {
-  match target.form {
-    :variable(variable) => @state.variables[variable] = value
-    :unsupported(reason) => fail Unknown { line: target.line, reason }
-    else => fail Unknown {
-      line: target.line,
-      reason: "assigning to `{target.text}` isn't supported",
-    }
-  }
-}
-
-fn Analysis.update(edit self, target: Expression, operator: Operator, operand: Expression) {
-  (left, right) = @evaluate_pair(target, operand)
-  value = @operate(operator, left, right, target)
-  @assign(target, value)
 }
 
 fn Analysis.run_side(edit self, edit flow: Flow, body: [Statement], start: Path) -> Cost {

@@ -162,7 +162,11 @@ pub fn Value.as_item(self) -> Value {
 }
 
 // Passes every collection in it, outermost first, and whether that's the item of another.
-pub fn Value.edit_collections(edit self, change: fn(edit Collection, Bool), is_item: Bool = false) {
+pub fn Value.edit_collections<E>(
+  edit self,
+  change: fn(edit Collection, Bool) fails E,
+  is_item: Bool = false,
+) {
   match edit self {
     :tuple(parts) => for edit part in parts { part.edit_collections(change, is_item) }
     :collection(collection) => {
