@@ -1,5 +1,5 @@
 // Follows a function line by line with symbols in place of its inputs, and adds up what it costs.
-part statements, expressions, arithmetic, collections, changes, methods
+part statements, expressions, arithmetic, collections, changes, methods, sources, builtins
 
 import ./cost { Cost }
 import ./facts { Facts }
@@ -40,6 +40,7 @@ type Analysis {
   setup: Setup,
   symbols: Symbols,
   state: State,
+  longest_word: Linear?,
   cost: Cost = Cost {},  // What the current statement has cost so far.
   steps: List<Step> = [],
   line: Int = 0,
@@ -61,7 +62,14 @@ fn attempt(module: Module, function: Size, setup: Setup) -> Explanation {
   definition = module.functions[function]
   source = module.lines[definition.line - 1..definition.last_line].join("\n")
   start = setup.start(definition, source)
-  var analysis = Analysis { module, setup, symbols: start.symbols, state: start.state }
+  var analysis = Analysis {
+    module,
+    setup,
+    symbols: start.symbols,
+    state: start.state,
+    longest_word: start.longest_word,
+  }
+
   bound = analysis.run_block(definition.body, start.state).total().work()
   Explanation {
     bound,

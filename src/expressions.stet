@@ -68,6 +68,7 @@ fn Analysis.evaluate(edit self, expression: Expression) -> Value {
     }
     :slice(slice) => @slice(slice, expression)
     :method(receiver, name, arguments) => @call_method(receiver, name, arguments, expression)
+    :builtin(name, arguments) => @call_builtin(name, arguments, expression)
     :unsupported(reason) => fail Unknown { line: expression.line, reason }
     else => fail unsupported(expression)
   }
@@ -109,6 +110,11 @@ fn Analysis.test_on(edit self, take start: Path, condition: Expression) -> Fork 
   }
 }
 
+// Whether `in` finds its answer there without a search.
+fn is_looked_up(place: Expression) -> Bool {
+  place.form is :builtin("range", _) | :method(_, "keys", _)
+}
+
 fn Analysis.test(edit self, condition: Expression) -> Fork {
   match condition.form {
     :opposite(inner) => @test(inner).opposite()
@@ -121,6 +127,12 @@ fn Analysis.test(edit self, condition: Expression) -> Fork {
       first = @test(left)
       second = @test_on(first.no, right)
       Fork { yes: @join(first.yes, second.yes), no: second.no }
+    }
+    :comparison(:member, left, right) if is_looked_up(right) => {
+      @state.variables[temporary(left)] = @evaluate(left)
+      _ = @gather(right)
+      @charge(@weight(@release(temporary(left)), condition), condition, "hashes its key")
+      @undecided()
     }
     :comparison(relation, left, right) => {
       (first, second) = @evaluate_pair(left, right)

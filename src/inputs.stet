@@ -28,7 +28,7 @@ fn Evidence.strength(self) -> Int {
   }
 }
 
-pub data Setup { evidence: Map<Input, Evidence> = Map() }
+pub data Setup { evidence: Map<Input, Evidence> = Map(), splits_words: Bool = false }
 
 pub fn Setup.new(function: Function) -> Setup {
   var setup = Setup {}
@@ -87,6 +87,7 @@ pub data Start {
   state: State = State {},
   symbols: Symbols = Symbols(),
   assumptions: List<Text> = [],
+  longest_word: Linear? = none,
 }
 
 // Returns the value of an input, and a description such as "list of n small items".
@@ -147,6 +148,15 @@ pub fn Setup.start(self, function: Function, source: Str) -> Start {
     [] => {}
     [only] => start.assumptions.push("{only} is a number, or another small value.")
     else => start.assumptions.push("{small.join(", ")} are numbers, or other small values.")
+  }
+
+  if @splits_words {
+    longest = start.symbols.add_named(free_letter(source, start.symbols, ""))
+    start.longest_word = linear.symbol(longest)
+    start.state.facts.add(linear.symbol(longest))
+    start.assumptions.push(
+      "The pieces that `split` gives have at most {start.symbols.name(longest)} characters."
+    )
   }
 
   start

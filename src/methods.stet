@@ -21,11 +21,19 @@ fn Analysis.call_method(
   expression: Expression,
 ) -> Value {
   evidence = method_evidence(name) else fail unsupported(expression)
-  if not arguments.named.is_empty() { fail unsupported(expression) }
-  var given = @evaluate_all([receiver] + arguments.positional)
-  whole = given.remove(0)
-  @learn(whole.origins(), evidence)
-  collection = @as_collection(whole, expression)
+  if not arguments.named.is_empty() and name != "sort" { fail unsupported(expression) }
+  _ = @hold_collection(receiver, evidence)
+  given: List<Value> = match (name, arguments.positional[..]) {
+    ("join", [source]) => [:collection(@gather(source))]
+    else => @evaluate_all(arguments.positional)
+  }
+
+  collection = @as_collection(@release(temporary(receiver)), expression)
+  if name == "sort" and given.is_empty() {
+    @charge_sort(collection, arguments.named, expression)
+    return values.opaque()
+  }
+
   if name == "copy" and given.is_empty() {
     @charge(@bound(collection.size, expression), expression, "copies every item")
     return made(expression, collection.kind, collection.size, collection.item)
@@ -174,6 +182,11 @@ fn Analysis.string_method(
       @charge(@bound(size, expression), expression, "builds a new string")
       values.string(size)
     }
+    ("split", [] | [_]) => {
+      if given is [separator] { @charge_search(text, separator, expression) }
+      @split(text, expression)
+    }
+    ("join", [:collection(parts)]) => @join_strings(text, parts, expression)
     ("format", _) if text.size.as_number() is not none => @formatted(given, expression)
     else => fail unsupported(expression)
   }

@@ -163,7 +163,7 @@ fn Symbols.limit_extent(self, limit: Limit, case: Case, scope: Symbol) -> Extent
 // Returns the lowest bound that it finds. Of two that can't be compared, it takes the one with
 // newer symbols, which is O(i) and not O(n) for a loop's variable.
 pub fn Symbols.upper_in_case(self, quantity: Linear, case: Case, scope: Symbol) -> Extent? {
-  if quantity.as_number() is not none { return Extent { exact: quantity } }
+  if quantity.as_number() is not none { return Extent { exact: copy quantity } }
   var is_allowed = Map<Symbol, Bool>()
   groups = case.limits(quantity, symbol => {
     is_allowed.get_or_insert_by(symbol, () => (@extent(symbol, scope) catch _ { none }) is not none)

@@ -1,0 +1,37 @@
+import ./helpers { bound, explained }
+
+test "built-in functions that go through their argument" {
+  call = each("sum(xs)", "max(xs)", "any(xs)", "list(xs)", "set(xs)", "print(xs)", "str(xs[:])")
+  expect bound("def f(xs: list): return {call}") == "O(n)"
+}
+
+test "ranges and views" {
+  expect bound("def f(n): return range(n)") == "O(1)"
+  expect bound("def f(n, x): return x in range(n)") == "O(1)"
+  expect bound("def f(n): return sum(range(0, n * n, 2))") == "O(n^2)"
+  expect bound("def f(n): return sum(range(n, 0, -1))") == "O(n)"
+  expect bound("def f(n): return sum(range(int(n ** 0.5)))") == "O(sqrt(n))"
+  expect bound("def f(d): return list(enumerate(d.values()))") == "O(n)"
+  expect bound("def f(d, x): return x in d.keys()") == "O(1)"
+  expect bound("def f(xs): return list(zip(xs, [1, 2]))") == "O(1)"
+}
+
+test "sorting" {
+  expect bound("def f(xs): return sorted(xs, reverse=True)") == "O(n log n)"
+  expect bound("def f(xs: list[str]): xs.sort()") == "O(n * m log n)"
+  expect bound("def f(xs): xs.sort(key=len)") == "O(n log n)"
+  expect bound("def f(xs): xs.sort(key=lambda x: xs.count(x))") == "O(n^2)"
+  expect bound("def f(xs, ys): xs.sort(key=lambda x: ys.append(x))") == "unknown at line 1"
+}
+
+test "joining and splitting" {
+  expect bound("def f(words): return ' '.join(words)") == "O(n * m)"
+  expect bound("def f(s): return ''.join(reversed(s))") == "O(n)"
+  expect explained("def f(line): return set(line.split())")
+    .contains("gives have at most m characters")
+}
+
+test "what isn't known is unknown" {
+  call = each("sum(range(max(xs)))", "map(str, xs)", "sum([xs, xs], [])", "eval(xs)", "zip(xs, xs)")
+  expect bound("def f(xs):\n  return {call}") == "unknown at line 2"
+}
