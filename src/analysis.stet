@@ -1,7 +1,8 @@
 // Follows a function line by line with symbols in place of its inputs, and adds up what it costs.
-part statements, expressions, arithmetic, collections, changes, methods, sources, builtins
+part statements, expressions, arithmetic, collections, changes, methods, sources, builtins, loops
 
 import ./cost { Cost }
+import ./cycle { Cycle }
 import ./facts { Facts }
 import ./growth { Growth, Pace, Symbol, unit }
 import ./inputs { Evidence, Setup }
@@ -96,6 +97,13 @@ fn Analysis.join(edit self, take a: Path, take b: Path) -> Path {
 fn Analysis.remark(edit self, text: Str) {
   @steps.push(Step { depth: @depth, content: :remark(text) })
 }
+
+// A point in the explanation to go back to, when code has to be followed again.
+data Mark { steps: Size }
+
+fn Analysis.mark(self) -> Mark { Mark { steps: @steps.size } }
+
+fn Analysis.rewind(edit self, mark: Mark) { @steps.truncate(mark.steps) }
 
 fn unsupported(expression: Expression) -> Unknown {
   Unknown { line: expression.line, reason: "`{expression.text}` isn't a supported pattern" }

@@ -9,8 +9,8 @@ type Supply =
   | tuples(List<Supply>)
 
 // It gives at most `count` items, and none if that's negative. Its collections are held until it's
-// closed.
-data Source { count: Linear, supply: Supply, held: List<Variable> = [] }
+// closed, each with the size that it had.
+data Source { count: Linear, supply: Supply, held: List<(Variable, Linear)> = [] }
 
 fn Analysis.range_argument(edit self, value: Value, expression: Expression) -> Linear {
   :number(number, _) = value else fail no_bound(expression)
@@ -100,14 +100,14 @@ fn Analysis.open(edit self, expression: Expression) -> Source {
       return Source {
         count: collection.size,
         supply: :entries(temporary(dict), part),
-        held: [temporary(dict)],
+        held: [(temporary(dict), collection.size)],
       }
     }
     else => {}
   }
 
   count = @hold_collection(expression, :has_items).size
-  Source { count, supply: :items(temporary(expression)), held: [temporary(expression)] }
+  Source { count, supply: :items(temporary(expression)), held: [(temporary(expression), count)] }
 }
 
 // Stands for any of the items.
@@ -130,6 +130,9 @@ fn Analysis.any_supplied(self, supply: Supply) -> Value {
 fn Analysis.gather(edit self, expression: Expression) -> Collection {
   source = @open(expression)
   item = @any_supplied(source.supply)
-  for variable in source.held { _ = @release(variable) }
+  for (held, size) in source.held {
+    if @release(held) is :collection(now) and now.size != size { fail unsupported(expression) }
+  }
+
   Collection { kind: :list, size: @larger(source.count, linear.number(0)), item }
 }

@@ -84,7 +84,7 @@ fn Analysis.perform(edit self, statement: Statement) -> Flow {
       @assign_all(targets, List.filled(targets.size, @evaluate(expression)))
     :update(target, operator, operand) => @update(target, operator, operand)
     :branch(condition, yes, no) => return @branch(condition, yes, no)
-    :repeat(_) => fail Unknown { line: statement.line, reason: "loops aren't supported" }
+    :repeat(code) => return @repeat(code)
     :give(expression) => {
       _ = @evaluate(expression)
       return @leave_by(:returned)

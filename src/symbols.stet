@@ -20,6 +20,7 @@ pub type Symbols {
   names: Map<Symbol, Text> = Map(),
   pub readonly next: Symbol = 0,
   measured: List<Symbol> = [],
+  reserved: Set<Symbol> = Set(),
 }
 
 pub fn Symbols.new() -> Symbols { Symbols {} }
@@ -31,14 +32,17 @@ pub fn Symbols.add(edit self, role: Role = :hidden) -> Symbol {
   symbol
 }
 
-pub fn Symbols.is_in_use(self, name: Str) -> Bool { @measured.any(symbol => @name(symbol) == name) }
+pub fn Symbols.is_in_use(self, name: Str) -> Bool {
+  @measured.any(symbol => @reserved.has(symbol) and @name(symbol) == name)
+}
 
 // Adds a measured symbol. If its name is in use, as n is in `while n > 1: n //= 2`, it becomes n'.
-pub fn Symbols.add_named(edit self, name: Str) -> Symbol {
+pub fn Symbols.add_named(edit self, name: Str, is_reserved: Bool = true) -> Symbol {
   var unused = "{name}"
   while @is_in_use(unused) { unused.add("'") }
   symbol = @add(:measured)
   @rename(symbol, unused)
+  if is_reserved { @reserved.add(symbol) }
   symbol
 }
 
@@ -46,7 +50,7 @@ pub fn Symbols.rename(edit self, symbol: Symbol, name: Str) { @names[symbol] = n
 
 pub fn Symbols.name(self, symbol: Symbol) -> Text { @names.get(symbol) else "?" }
 
-pub fn Symbols.has_name(self, symbol: Symbol) -> Bool { @names.has(symbol) }
+pub fn Symbols.is_measured(self, symbol: Symbol) -> Bool { @measured.has(symbol) }
 
 pub fn Symbols.text(self, growth: Growth) -> Text { growth.text(symbol => @name(symbol)) }
 

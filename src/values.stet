@@ -66,6 +66,8 @@ pub fn unify(a: Value, b: Value, depth: Int = 0) -> Value {
   match (a, b) {
     (:nothing, :nothing) => :nothing
     (:nothing, :near(_)) | (:near(_), :nothing) => opaque()
+    (:nothing, :tuple(parts)) | (:tuple(parts), :nothing) =>
+      :tuple(parts.map(part => unify(:nothing, part, depth + 1)))
     (:nothing, only) | (only, :nothing) => unify(only, only, depth)
     (:number(number, _), :number(_, _)) => :number(number, origins)
     (:near(x), :near(y)) if x == y => a
