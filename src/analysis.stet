@@ -1,5 +1,14 @@
 // Follows a function line by line with symbols in place of its inputs, and adds up what it costs.
-part statements, expressions, arithmetic, collections, changes, methods, sources, builtins, loops
+part statements
+part expressions
+part arithmetic
+part collections
+part changes
+part methods
+part sources
+part builtins
+part loops
+part progress
 
 import ./cost { Cost }
 import ./cycle { Cycle }
@@ -47,6 +56,7 @@ type Analysis {
   line: Int = 0,
   depth: Int = 0,
   effort: Int = 0,
+  gaps: List<Linear> = [],  // The difference between the two sides of each comparison so far.
   square_roots: Map<Symbol, Linear> = Map(),
 }
 
@@ -99,11 +109,14 @@ fn Analysis.remark(edit self, text: Str) {
 }
 
 // A point in the explanation to go back to, when code has to be followed again.
-data Mark { steps: Size }
+data Mark { steps: Size, gaps: Size }
 
-fn Analysis.mark(self) -> Mark { Mark { steps: @steps.size } }
+fn Analysis.mark(self) -> Mark { Mark { steps: @steps.size, gaps: @gaps.size } }
 
-fn Analysis.rewind(edit self, mark: Mark) { @steps.truncate(mark.steps) }
+fn Analysis.rewind(edit self, mark: Mark) {
+  @steps.truncate(mark.steps)
+  @gaps.truncate(mark.gaps)
+}
 
 fn unsupported(expression: Expression) -> Unknown {
   Unknown { line: expression.line, reason: "`{expression.text}` isn't a supported pattern" }

@@ -145,6 +145,7 @@ fn Analysis.square_root(edit self, number: Linear) -> Linear {
 // Splits on whether low + gap <= high.
 fn Analysis.is_ordered(edit self, low: Linear, high: Linear, gap: Int) -> Fork {
   (low_root, high_root) = (@room_for_root(low, high), @room_for_root(high, low))
+  @gaps.push(high.minus(low))
   margin = high.minus(low).offset(-gap)
   var fork = @fork(@state.facts.given(margin), @state.facts.given(margin.negated().offset(-1)))
   if low_root is some(fact) { fork.yes.state.facts.add(fact) }

@@ -5,6 +5,7 @@
 import ./facts { Case }
 import ./growth { Growth, Symbol }
 import ./linear { Linear }
+import ./relations
 import ./state { State }
 import ./symbols { Extent, Symbols }
 import ./syntax { Variable }
@@ -136,6 +137,62 @@ pub fn Cycle.settle(edit self, arrivals: [State], edit symbols: Symbols) -> Bool
   false
 }
 
+// Whether `sum` means something at the top of every trip, and changes between them.
+pub fn Cycle.is_about_carried(self, sum: Linear) -> Bool {
+  inner = sum.terms.filter(term => term.0 >= @scope)
+  not inner.is_empty() and inner.all(term => @carried.any(slot => slot.symbol == term.0))
+}
+
+pub fn Cycle.at_entry(self, sum: Linear) -> Linear {
+  sum.substitute(Map.of(@carried, slot => (slot.symbol, slot.initial)))
+}
+
+// Writes the carried part of `sum` with the student's names.
+pub fn Cycle.carried_text(self, sum: Linear) -> Text {
+  names = Map.of(@carried, slot => (slot.symbol, slot.name))
+  var part = linear.number(0)
+  for slot in @carried {
+    part = part.plus(slot.now().times(sum.coefficient(slot.symbol)))
+  }
+
+  part.text(symbol => names.get(symbol) else panic("it's carried"))
+}
+
+fn assuming(arrivals: [State], facts: [Linear]) -> List<State> {
+  var narrowed = copy arrivals
+  for edit arrival in narrowed {
+    for fact in facts { arrival.facts.add(fact) }
+  }
+
+  narrowed
+}
+
+// Once it has settled, this finds and returns more facts that hold on every trip: that one side of
+// a comparison never passes the other by more than 1, and that some quantities change in step.
+pub fn Cycle.learn(edit self, arrivals: [State], gaps: [Linear]) -> List<Linear> {
+  var candidates = List<Linear>()
+  for gap in gaps.filter(gap => @is_about_carried(gap)) {
+    for side in [gap, gap.negated()] {
+      candidates.push_unique(side)
+      candidates.push_unique(side.offset(1))
+    }
+  }
+
+  // These may hold now, with the others' help.
+  if not candidates.is_empty() { candidates.append(@simple_candidates()) }
+  var learned = @true_at(candidates, [@entry]).filter(fact => not @head.facts.entails(fact))
+  loop {
+    kept = @true_at(learned, assuming(arrivals, learned))
+    if kept.size == learned.size { break }
+    learned = kept
+  }
+
+  in_step = relations.find(@carried, @moves(assuming(arrivals, learned)))
+  learned.append(in_step.filter(fact => not @invariants.has(fact)))
+  @assume(@invariants + learned)
+  learned
+}
+
 // Returns an upper bound for sign * slot, if there's one in terms of what has been bounded so far.
 // In each case it's either set to something bounded, or moves by a bounded step.
 fn Cycle.reach(
@@ -168,7 +225,7 @@ fn Cycle.reach(
 // One way back to the start: what's known there, and what each carried symbol becomes.
 pub data Move { case: Case, values: Map<Symbol, Linear> }
 
-fn Move.next(self, slot: Carried) -> Linear {
+pub fn Move.next(self, slot: Carried) -> Linear {
   @values.get(slot.symbol) else panic("it has every carried symbol")
 }
 

@@ -154,7 +154,8 @@ fn Analysis.fork(self, take yes: Facts, take no: Facts) -> Fork {
 
 fn Analysis.undecided(self) -> Fork { Fork { yes: @path(), no: @path() } }
 
-fn Analysis.is_zero(self, quantity: Linear) -> Fork {
+fn Analysis.is_zero(edit self, quantity: Linear) -> Fork {
+  @gaps.push(quantity)
   known = @state.facts
   @fork(
     known.given(quantity).given(quantity.negated()),
@@ -162,7 +163,7 @@ fn Analysis.is_zero(self, quantity: Linear) -> Fork {
   )
 }
 
-fn Analysis.truth(self, value: Value) -> Fork {
+fn Analysis.truth(edit self, value: Value) -> Fork {
   match value {
     :number(number, _) => @is_zero(number).opposite()
     :collection(collection) if not collection.may_be_scalar => @is_zero(collection.size).opposite()

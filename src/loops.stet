@@ -13,6 +13,13 @@ fn Trip.arrivals(self) -> List<State> {
   if @again is some(path) { [path.state] } else { [] }
 }
 
+fn Trip.add_facts(edit self, facts: [Linear]) {
+  for fact in facts {
+    if edit @again is some(path) { path.state.facts.add(fact) }
+    for _, edit path in @exits.exits { path.state.facts.add(fact) }
+  }
+}
+
 // How many trips there are, and why.
 data Trips {
   count: Growth,
@@ -104,10 +111,7 @@ fn Analysis.for_trips(
   }
 
   count = @symbols.upper(source.count, cycle.entry.facts)?.growth else fail no_bound(expression)
-  Trips {
-    count,
-    reason: "`{expression.text}` gives {@symbols.text(count)} items, so there are that many trips.",
-  }
+  Trips { count, reason: "Each trip takes one item from `{expression.text}`" }
 }
 
 // Returns what all of the trips cost, and says how they add up.
@@ -154,14 +158,7 @@ fn Analysis.limits_text(self, work: Growth, cycle: Cycle) -> Text {
 }
 
 // Returns the ways out of the whole loop. It's none if their costs depend on something unbounded.
-fn Analysis.leave_loop(
-  edit self,
-  trip: Trip,
-  trips: Trips,
-  count: Linear,
-  cycle: Cycle,
-  known: [Linear],
-) -> Flow? {
+fn Analysis.leave_loop(edit self, trip: Trip, trips: Trips, count: Linear, cycle: Cycle) -> Flow? {
   var repeated = Cost {}, flow = Flow {}
   if trip.again is some(again) {
     repeated = again.cost.repeated(count, try @sum_trips(again.cost.work(), trips, trip, cycle))
@@ -173,7 +170,6 @@ fn Analysis.leave_loop(
       route.work = try @symbols.resolve(route.work, cycle.scope)
     }
 
-    for fact in known { path.state.facts.add(fact) }
     @add_exit(edit flow, exit, Path { state: path.state, cost: repeated.then(path.cost) })
   }
 
@@ -194,7 +190,8 @@ fn Analysis.settled_trip(
     @cost = Cost {}
     trip = match (code.header, source) {
       (:for_each(target, _), some(items)) => @for_trip(target, items, code.body)
-      else => fail Unknown { line: @line, reason: "`while` isn't supported" }
+      (:while_true(condition), _) => @run_body(code.body, @test_on(@path(), condition))
+      (:for_each(_, _), none) => panic("a `for` has a source")
     }
 
     if cycle.settle(trip.arrivals(), edit @symbols) { return trip }
@@ -206,21 +203,27 @@ fn Analysis.run_trips(edit self, code: syntax.Loop, source: Source?, counter: Va
   var cycle = Cycle(@state, counter, edit @symbols)
   mark = @mark()
   loop {
-    trip = @settled_trip(code, source, edit cycle, mark)
+    var trip = @settled_trip(code, source, edit cycle, mark)
+    trip.add_facts(cycle.learn(trip.arrivals(), @gaps[mark.gaps..]))
     moves = cycle.moves(trip.arrivals())
     var pending = copy cycle.carried
     trips = match (code.header, source) {
       (:for_each(_, expression), some(items)) => @for_trips(expression, items, cycle, trip)
-      else => fail Unknown { line: @line, reason: "`while` isn't supported" }
+      (:while_true(condition), _) => {
+        // The limit that the loop runs up to may itself be changing.
+        cycle.bound_slots(edit pending, moves, none, edit @symbols)
+        @while_trips(condition, cycle, trip, mark)
+      }
+      (:for_each(_, _), none) => panic("a `for` has a source")
     }
 
     cycle.bound_slots(edit pending, moves, trips.count, edit @symbols)
-    known = cycle.distances(moves, trips.count, edit @symbols)
-    if @leave_loop(trip, trips, source?.count else linear.number(1), cycle, known) is some(flow) {
+    trip.add_facts(cycle.distances(moves, trips.count, edit @symbols))
+    if @leave_loop(trip, trips, source?.count else linear.number(1), cycle) is some(flow) {
       reason = if trip.again is none {
         "The loop never goes round a second time."
       } else {
-        trips.reason
+        "{trips.reason}, so there are {@symbols.text(trips.count)} trips."
       }
 
       @steps.insert(mark.steps, Step { depth: @depth, content: :remark(reason) })
