@@ -8,7 +8,7 @@ part methods
 part sources
 part builtins
 part loops
-part progress
+part progress, calls
 
 import ./cost { Cost }
 import ./cycle { Cycle }
@@ -55,6 +55,8 @@ type Analysis {
   steps: List<Step> = [],
   line: Int = 0,
   depth: Int = 0,
+  is_quiet: Bool = false,  // A comprehension's statements aren't lines of their own.
+  frames: List<Frame> = [],
   effort: Int = 0,
   gaps: List<Linear> = [],  // The difference between the two sides of each comparison so far.
   square_roots: Map<Symbol, Linear> = Map(),
@@ -77,11 +79,11 @@ fn attempt(module: Module, function: Size, setup: Setup) -> Explanation {
     module,
     setup,
     symbols: start.symbols,
-    state: start.state,
+    state: State { facts: start.state.facts },
     longest_word: start.longest_word,
   }
 
-  bound = analysis.run_block(definition.body, start.state).total().work()
+  bound = analysis.run_function(function, start.state.variables).cost.work()
   Explanation {
     bound,
     bound_text: analysis.symbols.text(bound),

@@ -31,6 +31,8 @@ fn Analysis.evaluate_pair(edit self, left: Expression, right: Expression) -> (Va
 }
 
 fn Analysis.evaluate(edit self, expression: Expression) -> Value {
+  max_depth 300
+
   match expression.form {
     :integer(number) => values.whole(linear.number(number))
     :other_constant => values.opaque()
@@ -69,8 +71,19 @@ fn Analysis.evaluate(edit self, expression: Expression) -> Value {
     :slice(slice) => @slice(slice, expression)
     :method(receiver, name, arguments) => @call_method(receiver, name, arguments, expression)
     :builtin(name, arguments) => @call_builtin(name, arguments, expression)
+    :call(function, arguments) => @call(function, arguments, expression)
+    :comprehension(comprehension) => {
+      if comprehension.is_lazy {
+        fail Unknown {
+          line: expression.line,
+          reason: "a generator is only supported inside a call such as `sum` or `join`",
+        }
+      }
+
+      @comprehend(comprehension, expression)
+    }
     :unsupported(reason) => fail Unknown { line: expression.line, reason }
-    else => fail unsupported(expression)
+    :key_function(_, _) => fail unsupported(expression)
   }
 }
 

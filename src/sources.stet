@@ -128,6 +128,10 @@ fn Analysis.any_supplied(self, supply: Supply) -> Value {
 
 // Returns a list of what `expression` would give, and doesn't charge for making it.
 fn Analysis.gather(edit self, expression: Expression) -> Collection {
+  if expression.form is :comprehension(comprehension) and comprehension.is_lazy {
+    return @as_collection(@comprehend(comprehension, expression), expression)
+  }
+
   source = @open(expression)
   item = @any_supplied(source.supply)
   for (held, size) in source.held {

@@ -47,6 +47,8 @@ fn Analysis.run_block(edit self, body: [Statement], take start: State) -> Flow {
 
 // Runs a statement, and adds its line to the explanation.
 fn Analysis.run_statement(edit self, statement: Statement, take start: State) -> Flow {
+  max_depth 300
+
   line = statement.line
   @effort += 1
   if @effort > max_effort {
@@ -54,9 +56,12 @@ fn Analysis.run_statement(edit self, statement: Statement, take start: State) ->
   }
 
   (outer_line, depth, row) = (@line, @depth, @steps.size)
-  @steps.push(Step { depth, content: :line(line, "") })
-  @line = line
-  @depth += 1
+  if not @is_quiet {
+    @steps.push(Step { depth, content: :line(line, "") })
+    @line = line
+    @depth += 1
+  }
+
   @state = start
   @cost = Cost {}
   flow = @perform(statement) catch failure {
@@ -67,13 +72,17 @@ fn Analysis.run_statement(edit self, statement: Statement, take start: State) ->
       }
       linear.TooLarge(_) => fail Unknown { line, reason: "its numbers are too large to follow" }
       growth.TooSteep(_) => fail Unknown { line, reason: "it grows too steeply to write down" }
+      TooDeep(_) => fail Unknown { line, reason: "it's inside too many calls to follow" }
       else => fail failure
     }
   }
 
   @line = outer_line
   @depth = depth
-  @steps[row].content = :line(line, @symbols.text(flow.total().work()))
+  if not @is_quiet {
+    @steps[row].content = :line(line, @symbols.text(flow.total().work()))
+  }
+
   flow
 }
 
@@ -86,8 +95,11 @@ fn Analysis.perform(edit self, statement: Statement) -> Flow {
     :branch(condition, yes, no) => return @branch(condition, yes, no)
     :repeat(code) => return @repeat(code)
     :give(expression) => {
-      _ = @evaluate(expression)
-      return @leave_by(:returned)
+      value = @evaluate(expression)
+      var path = @path(), flow = Flow {}
+      @give(edit path.state, value)
+      @add_exit(edit flow, :returned, path)
+      return flow
     }
     :throw(arguments) => {
       _ = @evaluate_all(arguments)
