@@ -8,7 +8,7 @@ part methods
 part sources
 part builtins
 part loops
-part progress, calls
+part progress, calls, recursion, measures
 
 import ./cost { Cost }
 import ./cycle { Cycle }
@@ -16,7 +16,9 @@ import ./facts { Facts }
 import ./growth { Growth, Pace, Symbol, unit }
 import ./inputs { Evidence, Setup }
 import ./linear { Linear }
+import ./recurrence { Positive, Recurrence, Shrink, Solution, Subproblem }
 import ./state { State }
+import ./summary { Change, Effect, Summary }
 import ./symbols { Extent, Symbols }
 import ./syntax { Arguments, Expression, Kind, Module, Operator, Relation, Statement, Variable }
 import ./values { Collection, Home, Input, Value }
@@ -58,6 +60,10 @@ type Analysis {
   is_quiet: Bool = false,  // A comprehension's statements aren't lines of their own.
   frames: List<Frame> = [],
   effort: Int = 0,
+  input_count: Int,  // The first symbols are the sizes of the inputs.
+  sites: List<Site> = [],
+  changes: List<Change> = [],
+  divisors: Set<Int> = Set.of([2]),
   gaps: List<Linear> = [],  // The difference between the two sides of each comparison so far.
   square_roots: Map<Symbol, Linear> = Map(),
 }
@@ -73,11 +79,11 @@ pub fn explain(module: Module, function: Size, edit setup: Setup) -> Explanation
 
 fn attempt(module: Module, function: Size, setup: Setup) -> Explanation {
   definition = module.functions[function]
-  source = module.lines[definition.line - 1..definition.last_line].join("\n")
-  start = setup.start(definition, source)
+  start = setup.start(definition, module.source(function))
   var analysis = Analysis {
     module,
     setup,
+    input_count: start.symbols.next,
     symbols: start.symbols,
     state: State { facts: start.state.facts },
     longest_word: start.longest_word,
@@ -111,13 +117,17 @@ fn Analysis.remark(edit self, text: Str) {
 }
 
 // A point in the explanation to go back to, when code has to be followed again.
-data Mark { steps: Size, gaps: Size }
+data Mark { steps: Size, gaps: Size, sites: Size, changes: Size }
 
-fn Analysis.mark(self) -> Mark { Mark { steps: @steps.size, gaps: @gaps.size } }
+fn Analysis.mark(self) -> Mark {
+  Mark { steps: @steps.size, gaps: @gaps.size, sites: @sites.size, changes: @changes.size }
+}
 
 fn Analysis.rewind(edit self, mark: Mark) {
   @steps.truncate(mark.steps)
   @gaps.truncate(mark.gaps)
+  @sites.truncate(mark.sites)
+  @changes.truncate(mark.changes)
 }
 
 fn unsupported(expression: Expression) -> Unknown {

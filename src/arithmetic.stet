@@ -77,6 +77,7 @@ fn Analysis.quotient(edit self, dividend: Linear, divisor: Int) -> Linear {
   require divisor > 0
 
   if dividend.as_number() is some(number) { return linear.number(number.floor_div(divisor)) }
+  @divisors.add(divisor)
   quotient = @fresh()
   remainder = dividend.minus(quotient.times(divisor))
   @state.facts.add(remainder)

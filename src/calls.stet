@@ -2,7 +2,14 @@
 part of analysis
 
 // A call that's in progress. `outer` has the variables that outlive it.
-data Frame { function: Size, outer: Set<Variable> }
+data Frame {
+  function: Size,
+  outer: Set<Variable>,
+  cycle: Cycle,
+  summary: Summary = Summary(),
+  measure: Measure? = none,
+  lessons: Int = 0,
+}
 
 const returned_value = Variable { scope: -1, name: "the returned value" }
 
@@ -64,15 +71,17 @@ fn Analysis.run_to_return(edit self, take start: State) -> Path {
 }
 
 fn Analysis.run_function(edit self, function: Size, parameters: Map<Variable, Value>) -> Path {
-  @frames.push(Frame { function, outer: Set.of(@state.variables.keys()) })
+  outer = Set.of(@state.variables.keys())
   for variable, value in parameters { @state.variables[variable] = value }
-  end = @run_to_return(@state)
+  @frames.push(Frame { function, outer, cycle: Cycle(@state, none, edit @symbols) })
+  end = @run_frame()
   _ = @frames.pop()
   end
 }
 
 fn Analysis.call(edit self, function: Size, arguments: Arguments, call: Expression) -> Value {
   parameters = @bind(@module.functions[function], arguments, call)
+  if @frame().function == function { return @call_itself(parameters, call) }
   if @frames.any(frame => frame.function == function) {
     fail Unknown { line: call.line, reason: "recursion through another function isn't supported" }
   }

@@ -17,12 +17,15 @@ fn Analysis.change(
   difference = size.minus(target.size)
   may_grow = not @state.facts.entails(difference.negated())
   may_shrink = not @state.facts.entails(difference)
+  var effect = Effect { may_grow, may_shrink, item: item.as_item().outline() }
   var variables = replace(edit @state.variables, Map())
   for variable, edit value in variables {
     is_receiver = receiver.form is :variable(named) and named == variable
     value.edit_collections((collection, is_item) => {
       if not collection.homes.any(home => target.homes.has(home)) { return }
-      collection.item = @either_item(collection.item, item)
+      merged = @either_item(collection.item, item)
+      if merged.slots(merged) != collection.item.slots(merged) { effect.lengthens_items = true }
+      collection.item = merged
       if is_receiver and not is_item {
         collection.size = size
         return
@@ -41,6 +44,7 @@ fn Analysis.change(
   }
 
   @state.variables = variables
+  @changes.push(Change { homes: target.homes, effect })
 }
 
 // Returns the size after adding `count` items, of which a set or a dict may have some already.

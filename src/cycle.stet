@@ -292,12 +292,16 @@ pub fn Cycle.distances(self, moves: [Move], trips: Growth, edit symbols: Symbols
 // if that's been tried.
 pub fn Cycle.avoid(self, unbounded: [Carried], edit symbols: Symbols) -> Bool {
   if not unbounded.any(slot => symbols.is_measured(slot.symbol)) { return false }
+  @reopen(unbounded, edit symbols)
+  true
+}
+
+// Undoes `bound_slots`, for another pass.
+pub fn Cycle.reopen(self, unbounded: [Carried], edit symbols: Symbols) {
   for slot in @carried {
     symbols.set_role(
       slot.symbol,
       if unbounded.has(slot) or slot.name == "" { :hidden } else { :measured },
     )
   }
-
-  true
 }

@@ -112,6 +112,12 @@ pub fn Growth.symbols(self) -> List<Symbol> {
   Set.of(@terms.flat_map(term => term.factors.keys())).into_list().sorted()
 }
 
+pub fn Growth.without(self, symbol: Symbol) -> Growth {
+  var rest = Growth {}
+  for term in @terms { rest.include(term.without(symbol)) }
+  rest
+}
+
 fn Growth.include(edit self, term: Term) {
   claim @covers(term)
   claim every low: Term {

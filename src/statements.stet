@@ -79,9 +79,7 @@ fn Analysis.run_statement(edit self, statement: Statement, take start: State) ->
 
   @line = outer_line
   @depth = depth
-  if not @is_quiet {
-    @steps[row].content = :line(line, @symbols.text(flow.total().work()))
-  }
+  if not @is_quiet { @steps[row].content = :line(line, @cost_text(flow.total())) }
 
   flow
 }
@@ -131,7 +129,7 @@ fn Analysis.branch(edit self, condition: Expression, yes: [Statement], no: [Stat
   if not no.is_empty() { @remark("Otherwise:") }
   no_cost = @run_side(edit flow, no, fork.no)
   if not no.is_empty() and (yes_cost != Cost {} or no_cost != Cost {}) {
-    sides = "{@symbols.text(yes_cost.work())} and {@symbols.text(no_cost.work())}"
+    sides = "{@cost_text(yes_cost)} and {@cost_text(no_cost)}"
     @remark("Only one side runs, so the branch takes the costlier of {sides}.")
   }
 

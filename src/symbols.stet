@@ -48,7 +48,7 @@ pub fn Symbols.add_named(edit self, name: Str, is_reserved: Bool = true) -> Symb
 
 pub fn Symbols.rename(edit self, symbol: Symbol, name: Str) { @names[symbol] = name }
 
-pub fn Symbols.name(self, symbol: Symbol) -> Text { @names.get(symbol) else "?" }
+pub fn Symbols.name(self, symbol: Symbol) -> Text { @names.get(symbol) else "limit" }
 
 pub fn Symbols.is_measured(self, symbol: Symbol) -> Bool { @measured.has(symbol) }
 

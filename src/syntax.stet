@@ -3,6 +3,11 @@
 
 pub data Module { lines: List<Text>, functions: List<Function> }
 
+pub fn Module.source(self, function: Size) -> Text {
+  definition = @functions[function]
+  @lines[definition.line - 1..definition.last_line].join("\n")
+}
+
 pub data Function {
   name: Text,
   line: Int,

@@ -69,25 +69,29 @@ pub fn unify(a: Value, b: Value, depth: Int = 0) -> Value {
     (:nothing, :tuple(parts)) | (:tuple(parts), :nothing) =>
       :tuple(parts.map(part => unify(:nothing, part, depth + 1)))
     (:nothing, only) | (only, :nothing) => unify(only, only, depth)
-    (:number(number, _), :number(_, _)) => :number(number, origins)
+    (:number(number, _), :number(_, _)) => :number(copy number, origins)
     (:near(x), :near(y)) if x == y => a
     (:tuple(left), :tuple(right)) if left.size == right.size => {
       :tuple(List.filled_by(left.size, at => unify(left[at], right[at], depth + 1)))
     }
     (:collection(left), :collection(right)) if left.kind == right.kind => :collection(Collection {
       kind: left.kind,
-      size: left.size,
+      size: copy left.size,
       item: unify(left.item, right.item, depth + 1),
       homes: union(left.homes, right.homes),
       origins,
       may_be_scalar: left.may_be_scalar or right.may_be_scalar,
     })
-    (:collection(one), other) if other.is_scalar() => {
-      :collection(Collection { ..one, origins, may_be_scalar: true })
+    (:collection(_), other) if other.is_scalar() => {
+      var either = copy a
+      if edit either is :collection(collection) {
+        collection.origins = origins
+        collection.may_be_scalar = true
+      }
+
+      either
     }
-    (other, :collection(one)) if other.is_scalar() => {
-      :collection(Collection { ..one, origins, may_be_scalar: true })
-    }
+    (other, :collection(_)) if other.is_scalar() => unify(b, a, depth)
     else => if a.is_scalar() and b.is_scalar() { :scalar(origins) } else { :mixed }
   }
 }

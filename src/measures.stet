@@ -1,0 +1,290 @@
+// Finds the size that a recursive function's calls shrink, and forms its recurrence.
+part of analysis
+
+// `sum` is the size of a call, and `symbol` stands for it in costs.
+data Measure { sum: Linear, symbol: Symbol, shrinks: Map<Int, Shrink> }
+
+// Returns the fractions that a size might shrink to, smallest first.
+fn Analysis.fractions(self) -> List<(Positive, Positive)> {
+  var fractions = List<(Positive, Positive)>()
+  for divisor in @divisors.keys().filter(divisor => divisor >= 2) {
+    for numerator in 1..min(divisor, 10) {
+      if numerator.gcd(divisor) == 1 { fractions.push((numerator, divisor)) }
+    }
+  }
+
+  fractions.sorted_by(((numerator, divisor)) => F64(numerator) / F64(divisor))
+}
+
+// It's none unless the call is smaller than its caller, and is only made above some base case.
+fn Analysis.shrink(self, size: Linear, turn: Turn) -> Shrink? {
+  _ = try turn.facts.floor(size)
+  drop = turn.drop(size)
+  step = try Positive.of(try turn.facts.floor(drop))
+  if turn.facts.ceiling(drop) == step { return :less_by(step) }
+  for (numerator, denominator) in @fractions() {
+    excess = linear.combine(size.minus(drop), denominator, size, -numerator)
+    if turn.facts.ceiling(excess) is not none { return :fraction(numerator, denominator) }
+  }
+
+  :less_by(step)
+}
+
+fn Site.turn(self, cycle: Cycle) -> Turn {
+  Turn { facts: @arrival.facts, next: cycle.values_at(@arrival) }
+}
+
+fn Analysis.find_measure(edit self, frame: Frame, mark: Mark) -> Measure {
+  sites = copy @sites[mark.sites..]
+  turns = sites.map(site => site.turn(frame.cycle))
+  var sums = @gauges(frame.cycle, mark)
+  falling = sums.filter(sum => turns.all(turn => turn.facts.entails(turn.drop(sum))))
+  for at, a in falling {
+    for b in falling[..at] { sums.push_unique(b.plus(a)) }
+  }
+
+  var best: (Linear, List<Shrink>)? = none, furthest = 0
+  for sum in sums {
+    var shrinks = List<Shrink>()
+    for turn in turns { shrinks.push(@shrink(sum, turn) else break) }
+    furthest = max(furthest, shrinks.size)
+    if shrinks.size < turns.size { continue }
+    divides = shrinks.all(shrink => shrink is :fraction(_, _))
+    if best is none or divides { best = (sum, shrinks) }
+    if divides { break }
+  }
+
+  (sum, shrinks) = best else {
+    call = sites[furthest].call
+    reason =
+      "`{call.text}` wasn't found to get closer to a base case, so the recursion may never end"
+    fail Unknown { line: call.line, reason, is_about_sizes: true }
+  }
+
+  // If the first call's size is n, then n can stand for any call's.
+  symbol = @symbols.add_named(@size_letter(frame))
+  if frame.cycle.at_entry(sum).as_symbol() is some(first)
+      and @symbols.is_measured(first)
+      and first < @input_count {
+    @symbols.rename(symbol, @symbols.name(first))
+  }
+
+  Measure {
+    sum,
+    symbol,
+    shrinks: Map.of_pairs(List.filled_by(sites.size, at => (sites[at].call.id, shrinks[at]))),
+  }
+}
+
+fn Analysis.size_letter(self, frame: Frame) -> Text {
+  inputs.free_letter(@module.source(frame.function), @symbols, "")
+}
+
+// Has costs written in terms of the call's size, and not of the variables that make it up.
+fn Analysis.start_measuring(edit self, measure: Measure, edit start: State) {
+  cycle = copy @frame().cycle
+  for slot in cycle.carried {
+    if measure.sum.coefficient(slot.symbol) != 0 { @symbols.set_role(slot.symbol, :hidden) }
+  }
+
+  @symbols.set_role(measure.symbol, :measured)
+  start.facts.equate(linear.symbol(measure.symbol), measure.sum)
+  size = @symbols.name(measure.symbol)
+  meaning = measure.sum.text(
+    symbol => cycle.carried.first_where(slot => slot.symbol == symbol)?.name
+      else @symbols.name(symbol)
+  )
+  definition = if meaning == size { "" } else { ", where {size} is {meaning}" }
+  @remark("It calls itself. Let T({size}) be the cost of a call{definition}.")
+}
+
+// Writes a recursive call's cost, as in T(n/2), once that's known.
+fn Analysis.call_text(self, call: Expression) -> Text? {
+  measure = try @frame().measure
+  "T({(try measure.shrinks.get(call.id)).text(@symbols.name(measure.symbol))})"
+}
+
+// Writes the work, after the calls of the routes that make the most.
+fn Analysis.cost_text(self, cost: Cost) -> Text {
+  most = cost.routes.map(route => route.calls.size).max()
+  var options = List<Text>()
+  for route in cost.routes.filter(
+    route => route.calls.size == most and not route.calls.is_empty()
+  ) {
+    var counts = Map<Text, Int>()
+    for call in route.calls {
+      text = @call_text(@sites[call.site].call) else "T"
+      counts.increment(if call.repeats.is_empty() { text } else { "Σ {text}" })
+    }
+
+    options.push_unique(
+      counts.map((text, count) => if count == 1 { text } else { "{count}{text}" }).join(" + ")
+    )
+  }
+
+  work = @symbols.text(cost.work())
+  match options {
+    [] => work
+    [only] => "{only} + {work}"
+    else => "max({options.join(", ")}) + {work}"
+  }
+}
+
+fn Analysis.subproblem(self, call: cost.Call, measure: Measure) -> Subproblem {
+  site = @sites[call.site]
+  reason =
+    "a loop repeats `{site.call.text}`, and its length isn't fixed or within the size of the call"
+  refusal = Unknown { line: site.call.line, reason, is_about_sizes: true }
+  var count: recurrence.Count = :fixed(1)
+  for repeats in call.repeats {
+    fixed = site.arrival.facts.ceiling(repeats)
+    count = match (count, fixed, site.arrival.facts.ceiling(repeats.minus(measure.sum))) {
+      (:fixed(so_far), some(times), _) =>
+        :fixed(u32.of(so_far.checked_mul(max(times, 1)) else -1) else fail growth.TooSteep {})
+      (:fixed(1), none, some(extra)) => :size_plus(max(extra, 0))
+      else => fail refusal
+    }
+  }
+
+  Subproblem {
+    count,
+    shrink: measure.shrinks.get(site.call.id) else panic("every call was measured"),
+  }
+}
+
+// Whether the calls' sizes add up to no more than their caller's, when all are counted from the
+// smallest that a call can be.
+fn Analysis.is_partition(self, calls: [cost.Call], measure: Measure, cycle: Cycle) -> Bool {
+  [_, .., last] = calls else return false
+  if calls.any(call => not call.repeats.is_empty()) { return false }
+  facts = @sites[last.site].arrival.facts
+  sizes = calls.map(call => measure.sum.substitute(cycle.values_at(@sites[call.site].arrival)))
+  floors = sizes.filter_map(size => facts.floor(size))
+  if floors.size < sizes.size { return false }
+  least = floors.min() else panic("there are calls")
+  var spare = measure.sum.offset(-least)
+  for size in sizes { spare = spare.minus(size.offset(-least)) }
+  facts.entails(spare)
+}
+
+fn Analysis.remark_on_repeats(edit self, calls: [cost.Call], function: syntax.Function) {
+  texts = calls.map(call => @sites[call.site].call.text)
+  if texts.first_where(text => texts.count(other => other == text) > 1) is some(text) {
+    @remark(
+      "Python doesn't reuse the answer to `{text}`, so it counts each time that it's written."
+    )
+  }
+
+  for statement in function.body {
+    :branch(condition, [Statement { action: :give(_), .. }], _) = statement.action else continue
+    if calls.size > 1 and condition.form is :comparison(:member, _, _) {
+      @remark(
+        "If line {statement.line} finds remembered answers, the real cost may be far below this bound."
+      )
+    }
+  }
+}
+
+// Solves the recurrence of each route, and explains the costliest.
+fn Analysis.solve(edit self, frame: Frame, measure: Measure, routes: [cost.Route]) -> Growth {
+  // In a single chain of calls, only the last one reaches a base case.
+  is_chain =
+    routes.all(route => route.calls.size <= 1 and route.calls.all(call => call.repeats.is_empty()))
+  calling = routes.filter(route => not route.calls.is_empty())
+  work = Cost { routes: if is_chain { calling } else { routes } }.work()
+  size = @symbols.name(measure.symbol)
+  var total = Growth {}, costliest: (cost.Route, Recurrence, Solution)? = none
+  for route in calling {
+    equation = Recurrence {
+      size: measure.symbol,
+      calls: route.calls.map(call => @subproblem(call, measure)),
+      work,
+      is_partition: @is_partition(route.calls, measure, frame.cycle),
+    }
+
+    solution = equation.solve(size)
+    if costliest is none or not solution.total.is_at_most(total) {
+      costliest = (route, equation, solution)
+    }
+
+    total = total.plus(solution.total)
+  }
+
+  (route, equation, solution) = costliest else panic("some route makes a call")
+  @remark_on_repeats(route.calls, @module.functions[frame.function])
+  which = if calling.size > 1 {
+    "The costliest way through the branches gives"
+  } else {
+    "The lines add up to"
+  }
+
+  @remark("{which} the recurrence {equation.text(symbol => @symbols.name(symbol))}.")
+  @remark("{solution.reason}. So T({size}) = {@symbols.text(total)}.")
+  all = total.plus(Cost { routes }.work())
+  if all != total {
+    @remark("The base case runs once, which makes that {@symbols.text(all)}.")
+  }
+
+  all
+}
+
+// Returns the cost of the first call, or none if the body has to be followed again.
+fn Analysis.conclude(edit self, edit frame: Frame, each_call: Cost, mark: Mark) -> Growth? {
+  cycle = frame.cycle
+  line = @module.functions[frame.function].line
+  unbounded = Unknown {
+    line,
+    reason: "no bound was found on the sizes that its calls work on",
+    is_about_sizes: true,
+  }
+
+  if not each_call.has_calls() { fail unbounded }
+  measure = frame.measure else {
+    frame.measure = @find_measure(frame, mark)
+    return none
+  }
+
+  first = @symbols.upper(cycle.at_entry(measure.sum), cycle.entry.facts) else fail unbounded
+  divides = measure.shrinks.all((_, shrink) => shrink is :fraction(_, _))
+  var pending = copy cycle.carried, routes = copy each_call.routes
+  @symbols.set_role(measure.symbol, :bounded(first))
+  cycle.bound_slots(
+    edit pending,
+    cycle.moves(@sites_since(mark)),
+    if divides { first.growth.log() } else { copy first.growth },
+    edit @symbols,
+  )
+  limits = @limits_text(each_call.work().without(measure.symbol), cycle)
+  @symbols.set_role(measure.symbol, :measured)
+  for edit route in routes {
+    route.work = @symbols.resolve(route.work, symbols.everything) else route.work
+  }
+
+  size = @symbols.name(measure.symbol)
+  others = Cost { routes }.work().symbols().filter(symbol => symbol != measure.symbol)
+  if others.any(symbol => symbol >= cycle.scope) {
+    if not cycle.avoid(pending, edit @symbols) { fail unbounded }
+    return none
+  }
+
+  if others.any(symbol => @symbols.name(symbol) == size) {
+    @symbols.rename(measure.symbol, @size_letter(frame))
+    cycle.reopen(pending, edit @symbols)
+    return none
+  }
+
+  if not limits.is_empty() {
+    @remark("The work of one call is {@symbols.text(each_call.work())}{limits}.")
+  }
+
+  solved = @solve(frame, measure, routes)
+  @symbols.set_role(measure.symbol, :bounded(first))
+  total = @symbols.resolve(solved, cycle.scope) else fail unbounded
+  if @symbols.text(total) != @symbols.text(solved) {
+    @remark(
+      "In the first call, {size} is {@symbols.text(first.growth)}, so the total is {@symbols.text(total)}."
+    )
+  }
+
+  total
+}

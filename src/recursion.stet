@@ -1,0 +1,130 @@
+// Follows a function's body until what's assumed of its calls to itself holds on every call.
+part of analysis
+
+// Facts that are learned can void the summary that they came from, so learning has to stop
+// somewhere.
+const max_lessons = 4
+
+// A recursive call, and the state that it starts the function in.
+data Site { call: Expression, arrival: State }
+
+// Returns what the callee made or was given, as the caller sees it.
+fn Analysis.as_returned(self, value: Value, call: Expression) -> Value {
+  visible = @frame().cycle.head.homes()
+  value.rehomed(home => {
+    if not visible.has(home) { return [Home { ..home, call: call.id }] }
+    [Home { ..home, is_old: false }, Home { ..home, is_old: true }]
+  })
+}
+
+fn Analysis.any_size(edit self) -> Linear {
+  size = @fresh()
+  @state.facts.add(size)
+  size
+}
+
+fn Analysis.apply_effects(edit self, summary: Summary, call: Expression) {
+  var variables = replace(edit @state.variables, Map())
+  for _, edit value in variables {
+    value.edit_collections((collection, is_item) => {
+      effect = summary.effect_on(collection.homes)
+      shape = values.unify(collection.item, @as_returned(effect.item, call))
+      slots = collection.item.slots(shape)
+      collection.item =
+        shape.filled(at => if effect.lengthens_items { @any_size() } else { slots[at].value })
+      if effect.may_grow {
+        collection.size = @any_size()
+      } else if effect.may_shrink and not is_item {
+        collection.size = @fresh_between(linear.number(0), collection.size)
+      }
+    })
+  }
+
+  @state.variables = variables
+}
+
+fn Analysis.call_itself(edit self, parameters: Map<Variable, Value>, call: Expression) -> Value {
+  var arrival = copy @state
+  @drop_locals(edit arrival)
+  for variable, value in parameters { arrival.variables[variable] = value }
+  @cost = @cost.then(Cost { routes: [cost.Route { calls: [cost.Call { site: @sites.size }] }] })
+  @sites.push(Site { call, arrival })
+  if @call_text(call) is some(text) { @remark("`{call.text}` is a recursive call: {text}.") }
+
+  // The rest of this path has to wait for a pass that allows for these arguments.
+  if not @frame().cycle.fits(arrival) { fail Unreached {} }
+  summary = copy @frame().summary
+  next = @frame().cycle.values_at(arrival)
+  @apply_effects(summary, call)
+  result = @as_returned(summary.result, call).filled(at => {
+    limit = summary.limit(at) else return @any_size()
+    @fresh_between(linear.number(0), limit.substitute(next))
+  })
+
+  if result is :nothing { fail Unreached {} }
+  result
+}
+
+fn Analysis.sites_since(self, mark: Mark) -> List<State> {
+  @sites[mark.sites..].map(site => site.arrival)
+}
+
+// Weakens the frame's assumptions to account for a pass, and returns true if they already did.
+fn Analysis.settle_frame(edit self, edit frame: Frame, end: Path, mark: Mark) -> Bool {
+  arrivals = @sites_since(mark)
+  var is_settled = frame.cycle.settle(arrivals, edit @symbols)
+  if is_settled
+      and frame.lessons < max_lessons
+      and not frame.cycle.learn(arrivals, @gaps[mark.gaps..]).is_empty() {
+    frame.lessons += 1
+    is_settled = false
+  }
+
+  if not is_settled {
+    frame.summary.forget_limits()
+    if frame.measure.take() is some(measure) { @symbols.set_role(measure.symbol, :hidden) }
+    return false
+  }
+
+  inputs = @module.functions[frame.function].parameters.flat_map(parameter => {
+    value = frame.cycle.head.get(parameter.variable)
+    value.slots(value).map(slot => slot.value)
+  })
+
+  frame.summary.settle(
+    frame.cycle,
+    @changes[mark.changes..],
+    inputs,
+    end.state,
+    end.state.get(returned_value),
+  )
+}
+
+// Returns the state after the call, and its whole cost. That's all done in one pass unless it's
+// recursive.
+fn Analysis.run_frame(edit self) -> Path {
+  mark = @mark()
+  loop {
+    @rewind(mark)
+    var start = copy @frame().cycle.head
+    if @frame().measure is some(measure) { @start_measuring(measure, edit start) }
+    var end = @run_to_return(start)
+    if @sites.size == mark.sites and @frame().cycle.carried.is_empty() { return end }
+
+    var frame = copy @frame()
+    total: Growth? = if @settle_frame(edit frame, end, mark) {
+      @conclude(edit frame, end.cost, mark)
+    } else {
+      none
+    }
+
+    @frames[@frames.size - 1] = frame
+    work = total else continue
+
+    // What holds when any of the calls returns holds for the first.
+    for slot in frame.cycle.carried { end.state.facts.equate(slot.now(), slot.initial) }
+    @symbols.retire(frame.cycle.scope)
+    @sites.truncate(mark.sites)
+    return Path { state: end.state, cost: cost.of(work) }
+  }
+}

@@ -1,0 +1,95 @@
+import ./helpers { bound, explained }
+
+fn recursive(body: Str) -> Text { "def f(n):\n  if n <= 1: return 1\n  {body}" }
+
+test "the standard recurrences" {
+  expect bound(recursive("return n * f(n - 1)")) == "O(n)"
+  expect bound(recursive("return f(n - 1) + f(n - 2)")) == "O(1.619^n)"
+  expect bound(recursive("return f(n // 2)")) == "O(log n)"
+  expect bound(recursive("return f(n // 2) + f(n - n // 2) + sum(range(n))")) == "O(n log n)"
+  expect bound(recursive("return f(n // 3) + f(2 * n // 3) + sum(range(n))")) == "O(n log n)"
+  expect bound(recursive("for i in range(3): f(n // 2)")) == "O(n^1.585)"
+  expect bound(recursive("for i in range(n): f(n - 1)")) == "O(n!)"
+}
+
+test "two calls count twice even when they're identical, and a saved answer counts once" {
+  expect bound(recursive("return f(n - 1) + f(n - 1)")) == "O(2^n)"
+  expect bound(recursive("return f(n // 2) * f(n // 2)")) == "O(n)"
+  expect bound(recursive("return f(n - 1) if f(n - 1) > 0 else 0")) == "O(2^n)"
+  expect bound(recursive("return f(n - 1) or f(n - 1)")) == "O(2^n)"
+  expect bound(recursive("half = f(n // 2)\n  return half * half")) == "O(log n)"
+  expect explained(recursive("return f(n - 1) + f(n - 1)")).contains("T(n) = 2T(n - 1) + O(1)")
+}
+
+test "calls on different sides of a branch don't add up" {
+  expect bound(recursive("if n % 3: return f(n - 1)\n  return f(n - 1)")) == "O(n)"
+  expect bound(recursive("return f(n // 2) if n % 2 else f(n // 2)")) == "O(log n)"
+  expect bound(recursive("if n % 3: return f(n // 2)\n  return f(n - 1) + f(n - 1)")) == "O(2^n)"
+}
+
+test "a slice makes recursion over a list quadratic, and an index doesn't" {
+  expect bound("def f(xs): return xs[0] + f(xs[1:]) if xs else 0") == "O(n^2)"
+  expect bound("""
+    def f(xs):
+      def from_here(i): return 0 if i == len(xs) else xs[i] + from_here(i + 1)
+      return from_here(0)
+    """)
+    == "O(n)"
+}
+
+test "merge sort, whose work depends on the length of what it returns" {
+  expect bound("""
+    def sort(xs):
+      if len(xs) <= 1: return xs
+      mid = len(xs) // 2
+      return merge(sort(xs[:mid]), sort(xs[mid:]))
+    def merge(a, b):
+      out, i, j = [], 0, 0
+      while i < len(a) and j < len(b):
+        if a[i] <= b[j]:
+          out.append(a[i]); i += 1
+        else:
+          out.append(b[j]); j += 1
+      return out + a[i:] + b[j:]
+    """)
+    == "O(n log n)"
+}
+
+test "quicksort, whose calls share out the input" {
+  expect bound("""
+    def f(xs): sort(xs, 0, len(xs) - 1)
+    def sort(xs, lo, hi):
+      if lo >= hi: return
+      at = lo
+      for j in range(lo, hi):
+        if xs[j] < xs[hi]:
+          xs[at], xs[j] = xs[j], xs[at]
+          at += 1
+      sort(xs, lo, at - 1)
+      sort(xs, at + 1, hi)
+    """)
+    == "O(n^2)"
+}
+
+test "a recursive helper is solved for the size that it's given" {
+  twice = "\ndef g(k): return 1 if k <= 0 else g(k - 1) + g(k - 1)"
+  expect bound("def f(n): return g(2 * n){twice}") == "O(4^n)"
+  expect bound("def f(n): return g(20){twice}") == "O(1)"
+  expect bound("def f(n):\n  for i in range(n): g(i){twice}") == "O(2^n)"
+  expect bound("def f(n): return g(n * n){twice}") == "unknown at line 2"
+}
+
+test "what the calls change is seen afterward" {
+  fill = "\ndef g(out, n):\n  if n <= 0: return\n  out.append(n)\n  g(out, n - 1); g(out, n - 1)"
+  expect bound("def f(n):\n  out = []\n  g(out, n)\n  return out{fill}") == "O(2^n)"
+  expect bound("def f(n):\n  out = []\n  g(out, n)\n  out.sort(){fill}") == "unknown at line 4"
+}
+
+test "recursion that may never end is unknown" {
+  expect bound("def f(n):\n  return f(n - 1)") == "unknown at line 2"
+  expect bound("def f(xs):\n  return f(xs[1:])") == "unknown at line 2"
+  expect bound(recursive("f(n - 1)\n  f(n)")) == "unknown at line 4"
+  expect bound(recursive("return f(n + 1)")) == "unknown at line 3"
+  expect bound("def f(n):\n  if n == 0: return\n  f(n - 2)") == "unknown at line 3"
+  expect bound("def f(xs):\n  if xs: f(xs[len(xs) // 2:])") == "unknown at line 2"
+}
