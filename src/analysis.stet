@@ -30,9 +30,13 @@ const max_effort = 200_000
 // A line of the student's code with its cost, or a remark about the line above.
 pub data Step { depth: Int, content: Content }
 
-pub type Content = line(number: Int, cost: Text) | remark(Text)
+pub type Content = line(number: Int, cost: Text) | remark(Text) | dead_code(Text)
 
 pub data Explanation { bound: Growth, bound_text: Text, assumptions: List<Text>, steps: List<Step> }
+
+pub fn Explanation.dead_code_count(self) -> Int {
+  @steps.count(step => step.content is :dead_code(_))
+}
 
 // `is_about_sizes` means that the code is supported, but that a size or a count has no bound.
 pub data Unknown { line: Int, reason: Text, is_about_sizes: Bool = false }
@@ -128,6 +132,10 @@ fn Analysis.rewind(edit self, mark: Mark) {
   @gaps.truncate(mark.gaps)
   @sites.truncate(mark.sites)
   @changes.truncate(mark.changes)
+}
+
+fn Analysis.remark_dead(edit self, what: Str) {
+  @steps.push(Step { depth: @depth, content: :dead_code("{what} can't be reached.") })
 }
 
 fn unsupported(expression: Expression) -> Unknown {

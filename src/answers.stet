@@ -1,15 +1,112 @@
-// Finds the answer for one function.
+// Finds the answer for one function, and assumes as little about its inputs as it can.
 import ./analysis { Explanation, Unknown }
-import ./inputs { Setup }
+import ./inputs { Premise, Setup }
 import ./syntax { Module }
 
 pub type Answer = bounded(Explanation) | unknown(Unknown)
 
-pub fn find(module: Module, function: Size) -> Answer {
-  var setup = Setup(module.functions[function])
-  explanation = analysis.explain(module, function, edit setup) catch Unknown(unknown) {
+type Search { module: read Module, function: Size, setup: Setup }
+
+fn Search.parameters(self) -> List<Text> {
+  @module.functions[@function].parameters.map(parameter => parameter.variable.name)
+}
+
+fn Search.numbers(self) -> List<Text> { @parameters().filter(name => @setup.is_number(name)) }
+
+fn Search.attempt(edit self, premises: [Premise]) -> Answer {
+  @setup.premises = premises
+  :bounded(analysis.explain(@module, @function, edit @setup) catch Unknown(unknown) {
     return :unknown(unknown)
+  })
+}
+
+// Returns the explanation under these premises, leaving out each that its bound can do without.
+fn Search.with_premises(edit self, take premises: List<Premise>) -> Explanation? {
+  :bounded(first) = @attempt(premises) else return none
+  var best = first
+  for premise in copy premises {
+    fewer = premises.filter(other => other != premise)
+    if @attempt(fewer) is :bounded(explanation) and explanation.bound.is_at_most(best.bound) {
+      best = explanation
+      premises = fewer
+    }
   }
 
-  :bounded(explanation)
+  best
+}
+
+// Counting down to `n == 0` only ends if n isn't negative. These are the premises that a student
+// is likely to have in mind, the mildest first.
+fn Search.likely_premises(self) -> List<List<Premise>> {
+  names = @parameters()
+  natural: List<Premise> = @numbers().map(name => :at_least(name, 0))
+  positive: List<Premise> = names.map(name => :at_least(name, 1))
+  var rising = List<Premise>(), falling = List<Premise>()
+  for at, low in names {
+    for other, high in names {
+      if not @setup.is_number(low) or other == at { continue }
+      if other > at or not @setup.is_number(high) { rising.push(:ordered(low, high)) }
+      if other < at or not @setup.is_number(high) { falling.push(:ordered(low, high)) }
+    }
+  }
+
+  var tiers = List<List<Premise>>()
+  for tier in [
+    natural,
+    positive + natural,
+    rising + natural,
+    falling + natural,
+    positive + rising + natural,
+  ] {
+    if not tier.is_empty() { tiers.push_unique(tier) }
+  }
+
+  tiers
+}
+
+// A premise mustn't get an answer by ruling out the code that's at fault.
+fn Search.rescue(edit self, unknown: Unknown) -> Answer {
+  if not unknown.is_about_sizes { return :unknown(unknown) }
+  for premises in @likely_premises() {
+    if @with_premises(premises) is some(explanation) and explanation.dead_code_count() == 0 {
+      return :bounded(explanation)
+    }
+  }
+
+  :unknown(unknown)
+}
+
+// No whole number passes `0 < p < 1`, so code that tests for that must expect a float.
+fn Search.allow_floats(edit self, take answer: Answer) -> Answer {
+  for name in @numbers() {
+    :bounded(known) = answer else break
+    if known.dead_code_count() == 0 { break }
+    @setup.floats.push(name)
+    match @attempt([]) {
+      :bounded(explanation) if explanation.dead_code_count() < known.dead_code_count() =>
+        answer = :bounded(explanation)
+      :unknown(unknown) if not unknown.is_about_sizes => answer = :unknown(unknown)
+      else => _ = @setup.floats.pop()
+    }
+  }
+
+  answer
+}
+
+// `range(n - k)` is O(n + k) if k may be negative, which is true, but seldom what was meant.
+fn Search.sharpen(edit self, known: Explanation) -> Explanation {
+  if @numbers().is_empty() or known.bound.symbols().size < 2 { return known }
+  evidence = copy @setup.evidence
+  sharper = @with_premises(@numbers().map(name => :at_least(name, 0))) else return known
+  is_comparable =
+    @setup.evidence == evidence and sharper.dead_code_count() <= known.dead_code_count()
+  if is_comparable and sharper.bound.is_below(known.bound) { sharper } else { known }
+}
+
+pub fn find(module: Module, function: Size) -> Answer {
+  var search = Search { module, function, setup: Setup(module.functions[function]) }
+  match search.allow_floats(search.attempt([])) {
+    :bounded(explanation) => :bounded(search.sharpen(explanation))
+    :unknown(unknown) => search.rescue(unknown)
+  }
 }

@@ -96,6 +96,7 @@ fn Analysis.evaluate_on(
   expression: Expression,
   into: Variable,
 ) -> Path {
+  if not start.state.is_reachable() { @remark_dead("`{expression.text}`") }
   value = {
     @resume(start)
     @evaluate(expression)

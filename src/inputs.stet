@@ -28,11 +28,20 @@ fn Evidence.strength(self) -> Int {
   }
 }
 
-pub data Setup { evidence: Map<Input, Evidence> = Map(), splits_words: Bool = false }
+// Something that has to be true of the inputs. A parameter stands for its value or its length.
+pub type Premise = at_least(Text, Int) | ordered(low: Text, high: Text)
+
+pub data Setup {
+  evidence: Map<Input, Evidence> = Map(),
+  splits_words: Bool = false,
+  premises: List<Premise> = [],
+  floats: List<Text> = [],  // These parameters aren't taken to be whole.
+}
 
 pub fn Setup.new(function: Function) -> Setup {
   var setup = Setup {}
   for parameter in function.parameters {
+    if parameter.is_float { setup.floats.push(parameter.variable.name) }
     for (path, kind) in parameter.annotated {
       setup.evidence[Input { parameter: parameter.variable.name, path }] = :shows(kind)
     }
@@ -50,6 +59,10 @@ fn Setup.kind(self, input: Input) -> Kind? {
       :list
     }
   }
+}
+
+pub fn Setup.is_number(self, parameter: Str) -> Bool {
+  @kind(Input { parameter }) is none and not @floats.any(name => name == parameter)
 }
 
 // Returns whether that changed what any of the inputs is taken to be.
@@ -125,6 +138,27 @@ fn Start.build(edit self, setup: Setup, source: Str, input: Input) -> (Value, Te
   )
 }
 
+fn Start.quantity(self, parameter: Str) -> Linear? {
+  for variable, value in @state.variables {
+    if variable.name == parameter { return value.slots(value).first()?.value }
+  }
+
+  none
+}
+
+// Assumes the premise, and returns it in words. It's none if there's nothing new in it.
+fn Start.assume(edit self, premise: Premise) -> Text? {
+  (low, high) = match premise {
+    :at_least(name, least) => (linear.number(least), try @quantity(name))
+    :ordered(first, second) => (try @quantity(first), try @quantity(second))
+  }
+
+  gap = high.minus(low) catch _ { panic("these are single symbols and small numbers") }
+  if @state.facts.entails(gap) { return none }
+  @state.facts.add(gap)
+  "{high.text(symbol => @symbols.name(symbol))} ≥ {low.text(symbol => @symbols.name(symbol))}"
+}
+
 pub fn Setup.start(self, function: Function, source: Str) -> Start {
   var start = Start {}, small = List<Text>()
   for parameter in function.parameters {
@@ -137,7 +171,7 @@ pub fn Setup.start(self, function: Function, source: Str) -> Start {
     }
 
     small.push("`{input.parameter}`")
-    start.state.variables[parameter.variable] = if parameter.is_float {
+    start.state.variables[parameter.variable] = if @floats.has(input.parameter) {
       :scalar([input])
     } else {
       :number(linear.symbol(start.symbols.add_named(input.parameter)), [input])
@@ -148,6 +182,11 @@ pub fn Setup.start(self, function: Function, source: Str) -> Start {
     [] => {}
     [only] => start.assumptions.push("{only} is a number, or another small value.")
     else => start.assumptions.push("{small.join(", ")} are numbers, or other small values.")
+  }
+
+  premises = @premises.filter_map(premise => start.assume(premise))
+  if not premises.is_empty() {
+    start.assumptions.push("This bound assumes that {premises.join(" and ")}.")
   }
 
   if @splits_words {

@@ -52,7 +52,7 @@ fn Analysis.name_counters(edit self, target: Expression) -> List<Symbol> {
 fn Analysis.run_body(edit self, body: [Statement], fork: Fork) -> Trip {
   var exits = Flow {}
   @add_exit(edit exits, :next, fork.no)
-  if not fork.yes.state.is_reachable() { @remark("The body never runs.") }
+  if body.is_empty() and not fork.yes.state.is_reachable() { @remark_dead("The body") }
   var flow = @run_block(body, fork.yes.state)
   if flow.exits.swap_remove(:next) is some(path) { @add_exit(edit flow, :continued, path) }
   @add_exits(edit exits, fork.yes.cost, flow)

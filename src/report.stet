@@ -48,7 +48,7 @@ fn steps_text(module: Module, steps: [Step]) -> Text {
         code = " ".repeat(2 * step.depth) + source_line(module, number)
         text.add("{"{number}".pad_start(6)}  {printable(cost).pad_end(cost_width)}  {code}\n")
       }
-      :remark(remark) =>
+      :remark(remark) | :dead_code(remark) =>
         text.add(wrapped(remark, " ".repeat(10 + cost_width + 2 * step.depth) + "# "))
     }
   }

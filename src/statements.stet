@@ -37,7 +37,11 @@ fn Analysis.run_block(edit self, body: [Statement], take start: State) -> Flow {
   var flow = Flow {}
   @add_exit(edit flow, :next, Path { state: start, cost: Cost {} })
   for statement in body {
-    Path { state, cost } = flow.exits.swap_remove(:next) else break
+    Path { state, cost } = flow.exits.swap_remove(:next) else {
+      @remark_dead("Line {statement.line}")
+      break
+    }
+
     later = @run_statement(statement, state)
     @add_exits(edit flow, cost, later)
   }
@@ -112,10 +116,6 @@ fn Analysis.perform(edit self, statement: Statement) -> Flow {
 }
 
 fn Analysis.run_side(edit self, edit flow: Flow, body: [Statement], start: Path) -> Cost {
-  if not start.state.is_reachable() and not body.is_empty() {
-    @remark("The side on line {body[0].line} can't be reached.")
-  }
-
   side = @run_block(body, start.state)
   @add_exits(edit flow, start.cost, side)
   side.total()

@@ -70,7 +70,7 @@ pub fn unify(a: Value, b: Value, depth: Int = 0) -> Value {
       :tuple(parts.map(part => unify(:nothing, part, depth + 1)))
     (:nothing, only) | (only, :nothing) => unify(only, only, depth)
     (:number(number, _), :number(_, _)) => :number(copy number, origins)
-    (:near(x), :near(y)) if x == y => a
+    (:near(x), :near(y)) if x == y => :near(copy x)
     (:tuple(left), :tuple(right)) if left.size == right.size => {
       :tuple(List.filled_by(left.size, at => unify(left[at], right[at], depth + 1)))
     }

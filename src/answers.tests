@@ -1,0 +1,45 @@
+import ./helpers { bound, explained }
+
+fn assumes(source: Str, expected: Str, premises: Str) -> Bool {
+  bound(source) == expected and explained(source).contains("This bound assumes that {premises}.")
+}
+
+test "a base case that could be missed becomes an assumption" {
+  expect assumes("def f(n, x): return x if n == 0 else f(n - 1, x)", "O(n)", "n ≥ 0")
+  expect assumes("def f(n): return 1 if n == 1 else n * f(n - 1)", "O(n)", "n ≥ 1")
+  expect assumes("def f(xs): return xs[0] if len(xs) == 1 else f(xs[1:])", "O(n^2)", "n ≥ 1")
+  expect assumes(
+    "def f(xs, i): return 0 if i == len(xs) else f(xs, i + 1)",
+    "O(n)",
+    "n ≥ i and i ≥ 0",
+  )
+  expect assumes(
+    "def f(n, k): return 1 if k == 0 or k == n else f(n - 1, k - 1) + f(n - 1, k)",
+    "O(2^n)",
+    "n ≥ k and k ≥ 0",
+  )
+  expect assumes("def f(n, step):\n  while n > 0: n -= step", "O(n)", "step ≥ 1")
+}
+
+test "nothing is assumed that isn't needed" {
+  expect not explained("def f(n): return 1 if n <= 0 else f(n - 1)").contains("assumes")
+  expect assumes(
+    "def f(xs, k):\n  for i in range(len(xs) - k): sum(xs[i:i + k])",
+    "O(n * k)",
+    "k ≥ 0",
+  )
+}
+
+test "an assumption never hides the code that's at fault" {
+  expect bound("def f(n):\n  while n < 0: pass") == "unknown at line 2"
+  expect bound("def f(i, n):\n  if i <= n: return\n  f(i, n)") == "unknown at line 3"
+  expect bound("def f(xs, n):\n  if n < 0: return xs[:] * len(xs)\n  return [0] * n + xs")
+    == "O(m^2 + n)"
+}
+
+test "a number needn't be whole if the code expects a fraction" {
+  expect bound("def f(xs, p):\n  if 0 < p < 1: xs.sort()") == "O(n log n)"
+  expect bound("def f(xs, p): return sorted(xs) if 0 < p < 1 else 0") == "O(n log n)"
+  expect bound("def f(xs, p):\n  if 0 < p < 1: mystery(xs)") == "unknown at line 2"
+  expect bound("def f(n, step: float):\n  while n > 0: n -= step") == "unknown at line 2"
+}
