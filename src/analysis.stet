@@ -30,7 +30,7 @@ const max_effort = 200_000
 // A line of the student's code with its cost, or a remark about the line above.
 pub data Step { depth: Int, content: Content }
 
-pub type Content = line(number: Int, cost: Text) | remark(Text) | dead_code(Text)
+pub type Content = line(number: Int, code: Text, cost: Text) | remark(Text) | dead_code(Text)
 
 pub data Explanation { bound: Growth, bound_text: Text, assumptions: List<Text>, steps: List<Step> }
 
@@ -134,8 +134,13 @@ fn Analysis.rewind(edit self, mark: Mark) {
   @changes.truncate(mark.changes)
 }
 
-fn Analysis.remark_dead(edit self, what: Str) {
-  @steps.push(Step { depth: @depth, content: :dead_code("{what} can't be reached.") })
+// It's harmless if it couldn't have cost anything.
+fn Analysis.remark_dead(edit self, what: Str, is_harmless: Bool = false) {
+  text = "{what} can't be reached here."
+  @steps.push(Step {
+    depth: @depth,
+    content: if is_harmless { :remark(text) } else { :dead_code(text) },
+  })
 }
 
 fn unsupported(expression: Expression) -> Unknown {

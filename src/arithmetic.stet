@@ -39,7 +39,7 @@ fn Analysis.whole_arithmetic(edit self, operator: Operator, a: Linear, b: Linear
       divisor = try @power(linear.number(2), b)
       @floor_divide(a, divisor)
     }
-    :divide | :bitwise => none
+    :divide | :bit_and | :bit_or | :bit_xor => none
   }
 }
 

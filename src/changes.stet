@@ -62,7 +62,7 @@ fn Analysis.extend(
 ) {
   item = looped_item(more)
   each_item = if target.kind is :set { @weight(item, expression) } else { Growth {} }
-  @charge(@bound(more.size, expression).times(each_item), expression, "is added item by item")
+  @charge(@bound(more.size, expression).times(each_item), expression, "adds the items one by one")
   @change(receiver, target, @size_with(target, more.size), item)
 }
 
@@ -120,17 +120,16 @@ fn Analysis.updated(
   @state.variables[temporary(target)] = current
   right = @evaluate(operand)
   left = @state.get(temporary(target))
+  whole = Expression { ..target, text: "{target.text} {operator.sign}= {operand.text}" }
   if operator is :add and left is :collection(known) { @learn_from_sum(known, right) }
   if left is :collection(list) and list.kind is not :text | :tuple {
     // These change the object itself, and don't make a copy.
     if operator is not :add or list.may_be_scalar { fail unclear(target) }
-    @extend(target, list, @as_collection(right, operand), operand)
+    @extend(target, list, @as_collection(right, operand), whole)
     changed = @release(temporary(target))
     return if target.form is :variable(variable) { @state.get(variable) } else { changed }
   }
 
-  symbol = if operator is :add { "+=" } else { "with" }
-  whole = Expression { ..target, text: "{target.text} {symbol} {operand.text}" }
   @operate(operator, @release(temporary(target)), right, whole)
 }
 

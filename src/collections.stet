@@ -323,7 +323,7 @@ fn Analysis.operate(
     (:remainder, :collection(Collection { kind: :text, .. })) =>
       @formatted([left, right], expression)
     (
-      :bitwise | :subtract,
+      :bit_and | :bit_or | :bit_xor | :subtract,
       :collection(Collection { kind: :set, may_be_scalar: false, size, item, .. }),
     ) => {
       @learn(right.origins(), :shows(:set))

@@ -170,7 +170,7 @@ pub fn Setup.start(self, function: Function, source: Str) -> Start {
       continue
     }
 
-    small.push("`{input.parameter}`")
+    if input.parameter != "self" { small.push("`{input.parameter}`") }
     start.state.variables[parameter.variable] = if @floats.has(input.parameter) {
       :scalar([input])
     } else {

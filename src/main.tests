@@ -45,3 +45,27 @@ test "input that can't be explained is refused" {
   expect main() == 2 and Stdout.out == ""
   expect Log.lines.any(line => line.contains(message))
 }
+
+test "a whole explanation" {
+  Fs.files["total.py"] =
+    concat(["def total(xs):\n  if not xs: return 0\n  return xs[0] + total(xs[1:])\n"])
+  Env.arguments = ["total.py"]
+  expect main() == 0
+  expect Stdout.out == """
+    total: O(n^2)
+      `xs` is a list of n small items.
+
+      line  cost
+                             # It calls itself. Let T(n) be the cost of a call, where n is len(xs).
+         2  O(1)             if not xs:
+         2  O(1)               return 0
+         3  T(n - 1) + O(n)  return xs[0] + total(xs[1:])
+                               # `xs[1:]` copies every item in the slice: O(n).
+                               # `total(xs[1:])` is a recursive call: T(n - 1).
+                             # The lines add up to the recurrence T(n) = T(n - 1) + O(n).
+                             # The calls form one chain, at most O(n) long, and their work adds up. So
+                             # T(n) = O(n^2).
+
+    {report.cost_model}
+    """
+}

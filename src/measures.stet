@@ -194,6 +194,7 @@ fn Analysis.solve(edit self, frame: Frame, measure: Measure, routes: [cost.Route
   work = Cost { routes: if is_chain { calling } else { routes } }.work()
   size = @symbols.name(measure.symbol)
   var total = Growth {}, costliest: (cost.Route, Recurrence, Solution)? = none
+  var equations = List<Recurrence>()
   for route in calling {
     equation = Recurrence {
       size: measure.symbol,
@@ -202,6 +203,7 @@ fn Analysis.solve(edit self, frame: Frame, measure: Measure, routes: [cost.Route
       is_partition: @is_partition(route.calls, measure, frame.cycle),
     }
 
+    equations.push_unique(equation)
     solution = equation.solve(size)
     if costliest is none or not solution.total.is_at_most(total) {
       costliest = (route, equation, solution)
@@ -212,7 +214,7 @@ fn Analysis.solve(edit self, frame: Frame, measure: Measure, routes: [cost.Route
 
   (route, equation, solution) = costliest else panic("some route makes a call")
   @remark_on_repeats(route.calls, @module.functions[frame.function])
-  which = if calling.size > 1 {
+  which = if equations.size > 1 {
     "The costliest way through the branches gives"
   } else {
     "The lines add up to"

@@ -108,9 +108,21 @@ fn Analysis.while_trips(
   }
 
   turn = Turn { facts, next: cycle.values_at(again.state) }
-  var options = gauges.filter_map(gauge => @steady_trips(gauge, cycle, turn))
-  if options.is_empty() and @shared_gauge(gauges, cycle, turn) is some(gauge) {
-    if @steady_trips(gauge, cycle, turn) is some(trips) { options.push(trips) }
+
+  // Of equally good reasons, one that's about the condition is the easiest to follow.
+  tested = gauges.filter(
+    gauge => gauge.terms.all(term => @gaps[mark.gaps..].any(gap => gap.coefficient(term.0) != 0))
+  )
+  var options = List<Trips>()
+  for group in [tested, gauges] {
+    var steady = group.filter_map(gauge => @steady_trips(gauge, cycle, turn))
+    if steady.is_empty()
+        and @shared_gauge(group, cycle, turn) is some(gauge)
+        and @steady_trips(gauge, cycle, turn) is some(trips) {
+      steady.push(trips)
+    }
+
+    options.append(steady)
   }
 
   options.append(gauges.filter_map(gauge => @scaled_trips(gauge, cycle, turn)))

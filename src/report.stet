@@ -7,7 +7,7 @@ import ./syntax { Module }
 const width = 100
 
 // Remarks stay this wide, however deeply they're indented.
-const min_remark_width = 40
+const min_remark_width = 60
 
 pub const cost_model = """
   These are upper bounds for the worst case. They assume that numbers which steer the code are
@@ -20,11 +20,31 @@ fn printable(text: Str) -> Text { printf.replace_control_chars(text.replace("\t"
 
 fn source_line(module: Module, line: Int) -> Text { printable(module.lines[line - 1].trim()) }
 
-// Breaks a remark between words.
+// Splits at spaces, but keeps each formula and each quotation of code in one piece.
+fn phrases(text: Str) -> List<Text> {
+  var pieces = List<Text>(), is_open = false
+  for word in text.words() {
+    is_operator = ["=", "+", "×", "≥"].has(word)
+    if edit pieces.last() is some(piece) and (is_open or is_operator) {
+      piece.add(" {word}")
+    } else {
+      pieces.push(word)
+    }
+
+    piece = pieces[pieces.size - 1]
+    is_open = is_operator
+      or word == "Σ"
+      or piece.count("`") % 2 == 1
+      or (not piece.has('`') and piece.count("(") > piece.count(")"))
+  }
+
+  pieces
+}
+
 fn wrapped(text: Str, margin: Str = "  ") -> Text {
   room = max(width - margin.size, min_remark_width)
   var lines = List<Text>()
-  for word in printable(text).words() {
+  for word in phrases(printable(text)) {
     if edit lines.last() is some(line) and line.char_count() + 1 + word.char_count() <= room {
       line.add(" {word}")
     } else {
@@ -35,17 +55,17 @@ fn wrapped(text: Str, margin: Str = "  ") -> Text {
   lines.map(line => "{margin}{line}\n").join("")
 }
 
-fn steps_text(module: Module, steps: [Step]) -> Text {
+fn steps_text(steps: [Step]) -> Text {
   var cost_width = "cost".size
   for step in steps {
-    if step.content is :line(_, cost) { cost_width = max(cost_width, cost.char_count()) }
+    if step.content is :line(_, _, cost) { cost_width = max(cost_width, cost.char_count()) }
   }
 
   var text = "  line  cost\n"
   for step in steps {
     match step.content {
-      :line(number, cost) => {
-        code = " ".repeat(2 * step.depth) + source_line(module, number)
+      :line(number, source, cost) => {
+        code = " ".repeat(2 * step.depth) + printable(source)
         text.add("{"{number}".pad_start(6)}  {printable(cost).pad_end(cost_width)}  {code}\n")
       }
       :remark(remark) | :dead_code(remark) =>
@@ -61,7 +81,7 @@ pub fn text(module: Module, function: Size, answer: Answer) -> Text {
   match answer {
     :bounded(explanation) => {
       assumptions = wrapped(explanation.assumptions.join(" "))
-      "{name}: {printable(explanation.bound_text)}\n{assumptions}\n{steps_text(module, explanation.steps)}"
+      "{name}: {printable(explanation.bound_text)}\n{assumptions}\n{steps_text( explanation.steps)}"
     }
     :unknown(unknown) => {
       reason = wrapped("There's no answer because {unknown.reason}.")

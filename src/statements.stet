@@ -33,12 +33,18 @@ fn Analysis.leave_by(edit self, exit: Exit) -> Flow {
   flow
 }
 
+fn is_plain_exit(statement: Statement) -> Bool {
+  statement.action is :throw(_)
+    or (statement.action is :give(value)
+      and value.form is :integer(_) | :other_constant | :variable(_))
+}
+
 fn Analysis.run_block(edit self, body: [Statement], take start: State) -> Flow {
   var flow = Flow {}
   @add_exit(edit flow, :next, Path { state: start, cost: Cost {} })
   for statement in body {
     Path { state, cost } = flow.exits.swap_remove(:next) else {
-      @remark_dead("Line {statement.line}")
+      @remark_dead("`{statement.code}`", is_harmless: is_plain_exit(statement))
       break
     }
 
@@ -61,7 +67,7 @@ fn Analysis.run_statement(edit self, statement: Statement, take start: State) ->
 
   (outer_line, depth, row) = (@line, @depth, @steps.size)
   if not @is_quiet {
-    @steps.push(Step { depth, content: :line(line, "") })
+    @steps.push(Step { depth, content: :line(line, "", "") })
     @line = line
     @depth += 1
   }
@@ -83,7 +89,9 @@ fn Analysis.run_statement(edit self, statement: Statement, take start: State) ->
 
   @line = outer_line
   @depth = depth
-  if not @is_quiet { @steps[row].content = :line(line, @cost_text(flow.total())) }
+  if not @is_quiet {
+    @steps[row].content = :line(line, statement.code, @cost_text(flow.total()))
+  }
 
   flow
 }

@@ -16,6 +16,6 @@ test "unsupported code is blamed on its own line" {
 
 test "code that can't run is pointed out" {
   expect explained("def f(xs):\n  if len(xs) > 5 and len(xs) // 2 < 1:\n    return 1")
-    .contains("Line 3 can't be reached")
+    .contains("`return 1` can't be reached")
   expect explained("def f(a):\n  count += 1").contains("never finishes")
 }

@@ -18,7 +18,7 @@ OPERATORS = {
     ast.Add: Operator.add, ast.Sub: Operator.subtract, ast.Mult: Operator.multiply,
     ast.Div: Operator.divide, ast.FloorDiv: Operator.floor_divide, ast.Mod: Operator.remainder,
     ast.Pow: Operator.power, ast.LShift: Operator.shift_left, ast.RShift: Operator.shift_right,
-    ast.BitAnd: Operator.bitwise, ast.BitOr: Operator.bitwise, ast.BitXor: Operator.bitwise,
+    ast.BitAnd: Operator.bit_and, ast.BitOr: Operator.bit_or, ast.BitXor: Operator.bit_xor,
 }
 RELATIONS = {
     ast.Lt: Relation.less, ast.LtE: Relation.at_most, ast.Gt: Relation.greater,
@@ -169,7 +169,7 @@ class Translator:
             )
             for parameter, default in zip(positional + node.args.kwonlyargs, defaults + node.args.kw_defaults)
         ]
-        refusals = [Statement(part.lineno, Action.unsupported(f"{what} isn't supported"))
+        refusals = [self.statement(part, Action.unsupported(f"{what} isn't supported"))
                     for part, what in self.refusals(node)]
         return Function(name, node.lineno, node.end_lineno, is_nested, parameters,
                         refusals[:1] or self.block(node.body, scope))
@@ -194,6 +194,14 @@ class Translator:
         text = lines[0][node.col_offset:end][:4 * MAX_QUOTE].decode(errors="ignore")
         return text if len(lines) == 1 and len(text) <= MAX_QUOTE else text[:MAX_QUOTE].rstrip() + "..."
 
+    def statement(self, node, action):
+        first = node.body[0] if isinstance(node, (ast.If, ast.For, ast.While)) else None
+        if first and first.lineno == node.lineno:
+            end = first.col_offset
+        else:
+            end = node.end_col_offset if node.end_lineno == node.lineno else None
+        return Statement(node.lineno, self.lines[node.lineno - 1][node.col_offset:end].decode().strip(), action)
+
     def nested(self, translate, node, scope, unsupported):
         self.depth += 1
         try:
@@ -210,7 +218,7 @@ class Translator:
                     or isinstance(node, ast.Expr) and isinstance(node.value, ast.Constant)
                     or isinstance(node, DEFINITIONS) and not node.decorator_list and not has_call(node.args))
 
-        return [Statement(node.lineno, self.nested(self.action, node, scope, Action.unsupported))
+        return [self.statement(node, self.nested(self.action, node, scope, Action.unsupported))
                 for node in body if not is_inert(node)]
 
     def action(self, node, scope):
@@ -233,7 +241,7 @@ class Translator:
                 return Action.branch(value(test), self.block(body, scope), self.block(orelse, scope))
             case ast.Assert(test, message):
                 throw = Action.throw([value(message)] if message else [])
-                return Action.branch(value(test), [], [Statement(node.lineno, throw)])
+                return Action.branch(value(test), [], [self.statement(node, throw)])
             case ast.For(target, source):
                 return loop(Header.for_each(value(target), value(source)))
             case ast.While(test):
@@ -377,12 +385,12 @@ class Translator:
             action = Action.evaluate(self.made(node.elt, Form.method(collected(), "add" if kind == Kind.set else "append", item)))
         for clause in reversed(node.generators):
             for test in reversed(clause.ifs):
-                action = Action.branch(self.expression(test, scope), [Statement(node.lineno, action)], [])
+                action = Action.branch(self.expression(test, scope), [self.statement(node, action)], [])
             source = self.expression(clause.iter, outer if clause is node.generators[0] else scope)
             header = Header.for_each(self.expression(clause.target, scope), source)
-            action = Action.repeat(Loop(header, [Statement(node.lineno, action)], []))
+            action = Action.repeat(Loop(header, [self.statement(node, action)], []))
         start = Action.assign([collected()], self.made(node, Form.display(kind, [])))
-        body = [Statement(node.lineno, start), Statement(node.lineno, action)]
+        body = [self.statement(node, start), self.statement(node, action)]
         return Form.comprehension(Comprehension(scope.find("the result"), body, isinstance(node, ast.GeneratorExp)))
 
 

@@ -39,7 +39,8 @@ pub table Kind | noun: Str {
 // Each function, comprehension and lambda has a scope of its own.
 pub data Variable { scope: Int, name: Text }
 
-pub data Statement { line: Int, action: Action }
+// `code` is its first line, without any other statement that shares the line.
+pub data Statement { line: Int, code: Text, action: Action }
 
 pub type Action =
   | evaluate(Expression)
@@ -89,17 +90,20 @@ pub data Slice { whole: Expression, start: Expression?, stop: Expression?, step:
 
 pub data Arguments { positional: List<Expression>, named: List<(Text, Expression)> }
 
-pub type Operator =
-  | add
-  | subtract
-  | multiply
-  | divide
-  | floor_divide
-  | remainder
-  | power
-  | shift_left
-  | shift_right
-  | bitwise
+pub table Operator | sign: Str {
+  add              | "+"
+  subtract         | "-"
+  multiply         | "*"
+  divide           | "/"
+  floor_divide     | "//"
+  remainder        | "%"
+  power            | "**"
+  shift_left       | "<<"
+  shift_right      | ">>"
+  bit_and          | "&"
+  bit_or           | "|"
+  bit_xor          | "^"
+}
 
 // `!=`, `not in` and `is not` are the opposites of these.
 pub type Relation = less | at_most | greater | at_least | equal | member | same

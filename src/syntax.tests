@@ -34,7 +34,7 @@ test "annotations say which inputs are collections" {
 
 test "a yield that never runs still makes a generator" {
   expect Parser.parse("def f():\n  return 1\n  yield").functions[0].body
-    == [Statement { line: 3, action: :unsupported("`yield` isn't supported") }]
+    == [Statement { line: 3, code: "yield", action: :unsupported("`yield` isn't supported") }]
 }
 
 test "what isn't Python is refused" {
