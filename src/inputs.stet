@@ -15,6 +15,8 @@ const string_names: List<Text> = [
   "s", "s1", "s2", "string", "text", "word", "sentence", "phrase", "pattern",
 ]
 
+const string_list_names: List<Text> = ["words", "strings", "strs", "names", "lines"]
+
 const identifier = ascii_set_where(c => c is 'a'..='z' | 'A'..='Z' | '0'..='9' | '_')
 
 // Weakest first. A deque has a list's methods, so those leave room for doubt.
@@ -53,10 +55,10 @@ pub fn Setup.new(function: Function) -> Setup {
 fn Setup.kind(self, input: Input) -> Kind? {
   match try @evidence.get(input) {
     :suggests(kind) | :shows(kind) => kind
-    :has_items => if input.path.is_empty() and string_names.has(input.parameter) {
-      :text
-    } else {
-      :list
+    :has_items => match input.path {
+      [] if string_names.has(input.parameter) => :text
+      [:item] if string_list_names.has(input.parameter) => :text
+      else => :list
     }
   }
 }

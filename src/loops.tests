@@ -82,3 +82,8 @@ test "a loop that feeds itself is unknown" {
     == "unknown at line 4"
   expect bound("def f(xs):\n  k = 1\n  for x in xs:\n    k *= 2\n    xs[:k]") == "O(n^2)"
 }
+
+test "the items of a list named `words` are strings" {
+  expect bound("def f(words):\n  best = ''\n  for w in words:\n    if len(w) > len(best): best = w")
+    == "O(n)"
+}

@@ -93,3 +93,20 @@ test "recursion that may never end is unknown" {
   expect bound("def f(n):\n  if n == 0: return\n  f(n - 2)") == "unknown at line 3"
   expect bound("def f(xs):\n  if xs: f(xs[len(xs) // 2:])") == "unknown at line 2"
 }
+
+test "quicksort that builds new lists" {
+  expect bound("""
+    def sort(xs):
+      if len(xs) <= 1: return xs
+      low, high = [], []
+      for x in xs[1:]:
+        if x < xs[0]: low.append(x)
+        else: high.append(x)
+      return sort(low) + [xs[0]] + sort(high)
+    """)
+    == "O(n^2)"
+}
+
+test "a base case can list its values" {
+  expect bound("def f(n): return n if n in (0, 1) else f(n - 1) + f(n - 2)") == "O(1.619^n)"
+}

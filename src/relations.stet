@@ -13,16 +13,21 @@ fn never_rises(group: [Signed]) -> Bool {
   group[0].rises.size.all_below(at => group.sum(member => member.rises[at]) <= 0)
 }
 
-// Adds each larger group whose sum never rises, unless a part of it is in `found` already.
+// Whether it's just two smaller groups that never rise, put together.
+fn is_redundant(group: [Signed], found: [List<Signed>]) -> Bool {
+  parts = found + group.map(member => List.filled(1, member))
+  parts.any(part => {
+    rest = group.filter(member => not part.has(member))
+    rest.size == group.size - part.size and never_rises(part) and never_rises(rest)
+  })
+}
+
+// Adds each way to make `group` up to `size` so that its sum never rises.
 fn search(group: [Signed], rest: [Signed], size: Int, edit found: List<List<Signed>>) {
-  if found.any(known => known.all(member => group.has(member))) { return }
   if group.size == size {
     // Larger groups of plain numbers are many, and seldom matter.
     is_wanted = size <= 2 or group.any(member => member.slot.is_length)
-    if is_wanted and never_rises(group) and not group.all(member => never_rises([member])) {
-      found.push(group)
-    }
-
+    if is_wanted and never_rises(group) and not is_redundant(group, found) { found.push(group) }
     return
   }
 

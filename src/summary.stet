@@ -1,6 +1,7 @@
 // What a recursive call is taken to return and to change. It starts out too hopeful, and is
 // weakened until the function's own body bears it out.
 import ./cycle { Cycle }
+import ./facts { Facts }
 import ./linear { Linear }
 import ./state { State }
 import ./values { Home, Value }
@@ -16,7 +17,21 @@ pub data Effect {
 pub data Change { homes: List<Home>, effect: Effect }
 
 // A limit on one length in the result, and how many of the candidates have been tried for it.
-data Guess { limit: Linear? = linear.number(0), tried: Size = 0 }
+data Guess { limit: Linear? = linear.number(0), tried: Size = 1 }
+
+// If the limit doesn't hold for `length`, this moves on to the next. Each sum is tried as it is,
+// then with 1 more, and then with as much more as this pass needed.
+fn Guess.revise(edit self, length: Linear, sums: [Linear], facts: Facts) {
+  if not (@limit is some(limit) and not facts.entails(limit.minus(length))) { return }
+  @limit = none
+  while @limit is none and sums.get(@tried / 3) is some(sum) {
+    if facts.ceiling(length.minus(sum)) is some(needed) {
+      @limit = sum.offset(if @tried % 3 < 2 { @tried % 3 } else { needed })
+    }
+
+    @tried += 1
+  }
+}
 
 pub type Summary {
   pub readonly result: Value = :nothing,
@@ -93,14 +108,7 @@ pub fn Summary.settle(
 
   sums = candidates(inputs)
   for at, slot in result.as_item().slots(@result) {
-    edit guess = @guesses[at]
-    while guess.limit is some(limit) and not end.facts.entails(limit.minus(slot.value)) {
-      guess.limit = none
-      while guess.limit is none and sums.get(guess.tried) is some(sum) {
-        guess.limit = end.facts.ceiling(slot.value.minus(sum)).map(extra => sum.offset(extra))
-        guess.tried += 1
-      }
-    }
+    @guesses[at].revise(slot.value, sums, end.facts)
   }
 
   @guesses == before.guesses

@@ -298,6 +298,9 @@ class Translator:
             case ast.BoolOp(operator, [first, *rest]):
                 second = rest[0] if len(rest) == 1 else ast.copy_location(ast.BoolOp(operator, rest), node)
                 return (Form.both if isinstance(operator, ast.And) else Form.either)(value(first), value(second))
+            case ast.Compare(ast.Name() as left, [ast.In()], [ast.Tuple([a, b]) | ast.List([a, b])]) if is_fixed(a) and is_fixed(b):
+                # As two equations, a base case such as `n in (0, 1)` says something about n.
+                return Form.either(*(value(ast.copy_location(ast.Compare(left, [ast.Eq()], [item]), node)) for item in (a, b)))
             case ast.Compare(left, [operator], [right]) if type(operator) in RELATIONS:
                 return Form.comparison(RELATIONS[type(operator)], value(left), value(right))
             case ast.Compare(left, [operator], [right]):
