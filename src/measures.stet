@@ -88,7 +88,11 @@ fn Analysis.start_measuring(edit self, measure: Measure, edit start: State) {
   }
 
   @symbols.set_role(measure.symbol, :measured)
-  start.facts.equate(linear.symbol(measure.symbol), measure.sum)
+
+  // A base case's size may be far below 0, and T says nothing about work that grows down there. So
+  // the symbol is only an upper limit on the size.
+  start.facts.add(linear.symbol(measure.symbol))
+  start.facts.add(linear.symbol(measure.symbol).minus(measure.sum))
   size = @symbols.name(measure.symbol)
   meaning = measure.sum.text(
     symbol => cycle.carried.first_where(slot => slot.symbol == symbol)?.name

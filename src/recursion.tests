@@ -110,3 +110,7 @@ test "quicksort that builds new lists" {
 test "a base case can list its values" {
   expect bound("def f(n): return n if n in (0, 1) else f(n - 1) + f(n - 2)") == "O(1.619^n)"
 }
+
+test "work that grows as the size falls below its base case isn't lost" {
+  expect bound("def f(xs):\n  if not xs: f(xs + [1])\n  return xs[:]") == "unknown at line 3"
+}

@@ -1,0 +1,245 @@
+#!/usr/bin/env python3
+"""Checks that real running times never outgrow their bounds.
+
+It writes random functions, has $PROGRAM explain them, and then runs each on larger and larger inputs
+while counting its steps. Usage: soundness.py [COUNT [SEED]]
+"""
+import ast
+import math
+import os
+import random
+import re
+import subprocess
+import sys
+
+MAX_STEPS = 100_000
+SIZES = [4, 8, 16, 32, 64, 128, 256, 512]
+
+
+class Writer:
+    """Writes a function of a number n and a list xs."""
+
+    def __init__(self, rng, name):
+        self.rng, self.name = rng, name
+        self.may_recurse = rng.random() < 0.35
+
+    def pick(self, *options):
+        return self.rng.choice(options)
+
+    def number(self):
+        a, b = (self.pick("n", "n", "i", "j", f"len({self.list_name()})") for _ in range(2))
+        return self.pick(a, a, a, a, "0", "1", "3", f"{a} + 1", f"{a} - 1", f"{a} // 2", f"{a} * 2", f"{a} + {b}",
+                         f"{a} - {b}", f"{a} * {b}", f"min({a}, {b})", f"max({a}, {b})", f"{a} % 3", f"abs({a})")
+
+    def list_name(self):
+        return self.pick("xs", "xs", "a", "b")
+
+    def list(self):
+        a, b = self.list_name(), self.list_name()
+        return self.pick(a, a, "[]", f"{a}[1:]", f"{a}[:{self.number()}]", f"{a}[{self.number()}:]", f"{a} + {b}",
+                         f"{a} + [1]", f"[1] * ({self.number()})", f"{a}[:len({a}) // 2]", "rows[-1]", "rows[0]",
+                         f"[x for x in {a} if x {self.pick('<', '>', '>=', '<=')} i]", f"grown({a}, {self.number()})",
+                         f"({a} if {self.condition()} else {b})")
+
+    def condition(self):
+        simple = f"{self.number()} {self.pick('<', '<=', '>', '==', '!=')} {self.number()}"
+        return self.pick(simple, simple, self.list_name(), f"not {self.list_name()}", f"-1 not in {self.list_name()}",
+                         "i % 2 == 0", f"{simple} and {self.list_name()}", f"{simple} or j > 0")
+
+    def call(self):
+        n = self.pick("n - 1", "n - 1", "n - 2", "n // 2", "n // 2", "n - n // 2", "n", "i")
+        xs = self.pick("xs", "xs", "xs[1:]", "xs[:len(xs) // 2]", "xs[len(xs) // 2:]", "xs + [1]", "a")
+        return f"{self.pick('', 'a = ', 'b = ', 'a = a + ', 'b += ', 'return ')}{self.name}({n}, {xs})"
+
+    def loop(self, depth):
+        v, ys = self.pick("i", "j", "n"), self.list_name()
+        header, step = self.pick(
+            (f"for {self.pick('i', 'j')} in range({self.number()}):", "pass"),
+            (f"for {self.pick('i', 'j')} in range({self.number()}, {self.number()}, {self.pick(1, 2, -1)}):", "pass"),
+            (f"for x in {self.list()}:", "pass"),
+            (f"for {self.pick('i', 'j')}, x in enumerate({ys}):", "pass"),
+            (f"while {v} < {self.number()}:", self.pick(f"{v} += 1", f"{v} *= 2", f"{v} = 2 * {v} + 1")),
+            (f"while {v} {self.pick('> 0', '> 1', '!= 0', '>= 0')}:", self.pick(f"{v} -= 1", f"{v} //= 2", f"{v} -= 2")),
+            (f"while {ys}:", self.pick(f"{ys}.pop()", f"{ys}.pop(0)", f"{ys} = {ys}[1:]")),
+            ("while i < j:", self.pick("i = (i + j) // 2 + 1", "j = (i + j) // 2", "i = (i + j) // 2", "j -= 1")),
+        )
+        return [header, *indented(self.block(depth + 1, True) + [step])]
+
+    def statement(self, depth, in_loop):
+        kind = self.rng.random()
+        if depth < 3 and kind < 0.3 - 0.15 * self.may_recurse:
+            return self.loop(depth)
+        if depth < 3 and kind < 0.42:
+            other = self.pick([], ["else:", *indented(self.block(depth + 1, in_loop))])
+            return [f"if {self.condition()}:", *indented(self.block(depth + 1, in_loop)), *other]
+        if self.may_recurse and kind < 0.65:
+            return [self.call()]
+        if depth > 0 and kind > 0.95:
+            return [self.pick("break", "continue") if in_loop else f"return {self.list()}"]
+        ys, v = self.list_name(), self.pick("i", "j", "i", "j", "n")
+        return [self.pick(f"{v} = {self.number()}", f"{v} += {self.number()}", f"{v} += 1", f"{ys} = {self.list()}",
+                          f"{ys} = {self.list()}", f"{ys}.append(1)", f"{ys}.append(1)", f"{ys} += {self.list()}",
+                          f"sum({self.list()})", f"rows.append({self.list()})", "rows[0].append(1)",
+                          f"if {ys}: {ys}.pop()", f"{ys}.insert(0, 1)")]
+
+    def block(self, depth, in_loop):
+        return [line for _ in range(self.rng.randint(1, 3 if depth == 0 else 2)) for line in self.statement(depth, in_loop)]
+
+    def function(self):
+        base = self.pick("n <= 1", "n == 0", "len(xs) <= 1", "not xs", "n <= 0 or not xs")
+        start = [f"if {base}: return {self.pick('xs', '[]', '[1]')}"] * self.may_recurse
+        start += [f"i, j, a, b = {self.pick(0, 1)}, {self.pick(1, 'n')}, [], {self.pick('[1]', 'xs')}", "rows = [a]"]
+        end = self.pick("pass", f"sum({self.list()})", f"for x in range({self.number()}): pass", "for row in rows: sum(row)")
+        body = start + self.block(0, False) + [end, f"return {self.list()}"]
+        return "\n".join([f"def {self.name}(n, xs: list):", *indented(body)]) + "\n"
+
+
+HELPER = "def grown(ys: list, k):\n    for _ in range(k): ys.append(1)\n    return ys\n"
+
+
+def indented(lines):
+    return ["    " + line for line in lines]
+
+
+class Counter(ast.NodeTransformer):
+    """Makes the code count its trips, its calls, and the items that it copies, moves or searches."""
+
+    def counted(self, node):
+        self.generic_visit(node)
+        node.body.insert(0, ast.parse("spend(1)").body[0])
+        return node
+
+    visit_For = visit_While = visit_FunctionDef = counted
+
+    def visit_Subscript(self, node):
+        self.generic_visit(node)
+        return wrap("scanned", node) if isinstance(node.slice, ast.Slice) else node
+
+    def visit_BinOp(self, node):
+        self.generic_visit(node)
+        return wrap("times", node.left, node.right) if isinstance(node.op, ast.Mult) else wrap("scanned", node)
+
+    def visit_AugAssign(self, node):
+        self.generic_visit(node)
+        node.value = wrap("scanned", node.value)
+        return node
+
+    def visit_comprehension(self, node):
+        self.generic_visit(node)
+        node.iter = wrap("scanned", node.iter)
+        return node
+
+    def visit_Compare(self, node):
+        self.generic_visit(node)
+        if isinstance(node.ops[0], ast.NotIn):
+            node.comparators = [wrap("scanned", node.comparators[0])]
+        return node
+
+    def visit_Call(self, node):
+        self.generic_visit(node)
+        if getattr(node.func, "attr", "") in ("pop", "insert") and node.args:
+            node.func.value = wrap("scanned", node.func.value)
+        elif getattr(node.func, "id", "") == "sum":
+            node.args = [wrap("scanned", node.args[0])]
+        return node
+
+
+def wrap(name, *arguments):
+    return ast.Call(ast.Name(name, ast.Load()), list(arguments), [])
+
+
+class Stopped(Exception):
+    pass
+
+
+def count_steps(code, name, n, length):
+    """Returns the steps of one run, or as many as it took before it was stopped."""
+    steps = 0
+
+    def spend(count):
+        nonlocal steps
+        steps += min(count, MAX_STEPS)
+        if steps >= MAX_STEPS:
+            raise Stopped
+
+    def scanned(value):
+        if isinstance(value, list):
+            spend(len(value))
+        return value
+
+    def times(a, b):
+        if isinstance(a, list):
+            spend(len(a) * max(b, 0))
+        elif abs(a * b) > 1 << 200:
+            raise Stopped
+        return a * b
+
+    scope = {"spend": spend, "scanned": scanned, "times": times}
+    exec(code, scope)
+    try:
+        scope[name](n, list(range(length)))
+    except (Stopped, IndexError, RecursionError, OverflowError):
+        pass
+    return steps
+
+
+def as_python(bound):
+    bound = re.sub(r"log(?:\^(\d+))? (\w)", lambda m: f"*math.log2({m[2]})**{m[1] or 1}", bound)
+    bound = re.sub(r"(\w)!", r"math.factorial(\1)", bound).replace("sqrt", "math.sqrt").replace("^", "**")
+    return re.sub(r"(^|\+ )\*", r"\1", bound)
+
+
+def complaint(source, name, answer):
+    """Says how the function outgrew its bound, if it did."""
+    code = compile(ast.fix_missing_locations(Counter().visit(ast.parse(source + HELPER))), name, "exec")
+    formula = as_python(re.match(r"\w+: O\((.*)\)", answer)[1])
+    text = " ".join(answer.split())
+    letter = re.search(r"is a list of (\w)", text)[1]
+    premises = re.search(r"This bound assumes that (.*?)\.", text)
+    allowed = premises[1].replace("≥", ">=") if premises else "True"
+    for inputs in (lambda s: (s, s), lambda s: (s, 3), lambda s: (3, s), lambda s: (-s, s)):
+        ratios = []
+        for size in SIZES:
+            n, length = inputs(size)
+            if not eval(allowed, {"n": n, letter: length}):
+                continue
+            steps = count_steps(code, name, n, length)
+            try:
+                ratios.append(steps / eval(formula, {"math": math, "n": abs(n), letter: length}))
+            except OverflowError:
+                break
+
+            # A missing factor of n makes the ratio 4 times what it was two sizes ago, and then again.
+            is_rising = len(ratios) >= 5 and ratios[-1] > 3 * ratios[-3] > 9 * ratios[-5]
+            is_running_away = ratios[-1] > MAX_STEPS / 50 and steps >= MAX_STEPS
+            if is_rising or is_running_away:
+                return f"with n = {n} and {length} items, steps / bound had gone {[round(r, 2) for r in ratios]}"
+            if steps >= MAX_STEPS:
+                break
+
+
+def main(count=600, seed=1):
+    sys.setrecursionlimit(MAX_STEPS)
+    rng = random.Random(seed)
+    sources = {f"f{i}": Writer(rng, f"f{i}").function() for i in range(count)}
+    run = subprocess.run([os.environ["PROGRAM"], "-"], input="".join(sources.values()) + HELPER,
+                         capture_output=True, encoding="utf-8")
+    assert run.returncode == 1 and run.stderr == "", run.stderr  # Some of them are always unknown.
+    answers = {answer.split(":")[0]: answer for answer in re.split(r"\n(?=\w+: )", run.stdout)}
+    bounded = [name for name in sources if not answers[name].startswith(f"{name}: unknown")]
+    assert len(bounded) > count / 2, f"only {len(bounded)} functions have a bound"
+
+    failures = 0
+    for name in bounded:
+        if message := complaint(sources[name], name, answers[name]):
+            print(sources[name], answers[name].split("\n\n")[0], message, "", sep="\n")
+            failures += 1
+
+    # The check has to be able to fail.
+    assert complaint("def f(n, xs):\n for x in xs: xs[1:]\n", "f", "f: O(m)\n `xs` is a list of m")
+    assert complaint("def f(n, xs):\n while n: pass\n", "f", "f: O(n)\n `xs` is a list of m")
+    print(f"{len(bounded)} of {count} functions have a bound, and {failures} outgrew it")
+    return failures > 0
+
+
+sys.exit(main(*map(int, sys.argv[1:])))
