@@ -23,10 +23,6 @@ import ./symbols { Extent, Symbols }
 import ./syntax { Arguments, Expression, Kind, Module, Operator, Relation, Statement, Variable }
 import ./values { Collection, Home, Input, Value }
 
-// Loops and calls are followed more than once, so some code would take years without a limit on
-// how many statements are visited.
-const max_effort = 200_000
-
 // A line of the student's code with its cost, or a remark about the line above.
 pub data Step { depth: Int, content: Content }
 
@@ -63,7 +59,6 @@ type Analysis {
   depth: Int = 0,
   is_quiet: Bool = false,  // A comprehension's statements aren't lines of their own.
   frames: List<Frame> = [],
-  effort: Int = 0,
   input_count: Int,  // The first symbols are the sizes of the inputs.
   sites: List<Site> = [],
   changes: List<Change> = [],

@@ -1,4 +1,5 @@
 // Finds the answer for one function, and assumes as little about its inputs as it can.
+import tasks
 import ./analysis { Explanation, Unknown }
 import ./inputs { Premise, Setup }
 import ./syntax { Module }
@@ -103,10 +104,23 @@ fn Search.sharpen(edit self, known: Explanation) -> Explanation {
   if is_comparable and sharper.bound.is_below(known.bound) { sharper } else { known }
 }
 
-pub fn find(module: Module, function: Size) -> Answer {
+fn search_for(module: Module, function: Size) -> Answer {
   var search = Search { module, function, setup: Setup(module.functions[function]) }
   match search.allow_floats(search.attempt([])) {
     :bounded(explanation) => :bounded(search.sharpen(explanation))
     :unknown(unknown) => search.rescue(unknown)
+  }
+}
+
+// Nested loops and calls are followed many times over, so some code would take years.
+pub fn find(module: Module, function: Size, time_limit: Duration = 30s) -> Answer {
+  limits = tasks.Limits { cpu: :total(time_limit), memory: 1 << 30 }
+  tasks.isolated(
+    limits: limits,
+    () => search_for(module, function),
+  ) catch tasks.StopReport(report) {
+    if report.reason is not :cpu | :memory { panic("the analysis stopped: {report}") }
+    reason = "it has too many loops, branches or calls to follow"
+    :unknown(Unknown { line: module.functions[function].line, reason })
   }
 }

@@ -1,4 +1,6 @@
+import sim
 import ./helpers { bound, explained }
+import ./syntax { Parser }
 
 fn assumes(source: Str, expected: Str, premises: Str) -> Bool {
   bound(source) == expected and explained(source).contains("This bound assumes that {premises}.")
@@ -42,4 +44,11 @@ test "a number needn't be whole if the code expects a fraction" {
   expect bound("def f(xs, p): return sorted(xs) if 0 < p < 1 else 0") == "O(n log n)"
   expect bound("def f(xs, p):\n  if 0 < p < 1: mystery(xs)") == "unknown at line 2"
   expect bound("def f(n, step: float):\n  while n > 0: n -= step") == "unknown at line 2"
+}
+
+test "code that would take too long to follow is unknown" {
+  sim.allow_panics(1)  // Going over a limit would fail the test.
+  source =
+    List.filled_by(60, i => "def f{i}(): f{i + 1}(); f{i + 1}()\n").join("") + "def f60(): pass"
+  expect find(Parser.parse(source), 0, time_limit: 200ms) is :unknown(Unknown { line: 1, .. })
 }

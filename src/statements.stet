@@ -60,11 +60,6 @@ fn Analysis.run_statement(edit self, statement: Statement, take start: State) ->
   max_depth 300
 
   line = statement.line
-  @effort += 1
-  if @effort > max_effort {
-    fail Unknown { line, reason: "it's inside too many loops or calls to follow" }
-  }
-
   (outer_line, depth, row) = (@line, @depth, @steps.size)
   if not @is_quiet {
     @steps.push(Step { depth, content: :line(line, "", "") })
