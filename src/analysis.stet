@@ -8,7 +8,7 @@ part methods
 part sources
 part builtins
 part loops
-part progress, calls, recursion, measures
+part progress, calls, recursion, measures, pivots
 
 import ./cost { Cost }
 import ./cycle { Cycle }
@@ -61,6 +61,7 @@ type Analysis {
   frames: List<Frame> = [],
   input_count: Int,  // The first symbols are the sizes of the inputs.
   sites: List<Site> = [],
+  pivots: Pivots = Pivots {},
   changes: List<Change> = [],
   divisors: Set<Int> = Set.of([2]),
   gaps: List<Linear> = [],  // The difference between the two sides of each comparison so far.

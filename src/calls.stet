@@ -76,6 +76,7 @@ fn Analysis.run_function(edit self, function: Size, parameters: Map<Variable, Va
   @frames.push(Frame { function, outer, cycle: Cycle(@state, none, edit @symbols) })
   end = @run_frame()
   _ = @frames.pop()
+  @pivots = Pivots {}
   end
 }
 
@@ -114,12 +115,19 @@ fn Analysis.comprehend(
 ) -> Value {
   outer = Set.of(@state.variables.keys())
   (spent, was_quiet) = (copy @cost, replace(edit @is_quiet, true))
+  share = @pivot_share(comprehension)
+  pivots = copy @pivots
   @remark("`{expression.text}` is a loop.")
   var flow = @run_block(comprehension.body, @state)
   @is_quiet = was_quiet
   cost = spent.then(flow.total())
   @resume(Path { state: flow.exits.swap_remove(:next)?.state else state.unreachable(), cost })
   collected = @release(comprehension.collected)
+  if share is some(most) and collected is :collection(kept) {
+    @state.facts.add(most.minus(kept.size))
+    @pivots = pivots
+  }
+
   @state.variables.retain((variable, _) => outer.has(variable))
   collected
 }

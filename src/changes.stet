@@ -44,6 +44,7 @@ fn Analysis.change(
   }
 
   @state.variables = variables
+  @pivots = Pivots {}
   @changes.push(Change { homes: target.homes, effect })
 }
 
@@ -93,7 +94,10 @@ fn Analysis.assign_all(edit self, targets: [Expression], given: [Value]) {
 // Assigns the value that's being held for `target`.
 fn Analysis.assign(edit self, target: Expression) {
   match target.form {
-    :variable(variable) => @state.variables[variable] = @release(temporary(target))
+    :variable(variable) => {
+      @state.variables[variable] = @release(temporary(target))
+      @pivots.forget(variable)
+    }
     :display(_, parts) =>
       @assign_all(parts, @unpack(@release(temporary(target)), parts.size, target))
     :index(receiver, index) => {

@@ -186,6 +186,7 @@ fn Analysis.settled_trip(
 ) -> Trip {
   loop {
     @rewind(mark)
+    @pivots = Pivots {}
     @state = cycle.head
     @cost = Cost {}
     trip = match (code.header, source) {
@@ -251,6 +252,7 @@ fn Analysis.repeat(edit self, code: syntax.Loop) -> Flow {
 
   spent = copy @cost
   var trips = @run_trips(code, source, counter), flow = Flow {}
+  @pivots = Pivots {}
   for _, edit path in trips.exits {
     path.state.variables.retain((variable, _) => not held.has(variable))
   }
@@ -259,6 +261,7 @@ fn Analysis.repeat(edit self, code: syntax.Loop) -> Flow {
     cost = spent.then(path.cost)
     if exit is :next {
       @add_exits(edit flow, cost, @run_block(code.otherwise, path.state))
+      @pivots = Pivots {}
     } else {
       @add_exit(edit flow, if exit is :broke { :next } else { exit }, Path {
         state: path.state,

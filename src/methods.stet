@@ -31,6 +31,7 @@ fn Analysis.call_method(
   collection = @as_collection(@release(temporary(receiver)), expression)
   if name == "sort" and given.is_empty() {
     @charge_sort(collection, arguments.named, expression)
+    @change(receiver, collection, collection.size)
     return values.opaque()
   }
 
@@ -104,7 +105,10 @@ fn Analysis.sequence_method(
       @charge_search(list, wanted, expression)
       return @number_up_to(if name == "index" { list.size.offset(-1) } else { list.size })
     }
-    ("reverse", []) => @charge(@bound(list.size, expression), expression, "moves every item")
+    ("reverse", []) => {
+      @charge(@bound(list.size, expression), expression, "moves every item")
+      @change(receiver, list, list.size)
+    }
     else => fail unsupported(expression)
   }
 

@@ -55,6 +55,7 @@ fn Analysis.call_itself(edit self, parameters: Map<Variable, Value>, call: Expre
   if not @frame().cycle.fits(arrival) { fail Unreached {} }
   summary = copy @frame().summary
   next = @frame().cycle.values_at(arrival)
+  if summary.has_effects() { @pivots = Pivots {} }
   @apply_effects(summary, call)
   result = @as_returned(summary.result, call).filled(at => {
     limit = summary.limit(at) else return @any_size()
@@ -106,6 +107,7 @@ fn Analysis.run_frame(edit self) -> Path {
   mark = @mark()
   loop {
     @rewind(mark)
+    @pivots = Pivots {}
     var start = copy @frame().cycle.head
     if @frame().measure is some(measure) { @start_measuring(measure, edit start) }
     var end = @run_to_return(start)

@@ -94,8 +94,10 @@ fn Analysis.run_statement(edit self, statement: Statement, take start: State) ->
 fn Analysis.perform(edit self, statement: Statement) -> Flow {
   match statement.action {
     :evaluate(expression) => _ = @evaluate(expression)
-    :assign(targets, expression) =>
+    :assign(targets, expression) => {
       @assign_all(targets, List.filled(targets.size, @evaluate(expression)))
+      @pivots.remember(targets, expression)
+    }
     :update(target, operator, operand) => @update(target, operator, operand)
     :branch(condition, yes, no) => return @branch(condition, yes, no)
     :repeat(code) => return @repeat(code)
@@ -127,10 +129,13 @@ fn Analysis.run_side(edit self, edit flow: Flow, body: [Statement], start: Path)
 fn Analysis.branch(edit self, condition: Expression, yes: [Statement], no: [Statement]) -> Flow {
   before = copy @state
   fork = @test(condition)
-  var flow = Flow {}
+  var flow = Flow {}, pivots = copy @pivots
   yes_cost = @run_side(edit flow, yes, fork.yes)
+  @pivots.keep_shared(pivots)
+  pivots = @pivots
   if not no.is_empty() { @remark("Otherwise:") }
   no_cost = @run_side(edit flow, no, fork.no)
+  @pivots.keep_shared(pivots)
   if not no.is_empty() and (yes_cost != Cost {} or no_cost != Cost {}) {
     sides = "{@cost_text(yes_cost)} and {@cost_text(no_cost)}"
     @remark("Only one side runs, so the branch takes the costlier of {sides}.")

@@ -62,6 +62,8 @@ pub fn Summary.effect_on(self, homes: [Home]) -> Effect {
   effect
 }
 
+pub fn Summary.has_effects(self) -> Bool { not @effects.is_empty() }
+
 pub fn Summary.limit(self, position: Int) -> Linear? { @guesses[position].limit }
 
 pub fn Summary.forget_limits(edit self) { @guesses = @result.slots(@result).map(_ => Guess {}) }
