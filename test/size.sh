@@ -1,0 +1,32 @@
+#!/bin/sh
+# Runs the built program, $PROGRAM, on far more than a student would write.
+set -eu
+
+# A whole class's work in one file.
+for i in $(seq 3000); do
+  printf 'def f%s(xs):\n  for x in xs:\n    for y in xs[1:]: print(x, y)\n' "$i"
+done > many.py
+"$PROGRAM" many.py > out
+test "$(grep -c '^f[0-9]*: O(n^2)$' out)" = 3000
+
+# Eight nested loops.
+{
+  echo 'def deep(n):'
+  echo ' out = []'
+  indent=' '
+  for i in $(seq 8); do
+    echo "${indent}for i$i in range(n):"
+    indent="$indent "
+  done
+  echo "${indent}out.append(n)"
+  echo ' out.sort()'
+} > deep.py
+test "$("$PROGRAM" deep.py | head -n 1)" = 'deep: O(n^8 log n)'
+
+# A loop with 2^50 ways through its body.
+{
+  printf 'def branchy(n):\n count = 0\n for i in range(n):\n'
+  for i in $(seq 2 51); do echo "  if i % $i == 0: count += 1"; done
+  echo ' return [0] * count'
+} > branchy.py
+test "$("$PROGRAM" branchy.py | head -n 1)" = 'branchy: O(n)'
