@@ -1,4 +1,5 @@
 // Finds the answer for one function, and assumes as little about its inputs as it can.
+import cores
 import tasks
 import ./analysis { Explanation, Unknown }
 import ./inputs { Premise, Setup }
@@ -115,10 +116,9 @@ fn search_for(module: Module, function: Size) -> Answer {
 // Nested loops and calls are followed many times over, so some code would take years.
 pub fn find(module: Module, function: Size, time_limit: Duration = 30s) -> Answer {
   limits = tasks.Limits { cpu: :total(time_limit), memory: 1 << 30 }
-  tasks.isolated(
-    limits: limits,
-    () => search_for(module, function),
-  ) catch tasks.StopReport(report) {
+  tasks.isolated(limits: limits, () => {
+    cores.compute(() => search_for(module, function)) else panic("nothing cancels it")
+  }) catch tasks.StopReport(report) {
     if report.reason is not :cpu | :memory { panic("the analysis stopped: {report}") }
     reason = "it has too many loops, branches or calls to follow"
     :unknown(Unknown { line: module.functions[function].line, reason })

@@ -47,7 +47,7 @@ test "a number needn't be whole if the code expects a fraction" {
 }
 
 test "code that would take too long to follow is unknown" {
-  sim.allow_panics(1)  // Going over a limit would fail the test.
+  sim.allow_panics(2)  // The limit stops the helper thread, and the task that waits for it.
   source =
     List.filled_by(60, i => "def f{i}(): f{i + 1}(); f{i + 1}()\n").join("") + "def f60(): pass"
   expect find(Parser.parse(source), 0, time_limit: 200ms) is :unknown(Unknown { line: 1, .. })
