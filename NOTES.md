@@ -5,6 +5,8 @@
   dict, count as one step here, as in a first course. Huge integers and hash collisions are ignored.
 - **What are a function's inputs?** Python doesn't say whether a parameter is a list or a number. The
   program works that out from annotations and use, and prints what it took each one to be.
+- **Should a memoized function get its real bound?** The spec's rules count both sides of the cache
+  test, so a hand-written memo gets the exponential bound and a warning. `@cache` is unknown.
 
 ## Rules that must always hold
 1. My function never grows faster than the bound that I'm shown, given the assumptions printed with it.
@@ -14,3 +16,21 @@
 5. If my code is outside the supported patterns, or may never finish, I get "unknown" and the line
    responsible, and never a guess.
 6. My code is only read. It's never run.
+
+## Other rules
+- A parameter is a small value until the code uses it as a collection. Then it's a list, unless its
+  annotation, its methods or a name such as `s`, `text` or `words` says otherwise.
+- A bound treats every parameter as an input, even one with a default. A number stands for its
+  absolute value.
+- If a function only ends for some inputs, as when its base case is `n == 0`, it gets a bound with an
+  assumption such as n ≥ 0. An assumption never rules out code other than a plain `return` or a `raise`.
+- Numbers are also assumed not to be negative where that gives a lower bound, and the answer says so.
+- A side of a branch that can never run costs nothing, and is pointed out.
+- `append` is one step on average. `+=` on a string copies it, though CPython sometimes avoids that.
+- A number in an f-string takes a fixed number of characters. `str(n)` has O(log n).
+- Exponents and bases are rounded up to thousandths, so Fibonacci is O(1.619^n).
+- A name from outside the function is followed only if it's a function or an unchanging constant that's
+  defined once in the file.
+- A nested function is only explained where it's called. A method is named `Class.method`.
+- A function is unknown if following it takes more than 30 seconds or 1 GiB, if its code nests 100
+  deep, or if its calls and blocks together nest 300 deep.
