@@ -23,7 +23,7 @@
 - A bound treats every parameter as an input, even one with a default. A number stands for its
   absolute value.
 - If a function only ends for some inputs, as when its base case is `n == 0`, it gets a bound with an
-  assumption such as n ≥ 0. An assumption never rules out code other than a plain `return` or a `raise`.
+  assumption such as n ≥ 0. An assumption never rules out a statement other than a plain `return` or a `raise`.
 - Numbers are also assumed not to be negative where that gives a lower bound, and the answer says so.
 - A side of a branch that can never run costs nothing, and is pointed out.
 - `append` is one step on average. `+=` on a string copies it, though CPython sometimes avoids that.

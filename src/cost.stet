@@ -75,7 +75,6 @@ pub fn Cost.then(self, next: Cost) -> Cost {
   prove every first in @routes {
     every second in next.routes { merged.allows_both(first, second) }
   } by {
-    prove pairs.allows_both(first, second)
     keeps_both(pairs, merged, first, second)
   }
 
