@@ -199,6 +199,19 @@ fn Analysis.formatted(edit self, parts: [Value], expression: Expression) -> Valu
   values.string(size)
 }
 
+// An f-string holds each string in it just once, so a loop that adds to one can be followed.
+fn Analysis.template(edit self, parts: [Value], expression: Expression) -> Value {
+  @charge(@weight(:tuple(parts), expression), expression, "builds a new string")
+  var most = linear.number(0)
+  for part in parts {
+    is_string = part is :collection(Collection { kind: :text, .. })
+    if is_string { most = most.plus(part.slots(part)[0].value) }
+    most = most.plus(@fresh_of_order(if is_string { Growth {} } else { @weight(part, expression) }))
+  }
+
+  values.string(@fresh_between(linear.number(0), most))
+}
+
 fn Analysis.index(edit self, whole: Value, key: Value, expression: Expression) -> Value {
   if (whole, key) is (:tuple(parts), :number(number, _)) and number.as_number() is some(at) {
     return parts.get(if at < 0 { at + parts.size } else { at }) else fail Unreached {}

@@ -62,7 +62,7 @@ fn Analysis.evaluate(edit self, expression: Expression) -> Value {
       fork.no = @evaluate_on(fork.no, no, temporary(expression))
       @rejoin(fork, expression)
     }
-    :template(parts) => @formatted(@evaluate_all(parts), expression)
+    :template(parts) => @template(@evaluate_all(parts), expression)
     :display(kind, items) => @display(kind, items, expression)
     :index(whole, key) => {
       (first, second) = @evaluate_pair(whole, key)

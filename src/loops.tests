@@ -87,3 +87,9 @@ test "the items of a list named `words` are strings" {
   expect bound("def f(words):\n  best = ''\n  for w in words:\n    if len(w) > len(best): best = w")
     == "O(n)"
 }
+
+test "an f-string that grows in a loop" {
+  expect bound("def f(n):\n  s = ''\n  for i in range(n): s = f'\{s}, \{i}'") == "O(n^2)"
+  expect bound("def f(n):\n  s = 'a'\n  for i in range(n): s = f'\{s}\{s}'") == "unknown at line 3"
+  expect bound("def f(n):\n  s = 'a'\n  for i in range(n): s = f'\{s!r}'") == "unknown at line 3"
+}

@@ -279,8 +279,9 @@ class Translator:
                 return Form.other_constant
             case ast.JoinedStr(parts):
                 return Form.template([value(part) for part in parts])
-            case ast.FormattedValue(inner, _, None | ast.JoinedStr([ast.Constant()])):
-                return self.form(inner, scope)
+            case ast.FormattedValue(inner, conversion, None | ast.JoinedStr([ast.Constant()])):
+                # A conversion such as `!r` can make a string several times as long.
+                return self.form(inner, scope) if conversion < 0 else Form.builtin("str", Arguments([value(inner)], []))
             case ast.Name(name):
                 return self.name(name, scope)
             case ast.Attribute(ast.Name(name), "inf" | "pi" | "e") if scope.find(name) == "math":
