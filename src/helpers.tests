@@ -11,8 +11,13 @@ pub fn bound(source: Str) -> Text {
   }
 }
 
-// Returns the report on the first function in `source`, as one line.
-pub fn explained(source: Str) -> Text {
+// Returns the report on the first function in `source`.
+pub fn whole_report(source: Str) -> Text {
   module = Parser.parse(source)
-  report.text(module, 0, answers.find(module, 0)).words().filter(word => word != "#").join(" ")
+  report.text(module, 0, answers.find(module, 0))
+}
+
+// Returns the same as one line.
+pub fn explained(source: Str) -> Text {
+  whole_report(source).words().filter(word => word != "#").join(" ")
 }

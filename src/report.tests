@@ -1,0 +1,122 @@
+// Whole answers, as a student reads them.
+import ./helpers { whole_report }
+
+test "quicksort's calls each have a size of their own" {
+  source = """
+    def quick(xs):
+        if len(xs) <= 1:
+            return xs
+        p = xs[0]
+        less = [x for x in xs[1:] if x < p]
+        more = [x for x in xs[1:] if x >= p]
+        return quick(less) + [p] + quick(more)
+    """
+  expect whole_report(source) == """
+    quick: O(n^2)
+      `xs` is a list of n small items.
+
+      line  cost
+                                  # It calls itself. Let T(n) be the cost of a call, where n is len(xs).
+         2  O(1)                  if len(xs) <= 1:
+         3  O(1)                    return xs
+         4  O(1)                  p = xs[0]
+         5  O(n)                  less = [x for x in xs[1:] if x < p]
+                                    # `[x for x in xs[1:] if x < p]` is a loop.
+                                    # `xs[1:]` copies every item in the slice: O(n).
+                                    # Each trip takes one item from `xs[1:]`, so there are O(n) trips.
+                                    # The body's cost is multiplied: O(n) trips × O(1) = O(n).
+         6  O(n)                  more = [x for x in xs[1:] if x >= p]
+                                    # `[x for x in xs[1:] if x >= p]` is a loop.
+                                    # `xs[1:]` copies every item in the slice: O(n).
+                                    # Each trip takes one item from `xs[1:]`, so there are O(n) trips.
+                                    # The body's cost is multiplied: O(n) trips × O(1) = O(n).
+         7  T(n₁) + T(n₂) + O(n)  return quick(less) + [p] + quick(more)
+                                    # `quick(less)` is a recursive call: T(n₁).
+                                    # `quick(less) + [p]` copies both sides into a new list: O(n).
+                                    # `quick(more)` is a recursive call: T(n₂).
+                                    # `quick(less) + [p] + quick(more)` copies both sides into a new
+                                    # list: O(n).
+                                  # The lines add up to the recurrence T(n) = T(n₁) + T(n₂) + O(n).
+                                  # Each call's size is less than n, and n₁ + n₂ ≤ n.
+                                  # The calls share out the input, so at worst there are O(n) of them in
+                                  # all, and their work adds up. So T(n) = O(n^2).
+
+    """
+}
+
+test "so do those of a quicksort that works in place" {
+  source = """
+    def sort(xs, lo, hi):
+        if lo < hi:
+            p = lo
+            for j in range(lo, hi):
+                if xs[j] <= xs[hi]:
+                    xs[p], xs[j] = xs[j], xs[p]
+                    p += 1
+            xs[p], xs[hi] = xs[hi], xs[p]
+            sort(xs, lo, p - 1)
+            sort(xs, p + 1, hi)
+    """
+  expect whole_report(source) == """
+    sort: O(hi^2)
+      `xs` is a list of n small items. `lo`, `hi` are numbers, or other small values. This bound assumes
+      that lo ≥ 0.
+
+      line  cost
+                                  # It calls itself. Let T(m) be the cost of a call, where m is hi - lo.
+         2  T(m₁) + T(m₂) + O(m)  if lo < hi:
+         3  O(1)                    p = lo
+         4  O(m)                    for j in range(lo, hi):
+                                      # Each trip takes one item from `range(lo, hi)`, so there are O(m)
+                                      # trips.
+         5  O(1)                      if xs[j] <= xs[hi]:
+         6  O(1)                        xs[p], xs[j] = xs[j], xs[p]
+         7  O(1)                        p += 1
+                                      # The body's cost is multiplied: O(m) trips × O(1) = O(m).
+         8  O(1)                    xs[p], xs[hi] = xs[hi], xs[p]
+         9  T(m₁) + O(1)            sort(xs, lo, p - 1)
+                                      # `sort(xs, lo, p - 1)` is a recursive call: T(m₁).
+        10  T(m₂) + O(1)            sort(xs, p + 1, hi)
+                                      # `sort(xs, p + 1, hi)` is a recursive call: T(m₂).
+                                  # The lines add up to the recurrence T(m) = T(m₁) + T(m₂) + O(m).
+                                  # Each call's size is less than m, and m₁ + m₂ ≤ m.
+                                  # The calls share out the input, so at worst there are O(m) of them in
+                                  # all, and their work adds up. So T(m) = O(m^2).
+                                  # In the first call, m is O(hi), so the total is O(hi^2).
+
+    """
+}
+
+test "calls that don't share out the input are exponential" {
+  source = """
+    def largest(xs):
+        if len(xs) == 1:
+            return xs[0]
+        if xs[0] > largest(xs[1:]):
+            return xs[0]
+        return largest(xs[1:])
+    """
+  expect whole_report(source) == """
+    largest: O(2^n)
+      `xs` is a list of n small items. This bound assumes that n ≥ 1.
+
+      line  cost
+                             # It calls itself. Let T(n) be the cost of a call, where n is len(xs).
+         2  O(1)             if len(xs) == 1:
+         3  O(1)               return xs[0]
+         4  T(n - 1) + O(n)  if xs[0] > largest(xs[1:]):
+                               # `xs[1:]` copies every item in the slice: O(n).
+                               # `largest(xs[1:])` is a recursive call: T(n - 1).
+         5  O(1)               return xs[0]
+         6  T(n - 1) + O(n)  return largest(xs[1:])
+                               # `xs[1:]` copies every item in the slice: O(n).
+                               # `largest(xs[1:])` is a recursive call: T(n - 1).
+                             # Python doesn't reuse the answer to `largest(xs[1:])`, so it counts each
+                             # time that it's written.
+                             # The costliest way through the branches gives the recurrence
+                             # T(n) = 2T(n - 1) + O(n).
+                             # Adding 1 to n multiplies the number of calls by up to 2. So
+                             # T(n) = O(2^n).
+
+    """
+}
