@@ -7,6 +7,9 @@
   program works that out from annotations and use, and prints what it took each one to be.
 - **Should a memoized function get its real bound?** The spec's rules count both sides of the cache
   test, so a hand-written memo gets the exponential bound and a warning. `@cache` is unknown.
+- **Which recurrence is shown when two branches tie?** The first that's found. If one branch makes a
+  single call and another shares out the input, that may be `T(n) = T(n - 1) + O(n)`, and the lines
+  then have no subscripts. Showing the one that shares would be clearer.
 
 ## Rules that must always hold
 1. My function never grows faster than the bound that I'm shown, given the assumptions printed with it.
@@ -16,6 +19,8 @@
 5. If my code is outside the supported patterns, or may never finish, I get "unknown" and the line
    responsible, and never a guess.
 6. My code is only read. It's never run.
+7. If I solve the recurrence that I'm shown, with the limits stated beside it, it never grows faster
+   than the solution that I'm shown.
 
 ## Other rules
 - A parameter is a small value until the code uses it as a collection. Then it's a list, unless its
@@ -25,6 +30,11 @@
 - If a function only ends for some inputs, as when its base case is `n == 0`, it gets a bound with an
   assumption such as n ≥ 0. An assumption never rules out a statement other than a plain `return` or a `raise`.
 - Numbers are also assumed not to be negative where that gives a lower bound, and the answer says so.
+- Where the answer says that calls share out the input, each has a size of its own in the cost column,
+  its remark and the recurrence: n₁, n₂ and so on, in the order in which they're explained. The
+  numbering goes on through any other branch whose calls share out the input.
+- A remark after that recurrence gives the limits on its calls: each is less than n, and n₁ + n₂ ≤ n,
+  or ≤ n + 1 if the parts may add up to 1 more.
 - A side of a branch that can never run costs nothing, and is pointed out.
 - `append` is one step on average. `+=` on a string copies it, though CPython sometimes avoids that.
 - A number in an f-string takes a fixed number of characters. `str(n)` has O(log n).

@@ -59,5 +59,7 @@ These rules for combining costs are proved:
 The rest is only tested: reading Python, applying those rules to it, ranking orders of growth, finding
 sizes and loop lengths, and solving recurrences. Beside the examples, solutions are compared with their
 recurrences' real values, and reasoning about sizes with brute force. test/soundness.py runs hundreds of
-random functions, and checks that their counted steps don't outgrow their bounds. That can catch a
-missing factor of n, but not one of log n.
+random functions, and checks that their counted steps don't outgrow their bounds. test/recurrences.py
+works out hundreds of printed recurrences, checks that they don't outgrow their printed solutions, and
+runs the functions to check the limits stated beside them. Both can catch a missing factor of n, but not
+one of log n.

@@ -1,8 +1,15 @@
 // Finds the size that a recursive function's calls shrink, and forms its recurrence.
 part of analysis
 
-// `sum` is the size of a call, and `symbol` stands for it in costs.
-data Measure { sum: Linear, symbol: Symbol, shrinks: Map<Int, Shrink> }
+// `sum` is the size of a call, and `symbol` stands for it in costs. `parts` has the ids of the
+// calls that are said to share out the input, in the order in which they're explained.
+data Measure { sum: Linear, symbol: Symbol, shrinks: Map<Int, Shrink>, parts: List<Int> = [] }
+
+// Returns what one run of `call` adds to the recurrence.
+fn Measure.subproblem(self, call: Expression) -> Subproblem? {
+  subscript = @parts.find(call.id).map(at => at + 1)
+  Subproblem { count: :fixed(1), shrink: try @shrinks.get(call.id), subscript }
+}
 
 // Returns the fractions that a size might shrink to, smallest first.
 fn Analysis.fractions(self) -> List<(Positive, Positive)> {
@@ -105,7 +112,7 @@ fn Analysis.start_measuring(edit self, measure: Measure, edit start: State) {
 // Writes a recursive call's cost, as in T(n/2), once that's known.
 fn Analysis.call_text(self, call: Expression) -> Text? {
   measure = try @frame().measure
-  "T({(try measure.shrinks.get(call.id)).text(@symbols.name(measure.symbol))})"
+  "T({(try measure.subproblem(call)).size_text(@symbols.name(measure.symbol))})"
 }
 
 // Writes the work, after the calls of the routes that make the most.
@@ -150,25 +157,26 @@ fn Analysis.subproblem(self, call: cost.Call, measure: Measure) -> Subproblem {
     }
   }
 
-  Subproblem {
-    count,
-    shrink: measure.shrinks.get(site.call.id) else panic("every call was measured"),
-  }
+  once = measure.subproblem(site.call) else panic("every call was measured")
+  Subproblem { ..once, count }
 }
 
-// Whether the calls' sizes add up to no more than their caller's, when all are counted from the
-// smallest that a call can be.
-fn Analysis.is_partition(self, calls: [cost.Call], measure: Measure, cycle: Cycle) -> Bool {
-  [_, .., last] = calls else return false
-  if calls.any(call => not call.repeats.is_empty()) { return false }
+// Calls share out the input if their sizes add up to no more than their caller's, when all are
+// counted from the smallest that a call can be. If so, this returns how much more than their
+// caller's they may add up to, counted from 0.
+fn Analysis.overlap(self, calls: [cost.Call], measure: Measure, cycle: Cycle) -> growth.Natural? {
+  [_, .., last] = calls else return none
+  if calls.any(call => not call.repeats.is_empty()) { return none }
   facts = @sites[last.site].arrival.facts
   sizes = calls.map(call => measure.sum.substitute(cycle.values_at(@sites[call.site].arrival)))
   floors = sizes.filter_map(size => facts.floor(size))
-  if floors.size < sizes.size { return false }
+  if floors.size < sizes.size { return none }
   least = floors.min() else panic("there are calls")
-  var spare = measure.sum.offset(-least)
-  for size in sizes { spare = spare.minus(size.offset(-least)) }
-  facts.entails(spare)
+  allowed = linear.number(least).times(sizes.size - 1)
+  var excess = measure.sum.negated()
+  for size in sizes { excess = excess.plus(size) }
+  if not facts.entails(allowed.minus(excess)) { return none }
+  max(min(facts.ceiling(excess) else allowed.constant, allowed.constant), 0)
 }
 
 fn Analysis.remark_on_repeats(edit self, calls: [cost.Call], function: syntax.Function) {
@@ -189,8 +197,14 @@ fn Analysis.remark_on_repeats(edit self, calls: [cost.Call], function: syntax.Fu
   }
 }
 
-// Solves the recurrence of each route, and explains the costliest.
-fn Analysis.solve(edit self, frame: Frame, measure: Measure, routes: [cost.Route]) -> Growth {
+// Solves the recurrence of each route, and explains the costliest. Returns the total, and the
+// measure's `parts` that the explanation needs.
+fn Analysis.solve(
+  edit self,
+  frame: Frame,
+  measure: Measure,
+  routes: [cost.Route],
+) -> (Growth, List<Int>) {
   // In a single chain of calls, only the last one reaches a base case.
   is_chain =
     routes.all(route => route.calls.size <= 1 and route.calls.all(call => call.repeats.is_empty()))
@@ -198,17 +212,18 @@ fn Analysis.solve(edit self, frame: Frame, measure: Measure, routes: [cost.Route
   work = Cost { routes: if is_chain { calling } else { routes } }.work()
   size = @symbols.name(measure.symbol)
   var total = Growth {}, costliest: (cost.Route, Recurrence, Solution)? = none
-  var equations = List<Recurrence>()
+  var equations = List<Recurrence>(), sharing = Set<Int>()
   for route in calling {
     equation = Recurrence {
       size: measure.symbol,
       calls: route.calls.map(call => @subproblem(call, measure)),
       work,
-      is_partition: @is_partition(route.calls, measure, frame.cycle),
+      is_partition: @overlap(route.calls, measure, frame.cycle) is not none,
     }
 
     equations.push_unique(equation)
     solution = equation.solve(size)
+    if solution.uses_partition { sharing.extend(route.calls.map(call => call.site)) }
     if costliest is none or not solution.total.is_at_most(total) {
       costliest = (route, equation, solution)
     }
@@ -225,13 +240,20 @@ fn Analysis.solve(edit self, frame: Frame, measure: Measure, routes: [cost.Route
   }
 
   @remark("{which} the recurrence {equation.text(symbol => @symbols.name(symbol))}.")
+  var parts = List<Int>()
+  if solution.uses_partition {
+    overlap = @overlap(route.calls, measure, frame.cycle) else panic("it's a partition")
+    @remark("{equation.partition_text(size, overlap)}.")
+    parts = sharing.keys().sorted().map(site => @sites[site].call.id)
+  }
+
   @remark("{solution.reason}. So T({size}) = {@symbols.text(total)}.")
   all = total.plus(Cost { routes }.work())
   if all != total {
     @remark("The base case runs once, which makes that {@symbols.text(all)}.")
   }
 
-  all
+  (all, parts)
 }
 
 // Returns the cost of the first call, or none if the body has to be followed again.
@@ -252,6 +274,7 @@ fn Analysis.conclude(edit self, edit frame: Frame, each_call: Cost, mark: Mark) 
 
   first = @symbols.upper(cycle.at_entry(measure.sum), cycle.entry.facts) else fail unbounded
   divides = measure.shrinks.all((_, shrink) => shrink is :fraction(_, _))
+  hidden = cycle.carried.filter(slot => not @symbols.is_measured(slot.symbol))
   var pending = copy cycle.carried, routes = copy each_call.routes
   @symbols.set_role(measure.symbol, :bounded(first))
   cycle.bound_slots(
@@ -283,7 +306,14 @@ fn Analysis.conclude(edit self, edit frame: Frame, each_call: Cost, mark: Mark) 
     @remark("The work of one call is {@symbols.text(each_call.work())}{limits}.")
   }
 
-  solved = @solve(frame, measure, routes)
+  // The lines were written before it was known which calls need sizes of their own.
+  (solved, parts) = @solve(frame, measure, routes)
+  if parts != measure.parts {
+    frame.measure = Measure { ..measure, parts }
+    cycle.reopen(hidden, edit @symbols)
+    return none
+  }
+
   @symbols.set_role(measure.symbol, :bounded(first))
   total = @symbols.resolve(solved, cycle.scope) else fail unbounded
   if @symbols.text(total) != @symbols.text(solved) {

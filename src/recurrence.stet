@@ -10,17 +10,19 @@ pub type Shrink = less_by(Positive) | fraction(numerator: Positive, denominator:
 // How many times a call is made: a fixed number, or n plus a number.
 pub type Count = fixed(Positive) | size_plus(growth.Natural)
 
-pub data Subproblem { count: Count, shrink: Shrink }
+// A call with a subscript is written with a size of its own, as in T(n₁).
+pub data Subproblem { count: Count, shrink: Shrink, subscript: Positive? = none }
 
 // T(size) is the sum of the calls and the work. Every call is smaller than its caller.
 pub data Recurrence {
   size: Symbol,
   calls: List<Subproblem>,
   work: Growth,
-  is_partition: Bool = false,  // The calls' sizes add up to no more than their caller's.
+  is_partition: Bool = false,  // The calls' sizes add up to at most their caller's plus a constant.
 } where not calls.is_empty()
 
-pub data Solution { total: Growth, reason: Text }
+// `uses_partition` means that it only holds because the calls share out the input.
+pub data Solution { total: Growth, reason: Text, uses_partition: Bool }
 
 // Stands for `count` calls whose size is numerator / denominator of their caller's.
 data Share { count: Positive, numerator: Positive, denominator: Positive }
@@ -183,11 +185,22 @@ pub fn Recurrence.solve(self, size_name: Str) -> Solution {
     total = total.plus(Growth.of(@size, method.total(pace)).times(term.without(@size).growth()))
   }
 
-  Solution { total, reason: method.reason(size_name, steepest) }
+  Solution {
+    total,
+    reason: method.reason(size_name, steepest),
+    uses_partition: method is :partition,
+  }
 }
 
-pub fn Shrink.text(self, size: Str) -> Text {
-  match self {
+const subscript_digits: List<Text> = ["₀", "₁", "₂", "₃", "₄", "₅", "₆", "₇", "₈", "₉"]
+
+// Writes the call's size, given the name of its caller's.
+pub fn Subproblem.size_text(self, size: Str) -> Text {
+  if @subscript is some(number) {
+    return size + "{number}".bytes.map(digit => subscript_digits[digit - '0']).join("")
+  }
+
+  match @shrink {
     :less_by(step) => "{size} - {step}"
     :fraction(1, denominator) => "{size}/{denominator}"
     :fraction(numerator, denominator) => "{numerator}{size}/{denominator}"
@@ -197,18 +210,26 @@ pub fn Shrink.text(self, size: Str) -> Text {
 // Writes it as in T(n) = 2T(n/2) + O(n).
 pub fn Recurrence.text(self, name_of: fn(Symbol) -> Text) -> Text {
   size = name_of(@size)
-  var counts = Map<Shrink, Int>(), parts = List<Text>()
+  var counts = Map<Text, Int>(), parts = List<Text>()
   for call in @calls {
     match call.count {
-      :fixed(count) => counts.get_or_insert(call.shrink, 0) += count
-      :size_plus(0) => parts.push("{size} * T({call.shrink.text(size)})")
-      :size_plus(more) => parts.push("({size} + {more}) * T({call.shrink.text(size)})")
+      :fixed(count) => counts.get_or_insert(call.size_text(size), 0) += count
+      :size_plus(0) => parts.push("{size} * T({call.size_text(size)})")
+      :size_plus(more) => parts.push("({size} + {more}) * T({call.size_text(size)})")
     }
   }
 
-  for shrink, count in counts {
-    parts.push("{if count == 1 { "" } else { "{count}" }}T({shrink.text(size)})")
+  for smaller, count in counts {
+    parts.push("{if count == 1 { "" } else { "{count}" }}T({smaller})")
   }
 
   "T({size}) = {parts.join(" + ")} + {@work.text(name_of)}"
+}
+
+// Says what's known of the sizes of calls that share out the input. Together they may be `overlap`
+// more than their caller's.
+pub fn Recurrence.partition_text(self, size: Str, overlap: growth.Natural) -> Text {
+  sum = @calls.map(call => call.size_text(size)).join(" + ")
+  extra = if overlap == 0 { "" } else { " + {overlap}" }
+  "Each call's size is less than {size}, and {sum} ≤ {size}{extra}"
 }

@@ -45,7 +45,8 @@ test "recurrences that subtract" {
   expect solved([minus(4, 2)], one) == "T(n) = 4T(n - 2) + O(1) is O(2^n)"
   expect solved([minus(2, 1 << 40)], one).ends_with("O(1.001^n)")
   expect solved([minus(2, 1)], Growth.of(0, Pace { base: 2000 })).ends_with("O(n * 2^n)")
-  expect solved([minus(2, 1)], n, is_partition: true).ends_with("O(n^2)")
+  parts = [1, 2].map(subscript => Subproblem { ..minus(1, 1), subscript })
+  expect solved(parts, n, is_partition: true) == "T(n) = T(n₁) + T(n₂) + O(n) is O(n^2)"
   expect solved([Subproblem { count: :size_plus(0), shrink: :less_by(1) }], n)
     == "T(n) = n * T(n - 1) + O(n) is O(n!)"
 }

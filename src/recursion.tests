@@ -107,6 +107,37 @@ test "quicksort that builds new lists" {
     == "O(n^2)"
 }
 
+// Returns the report on a function that cuts its list at some k, with items on both sides.
+fn cutting(body: Str) -> Text {
+  explained("def f(xs):\n  for k in range(1, len(xs) - 2):\n    if xs[k]:\n      {body}")
+}
+
+test "parts that overlap are said to, and others aren't" {
+  (first, limit) = each(("k - 1", "n"), ("k", "n"), ("k + 1", "n + 1"))
+  expect cutting("return f(xs[:{first}]), f(xs[k:])").contains(
+    "T(n) = T(n₁) + T(n₂) + O(n). Each call's size is less than n, and n₁ + n₂ ≤ {limit}. The"
+  )
+}
+
+test "calls that share out the input are numbered as they're explained" {
+  many = cutting("return f(xs[k:]), f(xs[:k]){", f(xs[:0])".repeat(9)}")
+  expect many.contains("`f(xs[k:])` is a recursive call: T(n₁).")
+  expect many.contains("n₈ + n₉ + n₁₀ + n₁₁ ≤ n.")
+
+  branches = cutting("return (f(xs[:k]), f(xs[k:])) if xs[0] else (f(xs[:k + 1]), f(xs[k:]))")
+  expect branches.contains("max(T(n₁) + T(n₂), T(n₃) + T(n₄)) + O(n)")
+  expect branches.contains("through the branches gives the recurrence T(n) = T(n₁) + T(n₂) + O(n).")
+}
+
+test "other calls are written as they shrink" {
+  halves = "f(xs[:len(xs) // 2]), f(xs[len(xs) // 2:])"
+  expect cutting("return {halves}").contains("T(n) = 2T(n/2) + O(n). The calls go")
+  expect cutting("return ({halves}) if xs[0] else (f(xs[:k]), f(xs[k:]))")
+    .contains("max(2T(n/2), T(n₁) + T(n₂)) + O(n)")
+  expect not cutting("return (f(xs[:k]), f(xs[k:])) if xs[0] else (f(xs[1:]), f(xs[1:]))")
+    .contains("₁")
+}
+
 test "a base case can list its values" {
   expect bound("def f(n): return n if n in (0, 1) else f(n - 1) + f(n - 2)") == "O(1.619^n)"
 }

@@ -24,7 +24,7 @@ fn source_line(module: Module, line: Int) -> Text { printable(module.lines[line 
 fn phrases(text: Str) -> List<Text> {
   var pieces = List<Text>(), is_open = false
   for word in text.words() {
-    is_operator = ["=", "+", "×", "≥"].has(word)
+    is_operator = ["=", "+", "×", "≥", "≤"].has(word)
     if edit pieces.last() is some(piece) and (is_open or is_operator) {
       piece.add(" {word}")
     } else {
