@@ -120,3 +120,136 @@ test "calls that don't share out the input are exponential" {
 
     """
 }
+
+test "a default shows that a parameter is a set" {
+  source = """
+    def any_seen(xs, seen=set()):
+        for x in xs:
+            if x in seen:
+                return True
+        return False
+    """
+  expect whole_report(source) == """
+    any_seen: O(n)
+      `xs` is a list of n small items. `seen` is a set of m small items.
+
+      line  cost
+         2  O(n)  for x in xs:
+                    # Each trip takes one item from `xs`, so there are O(n) trips.
+         3  O(1)    if x in seen:
+         4  O(1)      return True
+                    # The body's cost is multiplied: O(n) trips × O(1) = O(n).
+         5  O(1)  return False
+
+    """
+}
+
+test "a memo is a dict, and its savings aren't counted" {
+  source = """
+    def fib(n, memo=\{}):
+        if n in memo:
+            return memo[n]
+        if n < 2:
+            return n
+        memo[n] = fib(n - 1, memo) + fib(n - 2, memo)
+        return memo[n]
+    """
+  expect whole_report(source) == """
+    fib: O(1.619^n)
+      `memo` is a dict of m entries (from small items to small items). `n` is a number, or another small
+      value.
+
+      line  cost
+                                        # It calls itself. Let T(n) be the cost of a call.
+         2  O(1)                        if n in memo:
+         3  O(1)                          return memo[n]
+         4  O(1)                        if n < 2:
+         5  O(1)                          return n
+         6  T(n - 1) + T(n - 2) + O(1)  memo[n] = fib(n - 1, memo) + fib(n - 2, memo)
+                                          # `fib(n - 1, memo)` is a recursive call: T(n - 1).
+                                          # `fib(n - 2, memo)` is a recursive call: T(n - 2).
+         7  O(1)                        return memo[n]
+                                        # If line 2 finds remembered answers, the real cost may be far
+                                        # below this bound.
+                                        # The lines add up to the recurrence
+                                        # T(n) = T(n - 1) + T(n - 2) + O(1).
+                                        # Adding 1 to n multiplies the number of calls by up to 1.619.
+                                        # So T(n) = O(1.619^n).
+
+    """
+}
+
+test "a list default counts even if the code only prints it" {
+  source = """
+    def show(n, path=[]):
+        for i in range(n):
+            print(path)
+    """
+  expect whole_report(source) == """
+    show: O(n * m)
+      `path` is a list of m small items. `n` is a number, or another small value.
+
+      line  cost
+         2  O(n * m)  for i in range(n):
+                        # Each trip takes one item from `range(n)`, so there are O(n) trips.
+         3  O(m)        print(path)
+                          # `print(path)` writes out every item: O(m).
+                        # The body's cost is multiplied: O(n) trips × O(m) = O(n * m).
+
+    """
+}
+
+test "a string default that's searched is a string" {
+  source = """
+    def count_vowels(text, vowels="aeiou"):
+        count = 0
+        for c in text:
+            if c in vowels:
+                count += 1
+        return count
+    """
+  expect whole_report(source) == """
+    count_vowels: O(n * m)
+      `text` is a string of n characters. `vowels` is a string of m characters.
+
+      line  cost
+         2  O(1)      count = 0
+         3  O(n * m)  for c in text:
+                        # Each trip takes one item from `text`, so there are O(n) trips.
+         4  O(m)        if c in vowels:
+                          # `c in vowels` may search the whole string: O(m).
+         5  O(1)          count += 1
+                        # The body's cost is multiplied: O(n) trips × O(m) = O(n * m).
+         6  O(1)      return count
+
+    """
+}
+
+test "a string default that's only passed along is small" {
+  source = """
+    def hanoi(n, start="A", spare="B", end="C"):
+        if n == 0:
+            return
+        hanoi(n - 1, start, end, spare)
+        print(start, end)
+        hanoi(n - 1, spare, start, end)
+    """
+  expect whole_report(source) == """
+    hanoi: O(2^n)
+      `n`, `start`, `spare`, `end` are numbers, or other small values. This bound assumes that n ≥ 0.
+
+      line  cost
+                             # It calls itself. Let T(n) be the cost of a call.
+         2  O(1)             if n == 0:
+         3  O(1)               return
+         4  T(n - 1) + O(1)  hanoi(n - 1, start, end, spare)
+                               # `hanoi(n - 1, start, end, spare)` is a recursive call: T(n - 1).
+         5  O(1)             print(start, end)
+         6  T(n - 1) + O(1)  hanoi(n - 1, spare, start, end)
+                               # `hanoi(n - 1, spare, start, end)` is a recursive call: T(n - 1).
+                             # The lines add up to the recurrence T(n) = 2T(n - 1) + O(1).
+                             # Adding 1 to n multiplies the number of calls by up to 2. So
+                             # T(n) = O(2^n).
+
+    """
+}
