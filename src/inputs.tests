@@ -1,0 +1,116 @@
+import ./helpers { bound, explained, whole_report }
+
+// Between them, these suggest every kind of collection.
+const collection_uses: List<Text> = [
+  "return [x for x in xs if x in p]",
+  "return len(p)",
+  "return p[1:]",
+  "return p[n, n]",
+  "p[0] = n",
+  "p.append(n)",
+  "p.add(n)",
+  "p.popleft()",
+  "return p.get(n)",
+  "return p.lower()",
+  "return p + [n]",
+  "return 'a' + p",
+  "return helper(p)",
+  "if n > 0: f(n - 1, xs, p[1:])",
+]
+
+const small_uses: List<Text> = [
+  "pass",
+  "for x in xs: print(p)",
+  "return xs.count(p)",
+  "if p and n > 0: f(n - 1, xs, p)",
+]
+
+// These only make sense of a string as a string, though a number could be used so too.
+const string_uses: List<Text> = [
+  "return p * n",
+  "return n * p",
+  "for x in xs: p += x",
+  "for i in range(n): p = p + p",
+  "if n > 0: f(n - 1, xs, xs[0] + p)",
+]
+
+fn any_of(texts: [Text]) -> Text { texts[each(0..texts.size)] }
+
+fn any_use() -> Text { any_of(collection_uses + small_uses + string_uses) }
+
+// Returns the report on a function that does `use`, and whose parameter is written as
+// `p{declared}`.
+fn answer(declared: Str, use: Str) -> Text {
+  whole_report("""
+    def f(n, xs, p{declared}):
+      {use}
+    def helper(items=()): return 0 in items
+    import collections
+    """)
+}
+
+test "a default that's a collection gives the same answer as that annotation" {
+  (default, kind) = each(
+    ("[]", "list"),
+    ("[[1], 'a']", "list"),
+    ("[0 for _ in range(3)]", "list"),
+    ("list()", "list"),
+    ("()", "tuple"),
+    ("(1, 2)", "tuple"),
+    ("tuple('ab')", "tuple"),
+    ("\{1}", "set"),
+    ("set()", "set"),
+    ("\{}", "dict"),
+    ("dict(a=1)", "dict"),
+    ("deque()", "deque"),
+    ("collections.deque([1])", "deque"),
+  )
+  use = any_use()
+  expect answer("={default}", use) == answer(": {kind}", use)
+}
+
+test "a string default is small until it's used as a collection, and then it's a string" {
+  default = each("=''", "='abc'", "=f'a'")
+  if each(false, true) {
+    use = any_of(collection_uses + string_uses)
+    expect answer(default, use) == answer(": str", use)
+  } else {
+    use = any_of(small_uses)
+    expect answer(default, use) == answer("", use)
+  }
+}
+
+test "an annotation that names a collection comes before the default" {
+  annotation = each(": list", ": set[str]", ": str")
+  use = any_use()
+  expect answer("{annotation} = {each("\{}", "'a'")}", use) == answer(annotation, use)
+}
+
+test "any other annotation leaves it to the default" {
+  use = any_use()
+  expect answer(": {each("object", "Iterable[int]")} = set()", use) == answer(": set", use)
+}
+
+test "any other default says nothing" {
+  use = any_use()
+  expect answer("={each("None", "0", "1.5", "make()", "(x for x in 'a')")}", use) == answer("", use)
+}
+
+test "a call in a default means what it does outside the function" {
+  expect explained("def f(set=set()): pass").contains("`set` is a set")
+  expect explained("from collections import deque as dq\ndef f(p=dq()): pass").contains("a deque")
+  expect explained("def f(p=set()): pass\ndef set(): return []").contains("`p` is a number")
+  expect explained("from mine import deque\ndef f(p=deque()): pass").contains("`p` is a number")
+}
+
+test "each default goes with its own parameter" {
+  expect explained("def f(a, b=[], /, c=(), *, d, e=\{}): pass").contains(
+    "`b` is a list of n small items. `c` is a tuple of m small items. `e` is a dict of k entries"
+  )
+}
+
+test "a helper works on what its caller passes, whatever its default is" {
+  helper = "\ndef g(xs, seen={each("set()", "[]", "''")}): return [x for x in xs if x in seen]"
+  expect bound("def f(xs): return g(xs, xs){helper}") == "O(n^2)"
+  expect bound("def f(xs): return g(xs, set(xs)){helper}") == "O(n)"
+}
