@@ -4,7 +4,9 @@
 - **What is one step?** The spec doesn't say. Arithmetic, and looking up a short key in a set or a
   dict, count as one step here, as in a first course. Huge integers and hash collisions are ignored.
 - **What are a function's inputs?** Python doesn't say whether a parameter is a list or a number. The
-  program works that out from annotations and use, and prints what it took each one to be.
+  program works that out from annotations, defaults and use, and prints what it took each one to be.
+- **Should more defaults count?** `frozenset()`, `defaultdict(int)`, `Counter()`, `[0] * 9` and a named
+  constant say nothing, since only the defaults that are listed below do. So one may be called a list.
 - **Should a memoized function get its real bound?** The spec's rules count both sides of the cache
   test, so a hand-written memo gets the exponential bound and a warning. `@cache` is unknown.
 - **Which recurrence is shown when two branches tie?** The first that's found. If one branch makes a
@@ -21,10 +23,18 @@
 6. My code is only read. It's never run.
 7. If I solve the recurrence that I'm shown, with the limits stated beside it, it never grows faster
    than the solution that I'm shown.
+8. I'm never told that a parameter is one kind of collection when its annotation, or else its default,
+   shows another.
 
 ## Other rules
 - A parameter is a small value until the code uses it as a collection. Then it's a list, unless its
   annotation, its methods or a name such as `s`, `text` or `words` says otherwise.
+- A default that's written as a list, tuple, set or dict (a comprehension too), or as a call of `list`,
+  `tuple`, `set`, `dict` or `deque`, is the same as annotating the parameter with that bare kind.
+- A string default leaves a parameter small until the code uses it as a collection, which includes `+`
+  and `*`. Then it's a string.
+- An annotation that names a collection comes before the default, and any other default says nothing.
+  A helper works on what its caller passes, whatever its own annotations and defaults are.
 - A bound treats every parameter as an input, even one with a default. A number stands for its
   absolute value.
 - If a function only ends for some inputs, as when its base case is `n == 0`, it gets a bound with an

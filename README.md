@@ -27,7 +27,8 @@ has_duplicate: O(n^2)
      5  O(1)    return False
 ```
 
-The lines under the bound say what each input was taken to be. If a guess is wrong, annotate the
+The lines under the bound say what each input was taken to be. That comes from its annotation, or else
+from a default such as `seen=set()`, or else from how it's used. If a guess is wrong, annotate the
 parameter, as in `seen: set` or `words: list[str]`.
 
 The exit code is 0 if every function has a bound, 1 if any is unknown, 2 if the file or the command

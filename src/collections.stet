@@ -328,6 +328,14 @@ fn Analysis.operate(
   right: Value,
   expression: Expression,
 ) -> Value {
+  // Adding to a string or repeating it isn't arithmetic, however small the string starts out.
+  if operator is :add | :multiply {
+    @learn(
+      @setup.strings.filter(input => left.origins().has(input) or right.origins().has(input)),
+      :shows(:text),
+    )
+  }
+
   if left.is_scalar() and right.is_scalar() { return @arithmetic(operator, left, right) }
   match (operator, left) {
     (:add, _) => @concatenate(left, right, expression)

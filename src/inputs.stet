@@ -37,7 +37,8 @@ pub data Setup {
   evidence: Map<Input, Evidence> = Map(),
   splits_words: Bool = false,
   premises: List<Premise> = [],
-  floats: List<Text> = [],  // These parameters aren't taken to be whole.
+  floats: List<Text> = [],    // These parameters aren't taken to be whole.
+  strings: List<Input> = [],  // These are strings, if they turn out to be collections at all.
 }
 
 pub fn Setup.new(function: Function) -> Setup {
@@ -47,13 +48,20 @@ pub fn Setup.new(function: Function) -> Setup {
     for (path, kind) in parameter.annotated {
       setup.evidence[Input { parameter: parameter.variable.name, path }] = :shows(kind)
     }
+
+    if parameter.annotated.is_empty() and parameter.default_kind is some(kind) {
+      input = Input { parameter: parameter.variable.name }
+      if kind is :text { setup.strings.push(input) } else { setup.evidence[input] = :shows(kind) }
+    }
   }
 
   setup
 }
 
 fn Setup.kind(self, input: Input) -> Kind? {
-  match try @evidence.get(input) {
+  evidence = try @evidence.get(input)
+  if @strings.has(input) { return :text }
+  match evidence {
     :suggests(kind) | :shows(kind) => kind
     :has_items => match input.path {
       [] if string_names.has(input.parameter) => :text

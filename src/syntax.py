@@ -33,6 +33,10 @@ ANNOTATIONS = {
     "list": Kind.list, "sequence": Kind.list, "tuple": Kind.tuple, "str": Kind.text, "set": Kind.set,
     "frozenset": Kind.set, "dict": Kind.dict, "mapping": Kind.dict, "deque": Kind.deque,
 }
+CONSTRUCTORS = {
+    "list": Kind.list, "tuple": Kind.tuple, "set": Kind.set, "dict": Kind.dict, "deque": Kind.deque,
+    "collections.deque": Kind.deque,
+}
 DESCRIPTIONS = {
     ast.Try: "`try`", ast.TryStar: "`try`", ast.With: "`with`", ast.Match: "`match`",
     ast.ClassDef: "a class", ast.Global: "`global`", ast.Nonlocal: "`nonlocal`", ast.Yield: "`yield`",
@@ -103,6 +107,23 @@ def annotated(node, path=()):
         yield from annotated(parts[0], (*path, Part.item))
 
 
+def default_kind(node, names):
+    """Returns the collection that a default is written as, if any. `names` are bound around the function."""
+    match node:
+        case ast.Constant(str()) | ast.JoinedStr():
+            return Kind.text
+        case ast.List() | ast.Tuple() | ast.Set():
+            return DISPLAYS[type(node)]
+        case ast.Dict():
+            return Kind.dict
+        case ast.ListComp() | ast.SetComp() | ast.DictComp():
+            return COMPREHENSIONS[type(node)]
+        case ast.Call(ast.Name(name)):
+            return CONSTRUCTORS.get(names.get(name, name))
+        case ast.Call(ast.Attribute(ast.Name(module), member)):
+            return CONSTRUCTORS.get(f"{names.get(module, module)}.{member}")
+
+
 class Scope:
     """Maps a name to a Variable, a definition, an imported name, a fixed expression or None."""
 
@@ -166,6 +187,7 @@ class Translator:
                 default and self.expression(default, scope, self.default),
                 getattr(parameter.annotation, "id", None) == "float",
                 list(annotated(parameter.annotation)),
+                default_kind(default, scope.outer.names),
             )
             for parameter, default in zip(positional + node.args.kwonlyargs, defaults + node.args.kw_defaults)
         ]

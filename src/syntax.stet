@@ -22,6 +22,7 @@ pub data Parameter {
   default: Expression?,
   is_float: Bool,
   annotated: List<(List<Part>, Kind)>,  // The collections that its annotation names.
+  default_kind: Kind?,                  // The collection that its default is written as.
 }
 
 // Leads from a collection to what it holds. A dict's items are its values.
