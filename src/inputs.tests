@@ -114,3 +114,8 @@ test "a helper works on what its caller passes, whatever its default is" {
   expect bound("def f(xs): return g(xs, xs){helper}") == "O(n^2)"
   expect bound("def f(xs): return g(xs, set(xs)){helper}") == "O(n)"
 }
+
+test "a set that may be None isn't called a list" {
+  source = "def f(xs, seen: Optional[set] = None): return [x for x in xs if x in seen]"
+  expect explained(source).starts_with("f: O(n) `xs` is a list of n small items. `seen` is a set")
+}
