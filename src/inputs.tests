@@ -119,3 +119,31 @@ test "a set that may be None isn't called a list" {
   source = "def f(xs, seen: Optional[set] = None): return [x for x in xs if x in seen]"
   expect explained(source).starts_with("f: O(n) `xs` is a list of n small items. `seen` is a set")
 }
+
+test "an annotation shows its collection however it's written" {
+  (name, plain) = each(
+    ("list[str]", "list[str]"),
+    ("set", "set"),
+    ("set | frozenset", "set"),
+    ("typing.AbstractSet[str]", "set[str]"),
+    ("MutableSet", "set"),
+    ("OrderedDict", "dict"),
+    ("MutableMapping[int, Optional[set]]", "dict[int, set]"),
+  )
+  written = each(
+    name,
+    "Optional[{name}]",
+    "{name} | None",
+    "None | {name}",
+    "typing.Union[{name}, None]",
+    "'{name} | None'",
+  )
+  use = any_of(collection_uses)
+  expect answer(": {written} = ()", use) == answer(": {plain}", use)
+}
+
+test "an annotation that doesn't show one collection says nothing" {
+  written = each("Optional[int]", "set | list", "Union[int, set]", "None", "'not Python'", "'Node'")
+  use = any_use()
+  expect answer(": {written}", use) == answer("", use)
+}
