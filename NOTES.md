@@ -7,6 +7,8 @@
   program works that out from annotations, defaults and use, and prints what it took each one to be.
 - **Should more defaults count?** `frozenset()`, `defaultdict(int)`, `Counter()`, `[0] * 9` and a named
   constant say nothing, since only the defaults that are listed below do. So one may be called a list.
+  `defaultdict` and `Counter` say nothing as annotations either: `d[k] += 1` can add a key to them, so
+  a plain dict's bound could be too low.
 - **Should a memoized function get its real bound?** The spec's rules count both sides of the cache
   test, so a hand-written memo gets the exponential bound and a warning. `@cache` is unknown.
 - **Which recurrence is shown when two branches tie?** The first that's found. If one branch makes a
@@ -33,6 +35,8 @@
   `tuple`, `set`, `dict` or `deque`, is the same as annotating the parameter with that bare kind.
 - A string default leaves a parameter small until the code uses it as a collection, which includes `+`
   and `*`. Then it's a string.
+- An annotation names its collection even if it's in quotes or allows None, as `Optional[set]` does.
+  One that allows unlike kinds, such as `set | list`, says nothing.
 - An annotation that names a collection comes before the default, and any other default says nothing.
   A helper works on what its caller passes, whatever its own annotations and defaults are.
 - A bound treats every parameter as an input, even one with a default. A number stands for its

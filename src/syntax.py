@@ -32,6 +32,7 @@ COMPREHENSIONS = {
 ANNOTATIONS = {
     "list": Kind.list, "sequence": Kind.list, "tuple": Kind.tuple, "str": Kind.text, "set": Kind.set,
     "frozenset": Kind.set, "dict": Kind.dict, "mapping": Kind.dict, "deque": Kind.deque,
+    "abstractset": Kind.set, "mutableset": Kind.set, "mutablemapping": Kind.dict, "ordereddict": Kind.dict,
 }
 CONSTRUCTORS = {
     "list": Kind.list, "tuple": Kind.tuple, "set": Kind.set, "dict": Kind.dict, "deque": Kind.deque,
@@ -92,18 +93,47 @@ def bindings(body):
                 yield name, None
 
 
+def unquoted(annotation):
+    if not isinstance(annotation, ast.Constant) or not isinstance(annotation.value, str):
+        return annotation
+    try:
+        with warnings.catch_warnings(action="ignore"):
+            return ast.parse(annotation.value, mode="eval").body
+    except (SyntaxError, ValueError, RecursionError, MemoryError):
+        return None  # Python allows any text there.
+
+
+def alternatives(annotation):
+    """Yields each type but None that an annotation allows, as its name and what's in its brackets."""
+    pending = [annotation]
+    while pending:
+        node = pending.pop()
+        outer, inner = (node.value, node.slice) if isinstance(node, ast.Subscript) else (node, None)
+        name = getattr(outer, "id", getattr(outer, "attr", "")).lower()
+        parts = inner.elts if isinstance(inner, ast.Tuple) else [inner]
+        if isinstance(node, ast.BinOp) and isinstance(node.op, ast.BitOr):
+            pending += [node.left, node.right]
+        elif name in ("optional", "union"):
+            pending += parts
+        elif not (isinstance(node, ast.Constant) and node.value is None):
+            yield name, parts
+
+
 def annotated(node, path=()):
     """Yields the collections in an annotation such as `list[str]`, each with the path to it."""
-    outer, inner = (node.value, node.slice) if isinstance(node, ast.Subscript) else (node, None)
-    kind = ANNOTATIONS.get(getattr(outer, "id", getattr(outer, "attr", "")).lower())
-    if kind is None:
+    types = list(alternatives(node))
+    kinds = {ANNOTATIONS.get(name) for name, _ in types}
+    if len(kinds) != 1 or None in kinds:
         return
+    [kind] = kinds
     yield list(path), kind
-    parts = inner.elts if isinstance(inner, ast.Tuple) else [inner]
+    if len(types) > 1:
+        return
+    [(_, parts)] = types
     if kind == Kind.dict and len(parts) == 2:
         yield from annotated(parts[0], (*path, Part.key))
         yield from annotated(parts[1], (*path, Part.item))
-    elif kind != Kind.tuple:
+    elif kind != Kind.tuple and parts:
         yield from annotated(parts[0], (*path, Part.item))
 
 
@@ -186,7 +216,7 @@ class Translator:
                 Variable(scope_id, parameter.arg),
                 default and self.expression(default, scope, self.default),
                 getattr(parameter.annotation, "id", None) == "float",
-                list(annotated(parameter.annotation)),
+                list(annotated(unquoted(parameter.annotation))),
                 default_kind(default, scope.outer.names),
             )
             for parameter, default in zip(positional + node.args.kwonlyargs, defaults + node.args.kw_defaults)

@@ -32,6 +32,11 @@ test "annotations say which inputs are collections" {
   expect parameter.annotated == [([], :dict), ([:key], :text), ([:item], :list)]
 }
 
+test "an odd annotation doesn't break the parser" {
+  annotation = each("list[()]", "'\\0'", "'{"-".repeat(100_000)}1'", "set{" | None".repeat(1500)}")
+  expect Parser.parse("def f(x: {annotation}): pass").functions.size == 1
+}
+
 test "a yield that never runs still makes a generator" {
   expect Parser.parse("def f():\n  return 1\n  yield").functions[0].body
     == [Statement { line: 3, code: "yield", action: :unsupported("`yield` isn't supported") }]
