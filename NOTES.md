@@ -30,7 +30,7 @@
 
 ## Other rules
 - A parameter is a small value until the code uses it as a collection. Then it's a list, unless its
-  annotation, its methods or a name such as `s`, `text` or `words` says otherwise.
+  annotation, its default, its methods or a name such as `s`, `text` or `words` says otherwise.
 - A default that's written as a list, tuple, set or dict (a comprehension too), or as a call of `list`,
   `tuple`, `set`, `dict` or `deque`, is the same as annotating the parameter with that bare kind.
 - A string default leaves a parameter small until the code uses it as a collection, which includes `+`
