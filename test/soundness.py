@@ -4,13 +4,14 @@
 It writes random functions, has $PROGRAM explain them, and then runs each on larger and larger inputs
 while counting its steps. Usage: soundness.py [COUNT [SEED]]
 """
-import ast
 import math
 import os
 import random
 import re
 import subprocess
 import sys
+
+import steps
 
 MAX_STEPS = 100_000
 SIZES = [4, 8, 16, 32, 64, 128, 256, 512]
@@ -101,88 +102,6 @@ def indented(lines):
     return ["    " + line for line in lines]
 
 
-class Counter(ast.NodeTransformer):
-    """Makes the code count its trips, its calls, and the items that it copies, moves or searches."""
-
-    def counted(self, node):
-        self.generic_visit(node)
-        node.body.insert(0, ast.parse("spend(1)").body[0])
-        return node
-
-    visit_For = visit_While = visit_FunctionDef = counted
-
-    def visit_Subscript(self, node):
-        self.generic_visit(node)
-        return wrap("scanned", node) if isinstance(node.slice, ast.Slice) else node
-
-    def visit_BinOp(self, node):
-        self.generic_visit(node)
-        return wrap("times", node.left, node.right) if isinstance(node.op, ast.Mult) else wrap("scanned", node)
-
-    def visit_AugAssign(self, node):
-        self.generic_visit(node)
-        node.value = wrap("scanned", node.value)
-        return node
-
-    def visit_comprehension(self, node):
-        self.generic_visit(node)
-        node.iter = wrap("scanned", node.iter)
-        return node
-
-    def visit_Compare(self, node):
-        self.generic_visit(node)
-        if isinstance(node.ops[0], ast.NotIn):
-            node.comparators = [wrap("scanned", node.comparators[0])]
-        return node
-
-    def visit_Call(self, node):
-        self.generic_visit(node)
-        if getattr(node.func, "attr", "") in ("pop", "insert") and node.args:
-            node.func.value = wrap("scanned", node.func.value)
-        elif getattr(node.func, "id", "") == "sum":
-            node.args = [wrap("scanned", node.args[0])]
-        return node
-
-
-def wrap(name, *arguments):
-    return ast.Call(ast.Name(name, ast.Load()), list(arguments), [])
-
-
-class Stopped(Exception):
-    pass
-
-
-def count_steps(code, name, n, length):
-    """Returns the steps of one run, or as many as it took before it was stopped."""
-    steps = 0
-
-    def spend(count):
-        nonlocal steps
-        steps += min(count, MAX_STEPS)
-        if steps >= MAX_STEPS:
-            raise Stopped
-
-    def scanned(value):
-        if isinstance(value, list):
-            spend(len(value))
-        return value
-
-    def times(a, b):
-        if isinstance(a, list):
-            spend(len(a) * max(b, 0))
-        elif abs(a * b) > 1 << 200:
-            raise Stopped
-        return a * b
-
-    scope = {"spend": spend, "scanned": scanned, "times": times}
-    exec(code, scope)
-    try:
-        scope[name](n, list(range(length)))
-    except (Stopped, IndexError, RecursionError, OverflowError):
-        pass
-    return steps
-
-
 def as_python(bound):
     bound = re.sub(r"log(?:\^(\d+))? (\w)", lambda m: f"*math.log2({m[2]})**{m[1] or 1}", bound)
     bound = re.sub(r"(\w)!", r"math.factorial(\1)", bound).replace("sqrt", "math.sqrt").replace("^", "**")
@@ -191,7 +110,7 @@ def as_python(bound):
 
 def complaint(source, name, answer):
     """Says how the function outgrew its bound, if it did."""
-    code = compile(ast.fix_missing_locations(Counter().visit(ast.parse(source + HELPER))), name, "exec")
+    code = steps.prepare(source + HELPER)
     formula = as_python(re.match(r"\w+: O\((.*)\)", answer)[1])
     text = " ".join(answer.split())
     letter = re.search(r"is a list of (\w)", text)[1]
@@ -203,18 +122,18 @@ def complaint(source, name, answer):
             n, length = inputs(size)
             if not eval(allowed, {"n": n, letter: length}):
                 continue
-            steps = count_steps(code, name, n, length)
+            count = steps.run(code, name, [n, list(range(length))], MAX_STEPS).steps
             try:
-                ratios.append(steps / eval(formula, {"math": math, "n": abs(n), letter: length}))
+                ratios.append(count / eval(formula, {"math": math, "n": abs(n), letter: length}))
             except OverflowError:
                 break
 
             # A missing factor of n makes the ratio 4 times what it was two sizes ago, and then again.
             is_rising = len(ratios) >= 5 and ratios[-1] > 3 * ratios[-3] > 9 * ratios[-5]
-            is_running_away = ratios[-1] > MAX_STEPS / 50 and steps >= MAX_STEPS
+            is_running_away = ratios[-1] > MAX_STEPS / 50 and count >= MAX_STEPS
             if is_rising or is_running_away:
                 return f"with n = {n} and {length} items, steps / bound had gone {[round(r, 2) for r in ratios]}"
-            if steps >= MAX_STEPS:
+            if count >= MAX_STEPS:
                 break
 
 
