@@ -4,17 +4,10 @@
 It writes random functions, has $PROGRAM explain them, and then runs each on larger and larger inputs
 while counting its steps. Usage: soundness.py [COUNT [SEED]]
 """
-import math
-import os
 import random
-import re
-import subprocess
 import sys
 
-import steps
-
-MAX_STEPS = 100_000
-SIZES = [4, 8, 16, 32, 64, 128, 256, 512]
+import bounds
 
 
 class Writer:
@@ -102,63 +95,17 @@ def indented(lines):
     return ["    " + line for line in lines]
 
 
-def as_python(bound):
-    bound = re.sub(r"log(?:\^(\d+))? (\w)", lambda m: f"*math.log2({m[2]})**{m[1] or 1}", bound)
-    bound = re.sub(r"(\w)!", r"math.factorial(\1)", bound).replace("sqrt", "math.sqrt").replace("^", "**")
-    return re.sub(r"(^|\+ )\*", r"\1", bound)
-
-
-def complaint(source, name, answer):
-    """Says how the function outgrew its bound, if it did."""
-    code = steps.prepare(source + HELPER)
-    formula = as_python(re.match(r"\w+: O\((.*)\)", answer)[1])
-    text = " ".join(answer.split())
-    letter = re.search(r"is a list of (\w)", text)[1]
-    premises = re.search(r"This bound assumes that (.*?)\.", text)
-    allowed = premises[1].replace("≥", ">=") if premises else "True"
-    for inputs in (lambda s: (s, s), lambda s: (s, 3), lambda s: (3, s), lambda s: (-s, s)):
-        ratios = []
-        for size in SIZES:
-            n, length = inputs(size)
-            if not eval(allowed, {"n": n, letter: length}):
-                continue
-            count = steps.run(code, name, [n, list(range(length))], MAX_STEPS).steps
-            try:
-                ratios.append(count / eval(formula, {"math": math, "n": abs(n), letter: length}))
-            except OverflowError:
-                break
-
-            # A missing factor of n makes the ratio 4 times what it was two sizes ago, and then again.
-            is_rising = len(ratios) >= 5 and ratios[-1] > 3 * ratios[-3] > 9 * ratios[-5]
-            is_running_away = ratios[-1] > MAX_STEPS / 50 and count >= MAX_STEPS
-            if is_rising or is_running_away:
-                return f"with n = {n} and {length} items, steps / bound had gone {[round(r, 2) for r in ratios]}"
-            if count >= MAX_STEPS:
-                break
-
-
 def main(count=600, seed=1):
-    sys.setrecursionlimit(MAX_STEPS)
     rng = random.Random(seed)
     sources = {f"f{i}": Writer(rng, f"f{i}").function() for i in range(count)}
-    run = subprocess.run([os.environ["PROGRAM"], "-"], input="".join(sources.values()) + HELPER,
-                         capture_output=True, encoding="utf-8")
-    assert run.returncode == 1 and run.stderr == "", run.stderr  # Some of them are always unknown.
-    answers = {answer.split(":")[0]: answer for answer in re.split(r"\n(?=\w+: )", run.stdout)}
-    bounded = [name for name in sources if not answers[name].startswith(f"{name}: unknown")]
-    assert len(bounded) > count / 2, f"only {len(bounded)} functions have a bound"
-
-    failures = 0
-    for name in bounded:
-        if message := complaint(sources[name], name, answers[name]):
-            print(sources[name], answers[name].split("\n\n")[0], message, "", sep="\n")
-            failures += 1
+    answers = bounds.explain(sources, HELPER)
+    assert count / 2 < len(answers) < count, f"{len(answers)} functions have a bound"
 
     # The check has to be able to fail.
-    assert complaint("def f(n, xs):\n for x in xs: xs[1:]\n", "f", "f: O(m)\n `xs` is a list of m")
-    assert complaint("def f(n, xs):\n while n: pass\n", "f", "f: O(n)\n `xs` is a list of m")
-    print(f"{len(bounded)} of {count} functions have a bound, and {failures} outgrew it")
-    return failures > 0
+    answer = "f: O(m)\n `xs` is a list of m small items."
+    assert bounds.complaint("def f(n, xs):\n for x in xs: xs[1:]\n", "f", answer)
+    assert bounds.complaint("def f(n, xs):\n while n: pass\n", "f", answer.replace("O(m)", "O(n)"))
+    return bounds.count_outgrown(sources, answers, HELPER) > 0
 
 
 sys.exit(main(*map(int, sys.argv[1:])))

@@ -1,0 +1,137 @@
+"""Has $PROGRAM explain functions, and compares the bounds that it prints with their counted steps.
+
+The inputs are built from the assumptions that are printed with each bound.
+"""
+import math
+import os
+import re
+import subprocess
+import sys
+from collections import deque
+
+import steps
+
+MAX_STEPS = 100_000
+SIZES = [4, 8, 16, 32, 64, 128, 256, 512]
+FIXED_SIZE = 3  # The size of an input that isn't growing.
+MAX_INPUT = 300_000
+KINDS = {"list": list, "tuple": tuple, "set": set, "deque": deque}
+
+sys.setrecursionlimit(MAX_STEPS)
+
+
+def explain(sources, helpers=""):
+    """Returns the answer for each of the functions that has a bound."""
+    run = subprocess.run([os.environ["PROGRAM"], "-"], input="".join(sources.values()) + helpers,
+                         capture_output=True, encoding="utf-8")
+    assert run.returncode in (0, 1) and run.stderr == "", run.stderr
+    answers = {answer.split(":")[0]: answer for answer in re.split(r"\n(?=\w+: )", run.stdout)}
+    bounded = {name: answers[name] for name in sources if not answers[name].startswith(f"{name}: unknown")}
+    assert run.returncode == (len(bounded) < len(sources))
+    return bounded
+
+
+def bound_in(answer):
+    return re.match(r"\w+: O\((.*)\)", answer)[1]
+
+
+def formula(bound):
+    """Returns what's inside an O(...) as a function. A size or a logarithm counts as at least 1."""
+    bound = re.sub(r"log(?:\^(\d+))? (\w+)", lambda m: f"*log({m[2]})**{m[1] or 1}", bound)
+    bound = re.sub(r"(\w+)!", r"factorial(\1)", bound).replace("^", "**")
+    code = compile(re.sub(r"(^|\+ )\*", r"\1", bound), "bound", "eval")
+    scope = {"log": lambda n: math.log2(max(n, 2)), "factorial": math.factorial, "sqrt": math.sqrt}
+    return lambda sizes: eval(code, scope, {letter: max(abs(size), 1) for letter, size in sizes.items()})
+
+
+def build(description, sizes, mark=0):
+    """Makes a value such as a "list of n small items". Values with different marks are different."""
+    if description == "small items":
+        return mark
+    kind, letter, contents = re.fullmatch(r"(\w+?)s? of (?:at most )?(\w+) (.*)", description).groups()
+    marks = range(mark, mark + sizes[letter])
+    if kind == "string":
+        return ("a b" * len(marks))[:len(marks) - 1] + chr(0x10000 + mark)
+    if kind == "dict":
+        keys, values = re.fullmatch(r"entries \(from (.*?) to (.*)\)", contents).groups()
+        return {build(keys, sizes, at): build(values, sizes, at) for at in marks}
+    return KINDS[kind](marks if contents == "small items" else (build(contents, sizes, at) for at in marks))
+
+
+def letters_in(description):
+    return re.findall(r"of (?:at most )?(\w+)", description)
+
+
+class Trial:
+    """A function, and what its answer says about it."""
+
+    def __init__(self, source, name, answer):
+        self.code, self.name, self.bound = steps.prepare(source), name, formula(bound_in(answer))
+        scope = {}
+        exec(self.code, scope)
+        code = scope[name].__code__
+        self.parameters = code.co_varnames[:code.co_argcount]
+        text = " ".join(answer.split("\n\n")[0].split())
+        self.collections = dict(re.findall(r"`(\w+)` is a (\w+ of .*?)\.", text))
+        self.numbers = [name for name in self.parameters if name not in self.collections]
+        self.letters = self.numbers + letters_in(" ".join(self.collections.values()))
+        self.piece_letters = re.findall(r"`split` gives have at most (\w+)", text)
+        premises = re.search(r"This bound assumes that (.*?)\.", text)
+        self.premises = premises[1].replace("≥", ">=") if premises else "True"
+
+    def directions(self):
+        """Yields the ways for the inputs to grow: all together, each alone, and with negative numbers."""
+        yield dict.fromkeys(self.letters, 1)
+        if len(self.letters) > 1:
+            yield from ({letter: 1} for letter in self.letters)
+        if self.numbers:
+            yield {letter: -1 if letter in self.numbers else 1 for letter in self.letters}
+
+    def ratios(self, direction, scales, limit):
+        """Yields steps / bound at each scale, and whether that run was stopped at the limit."""
+        for scale in scales:
+            sizes = {letter: direction.get(letter, 0) * scale or FIXED_SIZE for letter in self.letters}
+            if not eval(self.premises, {}, sizes):
+                continue
+            if any(math.prod(map(sizes.get, letters_in(text))) > MAX_INPUT for text in self.collections.values()):
+                return
+            arguments = [build(self.collections[name], sizes) if name in self.collections else sizes[name]
+                         for name in self.parameters]
+            meter = steps.run(self.code, self.name, arguments, limit)
+            sizes.update(dict.fromkeys(self.piece_letters, meter.longest_piece))
+            try:
+                yield meter.steps / self.bound(sizes), meter.steps >= limit
+            except OverflowError:
+                return
+            if meter.steps >= limit:
+                return
+
+    def outgrowing_ratios(self, direction):
+        """Returns the ratios that show the steps outgrowing the bound, if they do."""
+        ratios = []
+        for ratio, was_stopped in self.ratios(direction, SIZES, MAX_STEPS):
+            ratios.append(ratio)
+
+            # A missing factor of n makes the ratio 4 times what it was two sizes ago, and then again.
+            is_rising = len(ratios) >= 5 and ratios[-1] > 3 * ratios[-3] > 9 * ratios[-5]
+            if is_rising or (was_stopped and ratio > MAX_STEPS / 50):
+                return ratios
+
+
+def complaint(source, name, answer):
+    """Says how the function outgrew its bound, if it did."""
+    trial = Trial(source, name, answer)
+    for direction in trial.directions():
+        if ratios := trial.outgrowing_ratios(direction):
+            return f"as {direction} doubled, steps / bound went {[round(ratio, 2) for ratio in ratios]}"
+
+
+def count_outgrown(sources, answers, helpers=""):
+    """Prints each function that outgrows its bound, and returns how many do."""
+    failures = 0
+    for name, answer in answers.items():
+        if message := complaint(sources[name] + helpers, name, answer):
+            print(sources[name], answer.split("\n\n")[0], message, "", sep="\n")
+            failures += 1
+    print(f"{len(answers)} of {len(sources)} functions have a bound, and {failures} outgrew it")
+    return failures
