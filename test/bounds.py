@@ -13,6 +13,8 @@ import steps
 
 MAX_STEPS = 100_000
 SIZES = [4, 8, 16, 32, 64, 128, 256, 512]
+MAX_STEPS_FOR_LOGS = 20_000_000
+SIZES_FOR_LOGS = [1 << power for power in range(4, 17)]  # In smaller ones, lesser terms can look like a log.
 FIXED_SIZE = 3  # The size of an input that isn't growing.
 MAX_INPUT = 300_000
 KINDS = {"list": list, "tuple": tuple, "set": set, "deque": deque}
@@ -62,6 +64,18 @@ def letters_in(description):
     return re.findall(r"of (?:at most )?(\w+)", description)
 
 
+def gains_a_log(ratios):
+    """Whether the ratios, at sizes that double, keep rising by about the same amount.
+
+    Under a true bound they level off. The slowest to do so is 1 - c / log n, whose rises are almost
+    halved between the first of these steps and the last.
+    """
+    if len(ratios) < 7:
+        return False
+    a, b, c, d = ratios[-7::2]
+    return d > 1.2 * a and min(c - b, d - c) > 0.75 * (b - a) > 0
+
+
 class Trial:
     """A function, and what its answer says about it."""
 
@@ -100,15 +114,15 @@ class Trial:
             meter = steps.run(self.code, self.name, arguments, limit)
             sizes.update(dict.fromkeys(self.piece_letters, meter.longest_piece))
             try:
-                yield meter.steps / self.bound(sizes), meter.steps >= limit
+                yield meter.steps / self.bound(sizes), meter.was_stopped
             except OverflowError:
                 return
-            if meter.steps >= limit:
+            if meter.was_stopped:
                 return
 
     def outgrowing_ratios(self, direction):
         """Returns the ratios that show the steps outgrowing the bound, if they do."""
-        ratios = []
+        ratios, was_stopped = [], False
         for ratio, was_stopped in self.ratios(direction, SIZES, MAX_STEPS):
             ratios.append(ratio)
 
@@ -116,6 +130,14 @@ class Trial:
             is_rising = len(ratios) >= 5 and ratios[-1] > 3 * ratios[-3] > 9 * ratios[-5]
             if is_rising or (was_stopped and ratio > MAX_STEPS / 50):
                 return ratios
+
+        # A missing log n only shows in longer runs, which are kept for ratios that are still creeping up.
+        finished = ratios[:-1] if was_stopped else ratios
+        if len(finished) >= 3 and finished[-1] > 1.05 * finished[-3]:
+            longer = self.ratios(direction, SIZES_FOR_LOGS, MAX_STEPS_FOR_LOGS)
+            finished = [ratio for ratio, was_stopped in longer if not was_stopped]
+            if gains_a_log(finished):
+                return finished
 
 
 def complaint(source, name, answer):

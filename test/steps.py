@@ -10,6 +10,7 @@ import math
 import operator
 from collections import deque
 
+MAX_OPERATIONS = 500_000  # Counting is slow for each operation, and quick for the items that it goes through.
 SEQUENCES = (str, list, tuple, deque)
 TABLES = (set, frozenset, dict)
 COLLECTIONS = SEQUENCES + TABLES
@@ -86,12 +87,13 @@ class Meter:
     """Does each operation for the code, and keeps the count. It stops the code at `limit`."""
 
     def __init__(self, limit):
-        self.limit, self.steps, self.longest_piece = limit, 0, 0
+        self.limit, self.steps, self.operations, self.longest_piece, self.was_stopped = limit, 0, 0, 0, False
 
     def spend(self, count):
-        self.steps += count
-        if self.steps >= self.limit:
-            self.steps = self.limit
+        self.steps = min(self.steps + count, self.limit)
+        self.operations += 1
+        if self.steps == self.limit or self.operations == MAX_OPERATIONS:
+            self.was_stopped = True
             raise Stopped
         return True
 
