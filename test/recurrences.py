@@ -6,14 +6,15 @@ are stated beside it, and mustn't outgrow its printed solution. The function is 
 its calls really keep to those limits. Usage: recurrences.py [COUNT [SEED]]
 """
 import functools
-import math
-import os
 import random
 import re
-import subprocess
 import sys
 
+import bounds
+
+BASE = 4  # Any sizes up to a fixed one are base cases, and only change the constant.
 SMALL, LARGE = 32, 128
+SIZES_FOR_LOGS = [1 << power for power in range(7, 14)]
 
 
 def write(rng, name):
@@ -40,12 +41,6 @@ def write(rng, name):
     return f"def {name}(x):\n" + "".join(f"    {line}\n" for line in body + calls())
 
 
-def evaluate(order, n):
-    """Returns the value of what's inside an O(...)."""
-    order = re.sub(r"log(?:\^(\d+))? n", lambda m: f"*math.log2(n + 1)**{m[1] or 1}", order)
-    return eval(order.lstrip("*").replace("^", "**"), {"math": math, "n": n})
-
-
 def costliest_split(costs, count, total):
     """Returns the most that `count` calls can cost, if their sizes add up to at most `total`."""
     best = [0] * (total + 1)
@@ -54,19 +49,58 @@ def costliest_split(costs, count, total):
     return best[total]
 
 
-@functools.cache
-def outgrows(calls, work, excess, solution):
+def likely_split(costs, count, total):
+    """Returns the cost of the most even split or the most uneven one, which is quicker to find."""
+    largest = len(costs) - 1
+    uneven = costs[largest] + costs[min(total - largest, largest)] + (count - 2) * costs[0]
+    return max(uneven, count * costs[min(total // count, largest)])
+
+
+def subproblems(calls):
+    """Returns how many calls of each size there are, with the size as code."""
     terms = [re.fullmatch(r"(\d*)T\((.*)\)", term).groups() for term in re.split(r"(?<=\)) \+ ", calls)]
+    return [(int(count or 1), re.sub(r"(\d)n", r"\1*n", size).replace("/", "//")) for count, size in terms]
+
+
+def cost_table(terms, work, excess, largest, split):
     costs = [1]
-    for n in range(1, LARGE + 1):
+    for n in range(1, largest + 1):
         if excess is None:
-            sizes = [(count, re.sub(r"(\d)n", r"\1*n", size).replace("/", "//")) for count, size in terms]
-            below = sum(int(count or 1) * costs[max(eval(size, {"n": n}), 0)] for count, size in sizes)
+            below = sum(count * costs[max(eval(size, {"n": n}), 0)] for count, size in terms)
         else:
-            below = costliest_split(costs, sum(int(count or 1) for count, _ in terms), n + excess)
-        # Any sizes up to a fixed one are base cases, and only change the constant.
-        costs.append(1 if n <= 4 else below + evaluate(work, n))
-    return costs[LARGE] / evaluate(solution, LARGE) > 2 * costs[SMALL] / evaluate(solution, SMALL)
+            below = split(costs, sum(count for count, _ in terms), n + excess)
+        costs.append(1 if n <= BASE else below + work({"n": n}))
+    return costs
+
+
+def outgrows_when_huge(terms, work, solution):
+    """For calls that all divide. Between these sizes, a missing log n would make the ratio 4 times as much."""
+    sizes = [(count, eval(f"lambda n: {size}")) for count, size in terms]
+
+    @functools.cache
+    def cost(n):
+        return 1 if n <= BASE else work({"n": n}) + sum(count * cost(size(n)) for count, size in sizes)
+
+    def ratio(n):
+        return cost(n) / solution({"n": n})
+
+    return ratio(1 << 160) > 2 * max(ratio(multiple << 38) for multiple in range(3, 9))  # T rises in steps.
+
+
+@functools.cache
+def outgrows(calls, work_text, excess, solution_text):
+    terms, work, solution = subproblems(calls), bounds.formula(work_text), bounds.formula(solution_text)
+    costs = cost_table(terms, work, excess, LARGE, costliest_split)
+    if costs[LARGE] / solution({"n": LARGE}) > 2 * costs[SMALL] / solution({"n": SMALL}):
+        return True
+
+    # It takes larger sizes to show a missing log n, and an exponential would overflow at those.
+    if all("//" in size for _, size in terms):
+        return outgrows_when_huge(terms, work, solution)
+    if "^n" in solution_text:
+        return False
+    costs = cost_table(terms, work, excess, SIZES_FOR_LOGS[-1], likely_split)
+    return bounds.gains_a_log([costs[n] / solution({"n": n}) for n in SIZES_FOR_LOGS])
 
 
 def real_calls(source, name, size):
@@ -107,23 +141,22 @@ def complaint(source, name, answer):
 def main(count=300, seed=1):
     random.seed(seed)
     sources = {f"f{i}": write(random, f"f{i}") for i in range(count)}
-    run = subprocess.run([os.environ["PROGRAM"], "-"], input="import random\n" + "".join(sources.values()),
-                         capture_output=True, encoding="utf-8")
-    assert run.returncode == 1 and run.stderr == "", run.stderr  # Some of them are always unknown.
-    answers = {answer.split(":")[0]: answer for answer in re.split(r"\n(?=\w+: )", run.stdout)}
-    bounded = [name for name in sources if not answers[name].startswith(f"{name}: unknown")]
-    shared = [name for name in bounded if "share out" in answers[name]]
-    assert min(len(shared), len(bounded) - len(shared)) > count / 5, f"{len(shared)} of {len(bounded)} share"
+    answers = bounds.explain(sources, "import random\n")
+    assert len(answers) < count  # Some of them are always unknown.
+    shared = [name for name in answers if "share out" in answers[name]]
+    assert min(len(shared), len(answers) - len(shared)) > count / 5, f"{len(shared)} of {len(answers)} share"
 
     failures = 0
-    for name in bounded:
+    for name in answers:
         if message := complaint(sources[name], name, answers[name]):
             print(sources[name], answers[name], message, "", sep="\n")
             failures += 1
 
     # The check has to be able to fail.
     assert outgrows("T(n - 1) + T(n - 2)", "n", None, "n^2") and outgrows("T(n₁) + T(n₂)", "n", 0, "n log n")
-    print(f"{len(shared)} of {len(bounded)} recurrences share out the input, and {failures} of them all are wrong")
+    assert outgrows("2T(n/2)", "n", None, "n") and outgrows("T(n/3) + T(2n/3)", "n log n", None, "n log n")
+    assert outgrows("T(n - 1)", "n log n", None, "n^2") and outgrows("T(n₁) + T(n₂)", "n log n", 1, "n^2")
+    print(f"{len(shared)} of {len(answers)} recurrences share out the input, and {failures} of them all are wrong")
     return failures > 0
 
 
