@@ -128,7 +128,7 @@ fn Analysis.updated(
   if operator is :add and left is :collection(known) { @learn_from_sum(known, right) }
   if left is :collection(list) and list.kind is not :text | :tuple {
     // These change the object itself, and don't make a copy.
-    if operator is not :add or list.may_be_scalar { fail unclear(target) }
+    if operator is not :add or list.kind is :dict or list.may_be_scalar { fail unclear(target) }
     @extend(target, list, @as_collection(right, operand), whole)
     changed = @release(temporary(target))
     return if target.form is :variable(variable) { @state.get(variable) } else { changed }

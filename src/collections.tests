@@ -38,3 +38,8 @@ test "the answer says what each input was taken to be" {
   expect explained("def f(a): return a[1:] + a[0]").contains("`a` is a string of n characters.")
   expect explained("def f(d): return d['a'][:]").contains("`d` is a dict of n entries")
 }
+
+test "a set can hold tuples of one item" {
+  expect bound("def f(xs):\n  seen = \{(0,)}\n  for x in xs: seen.add((x,))") == "O(n)"
+  expect bound("def f(x):\n  d = \{}\n  d += [(x,)]\n  return d[x]") == "unknown at line 3"
+}

@@ -129,7 +129,7 @@ fn Analysis.table_method(
   expression: Expression,
 ) -> Value {
   if given is [key, ..] { @charge_search(hashed, key, expression) }
-  value = entry_part(hashed, 1)
+  value = if hashed.kind is :dict { entry_part(hashed, 1) } else { hashed.item }
   match (hashed.kind, name, given) {
     (:set, "add", [item]) => @change(receiver, hashed, @size_with(hashed, linear.number(1)), item)
     (:set, "remove", [_]) => @remove_one(receiver, hashed)
@@ -137,7 +137,7 @@ fn Analysis.table_method(
       @change(receiver, hashed, @fresh_between(linear.number(0), hashed.size))
     (:set, "pop", []) | (:dict, "pop", [_]) => {
       @remove_one(receiver, hashed)
-      return @pick(if hashed.kind is :set { hashed.item } else { value })
+      return @pick(value)
     }
     (:dict, "get", [_]) => return @pick(@either_item(value, values.opaque()))
     (:dict, "get", [_, fallback]) => return @pick(@either_item(value, fallback))
