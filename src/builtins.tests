@@ -16,6 +16,12 @@ test "ranges and views" {
   expect bound("def f(xs): return list(zip(xs, [1, 2]))") == "O(1)"
 }
 
+test "a range is searched for anything but an int" {
+  wanted = each("n / 2", "n ** 0.5", "x", "s", "(n, n)")
+  expect bound("def f(n, x: float, s: str): return {wanted} in range(n)") == "O(n)"
+  expect bound("def f(n, xs): return xs[0] in range(n) or xs[1] + 1 in range(n)") == "O(1)"
+}
+
 test "sorting" {
   expect bound("def f(xs): return sorted(xs, reverse=True)") == "O(n log n)"
   expect bound("def f(xs: list[str]): xs.sort()") == "O(n * m log n)"

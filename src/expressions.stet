@@ -124,7 +124,16 @@ fn Analysis.test_on(edit self, take start: Path, condition: Expression) -> Fork 
   }
 }
 
-// Whether `in` finds its answer there without a search.
+// A small value that nothing is known of is taken to be whole, as every answer says.
+fn Analysis.passes_for_int(self, value: Value) -> Bool {
+  match value {
+    :number(_, _) => true
+    :scalar(origins) => not origins.any(input => @setup.floats.has(input.parameter))
+    :nothing | :near(_) | :tuple(_) | :collection(_) | :mixed => false
+  }
+}
+
+// Whether `in` can find its answer there without a search.
 fn is_looked_up(place: Expression) -> Bool {
   place.form is :builtin("range", _) | :method(_, "keys", _)
 }
@@ -144,8 +153,18 @@ fn Analysis.test(edit self, condition: Expression) -> Fork {
     }
     :comparison(:member, left, right) if is_looked_up(right) => {
       @state.variables[temporary(left)] = @evaluate(left)
-      _ = @gather(right)
-      @charge(@weight(@release(temporary(left)), condition), condition, "hashes its key")
+      size = @gather(right).size
+      wanted = @release(temporary(left))
+      if right.form is :builtin("range", _) and not @passes_for_int(wanted) {
+        @charge(
+          @bound(size, condition),
+          condition,
+          "may search the whole range for what isn't an int",
+        )
+      } else {
+        @charge(@weight(wanted, condition), condition, "hashes its key")
+      }
+
       @undecided()
     }
     :comparison(relation, left, right) => {
