@@ -52,6 +52,8 @@
 - A side of a branch that can never run costs nothing, and is pointed out.
 - `append` is one step on average. `+=` on a string copies it, though CPython sometimes avoids that.
 - A number in an f-string takes a fixed number of characters. `str(n)` has O(log n).
+- A format for `%` or `format` has to be a fixed string. One that takes its width from an argument,
+  as `"%*d"` and `"{:{}}"` do, is unknown wherever it's written.
 - `x in range(n)` searches the range if x is known not to be an int, as `n / 2` and a string are.
   Otherwise x is taken to be one, and it's one step.
 - Exponents and bases are rounded up to thousandths, so Fibonacci is O(1.619^n).

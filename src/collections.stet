@@ -341,8 +341,11 @@ fn Analysis.operate(
     (:add, _) => @concatenate(left, right, expression)
     (:multiply, _) if right.is_scalar() => @replicate(left, right, expression)
     (:multiply, _) if left.is_scalar() => @replicate(right, left, expression)
-    (:remainder, :collection(Collection { kind: :text, .. })) =>
-      @formatted([left, right], expression)
+    (:remainder, :collection(Collection { kind: :text, size, .. })) => {
+      // A format that's an input, or that's built from one, could ask for any width.
+      if size.as_number() is none { fail unsupported(expression) }
+      @formatted([right], expression)
+    }
     (
       :bit_and | :bit_or | :bit_xor | :subtract,
       :collection(Collection { kind: :set, may_be_scalar: false, size, item, .. }),

@@ -43,3 +43,24 @@ test "a set can hold tuples of one item" {
   expect bound("def f(xs):\n  seen = \{(0,)}\n  for x in xs: seen.add((x,))") == "O(n)"
   expect bound("def f(x):\n  d = \{}\n  d += [(x,)]\n  return d[x]") == "unknown at line 3"
 }
+
+test "a fixed format costs as much as it's given" {
+  code = each("'%-9s%%' % s", "'\{:>9} \{\{}}'.format(s)", "f'\{s:9}'", "s + '+-%*/ \{\"a\": \{}}'")
+  expect bound("def f(s: str): return {code}") == "O(n)"
+  expect bound("def f(n):\n  form = '%5d'\n  return form % n") == "O(1)"
+}
+
+test "a format whose width isn't fixed is unknown" {
+  code = each(
+    "'%*d' % (n, 1)",
+    "'%-5.*f' % (n, 1)",
+    "b'%*d' % (n, 1)",
+    "'\{:\{}}'.format(1, n)",
+    "'\{0!s:*^\{1}}'.format(1, n)",
+    "f'\{1:\{n}}'",
+    "('%' + str(n) + 'd') % 1",
+    "f'%\{n}d' % 1",
+    "s % 1",
+  )
+  expect bound("def f(n, s: str):\n  return {code}") == "unknown at line 2"
+}

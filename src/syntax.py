@@ -4,6 +4,7 @@ from __future__ import annotations
 import ast
 import builtins
 import itertools
+import re
 import warnings
 from importlib.util import decode_source
 
@@ -13,6 +14,9 @@ from stet import (Action, Arguments, Comprehension, Expression, Form, Function, 
 MAX_DEPTH = 100  # Deeper code would overflow Python's stack here.
 MAX_INTEGER = 1 << 40  # Leaves room for arithmetic in 64 bits.
 MAX_QUOTE = 60
+
+# Finds "%*d" and "{:{}}", which write as many characters as one of their arguments says.
+COMPUTED_WIDTH = re.compile(r"%[-+ #0-9.]*\*[0-9.*]*[a-zA-Z]|\{[\w.!\[\]]*:[^{}]*\{[\w.!:\[\]]*\}")
 
 OPERATORS = {
     ast.Add: Operator.add, ast.Sub: Operator.subtract, ast.Mult: Operator.multiply,
@@ -325,6 +329,8 @@ class Translator:
         match node:
             case ast.Constant(int(number)) if abs(number) <= MAX_INTEGER:
                 return Form.integer(int(number))
+            case ast.Constant(str(text) | bytes(text)) if COMPUTED_WIDTH.search(str(text)):
+                refuse("a format that takes its width from an argument")
             case ast.Constant(str(text) | bytes(text)):
                 return Form.string(len(text))
             case ast.Constant():
