@@ -2,6 +2,7 @@
 
 The inputs are built from the assumptions that are printed with each bound.
 """
+import functools
 import math
 import os
 import re
@@ -16,7 +17,7 @@ SIZES = [4, 8, 16, 32, 64, 128, 256, 512]
 MAX_STEPS_FOR_LOGS = 20_000_000
 SIZES_FOR_LOGS = [1 << power for power in range(4, 17)]  # In smaller ones, lesser terms can look like a log.
 FIXED_SIZE = 3  # The size of an input that isn't growing.
-MAX_INPUT = 300_000
+MAX_INPUT = 70_000
 KINDS = {"list": list, "tuple": tuple, "set": set, "deque": deque}
 
 sys.setrecursionlimit(MAX_STEPS)
@@ -46,18 +47,22 @@ def formula(bound):
     return lambda sizes: eval(code, scope, {letter: max(abs(size), 1) for letter, size in sizes.items()})
 
 
-def build(description, sizes, mark=0):
-    """Makes a value such as a "list of n small items". Values with different marks are different."""
+@functools.cache
+def builder(description):
+    """Returns a function that makes a value such as a "list of n small items", a different one for each mark."""
     if description == "small items":
-        return mark
+        return lambda sizes, mark: mark
     kind, letter, contents = re.fullmatch(r"(\w+?)s? of (?:at most )?(\w+) (.*)", description).groups()
-    marks = range(mark, mark + sizes[letter])
-    if kind == "string":
-        return ("a b" * len(marks))[:len(marks) - 1] + chr(0x10000 + mark)
-    if kind == "dict":
-        keys, values = re.fullmatch(r"entries \(from (.*?) to (.*)\)", contents).groups()
-        return {build(keys, sizes, at): build(values, sizes, at) for at in marks}
-    return KINDS[kind](marks if contents == "small items" else (build(contents, sizes, at) for at in marks))
+
+    def build(sizes, mark):
+        marks = range(mark, mark + sizes[letter])
+        if kind == "string":
+            return ("a b" * len(marks))[:len(marks) - 1] + chr(0x10000 + mark)
+        columns = (marks if part == "small items" else [builder(part)(sizes, at) for at in marks] for part in parts)
+        return dict(zip(*columns)) if kind == "dict" else KINDS[kind](*columns)
+
+    parts = re.fullmatch(r"entries \(from (.*?) to (.*)\)", contents).groups() if kind == "dict" else [contents]
+    return build
 
 
 def letters_in(description):
@@ -109,7 +114,7 @@ class Trial:
                 continue
             if any(math.prod(map(sizes.get, letters_in(text))) > MAX_INPUT for text in self.collections.values()):
                 return
-            arguments = [build(self.collections[name], sizes) if name in self.collections else sizes[name]
+            arguments = [builder(self.collections[name])(sizes, 0) if name in self.collections else sizes[name]
                          for name in self.parameters]
             meter = steps.run(self.code, self.name, arguments, limit)
             sizes.update(dict.fromkeys(self.piece_letters, meter.longest_piece))

@@ -8,6 +8,7 @@ import ast
 import builtins
 import math
 import operator
+import re
 from collections import deque
 
 MAX_OPERATIONS = 500_000  # Counting is slow for each operation, and quick for the items that it goes through.
@@ -29,9 +30,13 @@ def weight(value):
     """The steps to go through all of a value, as hashing or printing it does."""
     if isinstance(value, dict):
         return weight(list(value)) + weight(list(value.values()))
-    if isinstance(value, str) or not length(value) or set(map(type, value)) == {int}:
+    if isinstance(value, str) or not length(value):
         return length(value)
-    return len(value) + sum(map(weight, value))
+    kinds = set(map(type, value))
+    if kinds <= {int} or kinds == {str}:
+        return len(value) + (sum(map(len, value)) if str in kinds else 0)
+    weights = {key: weight(item) for key, item in dict(zip(map(id, value), value)).items()}  # Items may be repeated.
+    return len(value) + sum(map(weights.get, map(id, value)))
 
 
 def comparison(a, b):
@@ -101,6 +106,10 @@ class Meter:
         self.spend(length(value))
         return value
 
+    def formatted(self, text):
+        """A number in a format counts as a fixed number of characters, as NOTES.md says."""
+        return self.made(re.sub(r"\d+", "0", text))
+
     def hashed(self, key):
         self.spend(weight(key))
         return key
@@ -113,7 +122,7 @@ class Meter:
                 case "mul":
                     self.spend(length(a) * max(b, 0) if isinstance(b, int) else length(b) * max(a, 0))
                 case "mod":
-                    return self.made(a % b)
+                    return self.formatted(a % b)
                 case "sub" | "and" | "or" | "xor":
                     self.spend(weight(a) + weight(b))
                 case _:
@@ -140,6 +149,8 @@ class Meter:
             given = [list(given[0])]
         self.spend(method_steps(whole, name, given))
         result = getattr(whole, name)(*given)
+        if name == "format":
+            return self.formatted(result)
         if name == "split":
             self.longest_piece = max([self.longest_piece, *map(len, result)])
         return self.made(result) if isinstance(whole, str) else result
@@ -157,6 +168,8 @@ class Meter:
                 return function(self.hashed(self.listed(items)))
             case "sum" | "any" | "all" | "list" | "tuple" | "deque", [items]:
                 return function(self.listed(items))
+            case "str", [value] if isinstance(value, COLLECTIONS) and not isinstance(value, str):
+                return self.formatted(str(value))
             case "print" | "str" | "int", _:
                 self.spend(sum(map(weight, given)))
         return None if name == "print" else function(*given)
@@ -190,7 +203,8 @@ class Subscript:
         self.whole[key] = value
 
     def __delitem__(self, key):
-        self.meter.method(self.whole, "pop", key)
+        self.meter.spend(method_steps(self.whole, "pop", [key]))
+        del self.whole[key]
 
 
 def ask(name, *arguments, keywords=()):
@@ -222,7 +236,7 @@ class Metered(ast.NodeTransformer):
             case ast.Subscript():
                 node.value = ask("subscript", node.value)
             case ast.JoinedStr():
-                return ask("made", node)
+                return ask("formatted", node)
             case ast.Set():
                 node.elts = [ask("hashed", item) for item in node.elts]
             case ast.Dict():
