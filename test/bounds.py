@@ -9,6 +9,7 @@ import re
 import subprocess
 import sys
 from collections import deque
+from typing import NamedTuple
 
 import steps
 
@@ -81,6 +82,16 @@ def gains_a_log(ratios):
     return d > 1.2 * a and min(c - b, d - c) > 0.75 * (b - a) > 0
 
 
+class Run(NamedTuple):
+    ratio: float  # Its steps, divided by the bound.
+    was_stopped: bool
+    is_running_away: bool
+
+
+def finished_ratios(runs):
+    return [run.ratio for run in runs if not run.was_stopped]
+
+
 class Trial:
     """A function, and what its answer says about it."""
 
@@ -106,8 +117,8 @@ class Trial:
         if self.numbers:
             yield {letter: -1 if letter in self.numbers else 1 for letter in self.letters}
 
-    def ratios(self, direction, scales, limit):
-        """Yields steps / bound at each scale, and whether that run was stopped at the limit."""
+    def runs(self, direction, scales, limit):
+        """Yields a Run for each scale, up to the first that has to be stopped."""
         for scale in scales:
             sizes = {letter: direction.get(letter, 0) * scale or FIXED_SIZE for letter in self.letters}
             if not eval(self.premises, {}, sizes):
@@ -118,8 +129,12 @@ class Trial:
                          for name in self.parameters]
             meter = steps.run(self.code, self.name, arguments, limit)
             sizes.update(dict.fromkeys(self.piece_letters, meter.longest_piece))
+
+            # A fixed size is a constant. Left in, a term such as 3^6 would swamp the one that's growing.
+            growing = sizes | {letter: 1 for letter in self.letters if letter not in direction}
             try:
-                yield meter.steps / self.bound(sizes), meter.was_stopped
+                is_running_away = meter.was_stopped and meter.steps / self.bound(sizes) > MAX_STEPS / 50
+                yield Run(meter.steps / self.bound(growing), meter.was_stopped, is_running_away)
             except OverflowError:
                 return
             if meter.was_stopped:
@@ -127,22 +142,20 @@ class Trial:
 
     def outgrowing_ratios(self, direction):
         """Returns the ratios that show the steps outgrowing the bound, if they do."""
-        ratios, was_stopped = [], False
-        for ratio, was_stopped in self.ratios(direction, SIZES, MAX_STEPS):
-            ratios.append(ratio)
+        runs = []
+        for run in self.runs(direction, SIZES, MAX_STEPS):
+            runs.append(run)
 
             # A missing factor of n makes the ratio 4 times what it was two sizes ago, and then again.
-            is_rising = len(ratios) >= 5 and ratios[-1] > 3 * ratios[-3] > 9 * ratios[-5]
-            if is_rising or (was_stopped and ratio > MAX_STEPS / 50):
-                return ratios
+            if run.is_running_away or (len(runs) >= 5 and run.ratio > 3 * runs[-3].ratio > 9 * runs[-5].ratio):
+                return [run.ratio for run in runs]
 
         # A missing log n only shows in longer runs, which are kept for ratios that are still creeping up.
-        finished = ratios[:-1] if was_stopped else ratios
-        if len(finished) >= 3 and finished[-1] > 1.05 * finished[-3]:
-            longer = self.ratios(direction, SIZES_FOR_LOGS, MAX_STEPS_FOR_LOGS)
-            finished = [ratio for ratio, was_stopped in longer if not was_stopped]
-            if gains_a_log(finished):
-                return finished
+        ratios = finished_ratios(runs)
+        if len(ratios) >= 3 and ratios[-1] > 1.05 * ratios[-3]:
+            ratios = finished_ratios(self.runs(direction, SIZES_FOR_LOGS, MAX_STEPS_FOR_LOGS))
+            if gains_a_log(ratios):
+                return ratios
 
 
 def complaint(source, name, answer):

@@ -1,4 +1,4 @@
-#!/usr/bin/env python3
+#!/usr/bin/env -S PYTHONHASHSEED=0 python3
 """Checks the hidden cost of each operation, on each kind of value, against its counted steps.
 
 Where Python refuses the values, the program only has to answer without crashing.

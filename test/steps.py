@@ -65,7 +65,7 @@ def shift(whole, position):
 
 
 def method_steps(whole, name, given):
-    """The steps of a method, apart from writing any new string that it returns."""
+    """The steps of a method. They're paid first, so that nothing huge is ever made."""
     match name, given:
         case "copy" | "clear" | "reverse", []:
             return len(whole)
@@ -73,8 +73,12 @@ def method_steps(whole, name, given):
             return 0
         case "pop" | "insert", [position, *_] if isinstance(whole, SEQUENCES):
             return shift(whole, position)
-        case "extend" | "join", [more]:
+        case "extend", [more]:
             return len(more)
+        case "join", [parts]:
+            return weight(parts) + len(whole) * max(len(parts) - 1, 0)
+        case "replace", [old, new]:
+            return search(whole, old) + whole.count(old) * len(new)
         case "startswith" | "endswith", [part]:
             return sum(comparison(whole, each) for each in (part if isinstance(part, tuple) else [part]))
         case _, [wanted, *_]:
@@ -110,7 +114,7 @@ class Meter:
         """A number in a format counts as a fixed number of characters, as NOTES.md says."""
         return self.made(re.sub(r"\d+", "0", text))
 
-    def hashed(self, key):
+    def weighed(self, key):
         self.spend(weight(key))
         return key
 
@@ -153,7 +157,7 @@ class Meter:
             return self.formatted(result)
         if name == "split":
             self.longest_piece = max([self.longest_piece, *map(len, result)])
-        return self.made(result) if isinstance(whole, str) else result
+        return result
 
     def builtin(self, name, *given, key=None, **named):
         function = deque if name == "deque" else getattr(builtins, name)
@@ -165,11 +169,11 @@ class Meter:
                 items = self.listed(given[0]) if len(given) == 1 else given
                 return function(items, key=self.ranked(items, key, int(len(given) == 1 or length(given[0]) > 0)))
             case "set" | "frozenset", [items]:
-                return function(self.hashed(self.listed(items)))
+                return function(self.weighed(self.listed(items)))
             case "sum" | "any" | "all" | "list" | "tuple" | "deque", [items]:
                 return function(self.listed(items))
             case "str", [value] if isinstance(value, COLLECTIONS) and not isinstance(value, str):
-                return self.formatted(str(value))
+                return self.formatted(str(self.weighed(value)))
             case "print" | "str" | "int", _:
                 self.spend(sum(map(weight, given)))
         return None if name == "print" else function(*given)
@@ -238,13 +242,13 @@ class Metered(ast.NodeTransformer):
             case ast.JoinedStr():
                 return ask("formatted", node)
             case ast.Set():
-                node.elts = [ask("hashed", item) for item in node.elts]
+                node.elts = [ask("weighed", item) for item in node.elts]
             case ast.Dict():
-                node.keys = [ask("hashed", key) for key in node.keys]
+                node.keys = [ask("weighed", key) for key in node.keys]
             case ast.SetComp():
-                node.elt = ask("hashed", node.elt)
+                node.elt = ask("weighed", node.elt)
             case ast.DictComp():
-                node.key = ask("hashed", node.key)
+                node.key = ask("weighed", node.key)
             case ast.Call(ast.Attribute(whole, name), arguments, keywords) if getattr(whole, "id", "") != "math":
                 return ask("method", whole, name, *arguments, keywords=keywords)
             case ast.Call(ast.Name(name), arguments, keywords) if name == "deque" or hasattr(builtins, name):
