@@ -1,4 +1,5 @@
 // Orders of growth, such as n^2 + m log m: what's left of a cost once its constants are dropped.
+part ranking
 
 // Identifies a quantity, such as the length of a list.
 pub type Symbol = Int
