@@ -1,5 +1,5 @@
 // What running a piece of code costs: its own work, and the recursive calls that it makes.
-import ./growth { Growth }
+import ./growth { Growth, Term }
 import ./linear { Linear }
 
 // `site` says where the call is. `repeats` has the length of each loop that repeats it.
@@ -19,6 +19,11 @@ pub spec fn Cost.allows(self, calls: [Call], work: Growth) -> Bool {
   any route in @routes { route.calls == calls and work.is_at_most(route.work) }
 }
 
+// Whether some route makes exactly these calls, and has this term in its work.
+spec fn Cost.spends(self, calls: [Call], term: Term) -> Bool {
+  any route in @routes { route.calls == calls and route.work.has_term(term) }
+}
+
 fn Cost.include(edit self, route: Route) {
   claim @allows(route.calls, route.work)
   claim every calls: List<Call> {
@@ -29,6 +34,12 @@ fn Cost.include(edit self, route: Route) {
 
   claim every own in @routes {
     own.calls == route.calls or (old @routes).any(was => was.calls == own.calls)
+  }
+
+  claim every own in @routes {
+    every term in own.work.terms {
+      (old self).spends(own.calls, term) or (own.calls == route.calls and route.work.has_term(term))
+    }
   }
 
   match @routes.find_where(own => own.calls == route.calls) {
@@ -46,6 +57,17 @@ spec fn Cost.allows_both(self, first: Route, second: Route) -> Bool {
   }
 }
 
+// Whether a route of this and a route of `next` make exactly these calls between them, and one of
+// the two has this term in its work.
+spec fn Cost.spends_with(self, next: Cost, calls: [Call], term: Term) -> Bool {
+  any first in @routes {
+    any second in next.routes {
+      calls == first.calls + second.calls
+        and (first.work.has_term(term) or second.work.has_term(term))
+    }
+  }
+}
+
 proof fn keeps_both(pairs: Cost, merged: Cost, first: Route, second: Route) {
   require pairs.allows_both(first, second)
   require every route in pairs.routes { merged.allows(route.calls, route.work) }
@@ -55,6 +77,7 @@ proof fn keeps_both(pairs: Cost, merged: Cost, first: Route, second: Route) {
 fn Route.then(self, next: Route) -> Route {
   claim result.calls == @calls + next.calls
   claim @work.is_at_most(result.work) and next.work.is_at_most(result.work)
+  claim every term in result.work.terms { @work.has_term(term) or next.work.has_term(term) }
 
   Route { work: @work.plus(next.work), calls: @calls + next.calls }
 }
@@ -64,6 +87,17 @@ pub fn Cost.then(self, next: Cost) -> Cost {
   // Both halves' work counts, and so does each of their calls, even if they're identical.
   claim every first in @routes {
     every second in next.routes { result.allows_both(first, second) }
+  }
+
+  // No call is made up, and no work is made up or moved to a route that doesn't do it.
+  claim every route in result.routes {
+    any first in @routes {
+      any second in next.routes { route.calls == first.calls + second.calls }
+    }
+  }
+
+  claim every route in result.routes {
+    every term in route.work.terms { @spends_with(next, route.calls, term) }
   }
 
   var pairs = Cost { routes: [] }
@@ -91,6 +125,13 @@ pub fn Cost.either(self, other: Cost) -> Cost {
       or other.routes.any(own => own.calls == route.calls)
   }
 
+  // No work is made up, or moved to a route that doesn't do it.
+  claim every route in result.routes {
+    every term in route.work.terms {
+      @spends(route.calls, term) or other.spends(route.calls, term)
+    }
+  }
+
   var choice = copy self
   for route in other.routes { choice.include(route) }
   choice
@@ -99,6 +140,9 @@ pub fn Cost.either(self, other: Cost) -> Cost {
 // The most work on any route, leaving out the recursive calls.
 pub fn Cost.work(self) -> Growth {
   claim every route in @routes { route.work.is_at_most(result) }
+  claim every term in result.terms {
+    term.factors.is_empty() or any route in @routes { route.work.has_term(term) }
+  }
 
   var most = Growth {}
   for route in @routes { most = most.plus(route.work) }

@@ -60,12 +60,19 @@ pub data Term { factors: Map<Symbol, Pace> = Map() }
 
 pub fn Term.pace(self, symbol: Symbol) -> Pace { @factors.get(symbol) else Pace {} }
 
+// The left grows no faster than the right with any quantity.
+spec fn is_within(left: Term, right: Term) -> Bool {
+  every symbol: Symbol { left.pace(symbol).is_at_most(right.pace(symbol)) }
+}
+
 pub fn Term.is_at_most(self, other: Term) -> Bool {
+  claim result == is_within(self, other)
+
   @factors.all((symbol, pace) => pace.is_at_most(other.pace(symbol)))
 }
 
 // Exponents add, and bases multiply, to the next thousandth.
-spec fn is_product(product: Term, left: Term, right: Term) -> Bool {
+pub spec fn is_product(product: Term, left: Term, right: Term) -> Bool {
   every symbol: Symbol {
     product.pace(symbol).factorials == left.pace(symbol).factorials + right.pace(symbol).factorials
       and product.pace(symbol).base
@@ -99,9 +106,19 @@ pub fn Growth.of(symbol: Symbol, pace: Pace = Pace { degree: unit }) -> Growth {
   Term { factors: Map.of_pairs([(symbol, pace)]) }.growth()
 }
 
+pub spec fn Growth.has_term(self, term: Term) -> Bool {
+  any own in @terms { identical(own, term) }
+}
+
 pub fn Growth.covers(self, term: Term) -> Bool { @terms.any(own => term.is_at_most(own)) }
 
-pub fn Growth.is_at_most(self, other: Growth) -> Bool { @terms.all(term => other.covers(term)) }
+pub fn Growth.is_at_most(self, other: Growth) -> Bool {
+  claim result == every low in @terms {
+    any high in other.terms { is_within(low, high) }
+  }
+
+  @terms.all(term => other.covers(term))
+}
 
 pub fn Growth.is_below(self, other: Growth) -> Bool {
   @is_at_most(other) and not other.is_at_most(self)
@@ -125,7 +142,7 @@ fn Growth.include(edit self, term: Term) {
     if (old self).covers(low) { @covers(low) }
   }
 
-  claim every own in @terms { own == term or (old @terms).has(own) }
+  claim every own in @terms { identical(own, term) or (old self).has_term(own) }
 
   if @covers(term) { return }
   @terms.retain(own => not own.is_at_most(term))
@@ -136,7 +153,7 @@ fn Growth.include(edit self, term: Term) {
 pub fn Growth.plus(self, other: Growth) -> Growth {
   // Neither cost is lost, and none is made up.
   claim @is_at_most(result) and other.is_at_most(result)
-  claim every term in result.terms { @terms.has(term) or other.terms.has(term) }
+  claim every term in result.terms { @has_term(term) or other.has_term(term) }
 
   var sum = copy self
   for term in other.terms { sum.include(term) }
@@ -147,12 +164,24 @@ spec fn covers_product(growth: Growth, left: Term, right: Term) -> Bool {
   any product: Term { is_product(product, left, right) and growth.covers(product) }
 }
 
+// Whether `term` is the product of one of this sum's terms and one of the other's.
+pub spec fn Growth.has_product(self, other: Growth, term: Term) -> Bool {
+  any left in @terms {
+    any right in other.terms { is_product(term, left, right) }
+  }
+}
+
 pub fn Growth.times(self, other: Growth) -> Growth {
   // The product of any two terms is accounted for.
   claim if succeeds {
     every left in @terms {
       every right in other.terms { covers_product(result, left, right) }
     }
+  }
+
+  // Nothing else is in it, but for the one step that every cost includes.
+  claim if succeeds {
+    every term in result.terms { term.factors.is_empty() or @has_product(other, term) }
   }
 
   var product = Growth {}
