@@ -151,9 +151,78 @@ pub fn Cost.work(self) -> Growth {
 
 pub fn Cost.has_calls(self) -> Bool { @routes.any(route => not route.calls.is_empty()) }
 
+// One term of the work that a loop's trips do, and the most that it comes to on any of them. It's
+// geometric if it changes by a constant factor on each trip.
+pub data Series { largest: Growth, is_geometric: Bool }
+
+// The work of all of a loop's trips together.
+pub fn summed(trips: Growth, body: [Series]) -> Growth {
+  // Even an empty trip is a step, and no loop costs less than its costliest trip.
+  claim if succeeds { trips.is_at_most(result) }
+  claim if succeeds {
+    every series in body { series.largest.is_at_most(result) }
+  }
+
+  // The work of a trip is multiplied by their number, unless it's a geometric series.
+  claim if succeeds {
+    every series in body {
+      series.is_geometric or result.covers_products(series.largest, trips)
+    }
+  }
+
+  // Nothing else is in it.
+  claim if succeeds {
+    every term in result.terms {
+      term.factors.is_empty() or trips.has_term(term) or any series in body {
+        if series.is_geometric {
+          series.largest.has_term(term)
+        } else {
+          series.largest.has_product(trips, term)
+        }
+      }
+    }
+  }
+
+  var total = copy trips
+  for at, series in body {
+    invariant every done in body[..at] { done.largest.is_at_most(total) }
+    invariant every done in body[..at] {
+      done.is_geometric or total.covers_products(done.largest, trips)
+    }
+
+    sum = if series.is_geometric { series.largest } else { series.largest.times(trips) }
+    spec before = total
+    total = total.plus(sum)
+    prove every done in body[..at] {
+      if not done.is_geometric { total.covers_products(done.largest, trips) }
+    } by {
+      growth.keeps_products(before, total, done.largest, trips)
+    }
+
+    prove if not series.is_geometric { total.covers_products(series.largest, trips) } by {
+      growth.keeps_products(sum, total, series.largest, trips)
+    }
+  }
+
+  total
+}
+
 // The cost of running this up to `count` times, where that adds up to `work`. The trips could take
 // different routes, but that costs no more than taking the costliest one every time.
 pub fn Cost.repeated(self, count: Linear, work: Growth) -> Cost {
+  // Every route does the whole loop's work. It keeps each call, and the loops already around it.
+  claim result.routes.size == @routes.size
+  claim every at, route in result.routes {
+    identical(route.work, work) and route.calls.size == @routes[at].calls.size
+  }
+
+  claim every at, route in result.routes {
+    every position, call in route.calls {
+      call.site == @routes[at].calls[position].site
+        and call.repeats == @routes[at].calls[position].repeats + [count]
+    }
+  }
+
   Cost {
     routes: @routes.map(route => {
       Route {

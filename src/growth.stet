@@ -72,7 +72,7 @@ pub fn Term.is_at_most(self, other: Term) -> Bool {
 }
 
 // Exponents add, and bases multiply, to the next thousandth.
-pub spec fn is_product(product: Term, left: Term, right: Term) -> Bool {
+spec fn is_product(product: Term, left: Term, right: Term) -> Bool {
   every symbol: Symbol {
     product.pace(symbol).factorials == left.pace(symbol).factorials + right.pace(symbol).factorials
       and product.pace(symbol).base
@@ -84,6 +84,7 @@ pub spec fn is_product(product: Term, left: Term, right: Term) -> Bool {
 
 pub fn Term.times(self, other: Term) -> Term {
   claim if succeeds { is_product(result, self, other) }
+  claim if succeeds { @is_at_most(result) }
 
   var factors = copy @factors
   for symbol, pace in other.factors { factors[symbol] = @pace(symbol).times(pace) }
@@ -99,7 +100,7 @@ pub fn Term.without(self, symbol: Symbol) -> Term {
 pub fn Term.growth(self) -> Growth { Growth { terms: [self] } }
 
 // A sum of terms. `Growth {}` is O(1).
-pub data Growth { terms: List<Term> = [Term {}] }
+pub data Growth { terms: List<Term> = [Term {}] } where not terms.is_empty()
 
 pub fn Growth.of(symbol: Symbol, pace: Pace = Pace { degree: unit }) -> Growth {
   if pace == Pace {} { return Growth {} }
@@ -164,6 +165,18 @@ spec fn covers_product(growth: Growth, left: Term, right: Term) -> Bool {
   any product: Term { is_product(product, left, right) and growth.covers(product) }
 }
 
+// Whether it accounts for the product of any two of their terms.
+pub spec fn Growth.covers_products(self, a: Growth, b: Growth) -> Bool {
+  every left in a.terms {
+    every right in b.terms { covers_product(self, left, right) }
+  }
+}
+
+pub proof fn keeps_products(low: Growth, high: Growth, a: Growth, b: Growth) {
+  require low.covers_products(a, b), low.is_at_most(high)
+  claim high.covers_products(a, b)
+}
+
 // Whether `term` is the product of one of this sum's terms and one of the other's.
 pub spec fn Growth.has_product(self, other: Growth, term: Term) -> Bool {
   any left in @terms {
@@ -172,12 +185,10 @@ pub spec fn Growth.has_product(self, other: Growth, term: Term) -> Bool {
 }
 
 pub fn Growth.times(self, other: Growth) -> Growth {
-  // The product of any two terms is accounted for.
-  claim if succeeds {
-    every left in @terms {
-      every right in other.terms { covers_product(result, left, right) }
-    }
-  }
+  claim if succeeds { result.covers_products(self, other) }
+
+  // Multiplying never makes a cost smaller.
+  claim if succeeds { @is_at_most(result) }
 
   // Nothing else is in it, but for the one step that every cost includes.
   claim if succeeds {

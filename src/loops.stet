@@ -122,20 +122,20 @@ fn Analysis.sum_trips(
   trip: Trip,
   cycle: Cycle,
 ) -> Growth? {
-  var total = trips.count, is_geometric = false
+  var body = List<cost.Series>()
   for term in each_trip.terms {
     largest = try @symbols.resolve(term.growth(), cycle.scope)
-    has_ratio = (trips.scaled is some(scaled) and term.pace(scaled).degree > 0)
+    is_geometric = (trips.scaled is some(scaled) and term.pace(scaled).degree > 0)
       or trip.counters.any(counter => term.pace(counter).is_exponential())
-    is_geometric = is_geometric or has_ratio
-    total = total.plus(if has_ratio { largest } else { largest.times(trips.count) })
+    body.push(cost.Series { largest, is_geometric })
   }
 
+  total = cost.summed(trips.count, body)
   largest = try @symbols.resolve(each_trip, cycle.scope)
   product = "{@symbols.text(trips.count)} trips × {@symbols.text(largest)} = {@symbols.text(total)}"
   sum = "Σ {@symbols.text(each_trip)} over the trips{@limits_text(each_trip, cycle)}"
   @remark(
-    if is_geometric {
+    if body.any(series => series.is_geometric) {
       "{sum}. That's a geometric series, which its largest term dominates: {@symbols.text(total)}."
     } else if largest != each_trip {
       "{sum}. That's at most {product}."

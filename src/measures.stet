@@ -146,17 +146,12 @@ fn Analysis.subproblem(self, call: cost.Call, measure: Measure) -> Subproblem {
   reason =
     "a loop repeats `{site.call.text}`, and its length isn't fixed or within the size of the call"
   refusal = Unknown { line: site.call.line, reason, is_about_sizes: true }
-  var count: recurrence.Count = :fixed(1)
-  for repeats in call.repeats {
-    fixed = site.arrival.facts.ceiling(repeats)
-    count = match (count, fixed, site.arrival.facts.ceiling(repeats.minus(measure.sum))) {
-      (:fixed(so_far), some(times), _) =>
-        :fixed(u32.of(so_far.checked_mul(max(times, 1)) else -1) else fail growth.TooSteep {})
-      (:fixed(1), none, some(extra)) => :size_plus(max(extra, 0))
-      else => fail refusal
-    }
-  }
+  loops: List<recurrence.Count> = call.repeats.map(trips => {
+    if site.arrival.facts.ceiling(trips) is some(times) { return :fixed(max(times, 1)) }
+    :size_plus(max(site.arrival.facts.ceiling(trips.minus(measure.sum)) else fail refusal, 0))
+  })
 
+  count = recurrence.nested_count(loops) else fail refusal
   once = measure.subproblem(site.call) else panic("every call was measured")
   Subproblem { ..once, count }
 }

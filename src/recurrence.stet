@@ -10,6 +10,45 @@ pub type Shrink = less_by(Positive) | fraction(numerator: Positive, denominator:
 // How many times a call is made: a fixed number, or n plus a number.
 pub type Count = fixed(Positive) | size_plus(growth.Natural)
 
+spec fn Count.at(self, n: Int) -> Int {
+  match self {
+    :fixed(times) => times
+    :size_plus(more) => n + more
+  }
+}
+
+spec fn product_at(counts: [Count], n: Int) -> Int {
+  last = counts.last() else return 1
+  product_at(counts[..counts.size - 1], n) * last.at(n)
+}
+
+// How many times a call is made inside loops of these lengths. It's none if that isn't a Count.
+pub fn nested_count(loops: [Count]) -> Count? {
+  claim if succeeds {
+    if result is some(count) {
+      every n: Int { count.at(n) == product_at(loops, n) }
+    }
+  }
+
+  claim if succeeds {
+    if loops.size == 1 or loops.all(trips => trips is :fixed(_)) { result is not none }
+  }
+
+  var count: Count = :fixed(1)
+  for at, trips in loops {
+    invariant every n: Int { count.at(n) == product_at(loops[..at], n) }
+
+    count = match (count, trips) {
+      (:fixed(so_far), :fixed(times)) =>
+        :fixed(u32.of(so_far.checked_mul(times) else -1) else fail growth.TooSteep {})
+      (:fixed(1), :size_plus(_)) => trips
+      else => return none
+    }
+  }
+
+  count
+}
+
 // A call with a subscript is written with a size of its own, as in T(n₁).
 pub data Subproblem { count: Count, shrink: Shrink, subscript: Positive? = none }
 

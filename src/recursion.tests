@@ -21,6 +21,14 @@ test "two calls count twice even when they're identical, and a saved answer coun
   expect explained(recursive("return f(n - 1) + f(n - 1)")).contains("T(n) = 2T(n - 1) + O(1)")
 }
 
+test "loops around a call multiply its count" {
+  expect bound(recursive("for i in range(2):\n    for j in range(3): f(n - 1)")) == "O(6^n)"
+  expect bound(recursive("for i in range(n + 2): f(n - 1)")) == "O(n^2 * n!)"
+  (outer, inner) = each(("n", "2"), ("2", "n"), ("n", "n"), ("1", "n * n"))
+  expect bound(recursive("for i in range({outer}):\n    for j in range({inner}): f(n - 1)"))
+    == "unknown at line 4"
+}
+
 test "calls on different sides of a branch don't add up" {
   expect bound(recursive("if n % 3: return f(n - 1)\n  return f(n - 1)")) == "O(n)"
   expect bound(recursive("return f(n // 2) if n % 2 else f(n // 2)")) == "O(log n)"
