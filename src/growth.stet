@@ -91,6 +91,12 @@ pub fn Term.times(self, other: Term) -> Term {
   Term { factors }
 }
 
+pub fn Term.with_pace(self, symbol: Symbol, pace: Pace) -> Term {
+  var factors = copy @factors
+  factors[symbol] = pace
+  Term { factors }
+}
+
 pub fn Term.without(self, symbol: Symbol) -> Term {
   var factors = copy @factors
   factors.retain((each_symbol, _) => each_symbol != symbol)

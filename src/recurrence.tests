@@ -90,15 +90,16 @@ fn actual_over_bound(calls: [Subproblem], work: Pace, size: F64) -> F64 {
   actual(calls, work, size, edit known) / value(total.terms[0].pace(0), size)
 }
 
-// A missing factor of log n would triple the ratio. The sizes are huge because some sums are slow
-// to level off, such as that of 3T(n/2) + 2T(n/3) + n^2. Both are powers of 4, since T rises in
-// steps.
-test "no solution that divides is outgrown by its recurrence" {
+// A missing factor of log n would triple the ratio, and an extra one would leave a third. The sizes
+// are huge because some sums are slow to level off, such as that of 3T(n/2) + 2T(n/3) + n^2. Both
+// are powers of 4, since T rises in steps.
+test "a solution that divides grows as its recurrence does" {
   var calls: List<Subproblem> = [share(each(1, 2, 3, 8), 1, each(2, 4))]
   if each(false, true) { calls.push(each(share(1, 1, 2), share(2, 1, 3))) }
   work = Pace { degree: each(0, 500, 1000, 2000, 3000), logs: each(0, 1) }
   small = F64(1 << 50).powi(2)
-  expect actual_over_bound(calls, work, small.powi(3)) < 2.0 * actual_over_bound(calls, work, small)
+  change = actual_over_bound(calls, work, small.powi(3)) / actual_over_bound(calls, work, small)
+  expect 0.5 < change < 2.0
 }
 
 test "no solution that subtracts is outgrown by its recurrence" {
