@@ -186,9 +186,6 @@ pub fn summed(trips: Growth, body: [Series]) -> Growth {
   var total = copy trips
   for at, series in body {
     invariant every done in body[..at] { done.largest.is_at_most(total) }
-    invariant every done in body[..at] {
-      done.is_geometric or total.covers_products(done.largest, trips)
-    }
 
     sum = if series.is_geometric { series.largest } else { series.largest.times(trips) }
     spec before = total
@@ -197,10 +194,6 @@ pub fn summed(trips: Growth, body: [Series]) -> Growth {
       if not done.is_geometric { total.covers_products(done.largest, trips) }
     } by {
       growth.keeps_products(before, total, done.largest, trips)
-    }
-
-    prove if not series.is_geometric { total.covers_products(series.largest, trips) } by {
-      growth.keeps_products(sum, total, series.largest, trips)
     }
   }
 

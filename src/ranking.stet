@@ -81,16 +81,10 @@ proof fn multiply(a: Int, b: Int, c: Int, d: Int) {
   claim 0 <= a * c <= b * d
 }
 
-proof fn power_is_positive(base: Int, n: Int) {
-  require base >= 1
-  claim base.power(n) >= 1
-}
-
 proof fn n_is_large(pace: Pace, factor: Int, n: Int) {
   require factor >= 1, n >= pace.overtaken_at(factor)
   claim n >= 2 and log2(n) >= pace.overtaken_at_log(factor)
 
-  power_grows_with_exponent(2, 1, pace.overtaken_at_log(factor))
   if log2(n) < pace.overtaken_at_log(factor) {
     power_grows_with_exponent(2, log2(n) + 1, pace.overtaken_at_log(factor))
   }
@@ -100,24 +94,13 @@ proof fn is_positive(pace: Pace, n: Int) {
   require n >= 2
   claim pace.polynomial_at(n) >= 1 and Int(pace.base).power(n) * pace.polynomial_at(n) >= 1
   claim pace.value_at(n) >= 1
-
-  power_is_positive(2, log2(n) / unit)
-  power_is_positive(root(n), pace.degree)
-  power_is_positive(log2(n), pace.logs)
-  power_is_positive(pace.base, n)
-  power_is_positive(factorial(n), pace.factorials)
 }
 
 proof fn bernoulli(base: Int, n: Int) {
   require base >= 1, n >= 0
   claim (base + n) * base.power(n) <= base * (base + 1).power(n)
 
-  if n > 0 {
-    bernoulli(base, n - 1)
-    power_is_positive(base, n - 1)
-    scale_up((base + n - 1) * base.power(n - 1), base * (base + 1).power(n - 1), base + 1)
-    scale_up((base + n) * base, (base + n - 1) * (base + 1), base.power(n - 1))
-  }
+  if n > 0 { bernoulli(base, n - 1) }
 }
 
 // Cuts n into `parts` equal pieces, and uses Bernoulli's inequality on each.
@@ -128,14 +111,11 @@ proof fn bernoulli_in_parts(base: Int, n: Int, parts: Int) {
   piece = n / parts
   whole = piece * parts
   bernoulli(base, piece)
-  power_is_positive(base, piece)
-  scale_up(piece + 1, base + piece, base.power(piece))
   power_grows_with_base((piece + 1) * base.power(piece), base * (base + 1).power(piece), parts)
   power_of_product(piece + 1, base.power(piece), parts)
   power_of_product(base, (base + 1).power(piece), parts)
   power_of_power(base, piece, parts)
   power_of_power(base + 1, piece, parts)
-  power_grows_with_base(base, base + 1, n - whole)
   multiply(
     (piece + 1).power(parts) * base.power(whole),
     base.power(parts) * (base + 1).power(whole),
@@ -152,9 +132,6 @@ proof fn exponential_wins(factor: Int, degree: Int, base: Int, n: Int) {
 
   parts = degree + 1
   piece = n / parts + 1
-  power_is_positive(base, parts)
-  power_is_positive(base, n)
-  power_is_positive(piece, degree)
   prove factor * parts.power(degree) * base.power(parts) <= piece
   power_grows_with_base(n + 1, parts * piece, degree)
   power_of_product(parts, piece, degree)
@@ -163,16 +140,8 @@ proof fn exponential_wins(factor: Int, degree: Int, base: Int, n: Int) {
     parts.power(degree) * piece.power(degree),
     factor * base.power(parts),
   )
-  scale_up(factor * parts.power(degree) * base.power(parts), piece, piece.power(degree))
-  prove factor * (n + 1).power(degree) * base.power(parts) <= piece.power(parts)
   scale_up(factor * (n + 1).power(degree) * base.power(parts), piece.power(parts), base.power(n))
   bernoulli_in_parts(base, n, parts)
-  cancel(factor * (n + 1).power(degree) * base.power(n), (base + 1).power(n), base.power(parts))
-}
-
-proof fn cancel(low: Int, high: Int, factor: Int) {
-  require low * factor <= high * factor, factor >= 1
-  claim low <= high
 }
 
 proof fn root_beats_logs(pace: Pace, factor: Int, n: Int) {
@@ -180,15 +149,9 @@ proof fn root_beats_logs(pace: Pace, factor: Int, n: Int) {
   claim factor * log2(n).power(pace.logs) <= root(n)
 
   exponent = log2(n) / unit
-  power_is_positive(unit, pace.logs)
   exponential_wins(factor * Int(unit).power(pace.logs), pace.logs, 1, exponent)
   power_grows_with_base(log2(n), unit * (exponent + 1), pace.logs)
   power_of_product(unit, exponent + 1, pace.logs)
-  scale_up(
-    log2(n).power(pace.logs),
-    Int(unit).power(pace.logs) * (exponent + 1).power(pace.logs),
-    factor,
-  )
 }
 
 proof fn polynomial_wins(low: Pace, high: Pace, factor: Int, n: Int) {
@@ -196,19 +159,13 @@ proof fn polynomial_wins(low: Pace, high: Pace, factor: Int, n: Int) {
   require factor >= 1, log2(n) >= low.overtaken_at_log(factor)
   claim factor * low.polynomial_at(n) <= high.polynomial_at(n)
 
-  power_is_positive(2, log2(n) / unit)
-  power_is_positive(root(n), low.degree)
   if low.degree == high.degree {
-    power_is_positive(log2(n), low.logs)
-    scale_up(factor, log2(n), log2(n).power(low.logs))
     power_grows_with_exponent(log2(n), low.logs + 1, high.logs)
     scale_up(factor * log2(n).power(low.logs), log2(n).power(high.logs), root(n).power(low.degree))
   } else {
     root_beats_logs(low, factor, n)
     scale_up(factor * log2(n).power(low.logs), root(n), root(n).power(low.degree))
     power_grows_with_exponent(root(n), low.degree + 1, high.degree)
-    power_is_positive(log2(n), high.logs)
-    scale_up(1, log2(n).power(high.logs), root(n).power(high.degree))
   }
 }
 
@@ -225,19 +182,7 @@ proof fn larger_base_wins(pace: Pace, factor: Int, n: Int) {
   power_grows_with_exponent(2, log2(n) / unit, log2(n))
   power_grows_with_base(root(n), n + 1, pace.degree)
   power_grows_with_base(log2(n), n + 1, pace.logs)
-  multiply(
-    root(n).power(pace.degree),
-    (n + 1).power(pace.degree),
-    log2(n).power(pace.logs),
-    (n + 1).power(pace.logs),
-  )
   power_of_sum(n + 1, pace.degree, pace.logs)
-  power_is_positive(pace.base, n)
-  scale_up(
-    pace.polynomial_at(n),
-    (n + 1).power(pace.degree + pace.logs),
-    factor * Int(pace.base).power(n),
-  )
   exponential_wins(factor, pace.degree + pace.logs, pace.base, n)
 }
 
@@ -246,11 +191,7 @@ proof fn factorial_floor(least: Int, n: Int) {
   require 1 <= least <= n
   claim least.power(n - least) <= factorial(n)
 
-  if n > least {
-    factorial_floor(least, n - 1)
-    power_is_positive(least, n - 1 - least)
-    multiply(least, n, least.power(n - 1 - least), factorial(n - 1))
-  }
+  if n > least { factorial_floor(least, n - 1) }
 }
 
 proof fn factorial_wins(base: Int, n: Int) {
@@ -261,7 +202,6 @@ proof fn factorial_wins(base: Int, n: Int) {
   factorial_floor(square, n)
   power_of_product(base, base, n - square)
   power_of_sum(base, n - square, n - square)
-  power_grows_with_exponent(base, n, 2 * (n - square))
 }
 
 proof fn more_factorials_win(low: Pace, high: Pace, factor: Int, n: Int) {
@@ -270,15 +210,12 @@ proof fn more_factorials_win(low: Pace, high: Pace, factor: Int, n: Int) {
 
   larger_base_wins(low, factor, n)
   factorial_wins(low.base + 1, n)
-  power_is_positive(factorial(n), low.factorials)
   scale_up(
     factor * (Int(low.base).power(n) * low.polynomial_at(n)),
     factorial(n),
     factorial(n).power(low.factorials),
   )
   power_grows_with_exponent(factorial(n), low.factorials + 1, high.factorials)
-  is_positive(high, n)
-  scale_up(1, Int(high.base).power(n) * high.polynomial_at(n), factorial(n).power(high.factorials))
 }
 
 // Any two paces can be ranked, and only equal ones tie. With `ranking_is_true`, that leaves just

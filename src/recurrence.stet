@@ -37,9 +37,7 @@ pub fn nested_count(loops: [Count]) -> Count? {
   }
 
   var count: Count = :fixed(1)
-  for at, trips in loops {
-    invariant every n: Int { count.at(n) == product_at(loops[..at], n) }
-
+  for trips in loops {
     count = match (count, trips) {
       (:fixed(so_far), :fixed(times)) =>
         :fixed(u32.of(so_far.checked_mul(times) else -1) else fail growth.TooSteep {})

@@ -138,7 +138,6 @@ proof fn excess_falls(count: Int, numerator: Int, denominator: Int, low: Int, hi
   claim excess(count, numerator, denominator, high) < 0
 
   if high > low + 1 { excess_falls(count, numerator, denominator, low, high - 1) }
-  power_grows_with_exponent(denominator, 0, high - 1)
   prove count.power(unit) * numerator.power(high - 1) * numerator
     <= denominator.power(high - 1) * numerator
 }
@@ -172,7 +171,6 @@ proof fn one_is_too_small(recurrence: Recurrence) {
   claim if recurrence.fixed_count() >= 2 { not recurrence.is_within(unit) }
 
   n = recurrence.longest_step()
-  power_grows_with_exponent(unit, 0, n)
   branches_at_one(recurrence.calls, n)
 }
 
