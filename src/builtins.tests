@@ -41,3 +41,7 @@ test "what isn't known is unknown" {
   call = each("sum(range(max(xs)))", "map(str, xs)", "sum([xs, xs], [])", "eval(xs)", "zip(xs, xs)")
   expect bound("def f(xs):\n  return {call}") == "unknown at line 2"
 }
+
+test "a number has O(log n) digits" {
+  expect bound("def f(n):\n  for digit in str(n): pass") == "O(log n)"
+}

@@ -37,3 +37,8 @@ test "changes that can't be followed are unknown" {
   expect bound("def f(xs: list):\n  xs *= 2") == "unknown at line 2"
   expect bound("def f(xs):\n  xs.shuffle()") == "unknown at line 2"
 }
+
+test "a dict's fallback may be what's returned" {
+  method = each("get", "setdefault")
+  expect bound("def f(xs: list): return \{1: []}.{method}(0, xs)[:]") == "O(n)"
+}

@@ -127,6 +127,12 @@ test "parts that overlap are said to, and others aren't" {
   )
 }
 
+// That is T(n) = 2T(n - 1) + 2T(n - 3) + O(n).
+test "calls that a loop repeats don't share out the input" {
+  expect cutting("for j in range(2): f(xs[:k]), f(xs[k:])\n      return")
+    .starts_with("f: O(2.36^n)")
+}
+
 test "calls that share out the input are numbered as they're explained" {
   many = cutting("return f(xs[k:]), f(xs[:k]){", f(xs[:0])".repeat(9)}")
   expect many.contains("`f(xs[k:])` is a recursive call: T(n₁).")
@@ -152,4 +158,27 @@ test "a base case can list its values" {
 
 test "work that grows as the size falls below its base case isn't lost" {
   expect bound("def f(xs):\n  if not xs: f(xs + [1])\n  return xs[:]") == "unknown at line 3"
+}
+
+test "a base case's work counts once in a chain, and at every leaf of a tree" {
+  start = "def f(n, xs):\n  if n <= 1: return sum(xs)\n  return f(n // 2, xs)"
+  expect bound(start) == "O(log n + m)"
+  expect bound("{start} + f(n // 2, xs)") == "O(n * m)"
+}
+
+test "an argument that grows with each call is as large as the calls are deep" {
+  (smaller, expected) = each(("n - 1", "O(n^2)"), ("n // 2", "O(log^2 n)"))
+  expect bound("def f(n): g(n, '')\ndef g(n, path):\n  if n > 1: g({smaller}, path + 'x')")
+    == expected
+}
+
+test "what the calls add to any kind of collection, or to its items, is seen afterward" {
+  (empty, grow, used) = each(
+    ("set()", "out.add(n)", "list(out)"),
+    ("\{}", "out[n] = n", "list(out)"),
+    ("['']", "out[0] = out[0] + 'x'", "out[0][:]"),
+    ("['']", "out[0] = 'x' * n", "out[0][:]"),
+  )
+  fill = "\ndef g(out, n):\n  if n <= 0: return\n  g(out, n - 1); {grow}; g(out, n - 1)"
+  expect bound("def f(n):\n  out = {empty}\n  g(out, n)\n  {used}{fill}").starts_with("unknown")
 }

@@ -61,22 +61,23 @@ def work(rng, size, depth):
 
 
 def write(rng, name):
-    """Writes a function of a number or a list, which may call itself on fractions of that."""
+    """Writes a function of a number or a list, which may call itself on fractions of that, and count its depth."""
     is_list = rng.random() < 0.5
     size = "len(x)" if is_list else "x"
 
     def calls():
         divisor = rng.choice([2, 2, 4])
-        call = f"{name}(x[:{size} // {divisor}])" if is_list else f"{name}(x // {divisor})"
+        call = f"go(x[:{size} // {divisor}], depth + 1)" if is_list else f"go(x // {divisor}, depth + 1)"
         count = rng.choice([1, 2, divisor, divisor, 4])
         return rng.choice(["; ".join([call] * count), f"for _ in range({count}): {call}"])
 
-    body = [f"if {size} <= 1: return"]
+    body = [f"if {size} <= 1: return {rng.choice(['0', '0', 'sum(range(depth))'])}"]
     if rng.random() < 0.5:
         body += work(rng, size, 0) + work(rng, size, 2) * rng.randint(0, 1)
     else:
-        body += work(rng, size, 1) + rng.choice([[calls()]] * 3 + [[f"if {size} % 2:", f"    {calls()}", "    return", calls()]])
-    return f"def {name}(x):\n" + "".join(f"    {line}\n" for line in body)
+        body += work(rng, rng.choice([size] * 4 + ["depth"]), 1)
+        body += rng.choice([[calls()]] * 3 + [[f"if {size} % 2:", f"    {calls()}", "    return", calls()]])
+    return f"def {name}(y):\n    def go(x, depth):\n" + "".join(f"        {line}\n" for line in body) + "    go(y, 0)\n"
 
 
 def main(count=150, seed=1):
