@@ -51,16 +51,48 @@ A bound can be loose. A memo's savings aren't counted, Euclid's algorithm is O(b
 and a function that halves on one branch and subtracts 1 on the other is O(n).
 
 ## What's proved, and what's tested
-These rules for combining costs are proved:
-- Adding two bounds loses no term of either, and makes none up.
-- Multiplying two bounds accounts for the product of every pair of their terms.
-- Two pieces of code in sequence keep the work and every recursive call of both, even identical calls.
-- A branch keeps the work and the calls of each side, and doesn't add the two sides' calls together.
+That a function never outgrows its bound is tested, and not proved. The proofs cover the arithmetic on
+costs. They say what each step gives when it gives an answer. One whose exponents overflow gives none,
+and the function is then unknown.
 
-The rest is only tested: reading Python, applying those rules to it, ranking orders of growth, finding
-sizes and loop lengths, and solving recurrences. Beside the examples, solutions are compared with their
-recurrences' real values, and reasoning about sizes with brute force. test/soundness.py runs hundreds of
-random functions, and checks that their counted steps don't outgrow their bounds. test/recurrences.py
-works out hundreds of printed recurrences, checks that they don't outgrow their printed solutions, and
-runs the functions to check the limits stated beside them. Both can catch a missing factor of n, but not
-one of log n.
+### Proved
+- **Ranking.** Of two orders of growth in one quantity, the one that's ranked higher really is larger,
+  by any factor, from some n on. Terms in several quantities are compared a quantity at a time.
+- **Adding** two bounds loses no term of either, and makes none up.
+- **Multiplying** two bounds accounts for the product of every pair of their terms, and makes none up.
+- **Code in sequence** keeps the work and every recursive call of both pieces, even identical calls.
+  **A branch** keeps those of each side, and doesn't add the two sides' calls together. Neither makes
+  up any work or any call.
+- **A loop** costs its number of trips times its body's work, or just the largest trip for work that's
+  a geometric series, and no more. It's recorded around every recursive call in its body, and the
+  lengths of the loops around a call are multiplied. Finding those lengths, finding the largest trip,
+  and seeing that a series is geometric are only tested.
+- **A recurrence** gets the standard solution that src/textbook.stet states, and no more. That covers
+  the master theorem, chains, partitions, branching calls and n!. A solution is never below the work
+  of one call. It's exponential if there are two calls or more, unless they all divide the input or
+  they share it out.
+  - Where the calls take unlike fractions, as in T(n/3) + T(2n/3), floats find the exponent, and that's
+    only tested.
+  - That the standard solutions are true of their recurrences is only tested. So are forming the
+    recurrence from the code, seeing that calls share out the input, and choosing among branches.
+
+### Only tested
+That's all the rest: reading Python without running it, guessing each parameter's kind, hidden costs,
+finding sizes, powers and logarithms of bounds, applying the rules above to the code, and printing.
+Beside the examples, solutions are compared with their recurrences' real values, and reasoning about
+sizes with brute force. These scripts in test/ check what the built program prints:
+
+| Script | What it tries |
+|-|-|
+| soundness.py | Random functions of numbers and lists |
+| mixtures.py | Random functions that build and use strings, sets, dicts and deques |
+| logarithms.py | Random functions that halve, double, sort and divide |
+| operations.py | Over 100 operations on 14 kinds of value, and that each cost is on its own line |
+| recurrences.py | Printed recurrences against their printed solutions, and the limits stated beside them |
+
+The first four run each function on larger and larger inputs, and check that its counted steps don't
+outgrow its bound. test/steps.py does the counting, by the textbook's costs and not by a clock. They
+don't notice a bound that's too high.
+
+All five can catch a missing factor of n or of log n, such as merge sort shown as O(n). They miss a log n
+where the runs that would show it take too long, as they often do for a cost of n^2 or more.
