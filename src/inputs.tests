@@ -147,3 +147,13 @@ test "an annotation that doesn't show one collection says nothing" {
   use = any_use()
   expect answer(": {written}", use) == answer("", use)
 }
+
+test "a method that calls itself isn't taken for a list's method of the same name" {
+  expect bound("""
+    class Stairs:
+      def count(self, n):
+        if n <= 1: return 1
+        return self.count(n - 1) + self.count(n - 2)
+    """)
+    == "unknown at line 4"
+}
