@@ -157,3 +157,27 @@ test "a method that calls itself isn't taken for a list's method of the same nam
     """)
     == "unknown at line 4"
 }
+
+// Any of these could run another method of the class, which could cost anything.
+const operator_uses: List<Text> = [
+  "print(p)",
+  "return p == n",
+  "return -p",
+  "return abs(p)",
+  "return 1 if p else 0",
+  "return \{p}",
+  "return sorted(xs, key=lambda x: p + x)",
+]
+
+// Returns the bound of a method that does `use`, and whose own object is called `p`.
+fn method_bound(use: Str) -> Text {
+  bound("class C:\n  def g(p, n, xs):\n    {use}\ndef helper(items): pass\ndef f(n, xs, p): pass")
+}
+
+test "a method that works on its own object is unknown, whatever it does with it" {
+  expect method_bound(any_of(collection_uses + operator_uses)) == "unknown at line 3"
+}
+
+test "a method that leaves its object alone, or just returns it, has a bound" {
+  expect method_bound("xs.sort(){each("", "; return p")}") == "O(m log m)"
+}
