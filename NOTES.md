@@ -60,5 +60,7 @@
 - A name from outside the function is followed only if it's a function or an unchanging constant that's
   defined once in the file.
 - A nested function is only explained where it's called. A method is named `Class.method`.
+- A method's first parameter is its own object, whatever it's called. The method is unknown if it does
+  anything with that but return it.
 - A function is unknown if following it takes more than 30 seconds or 1 GiB, if its code nests 100
   deep, or if its calls and blocks together nest 300 deep.

@@ -194,6 +194,7 @@ class Translator:
         self.ids = itertools.count()
         self.definitions = []
         self.positions = {}
+        self.instances = set()  # Each method's first parameter.
         self.depth = 0
 
     def declare(self, body, outer, prefix="", is_nested=False):
@@ -207,6 +208,8 @@ class Translator:
                 for name, meaning in [*parameters, *bindings(node.body)]:
                     variable = meaning or Variable(scope_id, name)
                     names[name] = variable if names.get(name, variable) == variable else None
+                if prefix and (positional := node.args.posonlyargs + node.args.args):
+                    self.instances.add(Variable(scope_id, positional[0].arg))
                 scope = Scope(names, outer)
                 self.positions[node] = len(self.definitions)
                 self.definitions.append((node, prefix + node.name, is_nested, scope, scope_id))
@@ -302,6 +305,8 @@ class Translator:
                 return loop(Header.for_each(value(target), value(source)))
             case ast.While(test):
                 return loop(Header.while_true(value(test)))
+            case ast.Return(ast.Name(name)) if scope.names.get(name) in self.instances:
+                return Action.give(self.made(node, Form.other_constant))
             case ast.Return(inner):
                 return Action.give(value(inner) if inner else self.made(node, Form.other_constant))
             case ast.Raise(ast.Name(), None):
@@ -386,6 +391,8 @@ class Translator:
 
     def name(self, name, scope):
         meaning = scope.find(name)
+        if meaning in self.instances:
+            refuse(f"working on `{name}`, which may run the class's other methods,")
         if isinstance(meaning, Variable):
             return Form.variable(meaning)
         if isinstance(meaning, ast.expr):
