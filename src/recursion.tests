@@ -182,3 +182,20 @@ test "what the calls add to any kind of collection, or to its items, is seen aft
   fill = "\ndef g(out, n):\n  if n <= 0: return\n  g(out, n - 1); {grow}; g(out, n - 1)"
   expect bound("def f(n):\n  out = {empty}\n  g(out, n)\n  {used}{fill}").starts_with("unknown")
 }
+
+// Each row is twice as long as the one before.
+test "a row that a call stores, and then fills, isn't taken to be empty" {
+  expect bound("""
+    def f(n):
+      rows = [[]]
+      def go(i):
+        if i <= 0: return
+        go(i - 1)
+        before, row = rows[0], []
+        rows[0] = row
+        for x in before: row += [x, x]
+        row.append(1)
+      go(n)
+    """)
+    == "unknown at line 8"
+}
