@@ -199,3 +199,10 @@ test "a row that a call stores, and then fills, isn't taken to be empty" {
     """)
     == "unknown at line 8"
 }
+
+test "calls that only move a list's items about leave them as long as they were" {
+  move = each("xs[i], xs[0] = xs[0], xs[i]", "xs[i] = xs[0][1:]", "xs[i] = ''", "xs.reverse()")
+  expect bound(
+    "def f(xs: list[str], i):\n  if i <= 0: return\n  f(xs, i - 1); xs[0][:]; xs[:]; {move}"
+  ) == "O(n * i + m * i)"
+}
