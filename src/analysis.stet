@@ -18,7 +18,7 @@ import ./inputs { Evidence, Setup }
 import ./linear { Linear }
 import ./recurrence { Positive, Recurrence, Shrink, Solution, Subproblem }
 import ./state { State }
-import ./summary { Change, Effect, Summary }
+import ./summary { Change, Summary }
 import ./symbols { Extent, Symbols }
 import ./syntax { Arguments, Expression, Kind, Module, Operator, Relation, Statement, Variable }
 import ./values { Collection, Home, Input, Value }

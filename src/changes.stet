@@ -17,15 +17,20 @@ fn Analysis.change(
   difference = size.minus(target.size)
   may_grow = not @state.facts.entails(difference.negated())
   may_shrink = not @state.facts.entails(difference)
-  var effect = Effect { may_grow, may_shrink, item: item.as_item().outline() }
+  @changes.push(Change {
+    homes: target.homes,
+    may_grow,
+    may_shrink,
+    item: item.as_item(),
+    facts: @state.facts,
+  })
+
   var variables = replace(edit @state.variables, Map())
   for variable, edit value in variables {
     is_receiver = receiver.form is :variable(named) and named == variable
     value.edit_collections((collection, is_item) => {
       if not collection.homes.any(home => target.homes.has(home)) { return }
-      merged = @either_item(collection.item, item)
-      if merged.slots(merged) != collection.item.slots(merged) { effect.lengthens_items = true }
-      collection.item = merged
+      collection.item = @either_item(collection.item, item)
       if is_receiver and not is_item {
         collection.size = size
         return
@@ -45,7 +50,6 @@ fn Analysis.change(
 
   @state.variables = variables
   @pivots = Pivots {}
-  @changes.push(Change { homes: target.homes, effect })
 }
 
 // Returns the size after adding `count` items, of which a set or a dict may have some already.

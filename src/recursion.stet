@@ -23,11 +23,19 @@ fn Analysis.any_size(edit self) -> Linear {
   size
 }
 
-fn Analysis.apply_effects(edit self, summary: Summary, call: Expression) {
+fn Analysis.apply_effects(edit self, summary: Summary, arrival: State, call: Expression) {
   var variables = replace(edit @state.variables, Map())
   for _, edit value in variables {
     value.edit_collections((collection, is_item) => {
       effect = summary.effect_on(collection.homes)
+
+      // The call may know this collection by another name, with a looser limit on its items.
+      if effect.item is not :nothing {
+        for limit in arrival.items_at(collection.homes) {
+          collection.item = @either_item(collection.item, limit)
+        }
+      }
+
       shape = values.unify(collection.item, @as_returned(effect.item, call))
       slots = collection.item.slots(shape)
       collection.item =
@@ -56,7 +64,7 @@ fn Analysis.call_itself(edit self, parameters: Map<Variable, Value>, call: Expre
   summary = copy @frame().summary
   next = @frame().cycle.values_at(arrival)
   if summary.has_effects() { @pivots = Pivots {} }
-  @apply_effects(summary, call)
+  @apply_effects(summary, arrival, call)
   result = @as_returned(summary.result, call).filled(at => {
     limit = summary.limit(at) else return @any_size()
     @fresh_between(linear.number(0), limit.substitute(next))

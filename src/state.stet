@@ -19,6 +19,13 @@ pub fn State.homes(self) -> Set<Home> {
   homes
 }
 
+// Returns the item of each collection that may be at one of these homes.
+pub fn State.items_at(self, homes: [Home]) -> List<Value> {
+  var items = List<Value>()
+  for _, value in @variables { items.append(value.items_at(homes)) }
+  items
+}
+
 // Returns what's known where two paths meet. A slot that differs gets a new symbol, and the facts
 // keep a case for what it equals on each path.
 pub fn State.join(take self, take other: State, edit symbols: Symbols) -> State {

@@ -6,7 +6,8 @@ import ./linear { Linear }
 import ./state { State }
 import ./values { Home, Value }
 
-// What has been done to a collection.
+// What a call may do to a collection. Unless it `lengthens_items`, nothing that it stores there is
+// longer than the limit that the call was given on the items.
 pub data Effect {
   may_grow: Bool = false,
   may_shrink: Bool = false,
@@ -14,7 +15,33 @@ pub data Effect {
   item: Value = :nothing,
 }
 
-pub data Change { homes: List<Home>, effect: Effect }
+// One change to a collection. `facts` are those that held when `item` was stored in it.
+pub data Change { homes: List<Home>, may_grow: Bool, may_shrink: Bool, item: Value, facts: Facts }
+
+fn Change.stores_within(self, limit: Value) -> Bool {
+  (stored, most) = (@item.slots(@item), limit.slots(@item))
+  stored.size.all_below(at => @facts.entails(most[at].value.minus(stored[at].value)))
+}
+
+// Returns what it means for the caller of a call that began at `head`, and made all of `changes`.
+fn Change.effect(self, head: State, changes: [Change]) -> Effect {
+  var item = @item.outline()
+  var lengthens_items = not head.items_at(@homes).all(limit => @stores_within(limit))
+
+  // What the call made has no effects of its own, so what's done to it has to show in this one.
+  visible = head.homes()
+  item.edit_collections((collection, _) => {
+    sites = collection.homes.filter(home => not visible.has(home)).map(home => home.site)
+    for other in changes {
+      if not other.homes.any(home => sites.has(home.site)) { continue }
+      if other.may_grow or not other.item.slots(other.item).is_empty() { lengthens_items = true }
+      added: Value = if other.item.homes().is_empty() { other.item.outline() } else { :mixed }
+      collection.item = values.unify(collection.item, added)
+    }
+  })
+
+  Effect { may_grow: @may_grow, may_shrink: @may_shrink, lengthens_items, item }
+}
 
 // A limit on one length in the result, and how many of the candidates have been tried for it.
 data Guess { limit: Linear? = linear.number(0), tried: Size = 1 }
@@ -98,7 +125,7 @@ pub fn Summary.settle(
   visible = cycle.head.homes()
   for change in changes {
     for home in change.homes.filter(home => visible.has(home)) {
-      @effects[ageless(home)] = @effect_on([home]).also(change.effect)
+      @effects[ageless(home)] = @effect_on([home]).also(change.effect(cycle.head, changes))
     }
   }
 

@@ -191,6 +191,18 @@ pub fn Value.homes(self) -> List<Home> {
   }
 }
 
+pub fn Value.items_at(self, homes: [Home]) -> List<Value> {
+  match self {
+    :tuple(parts) => parts.flat_map(part => part.items_at(homes))
+    :collection(collection) => {
+      var items = collection.item.items_at(homes)
+      if collection.homes.any(home => homes.has(home)) { items.push(collection.item) }
+      items
+    }
+    :nothing | :number(_, _) | :near(_) | :scalar(_) | :mixed => []
+  }
+}
+
 pub fn Value.rehomed(take self, new_homes: fn(Home) -> List<Home>) -> Value {
   @edit_collections((collection, _) => {
     collection.homes = Set.of(collection.homes.flat_map(new_homes)).into_list()
