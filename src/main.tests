@@ -69,3 +69,17 @@ test "a whole explanation" {
     {report.cost_model}
     """
 }
+
+test "a recurrence that's too steep to write down doesn't cost the other functions their answers" {
+  Fs.files["steep.py"] = concat([
+    """
+      def plan(minute, hours):
+        if minute >= 60 * hours: return 1
+        return plan(minute + 1, hours) + plan(minute + 1, hours)
+      def one(n): return n
+      """,
+  ])
+  Env.arguments = ["steep.py"]
+  expect main() == 1
+  expect Stdout.out.starts_with("plan: unknown\n") and Stdout.out.contains("one: O(1)\n")
+}
