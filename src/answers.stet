@@ -114,7 +114,7 @@ fn search_for(module: Module, function: Size) -> Answer {
 }
 
 // Nested loops and calls are followed many times over, so some code would take years.
-pub fn find(module: Module, function: Size, time_limit: Duration = 30s) -> Answer {
+pub fn find(module: Module, function: Size, time_limit: Duration = 30s) -> Answer fails nothing {
   limits = tasks.Limits { cpu: :total(time_limit), memory: 1 << 30 }
   tasks.isolated(limits: limits, () => {
     cores.compute(() => search_for(module, function)) else panic("nothing cancels it")
