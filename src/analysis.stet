@@ -89,7 +89,17 @@ fn attempt(module: Module, function: Size, setup: Setup) -> Explanation {
     longest_word: start.longest_word,
   }
 
-  bound = analysis.run_function(function, start.state.variables).cost.work()
+  // A statement answers for its own limits, but the recurrence belongs to the whole function.
+  end = analysis.run_function(function, start.state.variables) catch failure {
+    match failure {
+      linear.TooLarge(_) => fail too_large(definition.line)
+      growth.TooSteep(_) => fail too_steep(definition.line)
+      TooDeep(_) => fail too_deep(definition.line)
+      else => fail failure
+    }
+  }
+
+  bound = end.cost.work()
   Explanation {
     bound,
     bound_text: analysis.symbols.text(bound),
@@ -141,6 +151,18 @@ fn Analysis.remark_dead(edit self, what: Str, is_harmless: Bool = false) {
 
 fn unsupported(expression: Expression) -> Unknown {
   Unknown { line: expression.line, reason: "`{expression.text}` isn't a supported pattern" }
+}
+
+fn too_large(line: Int) -> Unknown {
+  Unknown { line, reason: "its numbers are too large to follow" }
+}
+
+fn too_steep(line: Int) -> Unknown {
+  Unknown { line, reason: "it grows too steeply to write down" }
+}
+
+fn too_deep(line: Int) -> Unknown {
+  Unknown { line, reason: "it's inside too many calls to follow" }
 }
 
 // Returns a new quantity that only the facts describe.

@@ -75,9 +75,9 @@ fn Analysis.run_statement(edit self, statement: Statement, take start: State) ->
         @remark("This line never finishes, so what follows it doesn't run.")
         @leave_by(:raised)
       }
-      linear.TooLarge(_) => fail Unknown { line, reason: "its numbers are too large to follow" }
-      growth.TooSteep(_) => fail Unknown { line, reason: "it grows too steeply to write down" }
-      TooDeep(_) => fail Unknown { line, reason: "it's inside too many calls to follow" }
+      linear.TooLarge(_) => fail too_large(line)
+      growth.TooSteep(_) => fail too_steep(line)
+      TooDeep(_) => fail too_deep(line)
       else => fail failure
     }
   }
