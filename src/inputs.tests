@@ -181,3 +181,13 @@ test "a method that works on its own object is unknown, whatever it does with it
 test "a method that leaves its object alone, or just returns it, has a bound" {
   expect method_bound("xs.sort(){each("", "; return p")}") == "O(m log m)"
 }
+
+// Each item can add a key, so the sort is O(n log n) even if `counts` starts out empty.
+test "a Counter isn't taken for a list" {
+  expect bound("""
+    def f(xs, counts: Counter):
+      for x in xs: counts[x] += 1
+      return sorted(counts)
+    """)
+    == "unknown at line 2"
+}
