@@ -191,3 +191,39 @@ test "a Counter isn't taken for a list" {
     """)
     == "unknown at line 2"
 }
+
+const other_classes = """
+  import numpy as np
+  from queue import Queue
+  from collections import Counter as Tally
+  class Tree: pass
+  class Deque: pass
+  """
+
+fn other_class() -> Text {
+  name =
+    each("Tree", "Deque", "Queue", "np.ndarray", "Tally", "typing.DefaultDict[int, int]", "bytes")
+  each(name, "Optional['{name}']", "list | {name}")
+}
+
+fn with_other_classes(declared: Str, use: Str) -> Text {
+  whole_report(
+    "def f(n, xs, p{declared}):\n  {use}\ndef helper(items): return 0 in items\n{other_classes}"
+  )
+}
+
+test "a parameter of any other class is never taken for a built-in collection" {
+  expect with_other_classes(": {other_class()}{each("", " = \{}")}", any_of(collection_uses))
+    .starts_with("f: unknown")
+}
+
+test "nor are items of that class" {
+  holder = each("list[", "dict[int, ")
+  expect with_other_classes(": {holder}{other_class()}]", "p[0].add(n)")
+    .starts_with("f: unknown\n  line 2")
+}
+
+test "until then, it's a small value like any other" {
+  use = any_of(small_uses)
+  expect with_other_classes(": {other_class()}", use) == with_other_classes("", use)
+}
