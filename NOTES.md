@@ -6,9 +6,9 @@
 - **What are a function's inputs?** Python doesn't say whether a parameter is a list or a number. The
   program works that out from annotations, defaults and use, and prints what it took each one to be.
 - **Should more defaults count?** `frozenset()`, `defaultdict(int)`, `Counter()`, `[0] * 9` and a named
-  constant say nothing, since only the defaults that are listed below do. So one may be called a list.
-  `defaultdict` and `Counter` say nothing as annotations either: `d[k] += 1` can add a key to them, so
-  a plain dict's bound could be too low.
+  constant say nothing, since only the defaults that are listed below do. So one may be called a list,
+  or a plain dict. `d[k] += 1` can add a key to a `defaultdict` or a `Counter`, so the bound can then
+  be too low for the default itself. They could be made unknown, as their annotations are.
 - **Should a memoized function get its real bound?** The spec's rules count both sides of the cache
   test, so a hand-written memo gets the exponential bound and a warning. `@cache` is unknown.
 - **Which recurrence is shown when two branches tie?** The first that's found. If one branch makes a
@@ -37,8 +37,12 @@
   and `*`. Then it's a string.
 - An annotation names its collection even if it's in quotes or allows None, as `Optional[set]` does.
   One that allows unlike kinds, such as `set | list`, says nothing.
-- An annotation that names a collection comes before the default, and any other default says nothing.
-  A helper works on what its caller passes, whatever its own annotations and defaults are.
+- A parameter or an item that's annotated with any other class is small, and the function is unknown
+  if it's used as a collection. That means a class in the file, one that's imported from outside
+  `typing` and `collections`, or `Counter`, `defaultdict`, `ChainMap`, `bytes`, `bytearray` or `range`.
+- An annotation that names a collection or such a class comes before the default, and any other
+  default says nothing. A helper works on what its caller passes, whatever its own annotations and
+  defaults are.
 - A bound treats every parameter as an input, even one with a default. A number stands for its
   absolute value.
 - If a function only ends for some inputs, as when its base case is `n == 0`, it gets a bound with an

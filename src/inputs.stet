@@ -39,14 +39,19 @@ pub data Setup {
   premises: List<Premise> = [],
   floats: List<Text> = [],    // These parameters aren't taken to be whole.
   strings: List<Input> = [],  // These are strings, if they turn out to be collections at all.
+  objects: List<Input> = [],  // These belong to some other class, so they can't turn out to be.
 }
 
 pub fn Setup.new(function: Function) -> Setup {
   var setup = Setup {}
   for parameter in function.parameters {
     if parameter.is_float { setup.floats.push(parameter.variable.name) }
-    for (path, kind) in parameter.annotated {
-      setup.evidence[Input { parameter: parameter.variable.name, path }] = :shows(kind)
+    for (path, declared) in parameter.annotated {
+      input = Input { parameter: parameter.variable.name, path }
+      match declared {
+        :collection(kind) => setup.evidence[input] = :shows(kind)
+        :other_class => setup.objects.push(input)
+      }
     }
 
     if parameter.annotated.is_empty() and parameter.default_kind is some(kind) {

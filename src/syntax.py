@@ -8,8 +8,8 @@ import re
 import warnings
 from importlib.util import decode_source
 
-from stet import (Action, Arguments, Comprehension, Expression, Form, Function, Header, Kind, Loop,
-                  Module, NotPython, Operator, Parameter, Part, Relation, Slice, Statement, Variable)
+from stet import (Action, Arguments, Comprehension, Declared, Expression, Form, Function, Header, Kind,
+                  Loop, Module, NotPython, Operator, Parameter, Part, Relation, Slice, Statement, Variable)
 
 MAX_DEPTH = 100  # Deeper code would overflow Python's stack here.
 MAX_INTEGER = 1 << 40  # Leaves room for arithmetic in 64 bits.
@@ -38,6 +38,8 @@ ANNOTATIONS = {
     "frozenset": Kind.set, "dict": Kind.dict, "mapping": Kind.dict, "deque": Kind.deque,
     "abstractset": Kind.set, "mutableset": Kind.set, "mutablemapping": Kind.dict, "ordereddict": Kind.dict,
 }
+OTHER_CLASSES = {"counter", "defaultdict", "chainmap", "bytes", "bytearray", "range"}
+TYPE_MODULES = {"builtins", "collections", "typing", "typing_extensions"}
 CONSTRUCTORS = {
     "list": Kind.list, "tuple": Kind.tuple, "set": Kind.set, "dict": Kind.dict, "deque": Kind.deque,
     "collections.deque": Kind.deque,
@@ -107,13 +109,26 @@ def unquoted(annotation):
         return None  # Python allows any text there.
 
 
-def alternatives(annotation):
+def type_name(node, names, classes):
+    """Returns the name of a standard type in lower case, or None if it's a class from anywhere else."""
+    root = node
+    while isinstance(root, ast.Attribute):
+        root = root.value
+    if not isinstance(root, ast.Name):
+        return ""
+    imported = names.get(root.id) if isinstance(names.get(root.id), str) else None
+    if root.id in classes or imported and imported.split(".")[0] not in TYPE_MODULES:
+        return None
+    return getattr(node, "attr", (imported or root.id).split(".")[-1]).lower()
+
+
+def alternatives(annotation, name_of):
     """Yields each type but None that an annotation allows, as its name and what's in its brackets."""
     pending = [annotation]
     while pending:
-        node = pending.pop()
+        node = unquoted(pending.pop())
         outer, inner = (node.value, node.slice) if isinstance(node, ast.Subscript) else (node, None)
-        name = getattr(outer, "id", getattr(outer, "attr", "")).lower()
+        name = name_of(outer)
         parts = inner.elts if isinstance(inner, ast.Tuple) else [inner]
         if isinstance(node, ast.BinOp) and isinstance(node.op, ast.BitOr):
             pending += [node.left, node.right]
@@ -123,22 +138,25 @@ def alternatives(annotation):
             yield name, parts
 
 
-def annotated(node, path=()):
-    """Yields the collections in an annotation such as `list[str]`, each with the path to it."""
-    types = list(alternatives(node))
+def annotated(node, name_of, path=()):
+    """Yields what an annotation such as `list[str]` declares, each with the path to it."""
+    types = list(alternatives(node, name_of))
+    if any(name is None or name in OTHER_CLASSES for name, _ in types):
+        yield list(path), Declared.other_class
+        return
     kinds = {ANNOTATIONS.get(name) for name, _ in types}
     if len(kinds) != 1 or None in kinds:
         return
     [kind] = kinds
-    yield list(path), kind
+    yield list(path), Declared.collection(kind)
     if len(types) > 1:
         return
     [(_, parts)] = types
     if kind == Kind.dict and len(parts) == 2:
-        yield from annotated(parts[0], (*path, Part.key))
-        yield from annotated(parts[1], (*path, Part.item))
+        yield from annotated(parts[0], name_of, (*path, Part.key))
+        yield from annotated(parts[1], name_of, (*path, Part.item))
     elif kind != Kind.tuple and parts:
-        yield from annotated(parts[0], (*path, Part.item))
+        yield from annotated(parts[0], name_of, (*path, Part.item))
 
 
 def default_kind(node, names):
@@ -189,8 +207,9 @@ def file_scope(tree):
 
 
 class Translator:
-    def __init__(self, lines):
+    def __init__(self, lines, classes):
         self.lines = [line.encode() for line in lines]  # ast counts columns in bytes.
+        self.classes = classes
         self.ids = itertools.count()
         self.definitions = []
         self.positions = {}
@@ -223,7 +242,7 @@ class Translator:
                 Variable(scope_id, parameter.arg),
                 default and self.expression(default, scope, self.default),
                 getattr(parameter.annotation, "id", None) == "float",
-                list(annotated(unquoted(parameter.annotation))),
+                list(annotated(parameter.annotation, lambda part: type_name(part, scope.outer.names, self.classes))),
                 default_kind(default, scope.outer.names),
             )
             for parameter, default in zip(positional + node.args.kwonlyargs, defaults + node.args.kw_defaults)
@@ -477,6 +496,6 @@ def parse(source: bytes) -> Module:
         raise NotPython(None, "it's nested too deeply for Python") from None
 
     lines = text.split("\n")
-    translator = Translator(lines)
+    translator = Translator(lines, {node.name for node in ast.walk(tree) if isinstance(node, ast.ClassDef)})
     translator.declare(tree.body, file_scope(tree))
     return Module(lines, [translator.function(*definition) for definition in translator.definitions])

@@ -29,7 +29,8 @@ test "a global is a constant only if nothing can change it" {
 
 test "annotations say which inputs are collections" {
   parameter = Parser.parse("def f(d: dict[str, List[int]]): pass").functions[0].parameters[0]
-  expect parameter.annotated == [([], :dict), ([:key], :text), ([:item], :list)]
+  expect parameter.annotated
+    == [([], :collection(:dict)), ([:key], :collection(:text)), ([:item], :collection(:list))]
 }
 
 test "an odd annotation doesn't break the parser" {
