@@ -22,6 +22,10 @@ test "a range is searched for anything but an int" {
   expect bound("def f(n, xs): return xs[0] in range(n) or xs[1] + 1 in range(n)") == "O(1)"
 }
 
+test "a quotient is a float, even if it's whole" {
+  expect bound("def f(n, m): return n / m in range(n)") == "O(n)"
+}
+
 test "sorting" {
   expect bound("def f(xs): return sorted(xs, reverse=True)") == "O(n log n)"
   expect bound("def f(xs: list[str]): xs.sort()") == "O(n * m log n)"
