@@ -58,8 +58,8 @@
 - A number in an f-string takes a fixed number of characters. `str(n)` has O(log n).
 - A format for `%` or `format` has to be a fixed string. One that takes its width from an argument,
   as `"%*d"` and `"{:{}}"` do, is unknown wherever it's written.
-- `x in range(n)` searches the range if x is known not to be an int, as `n / 2` and a string are.
-  Otherwise x is taken to be one, and it's one step.
+- `x in range(n)` searches the range if x may not be an int, as with `a / b`, `None` or a string.
+  A small input is taken to be an int, unless its annotation allows `float`.
 - Exponents and bases are rounded up to thousandths, so Fibonacci is O(1.619^n).
 - A name from outside the function is followed only if it's a function or an unchanging constant that's
   defined once in the file.

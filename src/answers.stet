@@ -4,6 +4,7 @@ import tasks
 import ./analysis { Explanation, Unknown }
 import ./inputs { Premise, Setup }
 import ./syntax { Module }
+import ./values { Input }
 
 pub type Answer = bounded(Explanation) | unknown(Unknown)
 
@@ -83,7 +84,7 @@ fn Search.allow_floats(edit self, take answer: Answer) -> Answer {
   for name in @numbers() {
     :bounded(known) = answer else break
     if known.dead_code_count() == 0 { break }
-    @setup.floats.push(name)
+    @setup.floats.push(Input { parameter: name })
     match @attempt([]) {
       :bounded(explanation) if explanation.dead_code_count() < known.dead_code_count() =>
         answer = :bounded(explanation)

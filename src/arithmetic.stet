@@ -9,6 +9,10 @@ fn Analysis.arithmetic(edit self, operator: Operator, left: Value, right: Value)
   is_ambiguous =
     operator is :add and not left.origins().is_empty() and not right.origins().is_empty()
   origins = if is_ambiguous { values.union(left.origins(), right.origins()) } else { [] }
+  may_make_fraction = operator is :divide
+    or (operator is :power
+      and not (right is :number(exponent, _) and @state.facts.entails(exponent)))
+  is_int = left.is_int() and right.is_int() and not may_make_fraction
   match (left, operator, right) {
     (:number(a, _), :add, :number(b, _)) => :number(a.plus(b), origins)
     (:near(a), :add, :number(b, _)) | (:number(a, _), :add, :near(b)) => :near(a.plus(b))
@@ -16,10 +20,10 @@ fn Analysis.arithmetic(edit self, operator: Operator, left: Value, right: Value)
       :near(@quotient(a, divisor))
     }
     (:number(a, _), _, :number(b, _)) => {
-      outcome = @whole_arithmetic(operator, a, b) else return values.opaque()
+      outcome = @whole_arithmetic(operator, a, b) else return values.opaque(is_int)
       values.whole(outcome)
     }
-    else => :scalar(origins)
+    else => :scalar(values.Small { origins, is_int })
   }
 }
 

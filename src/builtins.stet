@@ -58,7 +58,7 @@ fn Analysis.call_builtin(
       }
 
       @charge(@bound(list.size, expression), expression, "looks at every item")
-      values.opaque()
+      values.opaque(is_int: name != "sum" or list.item.is_int())
     }
     else => @simple_builtin(name, @evaluate_all(arguments.positional), expression)
   }
@@ -177,11 +177,12 @@ fn Analysis.simple_builtin(edit self, name: Str, given: [Value], expression: Exp
     ("random.choice", [value]) => @index(value, values.opaque(), expression)
     ("int" | "float", [value]) => {
       @charge(@weight(value, expression), expression, "reads every digit")
-      values.opaque()
+      values.opaque(is_int: name == "int")
     }
-    ("abs" | "bool" | "ord" | "isinstance" | "round", [_] | [_, _]) => values.opaque()
-    ("math.sqrt" | "math.isqrt" | "math.floor" | "math.ceil", [_]) => values.opaque()
-    ("math.log" | "math.log2" | "math.log10", [_] | [_, _]) => values.opaque()
+    ("abs", [value]) | ("round", [value, _]) => values.opaque(value.is_int())
+    ("bool" | "ord" | "isinstance" | "round" | "math.isqrt" | "math.floor" | "math.ceil", [_]) =>
+      values.opaque(is_int: true)
+    ("math.sqrt" | "math.log" | "math.log2" | "math.log10", [_] | [_, _]) => values.opaque()
     else => fail unsupported(expression)
   }
 }

@@ -124,15 +124,6 @@ fn Analysis.test_on(edit self, take start: Path, condition: Expression) -> Fork 
   }
 }
 
-// A small value that nothing is known of is taken to be whole, as every answer says.
-fn Analysis.passes_for_int(self, value: Value) -> Bool {
-  match value {
-    :number(_, _) => true
-    :scalar(origins) => not origins.any(input => @setup.floats.has(input.parameter))
-    :nothing | :near(_) | :tuple(_) | :collection(_) | :mixed => false
-  }
-}
-
 // Whether `in` can find its answer there without a search.
 fn is_looked_up(place: Expression) -> Bool {
   place.form is :builtin("range", _) | :method(_, "keys", _)
@@ -155,7 +146,7 @@ fn Analysis.test(edit self, condition: Expression) -> Fork {
       @state.variables[temporary(left)] = @evaluate(left)
       size = @gather(right).size
       wanted = @release(temporary(left))
-      if right.form is :builtin("range", _) and not @passes_for_int(wanted) {
+      if right.form is :builtin("range", _) and not wanted.is_int() {
         @charge(
           @bound(size, condition),
           condition,

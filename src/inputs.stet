@@ -37,7 +37,7 @@ pub data Setup {
   evidence: Map<Input, Evidence> = Map(),
   splits_words: Bool = false,
   premises: List<Premise> = [],
-  floats: List<Text> = [],    // These parameters aren't taken to be whole.
+  floats: List<Input> = [],   // These aren't taken to be whole.
   strings: List<Input> = [],  // These are strings, if they turn out to be collections at all.
   objects: List<Input> = [],  // These belong to some other class, so they can't turn out to be.
 }
@@ -45,16 +45,16 @@ pub data Setup {
 pub fn Setup.new(function: Function) -> Setup {
   var setup = Setup {}
   for parameter in function.parameters {
-    if parameter.is_float { setup.floats.push(parameter.variable.name) }
     for (path, declared) in parameter.annotated {
       input = Input { parameter: parameter.variable.name, path }
       match declared {
         :collection(kind) => setup.evidence[input] = :shows(kind)
+        :float => setup.floats.push(input)
         :other_class => setup.objects.push(input)
       }
     }
 
-    if parameter.annotated.is_empty() and parameter.default_kind is some(kind) {
+    if parameter.annotated.all(pair => pair.1 is :float) and parameter.default_kind is some(kind) {
       input = Input { parameter: parameter.variable.name }
       if kind is :text { setup.strings.push(input) } else { setup.evidence[input] = :shows(kind) }
     }
@@ -77,7 +77,11 @@ fn Setup.kind(self, input: Input) -> Kind? {
 }
 
 pub fn Setup.is_number(self, parameter: Str) -> Bool {
-  @kind(Input { parameter }) is none and not @floats.any(name => name == parameter)
+  @kind(Input { parameter }) is none and not @floats.has(Input { parameter })
+}
+
+fn Setup.small_value(self, input: Input) -> Value {
+  :scalar(values.Small { origins: [input], is_int: not @floats.has(input) })
 }
 
 // Returns whether that changed what any of the inputs is taken to be.
@@ -120,7 +124,7 @@ pub data Start {
 
 // Returns the value of an input, and a description such as "list of n small items".
 fn Start.build(edit self, setup: Setup, source: Str, input: Input) -> (Value, Text) {
-  kind = setup.kind(input) else return (:scalar([input]), "small items")
+  kind = setup.kind(input) else return (setup.small_value(input), "small items")
   is_item = not input.path.is_empty()
   meaning = "len({input.parameter}{"[0]".repeat(input.path.size)})"
   symbol = @symbols.add_named(free_letter(source, @symbols, meaning))
@@ -186,8 +190,8 @@ pub fn Setup.start(self, function: Function, source: Str) -> Start {
     }
 
     if input.parameter != "self" { small.push("`{input.parameter}`") }
-    start.state.variables[parameter.variable] = if @floats.has(input.parameter) {
-      :scalar([input])
+    start.state.variables[parameter.variable] = if @floats.has(input) {
+      @small_value(input)
     } else {
       :number(linear.symbol(start.symbols.add_named(input.parameter)), [input])
     }

@@ -168,11 +168,12 @@ fn Analysis.string_method(
       if given is [characters] { @charge_search(text, characters, expression) }
       values.string(@fresh_between(linear.number(0), text.size))
     }
-    ("isalpha" | "isdigit" | "isalnum" | "isspace" | "islower" | "isupper", []) => values.opaque()
+    ("isalpha" | "isdigit" | "isalnum" | "isspace" | "islower" | "isupper", []) =>
+      values.opaque(is_int: true)
     ("startswith" | "endswith", [part]) => {
       @learn(part.origins(), :suggests(:text))
       @charge(@weight(part, expression), expression, "compares item by item")
-      values.opaque()
+      values.opaque(is_int: true)
     }
     ("find" | "index" | "count", [part]) => {
       @learn(part.origins(), :suggests(:text))

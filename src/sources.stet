@@ -113,7 +113,7 @@ fn Analysis.open(edit self, expression: Expression) -> Source {
 // Stands for any of the items.
 fn Analysis.any_supplied(self, supply: Supply) -> Value {
   match supply {
-    :counting(_, _) | :between(_, _) => values.opaque()
+    :counting(_, _) | :between(_, _) => values.opaque(is_int: true)
     :items(held) | :entries(held, _) => {
       :collection(collection) = @state.get(held) else return :mixed
       match supply {

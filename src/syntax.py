@@ -145,6 +145,8 @@ def annotated(node, name_of, path=()):
         yield list(path), Declared.other_class
         return
     kinds = {ANNOTATIONS.get(name) for name, _ in types}
+    if kinds == {None} and any(name == "float" for name, _ in types):
+        yield list(path), Declared.float
     if len(kinds) != 1 or None in kinds:
         return
     [kind] = kinds
@@ -241,7 +243,6 @@ class Translator:
             Parameter(
                 Variable(scope_id, parameter.arg),
                 default and self.expression(default, scope, self.default),
-                getattr(parameter.annotation, "id", None) == "float",
                 list(annotated(parameter.annotation, lambda part: type_name(part, scope.outer.names, self.classes))),
                 default_kind(default, scope.outer.names),
             )

@@ -20,13 +20,12 @@ pub data Function {
 pub data Parameter {
   variable: Variable,
   default: Expression?,
-  is_float: Bool,
   annotated: List<(List<Part>, Declared)>,  // What its annotation says of it and of its items.
   default_kind: Kind?,                      // The collection that its default is written as.
 }
 
 // Any other class, such as a Counter or the student's own, has costs that aren't known.
-pub type Declared = collection(Kind) | other_class
+pub type Declared = collection(Kind) | float | other_class
 
 // Leads from a collection to what it holds. A dict's items are its values.
 pub type Part = item | key

@@ -24,12 +24,15 @@ pub data Collection {
   may_be_scalar: Bool = false,  // On some paths it's None or a number instead.
 }
 
+// An input `is_int` unless it's said to be a float, since every answer assumes whole numbers.
+pub data Small { origins: List<Input> = [], is_int: Bool }
+
 // The inputs in a value are those that it may have come from.
 pub type Value =
   | nothing  // There's no value, as in a variable that isn't set yet.
   | number(Linear, List<Input>)
-  | near(Linear)         // A float that's at least this, and less than this plus 1.
-  | scalar(List<Input>)  // Anything else that's small.
+  | near(Linear)   // A float that's at least this, and less than this plus 1.
+  | scalar(Small)  // Anything else that's small.
   | tuple(List<Value>)
   | collection(Collection)
   | mixed  // Values of unlike shapes. It can be passed around, but not used.
@@ -39,15 +42,18 @@ pub data Slot { name: Text, is_length: Bool, value: Linear }
 
 pub fn whole(number: Linear) -> Value { :number(number, []) }
 
-pub fn opaque() -> Value { :scalar([]) }
+pub fn opaque(is_int: Bool = false) -> Value { :scalar(Small { is_int }) }
 
 pub fn string(size: Linear) -> Value { :collection(Collection { kind: :text, size }) }
 
 pub fn Value.is_scalar(self) -> Bool { self is :number(_, _) | :near(_) | :scalar(_) }
 
+pub fn Value.is_int(self) -> Bool { self is :number(_, _) | :scalar(Small { is_int: true, .. }) }
+
 pub fn Value.origins(self) -> List<Input> {
   match self {
-    :number(_, origins) | :scalar(origins) => origins
+    :number(_, origins) => origins
+    :scalar(small) => small.origins
     :collection(collection) => collection.origins
     :nothing | :near(_) | :tuple(_) | :mixed => []
   }
@@ -92,7 +98,9 @@ pub fn unify(a: Value, b: Value, depth: Int = 0) -> Value {
       either
     }
     (other, :collection(_)) if other.is_scalar() => unify(b, a, depth)
-    else => if a.is_scalar() and b.is_scalar() { :scalar(origins) } else { :mixed }
+    _ if a.is_scalar() and b.is_scalar() =>
+      :scalar(Small { origins, is_int: a.is_int() and b.is_int() })
+    else => :mixed
   }
 }
 
@@ -161,7 +169,7 @@ pub fn Value.outline(self) -> Value { @filled(_ => linear.number(0)) }
 // Returns it as the item of a collection, where a number's value is forgotten.
 pub fn Value.as_item(self) -> Value {
   match self {
-    :number(_, _) | :near(_) => :scalar(@origins())
+    :number(_, _) | :near(_) => :scalar(Small { origins: @origins(), is_int: @is_int() })
     :tuple(parts) => :tuple(parts.map(part => part.as_item()))
     :nothing | :scalar(_) | :collection(_) | :mixed => self
   }
