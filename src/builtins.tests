@@ -26,6 +26,10 @@ test "a quotient is a float, even if it's whole" {
   expect bound("def f(n, m): return n / m in range(n)") == "O(n)"
 }
 
+test "a range that's kept in a variable isn't explained as a tuple" {
+  expect not explained("def f(n, x):\n  valid = range(n)\n  return x in valid").contains("tuple")
+}
+
 test "sorting" {
   expect bound("def f(xs): return sorted(xs, reverse=True)") == "O(n log n)"
   expect bound("def f(xs: list[str]): xs.sort()") == "O(n * m log n)"
