@@ -30,6 +30,23 @@ test "a range that's kept in a variable isn't explained as a tuple" {
   expect not explained("def f(n, x):\n  valid = range(n)\n  return x in valid").contains("tuple")
 }
 
+test "a range only costs anything when its numbers are gone through" {
+  (use, expected) = each(
+    ("return n in r, r.count(n), r.index(n)", "O(1)"),
+    ("return r[1:], r[::-1], r[n], len(r)", "O(1)"),
+    ("print(r, r == r, \{r}, f'\{r}')", "O(1)"),
+    ("return n / 2 in r", "O(n)"),
+    ("return r.count(0.5)", "O(n)"),
+    ("return sum(r[1:])", "O(n)"),
+    ("return set(r)", "O(n)"),
+    ("[].extend(r)", "O(n)"),
+    ("for i in r: pass", "O(n)"),
+    ("while r: r = r[1:]", "O(n)"),
+    ("while r != (): r = r[1:]", "unknown at line 3"),
+  )
+  expect bound("def f(n):\n  r = range(n)\n  {use}") == expected
+}
+
 test "sorting" {
   expect bound("def f(xs): return sorted(xs, reverse=True)") == "O(n log n)"
   expect bound("def f(xs: list[str]): xs.sort()") == "O(n * m log n)"
