@@ -49,7 +49,7 @@ fn Analysis.call_builtin(
   match (name, arguments.positional[..]) {
     ("range", _) => {
       list = @gather(expression)
-      made(expression, :tuple, list.size, list.item)
+      made(expression, :range, list.size, list.item)
     }
     ("sum" | "any" | "all", [source]) => {
       list = @gather(source)

@@ -47,6 +47,11 @@ test "a range only costs anything when its numbers are gone through" {
   expect bound("def f(n):\n  r = range(n)\n  {use}") == expected
 }
 
+test "what's extended with a range or a table is a list" {
+  expect explained("def f(xs, n): xs += {each("range(n)", "\{n}", "\{n: 1}")}")
+    .contains("`xs` is a list")
+}
+
 test "sorting" {
   expect bound("def f(xs): return sorted(xs, reverse=True)") == "O(n log n)"
   expect bound("def f(xs: list[str]): xs.sort()") == "O(n * m log n)"

@@ -9,7 +9,7 @@ fn Analysis.change(
   size: Linear,
   item: Value = :nothing,
 ) {
-  if target.kind is :text | :tuple { fail unclear(receiver) }
+  if target.kind is :text | :tuple | :range { fail unclear(receiver) }
   if item.homes().any(home => target.homes.has(home)) {
     fail Unknown { line: receiver.line, reason: "it may store `{receiver.text}` inside itself" }
   }
@@ -130,7 +130,7 @@ fn Analysis.updated(
   left = @state.get(temporary(target))
   whole = Expression { ..target, text: "{target.text} {operator.sign}= {operand.text}" }
   if operator is :add and left is :collection(known) { @learn_from_sum(known, right) }
-  if left is :collection(list) and list.kind is not :text | :tuple {
+  if left is :collection(list) and list.kind is not :text | :tuple | :range {
     // These change the object itself, and don't make a copy.
     if operator is not :add or list.kind is :dict or list.may_be_scalar { fail unclear(target) }
     @extend(target, list, @as_collection(right, operand), whole)

@@ -91,13 +91,15 @@ fn looped_item(collection: Collection) -> Value {
   match collection.kind {
     :text => values.string(linear.number(1))
     :dict => entry_part(collection, 0)
-    :list | :tuple | :set | :deque => collection.item
+    :list | :tuple | :set | :deque | :range => collection.item
   }
 }
 
 // The cost of going through all of a value, as hashing or printing it does.
 fn Analysis.weight(self, value: Value, expression: Expression) -> Growth {
   match value {
+    // It only holds its ends and its step.
+    :collection(Collection { kind: :range, .. }) => Growth {}
     :collection(collection) =>
       @bound(collection.size, expression).times(@weight(collection.item, expression))
     :tuple(parts) => {
@@ -125,6 +127,7 @@ fn Analysis.search_cost(
 ) -> Growth {
   match collection.kind {
     :set | :dict => @weight(wanted, expression)
+    :range => if wanted.is_int() { Growth {} } else { @bound(collection.size, expression) }
     :text => @bound(collection.size, expression).times(@weight(wanted, expression))
     :list | :tuple | :deque => @bound(collection.size, expression)
       .times(@comparison_cost(wanted, collection.item, expression))
@@ -137,10 +140,10 @@ fn Analysis.charge_search(
   wanted: Value,
   expression: Expression,
 ) {
-  what = if collection.kind is :set | :dict {
-    "hashes its key"
-  } else {
-    "may search the whole {collection.kind.noun}"
+  what = match collection.kind {
+    :set | :dict => "hashes its key"
+    :range => "may search the whole range for what isn't an int"
+    :list | :tuple | :text | :deque => "may search the whole {collection.kind.noun}"
   }
 
   @charge(@search_cost(collection, wanted, expression), expression, what)
@@ -269,7 +272,10 @@ fn Analysis.slice(edit self, slice: syntax.Slice, expression: Expression) -> Val
     size = @fresh_between(linear.number(0), size)
   }
 
-  @charge(@bound(size, expression), expression, "copies every item in the slice")
+  if collection.kind is not :range {
+    @charge(@bound(size, expression), expression, "copies every item in the slice")
+  }
+
   :collection(Collection {
     ..collection,
     size,
@@ -280,6 +286,7 @@ fn Analysis.slice(edit self, slice: syntax.Slice, expression: Expression) -> Val
 
 // Learns from `known + other` that `other` is the same kind of collection.
 fn Analysis.learn_from_sum(edit self, known: Collection, other: Value) {
+  if known.kind is :set | :dict | :range { return }  // Only `+=` on a list takes one of these.
   if other is :collection(collection) { @match_kinds(known, collection) }
 
   // Only a string can be added to one of its own items.

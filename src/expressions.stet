@@ -124,11 +124,6 @@ fn Analysis.test_on(edit self, take start: Path, condition: Expression) -> Fork 
   }
 }
 
-// Whether `in` can find its answer there without a search.
-fn is_looked_up(place: Expression) -> Bool {
-  place.form is :builtin("range", _) | :method(_, "keys", _)
-}
-
 fn Analysis.test(edit self, condition: Expression) -> Fork {
   match condition.form {
     :opposite(inner) => @test(inner).opposite()
@@ -142,20 +137,11 @@ fn Analysis.test(edit self, condition: Expression) -> Fork {
       second = @test_on(first.no, right)
       Fork { yes: @join(first.yes, second.yes), no: second.no }
     }
-    :comparison(:member, left, right) if is_looked_up(right) => {
+    :comparison(:member, left, right) if right.form is :method(_, "keys", _) => {
       @state.variables[temporary(left)] = @evaluate(left)
-      size = @gather(right).size
+      _ = @gather(right)
       wanted = @release(temporary(left))
-      if right.form is :builtin("range", _) and not wanted.is_int() {
-        @charge(
-          @bound(size, condition),
-          condition,
-          "may search the whole range for what isn't an int",
-        )
-      } else {
-        @charge(@weight(wanted, condition), condition, "hashes its key")
-      }
-
+      @charge(@weight(wanted, condition), condition, "hashes its key")
       @undecided()
     }
     :comparison(relation, left, right) => {

@@ -47,7 +47,8 @@ fn Analysis.call_method(
   }
 
   match collection.kind {
-    :list | :tuple | :deque => @sequence_method(receiver, collection, name, given, expression)
+    :list | :tuple | :deque | :range =>
+      @sequence_method(receiver, collection, name, given, expression)
     :set | :dict => @table_method(receiver, collection, name, given, expression)
     :text => @string_method(collection, name, given, expression)
   }

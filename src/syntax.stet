@@ -37,6 +37,7 @@ pub table Kind | noun: Str {
   set          | "set"
   dict         | "dict"
   deque        | "deque"
+  range        | "range"
 }
 
 // Each function, comprehension and lambda has a scope of its own.
