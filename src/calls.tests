@@ -48,6 +48,15 @@ test "the line that's responsible may be in a helper" {
   expect bound("def f(x): return g(x)\ndef g(x, seen=[]):\n  seen.append(x)") == "unknown at line 2"
 }
 
+test "a nested function's default is worked out each time that it's defined" {
+  expect bound("""
+    def f(xs):
+      for x in xs:
+        def rest(items=xs[1:]): return items
+    """)
+    == "O(n^2)"
+}
+
 test "a comprehension is a loop" {
   expect bound("def f(xs, ys): return [x for x in xs if x in ys]") == "O(n * m)"
   expect bound("def f(n, m): return [[0] * m for _ in range(n)]") == "O(n * m)"
