@@ -19,3 +19,45 @@ test "code that can't run is pointed out" {
     .contains("`return 1` can't be reached")
   expect explained("def f(a):\n  count += 1").contains("never finishes")
 }
+
+// Returns a line that has `code` in one of the places where Python works out an expression.
+fn line_with(code: Str) -> Text {
+  each(
+    "a: list = {code}",
+    "d[len({code})] = 1",
+    "d[len({code})] += 1",
+    "del d[len({code})]",
+    "for d[len({code})] in [1]: pass",
+    "assert n, {code}",
+    "raise ValueError({code})",
+    "raise ValueError from {code}",
+    "'a'[::len({code})]",
+    "f'\{1:\{len({code})}}'",
+    "0 < len({code}) < n",
+    "print(end=len({code}))",
+    "sorted([1], reverse=len({code}))",
+    "list(enumerate([1], len({code})))",
+    "isinstance(n, ({code}, int)[1])",
+    "isinstance(n, int if {code} else str)",
+    "def g(a={code}): pass",
+    "def g(*, a=len({code})): pass",
+    "def g(a: {code}): pass",
+    "def g() -> {code}: pass",
+  )
+}
+
+test "work is counted or refused, wherever it's written" {
+  answer = bound(
+    "def f(xs: list, n, d: dict):\n  {line_with(each("xs[:]", "xs + xs", "[x for x in xs]"))}"
+  )
+  expect answer == "O(m)" or answer == "unknown at line 2"
+}
+
+test "a type or a default that takes no work doesn't stand in the way" {
+  line = each(
+    "isinstance(xs, (int, list))",
+    "isinstance(xs, int | numbers.Real)",
+    "def g(a: list[int] | None = None, b=[], c=len(xs) - 1, *, d: 'Node', e: Callable[[int], int]) -> tuple[int, ...]: pass",
+  )
+  expect bound("def f(xs: list):\n  {line}") == "O(1)"
+}
