@@ -78,6 +78,21 @@ def is_fixed(node):
     return all(isinstance(part, fixed) for part in ast.walk(node))
 
 
+def is_type(node):
+    """Whether it only names types, as `list[int] | None` does, and so takes no work."""
+    plain = (ast.Name, ast.Attribute, ast.Subscript, ast.Tuple, ast.List, ast.Constant, ast.BinOp, ast.BitOr,
+             ast.UnaryOp, ast.USub, ast.Load)
+    return all(isinstance(part, plain) for part in ast.walk(node))
+
+
+def signature_work(node):
+    """Returns the defaults and annotations that take work each time that a `def` runs."""
+    defaults = filter(None, node.args.defaults + node.args.kw_defaults)
+    annotations = [part.annotation for part in ast.iter_child_nodes(node.args) if isinstance(part, ast.arg)]
+    return ([default for default in defaults if not is_fixed(default)]
+            + [annotation for annotation in filter(None, [*annotations, node.returns]) if not is_type(annotation)])
+
+
 def has_call(node):
     calls = (part for part in ast.walk(node) if isinstance(part, ast.Call))
     return any(getattr(call.func, "id", None) != "len" for call in calls)
@@ -295,7 +310,7 @@ class Translator:
             return (isinstance(node, (ast.Pass, ast.Import, ast.ImportFrom))
                     or isinstance(node, ast.AnnAssign) and not node.value
                     or isinstance(node, ast.Expr) and isinstance(node.value, ast.Constant)
-                    or isinstance(node, DEFINITIONS) and not node.decorator_list and not has_call(node.args))
+                    or isinstance(node, DEFINITIONS) and not node.decorator_list and not signature_work(node))
 
         return [self.statement(node, self.nested(self.action, node, scope, Action.unsupported))
                 for node in body if not is_inert(node)]
@@ -335,6 +350,8 @@ class Translator:
                 return Action.throw([value(argument) for argument in arguments])
             case ast.Delete([ast.Subscript(whole, key)]):
                 return Action.evaluate(self.made(node, Form.method(value(whole), "pop", Arguments([value(key)], []))))
+            case ast.FunctionDef(decorator_list=[]):
+                return Action.evaluate(self.made(node, Form.display(Kind.tuple, list(map(value, signature_work(node))))))
             case ast.Break():
                 return Action.break_loop
             case ast.Continue():
@@ -432,7 +449,8 @@ class Translator:
             case ast.Name(name) if isinstance(definition := scope.find(name), DEFINITIONS):
                 return Form.call(self.positions[definition], arguments())
             case ast.Name(name) if isinstance(builtin := scope.find(name), str):
-                return Form.builtin(builtin, arguments(node.args[:1] if builtin == "isinstance" else node.args))
+                has_type = builtin == "isinstance" and all(map(is_type, node.args[1:]))
+                return Form.builtin(builtin, arguments(node.args[:1] if has_type else node.args))
             case ast.Attribute(ast.Name(name), member) if isinstance(module := scope.find(name), str):
                 return Form.builtin(f"{module}.{member}", arguments())
             case ast.Attribute(receiver, member):
