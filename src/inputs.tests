@@ -227,3 +227,7 @@ test "until then, it's a small value like any other" {
   use = any_of(small_uses)
   expect with_other_classes(": {other_class()}", use) == with_other_classes("", use)
 }
+
+test "a list's length isn't given the name of another parameter" {
+  expect bound("def f(xs, n):\n  for i in range(n): xs[:]\n  n = len(xs)") == "O(m * n)"
+}
