@@ -231,3 +231,13 @@ test "until then, it's a small value like any other" {
 test "a list's length isn't given the name of another parameter" {
   expect bound("def f(xs, n):\n  for i in range(n): xs[:]\n  n = len(xs)") == "O(m * n)"
 }
+
+test "a number that's an input goes by its own name in the bound" {
+  name = each("n", "m", "k", "size")
+  parameters =
+    each("{name}, xs", "xs, {name}", "xs: {"list[".repeat(10)}int{"]".repeat(10)}, {name}")
+  later = each("pass", "{name} = len(xs)", "{name} = len(xs[0])")
+  text = explained("def f({parameters}):\n  for i in range({name}): len(xs)\n  {later}")
+  expect text.starts_with("f: O({name})")
+  expect not text.contains("of {name} ") and not text.contains("at most {name} ")
+}
