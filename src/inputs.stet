@@ -99,7 +99,7 @@ pub fn Setup.learn(edit self, inputs: [Input], evidence: Evidence) -> Bool {
 }
 
 // Picks a letter that doesn't mean something else in the student's code.
-pub fn free_letter(source: Str, symbols: Symbols, meaning: Str) -> Text {
+pub fn free_letter(source: Str, symbols: Symbols, meaning: Str, parameters: [Text] = []) -> Text {
   var names = Set<Text>(), at = 0
   while at < source.size {
     end = source.bytes.skip(at, identifier)
@@ -108,14 +108,15 @@ pub fn free_letter(source: Str, symbols: Symbols, meaning: Str) -> Text {
   }
 
   lines = source.lines().map(line => line.replace(" ", ""))
-  unused = letters.filter(letter => not symbols.is_in_use(letter))
+  unused = letters.filter(letter => not symbols.is_in_use(letter) and not parameters.has(letter))
   unused.first_where(letter => lines.has("{letter}={meaning}"))
     else unused.first_where(letter => not names.has(letter))
-    else "size"
+    else if parameters.has("size") { "size'" } else { "size" }
 }
 
 // The state at the top of the function, and the same in words.
 pub data Start {
+  parameters: List<Text>,
   state: State = State {},
   symbols: Symbols = Symbols(),
   assumptions: List<Text> = [],
@@ -127,7 +128,7 @@ fn Start.build(edit self, setup: Setup, source: Str, input: Input) -> (Value, Te
   kind = setup.kind(input) else return (setup.small_value(input), "small items")
   is_item = not input.path.is_empty()
   meaning = "len({input.parameter}{"[0]".repeat(input.path.size)})"
-  symbol = @symbols.add_named(free_letter(source, @symbols, meaning))
+  symbol = @symbols.add_named(free_letter(source, @symbols, meaning, @parameters))
   size = linear.symbol(symbol)
   @state.facts.add(size)
 
@@ -179,7 +180,8 @@ fn Start.assume(edit self, premise: Premise) -> Text? {
 }
 
 pub fn Setup.start(self, function: Function, source: Str) -> Start {
-  var start = Start {}, small = List<Text>()
+  var start = Start { parameters: function.parameters.map(parameter => parameter.variable.name) }
+  var small = List<Text>()
   for parameter in function.parameters {
     input = Input { parameter: parameter.variable.name }
     if @kind(input) is not none {
