@@ -241,3 +241,7 @@ test "a number that's an input goes by its own name in the bound" {
   expect text.starts_with("f: O({name})")
   expect not text.contains("of {name} ") and not text.contains("at most {name} ")
 }
+
+test "what's put into a string is a string" {
+  expect explained("def f(s, old, new): return s.replace(old, new)").contains("`new` is a string")
+}
