@@ -245,3 +245,18 @@ test "a number that's an input goes by its own name in the bound" {
 test "what's put into a string is a string" {
   expect explained("def f(s, old, new): return s.replace(old, new)").contains("`new` is a string")
 }
+
+test "no collection that a string is searched for, or built from, is called a list" {
+  method =
+    each("find", "index", "count", "startswith", "endswith", "split", "strip", "lstrip", "rstrip")
+  use = each(
+    "s.{method}(p)",
+    "p in s",
+    "s.replace(p, 'a')",
+    "s.replace('a', p)",
+    "s.join([p])",
+    "s + p",
+  )
+  expect explained("def f(s: str, p): return {each("len(p), {use}", "{use}, len(p)")}")
+    .contains("`p` is a string")
+}
