@@ -140,6 +140,7 @@ fn Analysis.charge_search(
   wanted: Value,
   expression: Expression,
 ) {
+  if wanted is :collection(part) and collection.kind is :text { @match_kinds(collection, part) }
   what = match collection.kind {
     :set | :dict => "hashes its key"
     :range => "may search the whole range for what isn't an int"

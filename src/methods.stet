@@ -183,6 +183,7 @@ fn Analysis.string_method(
     }
     ("replace", [old_part, new_part]) => {
       @charge_search(text, old_part, expression)
+      @learn(new_part.origins(), :suggests(:text))
       widest = @as_collection(new_part, expression).size.offset(1)
       size = @fresh_between(linear.number(0), @product(text.size.offset(1), widest))
       @charge(@bound(size, expression), expression, "builds a new string")
