@@ -206,3 +206,17 @@ test "calls that only move a list's items about leave them as long as they were"
     "def f(xs: list[str], i):\n  if i <= 0: return\n  f(xs, i - 1); xs[0][:]; xs[:]; {move}"
   ) == "O(n * i + m * i)"
 }
+
+test "a recursive call can change a collection that holds another from the same line" {
+  (inner, change) = (each("[v]", "\{0: v}", "[(v, 1)]"), each("t[0] = 1", "t[0] = ''", "t[0] = []"))
+  expect bound("""
+    def f(n): go(n, nested())
+    def wrap(v): return {inner}
+    def nested(): return wrap({each("wrap(0)", "wrap(wrap(0))")})
+    def go(n, t):
+      if n <= 0: return
+      {change}
+      go(n - 1, t)
+    """)
+    == "O(n)"
+}
