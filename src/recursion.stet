@@ -28,18 +28,18 @@ fn Analysis.apply_effects(edit self, summary: Summary, arrival: State, call: Exp
   for _, edit value in variables {
     value.edit_collections((collection, is_item) => {
       effect = summary.effect_on(collection.homes)
+      shape = values.unify(collection.item, @as_returned(effect.item, call))
 
       // The call may know this collection by another name, with a looser limit on its items.
-      if effect.item is not :nothing {
-        for limit in arrival.items_at(collection.homes) {
-          collection.item = @either_item(collection.item, limit)
-        }
-      }
-
-      shape = values.unify(collection.item, @as_returned(effect.item, call))
+      limits = if effect.item is :nothing { [] } else { arrival.items_at(collection.homes) }
       slots = collection.item.slots(shape)
-      collection.item =
-        shape.filled(at => if effect.lengthens_items { @any_size() } else { slots[at].value })
+      collection.item = shape.filled(at => {
+        if effect.lengthens_items { return @any_size() }
+        var most = copy slots[at].value
+        for limit in limits { most = @larger(most, limit.slots(shape)[at].value) }
+        most
+      })
+
       if effect.may_grow {
         collection.size = @any_size()
       } else if effect.may_shrink and not is_item {
