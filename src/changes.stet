@@ -28,10 +28,10 @@ fn Analysis.change(
   var variables = replace(edit @state.variables, Map())
   for variable, edit value in variables {
     is_receiver = receiver.form is :variable(named) and named == variable
-    value.edit_collections((collection, is_item) => {
+    value.edit_collections((collection, depth) => {
       if not collection.homes.any(home => target.homes.has(home)) { return }
       collection.item = @either_item(collection.item, item)
-      if is_receiver and not is_item {
+      if is_receiver and depth == 0 {
         collection.size = size
         return
       }
@@ -44,7 +44,7 @@ fn Analysis.change(
       }
 
       least = if may_shrink { linear.number(0) } else { collection.size }
-      collection.size = if is_item { most } else { @fresh_between(least, most) }
+      collection.size = if depth > 0 { most } else { @fresh_between(least, most) }
     })
   }
 

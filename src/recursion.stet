@@ -26,9 +26,11 @@ fn Analysis.any_size(edit self) -> Linear {
 fn Analysis.apply_effects(edit self, summary: Summary, arrival: State, call: Expression) {
   var variables = replace(edit @state.variables, Map())
   for _, edit value in variables {
-    value.edit_collections((collection, is_item) => {
+    value.edit_collections((collection, depth) => {
       effect = summary.effect_on(collection.homes)
-      shape = values.unify(collection.item, @as_returned(effect.item, call))
+
+      // Two collections may be stored in each other, so it's the limit on depth that ends this.
+      shape = values.unify(collection.item, @as_returned(effect.item, call), depth)
 
       // The call may know this collection by another name, with a looser limit on its items.
       limits = if effect.item is :nothing { [] } else { arrival.items_at(collection.homes) }
@@ -42,7 +44,7 @@ fn Analysis.apply_effects(edit self, summary: Summary, arrival: State, call: Exp
 
       if effect.may_grow {
         collection.size = @any_size()
-      } else if effect.may_shrink and not is_item {
+      } else if effect.may_shrink and depth == 0 {
         collection.size = @fresh_between(linear.number(0), collection.size)
       }
     })

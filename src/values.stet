@@ -175,17 +175,17 @@ pub fn Value.as_item(self) -> Value {
   }
 }
 
-// Passes every collection in it, outermost first, and whether that's the item of another.
+// Passes every collection in it, outermost first, and how many others it's inside.
 pub fn Value.edit_collections<E>(
   edit self,
-  change: fn(edit Collection, Bool) fails E,
-  is_item: Bool = false,
+  change: fn(edit Collection, Int) fails E,
+  depth: Int = 0,
 ) {
   match edit self {
-    :tuple(parts) => for edit part in parts { part.edit_collections(change, is_item) }
+    :tuple(parts) => for edit part in parts { part.edit_collections(change, depth) }
     :collection(collection) => {
-      change(edit collection, is_item)
-      collection.item.edit_collections(change, true)
+      change(edit collection, depth)
+      collection.item.edit_collections(change, depth + 1)
     }
     :nothing | :number(_, _) | :near(_) | :scalar(_) | :mixed => {}
   }
