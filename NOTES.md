@@ -3,12 +3,19 @@
 ## Open questions about the spec
 - **What is one step?** The spec doesn't say. Arithmetic, and looking up a short key in a set or a
   dict, count as one step here, as in a first course. Huge integers and hash collisions are ignored.
+  So a sum or a product of a list's items may be taken to have a few digits, however many there are.
 - **What are a function's inputs?** Python doesn't say whether a parameter is a list or a number. The
   program works that out from annotations, defaults and use, and prints what it took each one to be.
 - **Should more defaults count?** `frozenset()`, `defaultdict(int)`, `Counter()`, `[0] * 9` and a named
   constant say nothing, since only the defaults that are listed below do. So one may be called a list,
   or a plain dict. `d[k] += 1` can add a key to a `defaultdict` or a `Counter`, so the bound can then
   be too low for the default itself. They could be made unknown, as their annotations are.
+- **Is a small value that's added or repeated a number?** It's taken to be one, so `print(ch * i)` in a
+  loop is O(n), and is really O(n^2) if `ch` is `"*"`. The answer only says that `ch` is "a number, or
+  another small value". It could say "a number" wherever that matters.
+- **What about a parameter whose use doesn't fit its annotation, or that has none?** `n: int` is called
+  a list if the code takes `len(n)`. A bare `tree` is called a set if the code calls `tree.add(x)`, even
+  if a class in the file has that method. Both guesses are printed, and either could be unknown instead.
 - **Should a memoized function get its real bound?** The spec's rules count both sides of the cache
   test, so a hand-written memo gets the exponential bound and a warning. `@cache` is unknown.
 - **Which recurrence is shown when two branches tie?** The first that's found. If one branch makes a
@@ -30,7 +37,8 @@
 
 ## Other rules
 - A parameter is a small value until the code uses it as a collection. Then it's a list, unless its
-  annotation, its default, its methods or a name such as `s`, `text` or `words` says otherwise.
+  annotation, its default, its methods, its use with a string or a name such as `s`, `text` or `words`
+  says otherwise.
 - A default that's written as a list, tuple, set or dict (a comprehension too), or as a call of `list`,
   `tuple`, `set`, `dict` or `deque`, is the same as annotating the parameter with that bare kind.
 - A string default leaves a parameter small until the code uses it as a collection, which includes `+`
@@ -57,7 +65,7 @@
 - `append` is one step on average. `+=` on a string copies it, though CPython sometimes avoids that.
 - A number in an f-string takes a fixed number of characters. `str(n)` has O(log n).
 - A format for `%` or `format` has to be a fixed string. One that takes its width from an argument,
-  as `"%*d"` and `"{:{}}"` do, is unknown wherever it's written.
+  as `"%*d"` and `"{:{}}"` do, is unknown wherever it's written in one piece.
 - `x in range(n)` searches the range if x may not be an int, as with `a / b`, `None` or a string.
   A small input is taken to be an int, unless its annotation allows `float`.
 - Exponents and bases are rounded up to thousandths, so Fibonacci is O(1.619^n).
@@ -66,5 +74,6 @@
 - A nested function is only explained where it's called. A method is named `Class.method`.
 - A method's first parameter is its own object, whatever it's called. The method is unknown if it does
   anything with that but return it.
+- A nested function's defaults are counted on the line of its `def`.
 - A function is unknown if following it takes more than 30 seconds or 1 GiB, if its code nests 100
   deep, or if its calls and blocks together nest 300 deep.

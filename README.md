@@ -46,6 +46,7 @@ line can't be used, and 3 if the output couldn't be written.
 Anything else is unknown, with the line responsible. That includes attributes (so linked lists and
 trees), work on `self`, decorators, generators, `try`, mutual recursion, worklist searches of graphs,
 and work on a recursive result that isn't bounded by the inputs' sizes, such as a list of all subsets.
+So is using a parameter as a collection when it's annotated with another class, such as `Counter`.
 
 A bound can be loose. A memo's savings aren't counted, Euclid's algorithm is O(b), a sieve is O(n^2),
 and a function that halves on one branch and subtracts 1 on the other is O(n).
@@ -71,6 +72,8 @@ and the function is then unknown.
   the master theorem, chains, partitions, branching calls and n!. A solution is never below the work
   of one call. It's exponential if there are two calls or more, unless they all divide the input or
   they share it out.
+  - That solution can be loose. A call on a fraction of n is solved as a call on n - 1 if another call
+    subtracts, or if a loop repeats it n times.
   - Where the calls take unlike fractions, as in T(n/3) + T(2n/3), floats find the exponent, and that's
     only tested.
   - That the standard solutions are true of their recurrences is only tested. So are forming the
