@@ -83,3 +83,17 @@ test "a recurrence that's too steep to write down doesn't cost the other functio
   expect main() == 1
   expect Stdout.out.starts_with("plan: unknown\n") and Stdout.out.contains("one: O(1)\n")
 }
+
+test "a bound is printed with all that it assumes" {
+  Fs.files["triangle.py"] = concat(["def triangle(ch, n):\n  for i in range(n): print(ch * i)\n"])
+  Env.arguments = ["triangle.py"]
+  expect main() == 0
+  expect Stdout.out.ends_with("""
+
+    These are upper bounds for the worst case. They assume that numbers which steer the code are
+    whole, that no two inputs share an object, and that arithmetic and hashing take one step.
+    A small value that's added or multiplied is taken to be a number. If it's a string, annotate it.
+    A sum or a product of a collection's items is taken to have few digits.
+
+    """)
+}

@@ -253,3 +253,22 @@ test "a string default that's only passed along is small" {
 
     """
 }
+
+test "a small value that's repeated is taken to be a number" {
+  source = """
+    def triangle(ch, n):
+        for i in range(n):
+            print(ch * i)
+    """
+  expect whole_report(source) == """
+    triangle: O(n)
+      `ch`, `n` are numbers, or other small values.
+
+      line  cost
+         2  O(n)  for i in range(n):
+                    # Each trip takes one item from `range(n)`, so there are O(n) trips.
+         3  O(1)    print(ch * i)
+                    # The body's cost is multiplied: O(n) trips × O(1) = O(n).
+
+    """
+}
