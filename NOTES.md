@@ -1,18 +1,10 @@
 # Notes
 
 ## Open questions about the spec
-- **What is one step?** The spec doesn't say. Arithmetic, and looking up a short key in a set or a
-  dict, count as one step here, as in a first course. Huge integers and hash collisions are ignored.
-  So a sum or a product of a list's items may be taken to have a few digits, however many there are.
-- **What are a function's inputs?** Python doesn't say whether a parameter is a list or a number. The
-  program works that out from annotations, defaults and use, and prints what it took each one to be.
 - **Should more defaults count?** `frozenset()`, `defaultdict(int)`, `Counter()`, `[0] * 9` and a named
   constant say nothing, since only the defaults that are listed below do. So one may be called a list,
   or a plain dict. `d[k] += 1` can add a key to a `defaultdict` or a `Counter`, so the bound can then
   be too low for the default itself. They could be made unknown, as their annotations are.
-- **Is a small value that's added or repeated a number?** It's taken to be one, so `print(ch * i)` in a
-  loop is O(n), and is really O(n^2) if `ch` is `"*"`. The answer only says that `ch` is "a number, or
-  another small value". It could say "a number" wherever that matters.
 - **What about a parameter whose use doesn't fit its annotation, or that has none?** `n: int` is called
   a list if the code takes `len(n)`. A bare `tree` is called a set if the code calls `tree.add(x)`, even
   if a class in the file has that method. Both guesses are printed, and either could be unknown instead.
@@ -36,6 +28,9 @@
    shows another.
 
 ## Other rules
+- Arithmetic, and looking up a short key in a set or a dict, count as one step, as in a first course.
+  Huge integers and hash collisions are ignored.
+- What each input is comes from its annotation, its default and its use, and is printed with the bound.
 - A parameter is a small value until the code uses it as a collection. Then it's a list, unless its
   annotation, its default, its methods, its use with a string or a name such as `s`, `text` or `words`
   says otherwise.

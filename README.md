@@ -51,6 +51,12 @@ So is using a parameter as a collection when it's annotated with another class, 
 A bound can be loose. A memo's savings aren't counted, Euclid's algorithm is O(b), a sieve is O(n^2),
 and a function that halves on one branch and subtracts 1 on the other is O(n).
 
+A bound only holds under the assumptions that are printed with it. The code doesn't show whether a small
+value is a number or a string, so one that's added or multiplied is taken to be a number.
+`print(ch * i)` in a loop is O(n), though it's quadratic if `ch` is `"*"`. Write `ch: str` to have that
+counted. A sum or a product of a collection's items is taken to have few digits, so the cost of working
+on a huge one is missed.
+
 ## What's proved, and what's tested
 That a function never outgrows its bound is tested, and not proved. The proofs cover the arithmetic on
 costs. They say what each step gives when it gives an answer. One whose exponents overflow gives none,

@@ -260,3 +260,8 @@ test "no collection that a string is searched for, or built from, is called a li
   expect explained("def f(s: str, p): return {each("len(p), {use}", "{use}, len(p)")}")
     .contains("`p` is a string")
 }
+
+test "annotating a small string, as the closing paragraph advises, gets its copies counted" {
+  (annotation, expected) = each(("", "O(n)"), (": str", "O(m * n^2)"))
+  expect bound("def f(ch{annotation}, n):\n  for i in range(n): print(ch * i)") == expected
+}

@@ -12,6 +12,8 @@ const min_remark_width = 60
 pub const cost_model = """
   These are upper bounds for the worst case. They assume that numbers which steer the code are
   whole, that no two inputs share an object, and that arithmetic and hashing take one step.
+  A small value that's added or multiplied is taken to be a number. If it's a string, annotate it.
+  A sum or a product of a collection's items is taken to have few digits.
 
   """
 
