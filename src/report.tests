@@ -272,3 +272,54 @@ test "a small value that's repeated is taken to be a number" {
 
     """
 }
+
+test "a set that's put in place of None is the default" {
+  source = """
+    def repeats(xs, seen=None):
+        if seen is None:
+            seen = set()
+        for x in xs:
+            if x in seen:
+                return True
+            seen.add(x)
+        return False
+    """
+  expect whole_report(source) == """
+    repeats: O(n)
+      `xs` is a list of n small items. `seen` is a set of m small items.
+
+      line  cost
+         2  O(1)  if seen is None:
+         3  O(1)    seen = set()
+         4  O(n)  for x in xs:
+                    # Each trip takes one item from `xs`, so there are O(n) trips.
+         5  O(1)    if x in seen:
+         6  O(1)      return True
+         7  O(1)    seen.add(x)
+                    # The body's cost is multiplied: O(n) trips × O(1) = O(n).
+         8  O(1)  return False
+
+    """
+}
+
+test "so is a list that follows `or`" {
+  source = """
+    def show(n, path=None):
+        path = path or []
+        for i in range(n):
+            print(path)
+    """
+  expect whole_report(source) == """
+    show: O(n * m)
+      `path` is a list of m small items. `n` is a number, or another small value.
+
+      line  cost
+         2  O(1)      path = path or []
+         3  O(n * m)  for i in range(n):
+                        # Each trip takes one item from `range(n)`, so there are O(n) trips.
+         4  O(m)        print(path)
+                          # `print(path)` writes out every item: O(m).
+                        # The body's cost is multiplied: O(n) trips × O(m) = O(n * m).
+
+    """
+}
