@@ -96,6 +96,72 @@ test "any other default says nothing" {
   expect answer("={each("None", "0", "1.5", "make()", "(x for x in 'a')")}", use) == answer("", use)
 }
 
+// Each puts VALUE in place of a missing `p`.
+const fallbacks: List<Text> = [
+  "if p is None: p = VALUE",
+  "if p == None: p = VALUE",
+  "if not p: p = VALUE",
+  "if p is None: q = 0; p: object = VALUE",
+  "if p is None: q, p = [], VALUE",
+  "if n < 0: return\n  elif p is None: q = p = VALUE",
+  "p = p or VALUE",
+  "q, p = 0, p or VALUE",
+  "p = VALUE if p is None else p",
+  "p = p if p is not None else VALUE",
+]
+
+fn fallback(value: Str) -> Text { any_of(fallbacks).replace("VALUE", value) }
+
+test "what's put in place of a missing parameter gives the same answer as that default" {
+  value = each("[]", "(1, 2)", "set()", "\{}", "collections.deque()", "''", "0")
+  body = "{fallback(value)}\n  {any_use()}"
+  expect answer("=None", body) == answer("={value}", body)
+}
+
+test "only the first such value counts, and an annotation comes before it" {
+  (declared, first, plain) =
+    each(("=None", "set()", ": set"), ("=None", "0", ""), (": tuple = None", "set()", ": tuple"))
+  body = "{fallback(first)}\n  {fallback("\{}")}"
+  expect answer(declared, body) == answer(plain, body)
+}
+
+test "it only counts if the parameter defaults to None" {
+  (declared, plain) = each(("", ": object"), ("=0", ": object"), ("=()", ": tuple"))
+  body = fallback("set()")
+  expect answer(declared, body) == answer(plain, body)
+  expect not answer(declared, body).contains("`p` is a set")
+}
+
+test "any other assignment says nothing" {
+  line = each(
+    "p = set(p)",
+    "p = set()",
+    "if p: p = set()",
+    "if p is not None: p = set()",
+    "if p is None: q = set()",
+    "if xs is None: p = set()",
+    "if p is None and n: p = set()",
+    "if p is None: pass\n  else: p = set()",
+    "if p is None:\n    if n: p = set()",
+    "q = p or set()",
+    "p = n or set()",
+    "p = p and set()",
+    "p = p if p is None else set()",
+    "p = set() if p is not None else p",
+    "p = set() if p is None else n",
+    "def g(p=None): p = p or set()",
+  )
+  body = "{line}\n  {any_use()}"
+  expect answer("=None", body) == answer("", body)
+}
+
+test "a call in place of a missing parameter means what it does inside the function" {
+  expect explained("def f(p=None):\n  from collections import deque as dq\n  p = p or dq()")
+    .contains("`p` is a deque")
+  expect explained("def f(p=None):\n  def set(): return 0\n  p = p or set()")
+    .contains("`p` is a number")
+}
+
 test "a call in a default means what it does outside the function" {
   expect explained("def f(set=set()): pass").contains("`set` is a set")
   expect explained("from collections import deque as dq\ndef f(p=dq()): pass").contains("a deque")
