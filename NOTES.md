@@ -36,6 +36,9 @@
   says otherwise.
 - A default that's written as a list, tuple, set or dict (a comprehension too), or as a call of `list`,
   `tuple`, `set`, `dict` or `deque`, is the same as annotating the parameter with that bare kind.
+- If a default is `None`, the first value that the function puts in place of a missing one counts as the
+  default. That's an assignment directly under `if p is None:`, `if p == None:` or `if not p:`, or
+  `p = p or …`, `p = … if p is None else p` or `p = p if p is not None else …`. No other says anything.
 - A string default leaves a parameter small until the code uses it as a collection, which includes `+`
   and `*`. Then it's a string.
 - An annotation names its collection even if it's in quotes or allows None, as `Optional[set]` does.

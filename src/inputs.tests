@@ -119,8 +119,12 @@ test "what's put in place of a missing parameter gives the same answer as that d
 }
 
 test "only the first such value counts, and an annotation comes before it" {
-  (declared, first, plain) =
-    each(("=None", "set()", ": set"), ("=None", "0", ""), (": tuple = None", "set()", ": tuple"))
+  (declared, first, plain) = each(
+    ("=None", "set()", ": set"),
+    ("=None", "0", ""),
+    ("=None", "n or 0", ""),
+    (": tuple = None", "set()", ": tuple"),
+  )
   body = "{fallback(first)}\n  {fallback("\{}")}"
   expect answer(declared, body) == answer(plain, body)
 }

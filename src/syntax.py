@@ -6,6 +6,7 @@ import builtins
 import itertools
 import re
 import warnings
+from collections import ChainMap
 from importlib.util import decode_source
 
 from stet import (Action, Arguments, Comprehension, Declared, Expression, Form, Function, Header, Kind,
@@ -76,6 +77,10 @@ def is_fixed(node):
     """Whether it's made only of literals that nothing can change."""
     fixed = (ast.Constant, ast.BinOp, ast.UnaryOp, ast.Tuple, ast.operator, ast.unaryop, ast.Load)
     return all(isinstance(part, fixed) for part in ast.walk(node))
+
+
+def is_none(node):
+    return isinstance(node, ast.Constant) and node.value is None
 
 
 def is_type(node):
@@ -149,7 +154,7 @@ def alternatives(annotation, name_of):
             pending += [node.left, node.right]
         elif name in ("optional", "union"):
             pending += parts
-        elif not (isinstance(node, ast.Constant) and node.value is None):
+        elif not is_none(node):
             yield name, parts
 
 
@@ -177,7 +182,7 @@ def annotated(node, name_of, path=()):
 
 
 def default_kind(node, names):
-    """Returns the collection that a default is written as, if any. `names` are bound around the function."""
+    """Returns the collection that a default is written as, if any. `names` are bound around it."""
     match node:
         case ast.Constant(str()) | ast.JoinedStr():
             return Kind.text
@@ -191,6 +196,41 @@ def default_kind(node, names):
             return CONSTRUCTORS.get(names.get(name, name))
         case ast.Call(ast.Attribute(ast.Name(module), member)):
             return CONSTRUCTORS.get(f"{names.get(module, module)}.{member}")
+
+
+def assignments(node):
+    """Yields each name that a statement assigns to, with the expression that it gets."""
+    if not isinstance(node, (ast.Assign, ast.AnnAssign)) or not node.value:
+        return
+    pairs = [(target, node.value) for target in getattr(node, "targets", None) or [node.target]]
+    for pair in pairs:
+        match pair:
+            case ast.Name(name), value:
+                yield name, value
+            case ast.Tuple(targets), ast.Tuple(values):
+                pairs += zip(targets, values)
+
+
+def fallbacks(node):
+    """Yields each name that a statement gives a value if it's missing, with that value."""
+    match node:
+        case ast.If(ast.Compare(ast.Name(tested), [ast.Is() | ast.Eq()], [ast.Constant(None)])
+                    | ast.UnaryOp(ast.Not(), ast.Name(tested)), body):
+            yield from ((name, value) for line in body for name, value in assignments(line) if name == tested)
+    for name, value in assignments(node):
+        match value:
+            case ast.BoolOp(ast.Or(), [ast.Name(kept), other, *more]) if kept == name:
+                yield name, value if more else other
+            case (ast.IfExp(ast.Compare(ast.Name(tested), [ast.Is()], [ast.Constant(None)]), other, ast.Name(kept))
+                  | ast.IfExp(ast.Compare(ast.Name(tested), [ast.IsNot()], [ast.Constant(None)]), ast.Name(kept), other)
+                  ) if tested == kept == name:
+                yield name, other
+
+
+def first_fallbacks(body):
+    """Returns the first value that a function puts in place of each missing name."""
+    found = [pair for node in own_nodes(body) for pair in fallbacks(node)]
+    return dict(sorted(found, key=lambda pair: (pair[1].lineno, pair[1].col_offset), reverse=True))
 
 
 class Scope:
@@ -254,12 +294,19 @@ class Translator:
     def function(self, node, name, is_nested, scope, scope_id):
         positional = node.args.posonlyargs + node.args.args
         defaults = [None] * (len(positional) - len(node.args.defaults)) + node.args.defaults
+        replacements = first_fallbacks(node.body)
+
+        def shown_by(default, name):
+            if is_none(default):
+                return default_kind(replacements.get(name), ChainMap(scope.names, scope.outer.names))
+            return default_kind(default, scope.outer.names)
+
         parameters = [
             Parameter(
                 Variable(scope_id, parameter.arg),
                 default and self.expression(default, scope, self.default),
                 list(annotated(parameter.annotation, lambda part: type_name(part, scope.outer.names, self.classes))),
-                default_kind(default, scope.outer.names),
+                shown_by(default, parameter.arg),
             )
             for parameter, default in zip(positional + node.args.kwonlyargs, defaults + node.args.kw_defaults)
         ]
