@@ -323,3 +323,38 @@ test "so is a list that follows `or`" {
 
     """
 }
+
+test "a Counter default isn't taken for a list" {
+  source = """
+    from collections import Counter
+
+    def tally(xs, counts=Counter()):
+        for x in xs:
+            counts[x] += 1
+        return sorted(counts)
+    """
+  expect whole_report(source) == """
+    tally: unknown
+      line 5: counts[x] += 1
+      There's no answer because the default of `counts` names a class whose costs aren't known.
+
+    """
+}
+
+test "a frozenset default is a set" {
+  source = """
+    def kept(xs, stop=frozenset()):
+        return [x for x in xs if x not in stop]
+    """
+  expect whole_report(source) == """
+    kept: O(n)
+      `xs` is a list of n small items. `stop` is a set of m small items.
+
+      line  cost
+         2  O(n)  return [x for x in xs if x not in stop]
+                    # `[x for x in xs if x not in stop]` is a loop.
+                    # Each trip takes one item from `xs`, so there are O(n) trips.
+                    # The body's cost is multiplied: O(n) trips × O(1) = O(n).
+
+    """
+}
