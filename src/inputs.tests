@@ -60,8 +60,12 @@ test "a default that's a collection gives the same answer as that annotation" {
     ("tuple('ab')", "tuple"),
     ("\{1}", "set"),
     ("set()", "set"),
+    ("set[int]()", "set"),
+    ("frozenset('ab')", "set"),
     ("\{}", "dict"),
     ("dict(a=1)", "dict"),
+    ("OrderedDict()", "dict"),
+    ("collections.OrderedDict(a=1)", "dict"),
     ("deque()", "deque"),
     ("collections.deque([1])", "deque"),
   )
@@ -83,7 +87,7 @@ test "a string default is small until it's used as a collection, and then it's a
 test "an annotation that names a collection comes before the default" {
   annotation = each(": list", ": set[str]", ": str")
   use = any_use()
-  expect answer("{annotation} = {each("\{}", "'a'")}", use) == answer(annotation, use)
+  expect answer("{annotation} = {each("\{}", "'a'", "Counter()")}", use) == answer(annotation, use)
 }
 
 test "any other annotation leaves it to the default" {
@@ -113,7 +117,7 @@ const fallbacks: List<Text> = [
 fn fallback(value: Str) -> Text { any_of(fallbacks).replace("VALUE", value) }
 
 test "what's put in place of a missing parameter gives the same answer as that default" {
-  value = each("[]", "(1, 2)", "set()", "\{}", "collections.deque()", "''", "0")
+  value = each("[]", "(1, 2)", "set()", "\{}", "collections.deque()", "''", "0", "range(3)")
   body = "{fallback(value)}\n  {any_use()}"
   expect answer("=None", body) == answer("={value}", body)
 }
@@ -268,6 +272,8 @@ const other_classes = """
   from collections import Counter as Tally
   class Tree: pass
   class Deque: pass
+  class Graph:
+    class Edge: pass
   """
 
 fn other_class() -> Text {
@@ -296,6 +302,44 @@ test "nor are items of that class" {
 test "until then, it's a small value like any other" {
   use = any_of(small_uses)
   expect with_other_classes(": {other_class()}", use) == with_other_classes("", use)
+}
+
+// Each is a class, and a call that makes one.
+fn other_class_call() -> (Text, Text) {
+  each(
+    ("Counter", "Counter()"),
+    ("Counter", "collections.Counter('ab')"),
+    ("Tally", "Tally()"),
+    ("defaultdict", "defaultdict(list)"),
+    ("defaultdict", "defaultdict[int, int](int)"),
+    ("ChainMap", "ChainMap(\{})"),
+    ("bytes", "bytes(3)"),
+    ("bytearray", "bytearray()"),
+    ("range", "range(9)"),
+    ("Tree", "Tree()"),
+    ("Deque", "Deque([])"),
+    ("Graph.Edge", "Graph.Edge()"),
+  )
+}
+
+test "a default that calls such a class gives the same answer as that annotation" {
+  (name, call) = other_class_call()
+  use = any_use()
+  expect with_other_classes("{each("", ": object")} = {call}", use)
+    == with_other_classes(": {name}", use).replace("the annotation of", "the default of")
+}
+
+test "a default that calls a function, or a class from elsewhere, says nothing" {
+  call = each("np.zeros(3)", "Queue()", "Tree.empty()", "counter()", "helper([])")
+  use = any_use()
+  expect with_other_classes("={call}", use) == with_other_classes("", use)
+}
+
+test "a class or a function in the file comes before the standard one of that name" {
+  source = "def f(p=NAME()): return len(p)\n"
+  expect bound("{source}class NAME: pass".replace("NAME", each("list", "deque")))
+    == "unknown at line 1"
+  expect bound("{source}def NAME(): pass".replace("NAME", each("range", "Counter"))) == "O(1)"
 }
 
 test "a list's length isn't given the name of another parameter" {
