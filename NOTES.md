@@ -1,10 +1,9 @@
 # Notes
 
 ## Open questions about the spec
-- **Should more defaults count?** `frozenset()`, `defaultdict(int)`, `Counter()`, `[0] * 9` and a named
-  constant say nothing, since only the defaults that are listed below do. So one may be called a list,
-  or a plain dict. `d[k] += 1` can add a key to a `defaultdict` or a `Counter`, so the bound can then
-  be too low for the default itself. They could be made unknown, as their annotations are.
+- **Should more defaults count?** `0`, `b""`, `[0] * 9`, a named constant and a class that's imported
+  from elsewhere, such as `Queue()`, say nothing, as the ticket has it. So one is called a list if it's
+  used as one. Nor does `p = p if p else []`, which isn't among the ticket's forms.
 - **What about a parameter whose use doesn't fit its annotation, or that has none?** `n: int` is called
   a list if the code takes `len(n)`. A bare `tree` is called a set if the code calls `tree.add(x)`, even
   if a class in the file has that method. Both guesses are printed, and either could be unknown instead.
@@ -35,7 +34,8 @@
   annotation, its default, its methods, its use with a string or a name such as `s`, `text` or `words`
   says otherwise.
 - A default that's written as a list, tuple, set or dict (a comprehension too), or as a call of `list`,
-  `tuple`, `set`, `dict` or `deque`, is the same as annotating the parameter with that bare kind.
+  `tuple`, `set`, `frozenset`, `dict`, `OrderedDict` or `deque`, is the same as annotating the
+  parameter with that bare kind.
 - If a default is `None`, the first value that the function puts in place of a missing one counts as the
   default. That's an assignment directly under `if p is None:`, `if p == None:` or `if not p:`, or
   `p = p or …`, `p = … if p is None else p` or `p = p if p is not None else …`. No other says anything.
@@ -46,6 +46,7 @@
 - A parameter or an item that's annotated with any other class is small, and the function is unknown
   if it's used as a collection. That means a class in the file, one that's imported from outside
   `typing` and `collections`, or `Counter`, `defaultdict`, `ChainMap`, `bytes`, `bytearray` or `range`.
+  A default that calls one of those six, or a class in the file, does the same.
 - An annotation that names a collection or such a class comes before the default, and any other
   default says nothing. A helper works on what its caller passes, whatever its own annotations and
   defaults are.

@@ -3,9 +3,8 @@ part of analysis
 
 // Starts the analysis again if this changes what any of the inputs is taken to be.
 fn Analysis.learn(edit self, origins: [Input], evidence: Evidence) {
-  if origins.first_where(input => @setup.objects.has(input)) is some(object) {
-    reason = "the annotation of `{object.parameter}` names a class whose costs aren't known"
-    fail Unknown { line: @line, reason }
+  for input in origins {
+    if @setup.refusals.get(input) is some(reason) { fail Unknown { line: @line, reason } }
   }
 
   if @setup.learn(origins, evidence) { fail StartAgain { setup: @setup } }

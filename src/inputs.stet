@@ -37,9 +37,13 @@ pub data Setup {
   evidence: Map<Input, Evidence> = Map(),
   splits_words: Bool = false,
   premises: List<Premise> = [],
-  floats: List<Input> = [],   // These aren't taken to be whole.
+  floats: List<Input> = [],  // These aren't taken to be whole.
   strings: List<Input> = [],  // These are strings, if they turn out to be collections at all.
-  objects: List<Input> = [],  // These belong to some other class, so they can't turn out to be.
+  refusals: Map<Input, Text> = Map(),  // Why each of these can't turn out to be one.
+}
+
+fn names_a_class(what: Str, input: Input) -> Text {
+  "the {what} of `{input.parameter}` names a class whose costs aren't known"
 }
 
 pub fn Setup.new(function: Function) -> Setup {
@@ -50,13 +54,17 @@ pub fn Setup.new(function: Function) -> Setup {
       match declared {
         :collection(kind) => setup.evidence[input] = :shows(kind)
         :float => setup.floats.push(input)
-        :other_class => setup.objects.push(input)
+        :other_class => setup.refusals[input] = names_a_class("annotation", input)
       }
     }
 
-    if parameter.annotated.all(pair => pair.1 is :float) and parameter.default_kind is some(kind) {
-      input = Input { parameter: parameter.variable.name }
-      if kind is :text { setup.strings.push(input) } else { setup.evidence[input] = :shows(kind) }
+    if parameter.annotated.any(pair => pair.1 is not :float) { continue }
+    input = Input { parameter: parameter.variable.name }
+    match parameter.default_shows {
+      some(:collection(:text)) => setup.strings.push(input)
+      some(:collection(kind)) => setup.evidence[input] = :shows(kind)
+      some(:other_class) => setup.refusals[input] = names_a_class("default", input)
+      else => {}
     }
   }
 

@@ -39,11 +39,12 @@ ANNOTATIONS = {
     "frozenset": Kind.set, "dict": Kind.dict, "mapping": Kind.dict, "deque": Kind.deque,
     "abstractset": Kind.set, "mutableset": Kind.set, "mutablemapping": Kind.dict, "ordereddict": Kind.dict,
 }
-OTHER_CLASSES = {"counter", "defaultdict", "chainmap", "bytes", "bytearray", "range"}
+OTHER_CLASSES = {"Counter", "defaultdict", "ChainMap", "bytes", "bytearray", "range"}
 TYPE_MODULES = {"builtins", "collections", "typing", "typing_extensions"}
 CONSTRUCTORS = {
-    "list": Kind.list, "tuple": Kind.tuple, "set": Kind.set, "dict": Kind.dict, "deque": Kind.deque,
-    "collections.deque": Kind.deque,
+    "list": Kind.list, "tuple": Kind.tuple, "set": Kind.set, "frozenset": Kind.set, "dict": Kind.dict,
+    "deque": Kind.deque, "collections.deque": Kind.deque,
+    "OrderedDict": Kind.dict, "collections.OrderedDict": Kind.dict, "typing.OrderedDict": Kind.dict,
 }
 DESCRIPTIONS = {
     ast.Try: "`try`", ast.TryStar: "`try`", ast.With: "`with`", ast.Match: "`match`",
@@ -161,7 +162,7 @@ def alternatives(annotation, name_of):
 def annotated(node, name_of, path=()):
     """Yields what an annotation such as `list[str]` declares, each with the path to it."""
     types = list(alternatives(node, name_of))
-    if any(name is None or name in OTHER_CLASSES for name, _ in types):
+    if any(name is None or name in map(str.lower, OTHER_CLASSES) for name, _ in types):
         yield list(path), Declared.other_class
         return
     kinds = {ANNOTATIONS.get(name) for name, _ in types}
@@ -181,21 +182,36 @@ def annotated(node, name_of, path=()):
         yield from annotated(parts[0], name_of, (*path, Part.item))
 
 
-def default_kind(node, names):
-    """Returns the collection that a default is written as, if any. `names` are bound around it."""
-    match node:
+def constructed(function, names, classes):
+    """Returns what a call of `function` is known to make, if anything."""
+    match function:
+        case ast.Name(name):
+            meaning = names.get(name, name)
+        case ast.Attribute(owner, name):
+            module = getattr(owner, "id", None)
+            meaning = f"{names.get(module, module)}.{name}"
+        case _:
+            return None
+    if meaning in CONSTRUCTORS:
+        return Declared.collection(CONSTRUCTORS[meaning])
+    if isinstance(meaning, str | None):  # It's None for a class in the file.
+        name = (meaning or name).split(".")[-1]
+        return Declared.other_class if name in OTHER_CLASSES or name in classes else None
+
+
+def shown_by(default, names, classes):
+    """Returns what a default is written as, if that says anything. `names` are bound around it."""
+    match default:
         case ast.Constant(str()) | ast.JoinedStr():
-            return Kind.text
+            return Declared.collection(Kind.text)
         case ast.List() | ast.Tuple() | ast.Set():
-            return DISPLAYS[type(node)]
+            return Declared.collection(DISPLAYS[type(default)])
         case ast.Dict():
-            return Kind.dict
+            return Declared.collection(Kind.dict)
         case ast.ListComp() | ast.SetComp() | ast.DictComp():
-            return COMPREHENSIONS[type(node)]
-        case ast.Call(ast.Name(name)):
-            return CONSTRUCTORS.get(names.get(name, name))
-        case ast.Call(ast.Attribute(ast.Name(module), member)):
-            return CONSTRUCTORS.get(f"{names.get(module, module)}.{member}")
+            return Declared.collection(COMPREHENSIONS[type(default)])
+        case ast.Call(ast.Subscript(function) | function):
+            return constructed(function, names, classes)
 
 
 def assignments(node):
@@ -296,17 +312,17 @@ class Translator:
         defaults = [None] * (len(positional) - len(node.args.defaults)) + node.args.defaults
         replacements = first_fallbacks(node.body)
 
-        def shown_by(default, name):
+        def default_shows(default, name):
             if is_none(default):
-                return default_kind(replacements.get(name), ChainMap(scope.names, scope.outer.names))
-            return default_kind(default, scope.outer.names)
+                return shown_by(replacements.get(name), ChainMap(scope.names, scope.outer.names), self.classes)
+            return shown_by(default, scope.outer.names, self.classes)
 
         parameters = [
             Parameter(
                 Variable(scope_id, parameter.arg),
                 default and self.expression(default, scope, self.default),
                 list(annotated(parameter.annotation, lambda part: type_name(part, scope.outer.names, self.classes))),
-                shown_by(default, parameter.arg),
+                default_shows(default, parameter.arg),
             )
             for parameter, default in zip(positional + node.args.kwonlyargs, defaults + node.args.kw_defaults)
         ]

@@ -21,7 +21,7 @@ pub data Parameter {
   variable: Variable,
   default: Expression?,
   annotated: List<(List<Part>, Declared)>,  // What its annotation says of it and of its items.
-  default_kind: Kind?,                      // The collection that its default is written as.
+  default_shows: Declared?,  // What its default, or what replaces None, is written as.
 }
 
 // Any other class, such as a Counter or the student's own, has costs that aren't known.
