@@ -358,3 +358,16 @@ test "a frozenset default is a set" {
 
     """
 }
+
+test "an int isn't taken for a list" {
+  source = """
+    def digits(n: int):
+        return len(n)
+    """
+  expect whole_report(source) == """
+    digits: unknown
+      line 2: return len(n)
+      There's no answer because `n` is annotated as a number.
+
+    """
+}
