@@ -217,7 +217,7 @@ test "an annotation shows its collection however it's written" {
 }
 
 test "an annotation that doesn't show one collection says nothing" {
-  written = each("Optional[int]", "set | list", "Union[int, set]", "None", "'not Python'", "'Node'")
+  written = each("set | list", "Union[int, set]", "None", "'not Python'", "'Node'")
   use = any_use()
   expect answer(": {written}", use) == answer("", use)
 }
@@ -378,4 +378,20 @@ test "no collection that a string is searched for, or built from, is called a li
 test "annotating a small string, as the closing paragraph advises, gets its copies counted" {
   (annotation, expected) = each(("", "O(n)"), (": str", "O(m * n^2)"))
   expect bound("def f(ch{annotation}, n):\n  for i in range(n): print(ch * i)") == expected
+}
+
+fn number_type() -> Text {
+  name = each("int", "float", "bool", "int | float")
+  each(name, "'{name}'", "Optional[{name}]")
+}
+
+test "a parameter that's annotated as a number is never taken for a collection" {
+  declared = ": {number_type()}{each("", " = []", " = 'a'", " = Counter()")}"
+  text = answer(declared, any_of(collection_uses))
+  expect text.starts_with("f: unknown") and text.ends_with("`p` is annotated as a number.\n")
+}
+
+test "until then, it's a number, whatever its default is" {
+  (annotation, use) = (number_type(), any_of(small_uses + ["return p * n", "return p + p"]))
+  expect answer(": {annotation} = {each("0", "[]", "'a'")}", use) == answer("", use)
 }
