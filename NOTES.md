@@ -4,11 +4,9 @@
 - **Should more defaults count?** `0`, `b""`, `[0] * 9`, a named constant and a class that's imported
   from elsewhere, such as `Queue()`, say nothing, as the ticket has it. So one is called a list if it's
   used as one. Nor does `p = p if p else []`, which isn't among the ticket's forms.
-- **What about a parameter whose use doesn't fit its annotation, or that has none?** `n: int` is called
-  a list if the code takes `len(n)`. A bare `tree` is called a set if the code calls `tree.add(x)`, even
-  if a class in the file has that method. Both guesses are printed, and either could be unknown instead.
-- **Should a memoized function get its real bound?** The spec's rules count both sides of the cache
-  test, so a hand-written memo gets the exponential bound and a warning. `@cache` is unknown.
+- **What is annotated "just" `int`, `float` or `bool`?** It's taken to mean that only those, or None, are
+  allowed, so `Optional[int]` and `int | float` count. `int | list` doesn't, and nor do the items of a
+  `list[int]`, which are still called lists if they're used as lists.
 - **Which recurrence is shown when two branches tie?** The first that's found. If one branch makes a
   single call and another shares out the input, that may be `T(n) = T(n - 1) + O(n)`, and the lines
   then have no subscripts. Showing the one that shares would be clearer.
@@ -24,7 +22,7 @@
 7. If I solve the recurrence that I'm shown, with the limits stated beside it, it never grows faster
    than the solution that I'm shown.
 8. I'm never told that a parameter is one kind of collection when its annotation, or else its default,
-   shows another.
+   shows something else.
 
 ## Other rules
 - Arithmetic, and looking up a short key in a set or a dict, count as one step, as in a first course.
@@ -32,7 +30,7 @@
 - What each input is comes from its annotation, its default and its use, and is printed with the bound.
 - A parameter is a small value until the code uses it as a collection. Then it's a list, unless its
   annotation, its default, its methods, its use with a string or a name such as `s`, `text` or `words`
-  says otherwise.
+  says otherwise. So a bare `tree.add(x)` makes `tree` a set, even if a class in the file has that method.
 - A default that's written as a list, tuple, set or dict (a comprehension too), or as a call of `list`,
   `tuple`, `set`, `frozenset`, `dict`, `OrderedDict` or `deque`, is the same as annotating the
   parameter with that bare kind.
@@ -47,9 +45,11 @@
   if it's used as a collection. That means a class in the file, one that's imported from outside
   `typing` and `collections`, or `Counter`, `defaultdict`, `ChainMap`, `bytes`, `bytearray` or `range`.
   A default that calls one of those six, or a class in the file, does the same.
-- An annotation that names a collection or such a class comes before the default, and any other
-  default says nothing. A helper works on what its caller passes, whatever its own annotations and
-  defaults are.
+- A parameter that's annotated just `int`, `float` or `bool` makes the function unknown where it's used
+  as a collection.
+- An annotation that names a collection, a number or such a class comes before the default, and any
+  other default says nothing. A helper works on what its caller passes, whatever its own annotations
+  and defaults are.
 - A bound treats every parameter as an input, even one with a default. A number stands for its
   absolute value.
 - If a function only ends for some inputs, as when its base case is `n == 0`, it gets a bound with an
@@ -60,6 +60,8 @@
   numbering goes on through any other branch whose calls share out the input.
 - A remark after that recurrence gives the limits on its calls: each is less than n, and n₁ + n₂ ≤ n,
   or ≤ n + 1 if the parts may add up to 1 more.
+- A memo's savings aren't counted. A hand-written one gets the exponential bound and a warning, and
+  `@cache` is unknown.
 - A side of a branch that can never run costs nothing, and is pointed out.
 - `append` is one step on average. `+=` on a string copies it, though CPython sometimes avoids that.
 - A number in an f-string takes a fixed number of characters. `str(n)` has O(log n).

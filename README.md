@@ -47,8 +47,8 @@ line can't be used, and 3 if the output couldn't be written.
 Anything else is unknown, with the line responsible. That includes attributes (so linked lists and
 trees), work on `self`, decorators, generators, `try`, mutual recursion, worklist searches of graphs,
 and work on a recursive result that isn't bounded by the inputs' sizes, such as a list of all subsets.
-So is using a parameter as a collection when it's annotated with another class, such as `Counter`, or
-has a default such as `Counter()`.
+So is using a parameter as a collection when it's annotated as a number or with another class, such as
+`Counter`, or has a default such as `Counter()`.
 
 A bound can be loose. A memo's savings aren't counted, Euclid's algorithm is O(b), a sieve is O(n^2),
 and a function that halves on one branch and subtracts 1 on the other is O(n).

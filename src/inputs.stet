@@ -53,6 +53,7 @@ pub fn Setup.new(function: Function) -> Setup {
       input = Input { parameter: parameter.variable.name, path }
       match declared {
         :collection(kind) => setup.evidence[input] = :shows(kind)
+        :number => setup.refusals[input] = "`{input.parameter}` is annotated as a number"
         :float => setup.floats.push(input)
         :other_class => setup.refusals[input] = names_a_class("annotation", input)
       }

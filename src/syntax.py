@@ -40,6 +40,7 @@ ANNOTATIONS = {
     "abstractset": Kind.set, "mutableset": Kind.set, "mutablemapping": Kind.dict, "ordereddict": Kind.dict,
 }
 OTHER_CLASSES = {"Counter", "defaultdict", "ChainMap", "bytes", "bytearray", "range"}
+NUMBERS = {"int", "float", "bool"}
 TYPE_MODULES = {"builtins", "collections", "typing", "typing_extensions"}
 CONSTRUCTORS = {
     "list": Kind.list, "tuple": Kind.tuple, "set": Kind.set, "frozenset": Kind.set, "dict": Kind.dict,
@@ -166,6 +167,8 @@ def annotated(node, name_of, path=()):
         yield list(path), Declared.other_class
         return
     kinds = {ANNOTATIONS.get(name) for name, _ in types}
+    if types and not path and all(name in NUMBERS for name, _ in types):
+        yield [], Declared.number
     if kinds == {None} and any(name == "float" for name, _ in types):
         yield list(path), Declared.float
     if len(kinds) != 1 or None in kinds:

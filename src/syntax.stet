@@ -24,8 +24,9 @@ pub data Parameter {
   default_shows: Declared?,  // What its default, or what replaces None, is written as.
 }
 
-// Any other class, such as a Counter or the student's own, has costs that aren't known.
-pub type Declared = collection(Kind) | float | other_class
+// Any other class, such as a Counter or the student's own, has costs that aren't known. A `number`
+// can't be anything else, while `float` only says that it may be one.
+pub type Declared = collection(Kind) | number | float | other_class
 
 // Leads from a collection to what it holds. A dict's items are its values.
 pub type Part = item | key
