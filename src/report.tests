@@ -371,3 +371,48 @@ test "an int isn't taken for a list" {
 
     """
 }
+
+test "calls that share out the input are shown, though a single call ties with them" {
+  source = """
+    def ways(xs):
+        if len(xs) <= 1:
+            return 1
+        p = xs[0]
+        if p == 0:
+            return ways(xs[1:])
+        lo = [x for x in xs if x < p]
+        hi = [x for x in xs if x > p]
+        return ways(lo) + ways(hi)
+    """
+  expect whole_report(source) == """
+    ways: O(n^2)
+      `xs` is a list of n small items.
+
+      line  cost
+                                  # It calls itself. Let T(n) be the cost of a call, where n is len(xs).
+         2  O(1)                  if len(xs) <= 1:
+         3  O(1)                    return 1
+         4  O(1)                  p = xs[0]
+         5  T(n - 1) + O(n)       if p == 0:
+         6  T(n - 1) + O(n)         return ways(xs[1:])
+                                      # `xs[1:]` copies every item in the slice: O(n).
+                                      # `ways(xs[1:])` is a recursive call: T(n - 1).
+         7  O(n)                  lo = [x for x in xs if x < p]
+                                    # `[x for x in xs if x < p]` is a loop.
+                                    # Each trip takes one item from `xs`, so there are O(n) trips.
+                                    # The body's cost is multiplied: O(n) trips × O(1) = O(n).
+         8  O(n)                  hi = [x for x in xs if x > p]
+                                    # `[x for x in xs if x > p]` is a loop.
+                                    # Each trip takes one item from `xs`, so there are O(n) trips.
+                                    # The body's cost is multiplied: O(n) trips × O(1) = O(n).
+         9  T(n₁) + T(n₂) + O(1)  return ways(lo) + ways(hi)
+                                    # `ways(lo)` is a recursive call: T(n₁).
+                                    # `ways(hi)` is a recursive call: T(n₂).
+                                  # The costliest way through the branches gives the recurrence
+                                  # T(n) = T(n₁) + T(n₂) + O(n).
+                                  # Each call's size is less than n, and n₁ + n₂ ≤ n.
+                                  # The calls share out the input, so at worst there are O(n) of them in
+                                  # all, and their work adds up. So T(n) = O(n^2).
+
+    """
+}
