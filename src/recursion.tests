@@ -143,6 +143,37 @@ test "calls that share out the input are numbered as they're explained" {
   expect branches.contains("through the branches gives the recurrence T(n) = T(n₁) + T(n₂) + O(n).")
 }
 
+test "calls that share out the input are shown in any tie, wherever they're written" {
+  half = "f(xs[:len(xs) // 2])"
+  other = each("f(xs[1:])", "f(xs[2:])", "f(xs[:k])", "{half}, {half}, {half}, {half}")
+  sharing = "f(xs[:k]), f(xs[k:])"
+  (first, second) = each((other, sharing), (sharing, other))
+  text = cutting(
+    each(
+      "return ({first}) if xs[0] else ({second})",
+      "if xs[0]: return {first}\n      return {second}",
+      "if xs[0]: {first}\n      elif xs[1]: {half}\n      else: {second}\n      return",
+    )
+  )
+  expect text.starts_with("f: O(n^2)") and not text.contains("2T(n - 1)")
+  expect text.contains(
+    "gives the recurrence T(n) = T(n₁) + T(n₂) + O(n). Each call's size is less than n, and n₁ + n₂ ≤ n."
+  )
+}
+
+test "so they are if the single call is one of them" {
+  expect cutting("f(xs[:k])\n      if xs[0]: return\n      return f(xs[k:])")
+    .contains("gives the recurrence T(n) = T(n₁) + T(n₂) + O(n).")
+}
+
+test "a branch that's costlier than they are is still the one that's shown" {
+  costlier = "f(xs[:len(xs) // 2]), ".repeat(8)
+  sharing = "f(xs[:k]), f(xs[k:])"
+  (first, second) = each((costlier, sharing), (sharing, costlier))
+  expect cutting("return ({first}) if xs[0] else ({second})")
+    .contains("gives the recurrence T(n) = 8T(n/2) + O(n).")
+}
+
 test "other calls are written as they shrink" {
   halves = "f(xs[:len(xs) // 2]), f(xs[len(xs) // 2:])"
   expect cutting("return {halves}").contains("T(n) = 2T(n/2) + O(n). The calls go")
