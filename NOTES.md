@@ -7,9 +7,9 @@
 - **What is annotated "just" `int`, `float` or `bool`?** It's taken to mean that only those, or None, are
   allowed, so `Optional[int]` and `int | float` count. `int | list` doesn't, and nor do the items of a
   `list[int]`, which are still called lists if they're used as lists.
-- **Which recurrence is shown when two branches tie?** The first that's found. If one branch makes a
-  single call and another shares out the input, that may be `T(n) = T(n - 1) + O(n)`, and the lines
-  then have no subscripts. Showing the one that shares would be clearer.
+- **What if the branch that shares out the input isn't the costliest?** The ticket only covers a tie, so
+  its calls are still written as they shrink. A line can then say `2T(n - 1)` while a branch that looks
+  cheaper, such as `8T(n/2)`, is rightly called the costliest. They could get subscripts there too.
 
 ## Rules that must always hold
 1. My function never grows faster than the bound that I'm shown, given the assumptions printed with it.
@@ -60,6 +60,8 @@
   numbering goes on through any other branch whose calls share out the input.
 - A remark after that recurrence gives the limits on its calls: each is less than n, and n₁ + n₂ ≤ n,
   or ≤ n + 1 if the parts may add up to 1 more.
+- Of branches that tie as the costliest, the first whose calls share out the input is shown, or else
+  the first of all.
 - A memo's savings aren't counted. A hand-written one gets the exponential bound and a warning, and
   `@cache` is unknown.
 - A side of a branch that can never run costs nothing, and is pointed out.

@@ -219,7 +219,13 @@ fn Analysis.solve(
     equations.push_unique(equation)
     solution = equation.solve(size)
     if solution.uses_partition { sharing.extend(route.calls.map(call => call.site)) }
-    if costliest is none or not solution.total.is_at_most(total) {
+
+    // Calls that share out the input win a tie, since they'd look exponential without their limits.
+    wins_tie = solution.uses_partition
+      and costliest is some((_, _, shown))
+      and not shown.uses_partition
+      and total.is_at_most(solution.total)
+    if costliest is none or wins_tie or not solution.total.is_at_most(total) {
       costliest = (route, equation, solution)
     }
 
