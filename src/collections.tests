@@ -64,3 +64,7 @@ test "a format whose width isn't fixed is unknown" {
   )
   expect bound("def f(n, s: str):\n  return {code}") == "unknown at line 2"
 }
+
+test "a format that's built from pieces isn't taken to have a fixed width" {
+  expect bound("def f(n):\n  return ('%' + '*d') % (n, 1)") == "unknown at line 2"
+}
