@@ -67,8 +67,9 @@
 - A side of a branch that can never run costs nothing, and is pointed out.
 - `append` is one step on average. `+=` on a string copies it, though CPython sometimes avoids that.
 - A number in an f-string takes a fixed number of characters. `str(n)` has O(log n).
-- A format for `%` or `format` has to be a fixed string. One that takes its width from an argument,
-  as `"%*d"` and `"{:{}}"` do, is unknown wherever it's written in one piece.
+- A format for `%` or `format` has to be a fixed string that's written in one piece, and not added up,
+  sliced or otherwise built. One that takes its width from an argument, as `"%*d"` and `"{:{}}"` do, is
+  unknown wherever it's written.
 - `x in range(n)` searches the range if x may not be an int, as with `a / b`, `None` or a string.
   A small input is taken to be an int, unless its annotation allows `float`.
 - Exponents and bases are rounded up to thousandths, so Fibonacci is O(1.619^n).

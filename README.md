@@ -101,6 +101,7 @@ sizes with brute force. These scripts in test/ check what the built program prin
 | operations.py | Over 100 operations on 14 kinds of value, and that each cost is on its own line |
 | effects.py | What a recursive call leaves in a table, as its caller sees it |
 | ranges.py | Which values `in` has to search a range for, against the types that Python gives them |
+| formats.py | Formats that are written whole or built from pieces, against the widths that Python gives them |
 | recurrences.py | Printed recurrences against their printed solutions, and the limits stated beside them |
 
 The first five run each function on larger and larger inputs, and check that its counted steps don't

@@ -281,6 +281,7 @@ fn Analysis.slice(edit self, slice: syntax.Slice, expression: Expression) -> Val
     size,
     homes: [Home { site: expression.id }],
     may_be_scalar: false,
+    is_literal: false,
   })
 }
 
@@ -353,9 +354,8 @@ fn Analysis.operate(
     (:add, _) => @concatenate(left, right, expression)
     (:multiply, _) if right.is_scalar() => @replicate(left, right, expression)
     (:multiply, _) if left.is_scalar() => @replicate(right, left, expression)
-    (:remainder, :collection(Collection { kind: :text, size, .. })) => {
-      // A format that's an input, or that's built from one, could ask for any width.
-      if size.as_number() is none { fail unsupported(expression) }
+    (:remainder, :collection(format)) if format.kind is :text => {
+      if not format.is_fixed_format() { fail unsupported(expression) }
       @formatted([right], expression)
     }
     (

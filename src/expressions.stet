@@ -36,7 +36,8 @@ fn Analysis.evaluate(edit self, expression: Expression) -> Value {
   match expression.form {
     :integer(number) => values.whole(linear.number(number))
     :other_constant => values.opaque()
-    :string(size) => values.string(linear.number(size))
+    :string(size) =>
+      :collection(Collection { kind: :text, size: linear.number(size), is_literal: true })
     :variable(variable) => @state.variables.get(variable) else fail Unreached {}
     :binary(operator, left, right) => {
       (first, second) = @evaluate_pair(left, right)

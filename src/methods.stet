@@ -194,7 +194,7 @@ fn Analysis.string_method(
       @split(text, expression)
     }
     ("join", [:collection(parts)]) => @join_strings(text, parts, expression)
-    ("format", _) if text.size.as_number() is not none => @formatted(given, expression)
+    ("format", _) if text.is_fixed_format() => @formatted(given, expression)
     else => fail unsupported(expression)
   }
 }

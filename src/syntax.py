@@ -5,6 +5,7 @@ import ast
 import builtins
 import itertools
 import re
+import string
 import warnings
 from collections import ChainMap
 from importlib.util import decode_source
@@ -16,8 +17,8 @@ MAX_DEPTH = 100  # Deeper code would overflow Python's stack here.
 MAX_INTEGER = 1 << 40  # Leaves room for arithmetic in 64 bits.
 MAX_QUOTE = 60
 
-# Finds "%*d" and "{:{}}", which write as many characters as one of their arguments says.
-COMPUTED_WIDTH = re.compile(r"%[-+ #0-9.]*\*[0-9.*]*[a-zA-Z]|\{[\w.!\[\]]*:[^{}]*\{[\w.!:\[\]]*\}")
+STARRED_WIDTH = re.compile(r"%[-+ #0-9.]*\*[0-9.*]*[a-zA-Z]")
+POSITIONAL_FIELD = re.compile(r"\d*($|[.\[])")
 
 OPERATORS = {
     ast.Add: Operator.add, ast.Sub: Operator.subtract, ast.Mult: Operator.multiply,
@@ -79,6 +80,17 @@ def is_fixed(node):
     """Whether it's made only of literals that nothing can change."""
     fixed = (ast.Constant, ast.BinOp, ast.UnaryOp, ast.Tuple, ast.operator, ast.unaryop, ast.Load)
     return all(isinstance(part, fixed) for part in ast.walk(node))
+
+
+def has_computed_width(text):
+    """Whether it's a format such as "%*d" or "{:{}}", which writes as many characters as an argument says."""
+    if STARRED_WIDTH.search(text):
+        return True
+    try:
+        return any(spec and "{" in spec and POSITIONAL_FIELD.match(field)
+                   for _, field, spec, _ in string.Formatter().parse(text))
+    except ValueError:  # `format` would stop there too.
+        return False
 
 
 def is_none(node):
@@ -437,7 +449,7 @@ class Translator:
         match node:
             case ast.Constant(int(number)) if abs(number) <= MAX_INTEGER:
                 return Form.integer(int(number))
-            case ast.Constant(str(text) | bytes(text)) if COMPUTED_WIDTH.search(str(text)):
+            case ast.Constant(str(text) | bytes(text)) if has_computed_width(str(text)):
                 refuse("a format that takes its width from an argument")
             case ast.Constant(str(text) | bytes(text)):
                 return Form.string(len(text))

@@ -22,6 +22,13 @@ pub data Collection {
   homes: List<Home> = [],
   origins: List<Input> = [],
   may_be_scalar: Bool = false,  // On some paths it's None or a number instead.
+  is_literal: Bool = false,     // It's a string that's written out whole in the code.
+}
+
+// The parser has only seen that literals ask for no width from their arguments. Any other string
+// could, however short it is.
+pub fn Collection.is_fixed_format(self) -> Bool {
+  @is_literal and not @may_be_scalar and @size.as_number() is not none
 }
 
 // An input `is_int` unless it's said to be a float, since every answer assumes whole numbers.
@@ -87,6 +94,7 @@ pub fn unify(a: Value, b: Value, depth: Int = 0) -> Value {
       homes: union(left.homes, right.homes),
       origins,
       may_be_scalar: left.may_be_scalar or right.may_be_scalar,
+      is_literal: left.is_literal and right.is_literal,
     })
     (:collection(_), other) if other.is_scalar() => {
       var either = copy a
