@@ -30,3 +30,10 @@ test "$("$PROGRAM" deep.py | head -n 1)" = 'deep: O(n^8 log n)'
   echo ' return [0] * count'
 } > branchy.py
 test "$("$PROGRAM" branchy.py | head -n 1)" = 'branchy: O(n)'
+
+# Chained comparisons, each in the middle of the next.
+chain=x
+for i in $(seq 20); do chain="(0 < $chain < 9)"; done
+printf 'def chained(x): return %s\ndef other(xs): return xs[:]\n' "$chain" > chained.py
+timeout 30 "$PROGRAM" chained.py > out
+test "$(grep -c -e '^chained: O(1)$' -e '^other: O(n)$' out)" = 2
