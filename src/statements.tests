@@ -61,3 +61,22 @@ test "a type or a default that takes no work doesn't stand in the way" {
   )
   expect bound("def f(xs: list):\n  {line}") == "O(1)"
 }
+
+test "a chain in the middle of another is worked out in its turn, and keeps its value" {
+  kept = "len([x for x in xs if 0 < x < 9])"
+  expect bound("def f(xs): return 0 < {kept} < 9") == "O(n)"
+  expect bound("def f(xs, ys: list): return len(ys[:]) < {kept} <= 9 != sorted(xs)")
+    == "O(n log n + m)"
+  expect bound("def f(xs, ys: list): return xs.extend(ys) != {kept} < 9") == "O(n + m)"
+  expect explained("def f(xs):\n  if 1 < (0 < xs[0] < 9) < 9: xs.sort()")
+    .contains("can't be reached")
+  expect bound("def f(xs):\n  while 0 < len(xs) + 0 * (0 < xs[0] < 9) < 1 + len(xs): xs.pop()")
+    == "O(n)"
+}
+
+test "a constant costs what it would if it were written out" {
+  constant = each("(1, 2, 3)", "2 * 5", "-1", "'ab' * 3", "((1, 2), 'a')", "'%d'")
+  use = each("xs[N:]", "[x for x in xs if x in N]", "xs * N", "N + N", "N % 1", "N[0] * xs")
+  expect bound("def f(xs): return {use}\nN = {constant}")
+    == bound("def f(xs): return {use.replace("N", "({constant})")}")
+}

@@ -68,3 +68,45 @@ test "nor do long chains of conditions" {
 test "the student's code isn't run" {
   expect Parser.parse("import os\nos._exit(1)\ndef f(x=exit()): pass").functions.size == 1
 }
+
+// The parser runs before the limits on time and memory apply, so its work has to be in proportion
+// to the file. It numbers each expression as it's made, and this is the number of the last.
+fn expression_count(source: Str) -> Int {
+  :give(expression) = first_action(source) else panic("the source has to begin with a return")
+  expression.id
+}
+
+const wrappers: List<Text> = [
+  "(0 < X < 9)",
+  "(X < 1 < 9)",
+  "(0 < 1 < X)",
+  "(0 < 1 != X < 9)",
+  "(0 < -X < 9)",
+  "(0 < len([X]) < 9)",
+  "(X in (0, 1))",
+  "(X not in x)",
+  "(x and X and x)",
+  "(1 if X else 0)",
+  "(X ** 0.5)",
+  "\{X: 1}",
+  "x[X:]",
+  "[X for y in x]",
+  "[y for y in X]",
+  "\{y: 1 for y in x if X}",
+  "X.copy()",
+  "max(x, key=lambda y: X)",
+]
+
+test "no way of nesting code makes the tree outgrow the file" {
+  (outer, inner) = (wrappers[each(0..wrappers.size)], wrappers[each(0..wrappers.size)])
+  var code = "x"
+  for _ in 0..6 { code = outer.replace("X", inner.replace("X", code)) }
+  source = "def f(x): return {code}"
+  expect expression_count(source) <= 2 * source.size
+}
+
+test "nor does using a large constant many times" {
+  constant = each("({"1, ".repeat(50)})", "1{" + 1".repeat(50)}", "(({"-1, ".repeat(50)}),)")
+  source = "def f(): return [{"N, ".repeat(50)}]\nN = {constant}"
+  expect expression_count(source) <= 2 * source.size
+}
