@@ -39,11 +39,12 @@ fn Analysis.evaluate(edit self, expression: Expression) -> Value {
     :string(size) =>
       :collection(Collection { kind: :text, size: linear.number(size), is_literal: true })
     :variable(variable) => @state.variables.get(variable) else fail Unreached {}
+    :constant(at) => @evaluate(Expression { ..expression, form: @module.constants[at] })
     :binary(operator, left, right) => {
       (first, second) = @evaluate_pair(left, right)
       @operate(operator, first, second, expression)
     }
-    :comparison(_, _, _) | :opposite(_) => {
+    :comparison(_, _, _) | :opposite(_) | :holding(_, _) => {
       var fork = @test(expression)
       fork.yes.state.variables[temporary(expression)] = values.whole(linear.number(1))
       fork.no.state.variables[temporary(expression)] = values.whole(linear.number(0))
@@ -137,6 +138,16 @@ fn Analysis.test(edit self, condition: Expression) -> Fork {
       first = @test(left)
       second = @test_on(first.no, right)
       Fork { yes: @join(first.yes, second.yes), no: second.no }
+    }
+    :holding(held, inner) => {
+      for (variable, operand) in held { @state.variables[variable] = @evaluate(operand) }
+      var fork = @test(inner)
+      for (variable, _) in held {
+        _ = fork.yes.state.variables.swap_remove(variable)
+        _ = fork.no.state.variables.swap_remove(variable)
+      }
+
+      fork
     }
     :comparison(:member, left, right) if right.form is :method(_, "keys", _) => {
       @state.variables[temporary(left)] = @evaluate(left)

@@ -42,7 +42,7 @@ fn variables_in(expression: Expression) -> List<Variable>? {
   if expression.text.ends_with("...") { return none }
   parts: List<Expression> = match expression.form {
     :variable(variable) => return [variable]
-    :integer(_) => []
+    :integer(_) | :constant(_) => []
     :index(left, right) | :binary(:add | :subtract | :floor_divide, left, right) => [left, right]
     :slice(slice) => [slice.whole] + [slice.start, slice.stop, slice.step].filter_map(end => end)
     :builtin("len", arguments) => arguments.positional

@@ -117,6 +117,10 @@ def has_call(node):
     return any(getattr(call.func, "id", None) != "len" for call in calls)
 
 
+def has_chain(node):
+    return any(isinstance(part, ast.Compare) and len(part.ops) > 1 for part in ast.walk(node))
+
+
 def bindings(body):
     """Yields each name that a scope binds, with its definition, what it imports, or None."""
     for node in own_nodes(body):
@@ -302,6 +306,8 @@ class Translator:
         self.definitions = []
         self.positions = {}
         self.instances = set()  # Each method's first parameter.
+        self.constants = []
+        self.constant_forms = {}  # What each constant's name is translated to.
         self.depth = 0
 
     def declare(self, body, outer, prefix="", is_nested=False):
@@ -485,6 +491,8 @@ class Translator:
             case ast.Compare(left, [operator], [right]):
                 return Form.opposite(self.made(node, Form.comparison(OPPOSITES[type(operator)], value(left), value(right))))
             case ast.Compare(left, [operator, *operators], [middle, *rest]) if not has_call(middle):
+                if has_chain(middle):
+                    return self.outer_chain(node, scope)
                 halves = ast.Compare(left, [operator], [middle]), ast.Compare(middle, operators, rest)
                 return Form.both(*(value(ast.copy_location(half, node)) for half in halves))
             case ast.IfExp(test, body, orelse):
@@ -511,8 +519,30 @@ class Translator:
         if isinstance(meaning, Variable):
             return Form.variable(meaning)
         if isinstance(meaning, ast.expr):
-            return self.form(meaning, scope)
+            return self.constant(meaning, scope)
         raise Unsupported(f"`{name}` isn't a parameter, a local variable or a constant")
+
+    def constant(self, node, scope):
+        """Translates a constant once, however often it's used."""
+        if node not in self.constant_forms:
+            depth, self.depth = self.depth, 0
+            form = self.nested(self.form, node, scope, Form.unsupported)
+            self.depth = depth
+            if not isinstance(node, ast.Constant):
+                self.constants.append(form)
+                form = Form.constant(len(self.constants) - 1)
+            self.constant_forms[node] = form
+        return self.constant_forms[node]
+
+    def outer_chain(self, node, scope):
+        """Holds the first two operands in variables, since a middle that's written twice doubles at each level."""
+        middle, *rest = node.comparators
+        operands = {"the left": node.left, "the middle": middle}
+        inner = self.inner_scope(operands, scope)
+        held = [(inner.find(name), self.expression(operand, scope)) for name, operand in operands.items()]
+        first, second = (ast.copy_location(ast.Name(name), operand) for name, operand in operands.items())
+        chain = ast.copy_location(ast.Compare(first, node.ops, [second, *rest]), node)
+        return Form.holding(held, self.expression(chain, inner))
 
     def call(self, node, scope):
         if any(keyword.arg is None for keyword in node.keywords):
@@ -595,4 +625,5 @@ def parse(source: bytes) -> Module:
     lines = text.split("\n")
     translator = Translator(lines, {node.name for node in ast.walk(tree) if isinstance(node, ast.ClassDef)})
     translator.declare(tree.body, file_scope(tree))
-    return Module(lines, [translator.function(*definition) for definition in translator.definitions])
+    functions = [translator.function(*definition) for definition in translator.definitions]
+    return Module(lines, functions, translator.constants)

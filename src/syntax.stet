@@ -1,7 +1,7 @@
 // The part of Python that the analysis understands. syntax.py builds it with Python's ast module,
 // resolves each name, and marks anything else as unsupported.
 
-pub data Module { lines: List<Text>, functions: List<Function> }
+pub data Module { lines: List<Text>, functions: List<Function>, constants: List<Form> }
 
 pub fn Module.source(self, function: Size) -> Text {
   definition = @functions[function]
@@ -72,11 +72,13 @@ pub type Form =
   | string(Size)
   | template(List<Expression>)
   | variable(Variable)
+  | constant(Size)  // One of the module's, if it's more than a literal.
   | binary(Operator, Expression, Expression)
   | comparison(Relation, Expression, Expression)
   | both(Expression, Expression)
   | either(Expression, Expression)
   | opposite(Expression)
+  | holding(held: List<(Variable, Expression)>, test: Expression)  // They're only set for the test.
   | choice(condition: Expression, yes: Expression, no: Expression)
   | display(Kind, List<Expression>)  // A dict's items are tuples of a key and a value.
   | comprehension(Comprehension)
