@@ -110,3 +110,9 @@ test "nor does using a large constant many times" {
   source = "def f(): return [{"N, ".repeat(50)}]\nN = {constant}"
   expect expression_count(source) <= 2 * source.size
 }
+
+test "comprehensions that are nested 30 deep don't break the parser" {
+  expect Parser.parse(
+    "def f(x): return {"[".repeat(30)}x{" for y in x]".repeat(30)}"
+  ).functions.size == 1
+}
