@@ -80,3 +80,9 @@ test "a constant costs what it would if it were written out" {
   expect bound("def f(xs): return {use}\nN = {constant}")
     == bound("def f(xs): return {use.replace("N", "({constant})")}")
 }
+
+test "code that's too deep to read is blamed on its statement, and shallower code has a bound" {
+  (depth, expected) = each((80, "O(1)"), (90, "unknown at line 3"))
+  expect bound("def f(x):\n  x += 1\n  return {"(0 < ".repeat(depth)}x{" < 9)".repeat(depth)}")
+    == expected
+}

@@ -105,7 +105,23 @@ test "no way of nesting code makes the tree outgrow the file" {
   expect expression_count(source) <= 2 * source.size
 }
 
-test "nor does using a large constant many times" {
+test "no way of nesting code breaks the parser" {
+  wrapper = wrappers[each(0..wrappers.size)]
+  var code = "x"
+  for _ in 0..each(22, 23, 31, 32, 35, 36, 42, 43, 63, 64, 83, 84, 85, 99) {
+    code = wrapper.replace("X", code)
+  }
+
+  start = each("", "if x: pass\n  el".repeat(40) + "se: ")
+  parsed = Parser.parse("def f(x):\n  {start}{code}\ndef g(): pass") catch NotPython(e) {
+    expect e.message == "too many nested parentheses"
+    return
+  }
+
+  expect parsed.functions.size == 2
+}
+
+test "using a large constant many times doesn't make the tree outgrow the file" {
   constant = each("({"1, ".repeat(50)})", "1{" + 1".repeat(50)}", "(({"-1, ".repeat(50)}),)")
   source = "def f(): return [{"N, ".repeat(50)}]\nN = {constant}"
   expect expression_count(source) <= 2 * source.size
