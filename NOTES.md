@@ -80,4 +80,5 @@
   anything with that but return it.
 - A nested function's defaults are counted on the line of its `def`.
 - A function is unknown if following it takes more than 30 seconds or 1 GiB, if its code nests 100
-  deep, or if its calls and blocks together nest 300 deep.
+  deep, or if its calls and blocks together nest 300 deep. Some forms can't nest as deep as that, and
+  comprehensions only 22 deep.

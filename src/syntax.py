@@ -14,6 +14,7 @@ from stet import (Action, Arguments, Comprehension, Declared, Expression, Form, 
                   Loop, Module, NotPython, Operator, Parameter, Part, Relation, Slice, Statement, Variable)
 
 MAX_DEPTH = 100  # Deeper code would overflow Python's stack here.
+MAX_HEIGHT = 256  # Stet refuses a value whose records, cases and tuples nest any deeper.
 MAX_INTEGER = 1 << 40  # Leaves room for arithmetic in 64 bits.
 MAX_QUOTE = 60
 
@@ -268,6 +269,27 @@ def first_fallbacks(body):
     return dict(sorted(found, key=lambda pair: (pair[1].lineno, pair[1].col_offset), reverse=True))
 
 
+def height(translated):
+    """Returns how deeply the records, cases and tuples nest in a piece of the tree."""
+    level, count = [translated], 0
+    while level:
+        below, count = [], count + 1
+        for whole in level:
+            for field in whole if isinstance(whole, tuple) else map(whole.__getattribute__, whole.__match_args__):
+                if isinstance(field, list):
+                    below += field
+                elif isinstance(field, (tuple, Action, Form, Header)) and not isinstance(field, str):
+                    below.append(field)
+        level = below
+    return count
+
+
+def within_height(statement):
+    if height(statement) <= MAX_HEIGHT:
+        return statement
+    return statement._replace(action=Action.unsupported("code that's nested this deeply isn't supported"))
+
+
 class Scope:
     """Maps a name to a Variable, a definition, an imported name, a fixed expression or None."""
 
@@ -350,7 +372,7 @@ class Translator:
         refusals = [self.statement(part, Action.unsupported(f"{what} isn't supported"))
                     for part, what in self.refusals(node)]
         return Function(name, node.lineno, node.end_lineno, is_nested, parameters,
-                        refusals[:1] or self.block(node.body, scope))
+                        refusals[:1] or list(map(within_height, self.block(node.body, scope))))
 
     def refusals(self, node):
         """Yields what changes the meaning of a whole function, even on a line that never runs."""
