@@ -352,8 +352,8 @@ class Translator:
 
     def function(self, node, name, is_nested, scope, scope_id):
         positional = node.args.posonlyargs + node.args.args
-        defaults = [None] * (len(positional) - len(node.args.defaults)) + node.args.defaults
-        replacements = first_fallbacks(node.body)
+        defaults = [None] * (len(positional) - len(node.args.defaults)) + node.args.defaults + node.args.kw_defaults
+        replacements = first_fallbacks(node.body) if any(map(is_none, defaults)) else {}
 
         def default_shows(default, name):
             if is_none(default):
@@ -367,7 +367,7 @@ class Translator:
                 list(annotated(parameter.annotation, lambda part: type_name(part, scope.outer.names, self.classes))),
                 default_shows(default, parameter.arg),
             )
-            for parameter, default in zip(positional + node.args.kwonlyargs, defaults + node.args.kw_defaults)
+            for parameter, default in zip(positional + node.args.kwonlyargs, defaults)
         ]
         refusals = [self.statement(part, Action.unsupported(f"{what} isn't supported"))
                     for part, what in self.refusals(node)]
