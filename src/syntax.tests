@@ -46,6 +46,11 @@ test "a yield that never runs still makes a generator" {
 test "what isn't Python is refused" {
   expect Parser.parse("def f():\n  return (") fails NotPython { line: some(2), .. }
   expect Parser.parse("def f():\n  break") fails NotPython { line: some(2), .. }
+  expect Parser.parse("try: pass\nfinally:\n  try: pass\n  finally: break") fails NotPython {
+    line: some(4),
+    ..,
+  }
+
   expect Parser.parse(concat(["x = '", [0xff], "'"])) fails NotPython { .. }
   expect Parser.parse(concat(["x", [0]])) fails NotPython { .. }
   expect Parser.parse("# coding: rot13\n") fails NotPython { .. }

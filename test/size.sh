@@ -37,3 +37,16 @@ for i in $(seq 20); do chain="(0 < $chain < 9)"; done
 printf 'def chained(x): return %s\ndef other(xs): return xs[:]\n' "$chain" > chained.py
 timeout 30 "$PROGRAM" chained.py > out
 test "$(grep -c -e '^chained: O(1)$' -e '^other: O(n)$' out)" = 2
+
+# Python compiles a `finally` once for each way out of its `try`.
+{
+  echo 'def guarded(x):'
+  indent=' '
+  for i in $(seq 16); do
+    printf '%stry:\n%s if x: return 1\n%sfinally:\n' "$indent" "$indent" "$indent"
+    indent="$indent "
+  done
+  echo "${indent}pass"
+  echo 'def other(xs): return xs[:]'
+} > guarded.py
+test "$(timeout 30 "$PROGRAM" guarded.py other | head -n 1)" = 'other: O(n)'
