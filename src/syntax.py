@@ -631,12 +631,28 @@ class Translator:
         return Form.comprehension(Comprehension(scope.find("the result"), body, isinstance(node, ast.GeneratorExp)))
 
 
+def with_finally_moved(tree):
+    """Moves the body of each `finally` after its `try`. Python would compile it once for each way out."""
+    def moved(statement):
+        if not getattr(statement, "finalbody", None):
+            return [statement]
+        after, statement.finalbody = statement.finalbody, [ast.copy_location(ast.Pass(), statement)]
+        return [statement, *after]
+
+    for node in reversed(list(ast.walk(tree))):
+        for _, field in ast.iter_fields(node):
+            if isinstance(field, list):
+                field[:] = [part for item in field for part in moved(item)]
+    return tree
+
+
 def parse(source: bytes) -> Module:
     try:
         text = decode_source(source)
         with warnings.catch_warnings(action="ignore"):
             tree = ast.parse(text)
-            compile(text, "", "exec", dont_inherit=True)  # Finds what ast allows, such as a stray `break`.
+            checked = with_finally_moved(ast.parse(text)) if "finally" in text else text
+            compile(checked, "", "exec", dont_inherit=True)  # Finds what ast allows, such as a stray `break`.
     except SyntaxError as error:
         raise NotPython(error.lineno, error.msg) from None
     except (ValueError, LookupError) as error:

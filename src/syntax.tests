@@ -70,6 +70,11 @@ test "nor do long chains of conditions" {
     == 1
 }
 
+test "a `finally` doesn't stop the rest of a file from being read" {
+  deep = each("if x: pass{"\n  elif x: pass".repeat(600)}", "x{" + x".repeat(600)}")
+  expect Parser.parse("def f(x):\n  {deep}\ntry: pass\nfinally: pass").functions.size == 1
+}
+
 test "the student's code isn't run" {
   expect Parser.parse("import os\nos._exit(1)\ndef f(x=exit()): pass").functions.size == 1
 }
