@@ -50,6 +50,9 @@ and work on a recursive result that isn't bounded by the inputs' sizes, such as 
 So is using a parameter as a collection when it's annotated as a number or with another class, such as
 `Counter`, or has a default such as `Counter()`.
 
+A function is also unknown if following it takes more than 30 seconds or 1 GiB. Nothing is printed on
+standard error then, and the file's other functions still get their answers.
+
 A bound can be loose. A memo's savings aren't counted, Euclid's algorithm is O(b), a sieve is O(n^2),
 and a function that halves on one branch and subtracts 1 on the other is O(n).
 
