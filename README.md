@@ -101,15 +101,15 @@ sizes with brute force. These scripts in test/ check what the built program prin
 | soundness.py | Random functions of numbers and lists |
 | mixtures.py | Random functions that build and use strings, sets, dicts and deques |
 | logarithms.py | Random functions that halve, double, sort and divide |
-| operations.py | Over 100 operations on 14 kinds of value, and that each cost is on its own line |
+| operations.py | Over 170 operations on 14 kinds of value. Each cost is on its own line, and is no higher than the textbook's |
 | effects.py | What a recursive call leaves in a table, as its caller sees it |
 | ranges.py | Which values `in` has to search a range for, against the types that Python gives them |
 | formats.py | Formats that are written whole or built from pieces, against the widths that Python gives them |
 | recurrences.py | Printed recurrences against their printed solutions, and the limits stated beside them |
 
 The first five run each function on larger and larger inputs, and check that its counted steps don't
-outgrow its bound. test/steps.py does the counting, by the textbook's costs and not by a clock. They
-don't notice a bound that's too high.
+outgrow its bound. test/steps.py does the counting, by the textbook's costs and not by a clock. That
+doesn't notice a bound that's too high, so operations.py also lists the most that each operation may cost.
 
 Those and recurrences.py can catch a missing factor of n or of log n, such as merge sort shown as O(n).
 They miss a log n where the runs that would show it take too long, as they often do for a cost of n^2

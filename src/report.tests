@@ -416,3 +416,27 @@ test "calls that share out the input are shown, though a single call ties with t
 
     """
 }
+
+test "quick operations on large collections take one step" {
+  source = """
+    def sift(xs, seen: set, counts: dict, text):
+        for x in xs:
+            seen.discard(x)
+            counts.setdefault(x, 0)
+            text.startswith("a")
+    """
+  expect whole_report(source) == """
+    sift: O(n)
+      `xs` is a list of n small items. `seen` is a set of m small items. `counts` is a dict of k entries
+      (from small items to small items). `text` is a string of p characters.
+
+      line  cost
+         2  O(n)  for x in xs:
+                    # Each trip takes one item from `xs`, so there are O(n) trips.
+         3  O(1)    seen.discard(x)
+         4  O(1)    counts.setdefault(x, 0)
+         5  O(1)    text.startswith("a")
+                    # The body's cost is multiplied: O(n) trips × O(1) = O(n).
+
+    """
+}

@@ -86,3 +86,21 @@ test "code that's too deep to read is blamed on its statement, and shallower cod
   expect bound("def f(x):\n  x += 1\n  return {"(0 < ".repeat(depth)}x{" < 9)".repeat(depth)}")
     == expected
 }
+
+test "a statement takes one step, however large the values that it passes along" {
+  kind = each("str", "tuple", "list[list]", "set[str]", "deque[str]", "dict[str, list]", "int")
+  line = each(
+    "b = c = a",
+    "b, c = a, [a, (a, \{1: a})]",
+    "b, c = [a, a]",
+    "b = a or a; c = a and a; d = a if a else a",
+    "if not a or a is None: pass",
+    "while a: break",
+    "for b in [a, a]: continue",
+    "assert a, a",
+    "raise ValueError(a)",
+    "return a",
+    "same(a); same(x=a)",
+  )
+  expect bound("def f(a: {kind}):\n  {line}\ndef same(x): return x") == "O(1)"
+}

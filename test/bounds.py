@@ -48,12 +48,18 @@ def formula(bound):
     return lambda sizes: eval(code, scope, {letter: max(abs(size), 1) for letter, size in sizes.items()})
 
 
+def parts_of(description):
+    """Returns a collection's kind, the letter for its size, and the descriptions of what it holds."""
+    kind, letter, contents = re.fullmatch(r"(\w+?)s? of (?:at most )?(\w+) (.*)", description).groups()
+    return kind, letter, re.fullmatch(r"entries \(from (.*?) to (.*)\)", contents).groups() if kind == "dict" else [contents]
+
+
 @functools.cache
 def builder(description):
     """Returns a function that makes a value such as a "list of n small items", a different one for each mark."""
     if description == "small items":
         return lambda sizes, mark: mark
-    kind, letter, contents = re.fullmatch(r"(\w+?)s? of (?:at most )?(\w+) (.*)", description).groups()
+    kind, letter, parts = parts_of(description)
 
     def build(sizes, mark):
         marks = range(mark, mark + sizes[letter])
@@ -62,7 +68,6 @@ def builder(description):
         columns = (marks if part == "small items" else [builder(part)(sizes, at) for at in marks] for part in parts)
         return dict(zip(*columns)) if kind == "dict" else KINDS[kind](*columns)
 
-    parts = re.fullmatch(r"entries \(from (.*?) to (.*)\)", contents).groups() if kind == "dict" else [contents]
     return build
 
 

@@ -8,10 +8,12 @@ import ast
 import builtins
 import math
 import operator
+import random
 import re
 from collections import deque
 
 MAX_OPERATIONS = 500_000  # Counting is slow for each operation, and quick for the items that it goes through.
+MODULES = {"math": math, "random": random}
 SEQUENCES = (str, list, tuple, deque)
 TABLES = (set, frozenset, dict)
 COLLECTIONS = SEQUENCES + TABLES
@@ -249,7 +251,7 @@ class Metered(ast.NodeTransformer):
                 node.elt = ask("weighed", node.elt)
             case ast.DictComp():
                 node.key = ask("weighed", node.key)
-            case ast.Call(ast.Attribute(whole, name), arguments, keywords) if getattr(whole, "id", "") != "math":
+            case ast.Call(ast.Attribute(whole, name), arguments, keywords) if getattr(whole, "id", "") not in MODULES:
                 return ask("method", whole, name, *arguments, keywords=keywords)
             case ast.Call(ast.Name(name), arguments, keywords) if name == "deque" or hasattr(builtins, name):
                 return ask("builtin", name, *arguments, keywords=keywords)
@@ -274,7 +276,7 @@ def prepare(source):
 def run(code, name, arguments, limit):
     """Returns the meter of one run, which may have been stopped, or have ended with an exception."""
     meter = Meter(limit)
-    scope = {"meter": meter, "math": math}
+    scope = {"meter": meter, **MODULES}
     exec(code, scope)
     try:
         scope[name](*arguments)
