@@ -64,8 +64,11 @@
   the first of all.
 - A memo's savings aren't counted. A hand-written one gets the exponential bound and a warning, and
   `@cache` is unknown.
+- A quick operation is never shown as slow. But comparing two collections costs the size of one of them,
+  even if they're of unlike kinds, and an index that can't be placed is taken at its worst.
 - A side of a branch that can never run costs nothing, and is pointed out.
 - `append` is one step on average. `+=` on a string copies it, though CPython sometimes avoids that.
+- Reading, inserting or deleting at a fixed distance from either end of a deque is one step.
 - A number in an f-string takes a fixed number of characters. `str(n)` has O(log n).
 - A format for `%` or `format` has to be a fixed string that's written in one piece, and not added up,
   sliced or otherwise built. One that takes its width from an argument, as `"%*d"` and `"{:{}}"` do, is

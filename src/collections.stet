@@ -229,12 +229,18 @@ fn Analysis.index(edit self, whole: Value, key: Value, expression: Expression) -
   @pick(if collection.kind is :dict { entry_part(collection, 1) } else { looped_item(collection) })
 }
 
+// Whether the position is a fixed distance from either end, where a deque is quick.
+fn is_near_an_end(deque: Collection, position: Value) -> Bool {
+  at = whole_part(position) else return false
+  at.as_number() is not none or deque.size.minus(at).as_number() is not none
+}
+
 // Charges for finding `key` in `whole`.
 fn Analysis.indexed(edit self, whole: Value, key: Value, expression: Expression) -> Collection {
   if key is :collection(_) | :tuple(_) { @learn(whole.origins(), :shows(:dict)) }
   collection = @as_collection(whole, expression)
   if collection.kind is :dict { @charge_search(collection, key, expression) }
-  if collection.kind is :deque and whole_part(key)?.as_number() is none {
+  if collection.kind is :deque and not is_near_an_end(collection, key) {
     @charge(@bound(collection.size, expression), expression, "walks along the deque")
   }
 

@@ -69,6 +69,7 @@ fn Analysis.charge_shift(
   position: Value,
   expression: Expression,
 ) {
+  if collection.kind is :deque and is_near_an_end(collection, position) { return }
   moved = if collection.kind is :deque {
     collection.size
   } else {
