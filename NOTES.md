@@ -64,8 +64,8 @@
   the first of all.
 - A memo's savings aren't counted. A hand-written one gets the exponential bound and a warning, and
   `@cache` is unknown.
-- A quick operation is never shown as slow. But comparing two collections costs the size of one of them,
-  even if they're of unlike kinds, and an index that can't be placed is taken at its worst.
+- An operation that's always quick is never shown as slow. One that depends on its values is taken at its
+  worst: comparing two collections costs the size of one, whatever their kinds, and `&` or `-` on sets both.
 - A side of a branch that can never run costs nothing, and is pointed out.
 - `append` is one step on average. `+=` on a string copies it, though CPython sometimes avoids that.
 - Reading, inserting or deleting at a fixed distance from either end of a deque is one step.

@@ -51,7 +51,8 @@ So is using a parameter as a collection when it's annotated as a number or with 
 `Counter`, or has a default such as `Counter()`.
 
 A function is also unknown if following it takes more than 30 seconds or 1 GiB. Nothing is printed on
-standard error then, and the file's other functions still get their answers.
+standard error then, and the file's other functions still get their answers. Reading the file comes first,
+and has no limit of its own.
 
 A bound can be loose. A memo's savings aren't counted, Euclid's algorithm is O(b), a sieve is O(n^2),
 and a function that halves on one branch and subtracts 1 on the other is O(n).
@@ -101,16 +102,17 @@ sizes with brute force. These scripts in test/ check what the built program prin
 | soundness.py | Random functions of numbers and lists |
 | mixtures.py | Random functions that build and use strings, sets, dicts and deques |
 | logarithms.py | Random functions that halve, double, sort and divide |
-| operations.py | Over 170 operations on 14 kinds of value. Each cost is on its own line, and is no higher than the textbook's |
+| operations.py | Over 170 operations on 14 kinds of value. Each cost is on its own line, and is no higher than the one that's listed for it |
 | effects.py | What a recursive call leaves in a table, as its caller sees it |
 | ranges.py | Which values `in` has to search a range for, against the types that Python gives them |
 | formats.py | Formats that are written whole or built from pieces, against the widths that Python gives them |
 | recurrences.py | Printed recurrences against their printed solutions, and the limits stated beside them |
+| size.sh, limits.sh | Huge files, code that could stall the parser, and reaching each limit |
 
 The first five run each function on larger and larger inputs, and check that its counted steps don't
 outgrow its bound. test/steps.py does the counting, by the textbook's costs and not by a clock. That
 doesn't notice a bound that's too high, so operations.py also lists the most that each operation may cost.
 
-Those and recurrences.py can catch a missing factor of n or of log n, such as merge sort shown as O(n).
+Those five and recurrences.py can catch a missing factor of n or of log n, such as merge sort shown as O(n).
 They miss a log n where the runs that would show it take too long, as they often do for a cost of n^2
 or more.

@@ -1,6 +1,6 @@
 #!/usr/bin/env -S PYTHONHASHSEED=0 python3
 """Checks the hidden cost of each operation, on each kind of value, against its counted steps, so that
-it isn't too low, and against the textbook's cost, so that it isn't too high.
+it isn't too low, and against the most that it may cost, so that it isn't too high.
 
 Where Python refuses the values, the program only has to answer without crashing.
 """
