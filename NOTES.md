@@ -1,15 +1,7 @@
 # Notes
 
 ## Open questions about the spec
-- **Should more defaults count?** `0`, `b""`, `[0] * 9`, a named constant and a class that's imported
-  from elsewhere, such as `Queue()`, say nothing, as the ticket has it. So one is called a list if it's
-  used as one. Nor does `p = p if p else []`, which isn't among the ticket's forms.
-- **What is annotated "just" `int`, `float` or `bool`?** It's taken to mean that only those, or None, are
-  allowed, so `Optional[int]` and `int | float` count. `int | list` doesn't, and nor do the items of a
-  `list[int]`, which are still called lists if they're used as lists.
-- **What if the branch that shares out the input isn't the costliest?** The ticket only covers a tie, so
-  its calls are still written as they shrink. A line can then say `2T(n - 1)` while a branch that looks
-  cheaper, such as `8T(n/2)`, is rightly called the costliest. They could get subscripts there too.
+None.
 
 ## Rules that must always hold
 1. My function never grows faster than the bound that I'm shown, given the assumptions printed with it.
@@ -36,7 +28,8 @@
   parameter with that bare kind.
 - If a default is `None`, the first value that the function puts in place of a missing one counts as the
   default. That's an assignment directly under `if p is None:`, `if p == None:` or `if not p:`, or
-  `p = p or …`, `p = … if p is None else p` or `p = p if p is not None else …`. No other says anything.
+  `p = p or …`, `p = … if p is None else p` or `p = p if p is not None else …`. No other says anything,
+  not even `p = p if p else []`.
 - A string default leaves a parameter small until the code uses it as a collection, which includes `+`
   and `*`. Then it's a string.
 - An annotation names its collection even if it's in quotes or allows None, as `Optional[set]` does.
@@ -45,11 +38,13 @@
   if it's used as a collection. That means a class in the file, one that's imported from outside
   `typing` and `collections`, or `Counter`, `defaultdict`, `ChainMap`, `bytes`, `bytearray` or `range`.
   A default that calls one of those six, or a class in the file, does the same.
-- A parameter that's annotated just `int`, `float` or `bool` makes the function unknown where it's used
-  as a collection.
+- A parameter whose annotation allows just `int`, `float`, `bool` or None, as `Optional[int]` and
+  `int | float` do, makes the function unknown where it's used as a collection. `int | list` doesn't, and
+  nor do the items of a `list[int]`, which are called lists if they're used as lists.
 - An annotation that names a collection, a number or such a class comes before the default, and any
-  other default says nothing. A helper works on what its caller passes, whatever its own annotations
-  and defaults are.
+  other default says nothing. That includes `0`, `b""`, `[0] * 9`, a named constant and a class that's
+  imported from elsewhere, such as `Queue()`.
+- A helper works on what its caller passes, whatever its own annotations and defaults are.
 - A bound treats every parameter as an input, even one with a default. A number stands for its
   absolute value.
 - If a function only ends for some inputs, as when its base case is `n == 0`, it gets a bound with an
@@ -62,6 +57,8 @@
   or ≤ n + 1 if the parts may add up to 1 more.
 - Of branches that tie as the costliest, the first whose calls share out the input is shown, or else
   the first of all.
+- If a branch whose calls share out the input isn't the costliest, they're written as they shrink. So
+  its line can say `2T(n - 1)` while a branch such as `8T(n/2)` is called the costliest.
 - A memo's savings aren't counted. A hand-written one gets the exponential bound and a warning, and
   `@cache` is unknown.
 - An operation that's always quick is never shown as slow. One that depends on its values is taken at its
