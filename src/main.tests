@@ -97,3 +97,51 @@ test "a bound is printed with all that it assumes" {
 
     """)
 }
+
+test "a helper's letter is used in its loops' costs too" {
+  source = """
+    def sort_from(xs, i):
+        if i >= len(xs):
+            return
+        best = i
+        for j in range(i + 1, len(xs)):
+            if xs[j] < xs[best]:
+                best = j
+        xs[i], xs[best] = xs[best], xs[i]
+        sort_from(xs, i + 1)
+
+    def selection_sort(xs):
+        sort_from(xs, 0)
+    """
+  Fs.files["sort.py"] = concat([source])
+  Env.arguments = ["sort.py", "selection_sort"]
+  expect main() == 0
+  expect Stdout.out == """
+    selection_sort: O(n^2)
+      `xs` is a list of n small items.
+
+      line  cost
+        12  O(n^2)           sort_from(xs, 0)
+                               # `sort_from(xs, 0)` runs these lines:
+                                 # It calls itself. Let T(m) be the cost of a call, where m is n - i.
+         2  O(1)                 if i >= len(xs):
+         3  O(1)                   return
+         4  O(1)                 best = i
+         5  O(m)                 for j in range(i + 1, len(xs)):
+                                   # Each trip takes one item from `range(i + 1, len(xs))`, so there are
+                                   # O(m) trips.
+         6  O(1)                   if xs[j] < xs[best]:
+         7  O(1)                     best = j
+                                   # The body's cost is multiplied: O(m) trips × O(1) = O(m).
+         8  O(1)                 xs[i], xs[best] = xs[best], xs[i]
+         9  T(m - 1) + O(1)      sort_from(xs, i + 1)
+                                   # `sort_from(xs, i + 1)` is a recursive call: T(m - 1).
+                                 # The lines add up to the recurrence T(m) = T(m - 1) + O(m).
+                                 # The calls form one chain, at most O(m) long, and their work adds up.
+                                 # So T(m) = O(m^2).
+                                 # In the first call, m is O(n), so the total is O(n^2).
+                               # So `sort_from(xs, 0)` costs O(n^2).
+
+    {report.cost_model}
+    """
+}

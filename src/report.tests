@@ -440,3 +440,99 @@ test "quick operations on large collections take one step" {
 
     """
 }
+
+test "a helper that starts at index 0 has a letter of its own" {
+  source = """
+    def total(xs):
+        def go(i):
+            if i >= len(xs):
+                return 0
+            return xs[i] + go(i + 1)
+        return go(0)
+    """
+  expect whole_report(source) == """
+    total: O(n)
+      `xs` is a list of n small items.
+
+      line  cost
+         6  O(n)             return go(0)
+                               # `go(0)` runs these lines:
+                                 # It calls itself. Let T(m) be the cost of a call, where m is n - i.
+         3  O(1)                 if i >= len(xs):
+         4  O(1)                   return 0
+         5  T(m - 1) + O(1)      return xs[i] + go(i + 1)
+                                   # `go(i + 1)` is a recursive call: T(m - 1).
+                                 # The lines add up to the recurrence T(m) = T(m - 1) + O(1).
+                                 # The calls form one chain, at most O(m) long, and their work adds up.
+                                 # So T(m) = O(m).
+                                 # In the first call, m is O(n), so the total is O(n).
+                               # So `go(0)` costs O(n).
+
+    """
+}
+
+test "so does one that counts up to a number" {
+  source = """
+    def stairs(n):
+        def ways(i):
+            if i >= n:
+                return 1
+            return ways(i + 1) + ways(i + 2)
+        return ways(0)
+    """
+  expect whole_report(source) == """
+    stairs: O(1.619^n)
+      `n` is a number, or another small value.
+
+      line  cost
+         6  O(1.619^n)                  return ways(0)
+                                          # `ways(0)` runs these lines:
+                                            # It calls itself. Let T(m) be the cost of a call, where m is
+                                            # n - i.
+         3  O(1)                            if i >= n:
+         4  O(1)                              return 1
+         5  T(m - 1) + T(m - 2) + O(1)      return ways(i + 1) + ways(i + 2)
+                                              # `ways(i + 1)` is a recursive call: T(m - 1).
+                                              # `ways(i + 2)` is a recursive call: T(m - 2).
+                                            # The lines add up to the recurrence
+                                            # T(m) = T(m - 1) + T(m - 2) + O(1).
+                                            # Adding 1 to m multiplies the number of calls by up to 1.619.
+                                            # So T(m) = O(1.619^m).
+                                            # In the first call, m is O(n), so the total is O(1.619^n).
+                                          # So `ways(0)` costs O(1.619^n).
+
+    """
+}
+
+test "a helper keeps the input's letter if its size is defined without it" {
+  source = """
+    def total(xs):
+        def go(lo, hi):
+            if hi - lo <= 1:
+                return 1
+            mid = (lo + hi) // 2
+            return go(lo, mid) + go(mid, hi)
+        return go(0, len(xs))
+    """
+  expect whole_report(source) == """
+    total: O(n)
+      `xs` is a list of n small items.
+
+      line  cost
+         7  O(n)            return go(0, len(xs))
+                              # `go(0, len(xs))` runs these lines:
+                                # It calls itself. Let T(n) be the cost of a call, where n is hi - lo.
+         3  O(1)                if hi - lo <= 1:
+         4  O(1)                  return 1
+         5  O(1)                mid = (lo + hi) // 2
+         6  2T(n/2) + O(1)      return go(lo, mid) + go(mid, hi)
+                                  # `go(lo, mid)` is a recursive call: T(n/2).
+                                  # `go(mid, hi)` is a recursive call: T(n/2).
+                                # The lines add up to the recurrence T(n) = 2T(n/2) + O(1).
+                                # The calls go O(log n) levels deep, and each level does more work than
+                                # the one above, so the O(n) calls at the bottom dominate. So
+                                # T(n) = O(n).
+                              # So `go(0, len(xs))` costs O(n).
+
+    """
+}
