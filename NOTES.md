@@ -1,7 +1,9 @@
 # Notes
 
 ## Open questions about the spec
-None.
+- **Is "where i is O(i)" a letter that's defined by itself?** It's printed when an inner loop changes the
+  same variable as the loop around it, and "In the first call, n is O(n)" is like it. These are taken to
+  be limits and not definitions, so they stay as they are. The inner one could be written i'.
 
 ## Rules that must always hold
 1. My function never grows faster than the bound that I'm shown, given the assumptions printed with it.
@@ -15,6 +17,7 @@ None.
    than the solution that I'm shown.
 8. I'm never told that a parameter is one kind of collection when its annotation, or else its default,
    shows something else.
+9. A letter in my explanation is never defined in terms of itself.
 
 ## Other rules
 - Arithmetic, and looking up a short key in a set or a dict, count as one step, as in a first course.
@@ -50,6 +53,8 @@ None.
 - If a function only ends for some inputs, as when its base case is `n == 0`, it gets a bound with an
   assumption such as n ≥ 0. An assumption never rules out a statement other than a plain `return` or a `raise`.
 - Numbers are also assumed not to be negative where that gives a lower bound, and the answer says so.
+- If the first call's size is an input's, a call's size goes by that input's letter. If the letter would
+  then be in its own definition, as in "n is n - i", or in the work of one call, it gets an unused one.
 - Where the answer says that calls share out the input, each has a size of its own in the cost column,
   its remark and the recurrence: n₁, n₂ and so on, in the order in which they're explained. The
   numbering goes on through any other branch whose calls share out the input.

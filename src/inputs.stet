@@ -107,8 +107,8 @@ pub fn Setup.learn(edit self, inputs: [Input], evidence: Evidence) -> Bool {
   has_changed
 }
 
-// Picks a letter that doesn't mean something else in the student's code.
-pub fn free_letter(source: Str, symbols: Symbols, meaning: Str, parameters: [Text] = []) -> Text {
+// Picks a letter that isn't `taken`, and doesn't mean something else in the student's code.
+pub fn free_letter(source: Str, symbols: Symbols, meaning: Str, taken: [Text] = []) -> Text {
   var names = Set<Text>(), at = 0
   while at < source.size {
     end = source.bytes.skip(at, identifier)
@@ -117,10 +117,12 @@ pub fn free_letter(source: Str, symbols: Symbols, meaning: Str, parameters: [Tex
   }
 
   lines = source.lines().map(line => line.replace(" ", ""))
-  unused = letters.filter(letter => not symbols.is_in_use(letter) and not parameters.has(letter))
+  unused = letters.filter(letter => not symbols.is_in_use(letter) and not taken.has(letter))
+  var last_resort = "size"
+  while symbols.is_in_use(last_resort) or taken.has(last_resort) { last_resort.add("'") }
   unused.first_where(letter => lines.has("{letter}={meaning}"))
     else unused.first_where(letter => not names.has(letter))
-    else if parameters.has("size") { "size'" } else { "size" }
+    else last_resort
 }
 
 // The state at the top of the function, and the same in words.

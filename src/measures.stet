@@ -1,6 +1,8 @@
 // Finds the size that a recursive function's calls shrink, and forms its recurrence.
 part of analysis
 
+const around_names = ascii_set(" -()[]")
+
 // `sum` is the size of a call, and `symbol` stands for it in costs. `parts` has the ids of the
 // calls that are said to share out the input, in the order in which they're explained.
 data Measure { sum: Linear, symbol: Symbol, shrinks: Map<Int, Shrink>, parts: List<Int> = [] }
@@ -68,11 +70,13 @@ fn Analysis.find_measure(edit self, frame: Frame, mark: Mark) -> Measure {
     fail Unknown { line: call.line, reason, is_about_sizes: true }
   }
 
-  // If the first call's size is n, then n can stand for any call's.
-  symbol = @symbols.add_named(@size_letter(frame))
+  // If the first call's size is n, then n can stand for any call's, unless that's n - i.
+  defining = @defining_names(sum, frame.cycle)
+  symbol = @symbols.add_named(@size_letter(frame, defining))
   if frame.cycle.at_entry(sum).as_symbol() is some(first)
       and @symbols.is_measured(first)
-      and first < @input_count {
+      and first < @input_count
+      and not defining.has(@symbols.name(first)) {
     @symbols.rename(symbol, @symbols.name(first))
   }
 
@@ -83,8 +87,23 @@ fn Analysis.find_measure(edit self, frame: Frame, mark: Mark) -> Measure {
   }
 }
 
-fn Analysis.size_letter(self, frame: Frame) -> Text {
-  inputs.free_letter(@module.source(frame.function), @symbols, "")
+fn Analysis.size_letter(self, frame: Frame, taken: [Text]) -> Text {
+  inputs.free_letter(@module.source(frame.function), @symbols, "", taken)
+}
+
+// Writes a call's size with the student's names, as in `n - i` or `len(xs)`.
+fn Analysis.size_meaning(self, sum: Linear, cycle: Cycle) -> Text {
+  sum.text(
+    symbol => cycle.carried.first_where(slot => slot.symbol == symbol)?.name
+      else @symbols.name(symbol)
+  )
+}
+
+// Returns the names that can't stand for a call's size, because they help to define it. A size
+// that's just one variable can go by that name, and then needs no definition.
+fn Analysis.defining_names(self, sum: Linear, cycle: Cycle) -> List<Text> {
+  meaning = @size_meaning(sum, cycle)
+  meaning.split_in(around_names).filter(name => name != meaning).map(name => "{name}")
 }
 
 // Has costs written in terms of the call's size, and not of the variables that make it up.
@@ -101,10 +120,7 @@ fn Analysis.start_measuring(edit self, measure: Measure, edit start: State) {
   start.facts.add(linear.symbol(measure.symbol))
   start.facts.add(linear.symbol(measure.symbol).minus(measure.sum))
   size = @symbols.name(measure.symbol)
-  meaning = measure.sum.text(
-    symbol => cycle.carried.first_where(slot => slot.symbol == symbol)?.name
-      else @symbols.name(symbol)
-  )
+  meaning = @size_meaning(measure.sum, cycle)
   definition = if meaning == size { "" } else { ", where {size} is {meaning}" }
   @remark("It calls itself. Let T({size}) be the cost of a call{definition}.")
 }
@@ -297,8 +313,10 @@ fn Analysis.conclude(edit self, edit frame: Frame, each_call: Cost, mark: Mark) 
     return none
   }
 
-  if others.any(symbol => @symbols.name(symbol) == size) {
-    @symbols.rename(measure.symbol, @size_letter(frame))
+  names = others.map(symbol => @symbols.name(symbol))
+  if names.has(size) {
+    taken = names + @defining_names(measure.sum, cycle)
+    @symbols.rename(measure.symbol, @size_letter(frame, taken))
     cycle.reopen(pending, edit @symbols)
     return none
   }

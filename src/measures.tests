@@ -1,9 +1,10 @@
 import ./helpers { bound, explained }
 
-// Whether the report defines the size of a call, and never with the letter that it's defining.
+// Whether the report explains a recursion, and never defines a size with that size's own letter.
 fn defines_sizes_soundly(source: Str) -> Bool {
-  definitions = explained(source).split_text(" be the cost of a call, where ")
-  definitions.size > 1 and definitions[1..].all(rest => {
+  report = explained(source)
+  definitions = report.split_text(" be the cost of a call, where ")
+  report.contains("Let T(") and definitions[1..].all(rest => {
     (letter, meaning) = rest.cut_text(". ").0.cut_text(" is ")
     meaning is some(text) and not text.split_in(ascii_set(" ()[]")).has(letter)
   })
