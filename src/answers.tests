@@ -64,3 +64,22 @@ test "collections that calls store in each other are followed in good time" {
   expect find(Parser.parse(source), 0, time_limit: 5s)
     is :bounded(Explanation { bound_text: "O(n)", .. })
 }
+
+test "an input that's only carried along isn't put in order" {
+  (step, expected) = each(
+    ("f(xs, i + 1, x - xs[i]) or f(xs, i + 1, x)", "O(2^n)"),
+    ("f(xs, i + 1, x) if xs[i] > x else max(f(xs, i + 1, x), f(xs, i + 1, x - xs[i]))", "O(2^n)"),
+    ("f(xs, i + 1, max(x, xs[i]))", "O(n)"),
+  )
+  source = "def f(xs, i, x):\n  if i == len(xs): return x\n  return {step}"
+  expect assumes(source, expected, "n ≥ i and i ≥ 0")
+}
+
+test "an order isn't assumed just to make a step positive" {
+  source = """
+    def f(xs, i, total, step):
+      while i != len(xs): i += 1
+      while total > 0: total -= step
+    """
+  expect assumes(source, "O(n + total)", "n ≥ i and step ≥ 1 and i ≥ 0")
+}

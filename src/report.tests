@@ -536,3 +536,122 @@ test "a helper keeps the input's letter if its size is defined without it" {
 
     """
 }
+
+test "what a search looks for isn't put in order with its list's length" {
+  source = """
+    def find(xs, i, target):
+        if i == len(xs):
+            return -1
+        if xs[i] == target:
+            return i
+        return find(xs, i + 1, target)
+    """
+  expect whole_report(source) == """
+    find: O(n)
+      `xs` is a list of n small items. `i`, `target` are numbers, or other small values. This bound
+      assumes that n ≥ i and i ≥ 0.
+
+      line  cost
+                             # It calls itself. Let T(m) be the cost of a call, where m is n - i.
+         2  O(1)             if i == len(xs):
+         3  O(1)               return -1
+         4  O(1)             if xs[i] == target:
+         5  O(1)               return i
+         6  T(m - 1) + O(1)  return find(xs, i + 1, target)
+                               # `find(xs, i + 1, target)` is a recursive call: T(m - 1).
+                             # The lines add up to the recurrence T(m) = T(m - 1) + O(1).
+                             # The calls form one chain, at most O(m) long, and their work adds up. So
+                             # T(m) = O(m).
+                             # In the first call, m is O(n), so the total is O(n).
+
+    """
+}
+
+test "a grid may be wide or tall" {
+  source = """
+    def paths(rows, cols, r, c):
+        if r == rows or c == cols:
+            return 1
+        return paths(rows, cols, r + 1, c) + paths(rows, cols, r, c + 1)
+    """
+  expect whole_report(source) == """
+    paths: O(2^rows * 2^cols)
+      `rows`, `cols`, `r`, `c` are numbers, or other small values. This bound assumes that rows ≥ r and
+      cols ≥ c and r ≥ 0 and c ≥ 0.
+
+      line  cost
+                              # It calls itself. Let T(n) be the cost of a call, where n is rows + cols
+                              # - r - c.
+         2  O(1)              if r == rows or c == cols:
+         3  O(1)                return 1
+         4  2T(n - 1) + O(1)  return paths(rows, cols, r + 1, c) + paths(rows, cols, r, c + 1)
+                                # `paths(rows, cols, r + 1, c)` is a recursive call: T(n - 1).
+                                # `paths(rows, cols, r, c + 1)` is a recursive call: T(n - 1).
+                              # The lines add up to the recurrence T(n) = 2T(n - 1) + O(1).
+                              # Adding 1 to n multiplies the number of calls by up to 2. So
+                              # T(n) = O(2^n).
+                              # In the first call, n is O(rows + cols), so the total is
+                              # O(2^rows * 2^cols).
+
+    """
+}
+
+test "a loop's two indexes needn't be in order" {
+  source = """
+    def advance(a, b, i, j):
+        while i != len(a) and j != len(b):
+            if a[i] < b[j]:
+                i += 1
+            else:
+                j += 1
+        return i
+    """
+  expect whole_report(source) == """
+    advance: O(n + m)
+      `a` is a list of n small items. `b` is a list of m small items. `i`, `j` are numbers, or other
+      small values. This bound assumes that n ≥ i and m ≥ j and i ≥ 0 and j ≥ 0.
+
+      line  cost
+         2  O(n + m)  while i != len(a) and j != len(b):
+                        # `i + j` goes up by at least 1 on each trip, and can only go O(n + m) before
+                        # the loop ends, so there are O(n + m) trips.
+         3  O(1)        if a[i] < b[j]:
+         4  O(1)          i += 1
+                          # Otherwise:
+         6  O(1)          j += 1
+                        # The body's cost is multiplied: O(n + m) trips × O(1) = O(n + m).
+         7  O(1)      return i
+
+    """
+}
+
+test "a chain of orders is assumed if each link is needed" {
+  source = """
+    def advance(xs, lo, mid, hi):
+        i, j = lo, mid
+        while i != mid and j != hi:
+            if xs[i] < xs[j]:
+                i += 1
+            else:
+                j += 1
+        return i
+    """
+  expect whole_report(source) == """
+    advance: O(hi)
+      `xs` is a list of n small items. `lo`, `mid`, `hi` are numbers, or other small values. This bound
+      assumes that mid ≥ lo and hi ≥ mid and lo ≥ 0.
+
+      line  cost
+         2  O(1)   i, j = lo, mid
+         3  O(hi)  while i != mid and j != hi:
+                     # `i + j` goes up by at least 1 on each trip, and can only go O(hi) before the loop
+                     # ends, so there are O(hi) trips.
+         4  O(1)     if xs[i] < xs[j]:
+         5  O(1)       i += 1
+                       # Otherwise:
+         7  O(1)       j += 1
+                     # The body's cost is multiplied: O(hi) trips × O(1) = O(hi).
+         8  O(1)   return i
+
+    """
+}
