@@ -4,6 +4,11 @@
 - **Is "where i is O(i)" a letter that's defined by itself?** It's printed when an inner loop changes the
   same variable as the loop around it, and "In the first call, n is O(n)" is like it. These are taken to
   be limits and not definitions, so they stay as they are. The inner one could be written i'.
+- **Should a limit such as step ≥ 1 always come after the orders?** The ticket says that it does now, but
+  some answers say "step ≥ 1 and n ≥ i and i ≥ 0". They have neither fault, so they stay as they are.
+- **Is an order needed if nothing else that can be printed gives a bound?** It's taken to be, so that the
+  function keeps its bound. `while c != a + b: c += 1` assumes b ≥ c, though a + b ≥ c would do. And
+  step ≥ total is assumed if step ≥ 1 would rule out the work under an `if step == 0:`.
 
 ## Rules that must always hold
 1. My function never grows faster than the bound that I'm shown, given the assumptions printed with it.
@@ -18,6 +23,7 @@
 8. I'm never told that a parameter is one kind of collection when its annotation, or else its default,
    shows something else.
 9. A letter in my explanation is never defined in terms of itself.
+10. I'm never asked to assume that one input is at most another unless my code needs that order.
 
 ## Other rules
 - Arithmetic, and looking up a short key in a set or a dict, count as one step, as in a first course.
@@ -52,6 +58,11 @@
   absolute value.
 - If a function only ends for some inputs, as when its base case is `n == 0`, it gets a bound with an
   assumption such as n ≥ 0. An assumption never rules out a statement other than a plain `return` or a `raise`.
+- An order such as n ≥ i is only assumed if there's no bound without it, even with limits such as
+  step ≥ 1 in its place. It's never assumed just to lower the bound, nor stated by way of a third input.
+  One that follows from a chain of needed orders isn't printed. If either of two would do, one is.
+- Orders are printed by where the smaller input stands among the parameters, and then the limits. But
+  limits of 1 come first if they and rising orders, as in `f(step, i, n)`, gave the bound straight away.
 - Numbers are also assumed not to be negative where that gives a lower bound, and the answer says so.
 - If the first call's size is an input's, a call's size goes by that input's letter. If the letter would
   then be in its own definition, as in "n is n - i", or in the work of one call, it gets an unused one.

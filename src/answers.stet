@@ -4,12 +4,16 @@ import runtime
 import tasks
 import ./analysis { Explanation, Unknown }
 import ./inputs { Premise, Setup }
+import ./orders
 import ./syntax { Module }
 import ./values { Input }
 
 const memory_limit = 1 << 30
 
 pub type Answer = bounded(Explanation) | unknown(Unknown)
+
+// An explanation, and the premises that it rests on.
+data Finding { explanation: Explanation, premises: List<Premise> }
 
 type Search { module: read Module, function: Size, setup: Setup }
 
@@ -27,26 +31,36 @@ fn Search.attempt(edit self, premises: [Premise]) -> Answer {
 }
 
 // Returns the explanation under these premises, leaving out each that its bound can do without.
-fn Search.with_premises(edit self, take premises: List<Premise>) -> Explanation? {
+// If it `spares_code`, it also leaves out one that rules out code, though the bound may then rise.
+fn Search.with_premises(
+  edit self,
+  take premises: List<Premise>,
+  spares_code: Bool = false,
+) -> Finding? {
   :bounded(first) = @attempt(premises) else return none
   var best = first
   for premise in copy premises {
     fewer = premises.filter(other => other != premise)
-    if @attempt(fewer) is :bounded(explanation) and explanation.bound.is_at_most(best.bound) {
+    :bounded(explanation) = @attempt(fewer) else continue
+    if explanation.bound.is_at_most(best.bound)
+        or (spares_code and explanation.dead_code_count() < best.dead_code_count()) {
       best = explanation
       premises = fewer
     }
   }
 
-  best
+  Finding { explanation: best, premises }
+}
+
+fn all_at_least(names: [Text], least: Int) -> List<Premise> {
+  names.map(name => :at_least(name, least))
 }
 
 // Counting down to `n == 0` only ends if n isn't negative. These are the premises that a student
 // is likely to have in mind, the mildest first.
 fn Search.likely_premises(self) -> List<List<Premise>> {
   names = @parameters()
-  natural: List<Premise> = @numbers().map(name => :at_least(name, 0))
-  positive: List<Premise> = names.map(name => :at_least(name, 1))
+  (natural, positive) = (all_at_least(@numbers(), 0), all_at_least(names, 1))
   var rising = List<Premise>(), falling = List<Premise>()
   for at, low in names {
     for other, high in names {
@@ -70,13 +84,34 @@ fn Search.likely_premises(self) -> List<List<Premise>> {
   tiers
 }
 
+// Returns a finding that does without one of this one's orders, if there is one. Its bound may be
+// higher, and it may need limits instead, as when step ≥ total only served to make step positive.
+fn Search.loosened(edit self, finding: Finding) -> Finding? {
+  natural = all_at_least(@numbers(), 0)
+  for premise in finding.premises {
+    :ordered(low, high) = premise else continue
+    others = orders.without(finding.premises, (low, high), @parameters())
+
+    // If step ≥ i, then i ≥ 1 has to be left out first, or it would stand in for step ≥ 1.
+    names = orders.lowest_first(others, @parameters())
+    for needs_positive in [false, true] {
+      positive: List<Premise> = if needs_positive { all_at_least(names, 1) } else { [] }
+      looser = @with_premises(others + positive + natural, spares_code: true) else continue
+      if looser.explanation.dead_code_count() == 0 { return looser }
+    }
+  }
+
+  none
+}
+
 // A premise mustn't get an answer by ruling out the code that's at fault.
 fn Search.rescue(edit self, unknown: Unknown) -> Answer {
   if not unknown.is_about_sizes { return :unknown(unknown) }
   for premises in @likely_premises() {
-    if @with_premises(premises) is some(explanation) and explanation.dead_code_count() == 0 {
-      return :bounded(explanation)
-    }
+    var finding = @with_premises(premises) else continue
+    if finding.explanation.dead_code_count() > 0 { continue }
+    while @loosened(finding) is some(looser) { finding = looser }
+    return :bounded(finding.explanation)
   }
 
   :unknown(unknown)
@@ -103,7 +138,7 @@ fn Search.allow_floats(edit self, take answer: Answer) -> Answer {
 fn Search.sharpen(edit self, known: Explanation) -> Explanation {
   if @numbers().is_empty() or known.bound.symbols().size < 2 { return known }
   evidence = copy @setup.evidence
-  sharper = @with_premises(@numbers().map(name => :at_least(name, 0))) else return known
+  sharper = @with_premises(all_at_least(@numbers(), 0))?.explanation else return known
   is_comparable =
     @setup.evidence == evidence and sharper.dead_code_count() <= known.dead_code_count()
   if is_comparable and sharper.bound.is_below(known.bound) { sharper } else { known }

@@ -83,3 +83,32 @@ test "an order isn't assumed just to make a step positive" {
     """
   expect assumes(source, "O(n + total)", "n ≥ i and step ≥ 1 and i ≥ 0")
 }
+
+test "an order goes even if the limits that replace it have to be chosen with care" {
+  source = """
+    def f(xs, i, total, step):
+      if i == 0: xs.sort()
+      while i != len(xs): i += 1
+      while total > 0: total -= step
+    """
+  expect assumes(source, "O(n log n + total)", "n ≥ i and step ≥ 1 and i ≥ 0")
+}
+
+test "an order stays if the only limit that could replace it would rule out a line" {
+  source = """
+    def f(total, step):
+      if step == 0: print(total)
+      while total > 0: total -= step
+    """
+  expect assumes(source, "O(1)", "step ≥ total")
+}
+
+test "the limit that replaces an order is on the input that needs it" {
+  source = """
+    def f(step, total, i):
+      if i == 0: print(total)
+      while total > 0: total -= step
+      while i != step: i += 1
+    """
+  expect assumes(source, "O(step + total)", "step ≥ i and step ≥ 1 and i ≥ 0")
+}

@@ -57,6 +57,11 @@ def write(rng, name):
         x, y = rng.sample(numbers, 2)
         body += [line.format(x=x, y=y) for line in lines]
 
+    # A step can't be assumed to be positive if that rules out a line, and then it does need an order.
+    for step in re.findall(r"t \+= (\w)", " ".join(body)):
+        positive = [each for each in numbers if each == step or leads(needed, step, each)]
+        body = [line for line in body if not re.match(rf"if [{''.join(positive)}] \S+ 0:", line)]
+
     # An input that a call changes is left out of everything else, which might need it to stay put.
     low, high = needed[0]
     if rng.random() < 0.6 and not any(low in pair for pair in needed[1:]) and not re.search(rf"\b{low}\b", " ".join(body)):
