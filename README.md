@@ -57,6 +57,9 @@ and has no limit of its own.
 A bound can be loose. A memo's savings aren't counted, Euclid's algorithm is O(b), a sieve is O(n^2),
 and a function that halves on one branch and subtracts 1 on the other is O(n).
 
+Two inputs are only assumed to be in order if no bound is found without that, as `i == len(xs)` needs
+n ≥ i. Other inputs, such as what's being searched for, are left out of it.
+
 A bound only holds under the assumptions that are printed with it. The code doesn't show whether a small
 value is a number or a string, so one that's added or multiplied is taken to be a number.
 `print(ch * i)` in a loop is O(n), though it's quadratic if `ch` is `"*"`. Write `ch: str` to have that
@@ -93,7 +96,8 @@ and the function is then unknown.
 
 ### Only tested
 That's all the rest: reading Python without running it, guessing each parameter's kind, hidden costs,
-finding sizes, powers and logarithms of bounds, applying the rules above to the code, and printing.
+finding sizes and their letters, choosing assumptions, powers and logarithms of bounds, applying the
+rules above to the code, and printing.
 Beside the examples, solutions are compared with their recurrences' real values, and reasoning about
 sizes with brute force. These scripts in test/ check what the built program prints:
 
@@ -107,6 +111,7 @@ sizes with brute force. These scripts in test/ check what the built program prin
 | ranges.py | Which values `in` has to search a range for, against the types that Python gives them |
 | formats.py | Formats that are written whole or built from pieces, against the widths that Python gives them |
 | recurrences.py | Printed recurrences against their printed solutions, and the limits stated beside them |
+| orders.py | The orders that random functions are told to assume, against those they need, and their steps against their bounds |
 | size.sh, limits.sh | Huge files, code that could stall the parser, and reaching each limit |
 
 The first five run each function on larger and larger inputs, and check that its counted steps don't
