@@ -1,19 +1,18 @@
 # Notes
 
 ## Open questions about the spec
-- **Is "where i is O(i)" a letter that's defined by itself?** It's printed when an inner loop changes the
-  same variable as the loop around it, and "In the first call, n is O(n)" is like it. These are taken to
-  be limits and not definitions, so they stay as they are. The inner one could be written i'.
-- **Should a limit such as step ≥ 1 always come after the orders?** The ticket says that it does now, but
-  some answers say "step ≥ 1 and n ≥ i and i ≥ 0". They have neither fault, so they stay as they are.
-- **Is an order needed if nothing else that can be printed gives a bound?** It's taken to be, so that the
-  function keeps its bound. `while c != a + b: c += 1` assumes b ≥ c, though a + b ≥ c would do. And
-  step ≥ total is assumed if step ≥ 1 would rule out the work under an `if step == 0:`.
+- **Is a dict that the recursive function makes for itself a memo?** The ticket doesn't list it, but it's
+  a common mistake. It's taken to be one that the calls don't share, so the answer says why it saves nothing.
+- **Does a list that's changed in place count as a parameter that changes?** It's taken to, so a dict's
+  savings aren't counted beside `used[i] = True`, or even `calls[0] += 1`, on a parameter.
+- **Who pays for hashing the first call's arguments?** The calling line does, so it isn't in the bound of
+  the decorated function itself. `@cache` on `def first(xs): return xs[0]` is O(1).
 
 ## Rules that must always hold
 1. My function never grows faster than the bound that I'm shown, given the assumptions printed with it.
 2. Costs in sequence add, costs in nested loops multiply, and a branch takes its costlier side.
-3. Two recursive calls count twice, even when I wrote them identically.
+3. Two recursive calls count twice, even when I wrote them identically, unless I'm told that a memo keeps
+   the answer.
 4. Work that Python hides from me, such as copying a slice, is counted on the line that causes it.
 5. If my code is outside the supported patterns, or may never finish, I get "unknown" and the line
    responsible, and never a guess.
@@ -24,6 +23,7 @@
    shows something else.
 9. A letter in my explanation is never defined in terms of itself.
 10. I'm never asked to assume that one input is at most another unless my code needs that order.
+11. I'm only credited with a memo's savings if it really keeps each answer where later calls will find it.
 
 ## Other rules
 - Arithmetic, and looking up a short key in a set or a dict, count as one step, as in a first course.
@@ -61,11 +61,16 @@
 - An order such as n ≥ i is only assumed if there's no bound without it, even with limits such as
   step ≥ 1 in its place. It's never assumed just to lower the bound, nor stated by way of a third input.
   One that follows from a chain of needed orders isn't printed. If either of two would do, one is.
+- An order is needed if nothing else that can be printed gives a bound. `while c != a + b: c += 1` assumes
+  b ≥ c, and step ≥ total is assumed if step ≥ 1 would rule out the work under an `if step == 0:`.
 - Orders are printed by where the smaller input stands among the parameters, and then the limits. But
   limits of 1 come first if they and rising orders, as in `f(step, i, n)`, gave the bound straight away.
+  That reads "step ≥ 1 and n ≥ i and i ≥ 0".
 - Numbers are also assumed not to be negative where that gives a lower bound, and the answer says so.
 - If the first call's size is an input's, a call's size goes by that input's letter. If the letter would
   then be in its own definition, as in "n is n - i", or in the work of one call, it gets an unused one.
+- "where i is O(i)", in nested loops on one variable, and "In the first call, n is O(n)" are limits, and
+  not definitions of a letter.
 - Where the answer says that calls share out the input, each has a size of its own in the cost column,
   its remark and the recurrence: n₁, n₂ and so on, in the order in which they're explained. The
   numbering goes on through any other branch whose calls share out the input.
@@ -75,8 +80,6 @@
   the first of all.
 - If a branch whose calls share out the input isn't the costliest, they're written as they shrink. So
   its line can say `2T(n - 1)` while a branch such as `8T(n/2)` is called the costliest.
-- A memo's savings aren't counted. A hand-written one gets the exponential bound and a warning, and
-  `@cache` is unknown.
 - An operation that's always quick is never shown as slow. One that depends on its values is taken at its
   worst: comparing two collections costs the size of one, whatever their kinds, and `&` or `-` on sets both.
 - A side of a branch that can never run costs nothing, and is pointed out.
@@ -90,7 +93,7 @@
   A small input is taken to be an int, unless its annotation allows `float`.
 - Exponents and bases are rounded up to thousandths, so Fibonacci is O(1.619^n).
 - A name from outside the function is followed only if it's a function or an unchanging constant that's
-  defined once in the file.
+  defined once in the file, or the memo of this function or of one that it calls.
 - A nested function is only explained where it's called. A method is named `Class.method`.
 - A method's first parameter is its own object, whatever it's called. The method is unknown if it does
   anything with that but return it.
@@ -98,3 +101,33 @@
 - A function is unknown if following it takes more than 30 seconds or 1 GiB, if its code nests 100
   deep, or if its calls and blocks together nest 300 deep. Some forms can't nest as deep as that, and
   comprehensions only 22 deep.
+
+## Memos
+- A memo is `@cache` or `@lru_cache` from `functools`, however it's imported. Any other decorator is unknown.
+- So is a dict whose entry a recursive function returns, having tested for its key by `in` or `not in`. The key
+  is a parameter or a tuple of them, directly or through a variable. The dict is a parameter, a default that
+  the calls leave out, a variable of the enclosing function, or defined once at the top of the file.
+- Such a parameter is guessed to be a dict, unless its annotation or default says otherwise.
+- The bound is the number of different calls × the cost of the costliest, in which a recursive call costs only
+  its lookup. The last remark gives the bound without the savings, if there is one under the same assumptions.
+- The different calls are the product of the number of values of each parameter that changes. One that's only
+  ever divided by the same constant, however that's rounded, takes O(log n) values.
+- Where a number drops by an item of an input list and is stopped at zero, before the call or in a base case,
+  every item is assumed to be at least 1, and the answer says so. Only a counted memo gets this assumption.
+- Work before the lookup, or in a base case that isn't stored, is paid on every call, as part of its lookup.
+  So is a base case that a number can overshoot into by any distance.
+- A decorator hashes every argument, on the calling line. A tuple costs its length, and a string costs one
+  step if it's a parameter that's passed on unchanged. Passing a list, set, dict or deque is unknown.
+- An input that would be guessed to be a list is a tuple, if it's a decorated function's or is passed to one.
+- Each call from outside is counted as if the memo were empty. A recursion that may never end is unknown.
+- Savings aren't counted if any of these holds. The answer is then the one without them, and one remark gives
+  the first that holds, in place of those about remembered and reused answers.
+  1. `lru_cache` has a size other than `None`, or gives no size.
+  2. The calls may not all share one dict, or it may lose entries. `memo = memo or {}` doesn't share an empty one.
+  3. A call can recurse and then return without storing its answer under the key that it looked up, or can
+     recurse without having found that key missing.
+  4. The key leaves out a parameter that changes.
+  5. A parameter that changes isn't a whole number, or no limit is found on its values.
+  6. The bound without the savings is no higher.
+- A decorator hands out the same object each time, so adding to or taking from an answer that it keeps is
+  unknown. If what a nested function reads may have changed since an earlier call, its answer has no known size.
