@@ -8,7 +8,7 @@ part methods
 part sources
 part builtins
 part loops
-part progress, calls, recursion, measures, pivots
+part progress, calls, recursion, measures, pivots, caches
 
 import ./cost { Cost }
 import ./cycle { Cycle }
@@ -96,6 +96,13 @@ fn attempt(module: Module, function: Size, setup: Setup) -> Explanation {
       growth.TooSteep(_) => fail too_steep(definition.line)
       TooDeep(_) => fail too_deep(definition.line)
       else => fail failure
+    }
+  }
+
+  if definition.cache is some(cache) {
+    for parameter in definition.parameters.filter(parameter => parameter.default is none) {
+      value = start.state.get(parameter.variable)
+      analysis.require_hashable(value, cache, definition.line, "`{parameter.variable.name}` holds")
     }
   }
 

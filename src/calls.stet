@@ -9,6 +9,7 @@ data Frame {
   summary: Summary = Summary(),
   measure: Measure? = none,
   lessons: Int = 0,
+  unsaved: Text? = none,  // Says why its memo saves nothing, if it has one.
 }
 
 const returned_value = Variable { scope: -1, name: "the returned value" }
@@ -37,7 +38,9 @@ fn Analysis.bind(
     reason: "`{call.text}` doesn't match the parameters of `{function.name}`",
   }
 
-  given = @evaluate_all(arguments.positional + arguments.named.map(pair => pair.1))
+  written = arguments.positional + arguments.named.map(pair => pair.1)
+  given = @evaluate_all(written)
+  if function.cache is some(cache) { @charge_hashing(cache, written, given, call) }
   var bound = Map<Variable, Value>(), used = 0
   for at, parameter in function.parameters {
     named = arguments.named.find_where(pair => pair.0 == parameter.variable.name)
@@ -73,7 +76,8 @@ fn Analysis.run_to_return(edit self, take start: State) -> Path {
 fn Analysis.run_function(edit self, function: Size, parameters: Map<Variable, Value>) -> Path {
   outer = Set.of(@state.variables.keys())
   for variable, value in parameters { @state.variables[variable] = value }
-  @frames.push(Frame { function, outer, cycle: Cycle(@state, none, edit @symbols) })
+  unsaved = @module.functions[function].cache.map(cache => why_unsaved(cache))
+  @frames.push(Frame { function, outer, cycle: Cycle(@state, none, edit @symbols), unsaved })
   end = @run_frame()
   _ = @frames.pop()
   @pivots = Pivots {}

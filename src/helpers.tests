@@ -21,3 +21,7 @@ pub fn whole_report(source: Str) -> Text {
 pub fn explained(source: Str) -> Text {
   whole_report(source).words().filter(word => word != "#").join(" ")
 }
+
+// Returns the source with `@cache` imported on its last line, which leaves the others' numbers
+// alone.
+pub fn cached(source: Str) -> Text { "{source}\nfrom functools import cache, lru_cache" }

@@ -37,8 +37,10 @@ pub data Setup {
   evidence: Map<Input, Evidence> = Map(),
   splits_words: Bool = false,
   premises: List<Premise> = [],
-  floats: List<Input> = [],  // These aren't taken to be whole.
+  floats: List<Input> = [],   // These aren't taken to be whole.
   strings: List<Input> = [],  // These are strings, if they turn out to be collections at all.
+  // A decorator hashes these, so nothing in them is guessed to be a list.
+  hashed: List<Input> = [],
   refusals: Map<Input, Text> = Map(),  // Why each of these can't turn out to be one.
 }
 
@@ -49,6 +51,10 @@ fn names_a_class(what: Str, input: Input) -> Text {
 pub fn Setup.new(function: Function) -> Setup {
   var setup = Setup {}
   for parameter in function.parameters {
+    if function.cache is not none {
+      setup.hashed.push(Input { parameter: parameter.variable.name })
+    }
+
     for (path, declared) in parameter.annotated {
       input = Input { parameter: parameter.variable.name, path }
       match declared {
@@ -75,14 +81,24 @@ pub fn Setup.new(function: Function) -> Setup {
 fn Setup.kind(self, input: Input) -> Kind? {
   evidence = try @evidence.get(input)
   if @strings.has(input) { return :text }
-  match evidence {
-    :suggests(kind) | :shows(kind) => kind
+  guess: Kind = match evidence {
+    :shows(kind) => return kind
+    :suggests(kind) => kind
     :has_items => match input.path {
       [] if string_names.has(input.parameter) => :text
       [:item] if string_list_names.has(input.parameter) => :text
       else => :list
     }
   }
+
+  if guess is :list and @hashed.any(whole => whole.holds(input)) { :tuple } else { guess }
+}
+
+// Returns whether that changed what any of the inputs is taken to be.
+pub fn Setup.learn_hashed(edit self, inputs: [Input]) -> Bool {
+  before = inputs.map(input => @kind(input))
+  for input in inputs { @hashed.push_unique(input) }
+  inputs.map(input => @kind(input)) != before
 }
 
 pub fn Setup.is_number(self, parameter: Str) -> Bool {

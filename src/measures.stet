@@ -249,7 +249,11 @@ fn Analysis.solve(
   }
 
   (route, equation, solution) = costliest else panic("some route makes a call")
-  @remark_on_repeats(route.calls, @module.functions[frame.function])
+  match frame.unsaved {
+    some(remark) => @remark(remark)
+    none => @remark_on_repeats(route.calls, @module.functions[frame.function])
+  }
+
   which = if equations.size > 1 {
     "The costliest way through the branches gives"
   } else {

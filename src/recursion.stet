@@ -121,7 +121,10 @@ fn Analysis.run_frame(edit self) -> Path {
     var start = copy @frame().cycle.head
     if @frame().measure is some(measure) { @start_measuring(measure, edit start) }
     var end = @run_to_return(start)
-    if @sites.size == mark.sites and @frame().cycle.carried.is_empty() { return end }
+    if @sites.size == mark.sites and @frame().cycle.carried.is_empty() {
+      if @frame().unsaved is some(remark) { @remark(remark) }
+      return end
+    }
 
     var frame = copy @frame()
     total: Growth? = if @settle_frame(edit frame, end, mark) {

@@ -10,7 +10,7 @@ import warnings
 from collections import ChainMap
 from importlib.util import decode_source
 
-from stet import (Action, Arguments, Comprehension, Declared, Expression, Form, Function, Header, Kind,
+from stet import (Action, Arguments, Cache, Comprehension, Declared, Expression, Form, Function, Header, Kind,
                   Loop, Module, NotPython, Operator, Parameter, Part, Relation, Slice, Statement, Variable)
 
 MAX_DEPTH = 100  # Deeper code would overflow Python's stack here.
@@ -49,6 +49,7 @@ CONSTRUCTORS = {
     "deque": Kind.deque, "collections.deque": Kind.deque,
     "OrderedDict": Kind.dict, "collections.OrderedDict": Kind.dict, "typing.OrderedDict": Kind.dict,
 }
+CACHES = {"functools.cache", "functools.lru_cache"}
 DESCRIPTIONS = {
     ast.Try: "`try`", ast.TryStar: "`try`", ast.With: "`with`", ast.Match: "`match`",
     ast.ClassDef: "a class", ast.Global: "`global`", ast.Nonlocal: "`nonlocal`", ast.Yield: "`yield`",
@@ -105,9 +106,14 @@ def is_type(node):
     return all(isinstance(part, plain) for part in ast.walk(node))
 
 
+def arguments_of(node):
+    return node.args + [keyword.value for keyword in node.keywords] if isinstance(node, ast.Call) else []
+
+
 def signature_work(node):
-    """Returns the defaults and annotations that take work each time that a `def` runs."""
-    defaults = filter(None, node.args.defaults + node.args.kw_defaults)
+    """Returns the defaults, options and annotations that take work each time that a `def` runs."""
+    options = [option for decorator in node.decorator_list for option in arguments_of(decorator)]
+    defaults = filter(None, options + node.args.defaults + node.args.kw_defaults)
     annotations = [part.annotation for part in ast.iter_child_nodes(node.args) if isinstance(part, ast.arg)]
     return ([default for default in defaults if not is_fixed(default)]
             + [annotation for annotation in filter(None, [*annotations, node.returns]) if not is_type(annotation)])
@@ -304,9 +310,45 @@ class Scope:
         return name if hasattr(builtins, name) and "*" not in self.names else None
 
 
+def imported(node, scope):
+    """Returns the full name of what a name or an attribute was imported as, if it was."""
+    match node:
+        case ast.Name(name) if isinstance(meaning := scope.find(name), str):
+            return meaning
+        case ast.Attribute(ast.Name(name), member) if isinstance(module := scope.find(name), str):
+            return f"{module}.{member}"
+
+
+def keeps_everything(decorator, scope):
+    """Whether a cache from functools has no limit. It's None for any other decorator."""
+    if not isinstance(decorator, ast.Call):
+        return {"functools.cache": True, "functools.lru_cache": False}.get(imported(decorator, scope))
+    options = dict(zip(["maxsize", "typed"], decorator.args)) | {option.arg: option.value for option in decorator.keywords}
+    size = options.get("maxsize")
+    if isinstance(size, ast.Name):
+        size = scope.find(size.id)
+    is_function = isinstance(size, (ast.Lambda, *DEFINITIONS))  # It would be cached, and run as the decorator.
+    if imported(decorator.func, scope) == "functools.lru_cache" and not is_function:
+        return is_none(size)
+
+
+def file_bindings(tree):
+    """Yields the file's bindings, with the caches that it uses in place of `from functools import *`."""
+    decorators = {getattr(getattr(decorator, "func", decorator), "id", None)
+                  for node in ast.walk(tree) for decorator in getattr(node, "decorator_list", [])}
+    caches = [(name, f"functools.{name}") for name in ("cache", "lru_cache") if name in decorators]
+    repeatable = set()
+    for binding in bindings(tree.body):
+        for name, meaning in caches if caches and binding == ("*", "functools.*") else [binding]:
+            if (name, meaning) not in repeatable:
+                yield name, meaning
+            if meaning == "functools" or meaning in CACHES:
+                repeatable.add((name, meaning))
+
+
 def file_scope(tree):
     found = {}
-    for name, meaning in bindings(tree.body):
+    for name, meaning in file_bindings(tree):
         if meaning not in ("math.*", "typing.*", "collections.*"):  # Any other might replace a builtin.
             found.setdefault(name, []).append(meaning)
     names = {name: meanings[0] if len(meanings) == 1 else None for name, meanings in found.items()}
@@ -327,6 +369,7 @@ class Translator:
         self.ids = itertools.count()
         self.definitions = []
         self.positions = {}
+        self.caches = {}  # The Cache of each function whose outermost decorator is one.
         self.instances = set()  # Each method's first parameter.
         self.constants = []
         self.constant_forms = {}  # What each constant's name is translated to.
@@ -334,6 +377,7 @@ class Translator:
 
     def declare(self, body, outer, prefix="", is_nested=False):
         """Numbers every function, and works out the names that each can see."""
+        around = Scope(dict(bindings(body)), outer) if prefix else outer  # Only decorators see a class's names.
         for node in own_nodes(body):
             if isinstance(node, ast.ClassDef) and not is_nested:
                 self.declare(node.body, outer, f"{prefix}{node.name}.")
@@ -345,6 +389,8 @@ class Translator:
                     names[name] = variable if names.get(name, variable) == variable else None
                 if prefix and (positional := node.args.posonlyargs + node.args.args):
                     self.instances.add(Variable(scope_id, positional[0].arg))
+                if node.decorator_list and (keeps_all := keeps_everything(node.decorator_list[0], around)) is not None:
+                    self.caches[node] = Cache(f"@{self.quote(node.decorator_list[0])}", keeps_all)
                 scope = Scope(names, outer)
                 self.positions[node] = len(self.definitions)
                 self.definitions.append((node, prefix + node.name, is_nested, scope, scope_id))
@@ -353,6 +399,7 @@ class Translator:
     def function(self, node, name, is_nested, scope, scope_id):
         positional = node.args.posonlyargs + node.args.args
         defaults = [None] * (len(positional) - len(node.args.defaults)) + node.args.defaults + node.args.kw_defaults
+        assigned = dict(bindings(node.body))
         replacements = first_fallbacks(node.body) if any(map(is_none, defaults)) else {}
 
         def default_shows(default, name):
@@ -366,17 +413,21 @@ class Translator:
                 default and self.expression(default, scope, self.default),
                 list(annotated(parameter.annotation, lambda part: type_name(part, scope.outer.names, self.classes))),
                 default_shows(default, parameter.arg),
+                parameter.arg in assigned,
             )
             for parameter, default in zip(positional + node.args.kwonlyargs, defaults)
         ]
         refusals = [self.statement(part, Action.unsupported(f"{what} isn't supported"))
                     for part, what in self.refusals(node)]
-        return Function(name, node.lineno, node.end_lineno, is_nested, parameters,
+        return Function(name, node.lineno, node.end_lineno, is_nested, self.caches.get(node), parameters,
                         refusals[:1] or list(map(within_height, self.block(node.body, scope))))
+
+    def other_decorators(self, node):
+        return node.decorator_list[1:] if node in self.caches else node.decorator_list
 
     def refusals(self, node):
         """Yields what changes the meaning of a whole function, even on a line that never runs."""
-        yield from ((decorator, "a decorator") for decorator in node.decorator_list)
+        yield from ((decorator, "a decorator") for decorator in self.other_decorators(node))
         if isinstance(node, ast.AsyncFunctionDef):
             yield node, "`async`"
         if node.args.vararg or node.args.kwarg:
@@ -416,7 +467,7 @@ class Translator:
             return (isinstance(node, (ast.Pass, ast.Import, ast.ImportFrom))
                     or isinstance(node, ast.AnnAssign) and not node.value
                     or isinstance(node, ast.Expr) and isinstance(node.value, ast.Constant)
-                    or isinstance(node, DEFINITIONS) and not node.decorator_list and not signature_work(node))
+                    or isinstance(node, DEFINITIONS) and not self.other_decorators(node) and not signature_work(node))
 
         return [self.statement(node, self.nested(self.action, node, scope, Action.unsupported))
                 for node in body if not is_inert(node)]
@@ -456,7 +507,7 @@ class Translator:
                 return Action.throw([value(argument) for argument in arguments])
             case ast.Delete([ast.Subscript(whole, key)]):
                 return Action.evaluate(self.made(node, Form.method(value(whole), "pop", Arguments([value(key)], []))))
-            case ast.FunctionDef(decorator_list=[]):
+            case ast.FunctionDef() if not self.other_decorators(node):
                 return Action.evaluate(self.made(node, Form.display(Kind.tuple, list(map(value, signature_work(node))))))
             case ast.Break():
                 return Action.break_loop

@@ -13,15 +13,20 @@ pub data Function {
   line: Int,
   last_line: Int,
   is_nested: Bool,
+  cache: Cache?,
   parameters: List<Parameter>,
   body: List<Statement>,
 }
+
+// A `@cache` or an `@lru_cache`, as the student wrote it.
+pub data Cache { text: Text, keeps_all: Bool }
 
 pub data Parameter {
   variable: Variable,
   default: Expression?,
   annotated: List<(List<Part>, Declared)>,  // What its annotation says of it and of its items.
   default_shows: Declared?,  // What its default, or what replaces None, is written as.
+  is_reassigned: Bool,
 }
 
 // Any other class, such as a Counter or the student's own, has costs that aren't known. A `number`

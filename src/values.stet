@@ -11,6 +11,11 @@ pub fn Input.inner(self, part: Part) -> Input {
   Input { parameter: @parameter, path: @path + [part] }
 }
 
+// Whether `other` is this, or is somewhere inside it.
+pub fn Input.holds(self, other: Input) -> Bool {
+  @parameter == other.parameter and other.path.first_items(@path.size) == @path[..]
+}
+
 // Says where a collection was made. Two values can only be the same object if they share a home.
 // `call` is the call that returned it, and `is_old` means that an earlier trip or call made it.
 pub data Home { site: Int, call: Int? = none, is_old: Bool = false }
