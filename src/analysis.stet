@@ -22,6 +22,7 @@ import ./summary { Change, Summary }
 import ./symbols { Extent, Symbols }
 import ./syntax { Arguments, Expression, Kind, Module, Operator, Relation, Statement, Variable }
 import ./values { Collection, Home, Input, Value }
+import ./walks
 
 // A line of the student's code with its cost, or a remark about the line above.
 pub data Step { depth: Int, content: Content }
@@ -66,6 +67,8 @@ type Analysis {
   divisors: Set<Int> = Set.of([2]),
   gaps: List<Linear> = [],  // The difference between the two sides of each comparison so far.
   square_roots: Map<Symbol, Linear> = Map(),
+  // What each cached function read on its first call.
+  surroundings: Map<Size, List<Value>> = Map(),
 }
 
 pub fn explain(module: Module, function: Size, edit setup: Setup) -> Explanation {

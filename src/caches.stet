@@ -56,3 +56,36 @@ fn Analysis.charge_hashing(
 
   @charge(work, call, "hashes its arguments")
 }
+
+// Returns the variables from around a function that its cached answers depend on.
+fn Analysis.surrounding(self, function: Size, state: State) -> List<Variable> {
+  definition = @module.functions[function]
+  if definition.cache is none or not definition.is_nested { return [] }
+  walks.reachable(@module, function)
+    .flat_map(callee => walks.variables(walks.expressions(@module.functions[callee].body)))
+    .filter(variable => state.variables.has(variable))
+}
+
+// Whether those variables may have had other values in an earlier call. Only the inputs' symbols
+// are sure to mean the same each time.
+fn Analysis.may_be_stale(edit self, function: Size) -> Bool {
+  now = @surrounding(function, @state).map(variable => @state.get(variable))
+  if now.is_empty() { return false }
+  slots = now.flat_map(value => value.slots(value))
+  @surroundings.get_or_insert(function, now) != now
+    or slots.any(slot => slot.value.terms.any(term => term.0 >= @input_count))
+}
+
+// A decorator may answer a call without running it. That matters if the call would have changed
+// the variables around it, or if they've changed since the answer was kept.
+fn Analysis.allow_for_hit(edit self, edit end: Path) {
+  var hit = copy @frame().cycle.entry
+  @drop_locals(edit hit)
+  has_effects = @surrounding(@frame().function, hit)
+    .any(variable => hit.get(variable) != end.state.get(variable))
+  if not end.state.is_reachable() or not (has_effects or @frame().is_stale) { return }
+  @state = hit
+  answer = end.state.get(returned_value).as_item().filled(_ => @any_size())
+  @state.variables[returned_value] = answer
+  end = @join(copy end, Path { state: @state, cost: Cost {} })
+}

@@ -122,3 +122,44 @@ test "a cache that may forget gets the bound without its savings" {
 
     """
 }
+
+// Each call gets the same list, which is longer each time.
+test "an answer that a decorator keeps can't be added to" {
+  helper = "\n@cache\ndef g(k): return [k]"
+  change = each("row.append(i)", "row += row", "row.pop()", "row[0] = 'x' * i")
+  expect bound(cached("def f(n):\n  for i in range(n):\n    row = g(0)\n    {change}{helper}"))
+    == "unknown at line 4"
+  expect bound(cached("def f(n):\n  row = g(0)[:]\n  row.append(n)\n  g(0).sort(){helper}"))
+    == "O(1)"
+}
+
+test "nor can it by the function itself, though that can build its own" {
+  start = "@cache\ndef f(n):\n  if n <= 0: return []\n"
+  expect bound(cached("{start}  row = f(n - 1)\n  row.append(n)\n  return row"))
+    == "unknown at line 5"
+  expect bound(cached("{start}  row = f(n - 1)[:]\n  row.append(n)\n  return row")) == "O(n^2)"
+}
+
+test "a call that's answered from the cache changes nothing" {
+  expect bound(cached("def f(xs):\n  @cache\n  def drop(): xs.pop()\n  while xs: drop()"))
+    == "unknown at line 4"
+}
+
+test "an answer may be from before the variables that it reads changed" {
+  start = "def f(xs, n):\n  def inner(): return xs[:]\n  @cache\n  def g(): return inner()\n  g()"
+  expect bound(cached("{start}\n  for i in range(n): sum(g())")) == "O(m * n)"
+  expect bound(cached("{start}\n  xs = []\n  for i in range(n): sum(g())")) == "unknown at line 7"
+  expect bound(cached("{start}\n  xs.clear()\n  for i in range(n): sum(g())"))
+    == "unknown at line 7"
+}
+
+test "so may one from an earlier trip of a loop" {
+  expect bound(cached("""
+    def f(n):
+      @cache
+      def g(): return [0] * k
+      for k in range(n, 0, -1):
+        for j in range(n - k): sum(g())
+    """))
+    == "unknown at line 5"
+}

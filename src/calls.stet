@@ -9,7 +9,8 @@ data Frame {
   summary: Summary = Summary(),
   measure: Measure? = none,
   lessons: Int = 0,
-  unsaved: Text? = none,  // Says why its memo saves nothing, if it has one.
+  unsaved: Text? = none,   // Says why its memo saves nothing, if it has one.
+  is_stale: Bool = false,  // A decorator may have answers from when other variables were different.
 }
 
 const returned_value = Variable { scope: -1, name: "the returned value" }
@@ -75,13 +76,22 @@ fn Analysis.run_to_return(edit self, take start: State) -> Path {
 
 fn Analysis.run_function(edit self, function: Size, parameters: Map<Variable, Value>) -> Path {
   outer = Set.of(@state.variables.keys())
+  is_stale = @may_be_stale(function)
   for variable, value in parameters { @state.variables[variable] = value }
   unsaved = @module.functions[function].cache.map(cache => why_unsaved(cache))
-  @frames.push(Frame { function, outer, cycle: Cycle(@state, none, edit @symbols), unsaved })
-  end = @run_frame()
+  cycle = Cycle(@state, none, edit @symbols)
+  @frames.push(Frame { function, outer, cycle, unsaved, is_stale })
+  var end = @run_frame()
+  @allow_for_hit(edit end)
   _ = @frames.pop()
   @pivots = Pivots {}
   end
+}
+
+// Returns the home of something that a call made, as its caller sees it.
+fn Analysis.made_by(self, call: Expression, home: Home) -> Home {
+  is_cached = call.form is :call(function, _) and @module.functions[function].cache is not none
+  Home { ..home, call: call.id, is_kept: home.is_kept or is_cached }
 }
 
 fn Analysis.call(edit self, function: Size, arguments: Arguments, call: Expression) -> Value {
@@ -103,9 +113,7 @@ fn Analysis.call(edit self, function: Size, arguments: Arguments, call: Expressi
 
   // What this call made is not what another call of the same function makes.
   for _, edit value in end.state.variables {
-    value = value.rehomed(home => [
-      if existing.has(home) { home } else { Home { ..home, call: call.id } },
-    ])
+    value = value.rehomed(home => [if existing.has(home) { home } else { @made_by(call, home) }])
   }
 
   @resume(Path { state: end.state, cost: spent.then(end.cost) })

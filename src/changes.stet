@@ -17,6 +17,12 @@ fn Analysis.change(
   difference = size.minus(target.size)
   may_grow = not @state.facts.entails(difference.negated())
   may_shrink = not @state.facts.entails(difference)
+  if target.homes.any(home => home.is_kept)
+      and (may_grow or may_shrink or not (item is :nothing or item.is_scalar())) {
+    reason = "it may change `{receiver.text}`, which a decorator keeps for later calls"
+    fail Unknown { line: receiver.line, reason }
+  }
+
   @changes.push(Change {
     homes: target.homes,
     may_grow,

@@ -12,7 +12,7 @@ data Site { call: Expression, arrival: State }
 fn Analysis.as_returned(self, value: Value, call: Expression) -> Value {
   visible = @frame().cycle.head.homes()
   value.rehomed(home => {
-    if not visible.has(home) { return [Home { ..home, call: call.id }] }
+    if not visible.has(home) { return [@made_by(call, home)] }
     [Home { ..home, is_old: false }, Home { ..home, is_old: true }]
   })
 }
@@ -68,6 +68,7 @@ fn Analysis.call_itself(edit self, parameters: Map<Variable, Value>, call: Expre
   if summary.has_effects() { @pivots = Pivots {} }
   @apply_effects(summary, arrival, call)
   result = @as_returned(summary.result, call).filled(at => {
+    if @frame().is_stale { return @any_size() }
     limit = summary.limit(at) else return @any_size()
     @fresh_between(linear.number(0), limit.substitute(next))
   })

@@ -18,7 +18,8 @@ pub fn Input.holds(self, other: Input) -> Bool {
 
 // Says where a collection was made. Two values can only be the same object if they share a home.
 // `call` is the call that returned it, and `is_old` means that an earlier trip or call made it.
-pub data Home { site: Int, call: Int? = none, is_old: Bool = false }
+// It `is_kept` if a decorator will hand it out again.
+pub data Home { site: Int, call: Int? = none, is_old: Bool = false, is_kept: Bool = false }
 
 pub data Collection {
   kind: Kind,
