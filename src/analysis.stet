@@ -8,14 +8,16 @@ part methods
 part sources
 part builtins
 part loops
-part progress, calls, recursion, measures, pivots, caches
+part progress, calls, recursion, measures, pivots, caches, savings
 
 import ./cost { Cost }
-import ./cycle { Cycle }
+import ./counts
+import ./cycle { Carried, Cycle, Move }
 import ./facts { Facts }
 import ./growth { Growth, Pace, Symbol, unit }
 import ./inputs { Evidence, Setup }
 import ./linear { Linear }
+import ./memos { Memo }
 import ./recurrence { Positive, Recurrence, Shrink, Solution, Subproblem }
 import ./state { State }
 import ./summary { Change, Summary }
@@ -98,6 +100,7 @@ fn attempt(module: Module, function: Size, setup: Setup) -> Explanation {
       linear.TooLarge(_) => fail too_large(definition.line)
       growth.TooSteep(_) => fail too_steep(definition.line)
       TooDeep(_) => fail too_deep(definition.line)
+      Unsaved(_) => panic("only a frame that's counting savings can fail to")
       else => fail failure
     }
   }

@@ -1,11 +1,6 @@
 // What `@cache` and `@lru_cache` cost, whether or not their savings are counted.
 part of analysis
 
-fn why_unsaved(cache: syntax.Cache) -> Text {
-  if cache.keeps_all { return "The memo's savings aren't counted." }
-  "The memo's savings aren't counted, because `{cache.text}` may forget answers. Use `@cache` to keep them all."
-}
-
 // `subject` begins the reason for refusing it, as in "`f(xs)` passes".
 fn Analysis.require_hashable(
   edit self,

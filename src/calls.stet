@@ -9,6 +9,7 @@ data Frame {
   summary: Summary = Summary(),
   measure: Measure? = none,
   lessons: Int = 0,
+  saving: Saving? = none,
   unsaved: Text? = none,   // Says why its memo saves nothing, if it has one.
   is_stale: Bool = false,  // A decorator may have answers from when other variables were different.
 }
@@ -78,10 +79,8 @@ fn Analysis.run_function(edit self, function: Size, parameters: Map<Variable, Va
   outer = Set.of(@state.variables.keys())
   is_stale = @may_be_stale(function)
   for variable, value in parameters { @state.variables[variable] = value }
-  unsaved = @module.functions[function].cache.map(cache => why_unsaved(cache))
-  cycle = Cycle(@state, none, edit @symbols)
-  @frames.push(Frame { function, outer, cycle, unsaved, is_stale })
-  var end = @run_frame()
+  @frames.push(Frame { function, outer, cycle: Cycle(@state, none, edit @symbols), is_stale })
+  var end = if memos.find(@module, function) is some(memo) { @run_memo(memo) } else { @run_frame() }
   @allow_for_hit(edit end)
   _ = @frames.pop()
   @pivots = Pivots {}

@@ -25,3 +25,16 @@ pub fn explained(source: Str) -> Text {
 // Returns the source with `@cache` imported on its last line, which leaves the others' numbers
 // alone.
 pub fn cached(source: Str) -> Text { "{source}\nfrom functools import cache, lru_cache" }
+
+// Returns the reports on all of the functions in `source` that aren't nested.
+pub fn all_reports(source: Str) -> Text {
+  module = Parser.parse(source)
+  var reports = List<Text>()
+  for at, function in module.functions {
+    if not function.is_nested {
+      reports.push(report.text(module, at, answers.find(module, at)))
+    }
+  }
+
+  reports.join("\n")
+}

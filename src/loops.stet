@@ -160,7 +160,9 @@ fn Analysis.limits_text(self, work: Growth, cycle: Cycle) -> Text {
 // Returns the ways out of the whole loop. It's none if their costs depend on something unbounded.
 fn Analysis.leave_loop(edit self, trip: Trip, trips: Trips, count: Linear, cycle: Cycle) -> Flow? {
   var repeated = Cost {}, flow = Flow {}
-  if trip.again is some(again) {
+
+  // A memo's probe leaves some trips out. If that's all of them, the loop may still make none.
+  if trip.again is some(again) and not again.cost.routes.is_empty() {
     repeated = again.cost.repeated(count, try @sum_trips(again.cost.work(), trips, trip, cycle))
   }
 

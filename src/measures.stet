@@ -13,6 +13,12 @@ fn Measure.subproblem(self, call: Expression) -> Subproblem? {
   Subproblem { count: :fixed(1), shrink: try @shrinks.get(call.id), subscript }
 }
 
+// Returns how deep the calls go, if the first is this large.
+fn Measure.depth(self, first: Extent) -> Growth {
+  divides = @shrinks.all((_, shrink) => shrink is :fraction(_, _))
+  if divides { first.growth.log() } else { first.growth }
+}
+
 // Returns the fractions that a size might shrink to, smallest first.
 fn Analysis.fractions(self) -> List<(Positive, Positive)> {
   var fractions = List<(Positive, Positive)>()
@@ -294,14 +300,13 @@ fn Analysis.conclude(edit self, edit frame: Frame, each_call: Cost, mark: Mark) 
   }
 
   first = @symbols.upper(cycle.at_entry(measure.sum), cycle.entry.facts) else fail unbounded
-  divides = measure.shrinks.all((_, shrink) => shrink is :fraction(_, _))
   hidden = cycle.carried.filter(slot => not @symbols.is_measured(slot.symbol))
   var pending = copy cycle.carried, routes = copy each_call.routes
   @symbols.set_role(measure.symbol, :bounded(first))
   cycle.bound_slots(
     edit pending,
     cycle.moves(@sites_since(mark)),
-    if divides { first.growth.log() } else { copy first.growth },
+    measure.depth(first),
     edit @symbols,
   )
   limits = @limits_text(each_call.work().without(measure.symbol), cycle)

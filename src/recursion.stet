@@ -57,7 +57,12 @@ fn Analysis.call_itself(edit self, parameters: Map<Variable, Value>, call: Expre
   var arrival = copy @state
   @drop_locals(edit arrival)
   for variable, value in parameters { arrival.variables[variable] = value }
-  @cost = @cost.then(Cost { routes: [cost.Route { calls: [cost.Call { site: @sites.size }] }] })
+  if @frame().saving is some(saving) {
+    @look_up(saving, call)
+  } else {
+    @cost = @cost.then(Cost { routes: [cost.Route { calls: [cost.Call { site: @sites.size }] }] })
+  }
+
   @sites.push(Site { call, arrival })
   if @call_text(call) is some(text) { @remark("`{call.text}` is a recursive call: {text}.") }
 
@@ -95,6 +100,10 @@ fn Analysis.settle_frame(edit self, edit frame: Frame, end: Path, mark: Mark) ->
   if not is_settled {
     frame.summary.forget_limits()
     if frame.measure.take() is some(measure) { @symbols.set_role(measure.symbol, :hidden) }
+    if edit frame.saving is some(saving) and saving.tally.take() is not none {
+      frame.cycle.reopen([], edit @symbols)
+    }
+
     return false
   }
 
@@ -121,6 +130,12 @@ fn Analysis.run_frame(edit self) -> Path {
     @pivots = Pivots {}
     var start = copy @frame().cycle.head
     if @frame().measure is some(measure) { @start_measuring(measure, edit start) }
+    if @frame().saving is some(saving) {
+      @remark(
+        "It calls itself, but `{saving.memo.name}` keeps its answers, so each different call is worked out once."
+      )
+    }
+
     var end = @run_to_return(start)
     if @sites.size == mark.sites and @frame().cycle.carried.is_empty() {
       if @frame().unsaved is some(remark) { @remark(remark) }
@@ -128,10 +143,12 @@ fn Analysis.run_frame(edit self) -> Path {
     }
 
     var frame = copy @frame()
-    total: Growth? = if @settle_frame(edit frame, end, mark) {
-      @conclude(edit frame, end.cost, mark)
-    } else {
+    total: Growth? = if not @settle_frame(edit frame, end, mark) {
       none
+    } else if frame.saving is some(saving) {
+      @conclude_saving(edit frame, saving, end.cost, mark)
+    } else {
+      @conclude(edit frame, end.cost, mark)
     }
 
     @frames[@frames.size - 1] = frame
