@@ -12,9 +12,8 @@ pub fn find(module: Module, function: Size) -> Memo? {
   Memo { name: cache.text, flaw }
 }
 
-fn own_calls(module: Module, function: Size) -> List<read Expression> {
-  walks.expressions(module.functions[function].body)
-    .filter(expression => expression.form is :call(callee, _) and callee == function)
+fn own_calls(module: Module, function: Size) -> List<Expression> {
+  walks.calls(walks.expressions(module.functions[function].body), function)
 }
 
 pub fn is_recursive(module: Module, function: Size) -> Bool {

@@ -79,8 +79,27 @@ pub fn expressions(body: [Statement]) -> List<read Expression> {
   all
 }
 
+pub fn variable(expression: Expression) -> Variable? {
+  if expression.form is :variable(named) { named } else { none }
+}
+
 pub fn variables(pieces: [read Expression]) -> List<Variable> {
-  pieces.filter_map(piece => if piece.form is :variable(variable) { variable } else { none })
+  pieces.filter_map(piece => variable(piece))
+}
+
+// Returns the variables that an assignment to `target` sets.
+pub fn assigned(target: Expression) -> List<Variable> {
+  match target.form {
+    :variable(named) => [named]
+    :display(_, items) => items.flat_map(item => assigned(item))
+    else => []
+  }
+}
+
+pub fn calls(pieces: [read Expression], function: Size) -> List<Expression> {
+  pieces.filter_map(piece => {
+    if piece.form is :call(callee, _) and callee == function { copy piece } else { none }
+  })
 }
 
 // Returns the function, and each that it may call, directly or not.
