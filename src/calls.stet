@@ -80,7 +80,7 @@ fn Analysis.run_function(edit self, function: Size, parameters: Map<Variable, Va
   is_stale = @may_be_stale(function)
   for variable, value in parameters { @state.variables[variable] = value }
   @frames.push(Frame { function, outer, cycle: Cycle(@state, none, edit @symbols), is_stale })
-  var end = if memos.find(@module, function) is some(memo) { @run_memo(memo) } else { @run_frame() }
+  var end = if @find_memo(function) is some(memo) { @run_memo(memo) } else { @run_frame() }
   @allow_for_hit(edit end)
   _ = @frames.pop()
   @pivots = Pivots {}

@@ -113,6 +113,7 @@ fn Analysis.assign(edit self, target: Expression) {
     :index(receiver, index) => {
       (whole, key) = @evaluate_pair(receiver, index)
       @store(receiver, @indexed(whole, key, target), key, @release(temporary(target)))
+      @note_store(target)
     }
     :unsupported(reason) => fail Unknown { line: target.line, reason }
     else => fail Unknown {

@@ -105,6 +105,12 @@ pub fn Setup.is_number(self, parameter: Str) -> Bool {
   @kind(Input { parameter }) is none and not @floats.has(Input { parameter })
 }
 
+// Whether its annotation and its default leave room for that, and so does its use so far.
+pub fn Setup.may_be_dict(self, input: Input) -> Bool {
+  is_declared = @evidence.get(input) is some(:shows(kind)) and kind is not :dict
+  not is_declared and not @refusals.has(input) and not @strings.has(input)
+}
+
 fn Setup.small_value(self, input: Input) -> Value {
   :scalar(values.Small { origins: [input], is_int: not @floats.has(input) })
 }

@@ -144,7 +144,7 @@ test "a default shows that a parameter is a set" {
     """
 }
 
-test "a memo is a dict, and its savings aren't counted" {
+test "a memo is a dict, and its savings are counted" {
   source = """
     def fib(n, memo=\{}):
         if n in memo:
@@ -155,26 +155,24 @@ test "a memo is a dict, and its savings aren't counted" {
         return memo[n]
     """
   expect whole_report(source) == """
-    fib: O(1.619^n)
+    fib: O(n)
       `memo` is a dict of m entries (from small items to small items). `n` is a number, or another small
       value.
 
       line  cost
-                                        # It calls itself. Let T(n) be the cost of a call.
-         2  O(1)                        if n in memo:
-         3  O(1)                          return memo[n]
-         4  O(1)                        if n < 2:
-         5  O(1)                          return n
-         6  T(n - 1) + T(n - 2) + O(1)  memo[n] = fib(n - 1, memo) + fib(n - 2, memo)
-                                          # `fib(n - 1, memo)` is a recursive call: T(n - 1).
-                                          # `fib(n - 2, memo)` is a recursive call: T(n - 2).
-         7  O(1)                        return memo[n]
-                                        # If line 2 finds remembered answers, the real cost may be far
-                                        # below this bound.
-                                        # The lines add up to the recurrence
-                                        # T(n) = T(n - 1) + T(n - 2) + O(1).
-                                        # Adding 1 to n multiplies the number of calls by up to 1.619.
-                                        # So T(n) = O(1.619^n).
+                  # It calls itself, but `memo` keeps its answers, so each different call is worked out
+                  # once.
+         2  O(1)  if n in memo:
+         3  O(1)    return memo[n]
+         4  O(1)  if n < 2:
+         5  O(1)    return n
+         6  O(1)  memo[n] = fib(n - 1, memo) + fib(n - 2, memo)
+                    # `fib(n - 1, memo)` is looked up, or counted as a call of its own: O(1).
+                    # `fib(n - 2, memo)` is looked up, or counted as a call of its own: O(1).
+         7  O(1)  return memo[n]
+                  # `n` takes O(n) values.
+                  # The total is O(n) different calls × O(1) = O(n).
+                  # Without these savings, the bound would be O(1.619^n).
 
     """
 }

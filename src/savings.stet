@@ -14,19 +14,47 @@ data Tally { counts: List<(Text, Growth)>, lookup: Growth }
 data Saving {
   memo: Memo,
   tally: Tally? = none,
-  is_probing: Bool = false,  // Only the ways through the body that don't recurse are being costed.
+  // While this is set, a way through the body is left out once it recurses or assigns to one of
+  // these targets.
+  probe: List<Int>? = none,
 }
 
 fn Analysis.edited_frame(edit self) -> edit Frame {
   @frames.last() else panic("all code is in a function")
 }
 
+// Takes the input that a function uses as its memo to be a dict, unless either is declared
+// otherwise.
+fn Analysis.guess_dict(edit self, function: Size, variable: Variable) {
+  value = @state.get(variable)
+  if value is :collection(made) and made.homes.any(home => home.site >= 0) { return }
+  if not Setup(@module.functions[function]).may_be_dict(Input { parameter: variable.name }) {
+    return
+  }
+
+  @learn(value.origins().filter(input => @setup.may_be_dict(input)), :shows(:dict))
+}
+
+fn Analysis.find_memo(edit self, function: Size) -> Memo? {
+  candidates = memos.find(@module, function)
+  for dict in candidates.filter_map(memo => memo.dict) { @guess_dict(function, dict.variable) }
+  candidates.first_where(memo => {
+    dict = memo.dict else return true
+    if @state.get(dict.variable) is :collection(held) {
+      held.kind is :dict
+    } else {
+      dict.is_made_here
+    }
+  })
+}
+
 fn Analysis.run_saving(edit self, memo: Memo) -> Path {
   @edited_frame().saving = Saving { memo }
+  reason = memo.dict?.stores.flaw else no_count
   @run_frame() catch failure {
     match failure {
-      Unknown(unknown) => fail Unsaved { reason: no_count, is_about_sizes: unknown.is_about_sizes }
-      linear.TooLarge(_) | growth.TooSteep(_) => fail Unsaved { reason: no_count }
+      Unknown(unknown) => fail Unsaved { reason, is_about_sizes: unknown.is_about_sizes }
+      linear.TooLarge(_) | growth.TooSteep(_) => fail Unsaved { reason }
       else => fail failure
     }
   }
@@ -69,37 +97,74 @@ fn Analysis.run_memo(edit self, memo: Memo) -> Path {
 
 // Charges a recursive call for its lookup alone.
 fn Analysis.look_up(edit self, saving: Saving, call: Expression) {
-  if saving.is_probing { @cost = Cost { routes: [] } }
+  if saving.probe is not none { @cost = Cost { routes: [] } }
   lookup = saving.tally?.lookup else return
   @cost = @cost.then(cost.of(lookup))
   @remark("`{call.text}` is looked up, or counted as a call of its own: {@symbols.text(lookup)}.")
 }
 
-// Returns the slot of each parameter that changes from call to call.
-fn Analysis.changing_slots(self, frame: Frame) -> List<Carried> {
-  var slots = List<Carried>()
-  for at, parameter in @module.functions[frame.function].parameters {
-    if memos.is_passed_on(@module, frame.function, at) { continue }
-    name = parameter.variable.name
-    value = frame.cycle.head.get(parameter.variable)
-    if not value.is_int() {
-      fail Unsaved { reason: "`{name}` changes, and may not be a whole number" }
-    }
+fn Analysis.note_store(edit self, target: Expression) {
+  if @frame().saving?.probe is some(targets) and targets.has(target.id) {
+    @cost = Cost { routes: [] }
+  }
+}
 
-    if value is not :number(_, _) { fail no_limit(name) }
-    slots.append(frame.cycle.carried.filter(slot => slot.variable == parameter.variable))
+// Returns what the calls do to the collections in a variable.
+fn Analysis.changes_to(self, variable: Variable, frame: Frame, mark: Mark) -> List<Change> {
+  sites = frame.cycle.head.get(variable).homes().map(home => home.site)
+  @changes[mark.changes..].filter(change => change.homes.any(home => sites.has(home.site)))
+}
+
+// Returns the parameters that may not be the same in every call.
+fn Analysis.changing(self, frame: Frame, memo: Memo, mark: Mark) -> List<Variable> {
+  var changing = List<Variable>()
+  for at, parameter in @module.functions[frame.function].parameters {
+    variable = parameter.variable
+    if variable == memo.dict?.variable { continue }
+    is_steady = frame.cycle.head.get(variable) is :number(_, _)
+      and not frame.cycle.carried.any(slot => slot.variable == variable)
+    is_same_object = is_steady or memos.is_passed_on(@module, frame.function, at)
+    if not is_same_object or not @changes_to(variable, frame, mark).is_empty() {
+      changing.push(variable)
+    }
   }
 
-  slots
+  changing
+}
+
+// Says why a dict that the calls share may not have the answer that one of them looks for.
+fn Analysis.dict_flaw(
+  self,
+  dict: memos.Dict,
+  changing: [Variable],
+  frame: Frame,
+  mark: Mark,
+) -> Text? {
+  if @changes_to(dict.variable, frame, mark).any(change => change.may_shrink) {
+    return "`{dict.variable.name}` may lose entries"
+  }
+
+  if dict.stores.flaw is some(reason) { return reason }
+  omitted = try changing.first_where(variable => not dict.key.has(variable))
+  "the key leaves out `{omitted.name}`, which changes"
+}
+
+fn whole_slot(variable: Variable, cycle: Cycle) -> Carried {
+  if not cycle.head.get(variable).is_int() {
+    fail Unsaved { reason: "`{variable.name}` changes, and may not be a whole number" }
+  }
+
+  cycle.carried.first_where(slot => slot.variable == variable) else fail no_limit(variable.name)
 }
 
 fn no_limit(name: Str) -> Unsaved {
   Unsaved { reason: "no limit was found on the values of `{name}`" }
 }
 
-// Returns the most that a call costs without recursing, if it starts from these facts.
-fn Analysis.probe(edit self, saving: Saving, facts: Facts) -> Growth {
-  @edited_frame().saving = Saving { ..saving, is_probing: true }
+// Returns the most that a call costs if it starts from these facts, and neither recurses nor
+// assigns to one of the `targets`.
+fn Analysis.probe(edit self, saving: Saving, facts: Facts, targets: [Int] = []) -> Growth {
+  @edited_frame().saving = Saving { ..saving, probe: copy targets }
   start = State { ..@frame().cycle.head, facts }
   flow = @run_block(@module.functions[@frame().function].body, start)
 
@@ -127,7 +192,12 @@ fn Analysis.bound_carried(edit self, frame: Frame, moves: [Move], mark: Mark) {
 }
 
 fn Analysis.tally(edit self, frame: Frame, saving: Saving, mark: Mark) -> Tally {
-  slots = @changing_slots(frame)
+  changing = @changing(frame, saving.memo, mark)
+  if saving.memo.dict is some(dict) and @dict_flaw(dict, changing, frame, mark) is some(reason) {
+    fail Unsaved { reason }
+  }
+
+  slots = changing.map(variable => whole_slot(variable, frame.cycle))
   moves = frame.cycle.moves(@sites_since(mark))
   @bound_carried(frame, moves, mark)
   calls = counts.Calls {
@@ -152,6 +222,11 @@ fn Analysis.tally(edit self, frame: Frame, saving: Saving, mark: Mark) -> Tally 
   if not lookup.is_constant() and ranges.all(range => range.whole_count is not none) {
     counts = ranges.filter_map(range => range.whole_count)
     lookup = Growth {}
+  }
+
+  // Unlike a decorator, a dict leaves it to each call to find its own answer.
+  if saving.memo.dict is some(dict) {
+    lookup = lookup.plus(@probe(saving, frame.cycle.head.facts, dict.stores.first_stores))
   }
 
   Tally { counts: List.filled_by(slots.size, at => (slots[at].name, counts[at])), lookup }

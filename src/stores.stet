@@ -108,7 +108,7 @@ fn Tracer.evaluate(edit self, take ways: List<Way>, expression: Expression) -> L
 // Returns the ways on which the condition holds, and those on which it doesn't.
 fn Tracer.test(edit self, ways: [Way], condition: Expression) -> (List<Way>, List<Way>) {
   match condition.form {
-    :integer(truth) => return if truth != 0 { (ways, []) } else { ([], ways) }
+    :integer(truth) => return if truth != 0 { (copy ways, []) } else { ([], copy ways) }
     :opposite(inner) => {
       (yes, no) = @test(ways, inner)
       return (no, yes)
@@ -127,7 +127,7 @@ fn Tracer.test(edit self, ways: [Way], condition: Expression) -> (List<Way>, Lis
   }
 
   var yes = List<Way>(), no = List<Way>()
-  for way in @evaluate(ways, condition) {
+  for way in @evaluate(copy ways, condition) {
     is_lookup = lookup_in(condition) is some((dict, key)) and dict == @dict and @is_key(way, key)
     if is_lookup and way.lookup is :unchecked {
       yes.push(Way { ..way, lookup: :found })
@@ -154,8 +154,8 @@ fn Tracer.choose(edit self, ways: [Way], value: Expression) -> List<(Way, Expres
   })
 }
 
-// Notes that `target` gets a new value, which is made from `source` if that's known.
-fn Tracer.forget(self, edit way: Way, target: Expression, source: Expression?) {
+// Notes that `target` gets a new value.
+fn Tracer.forget(self, edit way: Way, target: Expression, follows_from_key: Bool) {
   if @is_entry(way, target) { way.answers.clear() }
   for variable in walks.assigned(target) {
     way.holders.retain(holder => holder != variable)
@@ -163,10 +163,7 @@ fn Tracer.forget(self, edit way: Way, target: Expression, source: Expression?) {
     if not @key.parameters.has(variable) { continue }
 
     // Calls with the same arguments still get the same key if they only put it in a standard form.
-    if way.lookup is :unchecked
-        and @loops == 0
-        and source is some(value)
-        and @follows_from_key(value) {
+    if follows_from_key and way.lookup is :unchecked and @loops == 0 {
       way.holders.clear()
     } else {
       way.has_key = false
@@ -178,7 +175,7 @@ fn Tracer.assign(edit self, take way: Way, targets: [Expression], value: Express
   is_key = @is_key(way, value)
   var is_answer = @is_answer(way, value)
   for target in targets {
-    @forget(edit way, target, value)
+    @forget(edit way, target, @follows_from_key(value))
     if not @is_entry(way, target) { continue }
     edit is_first = @is_first_store.get_or_insert(target.id, true)
     is_first = is_first and way.lookup is :missed
@@ -212,14 +209,14 @@ fn Tracer.repeat(edit self, ways: [Way], code: syntax.Loop) -> List<Way> {
       :for_each(target, _) => {
         ended = starts
         entering = @evaluate(entering, target)
-        for edit way in entering { @forget(edit way, target, none) }
+        for edit way in entering { @forget(edit way, target, follows_from_key: false) }
       }
       :while_true(condition) => (entering, ended) = @test(starts, condition)
     }
 
     again = @run(entering, code.body)
     count = starts.size
-    starts = merged(starts + again + @continued)
+    starts = merged(starts + again + replace(edit @continued, []))
     if starts.size == count { break }
   }
 
@@ -240,7 +237,7 @@ fn Tracer.perform(edit self, take ways: List<Way>, statement: Statement) -> List
     }
     :update(target, _, operand) => {
       var after = @evaluate(@evaluate(ways, target), operand)
-      for edit way in after { @forget(edit way, target, operand) }
+      for edit way in after { @forget(edit way, target, @follows_from_key(operand)) }
       return after
     }
     :branch(condition, first, second) => {

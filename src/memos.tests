@@ -1,0 +1,269 @@
+import ./helpers { all_reports, bound, explained }
+
+test "a dict can be a variable of the enclosing function" {
+  source = """
+    def lcs(a: str, b: str):
+        memo = \{}
+        def go(i, j):
+            if i == len(a) or j == len(b):
+                return 0
+            if (i, j) not in memo:
+                if a[i] == b[j]:
+                    memo[i, j] = 1 + go(i + 1, j + 1)
+                else:
+                    memo[i, j] = max(go(i + 1, j), go(i, j + 1))
+            return memo[i, j]
+        return go(0, 0)
+    """
+  expect all_reports(source) == """
+    lcs: O(n * m)
+      `a` is a string of n characters. `b` is a string of m characters.
+
+      line  cost
+         2  O(1)      memo = \{}
+        12  O(n * m)  return go(0, 0)
+                        # `go(0, 0)` runs these lines:
+                          # It calls itself, but `memo` keeps its answers, so each different call is
+                          # worked out once.
+         4  O(1)          if i == len(a) or j == len(b):
+         5  O(1)            return 0
+         6  O(1)          if (i, j) not in memo:
+         7  O(1)            if a[i] == b[j]:
+         8  O(1)              memo[i, j] = 1 + go(i + 1, j + 1)
+                                # `go(i + 1, j + 1)` is looked up, or counted as a call of its own:
+                                # O(1).
+                              # Otherwise:
+        10  O(1)              memo[i, j] = max(go(i + 1, j), go(i, j + 1))
+                                # `go(i + 1, j)` is looked up, or counted as a call of its own: O(1).
+                                # `go(i, j + 1)` is looked up, or counted as a call of its own: O(1).
+        11  O(1)          return memo[i, j]
+                          # `i` takes O(n) values.
+                          # `j` takes O(m) values.
+                          # The total is O(n * m) different calls × O(1) = O(n * m).
+                          # Without these savings, the bound would be O(2^n * 2^m).
+                        # So `go(0, 0)` costs O(n * m).
+
+    """
+}
+
+test "a memo that saves nothing says why" {
+  source = """
+    from functools import lru_cache
+
+    @lru_cache(maxsize=100)
+    def paths(r, c):
+        if r == 0 or c == 0:
+            return 1
+        return paths(r - 1, c) + paths(r, c - 1)
+
+    def unshared(n, memo=None):
+        if memo is None:
+            memo = \{}
+        if n in memo:
+            return memo[n]
+        if n < 2:
+            return n
+        memo[n] = unshared(n - 1) + unshared(n - 2)
+        return memo[n]
+
+    def unstored(n, memo=\{}):
+        if n in memo:
+            return memo[n]
+        if n < 2:
+            return n
+        return unstored(n - 1, memo) + unstored(n - 2, memo)
+    """
+  expect all_reports(source) == """
+    paths: O(2^r * 2^c)
+      `r`, `c` are numbers, or other small values. This bound assumes that r ≥ 0 and c ≥ 0.
+
+      line  cost
+                              # It calls itself. Let T(n) be the cost of a call, where n is r + c.
+         5  O(1)              if r == 0 or c == 0:
+         6  O(1)                return 1
+         7  2T(n - 1) + O(1)  return paths(r - 1, c) + paths(r, c - 1)
+                                # `paths(r - 1, c)` is a recursive call: T(n - 1).
+                                # `paths(r, c - 1)` is a recursive call: T(n - 1).
+                              # The memo's savings aren't counted, because `@lru_cache(maxsize=100)` may
+                              # forget answers. Use `@cache` to keep them all.
+                              # The lines add up to the recurrence T(n) = 2T(n - 1) + O(1).
+                              # Adding 1 to n multiplies the number of calls by up to 2. So
+                              # T(n) = O(2^n).
+                              # In the first call, n is O(r + c), so the total is O(2^r * 2^c).
+
+    unshared: O(1.619^n)
+      `memo` is a dict of m entries (from small items to small items). `n` is a number, or another small
+      value.
+
+      line  cost
+                                        # It calls itself. Let T(n) be the cost of a call.
+        10  O(1)                        if memo is None:
+        11  O(1)                          memo = \{}
+        12  O(1)                        if n in memo:
+        13  O(1)                          return memo[n]
+        14  O(1)                        if n < 2:
+        15  O(1)                          return n
+        16  T(n - 1) + T(n - 2) + O(1)  memo[n] = unshared(n - 1) + unshared(n - 2)
+                                          # `unshared(n - 1)` is a recursive call: T(n - 1).
+                                          # `unshared(n - 2)` is a recursive call: T(n - 2).
+        17  O(1)                        return memo[n]
+                                        # The memo's savings aren't counted, because `unshared(n - 1)`
+                                        # may not get the same `memo`.
+                                        # The lines add up to the recurrence
+                                        # T(n) = T(n - 1) + T(n - 2) + O(1).
+                                        # Adding 1 to n multiplies the number of calls by up to 1.619.
+                                        # So T(n) = O(1.619^n).
+
+    unstored: O(1.619^n)
+      `memo` is a dict of m entries (from small items to small items). `n` is a number, or another small
+      value.
+
+      line  cost
+                                        # It calls itself. Let T(n) be the cost of a call.
+        20  O(1)                        if n in memo:
+        21  O(1)                          return memo[n]
+        22  O(1)                        if n < 2:
+        23  O(1)                          return n
+        24  T(n - 1) + T(n - 2) + O(1)  return unstored(n - 1, memo) + unstored(n - 2, memo)
+                                          # `unstored(n - 1, memo)` is a recursive call: T(n - 1).
+                                          # `unstored(n - 2, memo)` is a recursive call: T(n - 2).
+                                        # The memo's savings aren't counted, because line 24 can return
+                                        # without storing its answer.
+                                        # The lines add up to the recurrence
+                                        # T(n) = T(n - 1) + T(n - 2) + O(1).
+                                        # Adding 1 to n multiplies the number of calls by up to 1.619.
+                                        # So T(n) = O(1.619^n).
+
+    """
+}
+
+// Returns Fibonacci, with `start` on line 2 and the calls' arguments after the first.
+fn fib(parameters: Str, start: Str = "pass", passed: Str = ", memo") -> Text {
+  """
+    def f(n, {parameters}):
+      {start}
+      if n in memo: return memo[n]
+      if n < 2: return n
+      memo[n] = f(n - 1{passed}) + f(n - 2{passed})
+      return memo[n]
+    """
+}
+
+fn is_unsaved(source: Str, reason: Str) -> Bool {
+  text = explained(source)
+  text.contains("1.619^n)")
+    and text.contains("The memo's savings aren't counted, because {reason}.")
+    and not text.contains("remembered")
+}
+
+test "a memo is guessed to be a dict, unless it's declared otherwise" {
+  expect explained(fib("memo")).starts_with("f: O(n) `memo` is a dict")
+  expect explained("def g(n, table): return f(n, table)\n{fib("memo")}")
+    .starts_with("g: O(n) `table` is a dict")
+
+  as_list = explained(fib(each("memo: list", "memo=[]")))
+  expect as_list.starts_with("f: O(m * 1.619^n) `memo` is a list")
+  expect as_list.contains("If line 3 finds remembered answers") and not as_list.contains("savings")
+  expect bound(fib("memo: Counter")) == "unknown at line 3"
+}
+
+test "a dict that replaces None is shared" {
+  start = each(
+    "if memo is None: memo = \{}",
+    "if memo == None: memo = dict()",
+    "memo = \{} if memo is None else memo",
+    "memo = memo if memo is not None else \{}",
+    "memo = memo or \{0: 0}",
+    "if not memo: memo = \{0: 0, 1: 1}",
+  )
+  source = fib("memo=None", start, each(", memo", ", memo=memo"))
+  expect bound(each(source, "def g(n): return f(n)\n{source}")) == "O(n)"
+}
+
+// Nothing is stored until both calls have returned, so each gets an empty dict and makes its own.
+test "one that replaces an empty dict isn't" {
+  start = each(
+    "memo = memo or \{}",
+    "if not memo: memo = \{}",
+    "memo = \{}",
+    "if n > 5: memo = \{}",
+    "if n % 2: memo = memo or \{0: 0}",
+  )
+  expect is_unsaved(
+    fib("memo=None", start),
+    "`f(n - 1, memo)` may not get the same `memo`, which line 2 can replace",
+  )
+}
+
+test "nor is one that each call makes, or is given, anew" {
+  expect is_unsaved(
+    fib("", "memo = \{}", ""),
+    "`f(n - 1)` may not get the same `memo`, which line 2 can replace",
+  )
+  expect is_unsaved(fib("memo", passed: ", \{}"), "`f(n - 1, \{})` may not get the same `memo`")
+}
+
+test "a dict that may lose entries saves nothing" {
+  start = each(
+    "if n - 2 in memo: del memo[n - 2]",
+    "other = memo; other.pop(n - 2)",
+    "forget(memo, n - 2)",
+  )
+  source = "{fib("memo: dict", start)}\ndef forget(table, k): table.pop(k)"
+  expect is_unsaved(source, "`memo` may lose entries")
+}
+
+test "the key has to have each parameter that changes" {
+  (start, passed) = each(
+    ("pass", "k + 1"),
+    ("k += 1", "k"),
+    ("pass", "k / 2"),
+    ("k.append(n)", "k"),
+    ("k[0] = n", "k"),
+  )
+  expect is_unsaved(
+    fib("k, memo", start, ", {passed}, memo"),
+    "the key leaves out `k`, which changes",
+  )
+  expect bound(fib("k, memo", "j = k", ", {each("k", "j")}, memo")) == "O(n)"
+  expect bound(fib("xs, memo", "xs[0]", ", xs, memo")) == "O(n)"
+}
+
+test "the first reason that holds is the one that's given" {
+  unstored = fib("k, memo", "FIRST", ", k + 1, PASSED").replace("memo[n] = ", "return ")
+  expect is_unsaved(
+    unstored.replace("FIRST", "pass").replace("PASSED", "\{}"),
+    "`f(n - 1, k + 1, \{})` may not get the same `memo`",
+  )
+
+  shared = unstored.replace("PASSED", "memo")
+  expect is_unsaved(shared.replace("FIRST", "memo.pop(0)"), "`memo` may lose entries")
+  expect is_unsaved(shared.replace("FIRST", "pass"), "line 5 can return without storing its answer")
+}
+
+// Each of the n different calls makes n more.
+fn rod(before: Str, after: Str) -> Text {
+  bound("""
+    def f(n, xs, memo):
+      {before}
+      if n in memo: return memo[n]
+      {after}
+      best = 0
+      for i in range(n): best = max(best, f(i, xs, memo))
+      memo[n] = best
+      return best
+    """)
+}
+
+test "work before the lookup, or in a base case that isn't stored, is paid on every call" {
+  expect rod("sum(xs)", "pass") == "O(n^2 * m)"
+  expect rod("if n == 0: return sum(xs)", "pass") == "O(n^2 * m)"
+  expect rod("pass", "if n == 0: return sum(xs)") == "O(n^2 * m)"
+  expect rod("if n in memo: sum(xs)", "pass") == "O(n^2 * m)"
+  expect rod("if n == 0:\n    memo[n] = sum(xs)\n    return memo[n]", "pass") == "O(n^2 * m)"
+}
+
+test "work that's stored after a miss is paid once for each key" {
+  expect rod("pass", "sum(xs)") == "O(n^2 + n * m)"
+  expect rod("pass", "if n == 0:\n    memo[n] = sum(xs)\n    return memo[n]") == "O(n^2 + n * m)"
+}
