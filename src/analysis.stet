@@ -95,7 +95,13 @@ fn attempt(module: Module, function: Size, setup: Setup) -> Explanation {
   }
 
   // A statement answers for its own limits, but the recurrence belongs to the whole function.
-  end = analysis.run_function(function, start.state.variables) catch failure {
+  end = {
+    for (variable, value) in memos.lasting_dicts(module, function) {
+      analysis.add_lasting_dict(variable, value)
+    }
+
+    analysis.run_function(function, start.state.variables)
+  } catch failure {
     match failure {
       linear.TooLarge(_) => fail too_large(definition.line)
       growth.TooSteep(_) => fail too_steep(definition.line)

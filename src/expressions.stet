@@ -39,6 +39,8 @@ fn Analysis.evaluate(edit self, expression: Expression) -> Value {
     :string(size) =>
       :collection(Collection { kind: :text, size: linear.number(size), is_literal: true })
     :variable(variable) => @state.variables.get(variable) else fail Unreached {}
+    :lasting_dict(variable, reason) => @state.variables.get(variable)
+      else fail Unknown { line: expression.line, reason }
     :constant(at) => @evaluate(Expression { ..expression, form: @module.constants[at] })
     :binary(operator, left, right) => {
       (first, second) = @evaluate_pair(left, right)

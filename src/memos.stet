@@ -22,8 +22,9 @@ fn cache_memo(cache: syntax.Cache) -> Memo {
   }
 }
 
-// Returns what may be the function's memo, the most promising first.
-pub fn find(module: Module, function: Size) -> List<Memo> {
+// Returns what may be the function's memo, the most promising first. `defaulted` has the parameters
+// that are known to hold their default dict in the first call.
+pub fn find(module: Module, function: Size, defaulted: [Variable] = []) -> List<Memo> {
   definition = module.functions[function]
   var found = List<Memo>()
   if is_recursive(module, function) {
@@ -35,13 +36,40 @@ pub fn find(module: Module, function: Size) -> List<Memo> {
         is_made_here: values_of(variable, definition).any(value => makes_a_dict(value)),
       }
 
-      found.push(Memo { name: variable.name, flaw: unshared(module, function, variable), dict })
+      flaw = unshared(module, function, variable, defaulted.has(variable))
+      found.push(Memo { name: variable.name, flaw, dict })
     }
   }
 
   found.sort_by(memo => memo.flaw is not none or memo.dict?.stores.flaw is not none)
   if definition.cache is some(cache) { found.insert(0, cache_memo(cache)) }
   found
+}
+
+// Returns the dict that the calls get if they leave the parameter out.
+pub fn default_dict(parameter: syntax.Parameter) -> Variable? {
+  if parameter.default is some(Expression { form: :lasting_dict(dict, _), .. }) {
+    dict
+  } else {
+    none
+  }
+}
+
+// Returns each lasting dict that may be the memo of this function, or of one that it calls.
+pub fn lasting_dicts(module: Module, function: Size) -> List<(Variable, Expression)> {
+  if module.dicts.is_empty() { return [] }
+  var used = Set<Variable>()
+  for callee in walks.reachable(module, function) {
+    variables = find(module, callee).filter_map(memo => memo.dict?.variable)
+    used.extend(variables)
+    for parameter in module.functions[callee].parameters {
+      if variables.has(parameter.variable) and default_dict(parameter) is some(dict) {
+        used.add(dict)
+      }
+    }
+  }
+
+  module.dicts.filter(dict => used.has(dict.0))
 }
 
 // Returns each expression that may give the value of this one.
@@ -164,13 +192,18 @@ fn fills(statement: Statement, variable: Variable) -> Bool {
 }
 
 // Says why the recursive calls may not all get the same dict in `variable`.
-fn unshared(module: Module, function: Size, variable: Variable) -> Text? {
+fn unshared(module: Module, function: Size, variable: Variable, is_defaulted: Bool) -> Text? {
   definition = module.functions[function]
   calls = own_calls(module, function)
-  position = definition.parameters.find_where(parameter => parameter.variable == variable)
-  if position is some(at)
-      and calls.first_where(call => not passes_on(call, definition, at)) is some(call) {
-    return "`{call.text}` may not get the same `{variable.name}`"
+  if definition.parameters.find_where(parameter => parameter.variable == variable) is some(at) {
+    // The default will do, unless it's mixed with another dict that the first call was given.
+    may_leave_out = default_dict(definition.parameters[at]) is not none
+      and (is_defaulted or not calls.any(call => passes_on(call, definition, at)))
+    for call in calls {
+      if passes_on(call, definition, at) { continue }
+      if may_leave_out and argument(call, definition, at) is none { continue }
+      return "`{call.text}` may not get the same `{variable.name}`"
+    }
   }
 
   // `memo = memo or {0: 1}` only replaces the first call's, but `memo = memo or {}` can replace

@@ -267,3 +267,174 @@ test "work that's stored after a miss is paid once for each key" {
   expect rod("pass", "sum(xs)") == "O(n^2 + n * m)"
   expect rod("pass", "if n == 0:\n    memo[n] = sum(xs)\n    return memo[n]") == "O(n^2 + n * m)"
 }
+
+test "a dict can be a default that the calls leave out" {
+  source = """
+    def fib(n, memo=\{}):
+        if n in memo:
+            return memo[n]
+        if n < 2:
+            return n
+        memo[n] = fib(n - 1) + fib(n - 2)
+        return memo[n]
+
+    def stairs(n, memo):
+        if n <= 2:
+            return n
+        if n not in memo:
+            memo[n] = stairs(n - 1, memo) + stairs(n - 2, memo)
+        return memo[n]
+    """
+  expect all_reports(source) == """
+    fib: O(n)
+      `memo` is a dict of m entries (from small items to small items). `n` is a number, or another small
+      value.
+
+      line  cost
+                  # It calls itself, but `memo` keeps its answers, so each different call is worked out
+                  # once.
+         2  O(1)  if n in memo:
+         3  O(1)    return memo[n]
+         4  O(1)  if n < 2:
+         5  O(1)    return n
+         6  O(1)  memo[n] = fib(n - 1) + fib(n - 2)
+                    # `fib(n - 1)` is looked up, or counted as a call of its own: O(1).
+                    # `fib(n - 2)` is looked up, or counted as a call of its own: O(1).
+         7  O(1)  return memo[n]
+                  # `n` takes O(n) values.
+                  # The total is O(n) different calls × O(1) = O(n).
+                  # Without these savings, the bound would be O(1.619^n).
+
+    stairs: O(n)
+      `memo` is a dict of m entries (from small items to small items). `n` is a number, or another small
+      value.
+
+      line  cost
+                  # It calls itself, but `memo` keeps its answers, so each different call is worked out
+                  # once.
+        10  O(1)  if n <= 2:
+        11  O(1)    return n
+        12  O(1)  if n not in memo:
+        13  O(1)    memo[n] = stairs(n - 1, memo) + stairs(n - 2, memo)
+                      # `stairs(n - 1, memo)` is looked up, or counted as a call of its own: O(1).
+                      # `stairs(n - 2, memo)` is looked up, or counted as a call of its own: O(1).
+        14  O(1)  return memo[n]
+                  # `n` takes O(n) values.
+                  # The total is O(n) different calls × O(1) = O(n).
+                  # Without these savings, the bound would be O(1.619^n).
+
+    """
+}
+
+test "a dict can be defined at the top of the file" {
+  source = """
+    known = \{}
+
+    def paths(r, c):
+        if r == 0 or c == 0:
+            return 1
+        key = (r, c)
+        if key in known:
+            return known[key]
+        ways = paths(r - 1, c) + paths(r, c - 1)
+        known[key] = ways
+        return ways
+    """
+  expect all_reports(source) == """
+    paths: O(r * c)
+      `r`, `c` are numbers, or other small values. This bound assumes that r ≥ 0 and c ≥ 0.
+
+      line  cost
+                  # It calls itself, but `known` keeps its answers, so each different call is worked out
+                  # once.
+         4  O(1)  if r == 0 or c == 0:
+         5  O(1)    return 1
+         6  O(1)  key = (r, c)
+         7  O(1)  if key in known:
+         8  O(1)    return known[key]
+         9  O(1)  ways = paths(r - 1, c) + paths(r, c - 1)
+                    # `paths(r - 1, c)` is looked up, or counted as a call of its own: O(1).
+                    # `paths(r, c - 1)` is looked up, or counted as a call of its own: O(1).
+        10  O(1)  known[key] = ways
+        11  O(1)  return ways
+                  # `r` takes O(r) values.
+                  # `c` takes O(c) values.
+                  # The total is O(r * c) different calls × O(1) = O(r * c).
+                  # Without these savings, the bound would be O(2^r * 2^c).
+
+    """
+}
+
+test "a lasting dict can be made in several ways" {
+  made = each("\{}", "dict()", "OrderedDict()", "\{0: 0, 1: 1}", "\{i: i for i in range(2)}")
+  source = each(
+    fib("memo={made}", passed: ""),
+    "{fib("", passed: "")}\nmemo = {made}",
+    "{fib("", passed: "")}\nmemo: dict[int, int] = {made}",
+    "{fib("memo=TABLE", passed: "")}\nTABLE = {made}",
+  )
+  expect bound(each(source, "def g(n): return f(n)\n{source}")) == "O(n)"
+}
+
+test "a dict at the top of the file has to be defined once, and by itself" {
+  rest = each(
+    "memo = \{}\nmemo = \{}",
+    "memo = \{}\ndef reset():\n  global memo",
+    "memo = \{0: f(0)}",
+    "memo = \{0: memo}",
+    "memo = defaultdict(int)",
+    "memo = other = \{}",
+    "memo = []",
+  )
+  expect bound("{fib("", passed: "")}\n{rest}") == "unknown at line 3"
+}
+
+test "a lasting dict that isn't a memo is still unknown" {
+  expect explained("def f(n): return seen[n]\nseen = \{}")
+    .contains("because `seen` isn't a parameter, a local variable or a constant.")
+  expect explained("def f(n, seen=\{}):\n  if n > 0: f(n - 1)")
+    .contains("because the default `\{}` isn't supported.")
+  expect bound("def g(): memo.clear()\n{fib("", passed: "")}\nmemo = \{}") == "unknown at line 1"
+}
+
+test "a default and a dict that's passed on are only the same if the first call had the default" {
+  source = fib("memo=\{}").replace("n - 2, memo", "n - 2")
+  expect is_unsaved(source, "`f(n - 2)` may not get the same `memo`")
+  expect bound("def g(n): return f(n)\n{source}") == "O(n)"
+  expect bound("def g(n): return f(n, \{})\n{source}") == "O(1.619^n)"
+}
+
+test "a lasting dict may lose entries in a helper" {
+  source = "{fib("", "forget(n)", "")}\nmemo = \{}\ndef forget(k): del memo[k - 2]"
+  expect is_unsaved(source, "`memo` may lose entries")
+}
+
+test "a lasting dict may have been filled elsewhere" {
+  expect bound("""
+    def f(n, xs):
+      if n < 2 or n in memo: return memo[n]
+      memo[n] = f(n - 1, xs) + f(n - 2, xs) + sum(xs)
+      return memo[n]
+    memo = \{}
+    memo[0] = memo[1] = 1
+    """)
+    == "O(n * m)"
+}
+
+test "a lasting dict can hold pairs" {
+  expect bound("""
+    def f(n):
+      if n in memo: return memo[n]
+      if n < 2: return n, 1
+      (a, b), (c, d) = f(n - 1), f(n - 2)
+      memo[n] = a + c, b + d
+      return memo[n]
+    memo = \{}
+    """)
+    == "O(n)"
+}
+
+test "entries that a memo starts with aren't base cases" {
+  source = fib("memo=\{0: 0, 1: 1}").replace("if n < 2: return n", "pass")
+  expect bound(source) == "unknown at line 5"
+}

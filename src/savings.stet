@@ -23,6 +23,21 @@ fn Analysis.edited_frame(edit self) -> edit Frame {
   @frames.last() else panic("all code is in a function")
 }
 
+// Sets up a dict that outlives the calls. What's already in it is counted as if it were nothing,
+// but code that reads it isn't taken to fail.
+fn Analysis.add_lasting_dict(edit self, variable: Variable, start: Expression) {
+  mark = @mark()
+  @line = start.line
+  value = @evaluate(start) catch Unreached(_) { fail unsupported(start) }
+  @rewind(mark)
+  var dict = @as_collection(value, start)
+  dict.size = @fresh_of_order(Growth {})
+  @state.facts.add(dict.size)
+  leftover: Value = :scalar(values.Small { is_int: false, is_leftover: true })
+  if dict.item is :nothing { dict.item = :tuple([leftover, leftover]) }
+  @state.variables[variable] = :collection(dict)
+}
+
 // Takes the input that a function uses as its memo to be a dict, unless either is declared
 // otherwise.
 fn Analysis.guess_dict(edit self, function: Size, variable: Variable) {
@@ -36,7 +51,12 @@ fn Analysis.guess_dict(edit self, function: Size, variable: Variable) {
 }
 
 fn Analysis.find_memo(edit self, function: Size) -> Memo? {
-  candidates = memos.find(@module, function)
+  defaulted = @module.functions[function].parameters.filter(parameter => {
+    memos.default_dict(parameter) is some(dict)
+      and @state.get(parameter.variable).homes() == @state.get(dict).homes()
+  })
+
+  candidates = memos.find(@module, function, defaulted.map(parameter => parameter.variable))
   for dict in candidates.filter_map(memo => memo.dict) { @guess_dict(function, dict.variable) }
   candidates.first_where(memo => {
     dict = memo.dict else return true
@@ -104,7 +124,7 @@ fn Analysis.look_up(edit self, saving: Saving, call: Expression) {
 }
 
 fn Analysis.note_store(edit self, target: Expression) {
-  if @frame().saving?.probe is some(targets) and targets.has(target.id) {
+  if @frames.last()?.saving?.probe is some(targets) and targets.has(target.id) {
     @cost = Cost { routes: [] }
   }
 }

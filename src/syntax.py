@@ -9,6 +9,7 @@ import string
 import warnings
 from collections import ChainMap
 from importlib.util import decode_source
+from typing import NamedTuple
 
 from stet import (Action, Arguments, Cache, Comprehension, Declared, Expression, Form, Function, Header, Kind,
                   Loop, Module, NotPython, Operator, Parameter, Part, Relation, Slice, Statement, Variable)
@@ -17,6 +18,7 @@ MAX_DEPTH = 100  # Deeper code would overflow Python's stack here.
 MAX_HEIGHT = 256  # Stet refuses a value whose records, cases and tuples nest any deeper.
 MAX_INTEGER = 1 << 40  # Leaves room for arithmetic in 64 bits.
 MAX_QUOTE = 60
+TOO_HIGH = "code that's nested this deeply isn't supported"
 
 STARRED_WIDTH = re.compile(r"%[-+ #0-9.]*\*[0-9.*]*[a-zA-Z]")
 POSITIONAL_FIELD = re.compile(r"\d*($|[.\[])")
@@ -293,11 +295,15 @@ def height(translated):
 def within_height(statement):
     if height(statement) <= MAX_HEIGHT:
         return statement
-    return statement._replace(action=Action.unsupported("code that's nested this deeply isn't supported"))
+    return statement._replace(action=Action.unsupported(TOO_HIGH))
+
+
+class FileDict(NamedTuple):
+    value: ast.expr
 
 
 class Scope:
-    """Maps a name to a Variable, a definition, an imported name, a fixed expression or None."""
+    """Maps a name to a Variable, a definition, an imported name, a fixed expression, a FileDict or None."""
 
     def __init__(self, names, outer=None):
         self.names, self.outer = names, outer
@@ -308,6 +314,9 @@ class Scope:
         if self.outer:
             return self.outer.find(name)
         return name if hasattr(builtins, name) and "*" not in self.names else None
+
+    def file(self):
+        return self.outer.file() if self.outer else self
 
 
 def imported(node, scope):
@@ -330,6 +339,16 @@ def keeps_everything(decorator, scope):
     is_function = isinstance(size, (ast.Lambda, *DEFINITIONS))  # It would be cached, and run as the decorator.
     if imported(decorator.func, scope) == "functools.lru_cache" and not is_function:
         return is_none(size)
+
+
+def is_plain_dict(node, scope):
+    """Whether it makes a dict without any of the student's functions or variables."""
+    def is_plain(name):
+        meaning = scope.find(name)
+        return isinstance(meaning, (str, ast.expr)) or meaning is None and name not in scope.file().names
+
+    return (shown_by(node, scope.file().names, ()) == Declared.collection(Kind.dict)
+            and all(is_plain(part.id) for part in ast.walk(node) if isinstance(part, ast.Name)))
 
 
 def file_bindings(tree):
@@ -356,6 +375,9 @@ def file_scope(tree):
         match node:
             case ast.Assign([ast.Name(name)], value) if len(found[name]) == 1 and is_fixed(value):
                 names[name] = value
+            case ast.Assign([ast.Name(name)], value) | ast.AnnAssign(ast.Name(name), _, value) if len(found[name]) == 1:
+                if is_plain_dict(value, Scope(names)):
+                    names[name] = FileDict(value)
     for node in ast.walk(tree):
         if isinstance(node, ast.Global):
             names.update(dict.fromkeys(node.names))
@@ -373,6 +395,7 @@ class Translator:
         self.instances = set()  # Each method's first parameter.
         self.constants = []
         self.constant_forms = {}  # What each constant's name is translated to.
+        self.dicts = {}  # The variable and the translation of each dict that outlives a call.
         self.depth = 0
 
     def declare(self, body, outer, prefix="", is_nested=False):
@@ -437,7 +460,26 @@ class Translator:
                 yield part, DESCRIPTIONS[type(part)]
 
     def default(self, node, scope):
-        return self.form(node, scope) if is_fixed(node) else refuse(f"the default `{self.quote(node)}`")
+        if is_fixed(node):
+            return self.form(node, scope)
+        refusal = f"the default `{self.quote(node)}` isn't supported"
+        if isinstance(node, ast.Name) and isinstance(meaning := scope.outer.find(node.id), FileDict):
+            return self.lasting_dict(meaning.value, node.id, scope.file(), refusal)
+        if is_plain_dict(node, scope.outer):
+            return self.lasting_dict(node, "the default", scope.outer, refusal)
+        raise Unsupported(refusal)
+
+    def lasting_dict(self, node, name, scope, refusal):
+        if node not in self.dicts:
+            variable = Variable(next(self.ids), name)
+            depth, self.depth = self.depth, 0
+            is_empty = isinstance(node, ast.Call) and not arguments_of(node)
+            start = self.made(node, Form.display(Kind.dict, [])) if is_empty else self.expression(node, scope)
+            self.depth = depth
+            if height(start) > MAX_HEIGHT:
+                start = self.made(node, Form.unsupported(TOO_HIGH))
+            self.dicts[node] = variable, start
+        return Form.lasting_dict(self.dicts[node][0], refusal)
 
     def quote(self, node):
         lines = self.lines[node.lineno - 1:node.end_lineno]
@@ -593,7 +635,10 @@ class Translator:
             return Form.variable(meaning)
         if isinstance(meaning, ast.expr):
             return self.constant(meaning, scope)
-        raise Unsupported(f"`{name}` isn't a parameter, a local variable or a constant")
+        refusal = f"`{name}` isn't a parameter, a local variable or a constant"
+        if isinstance(meaning, FileDict):
+            return self.lasting_dict(meaning.value, name, scope.file(), refusal)
+        raise Unsupported(refusal)
 
     def constant(self, node, scope):
         """Translates a constant once, however often it's used."""
@@ -715,4 +760,4 @@ def parse(source: bytes) -> Module:
     translator = Translator(lines, {node.name for node in ast.walk(tree) if isinstance(node, ast.ClassDef)})
     translator.declare(tree.body, file_scope(tree))
     functions = [translator.function(*definition) for definition in translator.definitions]
-    return Module(lines, functions, translator.constants)
+    return Module(lines, functions, translator.constants, list(translator.dicts.values()))

@@ -1,7 +1,12 @@
 // The part of Python that the analysis understands. syntax.py builds it with Python's ast module,
 // resolves each name, and marks anything else as unsupported.
 
-pub data Module { lines: List<Text>, functions: List<Function>, constants: List<Form> }
+pub data Module {
+  lines: List<Text>,
+  functions: List<Function>,
+  constants: List<Form>,
+  dicts: List<(Variable, Expression)>,  // What each lasting dict starts as.
+}
 
 pub fn Module.source(self, function: Size) -> Text {
   definition = @functions[function]
@@ -77,7 +82,8 @@ pub type Form =
   | string(Size)
   | template(List<Expression>)
   | variable(Variable)
-  | constant(Size)  // One of the module's, if it's more than a literal.
+  | constant(Size)                         // One of the module's, if it's more than a literal.
+  | lasting_dict(Variable, refusal: Text)  // A default or the file's. It's only followed as a memo.
   | binary(Operator, Expression, Expression)
   | comparison(Relation, Expression, Expression)
   | both(Expression, Expression)

@@ -142,3 +142,11 @@ test "comprehensions that are nested 30 deep don't break the parser" {
     "def f(x): return {"[".repeat(30)}x{" for y in x]".repeat(30)}"
   ).functions.size == 1
 }
+
+test "no way of nesting code in a lasting dict breaks the parser" {
+  wrapper = each("\{0: X}", "[X]", "[y for y in X]")
+  var code = "1"
+  for _ in 0..each(23, 63, 64, 65, 99) { code = wrapper.replace("X", code) }
+  source = "memo = \{0: {code}}\ndef f(table=\{0: {code}}): return memo"
+  expect Parser.parse(source).dicts.size == 2
+}

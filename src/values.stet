@@ -38,7 +38,8 @@ pub fn Collection.is_fixed_format(self) -> Bool {
 }
 
 // An input `is_int` unless it's said to be a float, since every answer assumes whole numbers.
-pub data Small { origins: List<Input> = [], is_int: Bool }
+// What was left in a memo `is_leftover`, and is taken to be like whatever else is stored there.
+pub data Small { origins: List<Input> = [], is_int: Bool, is_leftover: Bool = false }
 
 // The inputs in a value are those that it may have come from.
 pub type Value =
@@ -89,6 +90,9 @@ pub fn unify(a: Value, b: Value, depth: Int = 0) -> Value {
       :tuple(parts.map(part => unify(:nothing, part, depth + 1)))
     (:nothing, only) | (only, :nothing) => unify(only, only, depth)
     (:number(number, _), :number(_, _)) => :number(copy number, origins)
+    (:scalar(left), :scalar(right)) if left == right => :scalar(copy left)
+    (:scalar(Small { is_leftover: true, .. }), :tuple(_)) => unify(:nothing, b.as_item(), depth)
+    (:tuple(_), :scalar(Small { is_leftover: true, .. })) => unify(b, a, depth)
     (:near(x), :near(y)) if x == y => :near(copy x)
     (:tuple(left), :tuple(right)) if left.size == right.size => {
       :tuple(List.filled_by(left.size, at => unify(left[at], right[at], depth + 1)))

@@ -53,7 +53,8 @@ pub fn parts(whole: Expression) -> List<read Expression> {
     }
     :call(_, arguments) | :builtin(_, arguments) => all.append(argument_parts(arguments))
     :method(receiver, _, arguments) => all.append(parts(receiver) + argument_parts(arguments))
-    :integer(_) | :other_constant | :string(_) | :variable(_) | :constant(_) | :unsupported(_) => {}
+    :integer(_) | :other_constant | :string(_) | :variable(_) | :constant(_) => {}
+    :lasting_dict(_, _) | :unsupported(_) => {}
   }
 
   all
@@ -80,7 +81,7 @@ pub fn expressions(body: [Statement]) -> List<read Expression> {
 }
 
 pub fn variable(expression: Expression) -> Variable? {
-  if expression.form is :variable(named) { named } else { none }
+  if expression.form is :variable(named) | :lasting_dict(named, _) { named } else { none }
 }
 
 pub fn variables(pieces: [read Expression]) -> List<Variable> {
