@@ -8,7 +8,7 @@ part methods
 part sources
 part builtins
 part loops
-part progress, calls, recursion, measures, pivots, caches, savings
+part progress, calls, recursion, measures, pivots, caches, savings, items
 
 import ./cost { Cost }
 import ./counts
@@ -69,6 +69,8 @@ type Analysis {
   divisors: Set<Int> = Set.of([2]),
   gaps: List<Linear> = [],  // The difference between the two sides of each comparison so far.
   square_roots: Map<Symbol, Linear> = Map(),
+  subtracted: List<Input> = [],  // The inputs whose items a function with a memo has subtracted.
+  assumed: List<Input> = [],     // Those whose items a counted memo needs to be at least 1.
   // What each cached function read on its first call.
   surroundings: Map<Size, List<Value>> = Map(),
 }
@@ -118,11 +120,16 @@ fn attempt(module: Module, function: Size, setup: Setup) -> Explanation {
     }
   }
 
+  var stated = copy setup
+  for name in start.parameters.filter(name => analysis.assumed.has(Input { parameter: name })) {
+    stated.premises.push(:positive_items(name))
+  }
+
   bound = end.cost.work()
   Explanation {
     bound,
     bound_text: analysis.symbols.text(bound),
-    assumptions: start.assumptions,
+    assumptions: stated.start(definition, module.source(function)).assumptions,
     steps: analysis.steps,
   }
 }
@@ -146,10 +153,16 @@ fn Analysis.remark(edit self, text: Str) {
 }
 
 // A point in the explanation to go back to, when code has to be followed again.
-data Mark { steps: Size, gaps: Size, sites: Size, changes: Size }
+data Mark { steps: Size, gaps: Size, sites: Size, changes: Size, assumed: Size }
 
 fn Analysis.mark(self) -> Mark {
-  Mark { steps: @steps.size, gaps: @gaps.size, sites: @sites.size, changes: @changes.size }
+  Mark {
+    steps: @steps.size,
+    gaps: @gaps.size,
+    sites: @sites.size,
+    changes: @changes.size,
+    assumed: @assumed.size,
+  }
 }
 
 fn Analysis.rewind(edit self, mark: Mark) {
@@ -157,6 +170,7 @@ fn Analysis.rewind(edit self, mark: Mark) {
   @gaps.truncate(mark.gaps)
   @sites.truncate(mark.sites)
   @changes.truncate(mark.changes)
+  @assumed.truncate(mark.assumed)
 }
 
 // It's harmless if it couldn't have cost anything.

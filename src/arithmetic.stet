@@ -5,6 +5,8 @@ part of analysis
 const max_constant = 1 << 40
 
 fn Analysis.arithmetic(edit self, operator: Operator, left: Value, right: Value) -> Value {
+  if operator is :subtract { @note_drop(right) }
+
   // Until they're used in some other way, two inputs that are added may yet turn out to be lists.
   is_ambiguous =
     operator is :add and not left.origins().is_empty() and not right.origins().is_empty()

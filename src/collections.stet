@@ -77,7 +77,8 @@ fn Analysis.pick(edit self, item: Value) -> Value {
         size: @fresh_between(linear.number(0), collection.size),
       })
     }
-    :number(_, _) | :near(_) | :scalar(_) | :mixed => item
+    :scalar(small) => @take_item(small)
+    :number(_, _) | :near(_) | :mixed => item
   }
 }
 

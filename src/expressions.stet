@@ -70,7 +70,7 @@ fn Analysis.evaluate(edit self, expression: Expression) -> Value {
     :display(kind, items) => @display(kind, items, expression)
     :index(whole, key) => {
       (first, second) = @evaluate_pair(whole, key)
-      @index(first, second, expression)
+      @recall_item(whole, second, @index(first, second, expression))
     }
     :slice(slice) => @slice(slice, expression)
     :method(receiver, name, arguments) => @call_method(receiver, name, arguments, expression)

@@ -31,7 +31,7 @@ fn Evidence.strength(self) -> Int {
 }
 
 // Something that has to be true of the inputs. A parameter stands for its value or its length.
-pub type Premise = at_least(Text, Int) | ordered(low: Text, high: Text)
+pub type Premise = at_least(Text, Int) | ordered(low: Text, high: Text) | positive_items(Text)
 
 pub data Setup {
   evidence: Map<Input, Evidence> = Map(),
@@ -41,6 +41,7 @@ pub data Setup {
   strings: List<Input> = [],  // These are strings, if they turn out to be collections at all.
   // A decorator hashes these, so nothing in them is guessed to be a list.
   hashed: List<Input> = [],
+  followed: List<Input> = [],          // The items of these are told apart from any other value.
   refusals: Map<Input, Text> = Map(),  // Why each of these can't turn out to be one.
 }
 
@@ -112,7 +113,10 @@ pub fn Setup.may_be_dict(self, input: Input) -> Bool {
 }
 
 fn Setup.small_value(self, input: Input) -> Value {
-  :scalar(values.Small { origins: [input], is_int: not @floats.has(input) })
+  list = Input { parameter: input.parameter }
+  is_followed = input.path == [:item] and @followed.has(list) and @kind(list) != :dict
+  item_of: Input? = if is_followed { list } else { none }
+  :scalar(values.Small { origins: [input], is_int: not @floats.has(input), item_of })
 }
 
 // Returns whether that changed what any of the inputs is taken to be.
@@ -204,6 +208,8 @@ fn Start.assume(edit self, premise: Premise) -> Text? {
   (low, high) = match premise {
     :at_least(name, least) => (linear.number(least), try @quantity(name))
     :ordered(first, second) => (try @quantity(first), try @quantity(second))
+    // items.stet assumes it.
+    :positive_items(name) => return "every item of `{name}` is at least 1"
   }
 
   gap = high.minus(low) catch _ { panic("these are single symbols and small numbers") }

@@ -41,7 +41,7 @@ fn Analysis.draw(edit self, supply: Supply, position: Linear) -> Value {
 fn Analysis.name_counters(edit self, target: Expression) -> List<Symbol> {
   if target.form is :display(_, parts) { return parts.flat_map(part => @name_counters(part)) }
   :variable(variable) = target.form else return []
-  :number(number, _) = @state.get(variable) else return []
+  :number(number, []) = @state.get(variable) else return []  // An input's item has no bound.
   counter = @symbols.add_named(variable.name)
   @state.facts.equate(linear.symbol(counter), number)
   @state.variables[variable] = values.whole(linear.symbol(counter))

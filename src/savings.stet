@@ -13,6 +13,7 @@ data Tally { counts: List<(Text, Growth)>, lookup: Growth }
 // What a frame needs while its memo's savings are being counted.
 data Saving {
   memo: Memo,
+  items: Items,
   tally: Tally? = none,
   // While this is set, a way through the body is left out once it recurses or assigns to one of
   // these targets.
@@ -68,8 +69,9 @@ fn Analysis.find_memo(edit self, function: Size) -> Memo? {
   })
 }
 
-fn Analysis.run_saving(edit self, memo: Memo) -> Path {
-  @edited_frame().saving = Saving { memo }
+fn Analysis.run_saving(edit self, memo: Memo, lists: [Input]) -> Path {
+  @edited_frame().saving = Saving { memo, items: Items { lists } }
+  @assumed.extend(lists)
   reason = memo.dict?.stores.flaw else no_count
   @run_frame() catch failure {
     match failure {
@@ -78,6 +80,34 @@ fn Analysis.run_saving(edit self, memo: Memo) -> Path {
       else => fail failure
     }
   }
+}
+
+// Counts the savings, and assumes something of as few lists' items as it can.
+fn Analysis.run_saved(edit self, memo: Memo) -> Path {
+  start = copy self
+  {
+    return @run_saving(memo, [])
+  } catch Unsaved(unsaved) {
+    if @subtracted.is_empty() { fail unsaved }
+  }
+
+  var lists = copy @subtracted
+  followed = values.union(@setup.followed, lists)
+  if followed != @setup.followed { fail StartAgain { setup: Setup { ..@setup, followed } } }
+  self = start
+  var best = @run_saving(memo, lists)
+  for list in copy lists {
+    fewer = lists.filter(other => other != list)
+    if fewer.is_empty() { break }
+    var trial = copy start
+    end = trial.run_saving(memo, fewer) catch Unsaved(_) { continue }
+    if not end.cost.work().is_at_most(best.cost.work()) { continue }
+    self = trial
+    best = end
+    lists = fewer
+  }
+
+  best
 }
 
 fn Analysis.run_unsaved(edit self, unsaved: Unsaved) -> Path {
@@ -98,7 +128,7 @@ fn Analysis.run_memo(edit self, memo: Memo) -> Path {
   @edited_frame().unsaved = "The memo doesn't lower this bound."
   if not memos.is_recursive(@module, @frame().function) { return @run_frame() }
 
-  saved = saver.run_saving(memo) catch Unsaved(unsaved) { return @run_unsaved(unsaved) }
+  saved = saver.run_saved(memo) catch Unsaved(unsaved) { return @run_unsaved(unsaved) }
   plain: Path? = @run_frame() catch failure {
     match failure {
       Unknown(_) | linear.TooLarge(_) | growth.TooSteep(_) => none
@@ -215,6 +245,11 @@ fn Analysis.tally(edit self, frame: Frame, saving: Saving, mark: Mark) -> Tally 
   changing = @changing(frame, saving.memo, mark)
   if saving.memo.dict is some(dict) and @dict_flaw(dict, changing, frame, mark) is some(reason) {
     fail Unsaved { reason }
+  }
+
+  // Two reads of one item are only the same if nothing has moved it.
+  if saving.items.reads.any(known => not @changes_to(known.0, frame, mark).is_empty()) {
+    fail Unsaved { reason: no_count }
   }
 
   slots = changing.map(variable => whole_slot(variable, frame.cycle))

@@ -39,7 +39,12 @@ pub fn Collection.is_fixed_format(self) -> Bool {
 
 // An input `is_int` unless it's said to be a float, since every answer assumes whole numbers.
 // What was left in a memo `is_leftover`, and is taken to be like whatever else is stored there.
-pub data Small { origins: List<Input> = [], is_int: Bool, is_leftover: Bool = false }
+pub data Small {
+  origins: List<Input> = [],
+  is_int: Bool,
+  is_leftover: Bool = false,
+  item_of: Input? = none,  // Unlike `origins`, this says where it's sure to have come from.
+}
 
 // The inputs in a value are those that it may have come from.
 pub type Value =
