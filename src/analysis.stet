@@ -29,13 +29,20 @@ import ./walks
 // A line of the student's code with its cost, or a remark about the line above.
 pub data Step { depth: Int, content: Content }
 
-pub type Content = line(number: Int, code: Text, cost: Text) | remark(Text) | dead_code(Text)
+pub type Content =
+  | line(number: Int, code: Text, cost: Text)
+  | remark(Text)
+  | dead_code(Text)
+  | unsaved(Text)
 
 pub data Explanation { bound: Growth, bound_text: Text, assumptions: List<Text>, steps: List<Step> }
 
 pub fn Explanation.dead_code_count(self) -> Int {
   @steps.count(step => step.content is :dead_code(_))
 }
+
+// Returns how many times it says that a memo saves nothing.
+pub fn Explanation.unsaved_count(self) -> Int { @steps.count(step => step.content is :unsaved(_)) }
 
 // `is_about_sizes` means that the code is supported, but that a size or a count has no bound.
 pub data Unknown { line: Int, reason: Text, is_about_sizes: Bool = false }
@@ -150,6 +157,10 @@ fn Analysis.join(edit self, take a: Path, take b: Path) -> Path {
 
 fn Analysis.remark(edit self, text: Str) {
   @steps.push(Step { depth: @depth, content: :remark(text) })
+}
+
+fn Analysis.remark_unsaved(edit self, text: Str) {
+  @steps.push(Step { depth: @depth, content: :unsaved(text) })
 }
 
 // A point in the explanation to go back to, when code has to be followed again.

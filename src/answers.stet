@@ -136,12 +136,21 @@ fn Search.allow_floats(edit self, take answer: Answer) -> Answer {
 
 // `range(n - k)` is O(n + k) if k may be negative, which is true, but seldom what was meant.
 fn Search.sharpen(edit self, known: Explanation) -> Explanation {
-  if @numbers().is_empty() or known.bound.symbols().size < 2 { return known }
+  may_fall = known.bound.symbols().size >= 2 or known.unsaved_count() > 0
+  if @numbers().is_empty() or not may_fall { return known }
   evidence = copy @setup.evidence
   sharper = @with_premises(all_at_least(@numbers(), 0))?.explanation else return known
   is_comparable =
     @setup.evidence == evidence and sharper.dead_code_count() <= known.dead_code_count()
-  if is_comparable and sharper.bound.is_below(known.bound) { sharper } else { known }
+
+  // A memo's bound may be in terms of inputs that the other isn't, as O(n * k) is beside O(2^n).
+  saves_more =
+    sharper.unsaved_count() < known.unsaved_count() and not known.bound.is_at_most(sharper.bound)
+  if is_comparable and (saves_more or sharper.bound.is_below(known.bound)) {
+    sharper
+  } else {
+    known
+  }
 }
 
 fn search_for(module: Module, function: Size) -> Answer {

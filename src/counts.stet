@@ -10,6 +10,7 @@ pub data Calls {
   cycle: read Cycle,
   slots: List<Carried>,
   moves: List<Move>,
+  depth: Growth?,
   gauges: List<Linear>,
   divisors: List<Int>,
 }
@@ -64,6 +65,17 @@ fn Calls.quotients(self, slot: Carried, changes: [Move], symbols: Symbols) -> Gr
   (try symbols.magnitude(slot.initial, @cycle.entry.facts, @cycle.scope)).growth.log()
 }
 
+// It can't get further from its start than its longest step, taken at every level.
+fn Calls.travel(self, slot: Carried, changes: [Move], symbols: Symbols) -> Growth? {
+  var longest = Growth {}
+  for move in changes {
+    step = try symbols.magnitude(drop(move, slot.now()), Facts { cases: [move.case] }, @cycle.scope)
+    longest = longest.plus(step.growth)
+  }
+
+  (try @depth).times(longest)
+}
+
 // Whether it depends on the changing parameters, and on nothing else that changes.
 fn Calls.is_about_slots(self, sum: Linear) -> Bool {
   @cycle.carried.all(slot => sum.coefficient(slot.symbol) == 0 or @slots.has(slot))
@@ -79,6 +91,7 @@ pub fn Calls.range(self, slot: Carried, symbols: Symbols) -> Range? {
     @spread(slot, slot.now(), @cycle.head.facts, symbols),
     @settings(slot, changes, symbols),
     @quotients(slot, changes, symbols),
+    @travel(slot, changes, symbols),
   ])
 
   var best = whole_count.map(count => Range { count, whole_count })

@@ -256,7 +256,7 @@ fn Analysis.solve(
 
   (route, equation, solution) = costliest else panic("some route makes a call")
   match frame.unsaved {
-    some(remark) => @remark(remark)
+    some(remark) => @remark_unsaved(remark)
     none => @remark_on_repeats(route.calls, @module.functions[frame.function])
   }
 

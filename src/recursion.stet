@@ -90,9 +90,13 @@ fn Analysis.sites_since(self, mark: Mark) -> List<State> {
 fn Analysis.settle_frame(edit self, edit frame: Frame, end: Path, mark: Mark) -> Bool {
   arrivals = @sites_since(mark)
   var is_settled = frame.cycle.settle(arrivals, edit @symbols)
+
+  // A memo needs limits on a flag such as `1 - turn`, even if the code never tests it.
+  var gaps = copy @gaps[mark.gaps..]
+  if frame.saving is not none { gaps.append(frame.cycle.carried.map(slot => slot.now())) }
   if is_settled
       and frame.lessons < max_lessons
-      and not frame.cycle.learn(arrivals, @gaps[mark.gaps..]).is_empty() {
+      and not frame.cycle.learn(arrivals, gaps).is_empty() {
     frame.lessons += 1
     is_settled = false
   }
@@ -138,7 +142,7 @@ fn Analysis.run_frame(edit self) -> Path {
 
     var end = @run_to_return(start)
     if @sites.size == mark.sites and @frame().cycle.carried.is_empty() {
-      if @frame().unsaved is some(remark) { @remark(remark) }
+      if @frame().unsaved is some(remark) { @remark_unsaved(remark) }
       return end
     }
 

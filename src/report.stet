@@ -70,7 +70,7 @@ fn steps_text(steps: [Step]) -> Text {
         code = " ".repeat(2 * step.depth) + printable(source)
         text.add("{"{number}".pad_start(6)}  {printable(cost).pad_end(cost_width)}  {code}\n")
       }
-      :remark(remark) | :dead_code(remark) =>
+      :remark(remark) | :dead_code(remark) | :unsaved(remark) =>
         text.add(wrapped(remark, " ".repeat(10 + cost_width + 2 * step.depth) + "# "))
     }
   }

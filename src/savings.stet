@@ -227,18 +227,11 @@ fn Analysis.probe(edit self, saving: Saving, facts: Facts, targets: [Int] = []) 
   @symbols.resolve(work, @frame().cycle.scope) else fail Unsaved { reason: no_count }
 }
 
-// Has costs written as they are in the costliest call, and not in terms of the current one.
-fn Analysis.bound_carried(edit self, frame: Frame, moves: [Move], mark: Mark) {
-  measure: Measure? = @find_measure(frame, mark) catch Unknown(_) { none }
-  var depth: Growth? = none, pending = copy frame.cycle.carried
-  if measure is some(found) {
-    @symbols.set_role(found.symbol, :hidden)
-    first = @symbols.upper(frame.cycle.at_entry(found.sum), frame.cycle.entry.facts)
-    depth = first.map(extent => found.depth(extent))
-  }
-
-  frame.cycle.bound_slots(edit pending, moves, depth, edit @symbols)
-  for slot in pending { @symbols.set_role(slot.symbol, :hidden) }
+// Returns how deep the calls go, if they all shrink one size.
+fn Analysis.call_depth(edit self, frame: Frame, mark: Mark) -> Growth? {
+  measure = @find_measure(frame, mark) catch Unknown(_) { return none }
+  @symbols.set_role(measure.symbol, :hidden)
+  measure.depth(try @symbols.upper(frame.cycle.at_entry(measure.sum), frame.cycle.entry.facts))
 }
 
 fn Analysis.tally(edit self, frame: Frame, saving: Saving, mark: Mark) -> Tally {
@@ -254,11 +247,18 @@ fn Analysis.tally(edit self, frame: Frame, saving: Saving, mark: Mark) -> Tally 
 
   slots = changing.map(variable => whole_slot(variable, frame.cycle))
   moves = frame.cycle.moves(@sites_since(mark))
-  @bound_carried(frame, moves, mark)
+  depth = @call_depth(frame, mark)
+
+  // From here on, costs are written as they are in the costliest call.
+  var pending = copy frame.cycle.carried
+  frame.cycle.bound_slots(edit pending, moves, depth, edit @symbols)
+  for slot in pending { @symbols.set_role(slot.symbol, :hidden) }
+
   calls = counts.Calls {
     cycle: frame.cycle,
     slots,
     moves,
+    depth,
     gauges: @gauges(frame.cycle, mark),
     divisors: @divisors.keys(),
   }

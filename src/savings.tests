@@ -259,3 +259,24 @@ test "one remark takes the place of the one about calls that are written twice" 
   expect text.starts_with("f: O(2^n)") and not text.contains("Python doesn't reuse")
   expect explained(kept("n", "return n")).contains("The memo doesn't lower this bound.")
 }
+
+test "a parameter takes no more values than it can step to" {
+  expect bound(kept("n, k", "return 1 if n <= 0 else f(n - 1, k + 2) + f(n - 1, k - 3)"))
+    == "O(n^2)"
+}
+
+test "a flag takes a fixed number of values" {
+  flipped = each("1 - turn", "not turn", "-turn")
+  expect bound(cached("""
+    def f(n):
+      @cache
+      def go(i, turn): return 0 if i >= n else go(i + 1, {flipped}) + go(i + 2, turn)
+      return go(0, 1)
+    """))
+    == "O(n)"
+}
+
+test "a number is assumed not to be negative if that gets the savings counted" {
+  text = explained(kept("n, k", "return 1 if n <= 0 else f(n - 1, k // 2) + f(n - 1, k // 3)"))
+  expect text.starts_with("f: O(n * k)") and text.contains("This bound assumes that k ≥ 0.")
+}
