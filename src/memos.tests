@@ -421,12 +421,13 @@ test "a lasting dict may have been filled elsewhere" {
     == "O(n * m)"
 }
 
-test "a lasting dict can hold pairs" {
+test "a memo can hold pairs" {
+  (parameter, passed) = each(("", ""), ("memo=\{}", ""), ("memo", ", memo"))
   expect bound("""
-    def f(n):
+    def f(n, {parameter}):
       if n in memo: return memo[n]
       if n < 2: return n, 1
-      (a, b), (c, d) = f(n - 1), f(n - 2)
+      (a, b), (c, d) = f(n - 1{passed}), f(n - 2{passed})
       memo[n] = a + c, b + d
       return memo[n]
     memo = \{}

@@ -39,6 +39,14 @@ fn Analysis.add_lasting_dict(edit self, variable: Variable, start: Expression) {
   @state.variables[variable] = :collection(dict)
 }
 
+// An input's values are taken to be small, but that mustn't hide the pairs that the calls store.
+fn Analysis.treat_as_leftovers(edit self, variable: Variable) {
+  if edit @state.variables.get(variable) is some(:collection(dict))
+      and edit dict.item is :tuple([_, :scalar(value)]) {
+    value.is_leftover = true
+  }
+}
+
 // Takes the input that a function uses as its memo to be a dict, unless either is declared
 // otherwise.
 fn Analysis.guess_dict(edit self, function: Size, variable: Variable) {

@@ -95,7 +95,12 @@ pub fn unify(a: Value, b: Value, depth: Int = 0) -> Value {
       :tuple(parts.map(part => unify(:nothing, part, depth + 1)))
     (:nothing, only) | (only, :nothing) => unify(only, only, depth)
     (:number(number, _), :number(_, _)) => :number(copy number, origins)
-    (:scalar(left), :scalar(right)) if left == right => :scalar(copy left)
+    (:scalar(left), :scalar(right)) => :scalar(Small {
+      origins,
+      is_int: left.is_int and right.is_int,
+      is_leftover: left.is_leftover and right.is_leftover,
+      item_of: if left.item_of == right.item_of { left.item_of } else { none },
+    })
     (:scalar(Small { is_leftover: true, .. }), :tuple(_)) => unify(:nothing, b.as_item(), depth)
     (:tuple(_), :scalar(Small { is_leftover: true, .. })) => unify(b, a, depth)
     (:near(x), :near(y)) if x == y => :near(copy x)
