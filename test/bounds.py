@@ -3,6 +3,7 @@
 The inputs are built from the assumptions that are printed with each bound.
 """
 import functools
+import inspect
 import math
 import os
 import re
@@ -19,6 +20,7 @@ MAX_STEPS_FOR_LOGS = 20_000_000
 SIZES_FOR_LOGS = [1 << power for power in range(4, 17)]  # In smaller ones, lesser terms can look like a log.
 FIXED_SIZE = 3  # The size of an input that isn't growing.
 MAX_INPUT = 70_000
+POSITIVE_ITEMS = r"every item of `(\w+)` is at least 1"
 KINDS = {"list": list, "tuple": tuple, "set": set, "deque": deque}
 
 sys.setrecursionlimit(MAX_STEPS)
@@ -102,9 +104,7 @@ class Trial:
 
     def __init__(self, source, name, answer):
         self.code, self.name, self.bound = steps.prepare(source), name, formula(bound_in(answer))
-        scope = {}
-        exec(self.code, scope)
-        code = scope[name].__code__
+        code = inspect.unwrap(steps.load(self.code, steps.Meter(MAX_STEPS))[name]).__code__
         self.parameters = code.co_varnames[:code.co_argcount]
         text = " ".join(answer.split("\n\n")[0].split())
         self.collections = dict(re.findall(r"`(\w+)` is a (\w+ of .*?)\.", text))
@@ -112,7 +112,8 @@ class Trial:
         self.letters = self.numbers + letters_in(" ".join(self.collections.values()))
         self.piece_letters = re.findall(r"`split` gives have at most (\w+)", text)
         premises = re.search(r"This bound assumes that (.*?)\.", text)
-        self.premises = premises[1].replace("≥", ">=") if premises else "True"
+        self.positive = re.findall(POSITIVE_ITEMS, text)
+        self.premises = re.sub(POSITIVE_ITEMS, "True", premises[1]).replace("≥", ">=") if premises else "True"
 
     def directions(self):
         """Yields the ways for the inputs to grow: all together, each alone, and with negative numbers."""
@@ -130,8 +131,8 @@ class Trial:
                 continue
             if any(math.prod(map(sizes.get, letters_in(text))) > MAX_INPUT for text in self.collections.values()):
                 return
-            arguments = [builder(self.collections[name])(sizes, 0) if name in self.collections else sizes[name]
-                         for name in self.parameters]
+            arguments = [builder(self.collections[name])(sizes, int(name in self.positive))
+                         if name in self.collections else sizes[name] for name in self.parameters]
             meter = steps.run(self.code, self.name, arguments, limit)
             sizes.update(dict.fromkeys(self.piece_letters, meter.longest_piece))
 

@@ -6,6 +6,7 @@ values that it's really given. This is written from how Python works, and shares
 import __future__
 import ast
 import builtins
+import functools
 import math
 import operator
 import random
@@ -120,6 +121,14 @@ class Meter:
         self.spend(weight(key))
         return key
 
+    def hashing(self, function):
+        """Pays for a decorator's lookup. A string remembers its hash, but a tuple doesn't."""
+        @functools.wraps(function)
+        def look_up(*given):
+            self.spend(1 + sum(weight(value) for value in given if isinstance(value, tuple)))
+            return function(*given)
+        return look_up
+
     def operate(self, name, a, b):
         if isinstance(a, COLLECTIONS) or isinstance(b, COLLECTIONS):
             match name.removeprefix("i"):
@@ -228,6 +237,8 @@ class Metered(ast.NodeTransformer):
         if isinstance(node, ast.AugAssign):
             return self.update(node)
         self.generic_visit(node)
+        if isinstance(node, ast.FunctionDef) and node.decorator_list:
+            node.decorator_list.insert(0, ask("hashing").func)
         match node:
             case ast.For() | ast.While() | ast.FunctionDef():
                 node.body.insert(0, ast.Expr(ask("spend", 1)))
@@ -273,13 +284,18 @@ def prepare(source):
     return compile(tree, "student", "exec", __future__.annotations.compiler_flag)
 
 
+def load(code, meter):
+    scope = {"meter": meter, **MODULES}
+    exec(code, scope)
+    return scope
+
+
 def run(code, name, arguments, limit):
     """Returns the meter of one run, which may have been stopped, or have ended with an exception."""
     meter = Meter(limit)
-    scope = {"meter": meter, **MODULES}
-    exec(code, scope)
+    function = load(code, meter)[name]
     try:
-        scope[name](*arguments)
+        function(*arguments)
     except (Stopped, LookupError, ValueError, RecursionError, OverflowError):
         pass
     return meter
