@@ -82,6 +82,8 @@ test "passing a list, a set or a dict is unknown" {
     ("n", "(n, [n])"),
   )
   expect passing(parameter, argument) == "unknown at line 2"
+  expect bound(cached("def f(xs):\n  xs.sort()\n  g(xs)\n@cache\ndef g(x): pass"))
+    == "unknown at line 3"
   expect bound(cached("@cache\ndef f(xs: list): return xs[0]")) == "unknown at line 2"
 }
 

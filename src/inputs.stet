@@ -95,10 +95,14 @@ fn Setup.kind(self, input: Input) -> Kind? {
   if guess is :list and @hashed.any(whole => whole.holds(input)) { :tuple } else { guess }
 }
 
-// Returns whether that changed what any of the inputs is taken to be.
+// Returns whether that changed what any of the inputs is taken to be. One that has been used as a
+// list stays a list, so that it's blamed on the line that passes it.
 pub fn Setup.learn_hashed(edit self, inputs: [Input]) -> Bool {
   before = inputs.map(input => @kind(input))
-  for input in inputs { @hashed.push_unique(input) }
+  for input in inputs {
+    if @evidence.get(input) is some(:has_items) { @hashed.push_unique(input) }
+  }
+
   inputs.map(input => @kind(input)) != before
 }
 

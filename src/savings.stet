@@ -132,10 +132,10 @@ fn Analysis.run_memo(edit self, memo: Memo) -> Path {
     return @run_unsaved(Unsaved { reason, is_about_sizes: false })
   }
 
-  var saver = copy self
   @edited_frame().unsaved = "The memo doesn't lower this bound."
   if not memos.is_recursive(@module, @frame().function) { return @run_frame() }
 
+  var saver = copy self
   saved = saver.run_saved(memo) catch Unsaved(unsaved) { return @run_unsaved(unsaved) }
   plain: Path? = @run_frame() catch failure {
     match failure {

@@ -99,7 +99,7 @@ pub fn unify(a: Value, b: Value, depth: Int = 0) -> Value {
       origins,
       is_int: left.is_int and right.is_int,
       is_leftover: left.is_leftover and right.is_leftover,
-      item_of: if left.item_of == right.item_of { left.item_of } else { none },
+      item_of: if left.item_of == right.item_of { copy left.item_of } else { none },
     })
     (:scalar(Small { is_leftover: true, .. }), :tuple(_)) => unify(:nothing, b.as_item(), depth)
     (:tuple(_), :scalar(Small { is_leftover: true, .. })) => unify(b, a, depth)
