@@ -351,18 +351,20 @@ def is_plain_dict(node, scope):
             and all(is_plain(part.id) for part in ast.walk(node) if isinstance(part, ast.Name)))
 
 
-def file_bindings(tree):
-    """Yields the file's bindings, with the caches that it uses in place of `from functools import *`."""
+def starred_caches(tree):
+    """Returns the bindings that the file's decorators take from `from functools import *`."""
     decorators = {getattr(getattr(decorator, "func", decorator), "id", None)
                   for node in ast.walk(tree) for decorator in getattr(node, "decorator_list", [])}
-    caches = [(name, f"functools.{name}") for name in ("cache", "lru_cache") if name in decorators]
-    repeatable = set()
-    for binding in bindings(tree.body):
-        for name, meaning in caches if caches and binding == ("*", "functools.*") else [binding]:
-            if (name, meaning) not in repeatable:
-                yield name, meaning
-            if meaning == "functools" or meaning in CACHES:
-                repeatable.add((name, meaning))
+    return [(name, f"functools.{name}") for name in ("cache", "lru_cache") if name in decorators]
+
+
+def file_bindings(tree):
+    """Returns the file's bindings. A cache counts once, however often and however it's imported."""
+    found, star = list(bindings(tree.body)), ("*", "functools.*")
+    if star in found and (caches := starred_caches(tree)):
+        found = [binding for binding in found if binding != star] + caches
+    imports = {binding for binding in found if binding[1] == "functools" or binding[1] in CACHES}
+    return [binding for binding in found if binding not in imports] + sorted(imports)
 
 
 def file_scope(tree):
@@ -392,6 +394,7 @@ class Translator:
         self.definitions = []
         self.positions = {}
         self.caches = {}  # The Cache of each function whose outermost decorator is one.
+        self.assigned = set()  # Each variable that its function's body binds.
         self.instances = set()  # Each method's first parameter.
         self.constants = []
         self.constant_forms = {}  # What each constant's name is translated to.
@@ -407,7 +410,9 @@ class Translator:
             elif isinstance(node, DEFINITIONS):
                 scope_id, names = next(self.ids), {}
                 parameters = [(part.arg, None) for part in ast.iter_child_nodes(node.args) if isinstance(part, ast.arg)]
-                for name, meaning in [*parameters, *bindings(node.body)]:
+                bound = list(bindings(node.body))
+                self.assigned.update(Variable(scope_id, name) for name, _ in bound)
+                for name, meaning in [*parameters, *bound]:
                     variable = meaning or Variable(scope_id, name)
                     names[name] = variable if names.get(name, variable) == variable else None
                 if prefix and (positional := node.args.posonlyargs + node.args.args):
@@ -422,7 +427,6 @@ class Translator:
     def function(self, node, name, is_nested, scope, scope_id):
         positional = node.args.posonlyargs + node.args.args
         defaults = [None] * (len(positional) - len(node.args.defaults)) + node.args.defaults + node.args.kw_defaults
-        assigned = dict(bindings(node.body))
         replacements = first_fallbacks(node.body) if any(map(is_none, defaults)) else {}
 
         def default_shows(default, name):
@@ -436,7 +440,7 @@ class Translator:
                 default and self.expression(default, scope, self.default),
                 list(annotated(parameter.annotation, lambda part: type_name(part, scope.outer.names, self.classes))),
                 default_shows(default, parameter.arg),
-                parameter.arg in assigned,
+                Variable(scope_id, parameter.arg) in self.assigned,
             )
             for parameter, default in zip(positional + node.args.kwonlyargs, defaults)
         ]

@@ -9,6 +9,14 @@ done > many.py
 "$PROGRAM" many.py > out
 test "$(grep -c '^f[0-9]*: O(n^2)$' out)" = 3000
 
+# As many memos, each with a dict of its own.
+for i in $(seq 3000); do
+  printf 'm%s = {}\ndef f%s(n):\n  if n < 2: return n\n' "$i" "$i"
+  printf '  if n not in m%s: m%s[n] = f%s(n - 1) + f%s(n - 2)\n  return m%s[n]\n' "$i" "$i" "$i" "$i" "$i"
+done > memos.py
+"$PROGRAM" memos.py > out
+test "$(grep -c '^f[0-9]*: O(n)$' out)" = 3000
+
 # Eight nested loops.
 {
   echo 'def deep(n):'
