@@ -108,18 +108,24 @@
   is a parameter or a tuple of them, directly or through a variable. The dict is a parameter, a default that
   the calls leave out, a variable of the enclosing function, or defined once at the top of the file.
 - Such a parameter is guessed to be a dict, unless its annotation or default says otherwise.
+- A dict default that some calls pass on and others leave out is only shared if the first call is known to
+  have left it out too.
 - The bound is the number of different calls × the cost of the costliest, in which a recursive call costs only
   its lookup. The last remark gives the bound without the savings, if there is one under the same assumptions.
 - The different calls are the product of the number of values of each parameter that changes. One that's only
   ever divided by the same constant, however that's rounded, takes O(log n) values.
 - Where a number drops by an item of an input list and is stopped at zero, before the call or in a base case,
   every item is assumed to be at least 1, and the answer says so. Only a counted memo gets this assumption.
+  A tuple, set or deque counts as a list here. It's made where the item is subtracted, so it rules out no
+  earlier test such as `if c <= 0: continue`.
 - Work before the lookup, or in a base case that isn't stored, is paid on every call, as part of its lookup.
   So is a base case that a number can overshoot into by any distance.
 - A decorator hashes every argument, on the calling line. A tuple costs its length, and a string costs one
   step if it's a parameter that's passed on unchanged. Passing a list, set, dict or deque is unknown.
-- An input that would be guessed to be a list is a tuple, if it's a decorated function's or is passed to one.
-- Each call from outside is counted as if the memo were empty. A recursion that may never end is unknown.
+- An input that would be guessed to be a list is a tuple, if it's a decorated function's. So is one that's passed
+  to such a function, unless it has already been used as only a list can be.
+- Each call from outside is counted as if the memo were empty. A recursion that may never end is unknown,
+  even if the entries that a dict starts with would stop it.
 - Savings aren't counted if any of these holds. The answer is then the one without them, and one remark gives
   the first that holds, in place of those about remembered and reused answers.
   1. `lru_cache` has a size other than `None`, or gives no size.

@@ -43,9 +43,10 @@ line can't be used, and 3 if the output couldn't be written.
 - **Hidden costs:** slices, `in`, `+`, `*` and `==` on collections, `pop(0)`, `insert`, sorting,
   `sum`, `join`, and the common methods of lists, strings, sets, dicts and deques.
 - **Helpers** in the same file, including nested ones.
+- **Memos:** `@cache`, `@lru_cache` and dicts, as the next section says.
 
 Anything else is unknown, with the line responsible. That includes attributes (so linked lists and
-trees), work on `self`, decorators, generators, `try`, mutual recursion, worklist searches of graphs,
+trees), work on `self`, other decorators, generators, `try`, mutual recursion, worklist searches of graphs,
 and work on a recursive result that isn't bounded by the inputs' sizes, such as a list of all subsets.
 So is using a parameter as a collection when it's annotated as a number or with another class, such as
 `Counter`, or has a default such as `Counter()`.
@@ -54,8 +55,8 @@ A function is also unknown if following it takes more than 30 seconds or 1 GiB. 
 standard error then, and the file's other functions still get their answers. Reading the file comes first,
 and has no limit of its own.
 
-A bound can be loose. A memo's savings aren't counted, Euclid's algorithm is O(b), a sieve is O(n^2),
-and a function that halves on one branch and subtracts 1 on the other is O(n).
+A bound can be loose. Euclid's algorithm is O(b), a sieve is O(n^2), and a function that halves on one
+branch and subtracts 1 on the other is O(n).
 
 Two inputs are only assumed to be in order if no bound is found without that, as `i == len(xs)` needs
 n ≥ i. Other inputs, such as what's being searched for, are left out of it.
@@ -65,6 +66,41 @@ value is a number or a string, so one that's added or multiplied is taken to be 
 `print(ch * i)` in a loop is O(n), though it's quadratic if `ch` is `"*"`. Write `ch: str` to have that
 counted. A sum or a product of a collection's items is taken to have few digits, so the cost of working
 on a huge one is missed.
+
+## Memos
+A memo is `@cache` or `@lru_cache` from `functools`, or a dict whose entry a recursive function returns,
+having tested for its key by `in` or `not in`. The key is a parameter or a tuple of them, directly or through
+a variable. The dict may be a parameter, a default that the calls leave out, a variable of the enclosing
+function, or defined once at the top of the file.
+
+The bound is the number of different calls × the cost of the costliest. So Fibonacci is O(n), a longest
+common subsequence is O(n * m), and knapsack is O(n * cap), assuming that every weight is at least 1. The last
+remark gives the bound without the savings, if there is one. Work before the lookup, or in a base case that
+isn't stored, is paid on every call. A decorator hashes every argument, so a tuple costs its length on each
+call, and passing a list, set or dict is unknown.
+
+The savings aren't counted, and a remark says why, if:
+1. `lru_cache` has a size other than `None`, or gives no size.
+2. The calls may not all share one dict, as with `memo = memo or {}`, or it may lose entries.
+3. A call can recurse and then return without storing its answer under the key that it looked up, or can
+   recurse without having found that key missing.
+4. The key leaves out a parameter that changes, even in place.
+5. A parameter that changes isn't a whole number, or no limit is found on its values.
+6. The bound without them is no higher.
+
+A memo's bound is loose in these ways:
+- Each call from outside is counted as if the memo were empty. Calling Fibonacci for each `i in range(n)` is
+  O(n^2), and a longest increasing subsequence that starts from each index is O(n^3).
+- Every call is charged as the costliest, and every combination of the parameters' values is counted, even
+  if few can occur together.
+- A number is taken to have every value in its range, unless it's only ever divided by one constant. Fast
+  exponentiation that subtracts 1 when n is odd is O(n).
+- A memo on slices of a string isn't counted. Nor is one on a total that rises by a list's items, that
+  drops by a pair's item as in `w, v = items[i]`, or that starts from `sum(xs)`.
+
+Some memos are unknown. Entries that a dict starts with aren't seen as base cases, so `memo = {0: 0, 1: 1}`
+still needs its `if n < 2`. Also unknown are `defaultdict`, `memo.clear()` between two calls, adding to a list
+that a decorator keeps, and much work on the strings or lists that a dict keeps.
 
 ## What's proved, and what's tested
 That a function never outgrows its bound is tested, and not proved. The proofs cover the arithmetic on
@@ -96,8 +132,8 @@ and the function is then unknown.
 
 ### Only tested
 That's all the rest: reading Python without running it, guessing each parameter's kind, hidden costs,
-finding sizes and their letters, choosing assumptions, powers and logarithms of bounds, applying the
-rules above to the code, and printing.
+finding sizes and their letters, choosing assumptions, finding memos and counting what they save, powers
+and logarithms of bounds, applying the rules above to the code, and printing.
 Beside the examples, solutions are compared with their recurrences' real values, and reasoning about
 sizes with brute force. These scripts in test/ check what the built program prints:
 
@@ -107,6 +143,7 @@ sizes with brute force. These scripts in test/ check what the built program prin
 | mixtures.py | Random functions that build and use strings, sets, dicts and deques |
 | logarithms.py | Random functions that halve, double, sort and divide |
 | operations.py | Over 170 operations on 14 kinds of value. Each cost is on its own line, and is no higher than the one that's listed for it |
+| memos.py | Random functions with sound and broken memos |
 | effects.py | What a recursive call leaves in a table, as its caller sees it |
 | ranges.py | Which values `in` has to search a range for, against the types that Python gives them |
 | formats.py | Formats that are written whole or built from pieces, against the widths that Python gives them |
@@ -114,10 +151,10 @@ sizes with brute force. These scripts in test/ check what the built program prin
 | orders.py | The orders that random functions are told to assume, against those they need, and their steps against their bounds |
 | size.sh, limits.sh | Huge files, code that could stall the parser, and reaching each limit |
 
-The first five run each function on larger and larger inputs, and check that its counted steps don't
+The first six run each function on larger and larger inputs, and check that its counted steps don't
 outgrow its bound. test/steps.py does the counting, by the textbook's costs and not by a clock. That
 doesn't notice a bound that's too high, so operations.py also lists the most that each operation may cost.
 
-Those five and recurrences.py can catch a missing factor of n or of log n, such as merge sort shown as O(n).
+Those six and recurrences.py can catch a missing factor of n or of log n, such as merge sort shown as O(n).
 They miss a log n where the runs that would show it take too long, as they often do for a cost of n^2
 or more.
