@@ -100,7 +100,8 @@ A memo's bound is loose in these ways:
 
 Some memos are unknown. Entries that a dict starts with aren't seen as base cases, so `memo = {0: 0, 1: 1}`
 still needs its `if n < 2`. Also unknown are `defaultdict`, `memo.clear()` between two calls, adding to a list
-that a decorator keeps, and much work on the strings or lists that a dict keeps.
+that a decorator keeps, making change from coins that are written in the code and not passed in, and much
+work on the strings or lists that a dict keeps.
 
 ## What's proved, and what's tested
 That a function never outgrows its bound is tested, and not proved. The proofs cover the arithmetic on
