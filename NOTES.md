@@ -1,12 +1,11 @@
 # Notes
 
 ## Open questions about the spec
-- **Is a dict that the recursive function makes for itself a memo?** The ticket doesn't list it, but it's
-  a common mistake. It's taken to be one that the calls don't share, so the answer says why it saves nothing.
-- **Does a list that's changed in place count as a parameter that changes?** It's taken to, so a dict's
-  savings aren't counted beside `used[i] = True`, or even `calls[0] += 1`, on a parameter.
-- **Who pays for hashing the first call's arguments?** The calling line does, so it isn't in the bound of
-  the decorated function itself. `@cache` on `def first(xs): return xs[0]` is O(1).
+- **Do starting keys count if the memo is an input?** In `def fib(n, memo={0: 0, 1: 1})`, a caller could pass `{}`,
+  and it would never end. They're taken to count, and the bound says that it assumes that "any `memo` that's
+  passed in has the keys 0 and 1".
+- **Should a bound assume more than n ≥ 1?** `{2: 1, 3: 2}` needs n ≥ 2. It's left unknown, as
+  `if n == 2 or n == 3` is, since that function's answer isn't part of the ticket.
 
 ## Rules that must always hold
 1. My function never grows faster than the bound that I'm shown, given the assumptions printed with it.
@@ -24,6 +23,8 @@
 9. A letter in my explanation is never defined in terms of itself.
 10. I'm never asked to assume that one input is at most another unless my code needs that order.
 11. I'm only credited with a memo's savings if it really keeps each answer where later calls will find it.
+12. If my bound rests on a memo's starting entries, I'm told which keys they are.
+13. Code that has a bound without its memo's starting entries keeps that answer.
 
 ## Other rules
 - Arithmetic, and looking up a short key in a set or a dict, count as one step, as in a first course.
@@ -107,7 +108,9 @@
 - So is a dict whose entry a recursive function returns, having tested for its key by `in` or `not in`. The key
   is a parameter or a tuple of them, directly or through a variable. The dict is a parameter, a default that
   the calls leave out, a variable of the enclosing function, or defined once at the top of the file.
-- Such a parameter is guessed to be a dict, unless its annotation or default says otherwise.
+- A dict that the recursive function makes for itself is a memo that the calls don't share, so the answer says
+  why it saves nothing.
+- A parameter that's used as a memo is guessed to be a dict, unless its annotation or default says otherwise.
 - A dict default that some calls pass on and others leave out is only shared if the first call is known to
   have left it out too.
 - The bound is the number of different calls × the cost of the costliest, in which a recursive call costs only
@@ -122,18 +125,35 @@
   So is a base case that a number can overshoot into by any distance.
 - A decorator hashes every argument, on the calling line. A tuple costs its length, and a string costs one
   step if it's a parameter that's passed on unchanged. Passing a list, set, dict or deque is unknown.
+- Hashing the first call's arguments belongs to its caller, so it isn't in the bound of the decorated function
+  itself. `@cache` on `def first(xs): return xs[0]` is O(1).
 - An input that would be guessed to be a list is a tuple, if it's a decorated function's. So is one that's passed
   to such a function, unless it has already been used as only a list can be.
-- Each call from outside is counted as if the memo were empty. A recursion that may never end is unknown,
-  even if the entries that a dict starts with would stop it.
+- Each call from outside is counted as if the memo had only its starting entries.
 - Savings aren't counted if any of these holds. The answer is then the one without them, and one remark gives
   the first that holds, in place of those about remembered and reused answers.
   1. `lru_cache` has a size other than `None`, or gives no size.
   2. The calls may not all share one dict, or it may lose entries. `memo = memo or {}` doesn't share an empty one.
   3. A call can recurse and then return without storing its answer under the key that it looked up, or can
      recurse without having found that key missing.
-  4. The key leaves out a parameter that changes.
+  4. The key leaves out a parameter that changes. A list that's changed in place does, as in `used[i] = True`
+     or even `calls[0] += 1`.
   5. A parameter that changes isn't a whole number, or no limit is found on its values.
   6. The bound without the savings is no higher.
 - A decorator hands out the same object each time, so adding to or taking from an answer that it keeps is
   unknown. If what a nested function reads may have changed since an earlier call, its answer has no known size.
+
+## A memo's starting entries
+- The keys that a memo is written with are base cases: with `{0: 0, 1: 1}`, the test for the key stops the
+  recursion as `if n == 0 or n == 1` would. That holds whether or not the savings are counted.
+- The dict may be written at the top of the file, in the enclosing function, among a call's arguments, as a
+  default, in place of `None`, or in the recursive function itself. A `copy()` has the same keys.
+- Only a key that's written as a whole number counts, with or without a sign. Any other is passed over, including
+  `True`, `1.0`, `2 - 1`, a named constant, and a number beyond 2^40, which is too large to follow anywhere.
+- Only the keys that every call's dict is sure to have count, and none does if the dict may have lost any entry.
+- A default, or a dict at the top of the file, may have lost entries if any code in the file could remove one,
+  even code that the function never calls. So it may if it's returned, stored in another object, or passed to a
+  method or an imported function. Other files are taken to leave it alone.
+- If the memo is an input, the bound assumes that any that's passed in has the keys of its default, and says so.
+- A test for the key only counts the starting entries if there's no bound without that, even in a helper. It then
+  gets one remark, which gives the keys in rising order. If either of two tests would do, it's the first.
