@@ -8,7 +8,7 @@ part methods
 part sources
 part builtins
 part loops
-part progress, calls, recursion, measures, pivots, caches, savings, items
+part progress, calls, recursion, measures, pivots, caches, savings, items, seeds
 
 import ./cost { Cost }
 import ./counts
@@ -20,6 +20,7 @@ import ./linear { Linear }
 import ./memos { Memo }
 import ./recurrence { Positive, Recurrence, Shrink, Solution, Subproblem }
 import ./state { State }
+import ./stores
 import ./summary { Change, Summary }
 import ./symbols { Extent, Symbols }
 import ./syntax { Arguments, Expression, Kind, Module, Operator, Relation, Statement, Variable }

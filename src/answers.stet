@@ -3,7 +3,8 @@ import cores
 import runtime
 import tasks
 import ./analysis { Explanation, Unknown }
-import ./inputs { Premise, Setup }
+import ./inputs { Premise, Seed, Setup }
+import ./memos
 import ./orders
 import ./syntax { Module }
 import ./values { Input }
@@ -153,12 +154,34 @@ fn Search.sharpen(edit self, known: Explanation) -> Explanation {
   }
 }
 
-fn search_for(module: Module, function: Size) -> Answer {
+fn search_with(module: Module, function: Size, seeds: [Seed]) -> Answer {
   var search = Search { module, function, setup: Setup(module.functions[function]) }
+  search.setup.seeds = seeds
   match search.allow_floats(search.attempt([])) {
     :bounded(explanation) => :bounded(search.sharpen(explanation))
     :unknown(unknown) => search.rescue(unknown)
   }
+}
+
+// A memo's starting entries only count where there's no bound without them.
+fn search_for(module: Module, function: Size) -> Answer {
+  plain = search_with(module, function, [])
+  if plain is :bounded(_) or module.starting_keys.is_empty() { return plain }
+  var seeds: List<Seed> = memos.lookups(module, function).map(id => :lookup(id))
+  if seeds.is_empty() { return plain }
+
+  var best = search_with(module, function, seeds)
+  if best is :unknown(_) { return best }
+  for seed in seeds.reversed() {
+    fewer = seeds.filter(other => other != seed)
+    if fewer.is_empty() { break }
+    answer = search_with(module, function, fewer)
+    if answer is :unknown(_) { continue }
+    best = answer
+    seeds = fewer
+  }
+
+  best
 }
 
 // Returns once the current unit of work has used too much time or memory, or this is canceled.

@@ -37,6 +37,7 @@ fn Analysis.change(
     value.edit_collections((collection, depth) => {
       if not collection.homes.any(home => target.homes.has(home)) { return }
       collection.item = @either_item(collection.item, item)
+      if may_shrink { collection.keys.clear() }
       if is_receiver and depth == 0 {
         collection.size = size
         return

@@ -34,8 +34,14 @@ fn Analysis.charge(edit self, work: Growth, expression: Expression, what: Str) {
   @remark("{place}`{expression.text}` {what}: {@symbols.text(work)}.")
 }
 
-fn made(expression: Expression, kind: Kind, take size: Linear, take item: Value) -> Value {
-  :collection(Collection { kind, size, item, homes: [Home { site: expression.id }] })
+fn made(
+  expression: Expression,
+  kind: Kind,
+  take size: Linear,
+  take item: Value,
+  take keys: List<Int> = [],
+) -> Value {
+  :collection(Collection { kind, size, item, homes: [Home { site: expression.id }], keys })
 }
 
 // Returns an item that stands for either of the two.
@@ -160,6 +166,7 @@ fn Analysis.compare(
   if relation is :member {
     collection = @as_collection(right, expression)
     @charge_search(collection, left, expression)
+    return @test_for_key(left, expression)
   } else if relation is not :same {
     @charge(@comparison_cost(left, right, expression), expression, "compares item by item")
   }
@@ -189,14 +196,21 @@ fn Analysis.display(
   items = @evaluate_all(expressions)
   if kind is :tuple and not items.is_empty() { return :tuple(items) }
   item = @any_item(items)
+  starting_keys = @starting_keys(expression)
   var size = linear.number(items.size)
   if kind is :set | :dict {
-    keys = looped_item(Collection { kind, size, item })
+    // Whole numbers may be among keys of other shapes, and no one item stands for all of those.
+    keys: Value = if starting_keys.is_empty() {
+      looped_item(Collection { kind, size, item })
+    } else {
+      :tuple(items.filter_map(entry => if entry is :tuple([key, _]) { copy key } else { none }))
+    }
+
     @charge(@weight(keys, expression), expression, "hashes its keys")
     size = @fresh_between(linear.number(0), size)
   }
 
-  made(expression, kind, size, item)
+  made(expression, kind, size, item, starting_keys)
 }
 
 // Returns the string that these values are written in. A number takes a few characters.

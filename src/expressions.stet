@@ -156,7 +156,7 @@ fn Analysis.test(edit self, condition: Expression) -> Fork {
       _ = @gather(right)
       wanted = @release(temporary(left))
       @charge(@weight(wanted, condition), condition, "hashes its key")
-      @undecided()
+      @test_for_key(wanted, condition)
     }
     :comparison(relation, left, right) => {
       (first, second) = @evaluate_pair(left, right)

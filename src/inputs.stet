@@ -33,10 +33,15 @@ fn Evidence.strength(self) -> Int {
 // Something that has to be true of the inputs. A parameter stands for its value or its length.
 pub type Premise = at_least(Text, Int) | ordered(low: Text, high: Text) | positive_items(Text)
 
+// Lets a bound rest on the keys that a memo starts with. A `lookup` has the id of a test for the
+// key.
+pub type Seed = lookup(Int)
+
 pub data Setup {
   evidence: Map<Input, Evidence> = Map(),
   splits_words: Bool = false,
   premises: List<Premise> = [],
+  seeds: List<Seed> = [],
   floats: List<Input> = [],   // These aren't taken to be whole.
   strings: List<Input> = [],  // These are strings, if they turn out to be collections at all.
   // A decorator hashes these, so nothing in them is guessed to be a list.
@@ -153,6 +158,15 @@ pub fn free_letter(source: Str, symbols: Symbols, meaning: Str, taken: [Text] = 
   unused.first_where(letter => lines.has("{letter}={meaning}"))
     else unused.first_where(letter => not names.has(letter))
     else last_resort
+}
+
+// Writes them as in "the key 1" or "the keys 0, 1 and 2".
+pub fn keys_text(keys: [Int]) -> Text {
+  require not keys.is_empty()
+
+  last = keys[keys.size - 1]
+  if keys.size == 1 { return "the key {last}" }
+  "the keys {keys[..keys.size - 1].map(key => "{key}").join(", ")} and {last}"
 }
 
 // The state at the top of the function, and the same in words.

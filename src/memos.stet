@@ -125,6 +125,21 @@ fn used_as_memos(definition: Function) -> List<(Variable, Key)> {
   used
 }
 
+// Returns the id of each test for a memo's key, in this function or in one that it calls.
+pub fn lookups(module: Module, function: Size) -> List<Int> {
+  var ids = List<Int>()
+  for callee in walks.reachable(module, function).filter(callee => is_recursive(module, callee)) {
+    definition = module.functions[callee]
+    used = used_as_memos(definition)
+    for expression in walks.expressions(definition.body) {
+      (dict, key) = stores.lookup_in(expression) else continue
+      if keys_in(key, definition).any(found => used.has((dict, found))) { ids.push(expression.id) }
+    }
+  }
+
+  ids
+}
+
 fn keys_in(expression: Expression, definition: Function) -> List<Key> {
   meanings(expression, definition).filter_map(meaning => stores.key_in(meaning, definition))
 }

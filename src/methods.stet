@@ -37,7 +37,7 @@ fn Analysis.call_method(
 
   if name == "copy" and given.is_empty() {
     @charge(@bound(collection.size, expression), expression, "copies every item")
-    return made(expression, collection.kind, collection.size, collection.item)
+    return made(expression, collection.kind, collection.size, collection.item, collection.keys)
   }
 
   if name == "clear" and given.is_empty() {

@@ -42,6 +42,7 @@ fn Analysis.apply_effects(edit self, summary: Summary, arrival: State, call: Exp
         most
       })
 
+      if effect.may_shrink { collection.keys.clear() }
       if effect.may_grow {
         collection.size = @any_size()
       } else if effect.may_shrink and depth == 0 {

@@ -351,6 +351,17 @@ def is_plain_dict(node, scope):
             and all(is_plain(part.id) for part in ast.walk(node) if isinstance(part, ast.Name)))
 
 
+def whole_keys(node):
+    """Returns the keys that a dict is written with as whole numbers, in rising order."""
+    keys = set()
+    for key in node.keys if isinstance(node, ast.Dict) else []:
+        match key:
+            case ast.Constant(number) | ast.UnaryOp(ast.USub() | ast.UAdd(), ast.Constant(number)):
+                if type(number) is int and number <= MAX_INTEGER:
+                    keys.add(ast.literal_eval(key))
+    return sorted(keys)
+
+
 def starred_caches(tree):
     """Returns the bindings that the file's decorators take from `from functools import *`."""
     decorators = {getattr(getattr(decorator, "func", decorator), "id", None)
@@ -399,6 +410,7 @@ class Translator:
         self.constants = []
         self.constant_forms = {}  # What each constant's name is translated to.
         self.dicts = {}  # The variable and the translation of each dict that outlives a call.
+        self.starting_keys = {}  # The whole-number keys of each dict that's written with some, by its id.
         self.depth = 0
 
     def declare(self, body, outer, prefix="", is_nested=False):
@@ -482,6 +494,7 @@ class Translator:
             self.depth = depth
             if height(start) > MAX_HEIGHT:
                 start = self.made(node, Form.unsupported(TOO_HIGH))
+            self.starting_keys.pop(start.id, None)  # Other code may have removed them.
             self.dicts[node] = variable, start
         return Form.lasting_dict(self.dicts[node][0], refusal)
 
@@ -565,7 +578,10 @@ class Translator:
         return Expression(next(self.ids), node.lineno, self.quote(node), form)
 
     def expression(self, node, scope, translate=None):
-        return self.made(node, self.nested(translate or self.form, node, scope, Form.unsupported))
+        expression = self.made(node, self.nested(translate or self.form, node, scope, Form.unsupported))
+        if keys := whole_keys(node):
+            self.starting_keys[expression.id] = keys
+        return expression
 
     def form(self, node, scope):
         def value(part):
@@ -764,4 +780,4 @@ def parse(source: bytes) -> Module:
     translator = Translator(lines, {node.name for node in ast.walk(tree) if isinstance(node, ast.ClassDef)})
     translator.declare(tree.body, file_scope(tree))
     functions = [translator.function(*definition) for definition in translator.definitions]
-    return Module(lines, functions, translator.constants, list(translator.dicts.values()))
+    return Module(lines, functions, translator.constants, list(translator.dicts.values()), translator.starting_keys)

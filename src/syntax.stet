@@ -6,6 +6,8 @@ pub data Module {
   functions: List<Function>,
   constants: List<Form>,
   dicts: List<(Variable, Expression)>,  // What each lasting dict starts as.
+  // The whole-number keys that each dict is written with, in rising order, by its expression's id.
+  starting_keys: Map<Int, List<Int>>,
 }
 
 pub fn Module.source(self, function: Size) -> Text {

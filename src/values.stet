@@ -29,6 +29,7 @@ pub data Collection {
   origins: List<Input> = [],
   may_be_scalar: Bool = false,  // On some paths it's None or a number instead.
   is_literal: Bool = false,     // It's a string that's written out whole in the code.
+  keys: List<Int> = [],         // A dict is sure to still have these keys that it was written with.
 }
 
 // The parser has only seen that literals ask for no width from their arguments. Any other string
@@ -78,6 +79,10 @@ pub fn Value.origins(self) -> List<Input> {
   }
 }
 
+pub fn Value.keys(self) -> List<Int> {
+  if self is :collection(dict) { dict.keys } else { [] }
+}
+
 pub fn union<T: Equal + Copy>(a: [T], b: [T]) -> List<T> {
   var all = copy a
   for each_one in b { all.push_unique(each_one) }
@@ -115,6 +120,7 @@ pub fn unify(a: Value, b: Value, depth: Int = 0) -> Value {
       origins,
       may_be_scalar: left.may_be_scalar or right.may_be_scalar,
       is_literal: left.is_literal and right.is_literal,
+      keys: left.keys.filter(key => right.keys.has(key)),
     })
     (:collection(_), other) if other.is_scalar() => {
       var either = copy a
@@ -194,12 +200,13 @@ pub fn Value.filled<E>(take self, value_of: fn(Int) -> Linear fails E) -> Value 
 
 pub fn Value.outline(self) -> Value { @filled(_ => linear.number(0)) }
 
-// Returns it as the item of a collection, where a number's value is forgotten.
+// Returns it as the item of a collection, where a number's value and a dict's keys are forgotten.
 pub fn Value.as_item(self) -> Value {
   match self {
     :number(_, _) | :near(_) => :scalar(Small { origins: @origins(), is_int: @is_int() })
     :tuple(parts) => :tuple(parts.map(part => part.as_item()))
-    :nothing | :scalar(_) | :collection(_) | :mixed => self
+    :collection(collection) => :collection(Collection { ..copy collection, keys: [] })
+    :nothing | :scalar(_) | :mixed => self
   }
 }
 

@@ -1,0 +1,201 @@
+import ./helpers { all_reports, bound, explained }
+
+test "the keys of a dict in the enclosing function are base cases" {
+  source = """
+    def stairs(n):
+        memo = \{1: 1, 2: 2}
+        def ways(k):
+            if k not in memo:
+                memo[k] = ways(k - 1) + ways(k - 2)
+            return memo[k]
+        return ways(n)
+    """
+  expect all_reports(source) == """
+    stairs: O(n)
+      `n` is a number, or another small value. This bound assumes that n ≥ 1.
+
+      line  cost
+         2  O(1)  memo = \{1: 1, 2: 2}
+         7  O(n)  return ways(n)
+                    # `ways(n)` runs these lines:
+                      # It calls itself, but `memo` keeps its answers, so each different call is worked
+                      # out once.
+         4  O(1)      if k not in memo:
+                        # `memo` starts with the keys 1 and 2, so those are base cases.
+         5  O(1)        memo[k] = ways(k - 1) + ways(k - 2)
+                          # `ways(k - 1)` is looked up, or counted as a call of its own: O(1).
+                          # `ways(k - 2)` is looked up, or counted as a call of its own: O(1).
+         6  O(1)      return memo[k]
+                      # `k` takes O(n) values.
+                      # The total is O(n) different calls × O(1) = O(n).
+                      # Without these savings, the bound would be O(1.619^n).
+                    # So `ways(n)` costs O(n).
+
+    """
+}
+
+test "so are those of a dict among a call's arguments, in rising order" {
+  source = """
+    def tribonacci(n):
+        def go(k, memo):
+            if k in memo:
+                return memo[k]
+            memo[k] = go(k - 1, memo) + go(k - 2, memo) + go(k - 3, memo)
+            return memo[k]
+        return go(n, \{2: 1, 0: 0, 1: 1})
+    """
+  expect all_reports(source) == """
+    tribonacci: O(n)
+      `n` is a number, or another small value. This bound assumes that n ≥ 0.
+
+      line  cost
+         7  O(n)  return go(n, \{2: 1, 0: 0, 1: 1})
+                    # `go(n, \{2: 1, 0: 0, 1: 1})` runs these lines:
+                      # It calls itself, but `memo` keeps its answers, so each different call is worked
+                      # out once.
+         3  O(1)      if k in memo:
+                        # `memo` starts with the keys 0, 1 and 2, so those are base cases.
+         4  O(1)        return memo[k]
+         5  O(1)      memo[k] = go(k - 1, memo) + go(k - 2, memo) + go(k - 3, memo)
+                        # `go(k - 1, memo)` is looked up, or counted as a call of its own: O(1).
+                        # `go(k - 2, memo)` is looked up, or counted as a call of its own: O(1).
+                        # `go(k - 3, memo)` is looked up, or counted as a call of its own: O(1).
+         6  O(1)      return memo[k]
+                      # `k` takes O(n) values.
+                      # The total is O(n) different calls × O(1) = O(n).
+                      # Without these savings, the bound would be O(1.84^n).
+                    # So `go(n, \{2: 1, 0: 0, 1: 1})` costs O(n).
+
+    """
+}
+
+// Returns a function that starts a memo on line 2, and then hands it to a Fibonacci with no other
+// base case. That runs `step` on line 7, just before it recurses.
+fn passing(start: Str, step: Str = "pass", passed: Str = "memo") -> Text {
+  """
+    def g(n, s: str):
+      {start}
+      return f(n, memo)
+    def f(n, memo=None):
+      if memo is None: memo = \{0: 0, 1: 1}
+      if n in memo: return memo[n]
+      {step}
+      memo[n] = f(n - 1, {passed}) + f(n - 2, {passed})
+      return memo[n]
+    def forget(table): table.pop(0)
+    ONE = 1
+    """
+}
+
+const first_two = "memo = \{0: 0, 1: 1}"
+
+fn rests_on(source: Str, bound_text: Str, keys: Str) -> Bool {
+  text = explained(source)
+  bound(source) == bound_text
+    and text.count("starts with") == 1
+    and text.contains("`memo` starts with the keys {keys}, so those are base cases.")
+}
+
+test "a dict can start in place of None" {
+  fallback = each(
+    "if memo is None: {first_two}",
+    "if not memo: {first_two}",
+    "memo = memo or \{0: 0, 1: 1}",
+    "{first_two} if memo is None else memo",
+  )
+  source = passing("memo = None").replace("if memo is None: {first_two}", fallback)
+  expect rests_on(source, "O(n)", "0 and 1")
+  expect bound(passing("memo = \{}")) == "unknown at line 8"
+}
+
+test "only a key that's written as a whole number counts" {
+  other = each("len(s)", "n", "ONE", "(1, 2)", "True", "1.0", "2 - 1", "~-2", "'1'", "2 ** 50")
+  expect rests_on(passing("memo = \{{other}: 5, 1: 1, 0: 0}"), "O(n)", "0 and 1")
+  expect bound(passing("memo = \{0: 0, {other}: 1}")).starts_with("unknown")
+}
+
+test "a key can have a sign, and is only given once" {
+  source = passing("memo = \{+0: 1, -1: 0, 0x0: 1, 10: 89}").replace(first_two, "pass")
+  expect rests_on(source, "O(n)", "-1, 0 and 10")
+}
+
+test "keys that a call can step over don't stop it" {
+  keys = each("0: 0", "0: 0, 2: 1", "-2: 0, 0: 1", "1: 1, 1: 1")
+  expect bound(passing("memo = \{{keys}}").replace(first_two, "pass")) == "unknown at line 8"
+}
+
+test "only the keys that every call's dict has count" {
+  expect rests_on(passing("{first_two} if s else \{0: 0, 1: 1, 2: 1}"), "O(n)", "0 and 1")
+  expect bound(passing("{first_two} if s else \{0: 0}")) == "unknown at line 8"
+  expect bound(passing(first_two, passed: each("\{}", "\{0: 0}"))) == "unknown at line 8"
+}
+
+test "a dict that may have lost entries has no base cases" {
+  loss = each("del memo[0]", "memo.pop(n)", "memo.clear()", "forget(memo)", "memo = \{}")
+  expect bound(passing("{first_two}; {loss}")).starts_with("unknown")
+  expect bound(passing(first_two, "if n == 5: {loss}")).starts_with("unknown")
+}
+
+test "that includes losing them by another name" {
+  loss = each("other = memo; other.pop(0)", "box = [memo]; box[0].pop(0)", "(memo, 1)[0].pop(0)")
+  expect bound(passing("{first_two}; {loss}")) == "unknown at line 8"
+  expect bound(passing(first_two, loss)) == "unknown at line 8"
+}
+
+test "or once the calls have returned" {
+  source = passing(first_two).replace("\n  return memo[n]", "\n  return memo.pop(n - 1)")
+  expect bound(source) == "unknown at line 8"
+}
+
+test "they're base cases where the savings aren't counted" {
+  source = each(
+    passing(first_two, passed: "None"),
+    passing(first_two, passed: "\{0: 0, 1: 1}"),
+    passing(first_two, first_two),
+    passing(first_two).replace("memo[n] = ", "return ").replace("\n  return memo[n]", ""),
+    passing(first_two).replace("if n in memo:", "found = n in memo\n  if found:"),
+  )
+  expect rests_on(source, "O(1.619^n)", "0 and 1")
+  expect explained(source).contains("The memo's savings aren't counted")
+}
+
+test "a copy has the same keys" {
+  expect rests_on(passing("table = \{0: 0, 1: 1}; memo = table.copy()"), "O(n)", "0 and 1")
+}
+
+test "the test for the key can be written in several ways" {
+  lookup = each(
+    "if n in memo.keys():",
+    "key = n\n  if key in memo:",
+    "if n in memo: print(n)\n  if n in memo:",
+  )
+  expect rests_on(passing(first_two).replace("if n in memo:", lookup), "O(n)", "0 and 1")
+}
+
+test "a test that doesn't always stop the recursion isn't a base case" {
+  lookup = each("if n in memo and memo[n] > 0:", "if n % 2 and n in memo:")
+  expect bound(passing(first_two).replace("if n in memo:", lookup)) == "unknown at line 8"
+}
+
+test "a dict that isn't a memo has no base cases" {
+  expect bound(passing(first_two).replace("return memo[n]", "return n")) == "unknown at line 8"
+}
+
+test "a function with a base case of its own gets no remark, even as a helper" {
+  expect not explained(passing(first_two, "if n == 0 or n == 1: return n")).contains("starts with")
+  expect rests_on(
+    """
+      def g(n):
+        return own(n, \{5: 5, 6: 8}) + f(n, \{0: 0, 1: 1})
+      def own(n, memo):
+        if n < 2: return n
+        if n not in memo: memo[n] = own(n - 1, memo) + own(n - 2, memo)
+        return memo[n]
+      def f(n, memo):
+        if n not in memo: memo[n] = f(n - 1, memo) + f(n - 2, memo)
+        return memo[n]
+      """,
+    "O(n)",
+    "0 and 1",
+  )
+}
