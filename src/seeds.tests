@@ -199,3 +199,230 @@ test "a function with a base case of its own gets no remark, even as a helper" {
     "0 and 1",
   )
 }
+
+test "the keys of a dict at the top of the file are base cases" {
+  source = """
+    known = \{0: 0, 1: 1}
+
+    def fibonacci(n):
+        if n in known:
+            return known[n]
+        res = fibonacci(n - 1) + fibonacci(n - 2)
+        known[n] = res
+        return res
+    """
+  expect all_reports(source) == """
+    fibonacci: O(n)
+      `n` is a number, or another small value. This bound assumes that n ≥ 0.
+
+      line  cost
+                  # It calls itself, but `known` keeps its answers, so each different call is worked out
+                  # once.
+         4  O(1)  if n in known:
+                    # `known` starts with the keys 0 and 1, so those are base cases.
+         5  O(1)    return known[n]
+         6  O(1)  res = fibonacci(n - 1) + fibonacci(n - 2)
+                    # `fibonacci(n - 1)` is looked up, or counted as a call of its own: O(1).
+                    # `fibonacci(n - 2)` is looked up, or counted as a call of its own: O(1).
+         7  O(1)  known[n] = res
+         8  O(1)  return res
+                  # `n` takes O(n) values.
+                  # The total is O(n) different calls × O(1) = O(n).
+                  # Without these savings, the bound would be O(1.619^n).
+
+    """
+}
+
+test "one key is one base case" {
+  source = """
+    counts = \{1: 0}
+
+    def comparisons(n):
+        if n in counts:
+            return counts[n]
+        counts[n] = comparisons(n // 2) + comparisons(n // 2) + n
+        return counts[n]
+    """
+  expect all_reports(source) == """
+    comparisons: O(log n)
+      `n` is a number, or another small value. This bound assumes that n ≥ 1.
+
+      line  cost
+                  # It calls itself, but `counts` keeps its answers, so each different call is worked
+                  # out once.
+         4  O(1)  if n in counts:
+                    # `counts` starts with the key 1, so that's a base case.
+         5  O(1)    return counts[n]
+         6  O(1)  counts[n] = comparisons(n // 2) + comparisons(n // 2) + n
+                    # `comparisons(n // 2)` is looked up, or counted as a call of its own: O(1).
+                    # `comparisons(n // 2)` is looked up, or counted as a call of its own: O(1).
+         7  O(1)  return counts[n]
+                  # `n` takes O(log n) values.
+                  # The total is O(log n) different calls × O(1) = O(log n).
+                  # Without these savings, the bound would be O(n).
+
+    """
+}
+
+test "a memo that never stores an answer still has its base cases" {
+  source = """
+    known = \{0: 0, 1: 1}
+
+    def forgetful(n):
+        if n in known:
+            return known[n]
+        return forgetful(n - 1) + forgetful(n - 2)
+    """
+  expect all_reports(source) == """
+    forgetful: O(1.619^n)
+      `n` is a number, or another small value. This bound assumes that n ≥ 0.
+
+      line  cost
+                                        # It calls itself. Let T(n) be the cost of a call.
+         4  O(1)                        if n in known:
+                                          # `known` starts with the keys 0 and 1, so those are base
+                                          # cases.
+         5  O(1)                          return known[n]
+         6  T(n - 1) + T(n - 2) + O(1)  return forgetful(n - 1) + forgetful(n - 2)
+                                          # `forgetful(n - 1)` is a recursive call: T(n - 1).
+                                          # `forgetful(n - 2)` is a recursive call: T(n - 2).
+                                        # The memo's savings aren't counted, because line 6 can return
+                                        # without storing its answer.
+                                        # The lines add up to the recurrence
+                                        # T(n) = T(n - 1) + T(n - 2) + O(1).
+                                        # Adding 1 to n multiplies the number of calls by up to 1.619.
+                                        # So T(n) = O(1.619^n).
+
+    """
+}
+
+test "the keys of a default are base cases" {
+  source = """
+    def fib(n):
+        def go(k, memo=\{0: 0, 1: 1}):
+            if k in memo:
+                return memo[k]
+            memo[k] = go(k - 1) + go(k - 2)
+            return memo[k]
+        return go(n)
+    """
+  expect all_reports(source) == """
+    fib: O(n)
+      `n` is a number, or another small value. This bound assumes that n ≥ 0.
+
+      line  cost
+         2  O(1)  def go(k, memo=\{0: 0, 1: 1}):
+         7  O(n)  return go(n)
+                    # `go(n)` runs these lines:
+                      # It calls itself, but `memo` keeps its answers, so each different call is worked
+                      # out once.
+         3  O(1)      if k in memo:
+                        # `memo` starts with the keys 0 and 1, so those are base cases.
+         4  O(1)        return memo[k]
+         5  O(1)      memo[k] = go(k - 1) + go(k - 2)
+                        # `go(k - 1)` is looked up, or counted as a call of its own: O(1).
+                        # `go(k - 2)` is looked up, or counted as a call of its own: O(1).
+         6  O(1)      return memo[k]
+                      # `k` takes O(n) values.
+                      # The total is O(n) different calls × O(1) = O(n).
+                      # Without these savings, the bound would be O(1.619^n).
+                    # So `go(n)` costs O(n).
+
+    """
+}
+
+test "a function that has a bound without its starting entries keeps it" {
+  source = """
+    known = \{0: 0, 1: 1}
+
+    def both(n):
+        if n in known:
+            return known[n]
+        if n < 2:
+            return n
+        known[n] = both(n - 1) + both(n - 2)
+        return known[n]
+    """
+  expect all_reports(source) == """
+    both: O(n)
+      `n` is a number, or another small value.
+
+      line  cost
+                  # It calls itself, but `known` keeps its answers, so each different call is worked out
+                  # once.
+         4  O(1)  if n in known:
+         5  O(1)    return known[n]
+         6  O(1)  if n < 2:
+         7  O(1)    return n
+         8  O(1)  known[n] = both(n - 1) + both(n - 2)
+                    # `both(n - 1)` is looked up, or counted as a call of its own: O(1).
+                    # `both(n - 2)` is looked up, or counted as a call of its own: O(1).
+         9  O(1)  return known[n]
+                  # `n` takes O(n) values.
+                  # The total is O(n) different calls × O(1) = O(n).
+                  # Without these savings, the bound would be O(1.619^n).
+
+    """
+}
+
+// Returns a Fibonacci whose memo is at the top of the file, followed by other code.
+fn lasting(rest: Str) -> Text {
+  """
+    def f(n):
+      if n not in memo: memo[n] = f(n - 1) + f(n - 2)
+      return memo[n]
+    memo = \{0: 0, 1: 1}
+    {rest}
+    """
+}
+
+test "the rest of the file may read a lasting dict, or add to it" {
+  rest = each(
+    "print(f(9), memo, len(memo), f'\{memo}', '%s' % memo, sorted(memo), max(memo, key=abs))",
+    "for k in memo: print(k, memo[k], memo.get(k), memo.items(), k in memo)",
+    "memo[2] = 1; memo.update(\{3: 2}); memo.setdefault(4, 3)",
+    "memo.copy().clear()",
+    "def show(n, table=memo):\n  other = table or \{}\n  print(other)\nshow(1, table=memo)",
+    "def other(memo): memo.clear()",
+    "def other():\n  memo = \{0: 0}\n  del memo[0]",
+  )
+  expect rests_on(lasting(rest), "O(n)", "0 and 1")
+}
+
+test "but it has no base cases if any code could remove an entry" {
+  rest = each(
+    "memo.clear()",
+    "del memo[0]",
+    "def reset(): memo.popitem()",
+    "class Resetter:\n  def reset(self): memo.pop(1)",
+    "reset = lambda: memo.clear()",
+    "reset = memo.clear",
+    "dict.clear(memo)",
+    "other = memo\nother.clear()",
+    "for table in [memo]: table.clear()",
+    "def get(): return memo\nget().clear()",
+    "def reset(k, table): table.clear()\nreset(1, memo)",
+    "def reset(k, table): table.clear()\nreset(table=memo, k=1)",
+    "def reset(k, table, spare=0): table.clear()\nreset(*[], 1, memo)",
+    "def reset(*tables, last=0): tables[0].clear()\nreset(memo)",
+    "def reset(table=memo): table.clear()",
+    "def reset(k):\n  table = memo if k else \{}\n  def inner(): table.clear()",
+    "def keep():\n  global other\n  other = memo\nkeep(); other.clear()",
+    "@clearing\ndef show(table): print(table)\nshow(memo)",
+    "from elsewhere import reset\nreset(memo)",
+  )
+  expect bound(lasting(rest)) == "unknown at line 2"
+}
+
+test "a default may have lost its entries in an earlier call" {
+  source = """
+    def g(n): return f(n)
+    def f(n, memo=\{0: 0, 1: 1}):
+      if n not in memo: memo[n] = f(n - 1, memo) + f(n - 2, memo)
+      answer = memo[n]
+      STEP
+      return answer
+    """
+  expect rests_on(source.replace("STEP", "pass"), "O(n)", "0 and 1")
+  expect bound(source.replace("STEP", "def reset(): memo.clear()")) == "unknown at line 3"
+}

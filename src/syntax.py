@@ -3,6 +3,7 @@ from __future__ import annotations
 
 import ast
 import builtins
+import functools
 import itertools
 import re
 import string
@@ -51,6 +52,9 @@ CONSTRUCTORS = {
     "deque": Kind.deque, "collections.deque": Kind.deque,
     "OrderedDict": Kind.dict, "collections.OrderedDict": Kind.dict, "typing.OrderedDict": Kind.dict,
 }
+READERS = {"len", "list", "tuple", "set", "dict", "sorted", "reversed", "enumerate", "sum", "min", "max", "str", "repr"}
+PRINTERS = {"print", "pprint.pprint"}
+KEEPING_METHODS = {"get", "keys", "values", "items", "copy", "setdefault", "update"}
 CACHES = {"functools.cache", "functools.lru_cache"}
 DESCRIPTIONS = {
     ast.Try: "`try`", ast.TryStar: "`try`", ast.With: "`with`", ast.Match: "`match`",
@@ -99,6 +103,13 @@ def has_computed_width(text):
 
 def is_none(node):
     return isinstance(node, ast.Constant) and node.value is None
+
+
+def parameters_of(node):
+    """Returns each named parameter of a definition, with its default or None."""
+    positional = node.args.posonlyargs + node.args.args
+    defaults = [None] * (len(positional) - len(node.args.defaults)) + node.args.defaults + node.args.kw_defaults
+    return list(zip(positional + node.args.kwonlyargs, defaults))
 
 
 def is_type(node):
@@ -302,6 +313,10 @@ class FileDict(NamedTuple):
     value: ast.expr
 
 
+# Where a value goes, if not to a Variable or a FileDict: nowhere that could remove an entry, or out of sight.
+NOWHERE, ANYWHERE = "nowhere", "anywhere"
+
+
 class Scope:
     """Maps a name to a Variable, a definition, an imported name, a fixed expression, a FileDict or None."""
 
@@ -317,6 +332,11 @@ class Scope:
 
     def file(self):
         return self.outer.file() if self.outer else self
+
+
+def holder(name, scope):
+    meaning = scope.find(name)
+    return meaning if isinstance(meaning, (Variable, FileDict)) else ANYWHERE
 
 
 def imported(node, scope):
@@ -398,7 +418,8 @@ def file_scope(tree):
 
 
 class Translator:
-    def __init__(self, lines, classes):
+    def __init__(self, tree, lines, classes):
+        self.tree, self.file = tree, file_scope(tree)
         self.lines = [line.encode() for line in lines]  # ast counts columns in bytes.
         self.classes = classes
         self.ids = itertools.count()
@@ -437,9 +458,8 @@ class Translator:
                 self.declare(node.body, scope, is_nested=True)
 
     def function(self, node, name, is_nested, scope, scope_id):
-        positional = node.args.posonlyargs + node.args.args
-        defaults = [None] * (len(positional) - len(node.args.defaults)) + node.args.defaults + node.args.kw_defaults
-        replacements = first_fallbacks(node.body) if any(map(is_none, defaults)) else {}
+        written = parameters_of(node)
+        replacements = first_fallbacks(node.body) if any(is_none(default) for _, default in written) else {}
 
         def default_shows(default, name):
             if is_none(default):
@@ -454,7 +474,7 @@ class Translator:
                 default_shows(default, parameter.arg),
                 Variable(scope_id, parameter.arg) in self.assigned,
             )
-            for parameter, default in zip(positional + node.args.kwonlyargs, defaults)
+            for parameter, default in written
         ]
         refusals = [self.statement(part, Action.unsupported(f"{what} isn't supported"))
                     for part, what in self.refusals(node)]
@@ -494,9 +514,66 @@ class Translator:
             self.depth = depth
             if height(start) > MAX_HEIGHT:
                 start = self.made(node, Form.unsupported(TOO_HIGH))
-            self.starting_keys.pop(start.id, None)  # Other code may have removed them.
+            if start.id in self.starting_keys and node in self.may_lose_entries:
+                del self.starting_keys[start.id]
             self.dicts[node] = variable, start
         return Form.lasting_dict(self.dicts[node][0], refusal)
+
+    def scope_of(self, definition):
+        return self.definitions[self.positions[definition]][3]
+
+    def destinations(self, node, scope, own):
+        """Says where the values of a node's parts go, if its own goes to `own`. Any other part's may go anywhere."""
+        match node:
+            case (ast.Expr() | ast.Compare() | ast.BinOp() | ast.UnaryOp() | ast.FormattedValue() | ast.If() | ast.While()
+                  | ast.Assert() | ast.For() | ast.comprehension() | ast.Subscript(ctx=ast.Load() | ast.Store())):
+                return dict.fromkeys(ast.iter_child_nodes(node), NOWHERE)
+            case ast.Attribute(owner, name) if name in KEEPING_METHODS:
+                return {owner: NOWHERE}
+            case ast.BoolOp(_, values):
+                return dict.fromkeys(values, own)
+            case ast.IfExp(test, yes, no):
+                return {test: NOWHERE, yes: own, no: own}
+            case ast.keyword(_, value):
+                return {value: own}
+            case ast.Assign([ast.Name(name)], value) | ast.AnnAssign(ast.Name(name), _, value):
+                return {value: holder(name, scope)}
+            case ast.Call(function, given) if (name := imported(function, scope)) in PRINTERS or name in READERS and len(given) == 1:
+                return dict.fromkeys(given, NOWHERE)
+            case ast.Call(ast.Name(name), given, named) if isinstance(callee := scope.find(name), DEFINITIONS):
+                if self.other_decorators(callee) or callee.args.vararg or callee.args.kwarg or ast.Starred in map(type, given):
+                    return {}
+                holders = {parameter.arg: holder(parameter.arg, self.scope_of(callee)) for parameter, _ in parameters_of(callee)}
+                return dict(zip(given, holders.values())) | {part: holders.get(part.arg, ANYWHERE) for part in named}
+        return {}
+
+    @functools.cached_property
+    def may_lose_entries(self):
+        """Has each dict as it's written, if any code in the file could take an entry out of it."""
+        sources, pending = {}, [(self.tree, self.file, NOWHERE)]
+        while pending:
+            node, scope, destination = pending.pop()
+            match node:
+                case ast.Dict():
+                    sources.setdefault(destination, []).append(node)
+                case ast.Name(name, ast.Load()) if (source := holder(name, scope)) != ANYWHERE:
+                    sources.setdefault(destination, []).append(source)
+                case ast.Global(names) | ast.Nonlocal(names):
+                    sources.setdefault(ANYWHERE, []).extend(holder(name, around) for name in names for around in (scope, scope.outer or scope))
+            if node in self.positions:
+                inner = self.scope_of(node)
+                pending += [(default, scope, holder(parameter.arg, inner)) for parameter, default in parameters_of(node) if default]
+                pending += [(decorator, scope, ANYWHERE) for decorator in node.decorator_list]
+                pending += [(statement, inner, NOWHERE) for statement in node.body]
+            else:
+                known = self.destinations(node, scope, destination)
+                pending += [(part, scope, known.get(part, ANYWHERE)) for part in ast.iter_child_nodes(node)]
+
+        exposed, pending = set(), [ANYWHERE]
+        while pending:
+            exposed.update(found := sources.pop(pending.pop(), []))
+            pending += found
+        return exposed
 
     def quote(self, node):
         lines = self.lines[node.lineno - 1:node.end_lineno]
@@ -777,7 +854,7 @@ def parse(source: bytes) -> Module:
         raise NotPython(None, "it's nested too deeply for Python") from None
 
     lines = text.split("\n")
-    translator = Translator(lines, {node.name for node in ast.walk(tree) if isinstance(node, ast.ClassDef)})
-    translator.declare(tree.body, file_scope(tree))
+    translator = Translator(tree, lines, {node.name for node in ast.walk(tree) if isinstance(node, ast.ClassDef)})
+    translator.declare(tree.body, translator.file)
     functions = [translator.function(*definition) for definition in translator.definitions]
     return Module(lines, functions, translator.constants, list(translator.dicts.values()), translator.starting_keys)

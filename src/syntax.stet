@@ -7,6 +7,7 @@ pub data Module {
   constants: List<Form>,
   dicts: List<(Variable, Expression)>,  // What each lasting dict starts as.
   // The whole-number keys that each dict is written with, in rising order, by its expression's id.
+  // A lasting dict has none if any code in the file could remove an entry.
   starting_keys: Map<Int, List<Int>>,
 }
 
