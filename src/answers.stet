@@ -169,12 +169,15 @@ fn search_for(module: Module, function: Size) -> Answer {
   if plain is :bounded(_) or module.starting_keys.is_empty() { return plain }
   var seeds: List<Seed> = memos.lookups(module, function).map(id => :lookup(id))
   if seeds.is_empty() { return plain }
+  for parameter in module.functions[function].parameters {
+    if not parameter.default_keys.is_empty() { seeds.push(:input(parameter.variable.name)) }
+  }
 
   var best = search_with(module, function, seeds)
   if best is :unknown(_) { return best }
   for seed in seeds.reversed() {
     fewer = seeds.filter(other => other != seed)
-    if fewer.is_empty() { break }
+    if not fewer.any(other => other is :lookup(_)) { continue }
     answer = search_with(module, function, fewer)
     if answer is :unknown(_) { continue }
     best = answer

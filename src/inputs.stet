@@ -33,9 +33,10 @@ fn Evidence.strength(self) -> Int {
 // Something that has to be true of the inputs. A parameter stands for its value or its length.
 pub type Premise = at_least(Text, Int) | ordered(low: Text, high: Text) | positive_items(Text)
 
-// Lets a bound rest on the keys that a memo starts with. A `lookup` has the id of a test for the
-// key.
-pub type Seed = lookup(Int)
+// Lets a bound rest on the keys that a memo starts with.
+pub type Seed =
+  | lookup(Int)  // The test for a key that has this id is a base case.
+  | input(Text)  // This parameter is assumed to have the keys of its default.
 
 pub data Setup {
   evidence: Map<Input, Evidence> = Map(),
@@ -238,12 +239,19 @@ fn Start.assume(edit self, premise: Premise) -> Text? {
 
 pub fn Setup.start(self, function: Function, source: Str) -> Start {
   var start = Start { parameters: function.parameters.map(parameter => parameter.variable.name) }
-  var small = List<Text>()
+  var small = List<Text>(), seeded = List<Text>()
   for parameter in function.parameters {
     input = Input { parameter: parameter.variable.name }
     if @kind(input) is not none {
       (value, description) = start.build(self, source, input)
       start.state.variables[parameter.variable] = value
+      if @seeds.has(:input(input.parameter))
+          and edit start.state.variables[parameter.variable] is :collection(dict)
+          and dict.kind is :dict {
+        dict.keys = parameter.default_keys
+        seeded.push("any `{input.parameter}` that's passed in has {keys_text(dict.keys)}")
+      }
+
       start.assumptions.push("`{input.parameter}` is a {description}.")
       continue
     }
@@ -262,7 +270,7 @@ pub fn Setup.start(self, function: Function, source: Str) -> Start {
     else => start.assumptions.push("{small.join(", ")} are numbers, or other small values.")
   }
 
-  premises = @premises.filter_map(premise => start.assume(premise))
+  premises = @premises.filter_map(premise => start.assume(premise)) + seeded
   if not premises.is_empty() {
     start.assumptions.push("This bound assumes that {premises.join(" and ")}.")
   }

@@ -435,7 +435,7 @@ test "a memo can hold pairs" {
     == "O(n)"
 }
 
-test "entries that a memo starts with aren't base cases" {
+test "entries that a memo starts with are base cases" {
   source = fib("memo=\{0: 0, 1: 1}").replace("if n < 2: return n", "pass")
-  expect bound(source) == "unknown at line 5"
+  expect bound(source) == "O(n)"
 }

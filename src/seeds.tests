@@ -426,3 +426,47 @@ test "a default may have lost its entries in an earlier call" {
   expect rests_on(source.replace("STEP", "pass"), "O(n)", "0 and 1")
   expect bound(source.replace("STEP", "def reset(): memo.clear()")) == "unknown at line 3"
 }
+
+// Returns a Fibonacci that has its memo as an input, and runs `start` on line 2.
+fn taking(parameters: Str, start: Str = "pass", passed: Str = ", memo") -> Text {
+  """
+    def f(n, {parameters}):
+      {start}
+      if n not in memo: memo[n] = f(n - 1{passed}) + f(n - 2{passed})
+      return memo[n]
+    TABLE = \{0: 0, 1: 1}
+    """
+}
+
+test "a memo that's an input is assumed to have the keys of its default" {
+  source = each(
+    taking("memo=\{0: 0, 1: 1}"),
+    taking("memo=\{0: 0, 1: 1}", passed: ""),
+    taking("memo=TABLE"),
+    taking("memo=None", "if memo is None: {first_two}"),
+    taking("memo=None", "memo = memo or \{0: 0, 1: 1}"),
+    taking("memo=\{0: 0, 1: 1}, weights=\{5: 1}")
+      .replace("f(n - 2, memo)", "f(n - 2, memo, weights)")
+      .replace("f(n - 1, memo)", "f(n - 1, memo, weights)"),
+  )
+  expect rests_on(source, "O(n)", "0 and 1")
+  expect explained(source)
+    .contains("assumes that n ≥ 0 and any `memo` that's passed in has the keys 0 and 1. line")
+}
+
+test "but not if the function doesn't need that" {
+  source = taking("memo=None", "if memo is None: memo = \{0: 0}\n  {first_two}")
+  expect rests_on(source, "O(1.619^n)", "0 and 1")
+  expect not explained(source).contains("passed in")
+}
+
+test "nothing is assumed of an input whose default has no keys, or may have lost them" {
+  source = each(
+    taking("memo"),
+    taking("memo=\{}"),
+    taking("memo=None", "if memo is None: memo = \{}"),
+    taking("memo=TABLE") + "\nTABLE.clear()",
+    taking("memo=\{0: 0, 1: 1}", "def reset(): memo.clear()"),
+  )
+  expect bound(source) == "unknown at line 3"
+}

@@ -466,12 +466,19 @@ class Translator:
                 return shown_by(replacements.get(name), ChainMap(scope.names, scope.outer.names), self.classes)
             return shown_by(default, scope.outer.names, self.classes)
 
+        def default_keys(default, name):
+            if is_none(default):
+                return whole_keys(replacements.get(name))
+            meaning = isinstance(default, ast.Name) and scope.outer.find(default.id)
+            return self.lasting_keys(meaning.value if isinstance(meaning, FileDict) else default)
+
         parameters = [
             Parameter(
                 Variable(scope_id, parameter.arg),
                 default and self.expression(default, scope, self.default),
                 list(annotated(parameter.annotation, lambda part: type_name(part, scope.outer.names, self.classes))),
                 default_shows(default, parameter.arg),
+                default_keys(default, parameter.arg),
                 Variable(scope_id, parameter.arg) in self.assigned,
             )
             for parameter, default in written
@@ -514,10 +521,14 @@ class Translator:
             self.depth = depth
             if height(start) > MAX_HEIGHT:
                 start = self.made(node, Form.unsupported(TOO_HIGH))
-            if start.id in self.starting_keys and node in self.may_lose_entries:
-                del self.starting_keys[start.id]
+            if not self.lasting_keys(node):
+                self.starting_keys.pop(start.id, None)
             self.dicts[node] = variable, start
         return Form.lasting_dict(self.dicts[node][0], refusal)
+
+    def lasting_keys(self, node):
+        keys = whole_keys(node)
+        return [] if keys and node in self.may_lose_entries else keys
 
     def scope_of(self, definition):
         return self.definitions[self.positions[definition]][3]

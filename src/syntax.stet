@@ -34,6 +34,7 @@ pub data Parameter {
   default: Expression?,
   annotated: List<(List<Part>, Declared)>,  // What its annotation says of it and of its items.
   default_shows: Declared?,  // What its default, or what replaces None, is written as.
+  default_keys: List<Int>,  // The starting keys of that, if it's a dict.
   is_reassigned: Bool,
 }
 
