@@ -160,7 +160,12 @@ fn Analysis.test(edit self, condition: Expression) -> Fork {
     }
     :comparison(relation, left, right) => {
       (first, second) = @evaluate_pair(left, right)
-      @compare(relation, first, second, condition)
+      var fork = @compare(relation, first, second, condition)
+      if relation is :same | :equal and right.form is :other_constant and first.has_keys() {
+        fork.yes.state.is_moot = true
+      }
+
+      fork
     }
     else => {
       value = @evaluate(condition)
@@ -190,7 +195,11 @@ fn Analysis.is_zero(edit self, quantity: Linear) -> Fork {
 fn Analysis.truth(edit self, value: Value) -> Fork {
   match value {
     :number(number, _) => @is_zero(number).opposite()
-    :collection(collection) if not collection.may_be_scalar => @is_zero(collection.size).opposite()
+    :collection(collection) if not collection.may_be_scalar => {
+      var fork = @is_zero(collection.size).opposite()
+      fork.no.state.is_moot = value.has_keys()
+      fork
+    }
     else => @undecided()
   }
 }

@@ -249,6 +249,7 @@ pub fn Setup.start(self, function: Function, source: Str) -> Start {
           and edit start.state.variables[parameter.variable] is :collection(dict)
           and dict.kind is :dict {
         dict.keys = parameter.default_keys
+        dict.may_be_scalar = parameter.default?.form is some(:other_constant)
         seeded.push("any `{input.parameter}` that's passed in has {keys_text(dict.keys)}")
       }
 

@@ -470,3 +470,26 @@ test "nothing is assumed of an input whose default has no keys, or may have lost
   )
   expect bound(source) == "unknown at line 3"
 }
+
+test "a dict that's passed in keeps its keys past a line that replaces None" {
+  fallback = each(
+    "if memo is None: memo = \{}",
+    "if memo == None: memo = \{5: 5}",
+    "memo = \{} if memo is None else memo",
+    "memo = memo if memo is not None else dict()",
+    "memo = memo or \{}",
+    "if not memo: memo = \{}",
+  )
+  source = passing(first_two).replace("if memo is None: {first_two}", fallback)
+  expect explained(source).contains("`memo` starts with the keys 0 and 1")
+
+  // Each of these may really get the other dict.
+  start = each("{first_two} if s else None", "{first_two}; memo.clear(); memo = memo or None")
+  expect bound(source.replace(first_two, start)) == "unknown at line 8"
+  expect bound(source.replace("n - 2, memo", "n - 2")) == "unknown at line 8"
+}
+
+test "an input whose default is None may still be None" {
+  source = taking("memo=None", "if memo is None: {first_two}; memo = \{}")
+  expect bound(source) == "unknown at line 3"
+}

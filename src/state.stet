@@ -5,7 +5,14 @@ import ./symbols { Symbols }
 import ./syntax { Variable }
 import ./values { Home, Value }
 
-pub data State { variables: Map<Variable, Value> = Map(), facts: Facts = Facts {} }
+// It `is_moot` if a dict's keys show that it can't be reached, as under `if memo is None:`. The
+// code there is still explained, but a dict that it puts in the memo's place costs the memo no
+// keys.
+pub data State {
+  variables: Map<Variable, Value> = Map(),
+  facts: Facts = Facts {},
+  is_moot: Bool = false,
+}
 
 pub fn unreachable() -> State { State { facts: Facts { cases: [] } } }
 
@@ -40,7 +47,11 @@ pub fn State.join(take self, take other: State, edit symbols: Symbols) -> State 
       continue
     }
 
-    shape = values.unify(ours, theirs)
+    var shape = values.unify(ours, theirs)
+    if @is_moot != other.is_moot and edit shape is :collection(dict) {
+      dict.keys = if @is_moot { theirs.keys() } else { ours.keys() }
+    }
+
     (left, right) = (ours.slots(shape), theirs.slots(shape))
     variables[variable] = shape.filled(at => {
       if left[at].value == right[at].value { return left[at].value }
@@ -51,5 +62,5 @@ pub fn State.join(take self, take other: State, edit symbols: Symbols) -> State 
     })
   }
 
-  State { variables, facts: @facts.either(other.facts) }
+  State { variables, facts: @facts.either(other.facts), is_moot: @is_moot and other.is_moot }
 }

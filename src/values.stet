@@ -83,6 +83,11 @@ pub fn Value.keys(self) -> List<Int> {
   if self is :collection(dict) { dict.keys } else { [] }
 }
 
+// Whether it's known to be a dict with entries, and not None.
+pub fn Value.has_keys(self) -> Bool {
+  self is :collection(dict) and not dict.keys.is_empty() and not dict.may_be_scalar
+}
+
 pub fn union<T: Equal + Copy>(a: [T], b: [T]) -> List<T> {
   var all = copy a
   for each_one in b { all.push_unique(each_one) }
