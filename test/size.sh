@@ -17,6 +17,24 @@ done > memos.py
 "$PROGRAM" memos.py > out
 test "$(grep -c '^f[0-9]*: O(n)$' out)" = 3000
 
+# As many whose base cases are in their dicts.
+for i in $(seq 3000); do
+  printf 'm%s = {0: 0, 1: 1}\ndef f%s(n):\n' "$i" "$i"
+  printf '  if n not in m%s: m%s[n] = f%s(n - 1) + f%s(n - 2)\n  return m%s[n]\n' "$i" "$i" "$i" "$i" "$i"
+done > seeds.py
+"$PROGRAM" seeds.py > out
+test "$(grep -c '^f[0-9]*: O(n)$' out)" = 3000
+
+# Memos that start with long tables, whose keys are in a row or far apart.
+for step in 1 7; do
+  {
+    printf 'memo = {0: 0'
+    for i in $(seq 1 "$step" 3000); do printf ', %s: 1' "$i"; done
+    printf '}\ndef f(n):\n  if n not in memo: memo[n] = f(n - 1) + f(n - 2)\n  return memo[n]\n'
+  } > table.py
+  test "$("$PROGRAM" table.py | head -n 1)" = 'f: O(n)'
+done
+
 # Eight nested loops.
 {
   echo 'def deep(n):'
