@@ -118,7 +118,14 @@ fn Analysis.call(edit self, function: Size, arguments: Arguments, call: Expressi
   }
 
   @resume(Path { state: end.state, cost: spent.then(end.cost) })
-  @release(returned_value)
+  var answer = @release(returned_value)
+
+  // Any other caller gets the same object from a decorator, and may have taken entries from it.
+  if @module.functions[function].cache is not none {
+    answer.edit_collections((collection, _) => collection.keys.clear())
+  }
+
+  answer
 }
 
 fn Analysis.comprehend(

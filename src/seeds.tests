@@ -1,4 +1,4 @@
-import ./helpers { all_reports, bound, explained }
+import ./helpers { all_reports, bound, cached, explained }
 
 test "the keys of a dict in the enclosing function are base cases" {
   source = """
@@ -492,4 +492,10 @@ test "a dict that's passed in keeps its keys past a line that replaces None" {
 test "an input whose default is None may still be None" {
   source = taking("memo=None", "if memo is None: {first_two}; memo = \{}")
   expect bound(source) == "unknown at line 3"
+}
+
+test "a helper can make the dict, unless a decorator hands the same one to others" {
+  source = passing("memo = start().copy()") + "\nDECORATOR\ndef start(): return \{0: 0, 1: 1}"
+  expect rests_on(source.replace("DECORATOR", ""), "O(n)", "0 and 1")
+  expect bound(cached(source.replace("DECORATOR", "@cache"))) == "unknown at line 8"
 }
