@@ -147,7 +147,8 @@
 - The keys that a memo is written with are base cases: with `{0: 0, 1: 1}`, the test for the key stops the
   recursion as `if n == 0 or n == 1` would. That holds whether or not the savings are counted.
 - The dict may be written at the top of the file, in the enclosing function, among a call's arguments, as a
-  default, in place of `None`, or in the recursive function itself. A `copy()` has the same keys.
+  default, in place of `None`, or in the recursive function itself. A `copy()` has the same keys. So does one that
+  a helper returns, unless a decorator keeps it.
 - Only a key that's written as a whole number counts, with or without a sign. Any other is passed over, including
   `True`, `1.0`, `2 - 1`, a named constant, and a number beyond 2^40, which is too large to follow anywhere.
 - Only the keys that every call's dict is sure to have count, and none does if the dict may have lost any entry.
@@ -156,4 +157,5 @@
   method or an imported function. Other files are taken to leave it alone.
 - If the memo is an input, the bound assumes that any that's passed in has the keys of its default, and says so.
 - A test for the key only counts the starting entries if there's no bound without that, even in a helper. It then
-  gets one remark, which gives the keys in rising order. If either of two tests would do, it's the first.
+  gets one remark, which gives the keys in rising order. If either of two tests would do, it's the first, and
+  if both are needed, each gets the remark.

@@ -98,10 +98,28 @@ A memo's bound is loose in these ways:
 - A memo on slices of a string isn't counted. Nor is one on a total that rises by a list's items, that
   drops by a pair's item as in `w, v = items[i]`, or that starts from `sum(xs)`.
 
-Some memos are unknown. Entries that a dict starts with aren't seen as base cases, so `memo = {0: 0, 1: 1}`
-still needs its `if n < 2`. Also unknown are `defaultdict`, `memo.clear()` between two calls, adding to a list
-that a decorator keeps, making change from coins that are written in the code and not passed in, and much
-work on the strings or lists that a dict keeps.
+Some memos are unknown: `defaultdict`, `memo.clear()` between two calls, adding to a list that a decorator
+keeps, making change from coins that are written in the code and not passed in, and much work on the strings
+or lists that a dict keeps.
+
+### Starting entries
+The keys that a memo is written with are base cases. With `known = {0: 0, 1: 1}`, `if n in known` stops the
+recursion as `if n == 0 or n == 1` would, so Fibonacci is O(n), assuming that n ≥ 0. That holds whether or not
+the savings are counted, and a remark under the test gives the keys. A function that has a bound without them
+keeps it, and gets no remark.
+
+- The dict may be written at the top of the file, in the enclosing function, among the arguments of a call in
+  a function, as a default, in place of `None`, or in the recursive function itself.
+- Only a key that's written as a whole number counts, such as `0` or `-1`, up to 2^40. Any other is passed
+  over, such as `len(s)`, a name, a tuple or `True`. So are entries that a comprehension or a later
+  `memo[0] = 0` puts in.
+- None counts if the dict may have lost any entry. For a default, or a dict at the top of the file, that
+  includes code that the function never calls, such as `def reset(): known.clear()`. It also includes handing
+  the dict to where it can't be followed, by returning it, storing it in another object, or passing it to a
+  method or an imported function. Other files are taken to leave it alone.
+- In `def fib(n, memo={0: 0, 1: 1})` a caller could pass any dict, so the bound assumes that any `memo` that's
+  passed in has those keys, and says so.
+- No limit above n ≥ 1 is ever assumed, so `{2: 1, 3: 2}` is unknown, as `if n == 2 or n == 3` is.
 
 ## What's proved, and what's tested
 That a function never outgrows its bound is tested, and not proved. The proofs cover the arithmetic on
@@ -133,9 +151,9 @@ and the function is then unknown.
 
 ### Only tested
 That's all the rest: reading Python without running it, guessing each parameter's kind, hidden costs,
-finding sizes and their letters, choosing assumptions, finding memos and counting what they save, powers
-and logarithms of bounds, applying the rules above to the code, and printing.
-Beside the examples, solutions are compared with their recurrences' real values, and reasoning about
+finding sizes and their letters, choosing assumptions, finding memos and counting what they save, taking
+their starting entries as base cases, powers and logarithms of bounds, applying the rules above to the code,
+and printing. Beside the examples, solutions are compared with their recurrences' real values, and reasoning about
 sizes with brute force. These scripts in test/ check what the built program prints:
 
 | Script | What it tries |
@@ -148,6 +166,7 @@ sizes with brute force. These scripts in test/ check what the built program prin
 | effects.py | What a recursive call leaves in a table, as its caller sees it |
 | ranges.py | Which values `in` has to search a range for, against the types that Python gives them |
 | formats.py | Formats that are written whole or built from pieces, against the widths that Python gives them |
+| seeds.py | Random memos that start with keys and may lose them. Each with a bound has to end on small inputs, name its keys, and agree with a twin that tests for them by `==` |
 | recurrences.py | Printed recurrences against their printed solutions, and the limits stated beside them |
 | orders.py | The orders that random functions are told to assume, against those they need, and their steps against their bounds |
 | size.sh, limits.sh | Huge files, code that could stall the parser, and reaching each limit |
