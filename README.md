@@ -122,39 +122,47 @@ keeps it, and gets no remark.
 - No limit above n ≥ 1 is ever assumed, so `{2: 1, 3: 2}` is unknown, as `if n == 2 or n == 3` is.
 
 ## What's proved, and what's tested
-That a function never outgrows its bound is tested, and not proved. The proofs cover the arithmetic on
-costs. They say what each step gives when it gives an answer. One whose exponents overflow gives none,
-and the function is then unknown.
+That a function never outgrows its bound is tested, and not proved. REVIEWS.md lists bugs where the bound is too low.
+
+The proofs cover the arithmetic on costs: a step that's handed the right costs gives the right answer. Working
+out from your code what to hand it is only tested. So is that a step gives an answer at all. If an exponent
+overflows it gives none, and the function is unknown.
 
 ### Proved
-- **Ranking.** Of two orders of growth in one quantity, the one that's ranked higher really is larger,
-  by any factor, from some n on. Terms in several quantities are compared a quantity at a time.
-- **Adding** two bounds loses no term of either, and makes none up.
-- **Multiplying** two bounds accounts for the product of every pair of their terms, and makes none up.
+- **Ranking.** Of two orders of growth in one quantity, such as n^2 and n log n, the one that's ranked higher
+  really is larger, by any factor, from some n on. With several quantities, a term only covers another if it
+  ranks at least as high in each of them.
+- **Adding** two bounds gives one that covers both, and makes up no term.
+- **Multiplying** two bounds gives one that covers each term of the first times each term of the second, and
+  makes up no term.
 - **Code in sequence** keeps the work and every recursive call of both pieces, even identical calls.
   **A branch** keeps those of each side, and doesn't add the two sides' calls together. Neither makes
   up any work or any call.
-- **A loop** costs its number of trips times its body's work, or just the largest trip for work that's
-  a geometric series, and no more. It's recorded around every recursive call in its body, and the
-  lengths of the loops around a call are multiplied. Finding those lengths, finding the largest trip,
-  and seeing that a series is geometric are only tested.
-- **A recurrence** gets the standard solution that src/textbook.stet states, and no more. That covers
-  the master theorem, chains, partitions, branching calls and n!. A solution is never below the work
-  of one call. It's exponential if there are two calls or more, unless they all divide the input or
-  they share it out.
-  - That solution can be loose. A call on a fraction of n is solved as a call on n - 1 if another call
-    subtracts, or if a loop repeats it n times.
-  - Where the calls take unlike fractions, as in T(n/3) + T(2n/3), floats find the exponent, and that's
-    only tested.
-  - That the standard solutions are true of their recurrences is only tested. So are forming the
-    recurrence from the code, seeing that calls share out the input, and choosing among branches.
+- **A loop** costs its number of trips times its costliest trip, and no more. Work that's a geometric series
+  costs just its largest trip, plus a step for each trip. A recursive call counts once for each trip of the loops
+  around it.
+- **A recurrence** gets the standard solution that src/textbook.stet states, and no more. That covers the master
+  theorem, a chain of single calls, calls that share out the input as in quicksort, branching calls as in
+  Fibonacci, and n!. A solution is never below the work of one call. With two calls or more it's exponential,
+  unless each takes a fraction of the input, or they share it out.
+  - That the standard solutions are true of their recurrences is only tested.
+  - They can be loose. Any call that a loop repeats n times is solved as a call on n - 1. So is a call on a
+    fraction of n, if another call subtracts.
+  - With unlike fractions, as in T(n/3) + T(2n/3) + O(n), it's only proved that polynomial work gets a
+    polynomial solution that's no lower. Its exponent and any factor of log n are only tested.
 
 ### Only tested
-That's all the rest: reading Python without running it, guessing each parameter's kind, hidden costs,
-finding sizes and their letters, choosing assumptions, finding memos and counting what they save, taking
-their starting entries as base cases, powers and logarithms of bounds, applying the rules above to the code,
-and printing. Beside the examples, solutions are compared with their recurrences' real values, and reasoning about
-sizes with brute force. These scripts in test/ check what the built program prints:
+That's all the rest:
+- Reading Python without running it, guessing each parameter's kind, and choosing assumptions.
+- Finding hidden costs, sizes, and code that can't be reached.
+- Counting a loop's trips, finding the costliest, and seeing that a series is geometric.
+- Forming a recurrence, seeing that calls share out the input, choosing the costliest of the branches'
+  recurrences, and putting the first call's size into the solution.
+- Everything about memos: finding them, counting what they save, and taking their starting entries as base cases.
+- Taking powers and logarithms of bounds, choosing letters, and printing.
+
+Beside the examples, solutions are compared with their recurrences' real values, and reasoning about sizes with
+brute force. These scripts in test/ check what the built program prints:
 
 | Script | What it tries |
 |-|-|
