@@ -1,4 +1,4 @@
-import ./helpers { bound, explained }
+import ./helpers { all_reports, bound, explained }
 
 test "built-in functions that go through their argument" {
   call = each("sum(xs)", "max(xs)", "any(xs)", "list(xs)", "set(xs)", "print(xs)", "str(xs[:])")
@@ -74,4 +74,52 @@ test "what isn't known is unknown" {
 
 test "a number has O(log n) digits" {
   expect bound("def f(n):\n  for digit in str(n): pass") == "O(log n)"
+}
+
+test "a range whose step is a variable may skip numbers" {
+  source = """
+    def skipped_pairs(n, k):
+        if n < 1 or k < 1:
+            return
+        skipped = n - len(range(0, n, k))
+        for i in range(skipped):
+            for j in range(skipped):
+                print(i, j)
+    """
+  expect all_reports(source) == """
+    skipped_pairs: O(n^2)
+      `n`, `k` are numbers, or other small values.
+
+      line  cost
+         2  O(1)    if n < 1 or k < 1:
+         3  O(1)      return
+         4  O(1)    skipped = n - len(range(0, n, k))
+         5  O(n^2)  for i in range(skipped):
+                      # Each trip takes one item from `range(skipped)`, so there are O(n) trips.
+         6  O(n)      for j in range(skipped):
+                        # Each trip takes one item from `range(skipped)`, so there are O(n) trips.
+         7  O(1)        print(i, j)
+                        # The body's cost is multiplied: O(n) trips × O(1) = O(n).
+                      # The body's cost is multiplied: O(n) trips × O(n) = O(n^2).
+
+    """
+}
+
+test "so a loop that waits for it to be full may never end" {
+  source = """
+    def pad(n, k):
+        if k < 1:
+            return []
+        xs = list(range(0, n, k))
+        while len(xs) < n:
+            print(xs)
+        return xs
+    """
+  expect all_reports(source) == """
+    pad: unknown
+      line 5: while len(xs) < n:
+      There's no answer because nothing was found that moves toward the end of this loop on every trip,
+      so it may never end.
+
+    """
 }
