@@ -25,6 +25,7 @@
 11. I'm only credited with a memo's savings if it really keeps each answer where later calls will find it.
 12. If my bound rests on a memo's starting entries, I'm told which keys they are.
 13. Code that has a bound without its memo's starting entries keeps that answer.
+14. My bound never leaves out work as unreachable when a step above 1 reaches it.
 
 ## Other rules
 - Arithmetic, and looking up a short key in a set or a dict, count as one step, as in a first course.
@@ -90,6 +91,7 @@
 - A format for `%` or `format` has to be a fixed string that's written in one piece, and not added up,
   sliced or otherwise built. One that takes its width from an argument, as `"%*d"` and `"{:{}}"` do, is
   unknown wherever it's written.
+- A range whose step is a variable may have any length from 1 up to what a step of 1 would give it.
 - `x in range(n)` searches the range if x may not be an int, as with `a / b`, `None` or a string.
   A small input is taken to be an int, unless its annotation allows `float`.
 - Exponents and bases are rounded up to thousandths, so Fibonacci is O(1.619^n).

@@ -173,6 +173,7 @@ brute force. These scripts in test/ check what the built program prints:
 | memos.py | Random functions with sound and broken memos |
 | effects.py | What a recursive call leaves in a table, as its caller sees it |
 | ranges.py | Which values `in` has to search a range for, against the types that Python gives them |
+| lengths.py | What's concluded from the length of a range or a slice with a step, against the lengths that Python gives them |
 | formats.py | Formats that are written whole or built from pieces, against the widths that Python gives them |
 | seeds.py | Random memos that start with keys and may lose them. Each with a bound has to end on small inputs, name its keys, and agree with a twin that tests for them by `==` |
 | recurrences.py | Printed recurrences against their printed solutions, and the limits stated beside them |

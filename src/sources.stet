@@ -9,8 +9,13 @@ type Supply =
   | tuples(List<Supply>)
 
 // It gives at most `count` items, and none if that's negative. Its collections are held until it's
-// closed, each with the size that it had.
-data Source { count: Linear, supply: Supply, held: List<(Variable, Linear)> = [] }
+// closed, each with the size that it had. Unless it `may_skip`, it gives all of them.
+data Source {
+  count: Linear,
+  supply: Supply,
+  held: List<(Variable, Linear)> = [],
+  may_skip: Bool = false,
+}
 
 fn Analysis.range_argument(edit self, value: Value, expression: Expression) -> Linear {
   :number(number, _) = value else fail no_bound(expression)
@@ -38,12 +43,14 @@ fn Analysis.open_range(edit self, arguments: [Expression], expression: Expressio
   }
 
   // A step of 0 is an error, so any other moves by at least 1.
+  may_skip =
+    not (@state.facts.entails(step.offset(1)) and @state.facts.entails(step.negated().offset(1)))
   if @state.facts.entails(step) {
-    return Source { count: stop.minus(start), supply: :between(start, stop.offset(-1)) }
+    return Source { count: stop.minus(start), supply: :between(start, stop.offset(-1)), may_skip }
   }
 
   if not @state.facts.entails(step.negated()) { fail no_bound(expression) }
-  Source { count: start.minus(stop), supply: :between(stop.offset(1), start) }
+  Source { count: start.minus(stop), supply: :between(stop.offset(1), start), may_skip }
 }
 
 fn Analysis.open_zip(edit self, arguments: [Expression], expression: Expression) -> Source {
@@ -54,6 +61,7 @@ fn Analysis.open_zip(edit self, arguments: [Expression], expression: Expression)
     count,
     supply: :tuples(sources.map(source => source.supply)),
     held: sources.flat_map(source => source.held),
+    may_skip: sources.any(source => source.may_skip),
   }
 }
 
@@ -138,5 +146,10 @@ fn Analysis.gather(edit self, expression: Expression) -> Collection {
     if @release(held) is :collection(now) and now.size != size { fail unsupported(expression) }
   }
 
-  Collection { kind: :list, size: @larger(source.count, linear.number(0)), item }
+  var size = @larger(source.count, linear.number(0))
+  if source.may_skip {
+    size = @fresh_between(@smaller(size, linear.number(1)), size)
+  }
+
+  Collection { kind: :list, size, item }
 }
