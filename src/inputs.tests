@@ -1,4 +1,4 @@
-import ./helpers { bound, explained, whole_report }
+import ./helpers { all_reports, bound, explained, whole_report }
 
 // Between them, these suggest every kind of collection.
 const collection_uses: List<Text> = [
@@ -394,4 +394,41 @@ test "a parameter that's annotated as a number is never taken for a collection" 
 test "until then, it's a number, whatever its default is" {
   (annotation, use) = (number_type(), any_of(small_uses + ["return p * n", "return p + p"]))
   expect answer(": {annotation} = {each("0", "[]", "'a'")}", use) == answer("", use)
+}
+
+test "a tuple's annotation says what its items are" {
+  source = """
+    def backwards(parts: tuple[str, ...]):
+        out = parts[0]
+        for p in parts:
+            out = p + out
+        return out
+
+    def find(groups: tuple[set, ...], x):
+        return [x in g for g in groups]
+    """
+  expect all_reports(source) == """
+    backwards: O(n^2 * m)
+      `parts` is a tuple of n strings of at most m characters.
+
+      line  cost
+         2  O(1)             out = parts[0]
+         3  O(n^2 * m)       for p in parts:
+                               # Each trip takes one item from `parts`, so there are O(n) trips.
+         4  O(m + len(out))    out = p + out
+                                 # `p + out` copies both sides into a new string: O(m + len(out)).
+                               # Σ O(m + len(out)) over the trips, where len(out) is O(n * m). That's at
+                               # most O(n) trips × O(n * m) = O(n^2 * m).
+         5  O(1)             return out
+
+    find: O(n)
+      `groups` is a tuple of n sets of at most m small items. `x` is a number, or another small value.
+
+      line  cost
+         8  O(n)  return [x in g for g in groups]
+                    # `[x in g for g in groups]` is a loop.
+                    # Each trip takes one item from `groups`, so there are O(n) trips.
+                    # The body's cost is multiplied: O(n) trips × O(1) = O(n).
+
+    """
 }
