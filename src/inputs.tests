@@ -432,3 +432,33 @@ test "a tuple's annotation says what its items are" {
 
     """
 }
+
+// Each has a place for an annotation, and a way to get a value from there.
+fn annotation_place() -> (Text, Text) {
+  each(
+    ("IT", "p"),
+    ("Optional['IT']", "p"),
+    ("list[IT]", "p[0]"),
+    ("dict[int, IT]", "p[0]"),
+    ("dict[IT, int]", "list(p)[0]"),
+    ("deque[IT | None]", "p[0]"),
+  )
+}
+
+test "a tuple of one kind says of its items what a list does, wherever it stands" {
+  item = each("str", "set", "list[str]", "dict[str, set]", "float", "int", "Counter")
+  written = each("tuple[X, ...]", "typing.Tuple[X]", "tuple[X, X]", "tuple[X, Optional[X], X]")
+  (place, whole) = annotation_place()
+  use = "return {each("{whole}[0] + {whole}[1]", "n in {whole}[0]", "{whole}[0] in range(n)")}"
+  as_tuple = answer(": {place.replace("IT", written).replace("X", item)}", use)
+  as_list = answer(": {place.replace("IT", "list[{item}]")}", use)
+  expect as_tuple.replace("tuple", "list").words().list() == as_list.words().list()
+}
+
+test "a tuple of unlike kinds says nothing of its items" {
+  items = each("str, int", "int, str", "set, list", "list[str], set[str]", "str, str, float", "()")
+  (place, whole) = annotation_place()
+  use = "return {each("{whole}[0] + {whole}[1]", "n in {whole}[0]")}"
+  expect answer(": {place.replace("IT", "tuple[{items}]")}", use)
+    == answer(": {place.replace("IT", "tuple")}", use)
+}
