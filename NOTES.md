@@ -45,6 +45,9 @@
   and `*`. Then it's a string.
 - An annotation names its collection even if it's in quotes or allows None, as `Optional[set]` does.
   One that allows unlike kinds, such as `set | list`, says nothing.
+- `tuple[X, ...]` says of its items what `list[X]` does, wherever it stands in an annotation, and so does
+  `tuple[X, X]` of any length. One of unlike kinds says nothing of them, and `tuple[list[str], list[int]]` only
+  says that they're lists.
 - A parameter or an item that's annotated with any other class is small, and the function is unknown
   if it's used as a collection. That means a class in the file, one that's imported from outside
   `typing` and `collections`, or `Counter`, `defaultdict`, `ChainMap`, `bytes`, `bytearray` or `range`.

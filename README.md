@@ -30,7 +30,8 @@ has_duplicate: O(n^2)
 The lines under the bound say what each input was taken to be. That comes from its annotation, or else
 from a default such as `seen=set()`, or else from how it's used. With `seen=None`, the value in
 `if seen is None: seen = set()` or `seen = seen or set()` counts as the default. If a guess is wrong,
-annotate the parameter, as in `seen: set` or `words: list[str]`.
+annotate the parameter, as in `seen: set`, `words: list[str]` or `parts: tuple[str, ...]`. A tuple of unlike kinds,
+such as `tuple[str, int]`, says nothing of its items, so work on a string in one may be missed.
 
 The exit code is 0 if every function has a bound, 1 if any is unknown, 2 if the file or the command
 line can't be used, and 3 if the output couldn't be written.

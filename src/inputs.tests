@@ -462,3 +462,7 @@ test "a tuple of unlike kinds says nothing of its items" {
   expect answer(": {place.replace("IT", "tuple[{items}]")}", use)
     == answer(": {place.replace("IT", "tuple")}", use)
 }
+
+test "a tuple of lists that hold unlike kinds is still a tuple of lists" {
+  expect answer(": tuple[list[str], list[int]]", "pass") == answer(": tuple[list, ...]", "pass")
+}

@@ -217,8 +217,18 @@ def annotated(node, name_of, path=()):
     if kind == Kind.dict and len(parts) == 2:
         yield from annotated(parts[0], name_of, (*path, Part.key))
         yield from annotated(parts[1], name_of, (*path, Part.item))
-    elif kind != Kind.tuple and parts:
+    elif kind == Kind.tuple:
+        items = [list(annotated(part, name_of, (*path, Part.item)))
+                 for part in parts if getattr(part, "value", None) is not Ellipsis]
+        yield from functools.reduce(shared, items or [[]])
+    elif parts:
         yield from annotated(parts[0], name_of, (*path, Part.item))
+
+
+def shared(first, second):
+    """Returns what two annotations both declare. Nothing is said of what's inside a part where they differ."""
+    disputed = [pair[0] for pair in first + second if (pair in first) != (pair in second)]
+    return [(path, declared) for path, declared in first if not any(path[:len(outer)] == outer for outer in disputed)]
 
 
 def constructed(function, names, classes):
