@@ -439,3 +439,29 @@ test "entries that a memo starts with are base cases" {
   source = fib("memo=\{0: 0, 1: 1}").replace("if n < 2: return n", "pass")
   expect bound(source) == "O(n)"
 }
+
+test "a memo that starts with lists or strings isn't taken to hold small items" {
+  source = """
+    def word(n, memo=\{0: [0], 1: [0, 1]}):
+        if n not in memo:
+            memo[n] = word(n - 1, memo) + word(n - 2, memo)
+        return memo[n]
+
+    def text(n, memo=\{0: "a", 1: "ab"}):
+        if n not in memo:
+            memo[n] = text(n - 1, memo) + text(n - 2, memo)
+        return memo[n]
+    """
+  expect all_reports(source) == """
+    word: unknown
+      line 3: memo[n] = word(n - 1, memo) + word(n - 2, memo)
+      There's no answer because no bound was found on the sizes in
+      `word(n - 1, memo) + word(n - 2, memo)`.
+
+    text: unknown
+      line 8: memo[n] = text(n - 1, memo) + text(n - 2, memo)
+      There's no answer because no bound was found on the sizes in
+      `text(n - 1, memo) + text(n - 2, memo)`.
+
+    """
+}
