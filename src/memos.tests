@@ -465,3 +465,70 @@ test "a memo that starts with lists or strings isn't taken to hold small items" 
 
     """
 }
+
+// Returns the report on a function whose memo is an input, and starts as `default`.
+fn starting_as(default: Str, annotation: Str, form: Int, work: Str) -> Text {
+  lookup = "if n < 0: return None\n  if n not in memo: memo[n] = {work}\n  return memo[n]"
+  (header, rest) = match form {
+    0 => (default, "  {lookup}")
+    1 => ("None", "  if memo is None: memo = {default}\n  {lookup}")
+    2 => ("KNOWN", "  {lookup}\nKNOWN = {default}")
+    else => (default, "  return go(n, memo)\ndef go(n, memo):\n  {lookup.replace("f(", "go(")}")
+  }
+
+  explained("def f(n, memo{annotation}={header}):\n{rest}\nA = 'a'\nROW = [0]\ndef make(): pass")
+    .replace("memo{annotation}=", "memo=")
+}
+
+fn any_work() -> Text { each("f(n - 1, memo)", "f(n - 1, memo) + f(n - 2, memo)") }
+
+test "a memo that starts with one kind gives the same answer as that annotation" {
+  (default, kind) = each(
+    ("\{0: [0], 1: [0, 1]}", "list"),
+    ("\{0: [], 1: None}", "list"),
+    ("\{0: [0] * 3, 1: ROW}", "list"),
+    ("\{0: sorted('ab'), 1: 'a b'.split()}", "list[str]"),
+    ("\{0: [''], 1: []}", "list[str]"),
+    ("\{i: [i] for i in range(2)}", "list"),
+    ("\{0: 'a', 1: f'b'}", "str"),
+    ("\{0: A, 1: 2 * A + str(1), 2: '%d' % (1,), 3: A.upper()[1:]}", "str"),
+    ("\{i: s for i, s in enumerate(['a', 'ab'])}", "str"),
+    ("dict([(0, 'a')], b='b')", "str"),
+    ("\{0: (0, 1)}", "tuple"),
+    ("\{0: \{1}, 1: frozenset()}", "set"),
+    ("\{0: \{1: [1]}}", "dict[int, list]"),
+  )
+  (form, work) = (each(0..4), any_work())
+  expect starting_as(default, each("", ": dict"), form, work)
+    == starting_as(default, ": dict[int, {kind}]", form, work)
+}
+
+test "one that starts with unlike kinds isn't said to hold small items, or to add them in a step" {
+  default = each(
+    "\{0: 0, 1: [1]}",
+    "\{0: 'a', 1: [1]}",
+    "\{0: b'a'}",
+    "\{0: [0, 'a']}",
+    "\{0: 'a', 1: make()}",
+  )
+  form = each(0..4)
+  expect not starting_as(default, "", form, "f(n - 1, memo)").contains("small items)")
+  expect starting_as(default, "", form, "f(n - 1, memo) + f(n - 2, memo)").starts_with("f: unknown")
+}
+
+test "any other default still holds small items" {
+  default = each(
+    "\{}",
+    "\{0: 0, 1: None}",
+    "\{'a': 1}",
+    "\{(0, 0): 2 * 3}",
+    "\{0: float('inf'), 1: len(A)}",
+  )
+  expect starting_as(default, "", each(0..4), any_work()).contains("small items to small items)")
+}
+
+test "so does a dict that isn't a memo, and an annotation comes before a memo's default" {
+  expect explained("def f(n, table=\{0: [0]}): return table[n]").contains("to small items)")
+  expect starting_as("\{0: [[0]]}", ": dict[int, set]", 0, "f(n - 1, memo)")
+    .contains("to sets of at most k small items)")
+}
