@@ -19,7 +19,7 @@
 7. If I solve the recurrence that I'm shown, with the limits stated beside it, it never grows faster
    than the solution that I'm shown.
 8. I'm never told that a parameter is one kind of collection when its annotation, or else its default,
-   shows something else.
+   shows something else. Nor am I told that a memo holds small items when its default holds a string or a collection.
 9. A letter in my explanation is never defined in terms of itself.
 10. I'm never asked to assume that one input is at most another unless my code needs that order.
 11. I'm only credited with a memo's savings if it really keeps each answer where later calls will find it.
@@ -116,6 +116,12 @@
 - A dict that the recursive function makes for itself is a memo that the calls don't share, so the answer says
   why it saves nothing.
 - A parameter that's used as a memo is guessed to be a dict, unless its annotation or default says otherwise.
+- If a memo is an input, and its default's values are strings or collections of one kind, that's the same as
+  annotating it, as with `dict[int, list]`. That goes for what's inside them too, so `{0: [""]}` is
+  `dict[int, list[str]]`. None is passed over, and an annotation that names a collection comes first. The default
+  may be what replaces `None`, or a name for a dict at the top of the file.
+- If they're of unlike kinds, or are such as `bytes` or a `Counter`, it holds "values of unknown size", and working on one
+  is unknown. Its keys say nothing, and nor does a value whose kind isn't written out, such as `make()`.
 - A dict default that some calls pass on and others leave out is only shared if the first call is known to
   have left it out too.
 - The bound is the number of different calls × the cost of the costliest, in which a recursive call costs only

@@ -80,6 +80,9 @@ remark gives the bound without the savings, if there is one. Work before the loo
 isn't stored, is paid on every call. A decorator hashes every argument, so a tuple costs its length on each
 call, and passing a list, set or dict is unknown.
 
+If a memo is an input, what its default holds counts as an annotation. So `memo={0: [0], 1: [0, 1]}` is a
+`dict[int, list]`. If it holds unlike kinds, working on one of its values is unknown.
+
 The savings aren't counted, and a remark says why, if:
 1. `lru_cache` has a size other than `None`, or gives no size.
 2. The calls may not all share one dict, as with `memo = memo or {}`, or it may lose entries.

@@ -80,7 +80,7 @@ fn Analysis.run_function(edit self, function: Size, parameters: Map<Variable, Va
   is_stale = @may_be_stale(function)
   for variable, value in parameters { @state.variables[variable] = value }
   memo = @find_memo(function)
-  if memo?.dict is some(dict) { @treat_as_leftovers(dict.variable) }
+  if memo?.dict is some(dict) { @treat_as_memo(dict.variable) }
   @frames.push(Frame { function, outer, cycle: Cycle(@state, none, edit @symbols), is_stale })
   var end = if memo is some(found) { @run_memo(found) } else { @run_frame() }
   @allow_for_hit(edit end)

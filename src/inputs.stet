@@ -3,7 +3,7 @@
 import ./linear { Linear }
 import ./state { State }
 import ./symbols { Symbols }
-import ./syntax { Function, Kind }
+import ./syntax { Function, Kind, Part }
 import ./values { Collection, Home, Input, Value }
 
 const max_depth = 4  // Stops code that walks a tree of lists from deepening its input forever.
@@ -49,6 +49,9 @@ pub data Setup {
   hashed: List<Input> = [],
   followed: List<Input> = [],          // The items of these are told apart from any other value.
   refusals: Map<Input, Text> = Map(),  // Why each of these can't turn out to be one.
+  // What the defaults hold, where no annotation says. That only counts for a memo.
+  held: Map<Input, Kind?> = Map(),
+  unlike: List<Input> = [],  // These aren't all small, nor all of one kind.
 }
 
 fn names_a_class(what: Str, input: Input) -> Text {
@@ -72,8 +75,14 @@ pub fn Setup.new(function: Function) -> Setup {
       }
     }
 
-    if parameter.annotated.any(pair => pair.1 is not :float) { continue }
     input = Input { parameter: parameter.variable.name }
+    for depth, kind in parameter.default_holds {
+      item = Input { ..input, path: List.filled(depth + 1, Part.item) }
+      declared = setup.kind(item)
+      if declared is none { setup.held[item] = kind } else if declared != kind { break }
+    }
+
+    if parameter.annotated.any(pair => pair.1 is not :float) { continue }
     match parameter.default_shows {
       some(:collection(:text)) => setup.strings.push(input)
       some(:collection(kind)) => setup.evidence[input] = :shows(kind)
@@ -110,6 +119,18 @@ pub fn Setup.learn_hashed(edit self, inputs: [Input]) -> Bool {
   }
 
   inputs.map(input => @kind(input)) != before
+}
+
+// Takes a memo's `items` to be what its default holds. Returns whether that's new.
+pub fn Setup.learn_held(edit self, items: [Input]) -> Bool {
+  count = @held.size
+  for input, kind in copy @held {
+    if not items.any(item => item.holds(input)) { continue }
+    _ = @held.swap_remove(input)
+    if kind is some(shown) { @evidence[input] = :shows(shown) } else { @unlike.push(input) }
+  }
+
+  @held.size < count
 }
 
 pub fn Setup.is_number(self, parameter: Str) -> Bool {
@@ -181,6 +202,7 @@ pub data Start {
 
 // Returns the value of an input, and a description such as "list of n small items".
 fn Start.build(edit self, setup: Setup, source: Str, input: Input) -> (Value, Text) {
+  if setup.unlike.has(input) { return (:mixed, "values of unknown size") }
   kind = setup.kind(input) else return (setup.small_value(input), "small items")
   is_item = not input.path.is_empty()
   meaning = "len({input.parameter}{"[0]".repeat(input.path.size)})"

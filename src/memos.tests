@@ -494,10 +494,18 @@ test "a memo that starts with one kind gives the same answer as that annotation"
     ("\{0: A, 1: 2 * A + str(1), 2: '%d' % (1,), 3: A.upper()[1:]}", "str"),
     ("\{i: s for i, s in enumerate(['a', 'ab'])}", "str"),
     ("dict([(0, 'a')], b='b')", "str"),
+    ("dict.fromkeys([0, 1], 'a')", "str"),
     ("\{0: (0, 1)}", "tuple"),
     ("\{0: \{1}, 1: frozenset()}", "set"),
     ("\{0: \{1: [1]}}", "dict[int, list]"),
   )
+  form = each(0..4)
+  expect starting_as(default, "", form, "f(n - 1, memo)")
+    == starting_as(default, ": dict[int, {kind}]", form, "f(n - 1, memo)")
+}
+
+test "so it does if the calls add up what it holds, or if it's annotated as a bare dict" {
+  (default, kind) = each(("\{0: [0], 1: [0, 1]}", "list"), ("\{0: 'a'}", "str"))
   (form, work) = (each(0..4), any_work())
   expect starting_as(default, each("", ": dict"), form, work)
     == starting_as(default, ": dict[int, {kind}]", form, work)
@@ -531,4 +539,19 @@ test "so does a dict that isn't a memo, and an annotation comes before a memo's 
   expect explained("def f(n, table=\{0: [0]}): return table[n]").contains("to small items)")
   expect starting_as("\{0: [[0]]}", ": dict[int, set]", 0, "f(n - 1, memo)")
     .contains("to sets of at most k small items)")
+}
+
+test "a default counts if a helper is given a copy of it, or what replaced None" {
+  start = each(
+    "def f(n, memo=\{0: 'a'}): return go(n, memo.copy())",
+    "def f(n, memo=None):\n  memo = memo or \{0: 'a'}\n  return go(n, memo)",
+  )
+  expect explained("""
+    {start}
+    def go(n, memo):
+      if n < 0: return None
+      if n not in memo: memo[n] = go(n - 1, memo)
+      return memo[n]
+    """)
+    .contains("from small items to strings")
 }

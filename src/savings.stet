@@ -39,12 +39,13 @@ fn Analysis.add_lasting_dict(edit self, variable: Variable, start: Expression) {
   @state.variables[variable] = :collection(dict)
 }
 
-// An input's values are taken to be small, but that mustn't hide the pairs that the calls store.
-fn Analysis.treat_as_leftovers(edit self, variable: Variable) {
-  if edit @state.variables.get(variable) is some(:collection(dict))
-      and edit dict.item is :tuple([_, :scalar(value)]) {
-    value.is_leftover = true
-  }
+// An input's values are taken to be small, but that mustn't hide what its default holds, or the
+// pairs that the calls store.
+fn Analysis.treat_as_memo(edit self, variable: Variable) {
+  some(:collection(dict)) = edit @state.variables.get(variable) else return
+  items = dict.origins.map(input => input.inner(:item)) + entry_part(dict, 1).origins()
+  if @setup.learn_held(items) { fail StartAgain { setup: @setup } }
+  if edit dict.item is :tuple([_, :scalar(value)]) { value.is_leftover = true }
 }
 
 // Takes the input that a function uses as its memo to be a dict, unless either is declared

@@ -19,6 +19,7 @@ MAX_DEPTH = 100  # Deeper code would overflow Python's stack here.
 MAX_HEIGHT = 256  # Stet refuses a value whose records, cases and tuples nest any deeper.
 MAX_INTEGER = 1 << 40  # Leaves room for arithmetic in 64 bits.
 MAX_QUOTE = 60
+MAX_NESTING = 8  # The analysis follows nothing that's inside more collections than this.
 TOO_HIGH = "code that's nested this deeply isn't supported"
 
 STARRED_WIDTH = re.compile(r"%[-+ #0-9.]*\*[0-9.*]*[a-zA-Z]")
@@ -52,6 +53,8 @@ CONSTRUCTORS = {
     "deque": Kind.deque, "collections.deque": Kind.deque,
     "OrderedDict": Kind.dict, "collections.OrderedDict": Kind.dict, "typing.OrderedDict": Kind.dict,
 }
+STRING_MAKERS = {"str", "repr", "chr", "bin", "hex", "oct", "format", "join", "lower", "upper", "title", "capitalize",
+                 "strip", "lstrip", "rstrip", "replace"}
 READERS = {"len", "list", "tuple", "set", "dict", "sorted", "reversed", "enumerate", "sum", "min", "max", "str", "repr"}
 PRINTERS = {"print", "pprint.pprint"}
 KEEPING_METHODS = {"get", "keys", "values", "items", "copy", "setdefault", "update"}
@@ -261,6 +264,91 @@ def shown_by(default, names, classes):
             return Declared.collection(COMPREHENSIONS[type(default)])
         case ast.Call(ast.Subscript(function) | function):
             return constructed(function, names, classes)
+
+
+class Contents:
+    """Works out what a default holds, from how it's written. `names` are bound around it."""
+
+    def __init__(self, names, file_values):
+        self.names, self.values = names, ChainMap({}, file_values)
+
+    def bind(self, clause):
+        match clause:
+            case ast.comprehension(ast.Name(name), source):
+                self.values[name] = self.items(source)
+            case ast.comprehension(ast.Tuple([*_, ast.Name(name)]), source):
+                self.values[name] = self.paired(source)
+
+    def shown(self, node):
+        match node:
+            case ast.Constant(bytes()):
+                return Declared.other_class
+            case ast.Call(ast.Name(name) | ast.Attribute(_, name)) if name in STRING_MAKERS:
+                return Declared.collection(Kind.text)
+            case ast.Call(ast.Name("sorted") | ast.Attribute(_, "split")):
+                return Declared.collection(Kind.list)
+            case ast.Call(ast.Attribute(_, "fromkeys")):
+                return Declared.collection(Kind.dict)
+        return shown_by(node, self.names, ())
+
+    def sources(self, node):
+        """Returns the collections that a value may be, or be cut or joined from."""
+        pending, seen = [node], {node: None}
+        for part in pending:
+            match part:
+                case ast.Name(name):
+                    parts = self.values.get(name, [])
+                case ast.BinOp(whole, ast.Mod()) | ast.Subscript(whole, ast.Slice()) | ast.Call(ast.Attribute(whole, "copy")):
+                    parts = [whole]
+                case ast.BinOp(a, _, b) | ast.IfExp(_, a, b):
+                    parts = [a, b]
+                case _:
+                    parts = []
+            pending += [new for new in parts if new not in seen]
+            seen.update(dict.fromkeys(parts))
+        return list(filter(self.shown, seen))
+
+    def paired(self, node):
+        """Returns the values that a dict would get from this."""
+        match node:
+            case ast.Call(ast.Name("enumerate"), [whole, *_]) | ast.Call(ast.Name("zip"), [*_, whole]):
+                return self.items(whole)
+            case ast.List(pairs) | ast.Tuple(pairs):
+                return [item for pair in pairs for item in self.items(pair)[-1:]]
+        return self.items(node)
+
+    def items(self, node):
+        """Returns what a collection is written with. A dict's items are its values."""
+        match node:
+            case ast.List(items) | ast.Tuple(items) | ast.Set(items) | ast.Dict(_, items):
+                return items
+            case ast.ListComp(item) | ast.SetComp(item) | ast.GeneratorExp(item) | ast.DictComp(_, item):
+                for clause in node.generators:
+                    self.bind(clause)
+                return [item]
+            case ast.Constant(str()) | ast.Call(ast.Attribute(_, "split")):
+                return [ast.Constant("")]
+            case ast.Call(ast.Attribute(_, "fromkeys"), [_, item]):
+                return [item]
+            case ast.Call(_, given, named) if self.shown(node) == Declared.collection(Kind.dict):
+                return [item for whole in given for item in self.paired(whole)] + [part.value for part in named]
+            case ast.Call(_, [whole, *_]) if self.shown(node):
+                return self.items(whole)
+        return []
+
+    def kinds(self, default):
+        """Yields the kind of its items, then of theirs, until they're small. None means that there's no one kind."""
+        wholes = self.sources(default)
+        for _ in range(MAX_NESTING):
+            items = [self.sources(item) for whole in wholes for item in self.items(whole) if not is_none(item)]
+            wholes = list(dict.fromkeys(itertools.chain(*items)))
+            if not wholes:
+                return
+            shown = list(map(self.shown, wholes))
+            kind = next((kind for kind in Kind if all(each == Declared.collection(kind) for each in shown)), None)
+            yield kind if all(items) else None
+            if kind in (None, Kind.text) or not all(items):
+                return
 
 
 def assignments(node):
@@ -482,6 +570,10 @@ class Translator:
             meaning = isinstance(default, ast.Name) and scope.outer.find(default.id)
             return self.lasting_keys(meaning.value if isinstance(meaning, FileDict) else default)
 
+        def default_holds(default, name):
+            value = replacements.get(name) if is_none(default) else default
+            return list(Contents(scope.outer.names, self.file_values).kinds(value)) if value else []
+
         parameters = [
             Parameter(
                 Variable(scope_id, parameter.arg),
@@ -489,6 +581,7 @@ class Translator:
                 list(annotated(parameter.annotation, lambda part: type_name(part, scope.outer.names, self.classes))),
                 default_shows(default, parameter.arg),
                 default_keys(default, parameter.arg),
+                default_holds(default, parameter.arg),
                 Variable(scope_id, parameter.arg) in self.assigned,
             )
             for parameter, default in written
@@ -497,6 +590,15 @@ class Translator:
                     for part, what in self.refusals(node)]
         return Function(name, node.lineno, node.end_lineno, is_nested, self.caches.get(node), parameters,
                         refusals[:1] or list(map(within_height, self.block(node.body, scope))))
+
+    @functools.cached_property
+    def file_values(self):
+        """Has each expression that the top of the file assigns to a name."""
+        values = {}
+        for node in own_nodes(self.tree.body):
+            for name, value in assignments(node):
+                values.setdefault(name, []).append(value)
+        return values
 
     def other_decorators(self, node):
         return node.decorator_list[1:] if node in self.caches else node.decorator_list

@@ -35,6 +35,9 @@ pub data Parameter {
   annotated: List<(List<Part>, Declared)>,  // What its annotation says of it and of its items.
   default_shows: Declared?,  // What its default, or what replaces None, is written as.
   default_keys: List<Int>,  // The starting keys of that, if it's a dict.
+  // The kind of its items, then of theirs, until they're small. It's none where there's no one
+  // kind.
+  default_holds: List<Kind?>,
   is_reassigned: Bool,
 }
 
