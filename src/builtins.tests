@@ -123,3 +123,29 @@ test "so a loop that waits for it to be full may never end" {
 
     """
 }
+
+test "a number that a recursive call returns may have any number of digits" {
+  source = """
+    def fib(n, memo=\{}):
+        if n < 2:
+            return n
+        if n not in memo:
+            memo[n] = fib(n - 1) + fib(n - 2)
+        return memo[n]
+
+    def repeats(n):
+        digits = str(fib(n))
+        return [digits.count(d) for d in digits]
+    """
+  expect all_reports(source).ends_with("""
+    repeats: unknown
+      line 10: return [digits.count(d) for d in digits]
+      There's no answer because no bound was found on the sizes in `digits.count(d)`.
+
+    """)
+}
+
+test "so may one that has been in a tuple" {
+  expect bound("def f(a, b):\n  for x in (a, b):\n    for d in str(x): print(d)")
+    == "unknown at line 3"
+}
