@@ -91,6 +91,11 @@
 - `append` is one step on average. `+=` on a string copies it, though CPython sometimes avoids that.
 - Reading, inserting or deleting at a fixed distance from either end of a deque is one step.
 - A number in an f-string takes a fixed number of characters. `str(n)` has O(log n).
+- If a number's size has been lost, as it is in a list or in what a recursive call returns, work on the string that
+  `str` makes of it is unknown. So is work on `str` of a collection that holds such a number. The `str` itself is
+  one step for each number.
+- An input collection's items have few digits, as do their sums and products, and a parameter that's annotated as
+  just a `float`. One that may have been changed by a constant more than once, as by `x *= 2` in a loop, doesn't.
 - A format for `%` or `format` has to be a fixed string that's written in one piece, and not added up,
   sliced or otherwise built. One that takes its width from an argument, as `"%*d"` and `"{:{}}"` do, is
   unknown wherever it's written.

@@ -66,7 +66,8 @@ A bound only holds under the assumptions that are printed with it. The code does
 value is a number or a string, so one that's added or multiplied is taken to be a number.
 `print(ch * i)` in a loop is O(n), though it's quadratic if `ch` is `"*"`. Write `ch: str` to have that
 counted. A sum or a product of a collection's items is taken to have few digits, so the cost of working
-on a huge one is missed.
+on a huge one is missed. So is a number in an f-string. The digits that `str` gives any other number are counted, or
+working on them is unknown, as it is once the number has been in a list or come back from a recursive call.
 
 ## Memos
 A memo is `@cache` or `@lru_cache` from `functools`, or a dict whose entry a recursive function returns,
@@ -178,6 +179,7 @@ brute force. These scripts in test/ check what the built program prints:
 | effects.py | What a recursive call leaves in a table, as its caller sees it |
 | ranges.py | Which values `in` has to search a range for, against the types that Python gives them |
 | lengths.py | What's concluded from the length of a range or a slice with a step, against the lengths that Python gives them |
+| digits.py | Numbers from many sources that reach `str` by many routes, against the lengths that Python gives them |
 | formats.py | Formats that are written whole or built from pieces, against the widths that Python gives them |
 | seeds.py | Random memos that start with keys and may lose them. Each with a bound has to end on small inputs, name its keys, and agree with a twin that tests for them by `==` |
 | recurrences.py | Printed recurrences against their printed solutions, and the limits stated beside them |

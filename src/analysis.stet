@@ -24,7 +24,7 @@ import ./stores
 import ./summary { Change, Summary }
 import ./symbols { Extent, Symbols }
 import ./syntax { Arguments, Expression, Kind, Module, Operator, Relation, Statement, Variable }
-import ./values { Collection, Home, Input, Value }
+import ./values { Collection, Digits, Home, Input, Value }
 import ./walks
 
 // A line of the student's code with its cost, or a remark about the line above.

@@ -4,6 +4,18 @@ part of analysis
 // Larger constants are only known to be constant, which leaves room for arithmetic on the rest.
 const max_constant = 1 << 40
 
+fn digits_after(operator: Operator, left: Value, right: Value) -> Digits {
+  match operator {
+    :add | :subtract | :multiply => left.digits().combined(right.digits())
+    :floor_divide | :shift_right => left.digits()
+    :remainder => right.digits()
+    :bit_and | :bit_or | :bit_xor => left.digits().or_else(right.digits())
+    :divide => :few
+    :power if whole_part(right)?.as_number() is not none => left.digits().combined(left.digits())
+    :power | :shift_left => :many
+  }
+}
+
 fn Analysis.arithmetic(edit self, operator: Operator, left: Value, right: Value) -> Value {
   if operator is :subtract { @note_drop(right) }
 
@@ -15,6 +27,7 @@ fn Analysis.arithmetic(edit self, operator: Operator, left: Value, right: Value)
     or (operator is :power
       and not (right is :number(exponent, _) and @state.facts.entails(exponent)))
   is_int = left.is_int() and right.is_int() and not may_make_fraction
+  digits = digits_after(operator, left, right)
   match (left, operator, right) {
     (:number(a, _), :add, :number(b, _)) => :number(a.plus(b), origins)
     (:near(a), :add, :number(b, _)) | (:number(a, _), :add, :near(b)) => :near(a.plus(b))
@@ -22,10 +35,10 @@ fn Analysis.arithmetic(edit self, operator: Operator, left: Value, right: Value)
       :near(@quotient(a, divisor))
     }
     (:number(a, _), _, :number(b, _)) => {
-      outcome = @whole_arithmetic(operator, a, b) else return values.opaque(is_int)
+      outcome = @whole_arithmetic(operator, a, b) else return values.opaque(is_int, digits)
       values.whole(outcome)
     }
-    else => :scalar(values.Small { origins, is_int })
+    else => :scalar(values.Small { origins, is_int, digits })
   }
 }
 

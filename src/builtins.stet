@@ -58,7 +58,8 @@ fn Analysis.call_builtin(
       }
 
       @charge(@bound(list.size, expression), expression, "looks at every item")
-      values.opaque(is_int: name != "sum" or list.item.is_int())
+      if name != "sum" { return values.brief(is_int: true) }
+      values.opaque(list.item.is_int(), list.item.digits().combined(list.item.digits()))
     }
     else => @simple_builtin(name, @evaluate_all(arguments.positional), expression)
   }
@@ -131,16 +132,46 @@ fn Analysis.extreme(edit self, is_max: Bool, a: Value, b: Value, expression: Exp
   @pick(@either_item(a, b))
 }
 
-// An input's items are small, but a number that was worked out may have any number of digits.
-fn Analysis.digits(edit self, value: Value) -> Value {
-  order: Growth? = match whole_part(value) {
-    some(number) => @order_of(number).map(growth => growth.log())
-    none => if value.origins().is_empty() { none } else { Growth {} }
+// Bounds the digits of any number in the value.
+fn Analysis.most_digits(self, value: Value) -> Growth? {
+  if whole_part(value) is some(number) { return (try @order_of(number)).log() }
+  if value.digits() is :many { return none }
+  var most = Growth {}
+  match value {
+    :tuple(parts) => for part in parts { most = most.plus(try @most_digits(part)) }
+    :collection(collection) => most = try @most_digits(collection.item)
+    else => {}
   }
 
-  size = @fresh_of_order(order)
+  most
+}
+
+// Returns what `str` gives. A conversion in an f-string, such as `!r`, only counts the digits of a
+// number that's followed.
+fn Analysis.written(edit self, value: Value, counts_all: Bool, expression: Expression) -> Value {
+  var work = Growth {}
+  if not value.is_scalar() {
+    work = @weight(value, expression)
+    @charge(work, expression, "builds a new string")
+  }
+
+  // An input's items are small, but a number that was worked out may have any number of digits.
+  digits: Growth? = if value is :scalar(small) and small.origins.is_empty() {
+    none
+  } else if counts_all or whole_part(value) is not none {
+    @most_digits(value)
+  } else {
+    Growth {}
+  }
+
+  size = @fresh_of_order(digits.map(each_number => work.times(each_number)))
   @state.facts.add(size)
   values.string(size)
+}
+
+// A float is written in a few characters, but its whole part may not be.
+fn rounded(value: Value) -> Value {
+  values.opaque(is_int: true, digits: if value.is_int() { value.digits() } else { :many })
 }
 
 fn Analysis.simple_builtin(edit self, name: Str, given: [Value], expression: Expression) -> Value {
@@ -152,11 +183,7 @@ fn Analysis.simple_builtin(edit self, name: Str, given: [Value], expression: Exp
       best
     }
     ("abs", [:number(number, _)]) => values.whole(@larger(number, number.negated()))
-    ("str", [value]) => if value.is_scalar() {
-      @digits(value)
-    } else {
-      @formatted(given, expression)
-    }
+    ("str" | "!s", [value]) => @written(value, name == "str", expression)
     ("chr", [_]) => values.string(linear.number(1))
     ("divmod", [a, b]) if a.is_scalar() and b.is_scalar() => {
       :tuple([@arithmetic(:floor_divide, a, b), @arithmetic(:remainder, a, b)])
@@ -177,12 +204,12 @@ fn Analysis.simple_builtin(edit self, name: Str, given: [Value], expression: Exp
     ("random.choice", [value]) => @index(value, values.opaque(), expression)
     ("int" | "float", [value]) => {
       @charge(@weight(value, expression), expression, "reads every digit")
-      values.opaque(is_int: name == "int")
+      if name == "int" { rounded(value) } else { values.brief() }
     }
-    ("abs", [value]) | ("round", [value, _]) => values.opaque(value.is_int())
-    ("bool" | "ord" | "isinstance" | "round" | "math.isqrt" | "math.floor" | "math.ceil", [_]) =>
-      values.opaque(is_int: true)
-    ("math.sqrt" | "math.log" | "math.log2" | "math.log10", [_] | [_, _]) => values.opaque()
+    ("abs", [value]) | ("round", [value, _]) => values.opaque(value.is_int(), value.digits())
+    ("bool" | "ord" | "isinstance", [_]) => values.brief(is_int: true)
+    ("round" | "math.isqrt" | "math.floor" | "math.ceil", [value]) => rounded(value)
+    ("math.sqrt" | "math.log" | "math.log2" | "math.log10", [_] | [_, _]) => values.brief()
     else => fail unsupported(expression)
   }
 }

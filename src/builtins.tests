@@ -149,3 +149,16 @@ test "so may one that has been in a tuple" {
   expect bound("def f(a, b):\n  for x in (a, b):\n    for d in str(x): print(d)")
     == "unknown at line 3"
 }
+
+test "a float has few digits, and so has any number in an f-string" {
+  loop_over = "def f(a, b, p: float):\n  for x in (a, b):\n    for d in IT: print(d)"
+  expect bound(loop_over.replace("IT", each("str(p)", "f'\{x}'", "f'\{x!r}'"))) == "O(1)"
+}
+
+test "an input that's only guessed to be a float may still be a long int" {
+  expect bound("def f(n):\n  if 0 < n < 1: print('bad')\n  for d in str(n): pass") == "O(log n)"
+}
+
+test "the digits of the numbers in a tuple are counted" {
+  expect bound("def f(a, b):\n  for d in str((a, b)): pass") == "O(log a + log b)"
+}

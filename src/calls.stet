@@ -68,7 +68,7 @@ fn Analysis.run_to_return(edit self, take start: State) -> Path {
   var flow = @run_block(@module.functions[@frame().function].body, start)
   var end = Path { state: state.unreachable(), cost: Cost { routes: [] } }
   for exit, edit path in flow.exits {
-    if exit is :next { @give(edit path.state, values.opaque()) }
+    if exit is :next { @give(edit path.state, values.brief()) }
     end = @join(end, path)
   }
 

@@ -44,9 +44,20 @@ fn made(
   :collection(Collection { kind, size, item, homes: [Home { site: expression.id }], keys })
 }
 
+// Returns the value as an item. A number such as `n % 10` is known to have few digits.
+fn Analysis.stored(self, value: Value) -> Value {
+  if value is :tuple(parts) { return :tuple(parts.map(part => @stored(part))) }
+  var item = value.as_item()
+  if value is :number(number, _) and edit item is :scalar(small) and small.digits is :many {
+    if @order_of(number) is some(order) and order.is_constant() { small.digits = :few }
+  }
+
+  item
+}
+
 // Returns an item that stands for either of the two.
 fn Analysis.either_item(edit self, a: Value, b: Value) -> Value {
-  (first, second) = (a.as_item(), b.as_item())
+  (first, second) = (@stored(a), @stored(b))
   if first == second { return first }
   shape = values.unify(first, second)
   (left, right) = (first.slots(shape), second.slots(shape))
@@ -302,6 +313,7 @@ fn Analysis.slice(edit self, slice: syntax.Slice, expression: Expression) -> Val
     size,
     homes: [Home { site: expression.id }],
     may_be_scalar: false,
+    digits: :items,
     is_literal: false,
   })
 }
@@ -342,6 +354,7 @@ fn Analysis.concatenate(edit self, left: Value, right: Value, expression: Expres
     homes: [Home { site: expression.id }],
     origins: values.union(a.origins, b.origins),
     may_be_scalar: a.may_be_scalar and b.may_be_scalar,
+    digits: if a.may_be_scalar and b.may_be_scalar { a.digits.combined(b.digits) } else { :items },
   })
 }
 

@@ -43,8 +43,9 @@ pub data Setup {
   splits_words: Bool = false,
   premises: List<Premise> = [],
   seeds: List<Seed> = [],
-  floats: List<Input> = [],   // These aren't taken to be whole.
-  strings: List<Input> = [],  // These are strings, if they turn out to be collections at all.
+  floats: List<Input> = [],       // These aren't taken to be whole.
+  only_floats: List<Input> = [],  // Nor can these of them be an int, with all of its digits.
+  strings: List<Input> = [],      // These are strings, if they turn out to be collections at all.
   // A decorator hashes these, so nothing in them is guessed to be a list.
   hashed: List<Input> = [],
   followed: List<Input> = [],          // The items of these are told apart from any other value.
@@ -70,7 +71,10 @@ pub fn Setup.new(function: Function) -> Setup {
       match declared {
         :collection(kind) => setup.evidence[input] = :shows(kind)
         :number => setup.refusals[input] = "`{input.parameter}` is annotated as a number"
-        :float => setup.floats.push(input)
+        :float(may_be_int) => {
+          setup.floats.push(input)
+          if not may_be_int { setup.only_floats.push(input) }
+        }
         :other_class => setup.refusals[input] = names_a_class("annotation", input)
       }
     }
@@ -82,7 +86,7 @@ pub fn Setup.new(function: Function) -> Setup {
       if declared is none { setup.held[item] = kind } else if declared != kind { break }
     }
 
-    if parameter.annotated.any(pair => pair.1 is not :float) { continue }
+    if parameter.annotated.any(pair => pair.1 is not :float(_)) { continue }
     match parameter.default_shows {
       some(:collection(:text)) => setup.strings.push(input)
       some(:collection(kind)) => setup.evidence[input] = :shows(kind)
@@ -147,7 +151,13 @@ fn Setup.small_value(self, input: Input) -> Value {
   list = Input { parameter: input.parameter }
   is_followed = input.path == [:item] and @followed.has(list) and @kind(list) != :dict
   item_of: Input? = if is_followed { list } else { none }
-  :scalar(values.Small { origins: [input], is_int: not @floats.has(input), item_of })
+  digits: values.Digits = if input.path.is_empty() and not @only_floats.has(input) {
+    :many
+  } else {
+    :items
+  }
+
+  :scalar(values.Small { origins: [input], is_int: not @floats.has(input), digits, item_of })
 }
 
 // Returns whether that changed what any of the inputs is taken to be.

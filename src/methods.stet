@@ -141,7 +141,7 @@ fn Analysis.table_method(
       @remove_one(receiver, hashed)
       return @pick(value)
     }
-    (:dict, "get", [_]) => return @pick(@either_item(value, values.opaque()))
+    (:dict, "get", [_]) => return @pick(@either_item(value, values.brief()))
     (:dict, "get", [_, fallback]) => return @pick(@either_item(value, fallback))
     (:dict, "setdefault", [key, fallback]) => {
       @store(receiver, hashed, key, fallback)
@@ -171,11 +171,11 @@ fn Analysis.string_method(
       values.string(@fresh_between(linear.number(0), text.size))
     }
     ("isalpha" | "isdigit" | "isalnum" | "isspace" | "islower" | "isupper", []) =>
-      values.opaque(is_int: true)
+      values.brief(is_int: true)
     ("startswith" | "endswith", [part]) => {
       @learn(part.origins(), :suggests(:text))
       @charge(@weight(part, expression), expression, "compares item by item")
-      values.opaque(is_int: true)
+      values.brief(is_int: true)
     }
     ("find" | "index" | "count", [part]) => {
       @learn(part.origins(), :suggests(:text))

@@ -209,7 +209,7 @@ def annotated(node, name_of, path=()):
     if types and not path and all(name in NUMBERS for name, _ in types):
         yield [], Declared.number
     if kinds == {None} and any(name == "float" for name, _ in types):
-        yield list(path), Declared.float
+        yield list(path), Declared.float(any(name not in ("float", "bool") for name, _ in types))
     if len(kinds) != 1 or None in kinds:
         return
     [kind] = kinds
@@ -800,7 +800,7 @@ class Translator:
                 return Form.template([value(part) for part in parts])
             case ast.FormattedValue(inner, conversion, None | ast.JoinedStr([ast.Constant()])):
                 # A conversion such as `!r` can make a string several times as long.
-                return self.form(inner, scope) if conversion < 0 else Form.builtin("str", Arguments([value(inner)], []))
+                return self.form(inner, scope) if conversion < 0 else Form.builtin("!s", Arguments([value(inner)], []))
             case ast.Name(name):
                 return self.name(name, scope)
             case ast.Attribute(ast.Name(name), "inf" | "pi" | "e") if scope.find(name) == "math":

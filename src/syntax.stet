@@ -43,7 +43,7 @@ pub data Parameter {
 
 // Any other class, such as a Counter or the student's own, has costs that aren't known. A `number`
 // can't be anything else, while `float` only says that it may be one.
-pub type Declared = collection(Kind) | number | float | other_class
+pub type Declared = collection(Kind) | number | float(may_be_int: Bool) | other_class
 
 // Leads from a collection to what it holds. A dict's items are its values.
 pub type Part = item | key

@@ -21,6 +21,21 @@ pub fn Input.holds(self, other: Input) -> Bool {
 // It `is_kept` if a decorator will hand it out again.
 pub data Home { site: Int, call: Int? = none, is_old: Bool = false, is_kept: Bool = false }
 
+// What a value that isn't followed may have been made from, which says whether it has few digits.
+pub type Digits =
+  | items  // It's 0, a float input, or a sum or a product of an input collection's items.
+  | few    // It's one of those with a constant in it, or is just a constant.
+  | many
+
+pub fn Digits.or_else(self, other: Digits) -> Digits {
+  if Int(self) >= Int(other) { self } else { other }
+}
+
+// Only one side may have a constant in it, or `x *= 2` in a loop would stay short.
+pub fn Digits.combined(self, other: Digits) -> Digits {
+  if self is :items or other is :items { @or_else(other) } else { :many }
+}
+
 pub data Collection {
   kind: Kind,
   size: Linear,
@@ -28,6 +43,7 @@ pub data Collection {
   homes: List<Home> = [],
   origins: List<Input> = [],
   may_be_scalar: Bool = false,  // On some paths it's None or a number instead.
+  digits: Digits = :items,      // Those of that number.
   is_literal: Bool = false,     // It's a string that's written out whole in the code.
   keys: List<Int> = [],         // A dict is sure to still have these keys that it was written with.
 }
@@ -43,6 +59,7 @@ pub fn Collection.is_fixed_format(self) -> Bool {
 pub data Small {
   origins: List<Input> = [],
   is_int: Bool,
+  digits: Digits,
   is_leftover: Bool = false,
   item_of: Input? = none,  // Unlike `origins`, this says where it's sure to have come from.
 }
@@ -62,7 +79,12 @@ pub data Slot { name: Text, is_length: Bool, value: Linear }
 
 pub fn whole(number: Linear) -> Value { :number(number, []) }
 
-pub fn opaque(is_int: Bool = false) -> Value { :scalar(Small { is_int }) }
+pub fn opaque(is_int: Bool = false, digits: Digits = :many) -> Value {
+  :scalar(Small { is_int, digits })
+}
+
+// Returns a value such as None, a float or a bool, which is always written in a few characters.
+pub fn brief(is_int: Bool = false) -> Value { opaque(is_int, :few) }
 
 pub fn string(size: Linear) -> Value { :collection(Collection { kind: :text, size }) }
 
@@ -76,6 +98,22 @@ pub fn Value.origins(self) -> List<Input> {
     :scalar(small) => small.origins
     :collection(collection) => collection.origins
     :nothing | :near(_) | :tuple(_) | :mixed => []
+  }
+}
+
+// Says it of the value itself, and not of what it holds.
+pub fn Value.digits(self) -> Digits {
+  match self {
+    :number(number, _) => match number.as_number() {
+      some(0) => :items
+      some(_) => :few
+      none => :many
+    }
+    :near(_) => :few
+    :scalar(small) => small.digits
+    :collection(collection) => collection.digits
+    :nothing | :tuple(_) => :items
+    :mixed => :many
   }
 }
 
@@ -97,10 +135,10 @@ pub fn union<T: Equal + Copy>(a: [T], b: [T]) -> List<T> {
 // Returns a shape that describes both. Its slots mean nothing until they're filled.
 pub fn unify(a: Value, b: Value, depth: Int = 0) -> Value {
   if depth > max_nesting { return :mixed }
-  origins = union(a.origins(), b.origins())
+  (origins, digits) = (union(a.origins(), b.origins()), a.digits().or_else(b.digits()))
   match (a, b) {
     (:nothing, :nothing) => :nothing
-    (:nothing, :near(_)) | (:near(_), :nothing) => opaque()
+    (:nothing, :near(_)) | (:near(_), :nothing) => brief()
     (:nothing, :tuple(parts)) | (:tuple(parts), :nothing) =>
       :tuple(parts.map(part => unify(:nothing, part, depth + 1)))
     (:nothing, only) | (only, :nothing) => unify(only, only, depth)
@@ -108,6 +146,7 @@ pub fn unify(a: Value, b: Value, depth: Int = 0) -> Value {
     (:scalar(left), :scalar(right)) => :scalar(Small {
       origins,
       is_int: left.is_int and right.is_int,
+      digits,
       is_leftover: left.is_leftover and right.is_leftover,
       item_of: if left.item_of == right.item_of { copy left.item_of } else { none },
     })
@@ -124,6 +163,7 @@ pub fn unify(a: Value, b: Value, depth: Int = 0) -> Value {
       homes: union(left.homes, right.homes),
       origins,
       may_be_scalar: left.may_be_scalar or right.may_be_scalar,
+      digits,
       is_literal: left.is_literal and right.is_literal,
       keys: left.keys.filter(key => right.keys.has(key)),
     })
@@ -132,13 +172,14 @@ pub fn unify(a: Value, b: Value, depth: Int = 0) -> Value {
       if edit either is :collection(collection) {
         collection.origins = origins
         collection.may_be_scalar = true
+        collection.digits = digits
       }
 
       either
     }
     (other, :collection(_)) if other.is_scalar() => unify(b, a, depth)
     _ if a.is_scalar() and b.is_scalar() =>
-      :scalar(Small { origins, is_int: a.is_int() and b.is_int() })
+      :scalar(Small { origins, is_int: a.is_int() and b.is_int(), digits })
     else => :mixed
   }
 }
@@ -208,7 +249,8 @@ pub fn Value.outline(self) -> Value { @filled(_ => linear.number(0)) }
 // Returns it as the item of a collection, where a number's value and a dict's keys are forgotten.
 pub fn Value.as_item(self) -> Value {
   match self {
-    :number(_, _) | :near(_) => :scalar(Small { origins: @origins(), is_int: @is_int() })
+    :number(_, _) | :near(_) =>
+      :scalar(Small { origins: @origins(), is_int: @is_int(), digits: @digits() })
     :tuple(parts) => :tuple(parts.map(part => part.as_item()))
     :collection(collection) => :collection(Collection { ..copy collection, keys: [] })
     :nothing | :scalar(_) | :mixed => self
