@@ -1,5 +1,5 @@
 import sim
-import ./helpers { bound, explained }
+import ./helpers { all_reports, bound, explained }
 import ./syntax { Parser }
 
 fn assumes(source: Str, expected: Str, premises: Str) -> Bool {
@@ -111,4 +111,55 @@ test "the limit that replaces an order is on the input that needs it" {
       while i != step: i += 1
     """
   expect assumes(source, "O(step + total)", "step ≥ i and step ≥ 1 and i ≥ 0")
+}
+
+test "two inputs may both have to be fractions" {
+  source = """
+    def singles(xs, train, test):
+        if not (0 < train < 1 and 0 < test < 1):
+            raise ValueError("shares are between 0 and 1")
+        return [x for x in xs if xs.count(x) == 1]
+    """
+  expect all_reports(source) == """
+    singles: O(n^2)
+      `xs` is a list of n small items. `train`, `test` are numbers, or other small values.
+
+      line  cost
+         2  O(1)    if not (0 < train < 1 and 0 < test < 1):
+         3  O(1)      raise ValueError("shares are between 0 and 1")
+         4  O(n^2)  return [x for x in xs if xs.count(x) == 1]
+                      # `[x for x in xs if xs.count(x) == 1]` is a loop.
+                      # Each trip takes one item from `xs`, so there are O(n) trips.
+                      # `xs.count(x)` may search the whole list: O(n).
+                      # The body's cost is multiplied: O(n) trips × O(n) = O(n^2).
+
+    """
+}
+
+test "work that only a fraction reaches may have no bound" {
+  source = """
+    def sample(xs, share=0.5):
+        assert 0 < share < 1
+        out = []
+        for i in range(int(share * len(xs))):
+            if xs[i] not in out:
+                out.append(xs[i])
+        return out
+
+    def grow(x, rate):
+        assert 0 < rate < 1
+        while x > 1:
+            x = x / rate
+    """
+  expect all_reports(source) == """
+    sample: unknown
+      line 4: for i in range(int(share * len(xs))):
+      There's no answer because no bound was found on the sizes in `range(int(share * len(xs)))`.
+
+    grow: unknown
+      line 11: while x > 1:
+      There's no answer because nothing was found that moves toward the end of this loop on every trip,
+      so it may never end.
+
+    """
 }
