@@ -25,7 +25,7 @@
 11. I'm only credited with a memo's savings if it really keeps each answer where later calls will find it.
 12. If my bound rests on a memo's starting entries, I'm told which keys they are.
 13. Code that has a bound without its memo's starting entries keeps that answer.
-14. My bound never leaves out work as unreachable when a step above 1 reaches it.
+14. My bound never leaves out work as unreachable when a fraction, or a step above 1, reaches it.
 
 ## Other rules
 - Arithmetic, and looking up a short key in a set or a dict, count as one step, as in a first course.
@@ -88,6 +88,11 @@
 - An operation that's always quick is never shown as slow. One that depends on its values is taken at its
   worst: comparing two collections costs the size of one, whatever their kinds, and `&` or `-` on sets both.
 - A side of a branch that can never run costs nothing, and is pointed out.
+- Where only a fraction can reach work that may take more than O(1), the answer is as with those inputs annotated
+  `float`, even if they're annotated `int`. If either of two inputs would do, it's the first. So it is where a cheap
+  line that only a fraction reaches, such as `step = p`, makes other work costlier.
+- Any other line that only a fraction reaches, such as a last `else: print("bad")`, never makes a function unknown
+  for want of a bound, and may be said to be unreachable.
 - `append` is one step on average. `+=` on a string copies it, though CPython sometimes avoids that.
 - Reading, inserting or deleting at a fixed distance from either end of a deque is one step.
 - A number in an f-string takes a fixed number of characters. `str(n)` has O(log n).

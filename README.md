@@ -62,6 +62,10 @@ branch and subtracts 1 on the other is O(n).
 Two inputs are only assumed to be in order if no bound is found without that, as `i == len(xs)` needs
 n ≥ i. Other inputs, such as what's being searched for, are left out of it.
 
+Numbers are taken to be whole, unless that would leave out work. After `assert 0 < share < 1`, the answer is the one
+for `share: float`, which is unknown if `share` sets the length of a loop. A cheap line that only a fraction reaches,
+such as a last `else: print("bad")`, changes nothing.
+
 A bound only holds under the assumptions that are printed with it. The code doesn't show whether a small
 value is a number or a string, so one that's added or multiplied is taken to be a number.
 `print(ch * i)` in a loop is O(n), though it's quadratic if `ch` is `"*"`. Write `ch: str` to have that
@@ -180,6 +184,7 @@ brute force. These scripts in test/ check what the built program prints:
 | ranges.py | Which values `in` has to search a range for, against the types that Python gives them |
 | lengths.py | What's concluded from the length of a range or a slice with a step, against the lengths that Python gives them |
 | digits.py | Numbers from many sources that reach `str` by many routes, against the lengths that Python gives them |
+| shares.py | Work behind tests that no whole number passes, against the inputs that Python needs to be fractions |
 | formats.py | Formats that are written whole or built from pieces, against the widths that Python gives them |
 | seeds.py | Random memos that start with keys and may lose them. Each with a bound has to end on small inputs, name its keys, and agree with a twin that tests for them by `==` |
 | recurrences.py | Printed recurrences against their printed solutions, and the limits stated beside them |

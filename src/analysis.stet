@@ -8,14 +8,14 @@ part methods
 part sources
 part builtins
 part loops
-part progress, calls, recursion, measures, pivots, caches, savings, items, seeds
+part progress, calls, recursion, measures, pivots, caches, savings, items, seeds, surveys, fractions
 
 import ./cost { Cost }
 import ./counts
 import ./cycle { Carried, Cycle, Move }
 import ./facts { Facts }
 import ./growth { Growth, Pace, Symbol, unit }
-import ./inputs { Evidence, Setup }
+import ./inputs { Evidence, Place, Setup }
 import ./linear { Linear }
 import ./memos { Memo }
 import ./recurrence { Positive, Recurrence, Shrink, Solution, Subproblem }
@@ -36,7 +36,13 @@ pub type Content =
   | dead_code(Text)
   | unsaved(Text)
 
-pub data Explanation { bound: Growth, bound_text: Text, assumptions: List<Text>, steps: List<Step> }
+pub data Explanation {
+  bound: Growth,
+  bound_text: Text,
+  assumptions: List<Text>,
+  steps: List<Step>,
+  has_dead_end: Bool,  // Some test was found to always go the same way.
+}
 
 pub fn Explanation.dead_code_count(self) -> Int {
   @steps.count(step => step.content is :dead_code(_))
@@ -81,6 +87,29 @@ type Analysis {
   assumed: List<Input> = [],     // Those whose items a counted memo needs to be at least 1.
   // What each cached function read on its first call.
   surroundings: Map<Size, List<Value>> = Map(),
+  place: Place = [],
+  has_dead_end: Bool = false,
+  survey: Survey? = none,
+}
+
+fn Analysis.new(module: Module, setup: Setup, start: inputs.Start) -> Analysis {
+  Analysis {
+    module,
+    setup,
+    input_count: start.symbols.next,
+    symbols: start.symbols,
+    state: State { facts: start.state.facts },
+    longest_word: start.longest_word,
+  }
+}
+
+// Follows the call of the function that's being explained.
+fn Analysis.run_first(edit self, function: Size, start: inputs.Start) -> Path {
+  for (variable, value) in memos.lasting_dicts(@module, function) {
+    @add_lasting_dict(variable, value)
+  }
+
+  @run_function(function, start.state.variables)
 }
 
 pub fn explain(module: Module, function: Size, edit setup: Setup) -> Explanation {
@@ -95,23 +124,10 @@ pub fn explain(module: Module, function: Size, edit setup: Setup) -> Explanation
 fn attempt(module: Module, function: Size, setup: Setup) -> Explanation {
   definition = module.functions[function]
   start = setup.start(definition, module.source(function))
-  var analysis = Analysis {
-    module,
-    setup,
-    input_count: start.symbols.next,
-    symbols: start.symbols,
-    state: State { facts: start.state.facts },
-    longest_word: start.longest_word,
-  }
+  var analysis = Analysis(module, setup, start)
 
   // A statement answers for its own limits, but the recurrence belongs to the whole function.
-  end = {
-    for (variable, value) in memos.lasting_dicts(module, function) {
-      analysis.add_lasting_dict(variable, value)
-    }
-
-    analysis.run_function(function, start.state.variables)
-  } catch failure {
+  end = analysis.run_first(function, start) catch failure {
     match failure {
       linear.TooLarge(_) => fail too_large(definition.line)
       growth.TooSteep(_) => fail too_steep(definition.line)
@@ -139,6 +155,7 @@ fn attempt(module: Module, function: Size, setup: Setup) -> Explanation {
     bound_text: analysis.symbols.text(bound),
     assumptions: stated.start(definition, module.source(function)).assumptions,
     steps: analysis.steps,
+    has_dead_end: analysis.has_dead_end,
   }
 }
 
@@ -165,7 +182,7 @@ fn Analysis.remark_unsaved(edit self, text: Str) {
 }
 
 // A point in the explanation to go back to, when code has to be followed again.
-data Mark { steps: Size, gaps: Size, sites: Size, changes: Size, assumed: Size }
+data Mark { steps: Size, gaps: Size, sites: Size, changes: Size, assumed: Size, has_dead_end: Bool }
 
 fn Analysis.mark(self) -> Mark {
   Mark {
@@ -174,6 +191,7 @@ fn Analysis.mark(self) -> Mark {
     sites: @sites.size,
     changes: @changes.size,
     assumed: @assumed.size,
+    has_dead_end: @has_dead_end,
   }
 }
 
@@ -183,6 +201,7 @@ fn Analysis.rewind(edit self, mark: Mark) {
   @sites.truncate(mark.sites)
   @changes.truncate(mark.changes)
   @assumed.truncate(mark.assumed)
+  @has_dead_end = mark.has_dead_end
 }
 
 // It's harmless if it couldn't have cost anything.

@@ -3,7 +3,7 @@ import cores
 import runtime
 import tasks
 import ./analysis { Explanation, Unknown }
-import ./inputs { Premise, Seed, Setup }
+import ./inputs { Place, Premise, Seed, Setup }
 import ./memos
 import ./orders
 import ./syntax { Module }
@@ -118,7 +118,66 @@ fn Search.rescue(edit self, unknown: Unknown) -> Answer {
   :unknown(unknown)
 }
 
-// No whole number passes `0 < p < 1`, so code that tests for that must expect a float.
+fn Search.survey(edit self, fractions: [Input]) -> analysis.Survey {
+  analysis.survey(@module, @function, edit @setup, fractions)
+}
+
+// Returns the inputs that the analysis takes to be whole numbers.
+fn Search.whole_inputs(self) -> List<Input> {
+  items = @setup.followed.map(list => list.inner(:item)).filter(item => not @setup.floats.has(item))
+  @numbers().map(name => Input { parameter: name }) + items
+}
+
+// Returns as few inputs as it can that have to be fractions to reach all of these places.
+fn Search.fractions_for(edit self, places: [Place]) -> List<Input> {
+  var needed = @whole_inputs()
+  for input in needed.reversed() {
+    fewer = needed.filter(other => other != input)
+    reached = @survey(fewer).reached
+    if places.all(place => reached.has(place)) { needed = fewer }
+  }
+
+  needed
+}
+
+// Whether the code in these places raises the cost of other code, as `step = p` may.
+fn Search.is_raised_by(self, places: [Place], floats: [Input]) -> Bool {
+  var trial = copy self
+  trial.setup.declare_floats(floats)
+  answer = trial.attempt([])
+  trial.setup.left_out = Set.of(places)
+  :bounded(without) = trial.attempt([]) else return false
+  not (answer is :bounded(explanation) and explanation.bound.is_at_most(without.bound))
+}
+
+// Returns the inputs that have to be fractions to reach work which the answer leaves out.
+fn Search.missed_floats(self, answer: Answer) -> List<Input> {
+  may_miss = match answer {
+    :bounded(explanation) => explanation.has_dead_end
+    :unknown(unknown) => unknown.is_about_sizes
+  }
+
+  if not may_miss or @whole_inputs().is_empty() { return [] }
+
+  // What the surveys learn of the inputs mustn't change an answer that stands.
+  var search = copy self
+  everywhere = search.survey(search.whole_inputs())
+  whole = search.survey([])
+  if not whole.is_complete { return [] }
+  var missed = everywhere.reached.keys().filter(place => not whole.reached.has(place))
+  costly = missed.filter(place => everywhere.costly.has(place))
+  if not costly.is_empty() { return search.fractions_for(costly) }
+  while missed.first() is some(first) {
+    floats = search.fractions_for([first])
+    if search.is_raised_by(missed, floats) { return floats }
+    reached = search.survey(floats).reached
+    missed = missed[1..].filter(place => not reached.has(place))
+  }
+
+  []
+}
+
+// Shows even cheap code that only a fraction reaches, if that leaves the function a bound.
 fn Search.allow_floats(edit self, take answer: Answer) -> Answer {
   for name in @numbers() {
     :bounded(known) = answer else break
@@ -154,10 +213,18 @@ fn Search.sharpen(edit self, known: Explanation) -> Explanation {
   }
 }
 
-fn search_with(module: Module, function: Size, seeds: [Seed]) -> Answer {
-  var search = Search { module, function, setup: Setup(module.functions[function]) }
-  search.setup.seeds = seeds
-  match search.allow_floats(search.attempt([])) {
+// Any input that turns out to need a fraction is added to what's `declared`.
+fn search_with(module: Module, function: Size, edit declared: Setup, seeds: [Seed]) -> Answer {
+  var search = Search { module, function, setup: copy declared }
+  search.setup.seeds = copy seeds
+  first = search.attempt([])
+  floats = search.missed_floats(first)
+  if not floats.is_empty() {
+    declared.declare_floats(floats)
+    return search_with(module, function, edit declared, seeds)
+  }
+
+  match search.allow_floats(first) {
     :bounded(explanation) => :bounded(search.sharpen(explanation))
     :unknown(unknown) => search.rescue(unknown)
   }
@@ -165,7 +232,8 @@ fn search_with(module: Module, function: Size, seeds: [Seed]) -> Answer {
 
 // A memo's starting entries only count where there's no bound without them.
 fn search_for(module: Module, function: Size) -> Answer {
-  plain = search_with(module, function, [])
+  var declared = Setup(module.functions[function])
+  plain = search_with(module, function, edit declared, [])
   if plain is :bounded(_) or module.starting_keys.is_empty() { return plain }
   var seeds: List<Seed> = memos.lookups(module, function).map(id => :lookup(id))
   if seeds.is_empty() { return plain }
@@ -173,12 +241,12 @@ fn search_for(module: Module, function: Size) -> Answer {
     if not parameter.default_keys.is_empty() { seeds.push(:input(parameter.variable.name)) }
   }
 
-  var best = search_with(module, function, seeds)
+  var best = search_with(module, function, edit declared, seeds)
   if best is :unknown(_) { return best }
   for seed in seeds.reversed() {
     fewer = seeds.filter(other => other != seed)
     if not fewer.any(other => other is :lookup(_)) { continue }
-    answer = search_with(module, function, fewer)
+    answer = search_with(module, function, edit declared, fewer)
     if answer is :unknown(_) { continue }
     best = answer
     seeds = fewer

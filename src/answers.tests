@@ -163,3 +163,72 @@ test "work that only a fraction reaches may have no bound" {
 
     """
 }
+
+// Returns the report on `f`, whose parameters after `xs` are `numbers`.
+fn taking(numbers: Str, body: Str) -> Text { explained("def f(xs, {numbers}):\n  {body}") }
+
+test "work is counted wherever only a fraction gets to it" {
+  body = each(
+    "if 0 < p < q < 1 and xs.count(p) > 1: return True",
+    "for x in xs:\n    if not 0 < p < q < 1: return",
+    "while 0 < p < q < 1: p *= 2",
+    "if 0 < p < q < 1: raise ValueError(sorted(xs))",
+    "if 0 < p < q < 1: f(xs, p, q)",
+    "if 0 < p < q < 1: xs.shuffle()",
+    "assert 0 < p < q < 1\n  for i in range(p): pass",
+    "out = []\n  for x in xs: out.append(x)\n  if 0 < p < q < 1: out.sort()",
+    "while n != 0: n -= 1\n  assert 0 < p < q < 1\n  xs.sort()",
+    "assert 0 < p < 1\n  xs.sort()\n  assert q > 0 and p + q == 1\n  for i in range(q): pass",
+  )
+  expect taking("n, p, q", body) == taking("n, p: float, q: float", body)
+}
+
+test "so it is if a cheap line that only a fraction reaches makes it costlier" {
+  (numbers, body) = each(
+    ("p: float, q", "step = 1\n  if 0 < p < 1: step = p\n  while n > 0: n -= step"),
+    ("p: float, q", "while n > 0: n -= p if 0 < p < 1 else 1"),
+    ("p: float, q", "while n > 0:\n    if 0 < p < 1: continue\n    n -= 1"),
+    ("p: float, q: float", "k = n\n  if 0 < p < q < 1: k = n * n\n  for i in range(k): pass"),
+  )
+  expect taking("n, p, q", body) == taking("n, {numbers}", body)
+}
+
+test "a helper's check counts for the call that's given the fraction" {
+  expect bound("""
+    def f(xs, ys, p, q): g(xs, 0.2, 0.5); g(ys, p, q)
+    def g(items, p, q):
+      if 0 < p < q < 1: items.sort()
+    """)
+    == "O(n log n + m log m)"
+}
+
+test "an item that a memo subtracts may be the fraction" {
+  source = """
+    def ways(coins, t, memo=\{}):
+      if t <= 0: return 1
+      if t not in memo:
+        memo[t] = 0
+        for c in coins:
+          if 1 < c < 2: print(coins)
+          memo[t] += ways(coins, t - c, memo)
+      return memo[t]
+    """
+  expect explained(source) == explained(source.replace("(coins, t, ", "(coins: list[float], t, "))
+}
+
+test "a last else that does little changes nothing" {
+  last = each("print('bad')", "print(f'bad \{n}')", "return -1", "r = None", "raise ValueError(n)")
+  work = each("f(n - 1)", "sum(range(n))")
+  expect bound("def f(n):\n  if n <= 0: r = 0\n  elif n >= 1: r = {work}\n  else: {last}") == "O(n)"
+}
+
+test "nor does work that no fraction reaches either" {
+  never_true = each("n < 0", "n * n < 0", "n // 2 > n", "max(n, 1) < 1", "not range(n)")
+  expect bound("""
+    def f(n):
+      if n <= 0: return
+      if {never_true}: f(n)
+      f(n - 1)
+    """)
+    == "O(n)"
+}

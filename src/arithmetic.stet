@@ -18,6 +18,7 @@ fn digits_after(operator: Operator, left: Value, right: Value) -> Digits {
 
 fn Analysis.arithmetic(edit self, operator: Operator, left: Value, right: Value) -> Value {
   if operator is :subtract { @note_drop(right) }
+  if @fraction_arithmetic(operator, left, right) is some(outcome) { return outcome }
 
   // Until they're used in some other way, two inputs that are added may yet turn out to be lists.
   is_ambiguous =
@@ -184,7 +185,12 @@ fn whole_part(value: Value) -> Linear? {
 }
 
 fn Analysis.compare_numbers(edit self, relation: Relation, left: Value, right: Value) -> Fork {
-  (some(a), some(b)) = (whole_part(left), whole_part(right)) else return @undecided()
+  if both_in_parts(left, right) is some((a, b)) {
+    return @compare_numbers(relation, values.whole(a), values.whole(b))
+  }
+
+  (some(a), some(b)) =
+    (whole_part(@as_near(left)), whole_part(@as_near(right))) else return @undecided()
   if left is :number(_, _) and right is :number(_, _) {
     return match relation {
       :less => @is_ordered(a, b, 1)

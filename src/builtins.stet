@@ -128,6 +128,10 @@ fn Analysis.extreme(edit self, is_max: Bool, a: Value, b: Value, expression: Exp
     return values.whole(if is_max { @larger(left, right) } else { @smaller(left, right) })
   }
 
+  if both_in_parts(a, b) is some((left, right)) {
+    return values.fraction(if is_max { @larger(left, right) } else { @smaller(left, right) })
+  }
+
   @charge(@comparison_cost(a, b, expression), expression, "compares item by item")
   @pick(@either_item(a, b))
 }
@@ -183,6 +187,10 @@ fn Analysis.simple_builtin(edit self, name: Str, given: [Value], expression: Exp
       best
     }
     ("abs", [:number(number, _)]) => values.whole(@larger(number, number.negated()))
+    ("abs", [:scalar(values.Small { parts: some(parts), .. })]) =>
+      values.fraction(@larger(parts, parts.negated()))
+    ("int" | "round" | "math.floor" | "math.ceil", [value]) if value.is_fraction() =>
+      @simple_builtin(name, [@as_near(value)], expression)
     ("str" | "!s", [value]) => @written(value, name == "str", expression)
     ("chr", [_]) => values.string(linear.number(1))
     ("divmod", [a, b]) if a.is_scalar() and b.is_scalar() => {

@@ -23,12 +23,15 @@ fn no_bound(expression: Expression) -> Unknown {
 }
 
 fn Analysis.bound(self, size: Linear, expression: Expression) -> Growth {
-  @symbols.upper(size, @state.facts)?.growth else fail no_bound(expression)
+  if @symbols.upper(size, @state.facts) is some(extent) { return extent.growth }
+  if not @is_surveying() { fail no_bound(expression) }
+  Growth.of(symbols.everything)
 }
 
 // Adds a hidden cost. `what` says what the expression does, as in "copies a slice".
 fn Analysis.charge(edit self, work: Growth, expression: Expression, what: Str) {
   if work.is_constant() { return }
+  if @is_surveying() { return @note_work() }
   @cost = @cost.then(cost.of(work))
   place = if expression.line == @line { "" } else { "On line {expression.line}, " }
   @remark("{place}`{expression.text}` {what}: {@symbols.text(work)}.")
@@ -276,7 +279,7 @@ fn Analysis.indexed(edit self, whole: Value, key: Value, expression: Expression)
 // Returns where one end of a slice falls, by Python's rules for ends that are negative or too
 // large.
 fn Analysis.slice_end(edit self, end: Value, size: Linear) -> Linear {
-  :number(at, _) = end else return @fresh_between(linear.number(0), size)
+  :number(at, _) = @as_whole(end) else return @fresh_between(linear.number(0), size)
   if @state.facts.entails(at) { return @smaller(at, size) }
   from_end = @larger(size.plus(at), linear.number(0))
   if @state.facts.entails(at.negated().offset(-1)) { return from_end }
@@ -361,8 +364,7 @@ fn Analysis.concatenate(edit self, left: Value, right: Value, expression: Expres
 fn Analysis.replicate(edit self, whole: Value, times: Value, expression: Expression) -> Value {
   collection = @as_collection(whole, expression)
   if collection.may_be_scalar { fail unclear(expression) }
-  :number(count, _) = times else fail no_bound(expression)
-  copies = @larger(count, linear.number(0))
+  copies = @larger(@count_in(times, expression), linear.number(0))
   size = @product(collection.size, copies)
   @charge(@bound(size, expression), expression, "fills a new {collection.kind.noun}")
   made(expression, collection.kind, size, collection.item)

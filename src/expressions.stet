@@ -101,15 +101,18 @@ fn Analysis.evaluate_on(
   into: Variable,
 ) -> Path {
   if not start.state.is_reachable() { @remark_dead("`{expression.text}`") }
-  value = {
+  @place.push(expression.id)
+  end = {
     @resume(start)
-    @evaluate(expression)
+    if not @visit() { fail Unreached {} }
+    @state.variables[into] = @evaluate(expression)
+    @path()
   } catch Unreached(_) {
-    return @dead_end()
+    @dead_end()
   }
 
-  @state.variables[into] = value
-  @path()
+  _ = @place.pop()
+  end
 }
 
 // Joins the two sides, and returns the value that they left for `expression`.
@@ -120,12 +123,17 @@ fn Analysis.rejoin(edit self, take fork: Fork, expression: Expression) -> Value 
 }
 
 fn Analysis.test_on(edit self, take start: Path, condition: Expression) -> Fork {
-  {
+  @place.push(condition.id)
+  fork = {
     @resume(start)
+    if not @visit() { fail Unreached {} }
     @test(condition)
   } catch Unreached(_) {
     Fork { yes: @dead_end(), no: @dead_end() }
   }
+
+  _ = @place.pop()
+  fork
 }
 
 fn Analysis.test(edit self, condition: Expression) -> Fork {
@@ -174,7 +182,8 @@ fn Analysis.test(edit self, condition: Expression) -> Fork {
   }
 }
 
-fn Analysis.fork(self, take yes: Facts, take no: Facts) -> Fork {
+fn Analysis.fork(edit self, take yes: Facts, take no: Facts) -> Fork {
+  if yes.is_impossible() or no.is_impossible() { @has_dead_end = true }
   Fork {
     yes: Path { state: State { variables: @state.variables, facts: yes }, cost: @cost },
     no: Path { state: State { variables: @state.variables, facts: no }, cost: @cost },
@@ -194,7 +203,8 @@ fn Analysis.is_zero(edit self, quantity: Linear) -> Fork {
 
 fn Analysis.truth(edit self, value: Value) -> Fork {
   match value {
-    :number(number, _) => @is_zero(number).opposite()
+    :number(number, _) | :scalar(values.Small { parts: some(number), .. }) =>
+      @is_zero(number).opposite()
     :collection(collection) if not collection.may_be_scalar => {
       var fork = @is_zero(collection.size).opposite()
       fork.no.state.is_moot = value.has_keys()

@@ -38,6 +38,10 @@ pub type Seed =
   | lookup(Int)  // The test for a key that has this id is a base case.
   | input(Text)  // This parameter is assumed to have the keys of its default.
 
+// A piece of code in one of the ways that it's called: the id of each statement and of each
+// conditional operand that's in progress there, outermost first.
+pub type Place = List<Int>
+
 pub data Setup {
   evidence: Map<Input, Evidence> = Map(),
   splits_words: Bool = false,
@@ -52,7 +56,8 @@ pub data Setup {
   refusals: Map<Input, Text> = Map(),  // Why each of these can't turn out to be one.
   // What the defaults hold, where no annotation says. That only counts for a memo.
   held: Map<Input, Kind?> = Map(),
-  unlike: List<Input> = [],  // These aren't all small, nor all of one kind.
+  unlike: List<Input> = [],      // These aren't all small, nor all of one kind.
+  left_out: Set<Place> = Set(),  // The function is followed as if it didn't have this code.
 }
 
 fn names_a_class(what: Str, input: Input) -> Text {
@@ -71,10 +76,8 @@ pub fn Setup.new(function: Function) -> Setup {
       match declared {
         :collection(kind) => setup.evidence[input] = :shows(kind)
         :number => setup.refusals[input] = "`{input.parameter}` is annotated as a number"
-        :float(may_be_int) => {
-          setup.floats.push(input)
-          if not may_be_int { setup.only_floats.push(input) }
-        }
+        :float(true) => setup.floats.push(input)
+        :float(false) => setup.declare_floats([input])
         :other_class => setup.refusals[input] = names_a_class("annotation", input)
       }
     }
@@ -96,6 +99,11 @@ pub fn Setup.new(function: Function) -> Setup {
   }
 
   setup
+}
+
+pub fn Setup.declare_floats(edit self, inputs: [Input]) {
+  @floats.extend(inputs)
+  @only_floats.extend(inputs)
 }
 
 fn Setup.kind(self, input: Input) -> Kind? {
@@ -248,7 +256,8 @@ fn Start.build(edit self, setup: Setup, source: Str, input: Input) -> (Value, Te
 
 fn Start.quantity(self, parameter: Str) -> Linear? {
   for variable, value in @state.variables {
-    if variable.name == parameter { return value.slots(value).first()?.value }
+    if variable.name != parameter { continue }
+    if value is :number(size, _) | :collection(Collection { size, .. }) { return size }
   }
 
   none

@@ -17,13 +17,18 @@ fn Analysis.take_item(edit self, small: values.Small) -> Value {
     and saving.items.lists.has(list)
   if not is_followed or not small.is_int { return :scalar(small) }
   symbol = @symbols.add()
+  if @survey is some(survey) and small.origins.any(input => survey.fractions.has(input)) {
+    return values.fraction(linear.symbol(symbol), small.origins)
+  }
+
   if edit @edited_frame().saving is some(saving) { saving.items.symbols.add(symbol) }
   :number(linear.symbol(symbol), small.origins)
 }
 
 // Returns what an earlier read of the same item gave, or else `item`.
 fn Analysis.recall_item(edit self, whole: Expression, index: Value, take item: Value) -> Value {
-  (:variable(list), :number(at, _), :number(_, _)) = (whole.form, index, item) else return item
+  (:variable(list), :number(at, _)) = (whole.form, index) else return item
+  if item is not :number(_, _) and not item.is_fraction() { return item }
   if not (@frame().outer.has(list) or @is_unchanged_parameter(list)) { return item }
   if not (@state.get(list) is :collection(_)) { return item }
   edit saving = @edited_frame().saving else return item

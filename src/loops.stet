@@ -208,6 +208,7 @@ fn Analysis.run_trips(edit self, code: syntax.Loop, source: Source?, counter: Va
   loop {
     var trip = @settled_trip(code, source, edit cycle, mark)
     trip.add_facts(cycle.learn(trip.arrivals(), @gaps[mark.gaps..]))
+    if @is_surveying() { return @survey_loop(trip, source?.count, cycle) }
     moves = cycle.moves(trip.arrivals())
     var pending = copy cycle.carried
     trips = match (code.header, source) {

@@ -58,7 +58,9 @@ fn Analysis.call_itself(edit self, parameters: Map<Variable, Value>, call: Expre
   var arrival = copy @state
   @drop_locals(edit arrival)
   for variable, value in parameters { arrival.variables[variable] = value }
-  if @frame().saving is some(saving) {
+  if @is_surveying() {
+    @note_work()
+  } else if @frame().saving is some(saving) {
     @look_up(saving, call)
   } else {
     @cost = @cost.then(Cost { routes: [cost.Route { calls: [cost.Call { site: @sites.size }] }] })
@@ -150,6 +152,8 @@ fn Analysis.run_frame(edit self) -> Path {
     var frame = copy @frame()
     total: Growth? = if not @settle_frame(edit frame, end, mark) {
       none
+    } else if @is_surveying() {
+      Growth {}
     } else if frame.saving is some(saving) {
       @conclude_saving(edit frame, saving, end.cost, mark)
     } else {

@@ -129,6 +129,11 @@ fn Analysis.run_unsaved(edit self, unsaved: Unsaved) -> Path {
 }
 
 fn Analysis.run_memo(edit self, memo: Memo) -> Path {
+  if @is_surveying() {
+    @edited_frame().saving = Saving { memo, items: Items { lists: @setup.followed } }
+    return @run_frame()
+  }
+
   if memo.flaw is some(reason) {
     return @run_unsaved(Unsaved { reason, is_about_sizes: false })
   }

@@ -17,13 +17,16 @@ data Source {
   may_skip: Bool = false,
 }
 
-fn Analysis.range_argument(edit self, value: Value, expression: Expression) -> Linear {
-  :number(number, _) = value else fail no_bound(expression)
-  number
+// Returns a number that says how many items or copies there are.
+fn Analysis.count_in(edit self, value: Value, expression: Expression) -> Linear {
+  if value is :number(number, _) { return number }
+  if not @is_surveying() { fail no_bound(expression) }
+  @note_work()
+  if @as_whole(value) is :number(number, _) { number } else { @fresh() }
 }
 
 fn Analysis.open_range(edit self, arguments: [Expression], expression: Expression) -> Source {
-  numbers = @evaluate_all(arguments).map(value => @range_argument(value, expression))
+  numbers = @evaluate_all(arguments).map(value => @count_in(value, expression))
   (start, stop, step) = match numbers {
     [end] => (linear.number(0), end, linear.number(1))
     [first, end] => (first, end, linear.number(1))
@@ -49,8 +52,12 @@ fn Analysis.open_range(edit self, arguments: [Expression], expression: Expressio
     return Source { count: stop.minus(start), supply: :between(start, stop.offset(-1)), may_skip }
   }
 
-  if not @state.facts.entails(step.negated()) { fail no_bound(expression) }
-  Source { count: start.minus(stop), supply: :between(stop.offset(1), start), may_skip }
+  if @state.facts.entails(step.negated()) {
+    return Source { count: start.minus(stop), supply: :between(stop.offset(1), start), may_skip }
+  }
+
+  if not @is_surveying() { fail no_bound(expression) }
+  Source { count: @fresh(), supply: :between(@fresh(), @fresh()) }
 }
 
 fn Analysis.open_zip(edit self, arguments: [Expression], expression: Expression) -> Source {
@@ -92,7 +99,7 @@ fn Analysis.open(edit self, expression: Expression) -> Source {
       ("enumerate", [inner] | [inner, _]) => {
         source = @open(inner)
         start = match arguments.positional.get(1) {
-          some(first) => @range_argument(@evaluate(first), expression)
+          some(first) => @count_in(@evaluate(first), expression)
           none => linear.number(0)
         }
 

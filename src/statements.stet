@@ -69,6 +69,7 @@ fn Analysis.run_statement(edit self, statement: Statement, take start: State) ->
 
   @state = start
   @cost = Cost {}
+  @place.push(statement.id)
   flow = @perform(statement) catch failure {
     match failure {
       Unreached(_) => {
@@ -82,6 +83,7 @@ fn Analysis.run_statement(edit self, statement: Statement, take start: State) ->
     }
   }
 
+  _ = @place.pop()
   @line = outer_line
   @depth = depth
   if not @is_quiet {
@@ -92,6 +94,7 @@ fn Analysis.run_statement(edit self, statement: Statement, take start: State) ->
 }
 
 fn Analysis.perform(edit self, statement: Statement) -> Flow {
+  if not @visit() { return @leave_by(:next) }
   match statement.action {
     :evaluate(expression) => _ = @evaluate(expression)
     :assign(targets, expression) => {

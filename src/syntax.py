@@ -710,7 +710,8 @@ class Translator:
             end = first.col_offset
         else:
             end = node.end_col_offset if node.end_lineno == node.lineno else None
-        return Statement(node.lineno, self.lines[node.lineno - 1][node.col_offset:end].decode().strip(), action)
+        code = self.lines[node.lineno - 1][node.col_offset:end].decode().strip()
+        return Statement(next(self.ids), node.lineno, code, action)
 
     def nested(self, translate, node, scope, unsupported):
         self.depth += 1

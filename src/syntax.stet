@@ -62,7 +62,7 @@ pub table Kind | noun: Str {
 pub data Variable { scope: Int, name: Text }
 
 // `code` is its first line, without any other statement that shares the line.
-pub data Statement { line: Int, code: Text, action: Action }
+pub data Statement { id: Int, line: Int, code: Text, action: Action }
 
 pub type Action =
   | evaluate(Expression)
@@ -80,7 +80,8 @@ pub data Loop { header: Header, body: List<Statement>, otherwise: List<Statement
 
 pub type Header = for_each(target: Expression, source: Expression) | while_true(Expression)
 
-// `id` is different for each expression in a file, and `text` is how the student wrote it.
+// `id` is different for each expression and statement in a file, and `text` is how the student
+// wrote it.
 pub data Expression { id: Int, line: Int, text: Text, form: Form }
 
 pub type Form =

@@ -40,7 +40,7 @@ test "an odd annotation doesn't break the parser" {
 
 test "a yield that never runs still makes a generator" {
   expect Parser.parse("def f():\n  return 1\n  yield").functions[0].body
-    == [Statement { line: 3, code: "yield", action: :unsupported("`yield` isn't supported") }]
+    is [Statement { line: 3, code: "yield", action: :unsupported("`yield` isn't supported"), .. }]
 }
 
 test "what isn't Python is refused" {

@@ -4,6 +4,8 @@ import ./syntax { Kind, Part }
 
 const max_nesting = 8  // Stops `x = [x]` in a loop from growing forever.
 
+pub const parts_in_one = 720_720  // Every number up to 16 divides it.
+
 // A parameter of the function that's being explained, or something inside one.
 pub data Input { parameter: Text, path: List<Part> = [] }
 
@@ -62,6 +64,7 @@ pub data Small {
   digits: Digits,
   is_leftover: Bool = false,
   item_of: Input? = none,  // Unlike `origins`, this says where it's sure to have come from.
+  parts: Linear? = none,  // If it's a fraction that's followed, this is its value × `parts_in_one`.
 }
 
 // The inputs in a value are those that it may have come from.
@@ -85,6 +88,20 @@ pub fn opaque(is_int: Bool = false, digits: Digits = :many) -> Value {
 
 // Returns a value such as None, a float or a bool, which is always written in a few characters.
 pub fn brief(is_int: Bool = false) -> Value { opaque(is_int, :few) }
+
+pub fn fraction(take parts: Linear, take origins: List<Input> = []) -> Value {
+  :scalar(Small { origins, is_int: false, digits: :few, parts })
+}
+
+pub fn Value.is_fraction(self) -> Bool { self is :scalar(Small { parts: some(_), .. }) }
+
+pub fn Value.in_parts(self) -> Linear? {
+  match self {
+    :number(number, _) => number.times(parts_in_one)
+    :scalar(small) => copy small.parts
+    else => none
+  }
+}
 
 pub fn string(size: Linear) -> Value { :collection(Collection { kind: :text, size }) }
 
@@ -138,6 +155,9 @@ pub fn unify(a: Value, b: Value, depth: Int = 0) -> Value {
   (origins, digits) = (union(a.origins(), b.origins()), a.digits().or_else(b.digits()))
   match (a, b) {
     (:nothing, :nothing) => :nothing
+    (:scalar(Small { parts: some(parts), .. }), _) if b.is_fraction() or b is :number(_, _) =>
+      fraction(copy parts, origins)
+    (:number(_, _), _) if b.is_fraction() => unify(b, a, depth)
     (:nothing, :near(_)) | (:near(_), :nothing) => brief()
     (:nothing, :tuple(parts)) | (:tuple(parts), :nothing) =>
       :tuple(parts.map(part => unify(:nothing, part, depth + 1)))
@@ -216,13 +236,16 @@ pub fn Value.slots(self, shape: Value, name: Str = "") -> List<Slot> {
       slots.insert(0, Slot { name: "len({name})", is_length: true, value: own.size })
       slots
     }
+    :scalar(Small { parts: some(_), .. }) => [
+      Slot { name, is_length: false, value: @in_parts() else linear.number(0) },
+    ]
     :nothing | :near(_) | :scalar(_) | :mixed => []
   }
 }
 
 fn Value.fill_from(edit self, values: [Linear], edit next: Int) {
   match edit self {
-    :number(number, _) => {
+    :number(number, _) | :scalar(Small { parts: some(number), .. }) => {
       number = values[next]
       next += 1
     }
@@ -253,7 +276,8 @@ pub fn Value.as_item(self) -> Value {
       :scalar(Small { origins: @origins(), is_int: @is_int(), digits: @digits() })
     :tuple(parts) => :tuple(parts.map(part => part.as_item()))
     :collection(collection) => :collection(Collection { ..copy collection, keys: [] })
-    :nothing | :scalar(_) | :mixed => self
+    :scalar(small) => :scalar(Small { ..copy small, parts: none })
+    :nothing | :mixed => self
   }
 }
 

@@ -1,0 +1,63 @@
+// A survey finds where a function's code can go, and doesn't add up its costs. So it isn't stopped
+// by a size or a loop that has no bound.
+part of analysis
+
+pub data Survey {
+  fractions: List<Input>,  // These inputs needn't be whole.
+  reached: Set<Place> = Set(),
+  costly: Set<Place> = Set(),  // What's done in these may take more than one step.
+  is_complete: Bool = true,    // Code that isn't supported ends it early.
+}
+
+pub fn survey(module: Module, function: Size, edit setup: Setup, fractions: [Input]) -> Survey {
+  loop {
+    var start = setup.start(module.functions[function], module.source(function))
+    for variable, value in copy start.state.variables {
+      if value is :number(number, [input]) and fractions.has(input) {
+        start.state.variables[variable] = values.fraction(number, [input])
+      }
+    }
+
+    var analysis = Analysis(module, setup, start), is_complete = true
+    analysis.survey = Survey { fractions }
+    _ = analysis.run_first(function, start) catch failure {
+      if failure is StartAgain(again) {
+        setup = again.setup
+        continue
+      }
+
+      analysis.note_work()
+      is_complete = false
+    }
+
+    return Survey { ..analysis.survey else panic("it was set"), is_complete }
+  }
+}
+
+fn Analysis.is_surveying(self) -> Bool { @survey is not none }
+
+// Notes that the current place is reached. Returns false if the code there is to be left out.
+fn Analysis.visit(edit self) -> Bool {
+  if edit @survey is some(survey) { survey.reached.add(@place) }
+  not @setup.left_out.has(@place)
+}
+
+fn Analysis.note_work(edit self) {
+  if edit @survey is some(survey) { survey.costly.add(@place) }
+}
+
+// Going round again is a place of its own, since a loop may reach all of its lines in one trip.
+fn Analysis.survey_loop(edit self, trip: Trip, count: Linear?, cycle: Cycle) -> Flow {
+  if trip.again is not none {
+    @place.push(next_trip)
+    _ = @visit()
+    is_fixed = count is some(trips) and cycle.entry.facts.ceiling(trips) is not none
+    if not is_fixed { @note_work() }
+    _ = @place.pop()
+  }
+
+  @symbols.retire(cycle.scope)
+  trip.exits
+}
+
+const next_trip = -1  // No piece of code has this id.
