@@ -63,6 +63,11 @@
   absolute value.
 - If a function only ends for some inputs, as when its base case is `n == 0`, it gets a bound with an
   assumption such as n ≥ 0. An assumption never rules out a statement other than a plain `return` or a `raise`.
+- If a function with a base case such as `n == 1` would still be unknown with `n <= 1`, I get that version's line
+  and reason. That goes for `!=`, `in (0, 1)`, `not n` and a memo's starting keys too. Of several base cases, as many
+  are widened as leave it unknown, the earliest first.
+- It's `>=` where the calls count up. If they go both ways or neither, they're taken to count down to a constant, and
+  up to any other limit.
 - An order such as n ≥ i is only assumed if there's no bound without it, even with limits such as
   step ≥ 1 in its place. It's never assumed just to lower the bound, nor stated by way of a third input.
   One that follows from a chain of needed orders isn't printed. If either of two would do, one is.

@@ -52,6 +52,9 @@ and work on a recursive result that isn't bounded by the inputs' sizes, such as 
 So is using a parameter as a collection when it's annotated as a number or with another class, such as
 `Counter`, or has a default such as `Counter()`.
 
+After a base case such as `n == 1`, the line that's responsible is the one that it would be with `n <= 1`, if that
+version is unknown too. So `collatz(3 * n + 1)` is blamed, and not `collatz(n // 2)`.
+
 A function is also unknown if following it takes more than 30 seconds or 1 GiB. Nothing is printed on
 standard error then, and the file's other functions still get their answers. Reading the file comes first,
 and has no limit of its own.
@@ -185,6 +188,7 @@ brute force. These scripts in test/ check what the built program prints:
 | lengths.py | What's concluded from the length of a range or a slice with a step, against the lengths that Python gives them |
 | digits.py | Numbers from many sources that reach `str` by many routes, against the lengths that Python gives them |
 | shares.py | Work behind tests that no whole number passes, against the inputs that Python needs to be fractions |
+| blames.py | The line and the reason after a base case with `==` or a starting key, against those after an inequality |
 | formats.py | Formats that are written whole or built from pieces, against the widths that Python gives them |
 | seeds.py | Random memos that start with keys and may lose them. Each with a bound has to end on small inputs, name its keys, and agree with a twin that tests for them by `==` |
 | recurrences.py | Printed recurrences against their printed solutions, and the limits stated beside them |

@@ -8,8 +8,20 @@ part methods
 part sources
 part builtins
 part loops
-part progress, calls, recursion, measures, pivots, caches, savings, items, seeds, surveys, fractions
+part progress
+part calls
+part recursion
+part measures
+part pivots
+part caches
+part savings
+part items
+part seeds
+part surveys
+part fractions
+part equations
 
+import ./bases
 import ./cost { Cost }
 import ./counts
 import ./cycle { Carried, Cycle, Move }

@@ -6,8 +6,9 @@ import ./analysis { Explanation, Unknown }
 import ./inputs { Place, Premise, Seed, Setup }
 import ./memos
 import ./orders
-import ./syntax { Module }
+import ./syntax { Module, Relation }
 import ./values { Input }
+import ./walks
 
 const memory_limit = 1 << 30
 
@@ -230,17 +231,24 @@ fn search_with(module: Module, function: Size, edit declared: Setup, seeds: [See
   }
 }
 
-// A memo's starting entries only count where there's no bound without them.
-fn search_for(module: Module, function: Size) -> Answer {
-  var declared = Setup(module.functions[function])
-  plain = search_with(module, function, edit declared, [])
-  if plain is :bounded(_) or module.starting_keys.is_empty() { return plain }
+// Returns all that could let a bound rest on a memo's starting entries.
+fn all_seeds(module: Module, function: Size) -> List<Seed> {
+  if module.starting_keys.is_empty() { return [] }
   var seeds: List<Seed> = memos.lookups(module, function).map(id => :lookup(id))
-  if seeds.is_empty() { return plain }
+  if seeds.is_empty() { return [] }
   for parameter in module.functions[function].parameters {
     if not parameter.default_keys.is_empty() { seeds.push(:input(parameter.variable.name)) }
   }
 
+  seeds
+}
+
+// A memo's starting entries only count where there's no bound without them.
+fn search_seeded(module: Module, function: Size, edit declared: Setup) -> Answer {
+  plain = search_with(module, function, edit declared, [])
+  if plain is :bounded(_) { return plain }
+  var seeds = all_seeds(module, function)
+  if seeds.is_empty() { return plain }
   var best = search_with(module, function, edit declared, seeds)
   if best is :unknown(_) { return best }
   for seed in seeds.reversed() {
@@ -253,6 +261,45 @@ fn search_for(module: Module, function: Size) -> Answer {
   }
 
   best
+}
+
+// Returns why there's still no bound with these base cases widened, if there isn't one.
+fn still_unknown(
+  module: Module,
+  function: Size,
+  declared: Setup,
+  widened: Map<Int, Relation>,
+) -> Unknown? {
+  var setup = Setup { ..copy declared, widened }
+  seeds = all_seeds(module, function)
+  if search_with(module, function, edit setup, seeds) is :unknown(unknown) { unknown } else { none }
+}
+
+// An unknown is blamed as it is with as many base cases widened as still leave it unknown.
+fn search_for(module: Module, function: Size) -> Answer {
+  var declared = Setup(module.functions[function])
+  answer = search_seeded(module, function, edit declared)
+  :unknown(first) = answer else return answer
+  is_recursive = walks.reachable(module, function).any(callee => memos.is_recursive(module, callee))
+  if not first.is_about_sizes or not is_recursive { return answer }
+
+  var setup = Setup { ..copy declared, seeds: all_seeds(module, function) }
+  base_cases = analysis.survey(module, function, edit setup, []).base_cases
+  if base_cases.is_empty() { return answer }
+  if still_unknown(module, function, declared, base_cases) is some(unknown) {
+    return :unknown(unknown)
+  }
+
+  var blamed = copy first, widened = Map<Int, Relation>()
+  for id, relation in base_cases {
+    var more = copy widened
+    more[id] = relation
+    if more.size == base_cases.size { break }
+    blamed = still_unknown(module, function, declared, more) else continue
+    widened = more
+  }
+
+  :unknown(blamed)
 }
 
 // Returns once the current unit of work has used too much time or memory, or this is canceled.

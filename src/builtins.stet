@@ -189,8 +189,6 @@ fn Analysis.simple_builtin(edit self, name: Str, given: [Value], expression: Exp
     ("abs", [:number(number, _)]) => values.whole(@larger(number, number.negated()))
     ("abs", [:scalar(values.Small { parts: some(parts), .. })]) =>
       values.fraction(@larger(parts, parts.negated()))
-    ("int" | "round" | "math.floor" | "math.ceil", [value]) if value.is_fraction() =>
-      @simple_builtin(name, [@as_near(value)], expression)
     ("str" | "!s", [value]) => @written(value, name == "str", expression)
     ("chr", [_]) => values.string(linear.number(1))
     ("divmod", [a, b]) if a.is_scalar() and b.is_scalar() => {
@@ -198,10 +196,12 @@ fn Analysis.simple_builtin(edit self, name: Str, given: [Value], expression: Exp
     }
     ("pow", [a, b]) if a.is_scalar() and b.is_scalar() => @arithmetic(:power, a, b)
     ("int" | "round" | "math.floor" | "math.ceil", [:number(number, _)]) => values.whole(number)
-    ("math.floor" | "int", [:near(number)]) if name != "int" or @state.facts.entails(number) =>
-      values.whole(number)
-    ("int" | "round" | "math.ceil", [:near(number)]) =>
-      values.whole(@fresh_between(number, number.offset(1)))
+    ("int" | "round" | "math.floor" | "math.ceil", [value])
+        if value is :near(_) or value.is_fraction() => {
+      floor = whole_part(@as_near(value)) else panic("it's near a number")
+      is_floor = name == "math.floor" or (name == "int" and @state.facts.entails(floor))
+      values.whole(if is_floor { floor } else { @fresh_between(floor, floor.offset(1)) })
+    }
     ("math.sqrt", [:number(number, _)]) => :near(@square_root(number))
     ("math.isqrt", [:number(number, _)]) => values.whole(@square_root(number))
     ("math.log" | "math.log2" | "math.log10", [:number(number, _)]) => {

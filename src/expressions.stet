@@ -168,6 +168,10 @@ fn Analysis.test(edit self, condition: Expression) -> Fork {
     }
     :comparison(relation, left, right) => {
       (first, second) = @evaluate_pair(left, right)
+      if (relation, first, second) is (:equal, :number(a, _), :number(b, _)) {
+        return @equation(a, b, condition)
+      }
+
       var fork = @compare(relation, first, second, condition)
       if relation is :same | :equal and right.form is :other_constant and first.has_keys() {
         fork.yes.state.is_moot = true
@@ -177,7 +181,8 @@ fn Analysis.test(edit self, condition: Expression) -> Fork {
     }
     else => {
       value = @evaluate(condition)
-      @truth(value)
+      :number(number, _) = value else return @truth(value)
+      @equation(number, linear.number(0), condition).opposite()
     }
   }
 }

@@ -3,7 +3,7 @@
 import ./linear { Linear }
 import ./state { State }
 import ./symbols { Symbols }
-import ./syntax { Function, Kind, Part }
+import ./syntax { Function, Kind, Part, Relation }
 import ./values { Collection, Home, Input, Value }
 
 const max_depth = 4  // Stops code that walks a tree of lists from deepening its input forever.
@@ -56,8 +56,9 @@ pub data Setup {
   refusals: Map<Input, Text> = Map(),  // Why each of these can't turn out to be one.
   // What the defaults hold, where no annotation says. That only counts for a memo.
   held: Map<Input, Kind?> = Map(),
-  unlike: List<Input> = [],      // These aren't all small, nor all of one kind.
-  left_out: Set<Place> = Set(),  // The function is followed as if it didn't have this code.
+  unlike: List<Input> = [],             // These aren't all small, nor all of one kind.
+  left_out: Set<Place> = Set(),         // The function is followed as if it didn't have this code.
+  widened: Map<Int, Relation> = Map(),  // And as if these inequalities stood for its equations.
 }
 
 fn names_a_class(what: Str, input: Input) -> Text {

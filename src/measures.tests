@@ -67,66 +67,15 @@ test "a letter is found for the size, though its caller's variables have the fir
   expect bound(source.replace("go(0", each("go(0", "go(1"))) == "O(n^3)"
 }
 
-// Each is a base case with an equation, the same with an inequality, and a step toward it.
-fn base_case() -> (Text, Text, Text) {
-  each(
-    ("n == 0", "n <= 0", "n - 1, k, xs"),
-    ("1 == n", "1 >= n", "n // 2, k, xs"),
-    ("n == 0 or n == 1", "n <= 0 or n <= 1", "n - 2, k, xs"),
-    ("n in (1, 2)", "n <= 2", "n - 1, k, xs"),
-    ("not n", "n <= 0", "n - 1, k, xs"),
-    ("n == 10", "n >= 10", "n + 1, k, xs"),
-    ("n == len(xs)", "n >= len(xs)", "n + 1, k, xs"),
-    ("len(xs) == n", "len(xs) >= n", "n, k, xs + [0]"),
-    ("len(xs) == 1", "len(xs) <= 1", "n, k, xs[1:]"),
-    ("k == n", "k <= n", "n + 1, k - 1, xs"),
-    ("k == 0 or k == n", "k <= 0 or k >= n", "n - 1, k, xs"),
-  )
-}
-
-// Each has no bound, whatever its base case is.
-fn faulty_work() -> Text {
-  each(
-    "(f(STEP),\n    f(n, k, xs))",
-    "(f(n, k, xs),\n    f(STEP))",
-    "[f(STEP, m) for i in range(m)]",
-  )
-}
-
-test "an equation in a base case gets the line and the reason that an inequality does" {
-  (equation, inequality, step) = base_case()
-  body = each(
-    "if BASE: return 1\n  return WORK",
-    "if not (BASE):\n    return WORK",
-    "return (BASE) or \\\n    WORK",
-    "return 1 if BASE else \\\n    WORK",
-  )
-  source = "def f(n, k, xs, m=0):\n  {body.replace("WORK", faulty_work().replace("STEP", step))}"
-  expected = explained(source.replace("BASE", inequality))
-  expect expected.starts_with("f: unknown")
-  expect explained(source.replace("BASE", equation)) == expected
-}
-
-test "so does a memo's starting key" {
-  (keys, inequality, step) = each(
-    ("1: 0", "n <= 1", "n // 2"),
-    ("0: 0, 1: 1", "n <= 1", "n - 2"),
-    ("9: 0, 10: 1", "n >= 9", "n + 1"),
-  )
-  source = """
-    def f(n, k):
-      BASE
+test "a memo's starting key gets the blame that an inequality does" {
+  expect explained("""
+    def f(n):
       if n in known: return known[n]
-      WORK
+      known[n] = f(n // 2) if n % 2 == 0 else f(3 * n + 1)
       return known[n]
-    known = \{KEYS}
-    """.replace(
-    "WORK",
-    each("f({step}, k)\n  known[n] = f(3 * n + 1, k)", "for i in range(k): f({step}, k)"),
-  )
-  expected = explained(source.replace("BASE", "if {inequality}: return 0").replace("KEYS", ""))
-  expect expected.starts_with("f: unknown")
-  expect explained(source.replace("BASE", "pass").replace("KEYS", keys)) == expected
+    known = \{1: 0}
+    """)
+    .contains("because `f(3 * n + 1)` wasn't found")
 }
 
 test "a helper whose base case is an equation isn't blamed for what comes after it" {
@@ -157,4 +106,16 @@ test "an equation that isn't a base case is left alone" {
       f(n)
     """)
     == "unknown at line 5"
+  expect bound("def f(n):\n  if n != 4: f(n)\n  else: print(n)\n  f(n - 1)") == "unknown at line 2"
+}
+
+test "calls that go both ways are taken to count down to a constant, and up to any other limit" {
+  (base, toward, away) = each(
+    ("a == 0", "a - 1, b", "a + 1, b"),
+    ("b == a", "a + 1, b", "a - 1, b"),
+    ("a == b", "a, (a + b) // 2", "(a + b) // 2, b"),
+  )
+  (first, second, line) = each((toward, away, 4), (away, toward, 3))
+  expect bound("def f(a, b):\n  if {base}: return\n  f({first})\n  f({second})")
+    == "unknown at line {line}"
 }

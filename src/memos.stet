@@ -125,19 +125,23 @@ fn used_as_memos(definition: Function) -> List<(Variable, Key)> {
   used
 }
 
-// Returns the id of each test for a memo's key, in this function or in one that it calls.
-pub fn lookups(module: Module, function: Size) -> List<Int> {
+// Returns the id of each test for a memo's key in this function.
+pub fn own_lookups(module: Module, function: Size) -> List<Int> {
+  if not is_recursive(module, function) { return [] }
+  definition = module.functions[function]
+  used = used_as_memos(definition)
   var ids = List<Int>()
-  for callee in walks.reachable(module, function).filter(callee => is_recursive(module, callee)) {
-    definition = module.functions[callee]
-    used = used_as_memos(definition)
-    for expression in walks.expressions(definition.body) {
-      (dict, key) = stores.lookup_in(expression) else continue
-      if keys_in(key, definition).any(found => used.has((dict, found))) { ids.push(expression.id) }
-    }
+  for expression in walks.expressions(definition.body) {
+    (dict, key) = stores.lookup_in(expression) else continue
+    if keys_in(key, definition).any(found => used.has((dict, found))) { ids.push(expression.id) }
   }
 
   ids
+}
+
+// Returns those of the functions that it calls, too.
+pub fn lookups(module: Module, function: Size) -> List<Int> {
+  walks.reachable(module, function).flat_map(callee => own_lookups(module, callee))
 }
 
 fn keys_in(expression: Expression, definition: Function) -> List<Key> {

@@ -153,6 +153,7 @@ fn Analysis.run_frame(edit self) -> Path {
     total: Growth? = if not @settle_frame(edit frame, end, mark) {
       none
     } else if @is_surveying() {
+      @survey_base_cases(frame, mark)
       Growth {}
     } else if frame.saving is some(saving) {
       @conclude_saving(edit frame, saving, end.cost, mark)

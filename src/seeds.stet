@@ -20,6 +20,12 @@ fn Analysis.test_for_key(edit self, wanted: Value, condition: Expression) -> For
   ending = if keys.size == 1 { "that's a base case" } else { "those are base cases" }
   @remark("`{dict.name}` starts with {inputs.keys_text(keys)}, so {ending}.")
 
+  if @widening(condition, key.offset(-keys[0])) is some(relation) {
+    last = linear.number(if relation is :at_most { keys[keys.size - 1] } else { keys[0] })
+    fork.no = @compare_numbers(relation, wanted, values.whole(last)).no
+    return fork
+  }
+
   // Keys in a row are ruled out together, so a long table takes no more cases than a short one.
   var missing = Facts { cases: [] }, above = copy @state.facts
   for at, known in keys {

@@ -6,7 +6,9 @@ pub data Survey {
   fractions: List<Input>,  // These inputs needn't be whole.
   reached: Set<Place> = Set(),
   costly: Set<Place> = Set(),  // What's done in these may take more than one step.
-  is_complete: Bool = true,    // Code that isn't supported ends it early.
+  is_complete: Bool = true,  // Code that isn't supported ends it early.
+  gaps: Map<Int, Linear> = Map(),  // The difference between the sides of each equation, by its id.
+  base_cases: Map<Int, Relation> = Map(),  // What those that stop a recursion could be widened to.
 }
 
 pub fn survey(module: Module, function: Size, edit setup: Setup, fractions: [Input]) -> Survey {

@@ -26,15 +26,19 @@ KINDS = {"list": list, "tuple": tuple, "set": set, "deque": deque}
 sys.setrecursionlimit(MAX_STEPS)
 
 
-def explain(sources, helpers=""):
-    """Returns the answer for each of the functions that has a bound."""
+def all_answers(sources, helpers=""):
+    """Returns the answer for each of the functions."""
     run = subprocess.run([os.environ["PROGRAM"], "-"], input="".join(sources.values()) + helpers,
                          capture_output=True, encoding="utf-8")
     assert run.returncode in (0, 1) and run.stderr == "", run.stderr
     answers = {answer.split(":")[0]: answer for answer in re.split(r"\n(?=\w+: )", run.stdout)}
-    bounded = {name: answers[name] for name in sources if not answers[name].startswith(f"{name}: unknown")}
-    assert run.returncode == (len(bounded) < len(sources))
-    return bounded
+    assert run.returncode == any(answers[name].startswith(f"{name}: unknown") for name in sources)
+    return {name: answers[name] for name in sources}
+
+
+def explain(sources, helpers=""):
+    """Returns the answer for each of the functions that has a bound."""
+    return {name: answer for name, answer in all_answers(sources, helpers).items() if not answer.startswith(f"{name}: unknown")}
 
 
 def bound_in(answer):

@@ -5,10 +5,9 @@ If some have to be fractions, it's the answer with those annotated `float`. If t
 without it. If no fraction gets there either, the function still has a bound.
 """
 import itertools
-import os
-import re
-import subprocess
 import sys
+
+import bounds
 
 VALUES = [-1, 0, 1, 2, -0.5, 0.25, 0.5, 1.5]
 HELPERS = "def is_share(x): return 0 < x < 1\ndef twice(ys: list): return ys + ys\n"
@@ -39,12 +38,6 @@ def write(name, body, floats=()):
     return f"def {name}({parameters}):\n    {body}\n"
 
 
-def explain(sources):
-    run = subprocess.run([os.environ["PROGRAM"], "-"], input="".join(sources) + HELPERS, capture_output=True, encoding="utf-8")
-    assert run.returncode in (0, 1) and run.stderr == "", run.stderr
-    return re.split(r"\n(?=\w+: )", run.stdout)[:len(sources)]
-
-
 def needed_fractions(test):
     """Returns the inputs that are fractions whenever the test holds, or None if it never does."""
     scope = {"xs": [0]}
@@ -58,25 +51,23 @@ def verdict(answer):
 
 
 def main():
-    sources, twins, agreements = [], [], []
+    sources, twins, compared = {}, {}, {}
     for at, (test, place, work, before) in enumerate(itertools.product(TESTS, PLACES, HEAVY + LIGHT, BEFORE)):
         name, body, floats = f"f{at}", f"{before}\n    {place.replace('TEST', test)}", needed_fractions(test)
         assert floats != [], test
-        sources.append(write(name, body.replace("WORK", work)))
+        sources[name] = write(name, body.replace("WORK", work))
         if floats and work in HEAVY:
-            twins.append(write(name, body.replace("WORK", work), floats))
-            agreements.append(str)
+            twins[name], compared[name] = write(name, body.replace("WORK", work), floats), str
         else:
-            twins.append(write(name, body.replace("WORK", "pass")))
-            agreements.append(verdict if work in LIGHT else lambda answer: "unknown" in verdict(answer))
+            twins[name] = write(name, body.replace("WORK", "pass"))
+            compared[name] = verdict if work in LIGHT else lambda answer: "unknown" in verdict(answer)
 
-    failures = 0
-    for source, answer, twin, part in zip(sources, explain(sources), explain(twins), agreements):
-        if part(answer) != part(twin):
-            print(source, answer, "It should agree with:", twin, sep="\n")
-            failures += 1
-    print(f"{failures} of {len(sources)} are wrong")
-    return failures > 0
+    answers, expected = bounds.all_answers(sources, HELPERS), bounds.all_answers(twins, HELPERS)
+    wrong = [name for name, part in compared.items() if part(answers[name]) != part(expected[name])]
+    for name in wrong:
+        print(sources[name], answers[name], "It should agree with:", expected[name], sep="\n")
+    print(f"{len(wrong)} of {len(sources)} are wrong")
+    return len(wrong) > 0
 
 
 sys.exit(main())
