@@ -153,15 +153,16 @@ fn Search.is_raised_by(self, places: [Place], floats: [Input]) -> Bool {
 
 // Returns the inputs that have to be fractions to reach work which the answer leaves out.
 fn Search.missed_floats(self, answer: Answer) -> List<Input> {
-  may_miss = match answer {
-    :bounded(explanation) => explanation.has_dead_end
-    :unknown(unknown) => unknown.is_about_sizes
-  }
-
-  if not may_miss or @whole_inputs().is_empty() { return [] }
+  if @whole_inputs().is_empty() { return [] }
 
   // What the surveys learn of the inputs mustn't change an answer that stands.
   var search = copy self
+  may_miss = match answer {
+    :bounded(explanation) => explanation.has_dead_end
+    :unknown(unknown) => unknown.is_about_sizes and search.survey([]).has_dead_end
+  }
+
+  if not may_miss { return [] }
   everywhere = search.survey(search.whole_inputs())
   whole = search.survey([])
   if not whole.is_complete { return [] }

@@ -60,7 +60,8 @@ fn Analysis.stored(self, value: Value) -> Value {
 
 // Returns an item that stands for either of the two.
 fn Analysis.either_item(edit self, a: Value, b: Value) -> Value {
-  (first, second) = (@stored(a), @stored(b))
+  is_long = a.digits() is :many and a is :scalar(_)
+  (first, second) = (@stored(a), if is_long { b.as_item() } else { @stored(b) })
   if first == second { return first }
   shape = values.unify(first, second)
   (left, right) = (first.slots(shape), second.slots(shape))

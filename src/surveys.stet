@@ -6,7 +6,8 @@ pub data Survey {
   fractions: List<Input>,  // These inputs needn't be whole.
   reached: Set<Place> = Set(),
   costly: Set<Place> = Set(),  // What's done in these may take more than one step.
-  is_complete: Bool = true,  // Code that isn't supported ends it early.
+  is_complete: Bool = true,    // Code that isn't supported ends it early.
+  has_dead_end: Bool = false,
   gaps: Map<Int, Linear> = Map(),  // The difference between the sides of each equation, by its id.
   base_cases: Map<Int, Relation> = Map(),  // What those that stop a recursion could be widened to.
 }
@@ -32,7 +33,11 @@ pub fn survey(module: Module, function: Size, edit setup: Setup, fractions: [Inp
       is_complete = false
     }
 
-    return Survey { ..analysis.survey else panic("it was set"), is_complete }
+    return Survey {
+      ..analysis.survey else panic("it was set"),
+      is_complete,
+      has_dead_end: analysis.has_dead_end,
+    }
   }
 }
 
@@ -41,7 +46,7 @@ fn Analysis.is_surveying(self) -> Bool { @survey is not none }
 // Notes that the current place is reached. Returns false if the code there is to be left out.
 fn Analysis.visit(edit self) -> Bool {
   if edit @survey is some(survey) { survey.reached.add(@place) }
-  not @setup.left_out.has(@place)
+  @setup.left_out.is_empty() or not @setup.left_out.has(@place)
 }
 
 fn Analysis.note_work(edit self) {
