@@ -1,11 +1,10 @@
 # Notes
 
 ## Open questions about the spec
-- **Do starting keys count if the memo is an input?** In `def fib(n, memo={0: 0, 1: 1})`, a caller could pass `{}`,
-  and it would never end. They're taken to count, and the bound says that it assumes that "any `memo` that's
-  passed in has the keys 0 and 1".
-- **Should a bound assume more than n ≥ 1?** `{2: 1, 3: 2}` needs n ≥ 2. It's left unknown, as
-  `if n == 2 or n == 3` is, since that function's answer isn't part of the ticket.
+- **Does a number in a list reach `str` when the list does?** It's taken to, so `"at " + str(positions)` is unknown if
+  the function worked out those positions. It isn't if they're an input's items, or with an f-string.
+- **Which way do calls count if they go both ways?** They're taken to count down to a constant, and up to any other
+  limit. So with `i == len(xs)`, `f(i - 1)` is blamed and not `f(i + 1)`, but with `i == 100` it's the other way round.
 
 ## Rules that must always hold
 1. My function never grows faster than the bound that I'm shown, given the assumptions printed with it.
@@ -26,6 +25,7 @@
 12. If my bound rests on a memo's starting entries, I'm told which keys they are.
 13. Code that has a bound without its memo's starting entries keeps that answer.
 14. My bound never leaves out work as unreachable when a fraction, or a step above 1, reaches it.
+15. If my function is unknown, I'm given the line responsible.
 
 ## Other rules
 - Arithmetic, and looking up a short key in a set or a dict, count as one step, as in a first course.
@@ -66,7 +66,7 @@
 - If a function with a base case such as `n == 1` would still be unknown with `n <= 1`, I get that version's line
   and reason. That goes for `!=`, `in (0, 1)`, `not n` and a memo's starting keys too. Of several base cases, as many
   are widened as leave it unknown, the earliest first.
-- It's `>=` where the calls count up. If they go both ways or neither, they're taken to count down to a constant, and
+  It's `>=` where the calls count up. If they go both ways or neither, they're taken to count down to a constant, and
   up to any other limit.
 - An order such as n ≥ i is only assumed if there's no bound without it, even with limits such as
   step ≥ 1 in its place. It's never assumed just to lower the bound, nor stated by way of a third input.
@@ -182,6 +182,8 @@
   even code that the function never calls. So it may if it's returned, stored in another object, or passed to a
   method or an imported function. Other files are taken to leave it alone.
 - If the memo is an input, the bound assumes that any that's passed in has the keys of its default, and says so.
+  A caller could pass `{}`, but the keys still count.
+- No limit above n ≥ 1 is ever assumed. So `{2: 1, 3: 2}` is unknown, as `if n == 2 or n == 3` is.
 - A test for the key only counts the starting entries if there's no bound without that, even in a helper. It then
   gets one remark, which gives the keys in rising order. If either of two tests would do, it's the first, and
   if both are needed, each gets the remark.

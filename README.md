@@ -134,7 +134,7 @@ keeps it, and gets no remark.
 - No limit above n ≥ 1 is ever assumed, so `{2: 1, 3: 2}` is unknown, as `if n == 2 or n == 3` is.
 
 ## What's proved, and what's tested
-That a function never outgrows its bound is tested, and not proved. REVIEWS.md lists bugs where the bound is too low.
+That a function never outgrows its bound is tested, and not proved. REVIEWS.md lists the known bugs and gaps.
 
 The proofs cover the arithmetic on costs: a step that's handed the right costs gives the right answer. Working
 out from your code what to hand it is only tested. So is that a step gives an answer at all. If an exponent

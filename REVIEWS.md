@@ -1,5 +1,8 @@
 # Reviews
 
+Still open are the second review's bugs 3 and 5, and every gap but the second review's gap 3. The first review's
+bug 3 is only mended where a fraction reaches work that may take more than O(1), as in its example. The rest are fixed.
+
 ## 2027-01-09, at d575c00
 
 ### What was tried
