@@ -96,8 +96,8 @@
 - Where only a fraction can reach work that may take more than O(1), the answer is as with those inputs annotated
   `float`, even if they're annotated `int`. If either of two inputs would do, it's the first. So it is where a cheap
   line that only a fraction reaches, such as `step = p`, makes other work costlier.
-- Any other line that only a fraction reaches, such as a last `else: print("bad")`, never makes a function unknown
-  for want of a bound, and may be said to be unreachable.
+- Any other line that only a fraction reaches, such as a last `else: print("bad")`, never makes a function unknown,
+  and may be said to be unreachable.
 - `append` is one step on average. `+=` on a string copies it, though CPython sometimes avoids that.
 - Reading, inserting or deleting at a fixed distance from either end of a deque is one step.
 - A number in an f-string takes a fixed number of characters. `str(n)` has O(log n).

@@ -60,6 +60,10 @@ pub fn Explanation.dead_code_count(self) -> Int {
   @steps.count(step => step.content is :dead_code(_))
 }
 
+pub fn Explanation.has_line(self, line: Int) -> Bool {
+  @steps.any(step => step.content is :line(number, _, _) and number == line)
+}
+
 // Returns how many times it says that a memo saves nothing.
 pub fn Explanation.unsaved_count(self) -> Int { @steps.count(step => step.content is :unsaved(_)) }
 

@@ -188,7 +188,8 @@ fn Search.allow_floats(edit self, take answer: Answer) -> Answer {
     match @attempt([]) {
       :bounded(explanation) if explanation.dead_code_count() < known.dead_code_count() =>
         answer = :bounded(explanation)
-      :unknown(unknown) if not unknown.is_about_sizes => answer = :unknown(unknown)
+      :unknown(unknown) if not unknown.is_about_sizes and not known.has_line(unknown.line) =>
+        answer = :unknown(unknown)
       else => _ = @setup.floats.pop()
     }
   }

@@ -177,6 +177,7 @@ test "work is counted wherever only a fraction gets to it" {
     "if 0 < p < q < 1: xs.shuffle()",
     "assert 0 < p < q < 1\n  for i in range(p): pass",
     "out = []\n  for x in xs: out.append(x)\n  if 0 < p < q < 1: out.sort()",
+    "random.randint(0, n)\n  assert 0 < p < q < 1\n  xs.sort()\nimport random",
     "while n != 0: n -= 1\n  assert 0 < p < q < 1\n  xs.sort()",
     "assert 0 < p < 1\n  xs.sort()\n  assert q > 0 and p + q == 1\n  for i in range(q): pass",
   )
@@ -218,8 +219,10 @@ test "an item that a memo subtracts may be the fraction" {
 
 test "a last else that does little changes nothing" {
   last = each("print('bad')", "print(f'bad \{n}')", "return -1", "r = None", "raise ValueError(n)")
-  work = each("f(n - 1)", "sum(range(n))")
-  expect bound("def f(n):\n  if n <= 0: r = 0\n  elif n >= 1: r = {work}\n  else: {last}") == "O(n)"
+  work = each("f(n - 1)", "sum(range(n))", "[0] * randint(0, n)")
+  expect bound(
+    "def f(n):\n  if n <= 0: r = 0\n  elif n >= 1: r = {work}\n  else: {last}\nfrom random import randint"
+  ) == "O(n)"
 }
 
 test "nor does work that no fraction reaches either" {
