@@ -76,3 +76,14 @@ test "$(grep -c -e '^chained: O(1)$' -e '^other: O(n)$' out)" = 2
   echo 'def other(xs): return xs[:]'
 } > guarded.py
 test "$(timeout 30 "$PROGRAM" guarded.py other | head -n 1)" = 'other: O(n)'
+
+# A long function that only fractions get into, and a long table of base cases.
+{
+  printf 'def shares(xs, p, q):\n assert 0 < p < q < 1\n'
+  for i in $(seq 500); do echo " x$i = p + $i"; done
+  printf ' return sorted(xs)\ndef table(n):\n'
+  for i in $(seq 60); do echo " if n == $i: return 1"; done
+  printf ' table(n - 1)\n table(3 * n + 1)\n'
+} > long.py
+timeout 30 "$PROGRAM" long.py > out || test $? = 1
+test "$(grep -c -e '^shares: O(n log n)$' -e 'line 566: table(3 \* n + 1)$' out)" = 2
