@@ -1,10 +1,7 @@
 # Notes
 
 ## Open questions about the spec
-- **Does a number in a list reach `str` when the list does?** It's taken to, so `"at " + str(positions)` is unknown if
-  the function worked out those positions. It isn't if they're an input's items, or with an f-string.
-- **Which way do calls count if they go both ways?** They're taken to count down to a constant, and up to any other
-  limit. So with `i == len(xs)`, `f(i - 1)` is blamed and not `f(i + 1)`, but with `i == 100` it's the other way round.
+None.
 
 ## Rules that must always hold
 1. My function never grows faster than the bound that I'm shown, given the assumptions printed with it.
@@ -66,8 +63,9 @@
 - If a function with a base case such as `n == 1` would still be unknown with `n <= 1`, I get that version's line
   and reason. That goes for `!=`, `in (0, 1)`, `not n` and a memo's starting keys too. Of several base cases, as many
   are widened as leave it unknown, the earliest first.
-  It's `>=` where the calls count up. If they go both ways or neither, they're taken to count down to a constant, and
-  up to any other limit.
+  It's `>=` where the calls count up.
+- Calls that go both ways, or neither, are taken to count down to a constant, and up to any other limit. So with
+  `i == len(xs)`, `f(i - 1)` is blamed and not `f(i + 1)`, but with `i == 100` it's the other way round.
 - An order such as n ≥ i is only assumed if there's no bound without it, even with limits such as
   step ≥ 1 in its place. It's never assumed just to lower the bound, nor stated by way of a third input.
   One that follows from a chain of needed orders isn't printed. If either of two would do, one is.
@@ -102,8 +100,9 @@
 - Reading, inserting or deleting at a fixed distance from either end of a deque is one step.
 - A number in an f-string takes a fixed number of characters. `str(n)` has O(log n).
 - If a number's size has been lost, as it is in a list or in what a recursive call returns, work on the string that
-  `str` makes of it is unknown. So is work on `str` of a collection that holds such a number. The `str` itself is
-  one step for each number.
+  `str` makes of it is unknown. The `str` itself is one step for each number.
+- A number in a collection reaches `str` when the collection does. So `"at " + str(positions)` is unknown if the
+  function worked out those positions. It isn't if they're an input's items, or with an f-string.
 - An input collection's items have few digits, as do their sums and products, and a parameter that's annotated as
   just a `float`. One that may have been changed by a constant more than once, as by `x *= 2` in a loop, doesn't.
 - A format for `%` or `format` has to be a fixed string that's written in one piece, and not added up,

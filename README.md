@@ -75,6 +75,7 @@ value is a number or a string, so one that's added or multiplied is taken to be 
 counted. A sum or a product of a collection's items is taken to have few digits, so the cost of working
 on a huge one is missed. So is a number in an f-string. The digits that `str` gives any other number are counted, or
 working on them is unknown, as it is once the number has been in a list or come back from a recursive call.
+So `"at " + str(positions)` is unknown if the function worked out those positions, while `f"at {positions}"` gets a bound.
 
 ## Memos
 A memo is `@cache` or `@lru_cache` from `functools`, or a dict whose entry a recursive function returns,

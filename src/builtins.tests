@@ -162,3 +162,9 @@ test "an input that's only guessed to be a float may still be a long int" {
 test "the digits of the numbers in a tuple are counted" {
   expect bound("def f(a, b):\n  for d in str((a, b)): pass") == "O(log a + log b)"
 }
+
+test "a list of positions that were worked out can only be written by an f-string" {
+  source = "def f(xs):\n  positions = [i for i, x in enumerate(xs) if x]\n  return "
+  expect bound(source + "'at ' + str(positions)") == "unknown at line 3"
+  expect bound(source + "f'at \{positions}'") == "O(n)"
+}
