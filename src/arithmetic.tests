@@ -1,0 +1,197 @@
+import ./helpers { all_reports }
+
+test "a total that starts from 0 can be written out" {
+  source = """
+    def report(xs):
+        total = 0
+        for x in xs:
+            total += x
+        print("Total: " + str(total))
+    """
+  expect all_reports(source) == """
+    report: O(n)
+      `xs` is a list of n small items.
+
+      line  cost
+         2  O(1)  total = 0
+         3  O(n)  for x in xs:
+                    # Each trip takes one item from `xs`, so there are O(n) trips.
+         4  O(1)    total += x
+                    # The body's cost is multiplied: O(n) trips × O(1) = O(n).
+         5  O(1)  print("Total: " + str(total))
+
+    """
+}
+
+test "so can a product that starts from 1, and a difference" {
+  source = """
+    def product(xs):
+        p = 1
+        for x in xs:
+            p *= x
+        return "Product: " + str(p)
+
+    def spread(xs):
+        return "Range: " + str(max(xs) - min(xs))
+    """
+  expect all_reports(source) == """
+    product: O(n)
+      `xs` is a list of n small items.
+
+      line  cost
+         2  O(1)  p = 1
+         3  O(n)  for x in xs:
+                    # Each trip takes one item from `xs`, so there are O(n) trips.
+         4  O(1)    p *= x
+                    # The body's cost is multiplied: O(n) trips × O(1) = O(n).
+         5  O(1)  return "Product: " + str(p)
+
+    spread: O(n)
+      `xs` is a list of n small items.
+
+      line  cost
+         8  O(n)  return "Range: " + str(max(xs) - min(xs))
+                    # `max(xs)` looks at every item: O(n).
+                    # `min(xs)` looks at every item: O(n).
+
+    """
+}
+
+test "so can the sum of each row" {
+  source = """
+    def row_totals(grid):
+        for row in grid:
+            print(str(sum(row)))
+    """
+  expect all_reports(source) == """
+    row_totals: O(n * m)
+      `grid` is a list of n lists of at most m small items.
+
+      line  cost
+         2  O(n * m)  for row in grid:
+                        # Each trip takes one item from `grid`, so there are O(n) trips.
+         3  O(m)        print(str(sum(row)))
+                          # `sum(row)` looks at every item: O(m).
+                        # The body's cost is multiplied: O(n) trips × O(m) = O(n * m).
+
+    """
+}
+
+test "so can a running total" {
+  source = """
+    def running(xs):
+        parts = []
+        t = 0
+        for x in xs:
+            t += x
+            parts.append(str(t))
+        return " ".join(parts)
+    """
+  expect all_reports(source) == """
+    running: O(n)
+      `xs` is a list of n small items.
+
+      line  cost
+         2  O(1)  parts = []
+         3  O(1)  t = 0
+         4  O(n)  for x in xs:
+                    # Each trip takes one item from `xs`, so there are O(n) trips.
+         5  O(1)    t += x
+         6  O(1)    parts.append(str(t))
+                    # The body's cost is multiplied: O(n) trips × O(1) = O(n).
+         7  O(n)  return " ".join(parts)
+                    # `" ".join(parts)` copies every part into a new string: O(n).
+
+    """
+}
+
+test "so can a total from a helper" {
+  source = """
+    def dot(xs, ys):
+        t = 0
+        for i in range(len(xs)):
+            t += xs[i] * ys[i]
+        return t
+
+    def show(xs, ys):
+        print("Dot: " + str(dot(xs, ys)))
+    """
+  expect all_reports(source).ends_with("""
+    show: O(n)
+      `xs` is a list of n small items. `ys` is a list of m small items.
+
+      line  cost
+         8  O(n)  print("Dot: " + str(dot(xs, ys)))
+                    # `dot(xs, ys)` runs these lines:
+         2  O(1)      t = 0
+         3  O(n)      for i in range(len(xs)):
+                        # Each trip takes one item from `range(len(xs))`, so there are O(n) trips.
+         4  O(1)        t += xs[i] * ys[i]
+                        # The body's cost is multiplied: O(n) trips × O(1) = O(n).
+         5  O(1)      return t
+                    # So `dot(xs, ys)` costs O(n).
+
+    """)
+}
+
+test "so can a mean, even if it's rounded" {
+  source = """
+    def mean(xs):
+        m = sum(xs) / len(xs)
+        print("Mean: " + str(m))
+        print("About: " + str(round(m, 2)))
+    """
+  expect all_reports(source) == """
+    mean: O(n)
+      `xs` is a list of n small items.
+
+      line  cost
+         2  O(n)  m = sum(xs) / len(xs)
+                    # `sum(xs)` looks at every item: O(n).
+         3  O(1)  print("Mean: " + str(m))
+         4  O(1)  print("About: " + str(round(m, 2)))
+
+    """
+}
+
+test "so can what `all` gives" {
+  source = """
+    def passed(marks):
+        return "All passed: " + str(all(marks))
+    """
+  expect all_reports(source) == """
+    passed: O(n)
+      `marks` is a list of n small items.
+
+      line  cost
+         2  O(n)  return "All passed: " + str(all(marks))
+                    # `all(marks)` looks at every item: O(n).
+
+    """
+}
+
+test "a number that a constant keeps scaling can't" {
+  source = """
+    def joined(xs):
+        t = 0
+        for x in xs:
+            t = t * 10 + x
+        return "Number: " + str(t)
+
+    def grown(xs, n):
+        t = sum(xs)
+        for i in range(n):
+            t *= 2
+        return "Grown: " + str(t)
+    """
+  expect all_reports(source) == """
+    joined: unknown
+      line 5: return "Number: " + str(t)
+      There's no answer because no bound was found on the sizes in `"Number: " + str(t)`.
+
+    grown: unknown
+      line 11: return "Grown: " + str(t)
+      There's no answer because no bound was found on the sizes in `"Grown: " + str(t)`.
+
+    """
+}
