@@ -20,6 +20,7 @@ FEW = [
     "v, run = xs[0], 0\n    for x in xs: run = max(x, run + x); v = max(v, run)",
     "v, run = xs[0], 1\n    for x in xs: run *= x; v = max(v, run)",
     "ys = xs + [n % 10]; v = ys[-1]",
+    "v = sum(xs)", "v = 0\n    for x in xs: v += x", "v = 1\n    for x in xs: v *= x", "v = all(xs)",
 ]
 MANY = [
     "v = n", "v = n + n", "v = n + xs[0]", "v = n * n", "v = 2 ** n", "v = n | 1", "v = int(str(n))", "v = sum(range(n))",
@@ -27,6 +28,8 @@ MANY = [
     "v = xs[0]\n    for _ in range(n): v *= 2", "v = xs[0]\n    for _ in range(n): v += 1",
     "v = xs[0]\n    for _ in range(n): v = sum([v, v, 1])", "v = xs[0] if n < 0 else sum([1] * n)",
     "v = xs[0]\n    for i in range(n): v = i", "v = 1 if n else xs[0]\n    for _ in range(n): v = v + v",
+    "v = 0\n    for _ in range(n): v = v * 10 + xs[0]", "v = sum(xs)\n    for _ in range(n): v *= 2", "v = sum(xs) + n",
+    "v = sum(xs)\n    for _ in range(n): v += 1", "v = round(n / xs[0])", "v = 0\n    for _ in range(n): v += all(xs)",
 ]
 
 # Each is a way for it to get to `str`.
