@@ -1,7 +1,9 @@
 # Notes
 
 ## Open questions about the spec
-None.
+- **Is a number that's added to itself over and over "a sum of a collection's items"?** It's taken not to be, as
+  `t += t` in a loop is `t *= 2`. But it has always passed for one if it starts from `xs[0]`, or is in a list when it
+  reaches `str`. Those answers stay as they are, though their digits are missed.
 
 ## Rules that must always hold
 1. My function never grows faster than the bound that I'm shown, given the assumptions printed with it.
@@ -23,6 +25,7 @@ None.
 13. Code that has a bound without its memo's starting entries keeps that answer.
 14. My bound never leaves out work as unreachable when a fraction, or a step above 1, reaches it.
 15. If my function is unknown, I'm given the line responsible.
+16. A total that I write out is never unknown just because it started from 0.
 
 ## Other rules
 - Arithmetic, and looking up a short key in a set or a dict, count as one step, as in a first course.
@@ -103,8 +106,12 @@ None.
   `str` makes of it is unknown. The `str` itself is one step for each number.
 - A number in a collection reaches `str` when the collection does. So `"at " + str(positions)` is unknown if the
   function worked out those positions. It isn't if they're an input's items, or with an f-string.
-- An input collection's items have few digits, as do their sums and products, and a parameter that's annotated as
-  just a `float`. One that may have been changed by a constant more than once, as by `x *= 2` in a loop, doesn't.
+- An input collection's items have few digits, as do their sums, differences and products, the result of `/`, `True`,
+  `False` and a parameter that's annotated as just a `float`. One that may have been changed by a constant more than
+  once, as by `x *= 2` in a loop, doesn't. Nor does one whose earlier value may be on both sides of the sum or the
+  product that makes it, as with `t += t` or `a, b = b, a + b` in a loop.
+- A function that has a bound without knowing that a total is short keeps that answer. So `str(sum(xs)) == s` costs the
+  length of `s`, and `str(n / 2)` has O(log n) characters.
 - A format for `%` or `format` has to be a fixed string that's written in one piece, and not added up,
   sliced or otherwise built. One that takes its width from an argument, as `"%*d"` and `"{:{}}"` do, is
   unknown wherever it's written.

@@ -25,6 +25,7 @@ import ./bases
 import ./cost { Cost }
 import ./counts
 import ./cycle { Carried, Cycle, Move }
+import ./digits { Digits }
 import ./facts { Facts }
 import ./growth { Growth, Pace, Symbol, unit }
 import ./inputs { Evidence, Place, Setup }
@@ -36,7 +37,7 @@ import ./stores
 import ./summary { Change, Summary }
 import ./symbols { Extent, Symbols }
 import ./syntax { Arguments, Expression, Kind, Module, Operator, Relation, Statement, Variable }
-import ./values { Collection, Digits, Home, Input, Value }
+import ./values { Collection, Home, Input, Value }
 import ./walks
 
 // A line of the student's code with its cost, or a remark about the line above.

@@ -265,6 +265,24 @@ fn search_seeded(module: Module, function: Size, edit declared: Setup) -> Answer
   best
 }
 
+fn calls_str(module: Module, function: Size) -> Bool {
+  walks.reachable(module, function).any(callee => {
+    walks.expressions(module.functions[callee].body)
+      .any(expression => expression.form is :builtin("str" | "!s", _))
+  })
+}
+
+// Totals are only followed where there's no bound without that.
+fn search_totals(module: Module, function: Size, edit declared: Setup) -> Answer {
+  plain = search_seeded(module, function, edit declared)
+  if not (plain is :unknown(unknown) and unknown.is_about_sizes and calls_str(module, function)) {
+    return plain
+  }
+
+  declared = Setup { ..Setup(module.functions[function]), follows_totals: true }
+  search_seeded(module, function, edit declared)
+}
+
 // Returns why there's still no bound with these base cases widened, if there isn't one.
 fn still_unknown(
   module: Module,
@@ -280,7 +298,7 @@ fn still_unknown(
 // An unknown is blamed as it is with as many base cases widened as still leave it unknown.
 fn search_for(module: Module, function: Size) -> Answer {
   var declared = Setup(module.functions[function])
-  answer = search_seeded(module, function, edit declared)
+  answer = search_totals(module, function, edit declared)
   :unknown(first) = answer else return answer
   is_recursive = walks.reachable(module, function).any(callee => memos.is_recursive(module, callee))
   if not first.is_about_sizes or not is_recursive { return answer }

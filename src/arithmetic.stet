@@ -4,19 +4,37 @@ part of analysis
 // Larger constants are only known to be constant, which leaves room for arithmetic on the rest.
 const max_constant = 1 << 40
 
-fn digits_after(operator: Operator, left: Value, right: Value) -> Digits {
+// Returns the digits of the sum or the product that `expression` makes.
+fn Analysis.combine(self, a: Digits, b: Digits, expression: Expression) -> Digits {
+  if @setup.follows_totals { a.combined_at(b, @place + [expression.id]) } else { a.combined(b) }
+}
+
+fn Analysis.digits_after(
+  self,
+  operator: Operator,
+  left: Value,
+  right: Value,
+  expression: Expression,
+) -> Digits {
+  (a, b) = (left.digits(), right.digits())
   match operator {
-    :add | :subtract | :multiply => left.digits().combined(right.digits())
-    :floor_divide | :shift_right => left.digits()
-    :remainder => right.digits()
-    :bit_and | :bit_or | :bit_xor => left.digits().or_else(right.digits())
-    :divide => :few
-    :power if whole_part(right)?.as_number() is not none => left.digits().combined(left.digits())
-    :power | :shift_left => :many
+    :add | :subtract | :multiply => @combine(a, b, expression)
+    :floor_divide | :shift_right => a
+    :remainder => b
+    :bit_and | :bit_or | :bit_xor => a.or_else(b)
+    :divide => digits.few
+    :power if whole_part(right)?.as_number() is not none => @combine(a, a, expression)
+    :power | :shift_left => digits.many
   }
 }
 
-fn Analysis.arithmetic(edit self, operator: Operator, left: Value, right: Value) -> Value {
+fn Analysis.arithmetic(
+  edit self,
+  operator: Operator,
+  left: Value,
+  right: Value,
+  expression: Expression,
+) -> Value {
   if operator is :subtract { @note_drop(right) }
   if @fraction_arithmetic(operator, left, right) is some(outcome) { return outcome }
 
@@ -28,7 +46,7 @@ fn Analysis.arithmetic(edit self, operator: Operator, left: Value, right: Value)
     or (operator is :power
       and not (right is :number(exponent, _) and @state.facts.entails(exponent)))
   is_int = left.is_int() and right.is_int() and not may_make_fraction
-  digits = digits_after(operator, left, right)
+  digits = @digits_after(operator, left, right, expression)
   match (left, operator, right) {
     (:number(a, _), :add, :number(b, _)) => :number(a.plus(b), origins)
     (:near(a), :add, :number(b, _)) | (:number(a, _), :add, :near(b)) => :near(a.plus(b))

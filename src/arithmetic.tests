@@ -1,4 +1,4 @@
-import ./helpers { all_reports }
+import ./helpers { all_reports, bound, cached }
 
 test "a total that starts from 0 can be written out" {
   source = """
@@ -194,4 +194,50 @@ test "a number that a constant keeps scaling can't" {
       There's no answer because no bound was found on the sizes in `"Grown: " + str(t)`.
 
     """
+}
+
+test "nor can a total that keeps being made from itself twice over" {
+  step = each(
+    "t += t",
+    "t = t + x + t",
+    "t **= 2",
+    "t = sum([t, t])",
+    "t, u = u, t + u",
+    "t = add(t, t)",
+  )
+  source = "def f(xs):\n  t = u = sum(xs)\n  for x in xs: {step}\n  print(str(t))"
+  expect bound(source + "\ndef add(a, b): return a + b") == "unknown at line 4"
+}
+
+test "nor one that a recursive call doubles" {
+  source = """
+    def f(xs, n): print(str(doubled(xs, n)))
+    def doubled(xs, n):
+      if n <= 0: return sum(xs)
+      half = doubled(xs, n - 1)
+      return half + half
+    """
+  expect bound(source) == "unknown at line 1"
+}
+
+test "nor what a decorator may have kept from before it was a total" {
+  source = """
+    def f(xs, n):
+      t = 2 ** n
+      @cache
+      def kept(): return t
+      kept()
+      t = sum(xs)
+      print(str(kept()))
+    """
+  expect bound(cached(source)) == "unknown at line 7"
+}
+
+test "a function that has a bound without knowing that a total is short keeps it" {
+  expect bound("def f(xs, s: str): return str(sum(xs)) == s") == "O(n + m)"
+  expect bound("def f(n): print(str(n / 2))") == "O(log n)"
+}
+
+test "a total isn't blamed for what comes after it" {
+  expect bound("def f(xs):\n  print(str(sum(xs)))\n  while xs: pass") == "unknown at line 3"
 }

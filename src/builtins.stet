@@ -59,7 +59,10 @@ fn Analysis.call_builtin(
 
       @charge(@bound(list.size, expression), expression, "looks at every item")
       if name != "sum" { return values.brief(is_int: true) }
-      values.opaque(list.item.is_int(), list.item.digits().combined(list.item.digits()))
+      values.opaque(
+        list.item.is_int(),
+        @combine(list.item.digits(), list.item.digits(), expression),
+      )
     }
     else => @simple_builtin(name, @evaluate_all(arguments.positional), expression)
   }
@@ -139,7 +142,7 @@ fn Analysis.extreme(edit self, is_max: Bool, a: Value, b: Value, expression: Exp
 // Bounds the digits of any number in the value.
 fn Analysis.most_digits(self, value: Value) -> Growth? {
   if whole_part(value) is some(number) { return (try @order_of(number)).log() }
-  if value.digits() is :many { return none }
+  if value.digits().are_many() { return none }
   var most = Growth {}
   match value {
     :tuple(parts) => for part in parts { most = most.plus(try @most_digits(part)) }
@@ -159,9 +162,9 @@ fn Analysis.written(edit self, value: Value, counts_all: Bool, expression: Expre
     @charge(work, expression, "builds a new string")
   }
 
-  // An input's items are small, but a number that was worked out may have any number of digits.
+  // An input's items are small, but what was left in a memo may have any number of digits.
   digits: Growth? = if value is :scalar(small) and small.origins.is_empty() {
-    none
+    if @setup.follows_totals and not small.is_leftover { @most_digits(value) } else { none }
   } else if counts_all or whole_part(value) is not none {
     @most_digits(value)
   } else {
@@ -175,7 +178,7 @@ fn Analysis.written(edit self, value: Value, counts_all: Bool, expression: Expre
 
 // A float is written in a few characters, but its whole part may not be.
 fn rounded(value: Value) -> Value {
-  values.opaque(is_int: true, digits: if value.is_int() { value.digits() } else { :many })
+  values.opaque(is_int: true, digits: if value.is_int() { value.digits() } else { digits.many })
 }
 
 fn Analysis.simple_builtin(edit self, name: Str, given: [Value], expression: Expression) -> Value {
@@ -192,9 +195,12 @@ fn Analysis.simple_builtin(edit self, name: Str, given: [Value], expression: Exp
     ("str" | "!s", [value]) => @written(value, name == "str", expression)
     ("chr", [_]) => values.string(linear.number(1))
     ("divmod", [a, b]) if a.is_scalar() and b.is_scalar() => {
-      :tuple([@arithmetic(:floor_divide, a, b), @arithmetic(:remainder, a, b)])
+      :tuple([
+        @arithmetic(:floor_divide, a, b, expression),
+        @arithmetic(:remainder, a, b, expression),
+      ])
     }
-    ("pow", [a, b]) if a.is_scalar() and b.is_scalar() => @arithmetic(:power, a, b)
+    ("pow", [a, b]) if a.is_scalar() and b.is_scalar() => @arithmetic(:power, a, b, expression)
     ("int" | "round" | "math.floor" | "math.ceil", [:number(number, _)]) => values.whole(number)
     ("int" | "round" | "math.floor" | "math.ceil", [value])
         if value is :near(_) or value.is_fraction() => {

@@ -80,7 +80,11 @@ fn Analysis.allow_for_hit(edit self, edit end: Path) {
     .any(variable => hit.get(variable) != end.state.get(variable))
   if not end.state.is_reachable() or not (has_effects or @frame().is_stale) { return }
   @state = hit
-  answer = end.state.get(returned_value).as_item().filled(_ => @any_size())
+  var answer = end.state.get(returned_value).as_item().filled(_ => @any_size())
+  if @setup.follows_totals and @frame().is_stale {
+    answer.edit_digits(kept => { kept = digits.many })
+  }
+
   @state.variables[returned_value] = answer
   end = @join(copy end, Path { state: @state, cost: Cost {} })
 }

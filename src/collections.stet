@@ -51,8 +51,8 @@ fn made(
 fn Analysis.stored(self, value: Value) -> Value {
   if value is :tuple(parts) { return :tuple(parts.map(part => @stored(part))) }
   var item = value.as_item()
-  if value is :number(number, _) and edit item is :scalar(small) and small.digits is :many {
-    if @order_of(number) is some(order) and order.is_constant() { small.digits = :few }
+  if value is :number(number, _) and edit item is :scalar(small) and small.digits.are_many() {
+    if @order_of(number) is some(order) and order.is_constant() { small.digits = digits.few }
   }
 
   item
@@ -60,7 +60,7 @@ fn Analysis.stored(self, value: Value) -> Value {
 
 // Returns an item that stands for either of the two.
 fn Analysis.either_item(edit self, a: Value, b: Value) -> Value {
-  is_long = a.digits() is :many and a is :scalar(_)
+  is_long = a.digits().are_many() and a is :scalar(_)
   (first, second) = (@stored(a), if is_long { b.as_item() } else { @stored(b) })
   if first == second { return first }
   shape = values.unify(first, second)
@@ -317,7 +317,7 @@ fn Analysis.slice(edit self, slice: syntax.Slice, expression: Expression) -> Val
     size,
     homes: [Home { site: expression.id }],
     may_be_scalar: false,
-    digits: :items,
+    digits: digits.of_items,
     is_literal: false,
   })
 }
@@ -351,14 +351,15 @@ fn Analysis.concatenate(edit self, left: Value, right: Value, expression: Expres
   if a.kind != b.kind { fail unclear(expression) }
   size = a.size.plus(b.size)
   @charge(@bound(size, expression), expression, "copies both sides into a new {a.kind.noun}")
+  may_be_scalar = a.may_be_scalar and b.may_be_scalar
   :collection(Collection {
     kind: a.kind,
     size,
     item: @either_item(a.item, b.item),
     homes: [Home { site: expression.id }],
     origins: values.union(a.origins, b.origins),
-    may_be_scalar: a.may_be_scalar and b.may_be_scalar,
-    digits: if a.may_be_scalar and b.may_be_scalar { a.digits.combined(b.digits) } else { :items },
+    may_be_scalar,
+    digits: if may_be_scalar { @combine(a.digits, b.digits, expression) } else { digits.of_items },
   })
 }
 
@@ -386,7 +387,10 @@ fn Analysis.operate(
     )
   }
 
-  if left.is_scalar() and right.is_scalar() { return @arithmetic(operator, left, right) }
+  if left.is_scalar() and right.is_scalar() {
+    return @arithmetic(operator, left, right, expression)
+  }
+
   match (operator, left) {
     (:add, _) => @concatenate(left, right, expression)
     (:multiply, _) if right.is_scalar() => @replicate(left, right, expression)

@@ -1,5 +1,6 @@
 // What the inputs of the function that's being explained are taken to be. Each starts out small,
 // and becomes a collection when the code turns out to use it as one.
+import ./digits
 import ./linear { Linear }
 import ./state { State }
 import ./symbols { Symbols }
@@ -45,6 +46,7 @@ pub type Place = List<Int>
 pub data Setup {
   evidence: Map<Input, Evidence> = Map(),
   splits_words: Bool = false,
+  follows_totals: Bool = false,  // A number that was worked out may be known to have few digits.
   premises: List<Premise> = [],
   seeds: List<Seed> = [],
   floats: List<Input> = [],       // These aren't taken to be whole.
@@ -160,13 +162,13 @@ fn Setup.small_value(self, input: Input) -> Value {
   list = Input { parameter: input.parameter }
   is_followed = input.path == [:item] and @followed.has(list) and @kind(list) != :dict
   item_of: Input? = if is_followed { list } else { none }
-  digits: values.Digits = if input.path.is_empty() and not @only_floats.has(input) {
-    :many
-  } else {
-    :items
-  }
-
-  :scalar(values.Small { origins: [input], is_int: not @floats.has(input), digits, item_of })
+  may_be_long = input.path.is_empty() and not @only_floats.has(input)
+  :scalar(values.Small {
+    origins: [input],
+    is_int: not @floats.has(input),
+    digits: if may_be_long { digits.many } else { digits.of_items },
+    item_of,
+  })
 }
 
 // Returns whether that changed what any of the inputs is taken to be.

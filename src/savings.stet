@@ -34,7 +34,8 @@ fn Analysis.add_lasting_dict(edit self, variable: Variable, start: Expression) {
   var dict = @as_collection(value, start)
   dict.size = @fresh_of_order(Growth {})
   @state.facts.add(dict.size)
-  leftover: Value = :scalar(values.Small { is_int: false, digits: :items, is_leftover: true })
+  leftover: Value =
+    :scalar(values.Small { is_int: false, digits: digits.of_items, is_leftover: true })
   if dict.item is :nothing { dict.item = :tuple([leftover, leftover]) }
   @state.variables[variable] = :collection(dict)
 }

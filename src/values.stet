@@ -1,4 +1,5 @@
 // What the analysis knows of a Python value: its shape, and the sizes in it.
+import ./digits { Digits }
 import ./linear { Linear }
 import ./syntax { Kind, Part }
 
@@ -23,21 +24,6 @@ pub fn Input.holds(self, other: Input) -> Bool {
 // It `is_kept` if a decorator will hand it out again.
 pub data Home { site: Int, call: Int? = none, is_old: Bool = false, is_kept: Bool = false }
 
-// What a value that isn't followed may have been made from, which says whether it has few digits.
-pub type Digits =
-  | items  // It's 0, a float input, or a sum or a product of an input collection's items.
-  | few    // It's one of those with a constant in it, or is just a constant.
-  | many
-
-pub fn Digits.or_else(self, other: Digits) -> Digits {
-  if Int(self) >= Int(other) { self } else { other }
-}
-
-// Only one side may have a constant in it, or `x *= 2` in a loop would stay short.
-pub fn Digits.combined(self, other: Digits) -> Digits {
-  if self is :items or other is :items { @or_else(other) } else { :many }
-}
-
 pub data Collection {
   kind: Kind,
   size: Linear,
@@ -45,9 +31,9 @@ pub data Collection {
   homes: List<Home> = [],
   origins: List<Input> = [],
   may_be_scalar: Bool = false,  // On some paths it's None or a number instead.
-  digits: Digits = :items,      // Those of that number.
-  is_literal: Bool = false,     // It's a string that's written out whole in the code.
-  keys: List<Int> = [],         // A dict is sure to still have these keys that it was written with.
+  digits: Digits = digits.of_items,  // Those of that number.
+  is_literal: Bool = false,  // It's a string that's written out whole in the code.
+  keys: List<Int> = [],  // A dict is sure to still have these keys that it was written with.
 }
 
 // The parser has only seen that literals ask for no width from their arguments. Any other string
@@ -82,15 +68,15 @@ pub data Slot { name: Text, is_length: Bool, value: Linear }
 
 pub fn whole(number: Linear) -> Value { :number(number, []) }
 
-pub fn opaque(is_int: Bool = false, digits: Digits = :many) -> Value {
+pub fn opaque(is_int: Bool = false, digits: Digits = digits.many) -> Value {
   :scalar(Small { is_int, digits })
 }
 
 // Returns a value such as None, a float or a bool, which is always written in a few characters.
-pub fn brief(is_int: Bool = false) -> Value { opaque(is_int, :few) }
+pub fn brief(is_int: Bool = false) -> Value { opaque(is_int, digits.few) }
 
 pub fn fraction(take parts: Linear, take origins: List<Input> = []) -> Value {
-  :scalar(Small { origins, is_int: false, digits: :few, parts })
+  :scalar(Small { origins, is_int: false, digits: digits.few, parts })
 }
 
 pub fn Value.is_fraction(self) -> Bool { self is :scalar(Small { parts: some(_), .. }) }
@@ -122,15 +108,15 @@ pub fn Value.origins(self) -> List<Input> {
 pub fn Value.digits(self) -> Digits {
   match self {
     :number(number, _) => match number.as_number() {
-      some(0) => :items
-      some(_) => :few
-      none => :many
+      some(0) => digits.of_items
+      some(_) => digits.few
+      none => digits.many
     }
-    :near(_) => :few
+    :near(_) => digits.few
     :scalar(small) => small.digits
     :collection(collection) => collection.digits
-    :nothing | :tuple(_) => :items
-    :mixed => :many
+    :nothing | :tuple(_) => digits.of_items
+    :mixed => digits.many
   }
 }
 
@@ -294,6 +280,19 @@ pub fn Value.edit_collections<E>(
       collection.item.edit_collections(change, depth + 1)
     }
     :nothing | :number(_, _) | :near(_) | :scalar(_) | :mixed => {}
+  }
+}
+
+// Passes the digits of every number in it that isn't followed.
+pub fn Value.edit_digits(edit self, change: fn(edit Digits)) {
+  match edit self {
+    :scalar(small) => change(edit small.digits)
+    :tuple(parts) => for edit part in parts { part.edit_digits(change) }
+    :collection(collection) => {
+      if collection.may_be_scalar { change(edit collection.digits) }
+      collection.item.edit_digits(change)
+    }
+    :nothing | :number(_, _) | :near(_) | :mixed => {}
   }
 }
 

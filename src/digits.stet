@@ -1,0 +1,40 @@
+// What a number that isn't followed may have been made from, which says whether it has few digits.
+
+pub type Makeup =
+  | items  // It's 0, a float input, or a sum or a product of an input collection's items.
+  | few    // It's one of those with a constant in it, or is just a constant.
+  | many
+
+// A sum or a product in the code. Its `place` ends with the id of its expression.
+pub data Operation { place: List<Int> }
+
+// `operations` has those whose results went into it, if totals are being followed.
+pub data Digits { makeup: Makeup, operations: List<Operation> = [] }
+
+pub const of_items = Digits { makeup: :items }
+pub const few = Digits { makeup: :few }
+pub const many = Digits { makeup: :many }
+
+pub fn Digits.are_many(self) -> Bool { @makeup is :many }
+
+pub fn Digits.or_else(self, other: Digits) -> Digits {
+  if @are_many() or other.are_many() { return many }
+  Digits {
+    makeup: if Int(@makeup) >= Int(other.makeup) { @makeup } else { other.makeup },
+    operations: Set.of(@operations + other.operations).into_list(),
+  }
+}
+
+// Only one side may have a constant in it, or `x *= 2` in a loop would stay short.
+pub fn Digits.combined(self, other: Digits) -> Digits {
+  if @makeup is :items or other.makeup is :items { @or_else(other) } else { many }
+}
+
+// Nor may an earlier result from `place` be in both sides, or `x += x` in a loop would.
+pub fn Digits.combined_at(self, other: Digits, place: [Int]) -> Digits {
+  if @operations.any(earlier => earlier.place == place and other.operations.has(earlier)) {
+    return many
+  }
+
+  @combined(other).or_else(Digits { makeup: :items, operations: [Operation { place }] })
+}
