@@ -241,3 +241,20 @@ test "a function that has a bound without knowing that a total is short keeps it
 test "a total isn't blamed for what comes after it" {
   expect bound("def f(xs):\n  print(str(sum(xs)))\n  while xs: pass") == "unknown at line 3"
 }
+
+test "products that start from 1 can be combined, and so can totals that start from 0.0" {
+  (start, operator) = each(("1", "*"), ("1.0", "*"), ("0.0", "+"))
+  source = """
+    def f(xs):
+      a = b = {start}
+      for x in xs: a {operator}= x
+      for x in xs: b {operator}= x
+      print(str(a - b))
+    """
+  expect bound(source) == "O(n)"
+}
+
+test "a total stays short if the first thing that's added to it is an empty product" {
+  expect bound("def f(xs):\n  t, p = 0, 1\n  for x in xs: t += p; p *= x\n  print(str(t))")
+    == "O(n)"
+}

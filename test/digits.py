@@ -30,6 +30,9 @@ MANY = [
     "v = xs[0]\n    for i in range(n): v = i", "v = 1 if n else xs[0]\n    for _ in range(n): v = v + v",
     "v = 0\n    for _ in range(n): v = v * 10 + xs[0]", "v = sum(xs)\n    for _ in range(n): v *= 2", "v = sum(xs) + n",
     "v = sum(xs)\n    for _ in range(n): v += 1", "v = round(n / xs[0])", "v = 0\n    for _ in range(n): v += all(xs)",
+    "v = 0\n    for _ in range(n): v += 1 if n else xs[0]", "v = sum([1] * n + xs)", "v = sum([1 * 1 for _ in range(n)])",
+    "v = 1 * xs[0]\n    for _ in range(n): v += v", "v = 1 * xs[0]\n    for _ in range(n): v *= 2",
+    "v, p = 0, 1\n    for _ in range(n): v += p; p *= xs[0] if v < 0 else 1",
 ]
 
 # Each is a way for it to get to `str`.

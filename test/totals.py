@@ -17,6 +17,7 @@ def product(xs):
     p = 1
     for x in xs: p *= x
     return p
+def product_from(xs, i): return 1 if i >= len(xs) else xs[i] * product_from(xs, i + 1)
 """
 
 # Each sets `v` to what's promised to be short.
@@ -30,6 +31,10 @@ SHORT = [
     "v = 0; for i in range(n, len(xs)): v += xs[i] - xs[i - n]",
     "sums = [0]; for x in xs: sums.append(sums[-1] + x); v = sums[-1] - sums[n]",
     "sums = {}; for x in xs: sums[x] = sums.get(x, 0) + x; v = sums[n]",
+    "v = product(xs) - product(grid[0])", "v = product_from(xs, 0) * product_from(xs, n)",
+    "v = 1; for row in grid: v *= product(row)", "v = 0; for row in grid: v += product(row)",
+    "v = sum(product(row) for row in grid)", "v, p = 0, 1; for x in xs: v, p = v + p, p * x",
+    "ps = [1]; for x in xs: ps.append(ps[-1] * x); v = ps[0] * ps[-1]", "v = w = 0.0; for x in xs: w += x; v = w + w",
     "v = sum(xs) / len(xs)", "v = round(total(xs) / len(xs), 2)", "v = n / len(xs)", "v = round(n / 3, n)",
     "v = any(xs)", "v = all(x > 0 for x in xs)", "v = sum(xs) > n",
 ]
