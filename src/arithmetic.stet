@@ -4,9 +4,22 @@ part of analysis
 // Larger constants are only known to be constant, which leaves room for arithmetic on the rest.
 const max_constant = 1 << 40
 
+// A total may start from 0.0, and a product from 1.0.
+fn Analysis.constant_digits(self, constant: Expression) -> Digits {
+  number = if @setup.follows_totals { constant.text.to_float() } else { none }
+  if number == 0.0 { digits.of_items } else if number == 1.0 { digits.one } else { digits.few }
+}
+
 // Returns the digits of the sum or the product that `expression` makes.
-fn Analysis.combine(self, a: Digits, b: Digits, expression: Expression) -> Digits {
-  if @setup.follows_totals { a.combined_at(b, @place + [expression.id]) } else { a.combined(b) }
+fn Analysis.combine(
+  self,
+  a: Digits,
+  b: Digits,
+  expression: Expression,
+  is_product: Bool = false,
+) -> Digits {
+  if not @setup.follows_totals { return a.combined(b) }
+  a.combined_at(b, is_product, @place + [expression.id])
 }
 
 fn Analysis.digits_after(
@@ -18,12 +31,14 @@ fn Analysis.digits_after(
 ) -> Digits {
   (a, b) = (left.digits(), right.digits())
   match operator {
-    :add | :subtract | :multiply => @combine(a, b, expression)
+    :add | :subtract => @combine(a, b, expression)
+    :multiply => @combine(a, b, expression, is_product: true)
     :floor_divide | :shift_right => a
     :remainder => b
     :bit_and | :bit_or | :bit_xor => a.or_else(b)
     :divide => digits.few
-    :power if whole_part(right)?.as_number() is not none => @combine(a, a, expression)
+    :power if whole_part(right)?.as_number() is not none =>
+      @combine(a, a, expression, is_product: true)
     :power | :shift_left => digits.many
   }
 }

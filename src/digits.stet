@@ -1,8 +1,11 @@
 // What a number that isn't followed may have been made from, which says whether it has few digits.
 
+// Each stands for those above it too.
 pub type Makeup =
-  | items  // It's 0, a float input, or a sum or a product of an input collection's items.
-  | few    // It's one of those with a constant in it, or is just a constant.
+  | items    // It's 0, a float input, or a sum or a product of an input collection's items.
+  | one      // That's a constant when it's added, but not when it's multiplied.
+  | product  // It's made of items, and of products that started from 1.
+  | few      // It's one of those with a constant in it, or is just a constant.
   | many
 
 // A sum or a product in the code. Its `place` ends with the id of its expression.
@@ -12,6 +15,7 @@ pub data Operation { place: List<Int> }
 pub data Digits { makeup: Makeup, operations: List<Operation> = [] }
 
 pub const of_items = Digits { makeup: :items }
+pub const one = Digits { makeup: :one }
 pub const few = Digits { makeup: :few }
 pub const many = Digits { makeup: :many }
 
@@ -26,15 +30,26 @@ pub fn Digits.or_else(self, other: Digits) -> Digits {
 }
 
 // Only one side may have a constant in it, or `x *= 2` in a loop would stay short.
-pub fn Digits.combined(self, other: Digits) -> Digits {
-  if @makeup is :items or other.makeup is :items { @or_else(other) } else { many }
+table makeup_of(is_product: Bool, a: Makeup, b: Makeup) -> Makeup {
+  _    | :items                     | :items                     => :items
+  true | :one                       | :one                       => :one
+  true | :items or :one or :product | :items or :one or :product => :product
+  _    | :items or :product         | :items or :product         => :product
+  _    | :items or :product         | :one or :few               => :few
+  _    | :one or :few               | :items or :product         => :few
+  _    | _                          | _                          => :many
 }
 
-// Nor may an earlier result from `place` be in both sides, or `x += x` in a loop would.
-pub fn Digits.combined_at(self, other: Digits, place: [Int]) -> Digits {
+pub fn Digits.combined(self, other: Digits, is_product: Bool = false) -> Digits {
+  makeup = makeup_of(is_product, @makeup, other.makeup)
+  if makeup is :many { many } else { Digits { ..@or_else(other), makeup } }
+}
+
+// An earlier result from `place` mustn't be in both sides, or `x += x` in a loop would stay short.
+pub fn Digits.combined_at(self, other: Digits, is_product: Bool, place: [Int]) -> Digits {
   if @operations.any(earlier => earlier.place == place and other.operations.has(earlier)) {
     return many
   }
 
-  @combined(other).or_else(Digits { makeup: :items, operations: [Operation { place }] })
+  @combined(other, is_product).or_else(Digits { makeup: :items, operations: [Operation { place }] })
 }

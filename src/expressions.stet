@@ -35,7 +35,7 @@ fn Analysis.evaluate(edit self, expression: Expression) -> Value {
 
   match expression.form {
     :integer(number) => values.whole(linear.number(number))
-    :other_constant => values.brief()
+    :other_constant => values.opaque(digits: @constant_digits(expression))
     :string(size) =>
       :collection(Collection { kind: :text, size: linear.number(size), is_literal: true })
     :variable(variable) => @state.variables.get(variable) else fail Unreached {}

@@ -109,6 +109,7 @@ pub fn Value.digits(self) -> Digits {
   match self {
     :number(number, _) => match number.as_number() {
       some(0) => digits.of_items
+      some(1) => digits.one
       some(_) => digits.few
       none => digits.many
     }
