@@ -258,3 +258,49 @@ test "a total stays short if the first thing that's added to it is an empty prod
   expect bound("def f(xs):\n  t, p = 0, 1\n  for x in xs: t += p; p *= x\n  print(str(t))")
     == "O(n)"
 }
+
+test "a helper may add up the totals of two halves" {
+  source = """
+    def f(xs): print(str(total(xs, 0, len(xs))))
+    def total(xs, lo, hi):
+      if lo >= hi: return 0
+      mid = (lo + hi) // 2
+      return total(xs, lo, mid) + xs[mid] + total(xs, mid + 1, hi)
+    """
+  expect bound(source) == "O(n)"
+}
+
+test "but two calls that a memo answers may be the same total" {
+  source = """
+    def f(xs, n):
+      @cache
+      def grown(i): return sum(xs) if i <= 0 else grown(i - 1) + grown(i - 1)
+      print(str(grown(n)))
+    """
+  expect bound(cached(source)) == "unknown at line 4"
+}
+
+test "and so may two that hand back a total from outside" {
+  (leaf, call) = each(("t", "twice(0, 1)"), ("u", "twice(t, 1)"))
+  source = """
+    def f(xs):
+      t = sum(xs)
+      def twice(u, k): return {leaf} if k <= 0 else twice(u, k - 1) + twice(u, k - 1)
+      for x in xs: t = {call}
+      print(str(t))
+    """
+  expect bound(source) == "unknown at line 5"
+}
+
+test "a memo may add up items that it follows as numbers" {
+  source = """
+    def f(ws, room):
+      @cache
+      def fill(i, left):
+        if i >= len(ws): return 0
+        if ws[i] > left: return fill(i + 1, left)
+        return max(fill(i + 1, left), ws[i] + fill(i + 1, left - ws[i]))
+      print(str(fill(0, room)))
+    """
+  expect bound(cached(source)) == "O(n * room)"
+}

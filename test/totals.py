@@ -18,6 +18,14 @@ def product(xs):
     for x in xs: p *= x
     return p
 def product_from(xs, i): return 1 if i >= len(xs) else xs[i] * product_from(xs, i + 1)
+def halves(xs, lo, hi):
+    if hi - lo <= 1: return sum(xs[lo:hi])
+    left, right = halves(xs, lo, (lo + hi) // 2), halves(xs, (lo + hi) // 2, hi)
+    return left + right
+def both(xs):
+    if len(xs) <= 1: return sum(xs), product(xs)
+    (a, p), (b, q) = both(xs[:len(xs) // 2]), both(xs[len(xs) // 2:])
+    return a + b, p * q
 """
 
 # Each sets `v` to what's promised to be short.
@@ -35,6 +43,8 @@ SHORT = [
     "v = 1; for row in grid: v *= product(row)", "v = 0; for row in grid: v += product(row)",
     "v = sum(product(row) for row in grid)", "v, p = 0, 1; for x in xs: v, p = v + p, p * x",
     "ps = [1]; for x in xs: ps.append(ps[-1] * x); v = ps[0] * ps[-1]", "v = w = 0.0; for x in xs: w += x; v = w + w",
+    "v = halves(xs, 0, len(xs))", "v = 0; for row in grid: v += halves(row, 0, len(row))", "v = both(xs)[0] - both(xs)[1]",
+    "v = total([total(xs), total(grid[0])])",
     "v = sum(xs) / len(xs)", "v = round(total(xs) / len(xs), 2)", "v = n / len(xs)", "v = round(n / 3, n)",
     "v = any(xs)", "v = all(x > 0 for x in xs)", "v = sum(xs) > n",
 ]
