@@ -109,8 +109,9 @@
 - An input collection's items have few digits, as do their sums, differences and products, the result of `/`, `True`,
   `False` and a parameter that's annotated as just a `float`. One that may have been changed by a constant more than
   once, as by `x *= 2` in a loop, doesn't. Nor does one whose earlier value may be on both sides of the sum or the
-  product that makes it, as with `t += t` or `a, b = b, a + b` in a loop. The 0 or 0.0 that a total starts from isn't such a
-  constant, and nor is the 1 or 1.0 that a product starts from.
+  product that makes it, as with `t += t` or `a, b = b, a + b` in a loop, or two calls that a counted memo answers.
+- The 0 or 0.0 that a total starts from doesn't count as a constant in it, and nor does the 1 or 1.0 that a
+  product starts from.
 - A function that has a bound without knowing that a total is short keeps that answer. So `str(sum(xs)) == s` costs the
   length of `s`, and `str(n / 2)` has O(log n) characters.
 - A format for `%` or `format` has to be a fixed string that's written in one piece, and not added up,

@@ -266,10 +266,8 @@ fn search_seeded(module: Module, function: Size, edit declared: Setup) -> Answer
 }
 
 fn calls_str(module: Module, function: Size) -> Bool {
-  walks.reachable(module, function).any(callee => {
-    walks.expressions(module.functions[callee].body)
-      .any(expression => expression.form is :builtin("str" | "!s", _))
-  })
+  walks.reachable_expressions(module, function)
+    .any(expression => expression.form is :builtin("str" | "!s", _))
 }
 
 // Totals are only followed where there's no bound without that.

@@ -19,7 +19,7 @@ fn Analysis.combine(
   is_product: Bool = false,
 ) -> Digits {
   if not @setup.follows_totals { return a.combined(b) }
-  a.combined_at(b, is_product, @place + [expression.id])
+  a.combined_at(b, is_product, @frames.map(frame => frame.call) + @place + [expression.id])
 }
 
 fn Analysis.digits_after(
@@ -29,7 +29,7 @@ fn Analysis.digits_after(
   right: Value,
   expression: Expression,
 ) -> Digits {
-  (a, b) = (left.digits(), right.digits())
+  (a, b) = (@digits_of(left), @digits_of(right))
   match operator {
     :add | :subtract => @combine(a, b, expression)
     :multiply => @combine(a, b, expression, is_product: true)

@@ -56,8 +56,7 @@ fn Analysis.charge_hashing(
 fn Analysis.surrounding(self, function: Size, state: State) -> List<Variable> {
   definition = @module.functions[function]
   if definition.cache is none or not definition.is_nested { return [] }
-  walks.reachable(@module, function)
-    .flat_map(callee => walks.variables(walks.expressions(@module.functions[callee].body)))
+  walks.variables(walks.reachable_expressions(@module, function))
     .filter(variable => state.variables.has(variable))
 }
 

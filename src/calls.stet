@@ -4,6 +4,7 @@ part of analysis
 // A call that's in progress. `outer` has the variables that outlive it.
 data Frame {
   function: Size,
+  call: Int,  // The id of the expression that began it, if there is one.
   outer: Set<Variable>,
   cycle: Cycle,
   summary: Summary = Summary(),
@@ -75,13 +76,18 @@ fn Analysis.run_to_return(edit self, take start: State) -> Path {
   end
 }
 
-fn Analysis.run_function(edit self, function: Size, parameters: Map<Variable, Value>) -> Path {
+fn Analysis.run_function(
+  edit self,
+  function: Size,
+  parameters: Map<Variable, Value>,
+  call: Int = -1,
+) -> Path {
   outer = Set.of(@state.variables.keys())
   is_stale = @may_be_stale(function)
   for variable, value in parameters { @state.variables[variable] = value }
   memo = @find_memo(function)
   if memo?.dict is some(dict) { @treat_as_memo(dict.variable) }
-  @frames.push(Frame { function, outer, cycle: Cycle(@state, none, edit @symbols), is_stale })
+  @frames.push(Frame { function, call, outer, cycle: Cycle(@state, none, edit @symbols), is_stale })
   var end = if memo is some(found) { @run_memo(found) } else { @run_frame() }
   @allow_for_hit(edit end)
   _ = @frames.pop()
@@ -107,7 +113,7 @@ fn Analysis.call(edit self, function: Size, arguments: Arguments, call: Expressi
   (spent, was_quiet) = (copy @cost, replace(edit @is_quiet, false))
   @remark("`{call.text}` runs these lines:")
   @depth += 1
-  var end = @run_function(function, parameters)
+  var end = @run_function(function, parameters, call.id)
   @depth -= 1
   @is_quiet = was_quiet
   @remark("So `{call.text}` costs {@symbols.text(end.cost.work())}.")

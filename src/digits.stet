@@ -8,8 +8,9 @@ pub type Makeup =
   | few      // It's one of those with a constant in it, or is just a constant.
   | many
 
-// A sum or a product in the code. Its `place` ends with the id of its expression.
-pub data Operation { place: List<Int> }
+// A sum or a product in the code. Its `place` has the ids of the calls and statements that are in
+// progress, and its own. `call` is the recursive call that did it afresh.
+pub data Operation { place: List<Int>, call: Int? = none }
 
 // `operations` has those whose results went into it, if totals are being followed.
 pub data Digits { makeup: Makeup, operations: List<Operation> = [] }
@@ -27,6 +28,17 @@ pub fn Digits.or_else(self, other: Digits) -> Digits {
     makeup: if Int(@makeup) >= Int(other.makeup) { @makeup } else { other.makeup },
     operations: Set.of(@operations + other.operations).into_list(),
   }
+}
+
+// Returns these as a recursive call's own work, but for what was `given` to it.
+pub fn Digits.made_by(self, call: Int, given: [Operation]) -> Digits {
+  own = @operations.map(done => if given.has(done) {
+    copy done
+  } else {
+    Operation { ..done, call }
+  })
+
+  Digits { makeup: @makeup, operations: Set.of(own).into_list() }
 }
 
 // Only one side may have a constant in it, or `x *= 2` in a loop would stay short.

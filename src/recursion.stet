@@ -17,6 +17,20 @@ fn Analysis.as_returned(self, value: Value, call: Expression) -> Value {
   })
 }
 
+// Tells the totals that a call works out from another call's, so that the two can be added.
+fn Analysis.as_worked_out(self, take value: Value, call: Expression, arrival: State) -> Value {
+  // A memo may hand both of them the same one.
+  if not @setup.follows_totals or @frame().saving is not none { return value }
+  var given = List<digits.Operation>()
+  for variable in Set.of(walks.variables(walks.reachable_expressions(@module, @frame().function))) {
+    var seen = arrival.get(variable)
+    seen.edit_digits(known => given.extend(known.operations))
+  }
+
+  value.edit_digits(known => { known = known.made_by(call.id, given) })
+  value
+}
+
 fn Analysis.any_size(edit self) -> Linear {
   size = @fresh()
   @state.facts.add(size)
@@ -82,7 +96,7 @@ fn Analysis.call_itself(edit self, parameters: Map<Variable, Value>, call: Expre
   })
 
   if result is :nothing { fail Unreached {} }
-  result
+  @as_worked_out(result, call, arrival)
 }
 
 fn Analysis.sites_since(self, mark: Mark) -> List<State> {

@@ -103,6 +103,16 @@ pub fn calls(pieces: [read Expression], function: Size) -> List<Expression> {
   })
 }
 
+// Returns every expression in the function, and in each that it may call.
+pub fn reachable_expressions(module: Module, function: Size) -> List<read Expression> {
+  var all = List<read Expression>()
+  for callee in reachable(module, function) {
+    all.append(expressions(module.functions[callee].body))
+  }
+
+  all
+}
+
 // Returns the function, and each that it may call, directly or not.
 pub fn reachable(module: Module, function: Size) -> List<Size> {
   var found: Set<Size> = Set.of([function]), pending: List<Size> = [function]
