@@ -304,3 +304,18 @@ test "a memo may add up items that it follows as numbers" {
     """
   expect bound(cached(source)) == "O(n * room)"
 }
+
+test "a quotient is short even if no bound is known on what was divided" {
+  expect bound("def f(n):\n  t = 1\n  for i in range(n): t *= 2\n  print(str(t / 2))") == "O(n)"
+}
+
+test "True and False are short, even from a recursive call" {
+  source = """
+    def f(xs): print("In order: " + str(in_order(xs, 1)))
+    def in_order(xs, i):
+      if i >= len(xs): return True
+      if xs[i - 1] > xs[i]: return False
+      return in_order(xs, i + 1)
+    """
+  expect bound(source) == "O(n)"
+}

@@ -33,6 +33,7 @@ MANY = [
     "v = 0\n    for _ in range(n): v += 1 if n else xs[0]", "v = sum([1] * n + xs)", "v = sum([1 * 1 for _ in range(n)])",
     "v = 1 * xs[0]\n    for _ in range(n): v += v", "v = 1 * xs[0]\n    for _ in range(n): v *= 2",
     "v, p = 0, 1\n    for _ in range(n): v += p; p *= xs[0] if v < 0 else 1",
+    "v = all(xs) and n", "v = n > 0\n    for _ in range(n): v += n > 0", "v = (n > 0) | n",
 ]
 
 # Each is a way for it to get to `str`.

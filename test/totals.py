@@ -26,6 +26,10 @@ def both(xs):
     if len(xs) <= 1: return sum(xs), product(xs)
     (a, p), (b, q) = both(xs[:len(xs) // 2]), both(xs[len(xs) // 2:])
     return a + b, p * q
+def has(xs, i): return False if i >= len(xs) else True if xs[i] else has(xs, i + 1)
+def search(xs, i): return (i == len(xs), i) if i >= len(xs) or xs[i] else search(xs, i + 1)
+def mark(xs, i, flags):
+    if i < len(xs): flags.append(xs[i] > 0); mark(xs, i + 1, flags)
 """
 
 # Each sets `v` to what's promised to be short.
@@ -47,6 +51,12 @@ SHORT = [
     "v = total([total(xs), total(grid[0])])",
     "v = sum(xs) / len(xs)", "v = round(total(xs) / len(xs), 2)", "v = n / len(xs)", "v = round(n / 3, n)",
     "v = any(xs)", "v = all(x > 0 for x in xs)", "v = sum(xs) > n",
+    "t = 1; for x in xs: t *= 2; v = t / 2", "t = 1; for x in xs: t *= 2; v = (t / 2, t / 3)",
+    "v = has(xs, 0)", "v = search(xs, 0)[0]", "flags = []; mark(xs, 0, flags); v = flags[0]",
+    "v = xs[0] > 0 or all(xs)", "v = all(xs) and n > 0", "v = n > 0 if xs else None", "v = n > 0 if xs else 'empty'",
+    "v = True; for x in xs: v &= x > 0", "v = False; for x in xs: v |= x == n", "v = (n > 0) ^ any(xs)",
+    "v = n > 0; for row in grid: v = v and all(row)", "v = any(xs); for x in xs: v = x > 0",
+    "v = False; for row in grid: v = any(row) if v else n > 0",
 ]
 
 # Each works on the string that's made of IT.
