@@ -10,6 +10,13 @@ fn Analysis.constant_digits(self, constant: Expression) -> Digits {
   if number == 0.0 { digits.of_items } else if number == 1.0 { digits.one } else { digits.few }
 }
 
+// An item or a bool has few digits, even while it's followed as a number.
+fn Analysis.digits_of(self, value: Value) -> Digits {
+  if not @setup.follows_totals { return value.digits() }
+  if @is_followed_item(value) { return digits.of_items }
+  if @state.is_flag(value) { digits.few } else { value.digits() }
+}
+
 // Returns the digits of the sum or the product that `expression` makes.
 fn Analysis.combine(
   self,

@@ -141,6 +141,7 @@ fn Analysis.extreme(edit self, is_max: Bool, a: Value, b: Value, expression: Exp
 
 // Bounds the digits of any number in the value.
 fn Analysis.most_digits(self, value: Value) -> Growth? {
+  if @setup.follows_totals and value is :near(_) { return Growth {} }
   if whole_part(value) is some(number) { return (try @order_of(number)).log() }
   if value.digits().are_many() { return none }
   var most = Growth {}

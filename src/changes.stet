@@ -27,7 +27,7 @@ fn Analysis.change(
     homes: target.homes,
     may_grow,
     may_shrink,
-    item: item.as_item(),
+    item: @state.as_item(item),
     facts: @state.facts,
   })
 

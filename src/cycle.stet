@@ -81,14 +81,15 @@ fn Cycle.widened(self, arrivals: [State]) -> Layout {
         values.Home { ..home, is_old: home.is_old or not original.has(home) },
       ])
       known = layout.shapes.get(variable) else :nothing
-      var shape = values.unify(known, aged)
+      before = @entry.meeting(known, aged)
+      var shape = values.unify(before, arrival.meeting(aged, known))
 
       // A symbol says nothing of digits, so they're left for a pass that starts without one.
       if known is :number(_, _)
           and @head.get(variable) != known
           and not shape.is_fraction()
           and edit shape is :scalar(small) {
-        small.digits = known.digits()
+        small.digits = before.digits()
       }
 
       if shape.outline() != known.outline() { layout.shapes[variable] = shape }

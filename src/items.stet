@@ -25,13 +25,10 @@ fn Analysis.take_item(edit self, small: values.Small) -> Value {
   :number(linear.symbol(symbol), small.origins)
 }
 
-// An item has few digits, even while it's followed as a number.
-fn Analysis.digits_of(self, value: Value) -> Digits {
-  is_item = @setup.follows_totals
-    and whole_part(value)?.as_symbol() is some(symbol)
+fn Analysis.is_followed_item(self, value: Value) -> Bool {
+  whole_part(value)?.as_symbol() is some(symbol)
     and @frames.last()?.saving is some(saving)
     and saving.items.symbols.has(symbol)
-  if is_item { digits.of_items } else { value.digits() }
 }
 
 // Returns what an earlier read of the same item gave, or else `item`.

@@ -129,7 +129,7 @@ pub fn Summary.settle(
     }
   }
 
-  @result = values.unify(@result, result.as_item()).outline()
+  @result = values.unify(@result, end.as_item(result)).outline()
   if @result != before.result or @effects != before.effects {
     @forget_limits()
     return false
