@@ -319,3 +319,18 @@ test "True and False are short, even from a recursive call" {
     """
   expect bound(source) == "O(n)"
 }
+
+test "a recursive call's answer may be one that a decorator kept from before, too" {
+  source = """
+    def f(xs, n):
+      t = 2 ** n
+      @cache
+      def kept(i, is_shown):
+        if is_shown: print(str(kept(i - 1, False)))
+        return t
+      kept(0, False)
+      t = sum(xs)
+      kept(1, True)
+    """
+  expect bound(cached(source)) == "unknown at line 5"
+}
