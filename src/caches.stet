@@ -70,6 +70,15 @@ fn Analysis.may_be_stale(edit self, function: Size) -> Bool {
     or slots.any(slot => slot.value.terms.any(term => term.0 >= @input_count))
 }
 
+// A stale answer may have been made from anything.
+fn Analysis.as_kept(self, take answer: Value) -> Value {
+  if @setup.follows_totals and @frame().is_stale {
+    answer.edit_digits(kept => { kept = digits.many })
+  }
+
+  answer
+}
+
 // A decorator may answer a call without running it. That matters if the call would have changed
 // the variables around it, or if they've changed since the answer was kept.
 fn Analysis.allow_for_hit(edit self, edit end: Path) {
@@ -79,11 +88,7 @@ fn Analysis.allow_for_hit(edit self, edit end: Path) {
     .any(variable => hit.get(variable) != end.state.get(variable))
   if not end.state.is_reachable() or not (has_effects or @frame().is_stale) { return }
   @state = hit
-  var answer = end.state.get(returned_value).as_item().filled(_ => @any_size())
-  if @setup.follows_totals and @frame().is_stale {
-    answer.edit_digits(kept => { kept = digits.many })
-  }
-
-  @state.variables[returned_value] = answer
+  answer = end.state.get(returned_value).as_item().filled(_ => @any_size())
+  @state.variables[returned_value] = @as_kept(answer)
   end = @join(copy end, Path { state: @state, cost: Cost {} })
 }

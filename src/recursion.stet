@@ -96,7 +96,7 @@ fn Analysis.call_itself(edit self, parameters: Map<Variable, Value>, call: Expre
   })
 
   if result is :nothing { fail Unreached {} }
-  @as_worked_out(result, call, arrival)
+  @as_kept(@as_worked_out(result, call, arrival))
 }
 
 fn Analysis.sites_since(self, mark: Mark) -> List<State> {
