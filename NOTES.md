@@ -4,6 +4,8 @@
 - **Is a number that's added to itself over and over "a sum of a collection's items"?** It's taken not to be, as
   `t += t` in a loop is `t *= 2`. But it has always passed for one if it starts from `xs[0]`, or is in a list when it
   reaches `str`. Those answers stay as they are, though their digits are missed.
+- **Should a table whose entries are added to each other be trusted?** It isn't, since prefix sums by `xs[i] += xs[i - 1]`
+  look just like Fibonacci's table. So work on `str(xs[r] - xs[l])` is unknown after that, and rule 1 comes before rule 16.
 
 ## Rules that must always hold
 1. My function never grows faster than the bound that I'm shown, given the assumptions printed with it.
@@ -103,7 +105,7 @@
 - Reading, inserting or deleting at a fixed distance from either end of a deque is one step.
 - A number in an f-string takes a fixed number of characters. `str(n)` has O(log n).
 - If a number's size has been lost, as it is in a list or in what a recursive call returns, work on the string that
-  `str` makes of it is unknown. The `str` itself is one step for each number.
+  `str` makes of it is unknown, unless it has few digits as below. The `str` itself is one step for each number.
 - A number in a collection reaches `str` when the collection does. So `"at " + str(positions)` is unknown if the
   function worked out those positions. It isn't if they're an input's items, or with an f-string.
 - An input collection's items have few digits, as do their sums, differences and products, the result of `/`, `True`,
@@ -112,8 +114,8 @@
   product that makes it, as with `t += t` or `a, b = b, a + b` in a loop, or two calls that a counted memo answers.
 - The 0 or 0.0 that a total starts from doesn't count as a constant in it, and nor does the 1 or 1.0 that a
   product starts from.
-- A function that has a bound without knowing that a total is short keeps that answer. So `str(sum(xs)) == s` costs the
-  length of `s`, and `str(n / 2)` has O(log n) characters.
+- A function that has a bound without knowing that a total or a quotient is short keeps that answer. So, by themselves,
+  `str(sum(xs)) == s` costs the length of `s`, and `str(n / 2)` has O(log n) characters.
 - A format for `%` or `format` has to be a fixed string that's written in one piece, and not added up,
   sliced or otherwise built. One that takes its width from an argument, as `"%*d"` and `"{:{}}"` do, is
   unknown wherever it's written.

@@ -73,9 +73,17 @@ A bound only holds under the assumptions that are printed with it. The code does
 value is a number or a string, so one that's added or multiplied is taken to be a number.
 `print(ch * i)` in a loop is O(n), though it's quadratic if `ch` is `"*"`. Write `ch: str` to have that
 counted. A sum or a product of a collection's items is taken to have few digits, so the cost of working
-on a huge one is missed. So is a number in an f-string. The digits that `str` gives any other number are counted, or
-working on them is unknown, as it is once the number has been in a list or come back from a recursive call.
+on a huge one is missed. So is a number in an f-string. That makes `print("Total: " + str(total))` one step, whether the
+total comes from `sum`, from a loop that starts at 0 or 1, or from a helper. The same goes for a difference, a mean,
+`True` and `False`.
+
+The digits that `str` gives any other number are counted, or working on them is unknown. It's unknown after
+`t = t * 10 + x` in a loop, and once the number has been in a list or come back from a recursive call.
 So `"at " + str(positions)` is unknown if the function worked out those positions, while `f"at {positions}"` gets a bound.
+
+A total that may be made from itself twice over, as by `t += t` in a loop, is unknown too. That includes one from a table
+whose entries are added to each other, even if none is used twice. But the doubling is missed if the number may
+still be an item such as `xs[0]`, or is in a list when it reaches `str`.
 
 ## Memos
 A memo is `@cache` or `@lru_cache` from `functools`, or a dict whose entry a recursive function returns,
@@ -188,6 +196,7 @@ brute force. These scripts in test/ check what the built program prints:
 | ranges.py | Which values `in` has to search a range for, against the types that Python gives them |
 | lengths.py | What's concluded from the length of a range or a slice with a step, against the lengths that Python gives them |
 | digits.py | Numbers from many sources that reach `str` by many routes, against the lengths that Python gives them |
+| totals.py | Writing out totals, means and bools, against writing out an item. Random loops, against how many items Python puts into their totals |
 | shares.py | Work behind tests that no whole number passes, against the inputs that Python needs to be fractions |
 | blames.py | The line and the reason after a base case with `==` or a starting key, against those after an inequality |
 | formats.py | Formats that are written whole or built from pieces, against the widths that Python gives them |

@@ -87,3 +87,11 @@ test "$(timeout 30 "$PROGRAM" guarded.py other | head -n 1)" = 'other: O(n)'
 } > long.py
 timeout 30 "$PROGRAM" long.py > out || test $? = 1
 test "$(grep -c -e '^shares: O(n log n)$' -e 'line 566: table(3 \* n + 1)$' out)" = 2
+
+# A total that a thousand lines add to.
+{
+  printf 'def tally(xs):\n t = 0\n for x in xs:\n'
+  for i in $(seq 1000); do echo "  if x > $i: t += x"; done
+  echo ' print("Total: " + str(t))'
+} > tally.py
+test "$(timeout 30 "$PROGRAM" tally.py | head -n 1)" = 'tally: O(n)'
