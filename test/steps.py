@@ -114,7 +114,7 @@ class Meter:
         return value
 
     def formatted(self, text):
-        """A number in a format counts as a fixed number of characters, as NOTES.md says."""
+        """A number in a format counts as a fixed number of characters, as README.md says."""
         return self.made(re.sub(r"\d+", "0", text))
 
     def weighed(self, key):
