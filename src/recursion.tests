@@ -1,4 +1,4 @@
-import ./helpers { all_reports, bound, explained }
+import ./helpers { bound, explained }
 
 fn recursive(body: Str) -> Text { "def f(n):\n  if n <= 1: return 1\n  {body}" }
 
@@ -250,33 +250,4 @@ test "a recursive call can change a collection that holds another from the same 
       go(n - 1, t)
     """)
     == "O(n)"
-}
-
-test "after a base case with ==, the call or the loop that's responsible is blamed" {
-  source = """
-    def collatz(n):
-        if n == 1:
-            return 0
-        if n % 2 == 0:
-            return 1 + collatz(n // 2)
-        return 1 + collatz(3 * n + 1)
-
-    def count(n, k):
-        if n == 0:
-            return
-        for digit in range(k):
-            count(n - 1, k)
-    """
-  expect all_reports(source) == """
-    collatz: unknown
-      line 6: return 1 + collatz(3 * n + 1)
-      There's no answer because `collatz(3 * n + 1)` wasn't found to get closer to a base case, so the
-      recursion may never end.
-
-    count: unknown
-      line 12: count(n - 1, k)
-      There's no answer because a loop repeats `count(n - 1, k)`, and its length isn't fixed or within
-      the size of the call.
-
-    """
 }

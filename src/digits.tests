@@ -1,5 +1,54 @@
 import ./helpers { all_reports, bound, cached }
 
+test "a number has O(log n) digits" {
+  expect bound("def f(n):\n  for digit in str(n): pass") == "O(log n)"
+}
+
+test "a number that a recursive call returns may have any number of digits" {
+  source = """
+    def fib(n, memo=\{}):
+        if n < 2:
+            return n
+        if n not in memo:
+            memo[n] = fib(n - 1) + fib(n - 2)
+        return memo[n]
+
+    def repeats(n):
+        digits = str(fib(n))
+        return [digits.count(d) for d in digits]
+    """
+  expect all_reports(source).ends_with("""
+    repeats: unknown
+      line 10: return [digits.count(d) for d in digits]
+      There's no answer because no bound was found on the sizes in `digits.count(d)`.
+
+    """)
+}
+
+test "so may one that has been in a tuple" {
+  expect bound("def f(a, b):\n  for x in (a, b):\n    for d in str(x): print(d)")
+    == "unknown at line 3"
+}
+
+test "a float has few digits, and so has any number in an f-string" {
+  loop_over = "def f(a, b, p: float):\n  for x in (a, b):\n    for d in IT: print(d)"
+  expect bound(loop_over.replace("IT", each("str(p)", "f'\{x}'", "f'\{x!r}'"))) == "O(1)"
+}
+
+test "an input that's only guessed to be a float may still be a long int" {
+  expect bound("def f(n):\n  if 0 < n < 1: print('bad')\n  for d in str(n): pass") == "O(log n)"
+}
+
+test "the digits of the numbers in a tuple are counted" {
+  expect bound("def f(a, b):\n  for d in str((a, b)): pass") == "O(log a + log b)"
+}
+
+test "a list of positions that were worked out can only be written by an f-string" {
+  source = "def f(xs):\n  positions = [i for i, x in enumerate(xs) if x]\n  return "
+  expect bound(source + "'at ' + str(positions)") == "unknown at line 3"
+  expect bound(source + "f'at \{positions}'") == "O(n)"
+}
+
 test "a total that starts from 0 can be written out" {
   source = """
     def report(xs):
