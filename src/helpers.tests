@@ -38,3 +38,19 @@ pub fn all_reports(source: Str) -> Text {
 
   reports.join("\n")
 }
+
+// Returns a Fibonacci that keeps its answers in `memo`, and runs `start` on line 2. The `guard`
+// comes before the two calls, and `passed` has their arguments after the first.
+pub fn fibonacci(
+  parameters: Str,
+  start: Str = "pass",
+  passed: Str = ", memo",
+  guard: Str = "if n in memo: return memo[n]\n  if n < 2: return n\n  ",
+) -> Text {
+  """
+    def f(n, {parameters}):
+      {start}
+      {guard}memo[n] = f(n - 1{passed}) + f(n - 2{passed})
+      return memo[n]
+    """
+}

@@ -1,4 +1,4 @@
-import ./helpers { all_reports, bound, explained }
+import ./helpers { all_reports, bound, explained, fibonacci }
 
 test "a dict can be a variable of the enclosing function" {
   source = """
@@ -48,14 +48,6 @@ test "a dict can be a variable of the enclosing function" {
 
 test "a memo that saves nothing says why" {
   source = """
-    from functools import lru_cache
-
-    @lru_cache(maxsize=100)
-    def paths(r, c):
-        if r == 0 or c == 0:
-            return 1
-        return paths(r - 1, c) + paths(r, c - 1)
-
     def unshared(n, memo=None):
         if memo is None:
             memo = \{}
@@ -74,39 +66,22 @@ test "a memo that saves nothing says why" {
         return unstored(n - 1, memo) + unstored(n - 2, memo)
     """
   expect all_reports(source) == """
-    paths: O(2^r * 2^c)
-      `r`, `c` are numbers, or other small values. This bound assumes that r ≥ 0 and c ≥ 0.
-
-      line  cost
-                              # It calls itself. Let T(n) be the cost of a call, where n is r + c.
-         5  O(1)              if r == 0 or c == 0:
-         6  O(1)                return 1
-         7  2T(n - 1) + O(1)  return paths(r - 1, c) + paths(r, c - 1)
-                                # `paths(r - 1, c)` is a recursive call: T(n - 1).
-                                # `paths(r, c - 1)` is a recursive call: T(n - 1).
-                              # The memo's savings aren't counted, because `@lru_cache(maxsize=100)` may
-                              # forget answers. Use `@cache` to keep them all.
-                              # The lines add up to the recurrence T(n) = 2T(n - 1) + O(1).
-                              # Adding 1 to n multiplies the number of calls by up to 2. So
-                              # T(n) = O(2^n).
-                              # In the first call, n is O(r + c), so the total is O(2^r * 2^c).
-
     unshared: O(1.619^n)
       `memo` is a dict of m entries (from small items to small items). `n` is a number, or another small
       value.
 
       line  cost
                                         # It calls itself. Let T(n) be the cost of a call.
-        10  O(1)                        if memo is None:
-        11  O(1)                          memo = \{}
-        12  O(1)                        if n in memo:
-        13  O(1)                          return memo[n]
-        14  O(1)                        if n < 2:
-        15  O(1)                          return n
-        16  T(n - 1) + T(n - 2) + O(1)  memo[n] = unshared(n - 1) + unshared(n - 2)
+         2  O(1)                        if memo is None:
+         3  O(1)                          memo = \{}
+         4  O(1)                        if n in memo:
+         5  O(1)                          return memo[n]
+         6  O(1)                        if n < 2:
+         7  O(1)                          return n
+         8  T(n - 1) + T(n - 2) + O(1)  memo[n] = unshared(n - 1) + unshared(n - 2)
                                           # `unshared(n - 1)` is a recursive call: T(n - 1).
                                           # `unshared(n - 2)` is a recursive call: T(n - 2).
-        17  O(1)                        return memo[n]
+         9  O(1)                        return memo[n]
                                         # The memo's savings aren't counted, because `unshared(n - 1)`
                                         # may not get the same `memo`.
                                         # The lines add up to the recurrence
@@ -120,32 +95,20 @@ test "a memo that saves nothing says why" {
 
       line  cost
                                         # It calls itself. Let T(n) be the cost of a call.
-        20  O(1)                        if n in memo:
-        21  O(1)                          return memo[n]
-        22  O(1)                        if n < 2:
-        23  O(1)                          return n
-        24  T(n - 1) + T(n - 2) + O(1)  return unstored(n - 1, memo) + unstored(n - 2, memo)
+        12  O(1)                        if n in memo:
+        13  O(1)                          return memo[n]
+        14  O(1)                        if n < 2:
+        15  O(1)                          return n
+        16  T(n - 1) + T(n - 2) + O(1)  return unstored(n - 1, memo) + unstored(n - 2, memo)
                                           # `unstored(n - 1, memo)` is a recursive call: T(n - 1).
                                           # `unstored(n - 2, memo)` is a recursive call: T(n - 2).
-                                        # The memo's savings aren't counted, because line 24 can return
+                                        # The memo's savings aren't counted, because line 16 can return
                                         # without storing its answer.
                                         # The lines add up to the recurrence
                                         # T(n) = T(n - 1) + T(n - 2) + O(1).
                                         # Adding 1 to n multiplies the number of calls by up to 1.619.
                                         # So T(n) = O(1.619^n).
 
-    """
-}
-
-// Returns Fibonacci, with `start` on line 2 and the calls' arguments after the first.
-fn fib(parameters: Str, start: Str = "pass", passed: Str = ", memo") -> Text {
-  """
-    def f(n, {parameters}):
-      {start}
-      if n in memo: return memo[n]
-      if n < 2: return n
-      memo[n] = f(n - 1{passed}) + f(n - 2{passed})
-      return memo[n]
     """
 }
 
@@ -157,14 +120,14 @@ fn is_unsaved(source: Str, reason: Str) -> Bool {
 }
 
 test "a memo is guessed to be a dict, unless it's declared otherwise" {
-  expect explained(fib("memo")).starts_with("f: O(n) `memo` is a dict")
-  expect explained("def g(n, table): return f(n, table)\n{fib("memo")}")
+  expect explained(fibonacci("memo")).starts_with("f: O(n) `memo` is a dict")
+  expect explained("def g(n, table): return f(n, table)\n{fibonacci("memo")}")
     .starts_with("g: O(n) `table` is a dict")
 
-  as_list = explained(fib(each("memo: list", "memo=[]")))
+  as_list = explained(fibonacci(each("memo: list", "memo=[]")))
   expect as_list.starts_with("f: O(m * 1.619^n) `memo` is a list")
   expect as_list.contains("If line 3 finds remembered answers") and not as_list.contains("savings")
-  expect bound(fib("memo: Counter")) == "unknown at line 3"
+  expect bound(fibonacci("memo: Counter")) == "unknown at line 3"
 }
 
 test "a dict that replaces None is shared" {
@@ -176,7 +139,7 @@ test "a dict that replaces None is shared" {
     "memo = memo or \{0: 0}",
     "if not memo: memo = \{0: 0, 1: 1}",
   )
-  source = fib("memo=None", start, each(", memo", ", memo=memo"))
+  source = fibonacci("memo=None", start, each(", memo", ", memo=memo"))
   expect bound(each(source, "def g(n): return f(n)\n{source}")) == "O(n)"
 }
 
@@ -190,17 +153,20 @@ test "one that replaces an empty dict isn't" {
     "if n % 2: memo = memo or \{0: 0}",
   )
   expect is_unsaved(
-    fib("memo=None", start),
+    fibonacci("memo=None", start),
     "`f(n - 1, memo)` may not get the same `memo`, which line 2 can replace",
   )
 }
 
 test "nor is one that each call makes, or is given, anew" {
   expect is_unsaved(
-    fib("", "memo = \{}", ""),
+    fibonacci("", "memo = \{}", ""),
     "`f(n - 1)` may not get the same `memo`, which line 2 can replace",
   )
-  expect is_unsaved(fib("memo", passed: ", \{}"), "`f(n - 1, \{})` may not get the same `memo`")
+  expect is_unsaved(
+    fibonacci("memo", passed: ", \{}"),
+    "`f(n - 1, \{})` may not get the same `memo`",
+  )
 }
 
 test "a dict that may lose entries saves nothing" {
@@ -209,7 +175,7 @@ test "a dict that may lose entries saves nothing" {
     "other = memo; other.pop(n - 2)",
     "forget(memo, n - 2)",
   )
-  source = "{fib("memo: dict", start)}\ndef forget(table, k): table.pop(k)"
+  source = "{fibonacci("memo: dict", start)}\ndef forget(table, k): table.pop(k)"
   expect is_unsaved(source, "`memo` may lose entries")
 }
 
@@ -222,15 +188,15 @@ test "the key has to have each parameter that changes" {
     ("k[0] = n", "k"),
   )
   expect is_unsaved(
-    fib("k, memo", start, ", {passed}, memo"),
+    fibonacci("k, memo", start, ", {passed}, memo"),
     "the key leaves out `k`, which changes",
   )
-  expect bound(fib("k, memo", "j = k", ", {each("k", "j")}, memo")) == "O(n)"
-  expect bound(fib("xs, memo", "xs[0]", ", xs, memo")) == "O(n)"
+  expect bound(fibonacci("k, memo", "j = k", ", {each("k", "j")}, memo")) == "O(n)"
+  expect bound(fibonacci("xs, memo", "xs[0]", ", xs, memo")) == "O(n)"
 }
 
 test "the first reason that holds is the one that's given" {
-  unstored = fib("k, memo", "FIRST", ", k + 1, PASSED").replace("memo[n] = ", "return ")
+  unstored = fibonacci("k, memo", "FIRST", ", k + 1, PASSED").replace("memo[n] = ", "return ")
   expect is_unsaved(
     unstored.replace("FIRST", "pass").replace("PASSED", "\{}"),
     "`f(n - 1, k + 1, \{})` may not get the same `memo`",
@@ -368,10 +334,10 @@ test "a dict can be defined at the top of the file" {
 test "a lasting dict can be made in several ways" {
   made = each("\{}", "dict()", "OrderedDict()", "\{0: 0, 1: 1}", "\{i: i for i in range(2)}")
   source = each(
-    fib("memo={made}", passed: ""),
-    "{fib("", passed: "")}\nmemo = {made}",
-    "{fib("", passed: "")}\nmemo: dict[int, int] = {made}",
-    "{fib("memo=TABLE", passed: "")}\nTABLE = {made}",
+    fibonacci("memo={made}", passed: ""),
+    "{fibonacci("", passed: "")}\nmemo = {made}",
+    "{fibonacci("", passed: "")}\nmemo: dict[int, int] = {made}",
+    "{fibonacci("memo=TABLE", passed: "")}\nTABLE = {made}",
   )
   expect bound(each(source, "def g(n): return f(n)\n{source}")) == "O(n)"
 }
@@ -386,7 +352,7 @@ test "a dict at the top of the file has to be defined once, and by itself" {
     "memo = other = \{}",
     "memo = []",
   )
-  expect bound("{fib("", passed: "")}\n{rest}") == "unknown at line 3"
+  expect bound("{fibonacci("", passed: "")}\n{rest}") == "unknown at line 3"
 }
 
 test "a lasting dict that isn't a memo is still unknown" {
@@ -394,18 +360,19 @@ test "a lasting dict that isn't a memo is still unknown" {
     .contains("because `seen` isn't a parameter, a local variable or a constant.")
   expect explained("def f(n, seen=\{}):\n  if n > 0: f(n - 1)")
     .contains("because the default `\{}` isn't supported.")
-  expect bound("def g(): memo.clear()\n{fib("", passed: "")}\nmemo = \{}") == "unknown at line 1"
+  expect bound("def g(): memo.clear()\n{fibonacci("", passed: "")}\nmemo = \{}")
+    == "unknown at line 1"
 }
 
 test "a default and a dict that's passed on are only the same if the first call had the default" {
-  source = fib("memo=\{}").replace("n - 2, memo", "n - 2")
+  source = fibonacci("memo=\{}").replace("n - 2, memo", "n - 2")
   expect is_unsaved(source, "`f(n - 2)` may not get the same `memo`")
   expect bound("def g(n): return f(n)\n{source}") == "O(n)"
   expect bound("def g(n): return f(n, \{})\n{source}") == "O(1.619^n)"
 }
 
 test "a lasting dict may lose entries in a helper" {
-  source = "{fib("", "forget(n)", "")}\nmemo = \{}\ndef forget(k): del memo[k - 2]"
+  source = "{fibonacci("", "forget(n)", "")}\nmemo = \{}\ndef forget(k): del memo[k - 2]"
   expect is_unsaved(source, "`memo` may lose entries")
 }
 
@@ -433,11 +400,6 @@ test "a memo can hold pairs" {
     memo = \{}
     """)
     == "O(n)"
-}
-
-test "entries that a memo starts with are base cases" {
-  source = fib("memo=\{0: 0, 1: 1}").replace("if n < 2: return n", "pass")
-  expect bound(source) == "O(n)"
 }
 
 test "a memo that starts with lists or strings isn't taken to hold small items" {

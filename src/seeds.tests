@@ -1,4 +1,4 @@
-import ./helpers { all_reports, bound, cached, explained }
+import ./helpers { all_reports, bound, cached, explained, fibonacci }
 
 test "the keys of a dict in the enclosing function are base cases" {
   source = """
@@ -69,25 +69,22 @@ test "so are those of a dict among a call's arguments, in rising order" {
     """
 }
 
+const first_two = "memo = \{0: 0, 1: 1}"
+const only_if_missing = "if n not in memo: "
+
 // Returns a function that starts a memo on line 2, and then hands it to a Fibonacci with no other
 // base case. That runs `step` on line 7, just before it recurses.
-fn passing(start: Str, step: Str = "pass", passed: Str = "memo") -> Text {
+fn handing_over(start: Str, step: Str = "pass", passed: Str = "memo") -> Text {
+  guard = "if n in memo: return memo[n]\n  {step}\n  "
   """
     def g(n, s: str):
       {start}
       return f(n, memo)
-    def f(n, memo=None):
-      if memo is None: memo = \{0: 0, 1: 1}
-      if n in memo: return memo[n]
-      {step}
-      memo[n] = f(n - 1, {passed}) + f(n - 2, {passed})
-      return memo[n]
+    {fibonacci("memo=None", "if memo is None: {first_two}", ", {passed}", guard)}
     def forget(table): table.pop(0)
     ONE = 1
     """
 }
-
-const first_two = "memo = \{0: 0, 1: 1}"
 
 fn rests_on(source: Str, bound_text: Str, keys: Str) -> Bool {
   text = explained(source)
@@ -103,64 +100,64 @@ test "a dict can start in place of None" {
     "memo = memo or \{0: 0, 1: 1}",
     "{first_two} if memo is None else memo",
   )
-  source = passing("memo = None").replace("if memo is None: {first_two}", fallback)
+  source = handing_over("memo = None").replace("if memo is None: {first_two}", fallback)
   expect rests_on(source, "O(n)", "0 and 1")
-  expect bound(passing("memo = \{}")) == "unknown at line 8"
+  expect bound(handing_over("memo = \{}")) == "unknown at line 8"
 }
 
 test "only a key that's written as a whole number counts" {
   other = each("len(s)", "n", "ONE", "(1, 2)", "True", "1.0", "2 - 1", "~-2", "'1'", "2 ** 50")
-  expect rests_on(passing("memo = \{{other}: 5, 1: 1, 0: 0}"), "O(n)", "0 and 1")
-  expect bound(passing("memo = \{0: 0, {other}: 1}")).starts_with("unknown")
+  expect rests_on(handing_over("memo = \{{other}: 5, 1: 1, 0: 0}"), "O(n)", "0 and 1")
+  expect bound(handing_over("memo = \{0: 0, {other}: 1}")).starts_with("unknown")
 }
 
 test "a key can have a sign, and is only given once" {
-  source = passing("memo = \{+0: 1, -1: 0, 0x0: 1, 10: 89}").replace(first_two, "pass")
+  source = handing_over("memo = \{+0: 1, -1: 0, 0x0: 1, 10: 89}").replace(first_two, "pass")
   expect rests_on(source, "O(n)", "-1, 0 and 10")
 }
 
 test "keys that a call can step over don't stop it" {
   keys = each("0: 0", "0: 0, 2: 1", "-2: 0, 0: 1", "1: 1, 1: 1")
-  expect bound(passing("memo = \{{keys}}").replace(first_two, "pass")) == "unknown at line 8"
+  expect bound(handing_over("memo = \{{keys}}").replace(first_two, "pass")) == "unknown at line 8"
 }
 
 test "only the keys that every call's dict has count" {
-  expect rests_on(passing("{first_two} if s else \{0: 0, 1: 1, 2: 1}"), "O(n)", "0 and 1")
-  expect bound(passing("{first_two} if s else \{0: 0}")) == "unknown at line 8"
-  expect bound(passing(first_two, passed: each("\{}", "\{0: 0}"))) == "unknown at line 8"
+  expect rests_on(handing_over("{first_two} if s else \{0: 0, 1: 1, 2: 1}"), "O(n)", "0 and 1")
+  expect bound(handing_over("{first_two} if s else \{0: 0}")) == "unknown at line 8"
+  expect bound(handing_over(first_two, passed: each("\{}", "\{0: 0}"))) == "unknown at line 8"
 }
 
 test "a dict that may have lost entries has no base cases" {
   loss = each("del memo[0]", "memo.pop(n)", "memo.clear()", "forget(memo)", "memo = \{}")
-  expect bound(passing("{first_two}; {loss}")).starts_with("unknown")
-  expect bound(passing(first_two, "if n == 5: {loss}")).starts_with("unknown")
+  expect bound(handing_over("{first_two}; {loss}")).starts_with("unknown")
+  expect bound(handing_over(first_two, "if n == 5: {loss}")).starts_with("unknown")
 }
 
 test "that includes losing them by another name" {
   loss = each("other = memo; other.pop(0)", "box = [memo]; box[0].pop(0)", "(memo, 1)[0].pop(0)")
-  expect bound(passing("{first_two}; {loss}")) == "unknown at line 8"
-  expect bound(passing(first_two, loss)) == "unknown at line 8"
+  expect bound(handing_over("{first_two}; {loss}")) == "unknown at line 8"
+  expect bound(handing_over(first_two, loss)) == "unknown at line 8"
 }
 
 test "or once the calls have returned" {
-  source = passing(first_two).replace("\n  return memo[n]", "\n  return memo.pop(n - 1)")
+  source = handing_over(first_two).replace("\n  return memo[n]", "\n  return memo.pop(n - 1)")
   expect bound(source) == "unknown at line 8"
 }
 
 test "they're base cases where the savings aren't counted" {
   source = each(
-    passing(first_two, passed: "None"),
-    passing(first_two, passed: "\{0: 0, 1: 1}"),
-    passing(first_two, first_two),
-    passing(first_two).replace("memo[n] = ", "return ").replace("\n  return memo[n]", ""),
-    passing(first_two).replace("if n in memo:", "found = n in memo\n  if found:"),
+    handing_over(first_two, passed: "None"),
+    handing_over(first_two, passed: "\{0: 0, 1: 1}"),
+    handing_over(first_two, first_two),
+    handing_over(first_two).replace("memo[n] = ", "return ").replace("\n  return memo[n]", ""),
+    handing_over(first_two).replace("if n in memo:", "found = n in memo\n  if found:"),
   )
   expect rests_on(source, "O(1.619^n)", "0 and 1")
   expect explained(source).contains("The memo's savings aren't counted")
 }
 
 test "a copy has the same keys" {
-  expect rests_on(passing("table = \{0: 0, 1: 1}; memo = table.copy()"), "O(n)", "0 and 1")
+  expect rests_on(handing_over("table = \{0: 0, 1: 1}; memo = table.copy()"), "O(n)", "0 and 1")
 }
 
 test "the test for the key can be written in several ways" {
@@ -169,20 +166,21 @@ test "the test for the key can be written in several ways" {
     "key = n\n  if key in memo:",
     "if n in memo: print(n)\n  if n in memo:",
   )
-  expect rests_on(passing(first_two).replace("if n in memo:", lookup), "O(n)", "0 and 1")
+  expect rests_on(handing_over(first_two).replace("if n in memo:", lookup), "O(n)", "0 and 1")
 }
 
 test "a test that doesn't always stop the recursion isn't a base case" {
   lookup = each("if n in memo and memo[n] > 0:", "if n % 2 and n in memo:")
-  expect bound(passing(first_two).replace("if n in memo:", lookup)) == "unknown at line 8"
+  expect bound(handing_over(first_two).replace("if n in memo:", lookup)) == "unknown at line 8"
 }
 
 test "a dict that isn't a memo has no base cases" {
-  expect bound(passing(first_two).replace("return memo[n]", "return n")) == "unknown at line 8"
+  expect bound(handing_over(first_two).replace("return memo[n]", "return n")) == "unknown at line 8"
 }
 
 test "a function with a base case of its own gets no remark, even as a helper" {
-  expect not explained(passing(first_two, "if n == 0 or n == 1: return n")).contains("starts with")
+  expect not explained(handing_over(first_two, "if n == 0 or n == 1: return n"))
+    .contains("starts with")
   expect rests_on(
     """
       def g(n):
@@ -366,14 +364,8 @@ test "a function that has a bound without its starting entries keeps it" {
 }
 
 // Returns a Fibonacci whose memo is at the top of the file, followed by other code.
-fn lasting(rest: Str) -> Text {
-  """
-    def f(n):
-      if n not in memo: memo[n] = f(n - 1) + f(n - 2)
-      return memo[n]
-    memo = \{0: 0, 1: 1}
-    {rest}
-    """
+fn with_file_memo(rest: Str) -> Text {
+  "{fibonacci("", passed: "", guard: only_if_missing)}\n{first_two}\n{rest}"
 }
 
 test "the rest of the file may read a lasting dict, or add to it" {
@@ -386,7 +378,7 @@ test "the rest of the file may read a lasting dict, or add to it" {
     "def other(memo): memo.clear()",
     "def other():\n  memo = \{0: 0}\n  del memo[0]",
   )
-  expect rests_on(lasting(rest), "O(n)", "0 and 1")
+  expect rests_on(with_file_memo(rest), "O(n)", "0 and 1")
 }
 
 test "but it has no base cases if any code could remove an entry" {
@@ -411,7 +403,7 @@ test "but it has no base cases if any code could remove an entry" {
     "@clearing\ndef show(table): print(table)\nshow(memo)",
     "from elsewhere import reset\nreset(memo)",
   )
-  expect bound(lasting(rest)) == "unknown at line 2"
+  expect bound(with_file_memo(rest)) == "unknown at line 3"
 }
 
 test "a default may have lost its entries in an earlier call" {
@@ -428,24 +420,19 @@ test "a default may have lost its entries in an earlier call" {
 }
 
 // Returns a Fibonacci that has its memo as an input, and runs `start` on line 2.
-fn taking(parameters: Str, start: Str = "pass", passed: Str = ", memo") -> Text {
-  """
-    def f(n, {parameters}):
-      {start}
-      if n not in memo: memo[n] = f(n - 1{passed}) + f(n - 2{passed})
-      return memo[n]
-    TABLE = \{0: 0, 1: 1}
-    """
+fn with_input_memo(parameters: Str, start: Str = "pass", passed: Str = ", memo") -> Text {
+  "{fibonacci(parameters, start, passed, only_if_missing)}\nTABLE = \{0: 0, 1: 1}"
 }
 
 test "a memo that's an input is assumed to have the keys of its default" {
   source = each(
-    taking("memo=\{0: 0, 1: 1}"),
-    taking("memo=\{0: 0, 1: 1}", passed: ""),
-    taking("memo=TABLE"),
-    taking("memo=None", "if memo is None: {first_two}"),
-    taking("memo=None", "memo = memo or \{0: 0, 1: 1}"),
-    taking("memo=\{0: 0, 1: 1}, weights=\{5: 1}")
+    with_input_memo("memo=\{0: 0, 1: 1}"),
+    with_input_memo("memo=\{0: 0, 1: 1}", passed: ""),
+    fibonacci("memo=\{0: 0, 1: 1}", guard: "if n in memo: return memo[n]\n  pass\n  "),
+    with_input_memo("memo=TABLE"),
+    with_input_memo("memo=None", "if memo is None: {first_two}"),
+    with_input_memo("memo=None", "memo = memo or \{0: 0, 1: 1}"),
+    with_input_memo("memo=\{0: 0, 1: 1}, weights=\{5: 1}")
       .replace("f(n - 2, memo)", "f(n - 2, memo, weights)")
       .replace("f(n - 1, memo)", "f(n - 1, memo, weights)"),
   )
@@ -455,18 +442,18 @@ test "a memo that's an input is assumed to have the keys of its default" {
 }
 
 test "but not if the function doesn't need that" {
-  source = taking("memo=None", "if memo is None: memo = \{0: 0}\n  {first_two}")
+  source = with_input_memo("memo=None", "if memo is None: memo = \{0: 0}\n  {first_two}")
   expect rests_on(source, "O(1.619^n)", "0 and 1")
   expect not explained(source).contains("passed in")
 }
 
 test "nothing is assumed of an input whose default has no keys, or may have lost them" {
   source = each(
-    taking("memo"),
-    taking("memo=\{}"),
-    taking("memo=None", "if memo is None: memo = \{}"),
-    taking("memo=TABLE") + "\nTABLE.clear()",
-    taking("memo=\{0: 0, 1: 1}", "def reset(): memo.clear()"),
+    with_input_memo("memo"),
+    with_input_memo("memo=\{}"),
+    with_input_memo("memo=None", "if memo is None: memo = \{}"),
+    with_input_memo("memo=TABLE") + "\nTABLE.clear()",
+    with_input_memo("memo=\{0: 0, 1: 1}", "def reset(): memo.clear()"),
   )
   expect bound(source) == "unknown at line 3"
 }
@@ -480,7 +467,7 @@ test "a dict that's passed in keeps its keys past a line that replaces None" {
     "memo = memo or \{}",
     "if not memo: memo = \{}",
   )
-  source = passing(first_two).replace("if memo is None: {first_two}", fallback)
+  source = handing_over(first_two).replace("if memo is None: {first_two}", fallback)
   expect explained(source).contains("`memo` starts with the keys 0 and 1")
 
   // Each of these may really get the other dict.
@@ -490,12 +477,12 @@ test "a dict that's passed in keeps its keys past a line that replaces None" {
 }
 
 test "an input whose default is None may still be None" {
-  source = taking("memo=None", "if memo is None: {first_two}; memo = \{}")
+  source = with_input_memo("memo=None", "if memo is None: {first_two}; memo = \{}")
   expect bound(source) == "unknown at line 3"
 }
 
 test "a helper can make the dict, unless a decorator hands the same one to others" {
-  source = passing("memo = start().copy()") + "\nDECORATOR\ndef start(): return \{0: 0, 1: 1}"
+  source = handing_over("memo = start().copy()") + "\nDECORATOR\ndef start(): return \{0: 0, 1: 1}"
   expect rests_on(source.replace("DECORATOR", ""), "O(n)", "0 and 1")
   expect bound(cached(source.replace("DECORATOR", "@cache"))) == "unknown at line 8"
 }
