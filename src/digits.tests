@@ -49,6 +49,35 @@ test "a list of positions that were worked out can only be written by an f-strin
   expect bound(source + "f'at \{positions}'") == "O(n)"
 }
 
+test "the f-string is then charged for each position" {
+  source = """
+    def by_str(xs, x):
+        positions = [i for i in range(len(xs)) if xs[i] == x]
+        return "at " + str(positions)
+
+    def by_format(xs, x):
+        positions = [i for i in range(len(xs)) if xs[i] == x]
+        return f"at \{positions}"
+    """
+  expect all_reports(source) == """
+    by_str: unknown
+      line 3: return "at " + str(positions)
+      There's no answer because no bound was found on the sizes in `"at " + str(positions)`.
+
+    by_format: O(n)
+      `xs` is a list of n small items. `x` is a number, or another small value.
+
+      line  cost
+         6  O(n)  positions = [i for i in range(len(xs)) if xs[i] == x]
+                    # `[i for i in range(len(xs)) if xs[i] == x]` is a loop.
+                    # Each trip takes one item from `range(len(xs))`, so there are O(n) trips.
+                    # The body's cost is multiplied: O(n) trips × O(1) = O(n).
+         7  O(n)  return f"at \{positions}"
+                    # `f"at \{positions}"` builds a new string: O(n).
+
+    """
+}
+
 test "a total that starts from 0 can be written out" {
   source = """
     def report(xs):
@@ -258,6 +287,31 @@ test "nor can a total that keeps being made from itself twice over" {
   expect bound(source + "\ndef add(a, b): return a + b") == "unknown at line 4"
 }
 
+test "that includes one from a table whose entries are added to each other" {
+  source = """
+    def doubled(xs):
+        t = sum(xs)
+        for x in xs:
+            t += t
+        return "Total: " + str(t)
+
+    def between(xs, l, r):
+        for i in range(1, len(xs)):
+            xs[i] += xs[i - 1]
+        return "Sum: " + str(xs[r] - xs[l])
+    """
+  expect all_reports(source) == """
+    doubled: unknown
+      line 5: return "Total: " + str(t)
+      There's no answer because no bound was found on the sizes in `"Total: " + str(t)`.
+
+    between: unknown
+      line 10: return "Sum: " + str(xs[r] - xs[l])
+      There's no answer because no bound was found on the sizes in `"Sum: " + str(xs[r] - xs[l])`.
+
+    """
+}
+
 test "nor one that a recursive call doubles" {
   source = """
     def f(xs, n): print(str(doubled(xs, n)))
@@ -285,6 +339,33 @@ test "nor what a decorator may have kept from before it was a total" {
 test "a function that has a bound without knowing that a total is short keeps it" {
   expect bound("def f(xs, s: str): return str(sum(xs)) == s") == "O(n + m)"
   expect bound("def f(n): print(str(n / 2))") == "O(log n)"
+}
+
+test "so its explanation counts the digits of a quotient, and the whole of a comparison" {
+  source = """
+    def matches(xs, s: str):
+        return str(sum(xs)) == s
+
+    def half(n):
+        return "Half: " + str(n / 2)
+    """
+  expect all_reports(source) == """
+    matches: O(n + m)
+      `xs` is a list of n small items. `s` is a string of m characters.
+
+      line  cost
+         2  O(n + m)  return str(sum(xs)) == s
+                        # `sum(xs)` looks at every item: O(n).
+                        # `str(sum(xs)) == s` compares item by item: O(m).
+
+    half: O(log n)
+      `n` is a number, or another small value.
+
+      line  cost
+         5  O(log n)  return "Half: " + str(n / 2)
+                        # `"Half: " + str(n / 2)` copies both sides into a new string: O(log n).
+
+    """
 }
 
 test "a total isn't blamed for what comes after it" {

@@ -111,6 +111,32 @@ test "an item that a memo subtracts may be the fraction" {
   expect explained(source) == explained(source.replace("(coins, t, ", "(coins: list[float], t, "))
 }
 
+test "a cheap line that only a fraction reaches is shown, if that leaves a bound" {
+  source = """
+    def describe(p):
+        if p <= 0:
+            print("never")
+        elif p >= 1:
+            print("always")
+        else:
+            print("sometimes")
+    """
+  expect all_reports(source) == """
+    describe: O(1)
+      `p` is a number, or another small value.
+
+      line  cost
+         2  O(1)  if p <= 0:
+         3  O(1)    print("never")
+                    # Otherwise:
+         4  O(1)    elif p >= 1:
+         5  O(1)      print("always")
+                      # Otherwise:
+         7  O(1)      print("sometimes")
+
+    """
+}
+
 test "a last else that does little changes nothing" {
   last = each("print('bad')", "print(f'bad \{n}')", "return -1", "r = None", "raise ValueError(n)")
   work = each("f(n - 1)", "sum(range(n))", "[0] * randint(0, n)")

@@ -46,6 +46,13 @@ test "input that can't be explained is refused" {
   expect Log.lines.any(line => line.contains(message))
 }
 
+test "a file that isn't Python gets no answers" {
+  Fs.files["colon.py"] = concat(["def broken(xs)\n    return xs\n"])
+  Env.arguments = ["colon.py"]
+  expect main() == 2 and Stdout.out == ""
+  expect Log.lines.any(line => line.contains("line 1 isn't valid Python"))
+}
+
 test "a whole explanation" {
   Fs.files["total.py"] =
     concat(["def total(xs):\n  if not xs: return 0\n  return xs[0] + total(xs[1:])\n"])

@@ -1,4 +1,4 @@
-import ./helpers { bound, explained }
+import ./helpers { all_reports, bound, explained }
 
 fn assumes(source: Str, expected: Str, premises: Str) -> Bool {
   bound(source) == expected and explained(source).contains("This bound assumes that {premises}.")
@@ -19,6 +19,42 @@ test "a base case that could be missed becomes an assumption" {
     "n ≥ k and k ≥ 0",
   )
   expect assumes("def f(n, step):\n  while n > 0: n -= step", "O(n)", "step ≥ 1")
+}
+
+test "a limit is assumed if it lowers the bound, or if a loop needs it to end" {
+  source = """
+    def windows(n, k):
+        for i in range(n - k):
+            print(i)
+
+    def climb(start, stop, step):
+        while start < stop:
+            start += step
+        return start
+    """
+  expect all_reports(source) == """
+    windows: O(n)
+      `n`, `k` are numbers, or other small values. This bound assumes that k ≥ 0.
+
+      line  cost
+         2  O(n)  for i in range(n - k):
+                    # Each trip takes one item from `range(n - k)`, so there are O(n) trips.
+         3  O(1)    print(i)
+                    # The body's cost is multiplied: O(n) trips × O(1) = O(n).
+
+    climb: O(stop)
+      `start`, `stop`, `step` are numbers, or other small values. This bound assumes that step ≥ 1 and
+      start ≥ 0.
+
+      line  cost
+         6  O(stop)  while start < stop:
+                       # `start` goes up by at least 1 on each trip, and can only go O(stop) before the
+                       # loop ends, so there are O(stop) trips.
+         7  O(1)       start += step
+                       # The body's cost is multiplied: O(stop) trips × O(1) = O(stop).
+         8  O(1)     return start
+
+    """
 }
 
 test "nothing is assumed that isn't needed" {

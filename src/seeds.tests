@@ -406,6 +406,27 @@ test "but it has no base cases if any code could remove an entry" {
   expect bound(with_file_memo(rest)) == "unknown at line 3"
 }
 
+test "the recursive call is then blamed" {
+  source = """
+    known = \{0: 0, 1: 1}
+
+    def reset():
+        known.clear()
+
+    def fib(n):
+        if n not in known:
+            known[n] = fib(n - 1) + fib(n - 2)
+        return known[n]
+    """
+  expect all_reports(source).ends_with("""
+    fib: unknown
+      line 8: known[n] = fib(n - 1) + fib(n - 2)
+      There's no answer because `fib(n - 1)` wasn't found to get closer to a base case, so the recursion
+      may never end.
+
+    """)
+}
+
 test "a default may have lost its entries in an earlier call" {
   source = """
     def g(n): return f(n)
@@ -439,6 +460,34 @@ test "a memo that's an input is assumed to have the keys of its default" {
   expect rests_on(source, "O(n)", "0 and 1")
   expect explained(source)
     .contains("assumes that n ≥ 0 and any `memo` that's passed in has the keys 0 and 1. line")
+}
+
+test "that's printed with its other assumptions" {
+  source = """
+    def fib(n, memo=\{0: 0, 1: 1}):
+        if n not in memo:
+            memo[n] = fib(n - 1, memo) + fib(n - 2, memo)
+        return memo[n]
+    """
+  expect all_reports(source) == """
+    fib: O(n)
+      `memo` is a dict of m entries (from small items to small items). `n` is a number, or another small
+      value. This bound assumes that n ≥ 0 and any `memo` that's passed in has the keys 0 and 1.
+
+      line  cost
+                  # It calls itself, but `memo` keeps its answers, so each different call is worked out
+                  # once.
+         2  O(1)  if n not in memo:
+                    # `memo` starts with the keys 0 and 1, so those are base cases.
+         3  O(1)    memo[n] = fib(n - 1, memo) + fib(n - 2, memo)
+                      # `fib(n - 1, memo)` is looked up, or counted as a call of its own: O(1).
+                      # `fib(n - 2, memo)` is looked up, or counted as a call of its own: O(1).
+         4  O(1)  return memo[n]
+                  # `n` takes O(n) values.
+                  # The total is O(n) different calls × O(1) = O(n).
+                  # Without these savings, the bound would be O(1.619^n).
+
+    """
 }
 
 test "but not if the function doesn't need that" {
