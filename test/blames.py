@@ -4,6 +4,7 @@ import itertools
 import sys
 
 import bounds
+from helpers import report_wrong
 
 # Each is a base case with an equation, the same with an inequality, and a step toward it.
 BASES = [
@@ -45,10 +46,7 @@ def main():
     answers, expected = bounds.all_answers(sources), bounds.all_answers(inequalities)
     assert all(answer.startswith(f"{name}: unknown") for name, answer in expected.items())
     wrong = [name for name in sources if answers[name] != expected[name]]
-    for name in wrong:
-        print(sources[name], answers[name], "It should be:", expected[name], sep="\n")
-    print(f"{len(wrong)} of {len(sources)} are wrong")
-    return len(wrong) > 0
+    return report_wrong(wrong, sources, lambda name: f"{answers[name]}\nIt should be:\n{expected[name]}")
 
 
 sys.exit(main())

@@ -45,6 +45,17 @@ def bound_in(answer):
     return re.match(r"\w+: O\((.*)\)", answer)[1]
 
 
+def assumptions(answer):
+    """Returns what's said of the inputs under the bound, as one line."""
+    return " ".join(answer.split("\n\n")[0].split())
+
+
+def premises(answer):
+    """Returns the words after "This bound assumes that", or "" if it doesn't say that."""
+    found = re.search(r"This bound assumes that (.*?)\.", assumptions(answer))
+    return found[1] if found else ""
+
+
 def formula(bound):
     """Returns what's inside an O(...) as a function. A size or a logarithm counts as at least 1."""
     bound = re.sub(r"log(?:\^(\d+))? (\w+)", lambda m: f"*log({m[2]})**{m[1] or 1}", bound)
@@ -110,14 +121,13 @@ class Trial:
         self.code, self.name, self.bound = steps.prepare(source), name, formula(bound_in(answer))
         code = inspect.unwrap(steps.load(self.code, steps.Meter(MAX_STEPS))[name]).__code__
         self.parameters = code.co_varnames[:code.co_argcount]
-        text = " ".join(answer.split("\n\n")[0].split())
+        text = assumptions(answer)
         self.collections = dict(re.findall(r"`(\w+)` is a (\w+ of .*?)\.", text))
         self.numbers = [name for name in self.parameters if name not in self.collections]
         self.letters = self.numbers + letters_in(" ".join(self.collections.values()))
         self.piece_letters = re.findall(r"`split` gives have at most (\w+)", text)
-        premises = re.search(r"This bound assumes that (.*?)\.", text)
         self.positive = re.findall(POSITIVE_ITEMS, text)
-        self.premises = re.sub(POSITIVE_ITEMS, "True", premises[1]).replace("≥", ">=") if premises else "True"
+        self.premises = re.sub(POSITIVE_ITEMS, "True", premises(answer)).replace("≥", ">=") or "True"
 
     def directions(self):
         """Yields the ways for the inputs to grow: all together, each alone, and with negative numbers."""

@@ -7,6 +7,7 @@ import itertools
 import sys
 
 import bounds
+from helpers import report_wrong
 
 HELPERS = """
 def same(x): return x
@@ -61,10 +62,7 @@ def main():
 
     # Refusing every number won't do.
     wrong = [name for name in sources if is_few[name] == grows[name]]
-    for name in wrong:
-        print(sources[name], "Its digits should be", "counted." if grows[name] else "O(1).", "\n")
-    print(f"{len(wrong)} of {len(sources)} are wrong")
-    return len(wrong) > 0
+    return report_wrong(wrong, sources, lambda name: f"Its digits should be {'counted' if grows[name] else 'O(1)'}.")
 
 
 sys.exit(main())

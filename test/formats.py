@@ -4,6 +4,7 @@ import itertools
 import sys
 
 import bounds
+from helpers import report_wrong
 
 HELPERS = "def same(x): return x\n"
 
@@ -47,10 +48,7 @@ def main():
     # Refusing every format won't do.
     answers = bounds.explain(sources, HELPERS)
     wrong = [name for name in sources if (name in answers if is_wide[name] else is_whole[name] and name not in answers)]
-    for name in wrong:
-        print(sources[name], "This should be", "unknown." if is_wide[name] else "given a bound.", "\n")
-    print(f"{len(wrong)} of {len(sources)} are wrong")
-    return len(wrong) > 0
+    return report_wrong(wrong, sources, lambda name: f"This should be {'unknown' if is_wide[name] else 'given a bound'}.")
 
 
 sys.exit(main())

@@ -7,6 +7,7 @@ import itertools
 import sys
 
 import bounds
+from helpers import report_wrong
 
 # Each has from 1 to n items.
 STEPPED = [
@@ -39,10 +40,7 @@ def main():
     answers = bounds.explain(sources)
     is_counted = {name: name not in answers or "`xs` is a list" in answers[name] for name in sources}
     wrong = [name for name in sources if is_counted[name] != is_reached[name] and (is_reached[name] or is_exact[name])]
-    for name in wrong:
-        print(sources[name], "The copy should be", "counted." if is_reached[name] else "unreachable.", "\n")
-    print(f"{len(wrong)} of {len(sources)} are wrong")
-    return len(wrong) > 0
+    return report_wrong(wrong, sources, lambda name: f"The copy should be {'counted' if is_reached[name] else 'unreachable'}.")
 
 
 sys.exit(main())

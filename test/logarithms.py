@@ -8,6 +8,7 @@ import random
 import sys
 
 import bounds
+from helpers import indented
 
 HELPERS = """
 import math
@@ -57,7 +58,7 @@ def work(rng, size, depth):
         ("pass", f"for {v} in range(int(math.log2({size} + 1))):", "pass"),
     ])
     body = work(rng, rng.choice([size, v]), depth + 1) + [step]
-    return [start, header, *("    " + line for line in body)]
+    return [start, header, *indented(body)]
 
 
 def write(rng, name):

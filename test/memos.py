@@ -9,6 +9,7 @@ import sys
 import threading
 
 import bounds
+from helpers import indented
 
 COUNTED = "keeps its answers"
 
@@ -87,10 +88,6 @@ class Writer:
         return "\n".join(top + lines) + "\n"
 
 
-def indented(lines):
-    return ["    " + line for line in lines]
-
-
 def jump(source, name, answer):
     """Says if the steps leap ahead of the bound. An exponential has to be stopped before a trend shows."""
     trial = bounds.Trial(source, name, answer)
@@ -105,7 +102,7 @@ def main(count=200, seed=1):
     sources = {f"f{i}": Writer(rng, f"f{i}").function() for i in range(count)}
     answers = bounds.explain(sources)
     counted = {name: answer for name, answer in answers.items() if COUNTED in answer}
-    print(f"{len(counted)} memos are counted, {sum('is at least 1' in ' '.join(answer.split()) for answer in counted.values())} by their items")
+    print(f"{len(counted)} memos are counted, {sum('is at least 1' in bounds.premises(answer) for answer in counted.values())} by their items")
     assert count / 6 < len(counted) < len(answers) - count / 10
 
     # The checks have to be able to fail.

@@ -9,6 +9,7 @@ import re
 import sys
 
 import bounds
+from helpers import indented
 
 # Each type's two variables, its annotation, and its value where it isn't an input.
 TYPES = {
@@ -103,10 +104,6 @@ class Writer:
         last = self.variable(self.rng.choice(COLLECTIONS))
         end = self.rng.choice(["pass", f"print({last})", f"print([{last}] * len({last}))"])
         return "\n".join([f"def {name}({', '.join(parameters)}):", *indented(start + self.block(0) + [end])]) + "\n"
-
-
-def indented(lines):
-    return ["    " + line for line in lines]
 
 
 def main(count=600, seed=1):

@@ -80,11 +80,10 @@ def leads(pairs, start, end):
 
 def complaint(answer, parameters, needed):
     """Says what's wrong with the orders in the answer, if anything is."""
-    text = " ".join(answer.split("\n\n")[0].split())
-    letters = dict(re.findall(r"`(\w+)` is a list of (\w+)", text))
+    letters = dict(re.findall(r"`(\w+)` is a list of (\w+)", bounds.assumptions(answer)))
     expected = [f"{letters.get(high, high)} ≥ {low}" for low in parameters for high in parameters
                 if (low, high) in needed and not leads(set(needed) - {(low, high)}, low, high)]
-    premises = re.search(r"This bound assumes that (.*?)\.", text)[1].split(" and ")
+    premises = bounds.premises(answer).split(" and ")
     orders = [premise for premise in premises if not premise[-1].isdigit()]
     if orders != expected:
         return f"the orders should be {expected}"

@@ -4,6 +4,7 @@ import itertools
 import sys
 
 import bounds
+from helpers import report_wrong
 
 START = "import math\ndef same(x): return x\ndef nothing(): pass\n"
 PARAMETERS = "n, m, xs: list[int], p: float, q: int | float, ps: list[float], d: dict"
@@ -38,10 +39,7 @@ def main():
 
     answers = bounds.explain(sources, START)
     wrong = [name for name in sources if name not in answers or ("size" in bounds.bound_in(answers[name])) != expected[name]]
-    for name in wrong:
-        print(sources[name], "This should be", "a search." if expected[name] else "one step.", "\n")
-    print(f"{len(wrong)} of {len(sources)} are wrong")
-    return len(wrong) > 0
+    return report_wrong(wrong, sources, lambda name: f"This should be {'a search' if expected[name] else 'one step'}.")
 
 
 sys.exit(main())

@@ -11,6 +11,7 @@ import re
 import sys
 
 import bounds
+from helpers import indented
 
 BASE = 4  # Any sizes up to a fixed one are base cases, and only change the constant.
 SMALL, LARGE = 32, 128
@@ -37,7 +38,7 @@ def write(rng, name):
             f"b = random.randint(a + 1, {size} - {rng.randint(1, 3)})",
             rng.choice(["pass", f"sum(range({size}))", f"sorted(range({size}))"])]
     if rng.random() < 0.3:
-        body += ["if random.randint(0, 1):", *("    " + line for line in calls() + ["return"])]
+        body += ["if random.randint(0, 1):", *indented(calls() + ["return"])]
     return f"def {name}(x):\n" + "".join(f"    {line}\n" for line in body + calls())
 
 

@@ -10,6 +10,7 @@ import re
 import sys
 
 import bounds
+from helpers import indented
 
 PASSED_IN = r"any `memo` that's passed in has the keys? ([-\d, and]*\d)"
 REMARK = r"starts with the keys? ([-\d, and]*\d), so"
@@ -68,10 +69,6 @@ class Writer:
 FORGET = "def forget(table): table.clear()\n"
 
 
-def indented(lines):
-    return ["    " + line for line in lines]
-
-
 def words(answer):
     return " ".join(word for word in answer.split() if word != "#")
 
@@ -87,8 +84,8 @@ def summary(answer):
 
 def endless_call(source, name, answer):
     """Returns a call that the assumptions allow, and that never ends. Earlier calls may have changed the memo."""
-    least = re.search(r"assumes that n ≥ (\d)", words(answer))
-    given = keys_in(PASSED_IN, answer) or [[]] * ("`memo` is a dict" in words(answer))
+    least = re.match(r"n ≥ (\d)", bounds.premises(answer))
+    given = keys_in(PASSED_IN, bounds.premises(answer)) or [[]] * ("`memo` is a dict" in bounds.assumptions(answer))
     for n in range(int(least[1]) if least else -6, 12):
         for arguments in [f"{n}", *(f"{n}, {dict.fromkeys(keys, 1)}" for keys in given)]:
             scope = {}
@@ -140,7 +137,7 @@ def main(count=300, seed=1):
     # bounds.py can't build an input that has certain keys, or count the steps of code that searches None.
     sys.setrecursionlimit(bounds.MAX_STEPS)
     counted = {name: answers[name] for name in seeded
-               if not keys_in(PASSED_IN, answers[name]) and ", None)" not in writers[name].template}
+               if not keys_in(PASSED_IN, bounds.premises(answers[name])) and ", None)" not in writers[name].template}
     return bounds.count_outgrown({name: writers[name].source() for name in counted}, counted, FORGET) + failures > 0
 
 

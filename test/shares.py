@@ -8,6 +8,7 @@ import itertools
 import sys
 
 import bounds
+from helpers import report_wrong
 
 VALUES = [-1, 0, 1, 2, -0.5, 0.25, 0.5, 1.5]
 HELPERS = "def is_share(x): return 0 < x < 1\ndef twice(ys: list): return ys + ys\n"
@@ -64,10 +65,7 @@ def main():
 
     answers, expected = bounds.all_answers(sources, HELPERS), bounds.all_answers(twins, HELPERS)
     wrong = [name for name, part in compared.items() if part(answers[name]) != part(expected[name])]
-    for name in wrong:
-        print(sources[name], answers[name], "It should agree with:", expected[name], sep="\n")
-    print(f"{len(wrong)} of {len(sources)} are wrong")
-    return len(wrong) > 0
+    return report_wrong(wrong, sources, lambda name: f"{answers[name]}\nIt should agree with:\n{expected[name]}")
 
 
 sys.exit(main())

@@ -8,6 +8,7 @@ import random
 import sys
 
 import bounds
+from helpers import indented
 
 
 class Writer:
@@ -89,10 +90,6 @@ class Writer:
 
 
 HELPER = "def grown(ys: list, k):\n    for _ in range(k): ys.append(1)\n    return ys\n"
-
-
-def indented(lines):
-    return ["    " + line for line in lines]
 
 
 def main(count=600, seed=1):
