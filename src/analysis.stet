@@ -28,10 +28,11 @@ import ./cycle { Carried, Cycle, Move }
 import ./digits { Digits }
 import ./facts { Facts }
 import ./growth { Growth, Pace, Symbol, unit }
-import ./inputs { Evidence, Place, Setup }
+import ./inputs { Start }
 import ./linear { Linear }
 import ./memos { Memo }
 import ./recurrence { Positive, Recurrence, Shrink, Solution, Subproblem }
+import ./setups { Evidence, Learned, Place, Setup }
 import ./state { State }
 import ./stores
 import ./summary { Change, Summary }
@@ -76,7 +77,7 @@ pub data Unknown { line: Int, reason: Text, is_about_sizes: Bool = false }
 data Unreached {}
 
 // An input has turned out to be something else, so all that was worked out is void.
-data StartAgain { setup: Setup }
+data StartAgain { learned: Learned }
 
 // A way to reach some point, and what it cost to get there.
 data Path { state: State, cost: Cost }
@@ -109,7 +110,7 @@ type Analysis {
   survey: Survey? = none,
 }
 
-fn Analysis.new(module: Module, setup: Setup, start: inputs.Start) -> Analysis {
+fn Analysis.new(module: Module, setup: Setup, start: Start) -> Analysis {
   Analysis {
     module,
     setup,
@@ -121,7 +122,7 @@ fn Analysis.new(module: Module, setup: Setup, start: inputs.Start) -> Analysis {
 }
 
 // Follows the call of the function that's being explained.
-fn Analysis.run_first(edit self, function: Size, start: inputs.Start) -> Path {
+fn Analysis.run_first(edit self, function: Size, start: Start) -> Path {
   for (variable, value) in memos.lasting_dicts(@module, function) {
     @add_lasting_dict(variable, value)
   }
@@ -132,7 +133,7 @@ fn Analysis.run_first(edit self, function: Size, start: inputs.Start) -> Path {
 pub fn explain(module: Module, function: Size, edit setup: Setup) -> Explanation {
   loop {
     return attempt(module, function, setup) catch StartAgain(again) {
-      setup = again.setup
+      setup.learned = again.learned
       continue
     }
   }
@@ -140,7 +141,7 @@ pub fn explain(module: Module, function: Size, edit setup: Setup) -> Explanation
 
 fn attempt(module: Module, function: Size, setup: Setup) -> Explanation {
   definition = module.functions[function]
-  start = setup.start(definition, module.source(function))
+  start = Start(setup, definition, module.source(function))
   var analysis = Analysis(module, setup, start)
 
   // A statement answers for its own limits, but the recurrence belongs to the whole function.
@@ -163,14 +164,14 @@ fn attempt(module: Module, function: Size, setup: Setup) -> Explanation {
 
   var stated = copy setup
   for name in start.parameters.filter(name => analysis.assumed.has(Input { parameter: name })) {
-    stated.premises.push(:positive_items(name))
+    stated.switches.premises.push(:positive_items(name))
   }
 
   bound = end.cost.work()
   Explanation {
     bound,
     bound_text: analysis.symbols.text(bound),
-    assumptions: stated.start(definition, module.source(function)).assumptions,
+    assumptions: Start(stated, definition, module.source(function)).assumptions,
     steps: analysis.steps,
     has_dead_end: analysis.has_dead_end,
   }

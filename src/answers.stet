@@ -3,9 +3,9 @@ import cores
 import runtime
 import tasks
 import ./analysis { Explanation, Unknown }
-import ./inputs { Place, Premise, Seed, Setup }
 import ./memos
 import ./orders
+import ./setups { Place, Premise, Seed, Setup }
 import ./syntax { Module, Relation }
 import ./values { Input }
 import ./walks
@@ -26,7 +26,7 @@ fn Search.parameters(self) -> List<Text> {
 fn Search.numbers(self) -> List<Text> { @parameters().filter(name => @setup.is_number(name)) }
 
 fn Search.attempt(edit self, premises: [Premise]) -> Answer {
-  @setup.premises = premises
+  @setup.switches.premises = premises
   :bounded(analysis.explain(@module, @function, edit @setup) catch Unknown(unknown) {
     return :unknown(unknown)
   })
@@ -125,7 +125,9 @@ fn Search.survey(edit self, fractions: [Input]) -> analysis.Survey {
 
 // Returns the inputs that the analysis takes to be whole numbers.
 fn Search.whole_inputs(self) -> List<Input> {
-  items = @setup.followed.map(list => list.inner(:item)).filter(item => not @setup.floats.has(item))
+  items = @setup.learned.followed
+    .map(list => list.inner(:item))
+    .filter(item => not @setup.may_be_float(item))
   @numbers().map(name => Input { parameter: name }) + items
 }
 
@@ -144,9 +146,9 @@ fn Search.fractions_for(edit self, places: [Place]) -> List<Input> {
 // Whether the code in these places raises the cost of other code, as `step = p` may.
 fn Search.is_raised_by(self, places: [Place], floats: [Input]) -> Bool {
   var trial = copy self
-  trial.setup.declare_floats(floats)
+  trial.setup.switches.required_floats.extend(floats)
   answer = trial.attempt([])
-  trial.setup.left_out = Set.of(places)
+  trial.setup.switches.left_out = Set.of(places)
   :bounded(without) = trial.attempt([]) else return false
   not (answer is :bounded(explanation) and explanation.bound.is_at_most(without.bound))
 }
@@ -184,13 +186,13 @@ fn Search.allow_floats(edit self, take answer: Answer) -> Answer {
   for name in @numbers() {
     :bounded(known) = answer else break
     if known.dead_code_count() == 0 { break }
-    @setup.floats.push(Input { parameter: name })
+    @setup.switches.optional_floats.push(Input { parameter: name })
     match @attempt([]) {
       :bounded(explanation) if explanation.dead_code_count() < known.dead_code_count() =>
         answer = :bounded(explanation)
       :unknown(unknown) if not unknown.is_about_sizes and not known.has_line(unknown.line) =>
         answer = :unknown(unknown)
-      else => _ = @setup.floats.pop()
+      else => _ = @setup.switches.optional_floats.pop()
     }
   }
 
@@ -201,10 +203,10 @@ fn Search.allow_floats(edit self, take answer: Answer) -> Answer {
 fn Search.sharpen(edit self, known: Explanation) -> Explanation {
   may_fall = known.bound.symbols().size >= 2 or known.unsaved_count() > 0
   if @numbers().is_empty() or not may_fall { return known }
-  evidence = copy @setup.evidence
+  evidence = copy @setup.learned.evidence
   sharper = @with_premises(all_at_least(@numbers(), 0))?.explanation else return known
   is_comparable =
-    @setup.evidence == evidence and sharper.dead_code_count() <= known.dead_code_count()
+    @setup.learned.evidence == evidence and sharper.dead_code_count() <= known.dead_code_count()
 
   // A memo's bound may be in terms of inputs that the other isn't, as O(n * k) is beside O(2^n).
   saves_more =
@@ -219,11 +221,11 @@ fn Search.sharpen(edit self, known: Explanation) -> Explanation {
 // Any input that turns out to need a fraction is added to what's `declared`.
 fn search_with(module: Module, function: Size, edit declared: Setup, seeds: [Seed]) -> Answer {
   var search = Search { module, function, setup: copy declared }
-  search.setup.seeds = copy seeds
+  search.setup.switches.seeds = copy seeds
   first = search.attempt([])
   floats = search.missed_floats(first)
   if not floats.is_empty() {
-    declared.declare_floats(floats)
+    declared.switches.required_floats.extend(floats)
     return search_with(module, function, edit declared, seeds)
   }
 
@@ -277,7 +279,7 @@ fn search_totals(module: Module, function: Size, edit declared: Setup) -> Answer
     return plain
   }
 
-  declared = Setup { ..Setup(module.functions[function]), follows_totals: true }
+  declared.switches = setups.Switches { follows_totals: true }
   search_seeded(module, function, edit declared)
 }
 
@@ -288,7 +290,8 @@ fn still_unknown(
   declared: Setup,
   widened: Map<Int, Relation>,
 ) -> Unknown? {
-  var setup = Setup { ..copy declared, widened }
+  var setup = copy declared
+  setup.switches.widened = widened
   seeds = all_seeds(module, function)
   if search_with(module, function, edit setup, seeds) is :unknown(unknown) { unknown } else { none }
 }
@@ -301,7 +304,8 @@ fn search_for(module: Module, function: Size) -> Answer {
   is_recursive = walks.reachable(module, function).any(callee => memos.is_recursive(module, callee))
   if not first.is_about_sizes or not is_recursive { return answer }
 
-  var setup = Setup { ..copy declared, seeds: all_seeds(module, function) }
+  var setup = copy declared
+  setup.switches.seeds = all_seeds(module, function)
   base_cases = analysis.survey(module, function, edit setup, []).base_cases
   if base_cases.is_empty() { return answer }
   if still_unknown(module, function, declared, base_cases) is some(unknown) {

@@ -6,13 +6,13 @@ const max_constant = 1 << 40
 
 // A total may start from 0.0, and a product from 1.0.
 fn Analysis.constant_digits(self, constant: Expression) -> Digits {
-  number = if @setup.follows_totals { constant.text.to_float() } else { none }
+  number = if @setup.switches.follows_totals { constant.text.to_float() } else { none }
   if number == 0.0 { digits.of_items } else if number == 1.0 { digits.one } else { digits.few }
 }
 
 // An item or a bool has few digits, even while it's followed as a number.
 fn Analysis.digits_of(self, value: Value) -> Digits {
-  if not @setup.follows_totals { return value.digits() }
+  if not @setup.switches.follows_totals { return value.digits() }
   if @is_followed_item(value) { return digits.of_items }
   if @state.is_flag(value) { digits.few } else { value.digits() }
 }
@@ -25,7 +25,7 @@ fn Analysis.combine(
   expression: Expression,
   is_product: Bool = false,
 ) -> Digits {
-  if not @setup.follows_totals { return a.combined(b) }
+  if not @setup.switches.follows_totals { return a.combined(b) }
   a.combined_at(b, is_product, @frames.map(frame => frame.call) + @place + [expression.id])
 }
 

@@ -141,7 +141,7 @@ fn Analysis.extreme(edit self, is_max: Bool, a: Value, b: Value, expression: Exp
 
 // Bounds the digits of any number in the value.
 fn Analysis.most_digits(self, value: Value) -> Growth? {
-  if @setup.follows_totals and value is :near(_) { return Growth {} }
+  if @setup.switches.follows_totals and value is :near(_) { return Growth {} }
   if whole_part(value) is some(number) { return (try @order_of(number)).log() }
   if value.digits().are_many() { return none }
   var most = Growth {}
@@ -165,7 +165,11 @@ fn Analysis.written(edit self, value: Value, counts_all: Bool, expression: Expre
 
   // An input's items are small, but what was left in a memo may have any number of digits.
   digits: Growth? = if value is :scalar(small) and small.origins.is_empty() {
-    if @setup.follows_totals and not small.is_leftover { @most_digits(value) } else { none }
+    if @setup.switches.follows_totals and not small.is_leftover {
+      @most_digits(value)
+    } else {
+      none
+    }
   } else if counts_all or whole_part(value) is not none {
     @most_digits(value)
   } else {
@@ -252,7 +256,8 @@ fn Analysis.join_strings(
 // Bounding each word by the whole string would make any loop over the words look quadratic, so the
 // longest word gets a symbol of its own.
 fn Analysis.split(edit self, text: Collection, expression: Expression) -> Value {
-  longest = @longest_word else fail StartAgain { setup: Setup { ..@setup, splits_words: true } }
+  longest = @longest_word
+    else fail StartAgain { learned: Learned { ..@setup.learned, splits_words: true } }
   count = @fresh_between(linear.number(0), text.size.offset(1))
   made(expression, :list, count, values.string(longest))
 }

@@ -12,7 +12,7 @@ fn Analysis.require_hashable(
   var parts = copy value
   parts.edit_collections((collection, _) => {
     if collection.kind is :tuple | :text | :range { return }
-    if @setup.learn_hashed(collection.origins) { fail StartAgain { setup: @setup } }
+    if @setup.learn_hashed(collection.origins) { fail StartAgain { learned: @setup.learned } }
     reason = "{subject} a {collection.kind.noun}, and `{cache.text}` has to hash its arguments"
     fail Unknown { line, reason }
   })
@@ -72,7 +72,7 @@ fn Analysis.may_be_stale(edit self, function: Size) -> Bool {
 
 // A stale answer may have been made from anything.
 fn Analysis.as_kept(self, take answer: Value) -> Value {
-  if @setup.follows_totals and @frame().is_stale {
+  if @setup.switches.follows_totals and @frame().is_stale {
     answer.edit_digits(kept => { kept = digits.many })
   }
 

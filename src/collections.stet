@@ -4,10 +4,10 @@ part of analysis
 // Starts the analysis again if this changes what any of the inputs is taken to be.
 fn Analysis.learn(edit self, origins: [Input], evidence: Evidence) {
   for input in origins {
-    if @setup.refusals.get(input) is some(reason) { fail Unknown { line: @line, reason } }
+    if @setup.declared.refusals.get(input) is some(reason) { fail Unknown { line: @line, reason } }
   }
 
-  if @setup.learn(origins, evidence) { fail StartAgain { setup: @setup } }
+  if @setup.learn(origins, evidence) { fail StartAgain { learned: @setup.learned } }
 }
 
 fn unclear(expression: Expression) -> Unknown {
@@ -382,7 +382,9 @@ fn Analysis.operate(
   // Adding to a string or repeating it isn't arithmetic, however small the string starts out.
   if operator is :add | :multiply {
     @learn(
-      @setup.strings.filter(input => left.origins().has(input) or right.origins().has(input)),
+      @setup.declared.strings.filter(
+        input => left.origins().has(input) or right.origins().has(input)
+      ),
       :shows(:text),
     )
   }

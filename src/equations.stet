@@ -5,7 +5,7 @@ part of analysis
 // Returns the inequality that's to be tested in place of this one's `gap == 0`, if any.
 fn Analysis.widening(edit self, condition: Expression, gap: Linear) -> Relation? {
   if edit @survey is some(survey) { survey.gaps[condition.id] = gap }
-  @setup.widened.get(condition.id)
+  @setup.switches.widened.get(condition.id)
 }
 
 // Splits on whether two numbers are equal, or on the inequality that stands in for that.

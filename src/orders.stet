@@ -1,5 +1,5 @@
 // Assumptions that one input is at most another, and what follows from them.
-import ./inputs { Premise }
+import ./setups { Premise }
 
 // Returns each pair of inputs that `premises` put in order, directly or by way of others.
 fn implied(premises: [Premise], names: [Text]) -> Set<(Text, Text)> {

@@ -20,7 +20,7 @@ fn Analysis.as_returned(self, value: Value, call: Expression) -> Value {
 // Tells the totals that a call works out from another call's, so that the two can be added.
 fn Analysis.as_worked_out(self, take value: Value, call: Expression, arrival: State) -> Value {
   // A memo may hand both of them the same one.
-  if not @setup.follows_totals or @frame().saving is not none { return value }
+  if not @setup.switches.follows_totals or @frame().saving is not none { return value }
   var given = List<digits.Operation>()
   for variable in Set.of(walks.variables(walks.reachable_expressions(@module, @frame().function))) {
     var seen = arrival.get(variable)

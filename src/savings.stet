@@ -45,7 +45,7 @@ fn Analysis.add_lasting_dict(edit self, variable: Variable, start: Expression) {
 fn Analysis.treat_as_memo(edit self, variable: Variable) {
   some(:collection(dict)) = edit @state.variables.get(variable) else return
   items = dict.origins.map(input => input.inner(:item)) + entry_part(dict, 1).origins()
-  if @setup.learn_held(items) { fail StartAgain { setup: @setup } }
+  if @setup.learn_held(items) { fail StartAgain { learned: @setup.learned } }
   if edit dict.item is :tuple([_, :scalar(value)]) { value.is_leftover = true }
 }
 
@@ -102,8 +102,11 @@ fn Analysis.run_saved(edit self, memo: Memo) -> Path {
   }
 
   var lists = copy @subtracted
-  followed = values.union(@setup.followed, lists)
-  if followed != @setup.followed { fail StartAgain { setup: Setup { ..@setup, followed } } }
+  followed = values.union(@setup.learned.followed, lists)
+  if followed != @setup.learned.followed {
+    fail StartAgain { learned: Learned { ..@setup.learned, followed } }
+  }
+
   self = start
   var best = @run_saving(memo, lists)
   for list in copy lists {
@@ -131,7 +134,7 @@ fn Analysis.run_unsaved(edit self, unsaved: Unsaved) -> Path {
 
 fn Analysis.run_memo(edit self, memo: Memo) -> Path {
   if @is_surveying() {
-    @edited_frame().saving = Saving { memo, items: Items { lists: @setup.followed } }
+    @edited_frame().saving = Saving { memo, items: Items { lists: @setup.learned.followed } }
     return @run_frame()
   }
 

@@ -4,14 +4,14 @@
 part of analysis
 
 fn Analysis.starting_keys(self, display: Expression) -> List<Int> {
-  if @setup.seeds.is_empty() { return [] }
+  if @setup.switches.seeds.is_empty() { return [] }
   copy @module.starting_keys.get(display.id) else []
 }
 
 // Splits on a test such as `n in memo`, once its two sides have been evaluated.
 fn Analysis.test_for_key(edit self, wanted: Value, condition: Expression) -> Fork {
   var fork = @undecided()
-  if not @setup.seeds.has(:lookup(condition.id)) { return fork }
+  if not @setup.switches.seeds.has(:lookup(condition.id)) { return fork }
   (dict, _) = stores.lookup_in(condition) else panic("it's a lookup")
   keys = @state.get(dict).keys()
   :number(key, _) = wanted else return fork

@@ -14,7 +14,7 @@ pub data Survey {
 
 pub fn survey(module: Module, function: Size, edit setup: Setup, fractions: [Input]) -> Survey {
   loop {
-    var start = setup.start(module.functions[function], module.source(function))
+    var start = Start(setup, module.functions[function], module.source(function))
     for variable, value in copy start.state.variables {
       if value is :number(number, [input]) and fractions.has(input) {
         start.state.variables[variable] = values.fraction(number, [input])
@@ -25,7 +25,7 @@ pub fn survey(module: Module, function: Size, edit setup: Setup, fractions: [Inp
     analysis.survey = Survey { fractions }
     _ = analysis.run_first(function, start) catch failure {
       if failure is StartAgain(again) {
-        setup = again.setup
+        setup.learned = again.learned
         continue
       }
 
@@ -46,7 +46,7 @@ fn Analysis.is_surveying(self) -> Bool { @survey is not none }
 // Notes that the current place is reached. Returns false if the code there is to be left out.
 fn Analysis.visit(edit self) -> Bool {
   if edit @survey is some(survey) { survey.reached.add(@place) }
-  @setup.left_out.is_empty() or not @setup.left_out.has(@place)
+  @setup.switches.left_out.is_empty() or not @setup.switches.left_out.has(@place)
 }
 
 fn Analysis.note_work(edit self) {
