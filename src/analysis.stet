@@ -35,6 +35,7 @@ import ./recurrence { Positive, Recurrence, Shrink, Solution, Subproblem }
 import ./setups { Evidence, Learned, Place, Setup }
 import ./state { State }
 import ./stores
+import ./subsets
 import ./summary { Change, Summary }
 import ./symbols { Extent, Symbols }
 import ./syntax { Arguments, Expression, Kind, Module, Operator, Relation, Statement, Variable }

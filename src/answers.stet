@@ -6,6 +6,7 @@ import ./analysis { Explanation, Unknown }
 import ./memos
 import ./orders
 import ./setups { Place, Premise, Seed, Setup }
+import ./subsets
 import ./syntax { Module, Relation }
 import ./values { Input }
 import ./walks
@@ -34,24 +35,18 @@ fn Search.attempt(edit self, premises: [Premise]) -> Answer {
 
 // Returns the explanation under these premises, leaving out each that its bound can do without.
 // If it `spares_code`, it also leaves out one that rules out code, though the bound may then rise.
-fn Search.with_premises(
-  edit self,
-  take premises: List<Premise>,
-  spares_code: Bool = false,
-) -> Finding? {
+fn Search.with_premises(edit self, premises: [Premise], spares_code: Bool = false) -> Finding? {
   :bounded(first) = @attempt(premises) else return none
   var best = first
-  for premise in copy premises {
-    fewer = premises.filter(other => other != premise)
-    :bounded(explanation) = @attempt(fewer) else continue
-    if explanation.bound.is_at_most(best.bound)
-        or (spares_code and explanation.dead_code_count() < best.dead_code_count()) {
-      best = explanation
-      premises = fewer
-    }
-  }
+  needed = subsets.needed(premises, :first_to_last, fewer => {
+    :bounded(explanation) = @attempt(fewer) else return false
+    will_do = explanation.bound.is_at_most(best.bound)
+      or (spares_code and explanation.dead_code_count() < best.dead_code_count())
+    if will_do { best = explanation }
+    will_do
+  })
 
-  Finding { explanation: best, premises }
+  Finding { explanation: best, premises: needed }
 }
 
 fn all_at_least(names: [Text], least: Int) -> List<Premise> {
@@ -133,14 +128,10 @@ fn Search.whole_inputs(self) -> List<Input> {
 
 // Returns as few inputs as it can that have to be fractions to reach all of these places.
 fn Search.fractions_for(edit self, places: [Place]) -> List<Input> {
-  var needed = @whole_inputs()
-  for input in needed.reversed() {
-    fewer = needed.filter(other => other != input)
+  subsets.needed(@whole_inputs(), :last_to_first, fewer => {
     reached = @survey(fewer).reached
-    if places.all(place => reached.has(place)) { needed = fewer }
-  }
-
-  needed
+    places.all(place => reached.has(place))
+  })
 }
 
 // Whether the code in these places raises the cost of other code, as `step = p` may.
@@ -251,18 +242,17 @@ fn all_seeds(module: Module, function: Size) -> List<Seed> {
 fn search_seeded(module: Module, function: Size, edit declared: Setup) -> Answer {
   plain = search_with(module, function, edit declared, [])
   if plain is :bounded(_) { return plain }
-  var seeds = all_seeds(module, function)
+  seeds = all_seeds(module, function)
   if seeds.is_empty() { return plain }
   var best = search_with(module, function, edit declared, seeds)
   if best is :unknown(_) { return best }
-  for seed in seeds.reversed() {
-    fewer = seeds.filter(other => other != seed)
-    if not fewer.any(other => other is :lookup(_)) { continue }
+  _ = subsets.needed(seeds, :last_to_first, fewer => {
+    if not fewer.any(seed => seed is :lookup(_)) { return false }
     answer = search_with(module, function, edit declared, fewer)
-    if answer is :unknown(_) { continue }
+    if answer is :unknown(_) { return false }
     best = answer
-    seeds = fewer
-  }
+    true
+  })
 
   best
 }

@@ -101,7 +101,7 @@ fn Analysis.run_saved(edit self, memo: Memo) -> Path {
     if @subtracted.is_empty() { fail unsaved }
   }
 
-  var lists = copy @subtracted
+  lists = copy @subtracted
   followed = values.union(@setup.learned.followed, lists)
   if followed != @setup.learned.followed {
     fail StartAgain { learned: Learned { ..@setup.learned, followed } }
@@ -109,16 +109,15 @@ fn Analysis.run_saved(edit self, memo: Memo) -> Path {
 
   self = start
   var best = @run_saving(memo, lists)
-  for list in copy lists {
-    fewer = lists.filter(other => other != list)
-    if fewer.is_empty() { break }
+  _ = subsets.needed(lists, :first_to_last, fewer => {
+    if fewer.is_empty() { return false }
     var trial = copy start
-    end = trial.run_saving(memo, fewer) catch Unsaved(_) { continue }
-    if not end.cost.work().is_at_most(best.cost.work()) { continue }
+    end = trial.run_saving(memo, fewer) catch Unsaved(_) { return false }
+    if not end.cost.work().is_at_most(best.cost.work()) { return false }
     self = trial
     best = end
-    lists = fewer
-  }
+    true
+  })
 
   best
 }
