@@ -1,7 +1,4 @@
 // Finds the answer for one function, and assumes as little about its inputs as it can.
-import cores
-import runtime
-import tasks
 import ./analysis { Explanation, Unknown }
 import ./memos
 import ./orders
@@ -10,8 +7,7 @@ import ./subsets
 import ./syntax { Module, Relation }
 import ./values { Input }
 import ./walks
-
-const memory_limit = 1 << 30
+import ./watch
 
 pub type Answer = bounded(Explanation) | unknown(Unknown)
 
@@ -314,38 +310,9 @@ fn search_for(module: Module, function: Size) -> Answer {
   :unknown(blamed)
 }
 
-// Returns once the current unit of work has used too much time or memory, or this is canceled.
-fn wait_for_limit(time_limit: Duration) {
-  (started, room) = (runtime.read(:cpu_micros), runtime.read(:memory_left))
-  while tasks.sleep(10ms) is :woke {
-    if (started, runtime.read(:cpu_micros)) is (some(before), some(now))
-        and now - before > time_limit.micros() {
-      return
-    }
-
-    if (room, runtime.read(:memory_left)) is (some(before), some(now))
-        and before - now > memory_limit {
-      return
-    }
-  }
-}
-
 // Nested loops and calls are followed many times over, so some code would take years.
 pub fn find(module: Module, function: Size, time_limit: Duration = 30s) -> Answer fails nothing {
-  // The runtime logs a stack trace when it stops the work itself, so its limits are only a
-  // backstop, for where it can't say what has been used. They leave room for a list to double
-  // between looks.
-  limits = tasks.Limits { cpu: :total(time_limit + time_limit / 10), memory: 4 * memory_limit }
-  answer: Answer? = tasks.isolated(limits: limits, () => {
-    tasks.cancel_when(
-      () => cores.compute(() => search_for(module, function)),
-      () => wait_for_limit(time_limit),
-    )
-  }) catch tasks.StopReport(report) {
-    if report.reason is not :cpu | :memory { panic("the analysis stopped: {report}") }
-    none
-  }
-
+  answer = watch.within_limits(time_limit, () => search_for(module, function))
   reason = "it has too many loops, branches or calls to follow"
   answer else :unknown(Unknown { line: module.functions[function].line, reason })
 }
