@@ -131,16 +131,21 @@ fn Analysis.run_first(edit self, function: Size, start: Start) -> Path {
   @run_function(function, start.state.variables)
 }
 
-pub fn explain(module: Module, function: Size, edit setup: Setup) -> Explanation {
+// Calls `follow` until it gets through without learning anything new of the inputs.
+fn until_settled<T: Owned, E>(edit setup: Setup, follow: fn(Setup) -> T fails StartAgain | E) -> T {
   loop {
-    return attempt(module, function, setup) catch StartAgain(again) {
+    return follow(setup) catch StartAgain(again) {
       setup.learned = again.learned
       continue
     }
   }
 }
 
-fn attempt(module: Module, function: Size, setup: Setup) -> Explanation {
+pub fn explain(module: Module, function: Size, edit setup: Setup) -> Explanation {
+  until_settled(edit setup, known => explain_once(module, function, known))
+}
+
+fn explain_once(module: Module, function: Size, setup: Setup) -> Explanation {
   definition = module.functions[function]
   start = Start(setup, definition, module.source(function))
   var analysis = Analysis(module, setup, start)

@@ -93,6 +93,12 @@ fn Analysis.evaluate(edit self, expression: Expression) -> Value {
 
 fn Analysis.dead_end(self) -> Path { Path { state: state.unreachable(), cost: @cost } }
 
+// Goes on from `start` into a conditional operand.
+fn Analysis.enter(edit self, take start: Path) {
+  @resume(start)
+  if not @visit() { fail Unreached {} }
+}
+
 // Continues `start` by putting the value of `expression` in a variable.
 fn Analysis.evaluate_on(
   edit self,
@@ -101,18 +107,15 @@ fn Analysis.evaluate_on(
   into: Variable,
 ) -> Path {
   if not start.state.is_reachable() { @remark_dead("`{expression.text}`") }
-  @place.push(expression.id)
-  end = {
-    @resume(start)
-    if not @visit() { fail Unreached {} }
-    @state.variables[into] = @evaluate(expression)
-    @path()
-  } catch Unreached(_) {
-    @dead_end()
-  }
-
-  _ = @place.pop()
-  end
+  @inside(expression.id, analysis => {
+    {
+      analysis.enter(start)
+      analysis.state.variables[into] = analysis.evaluate(expression)
+      analysis.path()
+    } catch Unreached(_) {
+      analysis.dead_end()
+    }
+  })
 }
 
 // Joins the two sides, and returns the value that they left for `expression`.
@@ -123,17 +126,14 @@ fn Analysis.rejoin(edit self, take fork: Fork, expression: Expression) -> Value 
 }
 
 fn Analysis.test_on(edit self, take start: Path, condition: Expression) -> Fork {
-  @place.push(condition.id)
-  fork = {
-    @resume(start)
-    if not @visit() { fail Unreached {} }
-    @test(condition)
-  } catch Unreached(_) {
-    Fork { yes: @dead_end(), no: @dead_end() }
-  }
-
-  _ = @place.pop()
-  fork
+  @inside(condition.id, analysis => {
+    {
+      analysis.enter(start)
+      analysis.test(condition)
+    } catch Unreached(_) {
+      Fork { yes: analysis.dead_end(), no: analysis.dead_end() }
+    }
+  })
 }
 
 fn Analysis.test(edit self, condition: Expression) -> Fork {

@@ -19,16 +19,16 @@ fn Measure.depth(self, first: Extent) -> Growth {
   if divides { first.growth.log() } else { first.growth }
 }
 
-// Returns the fractions that a size might shrink to, smallest first.
-fn Analysis.fractions(self) -> List<(Positive, Positive)> {
-  var fractions = List<(Positive, Positive)>()
+// Returns the ratios that a size might shrink to, smallest first.
+fn Analysis.shrink_ratios(self) -> List<(Positive, Positive)> {
+  var ratios = List<(Positive, Positive)>()
   for divisor in @divisors.keys().filter(divisor => divisor >= 2) {
     for numerator in 1..min(divisor, 10) {
-      if numerator.gcd(divisor) == 1 { fractions.push((numerator, divisor)) }
+      if numerator.gcd(divisor) == 1 { ratios.push((numerator, divisor)) }
     }
   }
 
-  fractions.sorted_by(((numerator, divisor)) => F64(numerator) / F64(divisor))
+  ratios.sorted_by(((numerator, divisor)) => F64(numerator) / F64(divisor))
 }
 
 // It's none unless the call is smaller than its caller, and is only made above some base case.
@@ -37,7 +37,7 @@ fn Analysis.shrink(self, size: Linear, turn: Turn) -> Shrink? {
   drop = turn.drop(size)
   step = try Positive.of(try turn.facts.floor(drop))
   if turn.facts.ceiling(drop) == step { return :less_by(step) }
-  for (numerator, denominator) in @fractions() {
+  for (numerator, denominator) in @shrink_ratios() {
     excess = linear.combine(size.minus(drop), denominator, size, -numerator)
     if turn.facts.ceiling(excess) is not none { return :fraction(numerator, denominator) }
   }

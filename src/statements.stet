@@ -69,21 +69,7 @@ fn Analysis.run_statement(edit self, statement: Statement, take start: State) ->
 
   @state = start
   @cost = Cost {}
-  @place.push(statement.id)
-  flow = @perform(statement) catch failure {
-    match failure {
-      Unreached(_) => {
-        @remark("This line never finishes, so what follows it doesn't run.")
-        @leave_by(:raised)
-      }
-      linear.TooLarge(_) => fail too_large(line)
-      growth.TooSteep(_) => fail too_steep(line)
-      TooDeep(_) => fail too_deep(line)
-      else => fail failure
-    }
-  }
-
-  _ = @place.pop()
+  flow = @inside(statement.id, analysis => analysis.perform_or_stop(statement))
   @line = outer_line
   @depth = depth
   if not @is_quiet {
@@ -91,6 +77,22 @@ fn Analysis.run_statement(edit self, statement: Statement, take start: State) ->
   }
 
   flow
+}
+
+// A statement answers for any limit that's reached while it's followed.
+fn Analysis.perform_or_stop(edit self, statement: Statement) -> Flow {
+  @perform(statement) catch failure {
+    match failure {
+      Unreached(_) => {
+        @remark("This line never finishes, so what follows it doesn't run.")
+        @leave_by(:raised)
+      }
+      linear.TooLarge(_) => fail too_large(statement.line)
+      growth.TooSteep(_) => fail too_steep(statement.line)
+      TooDeep(_) => fail too_deep(statement.line)
+      else => fail failure
+    }
+  }
 }
 
 fn Analysis.perform(edit self, statement: Statement) -> Flow {

@@ -13,35 +13,42 @@ pub data Survey {
 }
 
 pub fn survey(module: Module, function: Size, edit setup: Setup, fractions: [Input]) -> Survey {
-  loop {
-    var start = Start(setup, module.functions[function], module.source(function))
-    for variable, value in copy start.state.variables {
-      if value is :number(number, [input]) and fractions.has(input) {
-        start.state.variables[variable] = values.fraction(number, [input])
-      }
-    }
+  until_settled(edit setup, known => survey_once(module, function, known, fractions))
+}
 
-    var analysis = Analysis(module, setup, start), is_complete = true
-    analysis.survey = Survey { fractions }
-    _ = analysis.run_first(function, start) catch failure {
-      if failure is StartAgain(again) {
-        setup.learned = again.learned
-        continue
-      }
-
-      analysis.note_work()
-      is_complete = false
+fn survey_once(module: Module, function: Size, setup: Setup, fractions: [Input]) -> Survey {
+  var start = Start(setup, module.functions[function], module.source(function))
+  for variable, value in copy start.state.variables {
+    if value is :number(number, [input]) and fractions.has(input) {
+      start.state.variables[variable] = values.fraction(number, [input])
     }
+  }
 
-    return Survey {
-      ..analysis.survey else panic("it was set"),
-      is_complete,
-      has_dead_end: analysis.has_dead_end,
-    }
+  var analysis = Analysis(module, setup, start), is_complete = true
+  analysis.survey = Survey { fractions }
+  _ = analysis.run_first(function, start) catch failure {
+    if failure is StartAgain(again) { fail again }
+    analysis.note_work()
+    is_complete = false
+  }
+
+  Survey {
+    ..analysis.survey else panic("it was set"),
+    is_complete,
+    has_dead_end: analysis.has_dead_end,
   }
 }
 
 fn Analysis.is_surveying(self) -> Bool { @survey is not none }
+
+// Follows the statement or the conditional operand that has this id. If that fails, `place` is left
+// at the code that failed, which is how a survey knows where it stopped.
+fn Analysis.inside<T, E>(edit self, id: Int, follow: fn(edit Analysis) -> T fails E) -> T {
+  @place.push(id)
+  outcome = follow(edit self)
+  _ = @place.pop()
+  outcome
+}
 
 // Notes that the current place is reached. Returns false if the code there is to be left out.
 fn Analysis.visit(edit self) -> Bool {
@@ -56,11 +63,11 @@ fn Analysis.note_work(edit self) {
 // Going round again is a place of its own, since a loop may reach all of its lines in one trip.
 fn Analysis.survey_loop(edit self, trip: Trip, count: Linear?, cycle: Cycle) -> Flow {
   if trip.again is not none {
-    @place.push(next_trip)
-    _ = @visit()
     is_fixed = count is some(trips) and cycle.entry.facts.ceiling(trips) is not none
-    if not is_fixed { @note_work() }
-    _ = @place.pop()
+    @inside(next_trip, analysis => {
+      _ = analysis.visit()
+      if not is_fixed { analysis.note_work() }
+    })
   }
 
   @symbols.retire(cycle.scope)
