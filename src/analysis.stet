@@ -17,6 +17,7 @@ part caches
 part savings
 part items
 part seeds
+part purposes
 part surveys
 part fractions
 part equations
@@ -85,6 +86,7 @@ data Path { state: State, cost: Cost }
 
 type Analysis {
   module: read Module,
+  purpose: Purpose,
   setup: Setup,
   symbols: Symbols,
   state: State,
@@ -108,12 +110,12 @@ type Analysis {
   surroundings: Map<Size, List<Value>> = Map(),
   place: Place = [],
   has_dead_end: Bool = false,
-  survey: Survey? = none,
 }
 
-fn Analysis.new(module: Module, setup: Setup, start: Start) -> Analysis {
+fn Analysis.new(module: Module, take purpose: Purpose, setup: Setup, start: Start) -> Analysis {
   Analysis {
     module,
+    purpose,
     setup,
     input_count: start.symbols.next,
     symbols: start.symbols,
@@ -148,7 +150,7 @@ pub fn explain(module: Module, function: Size, edit setup: Setup) -> Explanation
 fn explain_once(module: Module, function: Size, setup: Setup) -> Explanation {
   definition = module.functions[function]
   start = Start(setup, definition, module.source(function))
-  var analysis = Analysis(module, setup, start)
+  var analysis = Analysis(module, :explanation, setup, start)
 
   // A statement answers for its own limits, but the recurrence belongs to the whole function.
   end = analysis.run_first(function, start) catch failure {

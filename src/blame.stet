@@ -17,7 +17,7 @@ fn Search.blame(self, first: Unknown) -> Unknown {
 
   var setup = copy @setup
   setup.switches.seeds = @all_seeds()
-  base_cases = analysis.survey(@module, @function, edit setup, []).base_cases
+  base_cases = analysis.survey_base_cases(@module, @function, edit setup)
   if base_cases.is_empty() { return first }
   if @still_unknown(base_cases) is some(unknown) { return unknown }
 

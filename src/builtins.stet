@@ -220,8 +220,10 @@ fn Analysis.simple_builtin(edit self, name: Str, given: [Value], expression: Exp
     }
     ("random.randint", [:number(least, _), :number(most, _)]) =>
       values.whole(@fresh_between(least, most))
-    ("random.randint", [least, most]) if @is_surveying() =>
+    ("random.randint", [least, most]) => {
+      @stop_explaining(unsupported(expression))
       values.whole(@fresh_between(@count_in(least, expression), @count_in(most, expression)))
+    }
     ("random.choice", [value]) => @index(value, values.opaque(), expression)
     ("int" | "float", [value]) => {
       @charge(@weight(value, expression), expression, "reads every digit")

@@ -22,16 +22,17 @@ fn no_bound(expression: Expression) -> Unknown {
   Unknown { line: expression.line, reason, is_about_sizes: true }
 }
 
+// Stands for a size that has no bound, in a survey. That only asks whether work is constant, so any
+// symbol would do. This one is past all of the real ones, so no fact or scope can bound it.
+const any_growth = Growth.of(symbols.everything)
+
 fn Analysis.bound(self, size: Linear, expression: Expression) -> Growth {
   if @symbols.upper(size, @state.facts) is some(extent) { return extent.growth }
-  if not @is_surveying() { fail no_bound(expression) }
-  Growth.of(symbols.everything)
+  @stop_explaining(no_bound(expression))
+  any_growth
 }
 
-// Adds a hidden cost. `what` says what the expression does, as in "copies a slice".
-fn Analysis.charge(edit self, work: Growth, expression: Expression, what: Str) {
-  if work.is_constant() { return }
-  if @is_surveying() { return @note_work() }
+fn Analysis.add_hidden_cost(edit self, work: Growth, expression: Expression, what: Str) {
   @cost = @cost.then(cost.of(work))
   place = if expression.line == @line { "" } else { "On line {expression.line}, " }
   @remark("{place}`{expression.text}` {what}: {@symbols.text(work)}.")

@@ -9,8 +9,8 @@
 // may still be a long int.
 part of answers
 
-fn Search.survey(edit self, fractions: [Input]) -> analysis.Survey {
-  analysis.survey(@module, @function, edit @setup, fractions)
+fn Search.survey(edit self, fractions: [Input]) -> analysis.Reach {
+  analysis.survey_reach(@module, @function, edit @setup, fractions)
 }
 
 // Returns the inputs that the analysis takes to be whole numbers.

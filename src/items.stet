@@ -17,7 +17,7 @@ fn Analysis.take_item(edit self, small: values.Small) -> Value {
     and saving.items.lists.has(list)
   if not is_followed or not small.is_int { return :scalar(small) }
   symbol = @symbols.add()
-  if @survey is some(survey) and small.origins.any(input => survey.fractions.has(input)) {
+  if small.origins.any(input => @is_followed_as_fraction(input)) {
     return values.fraction(linear.symbol(symbol), small.origins)
   }
 

@@ -202,43 +202,57 @@ fn Analysis.settled_trip(
   }
 }
 
+// Counts the trips, and adds up their costs. It's none if the body has to be followed again, with
+// its costs written in other terms.
+fn Analysis.add_up_loop(
+  edit self,
+  header: syntax.Header,
+  source: Source?,
+  take trip: Trip,
+  cycle: Cycle,
+  mark: Mark,
+) -> Flow? {
+  moves = cycle.moves(trip.arrivals())
+  var pending = copy cycle.carried
+  trips = match (header, source) {
+    (:for_each(_, expression), some(items)) => @for_trips(expression, items, cycle, trip)
+    (:while_true(condition), _) => {
+      // The limit that the loop runs up to may itself be changing.
+      cycle.bound_slots(edit pending, moves, none, edit @symbols)
+      @while_trips(condition, cycle, trip, mark)
+    }
+    (:for_each(_, _), none) => panic("a `for` has a source")
+  }
+
+  cycle.bound_slots(edit pending, moves, trips.count, edit @symbols)
+  trip.add_facts(cycle.distances(moves, trips.count, edit @symbols))
+  if @leave_loop(trip, trips, source?.count else linear.number(1), cycle) is some(flow) {
+    reason = if trip.again is none {
+      "The loop never goes round a second time."
+    } else {
+      "{trips.reason}, so there are {@symbols.text(trips.count)} trips."
+    }
+
+    @steps.insert(mark.steps, Step { depth: @depth, content: :remark(reason) })
+    @symbols.retire(cycle.scope)
+    return flow
+  }
+
+  if not cycle.avoid(pending, edit @symbols) {
+    reason = "no bound was found on the sizes that its body works on"
+    fail Unknown { line: @line, reason, is_about_sizes: true }
+  }
+
+  none
+}
+
 fn Analysis.run_trips(edit self, code: syntax.Loop, source: Source?, counter: Variable?) -> Flow {
   var cycle = Cycle(@state, counter, edit @symbols)
   mark = @mark()
   loop {
     var trip = @settled_trip(code, source, edit cycle, mark)
     trip.add_facts(cycle.learn(trip.arrivals(), @gaps[mark.gaps..]))
-    if @is_surveying() { return @survey_loop(trip, source?.count, cycle) }
-    moves = cycle.moves(trip.arrivals())
-    var pending = copy cycle.carried
-    trips = match (code.header, source) {
-      (:for_each(_, expression), some(items)) => @for_trips(expression, items, cycle, trip)
-      (:while_true(condition), _) => {
-        // The limit that the loop runs up to may itself be changing.
-        cycle.bound_slots(edit pending, moves, none, edit @symbols)
-        @while_trips(condition, cycle, trip, mark)
-      }
-      (:for_each(_, _), none) => panic("a `for` has a source")
-    }
-
-    cycle.bound_slots(edit pending, moves, trips.count, edit @symbols)
-    trip.add_facts(cycle.distances(moves, trips.count, edit @symbols))
-    if @leave_loop(trip, trips, source?.count else linear.number(1), cycle) is some(flow) {
-      reason = if trip.again is none {
-        "The loop never goes round a second time."
-      } else {
-        "{trips.reason}, so there are {@symbols.text(trips.count)} trips."
-      }
-
-      @steps.insert(mark.steps, Step { depth: @depth, content: :remark(reason) })
-      @symbols.retire(cycle.scope)
-      return flow
-    }
-
-    if not cycle.avoid(pending, edit @symbols) {
-      reason = "no bound was found on the sizes that its body works on"
-      fail Unknown { line: @line, reason, is_about_sizes: true }
-    }
+    if @finish_loop(code.header, source, trip, cycle, mark) is some(flow) { return flow }
   }
 }
 

@@ -68,18 +68,17 @@ fn Analysis.apply_effects(edit self, summary: Summary, arrival: State, call: Exp
   @state.variables = variables
 }
 
+// Adds to the cost a call that's about to be the next of the sites.
+fn Analysis.add_recursive_call(edit self, call: Expression) {
+  if @frame().saving is some(saving) { return @look_up(saving, call) }
+  @cost = @cost.then(Cost { routes: [cost.Route { calls: [cost.Call { site: @sites.size }] }] })
+}
+
 fn Analysis.call_itself(edit self, parameters: Map<Variable, Value>, call: Expression) -> Value {
   var arrival = copy @state
   @drop_locals(edit arrival)
   for variable, value in parameters { arrival.variables[variable] = value }
-  if @is_surveying() {
-    @note_work()
-  } else if @frame().saving is some(saving) {
-    @look_up(saving, call)
-  } else {
-    @cost = @cost.then(Cost { routes: [cost.Route { calls: [cost.Call { site: @sites.size }] }] })
-  }
-
+  @charge_recursive_call(call)
   @sites.push(Site { call, arrival })
   if @call_text(call) is some(text) { @remark("`{call.text}` is a recursive call: {text}.") }
 
@@ -164,17 +163,8 @@ fn Analysis.run_frame(edit self) -> Path {
     }
 
     var frame = copy @frame()
-    total: Growth? = if not @settle_frame(edit frame, end, mark) {
-      none
-    } else if @is_surveying() {
-      @survey_base_cases(frame, mark)
-      Growth {}
-    } else if frame.saving is some(saving) {
-      @conclude_saving(edit frame, saving, end.cost, mark)
-    } else {
-      @conclude(edit frame, end.cost, mark)
-    }
-
+    is_settled = @settle_frame(edit frame, end, mark)
+    total: Growth? = if is_settled { @finish_recursion(edit frame, end.cost, mark) } else { none }
     @frames[@frames.size - 1] = frame
     work = total else continue
 

@@ -131,12 +131,7 @@ fn Analysis.run_unsaved(edit self, unsaved: Unsaved) -> Path {
   }
 }
 
-fn Analysis.run_memo(edit self, memo: Memo) -> Path {
-  if @is_surveying() {
-    @edited_frame().saving = Saving { memo, items: Items { lists: @setup.learned.followed } }
-    return @run_frame()
-  }
-
+fn Analysis.run_with_best_bound(edit self, memo: Memo) -> Path {
   if memo.flaw is some(reason) {
     return @run_unsaved(Unsaved { reason, is_about_sizes: false })
   }

@@ -20,7 +20,7 @@ data Source {
 // Returns a number that says how many items or copies there are.
 fn Analysis.count_in(edit self, value: Value, expression: Expression) -> Linear {
   if value is :number(number, _) { return number }
-  if not @is_surveying() { fail no_bound(expression) }
+  @stop_explaining(no_bound(expression))
   @note_work()
   if @as_whole(value) is :number(number, _) { number } else { @fresh() }
 }
@@ -56,7 +56,7 @@ fn Analysis.open_range(edit self, arguments: [Expression], expression: Expressio
     return Source { count: start.minus(stop), supply: :between(stop.offset(1), start), may_skip }
   }
 
-  if not @is_surveying() { fail no_bound(expression) }
+  @stop_explaining(no_bound(expression))
   Source { count: @fresh(), supply: :between(@fresh(), @fresh()) }
 }
 
