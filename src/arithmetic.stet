@@ -14,7 +14,7 @@ fn Analysis.constant_digits(self, constant: Expression) -> Digits {
 fn Analysis.digits_of(self, value: Value) -> Digits {
   if not @setup.switches.follows_totals { return value.digits() }
   if @is_followed_item(value) { return digits.of_items }
-  if @state.is_flag(value) { digits.few } else { value.digits() }
+  if digits.is_flag(value, @state.facts) { digits.few } else { value.digits() }
 }
 
 // Returns the digits of the sum or the product that `expression` makes.

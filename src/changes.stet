@@ -27,7 +27,7 @@ fn Analysis.change(
     homes: target.homes,
     may_grow,
     may_shrink,
-    item: @state.as_item(item),
+    item: digits.in_summary(item, @state.facts),
     facts: @state.facts,
   })
 

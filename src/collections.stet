@@ -48,21 +48,14 @@ fn made(
   :collection(Collection { kind, size, item, homes: [Home { site: expression.id }], keys })
 }
 
-// Returns the value as an item. A number such as `n % 10` is known to have few digits.
-fn Analysis.stored(self, value: Value) -> Value {
-  if value is :tuple(parts) { return :tuple(parts.map(part => @stored(part))) }
-  var item = value.as_item()
-  if value is :number(number, _) and edit item is :scalar(small) and small.digits.are_many() {
-    if @order_of(number) is some(order) and order.is_constant() { small.digits = digits.few }
-  }
-
-  item
-}
-
 // Returns an item that stands for either of the two.
 fn Analysis.either_item(edit self, a: Value, b: Value) -> Value {
-  is_long = a.digits().are_many() and a is :scalar(_)
-  (first, second) = (@stored(a), if is_long { b.as_item() } else { @stored(b) })
+  first = digits.in_collection(a, @state.facts, @symbols)
+
+  // Beside a long number the item is long anyway. That saves bounding `b`, which is slow enough to
+  // show in a memo that stores a number on every pass.
+  is_long = a is :scalar(small) and small.digits.are_many()
+  second = if is_long { b.as_item() } else { digits.in_collection(b, @state.facts, @symbols) }
   if first == second { return first }
   shape = values.unify(first, second)
   (left, right) = (first.slots(shape), second.slots(shape))

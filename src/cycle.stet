@@ -2,6 +2,7 @@
 //
 // Each number or length that changes is *carried* by a symbol of its own. Likely facts about those
 // symbols are assumed, and any that a trip doesn't preserve are dropped, until the rest all hold.
+import ./digits
 import ./facts { Case }
 import ./growth { Growth, Symbol }
 import ./linear { Linear }
@@ -81,8 +82,8 @@ fn Cycle.widened(self, arrivals: [State]) -> Layout {
         values.Home { ..home, is_old: home.is_old or not original.has(home) },
       ])
       known = layout.shapes.get(variable) else :nothing
-      before = @entry.meeting(known, aged)
-      var shape = values.unify(before, arrival.meeting(aged, known))
+      before = digits.at_join(known, aged, @entry.facts)
+      var shape = values.unify(before, digits.at_join(aged, known, arrival.facts))
 
       // A symbol says nothing of digits, so they're left for a pass that starts without one.
       if known is :number(_, _)

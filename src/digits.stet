@@ -1,4 +1,12 @@
-// What a number that isn't followed may have been made from, which says whether it has few digits.
+// Says which numbers have few digits. The rules here always apply, and totals.stet has those that
+// depend on the search.
+//
+// A number that's *followed* has a size that the facts describe, which gives its digits. Any other
+// only has its `Digits`, which say what it may have been made from.
+import ./facts { Facts }
+import ./linear { Linear }
+import ./symbols { Symbols }
+import ./values { Value }
 
 // Each stands for those above it too.
 pub type Makeup =
@@ -64,4 +72,58 @@ pub fn Digits.combined_at(self, other: Digits, is_product: Bool, place: [Int]) -
   }
 
   @combined(other, is_product).or_else(Digits { makeup: :items, operations: [Operation { place }] })
+}
+
+// A number stops being followed where paths join, in a recursive function's summary and in a
+// collection. `Value.as_item` has no facts to go on, so it takes any but a constant to be long.
+// The functions below use the facts that hold just then, to keep more of them short.
+
+// Whether it's either 0 or 1, as a bool is.
+pub fn is_flag(value: Value, facts: Facts) -> Bool {
+  varying(value) is some(number)
+    and facts.entails(number)
+    and facts.entails(number.negated().offset(1))
+}
+
+// Whether it has a fixed limit, as a flag and `n % 10` do. That takes longer to find out.
+fn is_bounded(value: Value, facts: Facts, symbols: Symbols) -> Bool {
+  varying(value) is some(number)
+    and symbols.magnitude(number, facts) is some(extent)
+    and extent.growth.is_constant()
+}
+
+// Returns a followed number, unless it's a constant, whose digits are known without any facts.
+fn varying(value: Value) -> read Linear? {
+  if value is :number(number, _) and number.as_number() is none { number } else { none }
+}
+
+fn shortened(number: Value) -> Value {
+  :scalar(values.Small { origins: number.origins(), is_int: true, digits: few })
+}
+
+fn as_item<E>(value: Value, is_short: fn(Value) -> Bool fails E) -> Value {
+  if value is :tuple(parts) { return :tuple(parts.map(part => as_item(part, is_short))) }
+  if is_short(value) { shortened(value) } else { value.as_item() }
+}
+
+// Returns the value as it meets `other` from another path. A flag stays short if that will stop it
+// being followed, which another followed number or a fraction won't.
+pub fn at_join(value: Value, other: Value, facts: Facts) -> Value {
+  match (value, other) {
+    (:tuple(ours), :tuple(theirs)) if ours.size == theirs.size =>
+      :tuple(List.filled_by(ours.size, at => at_join(ours[at], theirs[at], facts)))
+    (_, :scalar(_) | :near(_) | :collection(_))
+      if not other.is_fraction() and is_flag(value, facts) => shortened(value)
+    else => value
+  }
+}
+
+// Returns an item for what a recursive call returns or stores. A flag stays short.
+pub fn in_summary(value: Value, facts: Facts) -> Value {
+  as_item(value, part => is_flag(part, facts))
+}
+
+// Returns an item for what's put in a collection. Any number with a fixed limit stays short.
+pub fn in_collection(value: Value, facts: Facts, symbols: Symbols) -> Value {
+  as_item(value, part => is_bounded(part, facts, symbols))
 }

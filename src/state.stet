@@ -34,27 +34,6 @@ pub fn State.items_at(self, homes: [Home]) -> List<Value> {
   items
 }
 
-// Whether it's a number that's either 0 or 1, as a bool is.
-pub fn State.is_flag(self, value: Value) -> Bool {
-  :number(number, _) = value else return false
-  number.as_number() is none
-    and @facts.entails(number)
-    and @facts.entails(number.negated().offset(1))
-}
-
-// Returns the value as it meets `other`. A flag that then stops being followed is still short.
-pub fn State.meeting(self, value: Value, other: Value) -> Value {
-  match (value, other) {
-    (:tuple(ours), :tuple(theirs)) if ours.size == theirs.size =>
-      :tuple(List.filled_by(ours.size, at => @meeting(ours[at], theirs[at])))
-    (_, :scalar(_) | :near(_) | :collection(_)) if not other.is_fraction() and @is_flag(value) =>
-      :scalar(values.Small { origins: value.origins(), is_int: true, digits: digits.few })
-    else => value
-  }
-}
-
-pub fn State.as_item(self, value: Value) -> Value { @meeting(value, value.as_item()).as_item() }
-
 // Returns what's known where two paths meet. A slot that differs gets a new symbol, and the facts
 // keep a case for what it equals on each path.
 pub fn State.join(take self, take other: State, edit symbols: Symbols) -> State {
@@ -69,7 +48,8 @@ pub fn State.join(take self, take other: State, edit symbols: Symbols) -> State 
       continue
     }
 
-    var shape = values.unify(@meeting(ours, theirs), other.meeting(theirs, ours))
+    var shape =
+      values.unify(digits.at_join(ours, theirs, @facts), digits.at_join(theirs, ours, other.facts))
     if @is_moot != other.is_moot and edit shape is :collection(dict) {
       dict.keys = if @is_moot { theirs.keys() } else { ours.keys() }
     }

@@ -1,6 +1,7 @@
 // What a recursive call is taken to return and to change. It starts out too hopeful, and is
 // weakened until the function's own body bears it out.
 import ./cycle { Cycle }
+import ./digits
 import ./facts { Facts }
 import ./linear { Linear }
 import ./state { State }
@@ -129,7 +130,7 @@ pub fn Summary.settle(
     }
   }
 
-  @result = values.unify(@result, end.as_item(result)).outline()
+  @result = values.unify(@result, digits.in_summary(result, end.facts)).outline()
   if @result != before.result or @effects != before.effects {
     @forget_limits()
     return false

@@ -257,6 +257,7 @@ pub fn Value.filled<E>(take self, value_of: fn(Int) -> Linear fails E) -> Value 
 pub fn Value.outline(self) -> Value { @filled(_ => linear.number(0)) }
 
 // Returns it as the item of a collection, where a number's value and a dict's keys are forgotten.
+// Any number but a constant is then long. digits.stet can keep some short, given the facts.
 pub fn Value.as_item(self) -> Value {
   match self {
     :number(_, _) | :near(_) =>
