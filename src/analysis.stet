@@ -2,6 +2,7 @@
 part statements
 part expressions
 part arithmetic
+part totals
 part collections
 part changes
 part methods

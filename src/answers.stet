@@ -47,7 +47,7 @@ fn Search.answer_given(edit self, seeds: [Seed]) -> Answer {
 
 // Whether the rules for totals might give a bound where the basic rules for digits gave none.
 fn Search.may_need_totals(self, unknown: Unknown) -> Bool {
-  not @setup.switches.follows_totals
+  @setup.switches.digit_rules is :basic
     and unknown.is_about_sizes
     and walks.reachable_expressions(@module, @function)
       .any(expression => expression.form is :builtin("str" | "!s", _))
@@ -65,7 +65,7 @@ fn run_stages(module: Module, function: Size) -> Answer {
 
     :unknown(unknown) = answer else return answer
     if not search.may_need_totals(unknown) { return :unknown(search.blame(unknown)) }
-    search.setup.switches = Switches { follows_totals: true }
+    search.setup.switches = Switches { digit_rules: :totals }
   }
 }
 

@@ -4,52 +4,6 @@ part of analysis
 // Larger constants are only known to be constant, which leaves room for arithmetic on the rest.
 const max_constant = 1 << 40
 
-// A total may start from 0.0, and a product from 1.0.
-fn Analysis.constant_digits(self, constant: Expression) -> Digits {
-  number = if @setup.switches.follows_totals { constant.text.to_float() } else { none }
-  if number == 0.0 { digits.of_items } else if number == 1.0 { digits.one } else { digits.few }
-}
-
-// An item or a bool has few digits, even while it's followed as a number.
-fn Analysis.digits_of(self, value: Value) -> Digits {
-  if not @setup.switches.follows_totals { return value.digits() }
-  if @is_followed_item(value) { return digits.of_items }
-  if digits.is_flag(value, @state.facts) { digits.few } else { value.digits() }
-}
-
-// Returns the digits of the sum or the product that `expression` makes.
-fn Analysis.combine(
-  self,
-  a: Digits,
-  b: Digits,
-  expression: Expression,
-  is_product: Bool = false,
-) -> Digits {
-  if not @setup.switches.follows_totals { return a.combined(b) }
-  a.combined_at(b, is_product, @frames.map(frame => frame.call) + @place + [expression.id])
-}
-
-fn Analysis.digits_after(
-  self,
-  operator: Operator,
-  left: Value,
-  right: Value,
-  expression: Expression,
-) -> Digits {
-  (a, b) = (@digits_of(left), @digits_of(right))
-  match operator {
-    :add | :subtract => @combine(a, b, expression)
-    :multiply => @combine(a, b, expression, is_product: true)
-    :floor_divide | :shift_right => a
-    :remainder => b
-    :bit_and | :bit_or | :bit_xor => a.or_else(b)
-    :divide => digits.few
-    :power if whole_part(right)?.as_number() is not none =>
-      @combine(a, a, expression, is_product: true)
-    :power | :shift_left => digits.many
-  }
-}
-
 fn Analysis.arithmetic(
   edit self,
   operator: Operator,

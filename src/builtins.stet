@@ -139,48 +139,6 @@ fn Analysis.extreme(edit self, is_max: Bool, a: Value, b: Value, expression: Exp
   @pick(@either_item(a, b))
 }
 
-// Bounds the digits of any number in the value.
-fn Analysis.most_digits(self, value: Value) -> Growth? {
-  if @setup.switches.follows_totals and value is :near(_) { return Growth {} }
-  if whole_part(value) is some(number) { return (try @order_of(number)).log() }
-  if value.digits().are_many() { return none }
-  var most = Growth {}
-  match value {
-    :tuple(parts) => for part in parts { most = most.plus(try @most_digits(part)) }
-    :collection(collection) => most = try @most_digits(collection.item)
-    else => {}
-  }
-
-  most
-}
-
-// Returns what `str` gives. A conversion in an f-string, such as `!r`, only counts the digits of a
-// number that's followed.
-fn Analysis.written(edit self, value: Value, counts_all: Bool, expression: Expression) -> Value {
-  var work = Growth {}
-  if not value.is_scalar() {
-    work = @weight(value, expression)
-    @charge(work, expression, "builds a new string")
-  }
-
-  // An input's items are small, but what was left in a memo may have any number of digits.
-  digits: Growth? = if value is :scalar(small) and small.origins.is_empty() {
-    if @setup.switches.follows_totals and not small.is_leftover {
-      @most_digits(value)
-    } else {
-      none
-    }
-  } else if counts_all or whole_part(value) is not none {
-    @most_digits(value)
-  } else {
-    Growth {}
-  }
-
-  size = @fresh_of_order(digits.map(each_number => work.times(each_number)))
-  @state.facts.add(size)
-  values.string(size)
-}
-
 // A float is written in a few characters, but its whole part may not be.
 fn rounded(value: Value) -> Value {
   values.opaque(is_int: true, digits: if value.is_int() { value.digits() } else { digits.many })
@@ -197,7 +155,8 @@ fn Analysis.simple_builtin(edit self, name: Str, given: [Value], expression: Exp
     ("abs", [:number(number, _)]) => values.whole(@larger(number, number.negated()))
     ("abs", [:scalar(values.Small { parts: some(parts), .. })]) =>
       values.fraction(@larger(parts, parts.negated()))
-    ("str" | "!s", [value]) => @written(value, name == "str", expression)
+    ("str" | "!s", [value]) =>
+      @written(value, if name == "str" { :str } else { :conversion }, expression)
     ("chr", [_]) => values.string(linear.number(1))
     ("divmod", [a, b]) if a.is_scalar() and b.is_scalar() => {
       :tuple([

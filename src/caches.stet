@@ -70,15 +70,6 @@ fn Analysis.may_be_stale(edit self, function: Size) -> Bool {
     or slots.any(slot => slot.value.terms.any(term => term.0 >= @input_count))
 }
 
-// A stale answer may have been made from anything.
-fn Analysis.as_kept(self, take answer: Value) -> Value {
-  if @setup.switches.follows_totals and @frame().is_stale {
-    answer.edit_digits(kept => { kept = digits.many })
-  }
-
-  answer
-}
-
 // A decorator may answer a call without running it. That matters if the call would have changed
 // the variables around it, or if they've changed since the answer was kept.
 fn Analysis.allow_for_hit(edit self, edit end: Path) {

@@ -4,7 +4,7 @@ part of analysis
 // A call that's in progress. `outer` has the variables that outlive it.
 data Frame {
   function: Size,
-  call: Int,  // The id of the expression that began it, if there is one.
+  call: Int?,  // The id of the expression that began it. It's none for the first.
   outer: Set<Variable>,
   cycle: Cycle,
   summary: Summary = Summary(),
@@ -80,7 +80,7 @@ fn Analysis.run_function(
   edit self,
   function: Size,
   parameters: Map<Variable, Value>,
-  call: Int = -1,
+  call: Int? = none,
 ) -> Path {
   outer = Set.of(@state.variables.keys())
   is_stale = @may_be_stale(function)

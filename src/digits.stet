@@ -8,6 +8,9 @@ import ./linear { Linear }
 import ./symbols { Symbols }
 import ./values { Value }
 
+// Only the rules for `totals` can trust a number that the function worked out.
+pub type Rules = basic | totals
+
 // Each stands for those above it too.
 pub type Makeup =
   | items    // It's 0, a float input, or a sum or a product of an input collection's items.
@@ -20,7 +23,7 @@ pub type Makeup =
 // progress, and its own. `call` is the recursive call that did it afresh.
 pub data Operation { place: List<Int>, call: Int? = none }
 
-// `operations` has those whose results went into it, if totals are being followed.
+// `operations` has those whose results went into it, under the rules for totals.
 pub data Digits { makeup: Makeup, operations: List<Operation> = [] }
 
 pub const of_items = Digits { makeup: :items }

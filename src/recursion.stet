@@ -17,20 +17,6 @@ fn Analysis.as_returned(self, value: Value, call: Expression) -> Value {
   })
 }
 
-// Tells the totals that a call works out from another call's, so that the two can be added.
-fn Analysis.as_worked_out(self, take value: Value, call: Expression, arrival: State) -> Value {
-  // A memo may hand both of them the same one.
-  if not @setup.switches.follows_totals or @frame().saving is not none { return value }
-  var given = List<digits.Operation>()
-  for variable in Set.of(walks.variables(walks.reachable_expressions(@module, @frame().function))) {
-    var seen = arrival.get(variable)
-    seen.edit_digits(known => given.extend(known.operations))
-  }
-
-  value.edit_digits(known => { known = known.made_by(call.id, given) })
-  value
-}
-
 fn Analysis.any_size(edit self) -> Linear {
   size = @fresh()
   @state.facts.add(size)

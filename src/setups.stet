@@ -1,5 +1,6 @@
 // What the inputs of the function that's being explained are taken to be. Each starts out small,
 // and becomes a collection when the code turns out to use it as one.
+import ./digits
 import ./syntax { Function, Kind, Part, Relation }
 import ./values { Input }
 
@@ -69,10 +70,10 @@ pub data Learned {
 pub data Switches {
   premises: List<Premise> = [],
   seeds: List<Seed> = [],
-  follows_totals: Bool = false,  // A number that was worked out may be known to have few digits.
-  required_floats: List<Input> = [],  // These are as if annotated `float`.
-  optional_floats: List<Input> = [],  // These are as if annotated `int | float`.
-  left_out: Set<Place> = Set(),  // The function is followed as if it didn't have this code.
+  digit_rules: digits.Rules = :basic,
+  required_floats: List<Input> = [],    // These are as if annotated `float`.
+  optional_floats: List<Input> = [],    // These are as if annotated `int | float`.
+  left_out: Set<Place> = Set(),         // The function is followed as if it didn't have this code.
   widened: Map<Int, Relation> = Map(),  // And as if these inequalities stood for its equations.
 }
 
