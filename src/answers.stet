@@ -50,7 +50,7 @@ fn Search.may_need_totals(self, unknown: Unknown) -> Bool {
   @setup.switches.digit_rules is :basic
     and unknown.is_about_sizes
     and walks.reachable_expressions(@module, @function)
-      .any(expression => expression.form is :builtin("str" | "!s", _))
+      .any(expression => expression.form is :builtin("str", _) | :conversion(_))
 }
 
 // Each stage only runs if those before it found no bound. So starting keys and totals never change

@@ -155,8 +155,7 @@ fn Analysis.simple_builtin(edit self, name: Str, given: [Value], expression: Exp
     ("abs", [:number(number, _)]) => values.whole(@larger(number, number.negated()))
     ("abs", [:scalar(values.Small { parts: some(parts), .. })]) =>
       values.fraction(@larger(parts, parts.negated()))
-    ("str" | "!s", [value]) =>
-      @written(value, if name == "str" { :str } else { :conversion }, expression)
+    ("str", [value]) => @written(value, :str, expression)
     ("chr", [_]) => values.string(linear.number(1))
     ("divmod", [a, b]) if a.is_scalar() and b.is_scalar() => {
       :tuple([

@@ -67,6 +67,7 @@ fn Analysis.evaluate(edit self, expression: Expression) -> Value {
       @rejoin(fork, expression)
     }
     :template(parts) => @template(@evaluate_all(parts), expression)
+    :conversion(conversion) => @written(@evaluate(conversion.value), :conversion, expression)
     :display(kind, items) => @display(kind, items, expression)
     :index(whole, key) => {
       (first, second) = @evaluate_pair(whole, key)

@@ -12,8 +12,8 @@ from collections import ChainMap
 from importlib.util import decode_source
 from typing import NamedTuple
 
-from stet import (Action, Arguments, Cache, Comprehension, Declared, Expression, Form, Function, Header, Kind,
-                  Loop, Module, NotPython, Operator, Parameter, Part, Relation, Slice, Statement, Variable)
+from stet import (Action, Arguments, Cache, Comprehension, Conversion, Declared, Expression, Form, Function, Header,
+                  Kind, Loop, Module, NotPython, Operator, Parameter, Part, Relation, Slice, Statement, Variable)
 
 MAX_DEPTH = 100  # Deeper code would overflow Python's stack here.
 MAX_HEIGHT = 256  # Stet refuses a value whose records, cases and tuples nest any deeper.
@@ -800,8 +800,7 @@ class Translator:
             case ast.JoinedStr(parts):
                 return Form.template([value(part) for part in parts])
             case ast.FormattedValue(inner, conversion, None | ast.JoinedStr([ast.Constant()])):
-                # A conversion such as `!r` can make a string several times as long.
-                return self.form(inner, scope) if conversion < 0 else Form.builtin("!s", Arguments([value(inner)], []))
+                return self.form(inner, scope) if conversion < 0 else Form.conversion(Conversion(value(inner)))
             case ast.Name(name):
                 return self.name(name, scope)
             case ast.Attribute(ast.Name(name), "inf" | "pi" | "e") if scope.find(name) == "math":

@@ -89,6 +89,7 @@ pub type Form =
   | other_constant  // None, a float or a huge integer
   | string(Size)
   | template(List<Expression>)
+  | conversion(Conversion)
   | variable(Variable)
   | constant(Size)                         // One of the module's, if it's more than a literal.
   | lasting_dict(Variable, refusal: Text)  // A default or the file's. It's only followed as a memo.
@@ -108,6 +109,9 @@ pub type Form =
   | method(Expression, Text, Arguments)
   | key_function(Variable, Expression)
   | unsupported(Text)
+
+// A field of an f-string with `!s`, `!r` or `!a`, which can make a string several times as long.
+pub data Conversion { value: Expression }
 
 // It's written out as the loop that fills `collected`.
 pub data Comprehension { collected: Variable, body: List<Statement>, is_lazy: Bool }

@@ -40,6 +40,7 @@ pub fn parts(whole: Expression) -> List<read Expression> {
     :binary(_, a, b) | :comparison(_, a, b) | :both(a, b) | :either(a, b) | :index(a, b) =>
       all.append(parts(a) + parts(b))
     :opposite(inner) | :key_function(_, inner) => all.append(parts(inner))
+    :conversion(conversion) => all.append(parts(conversion.value))
     :template(items) | :display(_, items) => all.append(parts_of_all(items))
     :holding(held, test) => {
       for (_, operand) in held { all.append(parts(operand)) }
