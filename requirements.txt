@@ -1,1 +1,2 @@
 # The parser uses only Python's standard library.
+# files: src/parsing

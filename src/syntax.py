@@ -12,12 +12,14 @@ from collections import ChainMap
 from importlib.util import decode_source
 from typing import NamedTuple
 
+from parsing.kinds import annotated, shown_by, type_name
+from parsing.nodes import (COMPREHENSIONS, DEFINITIONS, DISPLAYS, MAX_INTEGER, arguments_of, assignments, bindings,
+                           is_fixed, is_none, is_type, own_nodes, parameters_of)
 from stet import (Action, Arguments, Cache, Comprehension, Conversion, Declared, Expression, Form, Function, Header,
-                  Kind, Loop, Module, NotPython, Operator, Parameter, Part, Relation, Slice, Statement, Variable)
+                  Kind, Loop, Module, NotPython, Operator, Parameter, Relation, Slice, Statement, Variable)
 
 MAX_DEPTH = 100  # Deeper code would overflow Python's stack here.
 MAX_HEIGHT = 256  # Stet refuses a value whose records, cases and tuples nest any deeper.
-MAX_INTEGER = 1 << 40  # Leaves room for arithmetic in 64 bits.
 MAX_QUOTE = 60
 MAX_NESTING = 8  # The analysis follows nothing that's inside more collections than this.
 TOO_HIGH = "code that's nested this deeply isn't supported"
@@ -36,23 +38,6 @@ RELATIONS = {
     ast.GtE: Relation.at_least, ast.Eq: Relation.equal, ast.In: Relation.member, ast.Is: Relation.same,
 }
 OPPOSITES = {ast.NotEq: Relation.equal, ast.NotIn: Relation.member, ast.IsNot: Relation.same}
-DISPLAYS = {ast.List: Kind.list, ast.Tuple: Kind.tuple, ast.Set: Kind.set}
-COMPREHENSIONS = {
-    ast.ListComp: Kind.list, ast.GeneratorExp: Kind.list, ast.SetComp: Kind.set, ast.DictComp: Kind.dict,
-}
-ANNOTATIONS = {
-    "list": Kind.list, "sequence": Kind.list, "tuple": Kind.tuple, "str": Kind.text, "set": Kind.set,
-    "frozenset": Kind.set, "dict": Kind.dict, "mapping": Kind.dict, "deque": Kind.deque,
-    "abstractset": Kind.set, "mutableset": Kind.set, "mutablemapping": Kind.dict, "ordereddict": Kind.dict,
-}
-OTHER_CLASSES = {"Counter", "defaultdict", "ChainMap", "bytes", "bytearray", "range"}
-NUMBERS = {"int", "float", "bool"}
-TYPE_MODULES = {"builtins", "collections", "typing", "typing_extensions"}
-CONSTRUCTORS = {
-    "list": Kind.list, "tuple": Kind.tuple, "set": Kind.set, "frozenset": Kind.set, "dict": Kind.dict,
-    "deque": Kind.deque, "collections.deque": Kind.deque,
-    "OrderedDict": Kind.dict, "collections.OrderedDict": Kind.dict, "typing.OrderedDict": Kind.dict,
-}
 STRING_MAKERS = {"str", "repr", "chr", "bin", "hex", "oct", "format", "join", "lower", "upper", "title", "capitalize",
                  "strip", "lstrip", "rstrip", "replace"}
 READERS = {"len", "list", "tuple", "set", "dict", "sorted", "reversed", "enumerate", "sum", "min", "max", "str", "repr"}
@@ -65,8 +50,6 @@ DESCRIPTIONS = {
     ast.YieldFrom: "`yield`", ast.Attribute: "an attribute", ast.Starred: "unpacking with `*`",
     ast.NamedExpr: "`:=`", ast.Lambda: "a lambda that isn't a `key=`",
 }
-DEFINITIONS = (ast.FunctionDef, ast.AsyncFunctionDef)
-SCOPES = (*DEFINITIONS, ast.ClassDef, ast.Lambda, *COMPREHENSIONS)
 
 
 class Unsupported(Exception):
@@ -75,22 +58,6 @@ class Unsupported(Exception):
 
 def refuse(what):
     raise Unsupported(f"{what} isn't supported")
-
-
-def own_nodes(body):
-    """Yields the nodes of one scope in order, without entering the scopes inside it."""
-    pending = list(reversed(body))
-    while pending:
-        node = pending.pop()
-        yield node
-        if not isinstance(node, SCOPES):
-            pending.extend(reversed(list(ast.iter_child_nodes(node))))
-
-
-def is_fixed(node):
-    """Whether it's made only of literals that nothing can change."""
-    fixed = (ast.Constant, ast.BinOp, ast.UnaryOp, ast.Tuple, ast.operator, ast.unaryop, ast.Load)
-    return all(isinstance(part, fixed) for part in ast.walk(node))
 
 
 def has_computed_width(text):
@@ -102,28 +69,6 @@ def has_computed_width(text):
                    for _, field, spec, _ in string.Formatter().parse(text))
     except ValueError:  # `format` would stop there too.
         return False
-
-
-def is_none(node):
-    return isinstance(node, ast.Constant) and node.value is None
-
-
-def parameters_of(node):
-    """Returns each named parameter of a definition, with its default or None."""
-    positional = node.args.posonlyargs + node.args.args
-    defaults = [None] * (len(positional) - len(node.args.defaults)) + node.args.defaults + node.args.kw_defaults
-    return list(zip(positional + node.args.kwonlyargs, defaults))
-
-
-def is_type(node):
-    """Whether it only names types, as `list[int] | None` does, and so takes no work."""
-    plain = (ast.Name, ast.Attribute, ast.Subscript, ast.Tuple, ast.List, ast.Constant, ast.BinOp, ast.BitOr,
-             ast.UnaryOp, ast.USub, ast.Load)
-    return all(isinstance(part, plain) for part in ast.walk(node))
-
-
-def arguments_of(node):
-    return node.args + [keyword.value for keyword in node.keywords] if isinstance(node, ast.Call) else []
 
 
 def signature_work(node):
@@ -142,128 +87,6 @@ def has_call(node):
 
 def has_chain(node):
     return any(isinstance(part, ast.Compare) and len(part.ops) > 1 for part in ast.walk(node))
-
-
-def bindings(body):
-    """Yields each name that a scope binds, with its definition, what it imports, or None."""
-    for node in own_nodes(body):
-        match node:
-            case ast.FunctionDef(name) | ast.AsyncFunctionDef(name):
-                yield name, node
-            case ast.Import(names):
-                yield from ((alias.asname or alias.name.split(".")[0], alias.name) for alias in names)
-            case ast.ImportFrom(module, names, level):
-                yield from ((alias.asname or alias.name, f"{'.' * level}{module}.{alias.name}") for alias in names)
-            case ast.Name(name, ast.Store() | ast.Del()) | ast.ClassDef(name):
-                yield name, None
-            case ast.ExceptHandler(name=str(name)) | ast.MatchAs(name=str(name)) | ast.MatchStar(str(name)):
-                yield name, None
-
-
-def unquoted(annotation):
-    if not isinstance(annotation, ast.Constant) or not isinstance(annotation.value, str):
-        return annotation
-    try:
-        with warnings.catch_warnings(action="ignore"):
-            return ast.parse(annotation.value, mode="eval").body
-    except (SyntaxError, ValueError, RecursionError, MemoryError):
-        return None  # Python allows any text there.
-
-
-def type_name(node, names, classes):
-    """Returns the name of a standard type in lower case, or None if it's a class from anywhere else."""
-    root = node
-    while isinstance(root, ast.Attribute):
-        root = root.value
-    if not isinstance(root, ast.Name):
-        return ""
-    imported = names.get(root.id) if isinstance(names.get(root.id), str) else None
-    if root.id in classes or imported and imported.split(".")[0] not in TYPE_MODULES:
-        return None
-    return getattr(node, "attr", (imported or root.id).split(".")[-1]).lower()
-
-
-def alternatives(annotation, name_of):
-    """Yields each type but None that an annotation allows, as its name and what's in its brackets."""
-    pending = [annotation]
-    while pending:
-        node = unquoted(pending.pop())
-        outer, inner = (node.value, node.slice) if isinstance(node, ast.Subscript) else (node, None)
-        name = name_of(outer)
-        parts = inner.elts if isinstance(inner, ast.Tuple) else [inner]
-        if isinstance(node, ast.BinOp) and isinstance(node.op, ast.BitOr):
-            pending += [node.left, node.right]
-        elif name in ("optional", "union"):
-            pending += parts
-        elif not is_none(node):
-            yield name, parts
-
-
-def annotated(node, name_of, path=()):
-    """Yields what an annotation such as `list[str]` declares, each with the path to it."""
-    types = list(alternatives(node, name_of))
-    if any(name is None or name in map(str.lower, OTHER_CLASSES) for name, _ in types):
-        yield list(path), Declared.other_class
-        return
-    kinds = {ANNOTATIONS.get(name) for name, _ in types}
-    if types and not path and all(name in NUMBERS for name, _ in types):
-        yield [], Declared.number
-    if kinds == {None} and any(name == "float" for name, _ in types):
-        yield list(path), Declared.float(any(name not in ("float", "bool") for name, _ in types))
-    if len(kinds) != 1 or None in kinds:
-        return
-    [kind] = kinds
-    yield list(path), Declared.collection(kind)
-    if len(types) > 1:
-        return
-    [(_, parts)] = types
-    if kind == Kind.dict and len(parts) == 2:
-        yield from annotated(parts[0], name_of, (*path, Part.key))
-        yield from annotated(parts[1], name_of, (*path, Part.item))
-    elif kind == Kind.tuple:
-        items = [list(annotated(part, name_of, (*path, Part.item)))
-                 for part in parts if getattr(part, "value", None) is not Ellipsis]
-        yield from functools.reduce(shared, items or [[]])
-    elif parts:
-        yield from annotated(parts[0], name_of, (*path, Part.item))
-
-
-def shared(first, second):
-    """Returns what two annotations both declare. Nothing is said of what's inside a part where they differ."""
-    disputed = [pair[0] for pair in first + second if (pair in first) != (pair in second)]
-    return [(path, declared) for path, declared in first if not any(path[:len(outer)] == outer for outer in disputed)]
-
-
-def constructed(function, names, classes):
-    """Returns what a call of `function` is known to make, if anything."""
-    match function:
-        case ast.Name(name):
-            meaning = names.get(name, name)
-        case ast.Attribute(owner, name):
-            module = getattr(owner, "id", None)
-            meaning = f"{names.get(module, module)}.{name}"
-        case _:
-            return None
-    if meaning in CONSTRUCTORS:
-        return Declared.collection(CONSTRUCTORS[meaning])
-    if isinstance(meaning, str | None):  # It's None for a class in the file.
-        name = (meaning or name).split(".")[-1]
-        return Declared.other_class if name in OTHER_CLASSES or name in classes else None
-
-
-def shown_by(default, names, classes):
-    """Returns what a default is written as, if that says anything. `names` are bound around it."""
-    match default:
-        case ast.Constant(str()) | ast.JoinedStr():
-            return Declared.collection(Kind.text)
-        case ast.List() | ast.Tuple() | ast.Set():
-            return Declared.collection(DISPLAYS[type(default)])
-        case ast.Dict():
-            return Declared.collection(Kind.dict)
-        case ast.ListComp() | ast.SetComp() | ast.DictComp():
-            return Declared.collection(COMPREHENSIONS[type(default)])
-        case ast.Call(ast.Subscript(function) | function):
-            return constructed(function, names, classes)
 
 
 class Contents:
@@ -349,19 +172,6 @@ class Contents:
             yield kind if all(items) else None
             if kind in (None, Kind.text) or not all(items):
                 return
-
-
-def assignments(node):
-    """Yields each name that a statement assigns to, with the expression that it gets."""
-    if not isinstance(node, (ast.Assign, ast.AnnAssign)) or not node.value:
-        return
-    pairs = [(target, node.value) for target in getattr(node, "targets", None) or [node.target]]
-    for pair in pairs:
-        match pair:
-            case ast.Name(name), value:
-                yield name, value
-            case ast.Tuple(targets), ast.Tuple(values):
-                pairs += zip(targets, values)
 
 
 def fallbacks(node):
