@@ -2,7 +2,6 @@
 from __future__ import annotations
 
 import ast
-import builtins
 import functools
 import itertools
 import re
@@ -10,11 +9,12 @@ import string
 import warnings
 from collections import ChainMap
 from importlib.util import decode_source
-from typing import NamedTuple
 
+from parsing.dicts import LastingDicts, whole_keys
 from parsing.kinds import annotated, shown_by, type_name
 from parsing.nodes import (COMPREHENSIONS, DEFINITIONS, DISPLAYS, MAX_INTEGER, arguments_of, assignments, bindings,
                            is_fixed, is_none, is_type, own_nodes, parameters_of)
+from parsing.scopes import FileDict, Outline, Scope, is_plain_dict
 from stet import (Action, Arguments, Cache, Comprehension, Conversion, Declared, Expression, Form, Function, Header,
                   Kind, Loop, Module, NotPython, Operator, Parameter, Relation, Slice, Statement, Variable)
 
@@ -40,10 +40,6 @@ RELATIONS = {
 OPPOSITES = {ast.NotEq: Relation.equal, ast.NotIn: Relation.member, ast.IsNot: Relation.same}
 STRING_MAKERS = {"str", "repr", "chr", "bin", "hex", "oct", "format", "join", "lower", "upper", "title", "capitalize",
                  "strip", "lstrip", "rstrip", "replace"}
-READERS = {"len", "list", "tuple", "set", "dict", "sorted", "reversed", "enumerate", "sum", "min", "max", "str", "repr"}
-PRINTERS = {"print", "pprint.pprint"}
-KEEPING_METHODS = {"get", "keys", "values", "items", "copy", "setdefault", "update"}
-CACHES = {"functools.cache", "functools.lru_cache"}
 DESCRIPTIONS = {
     ast.Try: "`try`", ast.TryStar: "`try`", ast.With: "`with`", ast.Match: "`match`",
     ast.ClassDef: "a class", ast.Global: "`global`", ast.Nonlocal: "`nonlocal`", ast.Yield: "`yield`",
@@ -217,168 +213,32 @@ def within_height(statement):
     return statement._replace(action=Action.unsupported(TOO_HIGH))
 
 
-class FileDict(NamedTuple):
-    value: ast.expr
-
-
-# Where a value goes, if not to a Variable or a FileDict: nowhere that could remove an entry, or out of sight.
-NOWHERE, ANYWHERE = "nowhere", "anywhere"
-
-
-class Scope:
-    """Maps a name to a Variable, a definition, an imported name, a fixed expression, a FileDict or None."""
-
-    def __init__(self, names, outer=None):
-        self.names, self.outer = names, outer
-
-    def find(self, name):
-        if name in self.names:
-            return self.names[name]
-        if self.outer:
-            return self.outer.find(name)
-        return name if hasattr(builtins, name) and "*" not in self.names else None
-
-    def file(self):
-        return self.outer.file() if self.outer else self
-
-
-def holder(name, scope):
-    meaning = scope.find(name)
-    return meaning if isinstance(meaning, (Variable, FileDict)) else ANYWHERE
-
-
-def imported(node, scope):
-    """Returns the full name of what a name or an attribute was imported as, if it was."""
-    match node:
-        case ast.Name(name) if isinstance(meaning := scope.find(name), str):
-            return meaning
-        case ast.Attribute(ast.Name(name), member) if isinstance(module := scope.find(name), str):
-            return f"{module}.{member}"
-
-
-def keeps_everything(decorator, scope):
-    """Whether a cache from functools has no limit. It's None for any other decorator."""
-    if not isinstance(decorator, ast.Call):
-        return {"functools.cache": True, "functools.lru_cache": False}.get(imported(decorator, scope))
-    options = dict(zip(["maxsize", "typed"], decorator.args)) | {option.arg: option.value for option in decorator.keywords}
-    size = options.get("maxsize")
-    if isinstance(size, ast.Name):
-        size = scope.find(size.id)
-    is_function = isinstance(size, (ast.Lambda, *DEFINITIONS))  # It would be cached, and run as the decorator.
-    if imported(decorator.func, scope) == "functools.lru_cache" and not is_function:
-        return is_none(size)
-
-
-def is_plain_dict(node, scope):
-    """Whether it makes a dict without any of the student's functions or variables."""
-    def is_plain(name):
-        meaning = scope.find(name)
-        return isinstance(meaning, (str, ast.expr)) or meaning is None and name not in scope.file().names
-
-    return (shown_by(node, scope.file().names, ()) == Declared.collection(Kind.dict)
-            and all(is_plain(part.id) for part in ast.walk(node) if isinstance(part, ast.Name)))
-
-
-def whole_keys(node):
-    """Returns the keys that a dict is written with as whole numbers, in rising order."""
-    keys = set()
-    for key in node.keys if isinstance(node, ast.Dict) else []:
-        match key:
-            case ast.Constant(number) | ast.UnaryOp(ast.USub() | ast.UAdd(), ast.Constant(number)):
-                if type(number) is int and number <= MAX_INTEGER:
-                    keys.add(ast.literal_eval(key))
-    return sorted(keys)
-
-
-def starred_caches(tree):
-    """Returns the bindings that the file's decorators take from `from functools import *`."""
-    decorators = {getattr(getattr(decorator, "func", decorator), "id", None)
-                  for node in ast.walk(tree) for decorator in getattr(node, "decorator_list", [])}
-    return [(name, f"functools.{name}") for name in ("cache", "lru_cache") if name in decorators]
-
-
-def file_bindings(tree):
-    """Returns the file's bindings. A cache counts once, however often and however it's imported."""
-    found, star = list(bindings(tree.body)), ("*", "functools.*")
-    if star in found and (caches := starred_caches(tree)):
-        found = [binding for binding in found if binding != star] + caches
-    imports = {binding for binding in found if binding[1] == "functools" or binding[1] in CACHES}
-    return [binding for binding in found if binding not in imports] + sorted(imports)
-
-
-def file_scope(tree):
-    found = {}
-    for name, meaning in file_bindings(tree):
-        if meaning not in ("math.*", "typing.*", "collections.*"):  # Any other might replace a builtin.
-            found.setdefault(name, []).append(meaning)
-    names = {name: meanings[0] if len(meanings) == 1 else None for name, meanings in found.items()}
-    for node in tree.body:
-        match node:
-            case ast.Assign([ast.Name(name)], value) if len(found[name]) == 1 and is_fixed(value):
-                names[name] = value
-            case ast.Assign([ast.Name(name)], value) | ast.AnnAssign(ast.Name(name), _, value) if len(found[name]) == 1:
-                if is_plain_dict(value, Scope(names)):
-                    names[name] = FileDict(value)
-    for node in ast.walk(tree):
-        if isinstance(node, ast.Global):
-            names.update(dict.fromkeys(node.names))
-    return Scope(names)
-
-
 class Translator:
-    def __init__(self, tree, lines, classes):
-        self.tree, self.file = tree, file_scope(tree)
+    def __init__(self, outline, lines):
+        self.outline, self.ids = outline, outline.ids
         self.lines = [line.encode() for line in lines]  # ast counts columns in bytes.
-        self.classes = classes
-        self.ids = itertools.count()
-        self.definitions = []
-        self.positions = {}
-        self.caches = {}  # The Cache of each function whose outermost decorator is one.
-        self.assigned = set()  # Each variable that its function's body binds.
-        self.instances = set()  # Each method's first parameter.
+        self.lasting = LastingDicts(outline)
         self.constants = []
         self.constant_forms = {}  # What each constant's name is translated to.
         self.dicts = {}  # The variable and the translation of each dict that outlives a call.
         self.starting_keys = {}  # The whole-number keys of each dict that's written with some, by its id.
         self.depth = 0
 
-    def declare(self, body, outer, prefix="", is_nested=False):
-        """Numbers every function, and works out the names that each can see."""
-        around = Scope(dict(bindings(body)), outer) if prefix else outer  # Only decorators see a class's names.
-        for node in own_nodes(body):
-            if isinstance(node, ast.ClassDef) and not is_nested:
-                self.declare(node.body, outer, f"{prefix}{node.name}.")
-            elif isinstance(node, DEFINITIONS):
-                scope_id, names = next(self.ids), {}
-                parameters = [(part.arg, None) for part in ast.iter_child_nodes(node.args) if isinstance(part, ast.arg)]
-                bound = list(bindings(node.body))
-                self.assigned.update(Variable(scope_id, name) for name, _ in bound)
-                for name, meaning in [*parameters, *bound]:
-                    variable = meaning or Variable(scope_id, name)
-                    names[name] = variable if names.get(name, variable) == variable else None
-                if prefix and (positional := node.args.posonlyargs + node.args.args):
-                    self.instances.add(Variable(scope_id, positional[0].arg))
-                if node.decorator_list and (keeps_all := keeps_everything(node.decorator_list[0], around)) is not None:
-                    self.caches[node] = Cache(f"@{self.quote(node.decorator_list[0])}", keeps_all)
-                scope = Scope(names, outer)
-                self.positions[node] = len(self.definitions)
-                self.definitions.append((node, prefix + node.name, is_nested, scope, scope_id))
-                self.declare(node.body, scope, is_nested=True)
-
-    def function(self, node, name, is_nested, scope, scope_id):
+    def function(self, definition):
+        node, scope, scope_id = definition.node, definition.scope, definition.scope_id
         written = parameters_of(node)
         replacements = first_fallbacks(node.body) if any(is_none(default) for _, default in written) else {}
 
         def default_shows(default, name):
             if is_none(default):
-                return shown_by(replacements.get(name), ChainMap(scope.names, scope.outer.names), self.classes)
-            return shown_by(default, scope.outer.names, self.classes)
+                return shown_by(replacements.get(name), ChainMap(scope.names, scope.outer.names), self.outline.classes)
+            return shown_by(default, scope.outer.names, self.outline.classes)
 
         def default_keys(default, name):
             if is_none(default):
                 return whole_keys(replacements.get(name))
             meaning = isinstance(default, ast.Name) and scope.outer.find(default.id)
-            return self.lasting_keys(meaning.value if isinstance(meaning, FileDict) else default)
+            return self.lasting.sure_keys(meaning.value if isinstance(meaning, FileDict) else default)
 
         def default_holds(default, name):
             value = replacements.get(name) if is_none(default) else default
@@ -388,30 +248,34 @@ class Translator:
             Parameter(
                 Variable(scope_id, parameter.arg),
                 default and self.expression(default, scope, self.default),
-                list(annotated(parameter.annotation, lambda part: type_name(part, scope.outer.names, self.classes))),
+                list(annotated(parameter.annotation, lambda part: type_name(part, scope.outer.names, self.outline.classes))),
                 default_shows(default, parameter.arg),
                 default_keys(default, parameter.arg),
                 default_holds(default, parameter.arg),
-                Variable(scope_id, parameter.arg) in self.assigned,
+                Variable(scope_id, parameter.arg) in self.outline.assigned,
             )
             for parameter, default in written
         ]
         refusals = [self.statement(part, Action.unsupported(f"{what} isn't supported"))
                     for part, what in self.refusals(node)]
-        return Function(name, node.lineno, node.end_lineno, is_nested, self.caches.get(node), parameters,
+        return Function(definition.name, node.lineno, node.end_lineno, definition.is_nested, self.cache(definition), parameters,
                         refusals[:1] or list(map(within_height, self.block(node.body, scope))))
 
     @functools.cached_property
     def file_values(self):
         """Has each expression that the top of the file assigns to a name."""
         values = {}
-        for node in own_nodes(self.tree.body):
+        for node in own_nodes(self.outline.tree.body):
             for name, value in assignments(node):
                 values.setdefault(name, []).append(value)
         return values
 
     def other_decorators(self, node):
-        return node.decorator_list[1:] if node in self.caches else node.decorator_list
+        return self.outline.definitions[node].other_decorators()
+
+    def cache(self, definition):
+        if definition.keeps_all is not None:
+            return Cache(f"@{self.quote(definition.node.decorator_list[0])}", definition.keeps_all)
 
     def refusals(self, node):
         """Yields what changes the meaning of a whole function, even on a line that never runs."""
@@ -443,70 +307,10 @@ class Translator:
             self.depth = depth
             if height(start) > MAX_HEIGHT:
                 start = self.made(node, Form.unsupported(TOO_HIGH))
-            if not self.lasting_keys(node):
+            if not self.lasting.sure_keys(node):
                 self.starting_keys.pop(start.id, None)
             self.dicts[node] = variable, start
         return Form.lasting_dict(self.dicts[node][0], refusal)
-
-    def lasting_keys(self, node):
-        keys = whole_keys(node)
-        return [] if keys and node in self.may_lose_entries else keys
-
-    def scope_of(self, definition):
-        return self.definitions[self.positions[definition]][3]
-
-    def destinations(self, node, scope, own):
-        """Says where the values of a node's parts go, if its own goes to `own`. Any other part's may go anywhere."""
-        match node:
-            case (ast.Expr() | ast.Compare() | ast.BinOp() | ast.UnaryOp() | ast.FormattedValue() | ast.If() | ast.While()
-                  | ast.Assert() | ast.For() | ast.comprehension() | ast.Subscript(ctx=ast.Load() | ast.Store())):
-                return dict.fromkeys(ast.iter_child_nodes(node), NOWHERE)
-            case ast.Attribute(owner, name) if name in KEEPING_METHODS:
-                return {owner: NOWHERE}
-            case ast.BoolOp(_, values):
-                return dict.fromkeys(values, own)
-            case ast.IfExp(test, yes, no):
-                return {test: NOWHERE, yes: own, no: own}
-            case ast.keyword(_, value):
-                return {value: own}
-            case ast.Assign([ast.Name(name)], value) | ast.AnnAssign(ast.Name(name), _, value):
-                return {value: holder(name, scope)}
-            case ast.Call(function, given) if (name := imported(function, scope)) in PRINTERS or name in READERS and len(given) == 1:
-                return dict.fromkeys(given, NOWHERE)
-            case ast.Call(ast.Name(name), given, named) if isinstance(callee := scope.find(name), DEFINITIONS):
-                if self.other_decorators(callee) or callee.args.vararg or callee.args.kwarg or ast.Starred in map(type, given):
-                    return {}
-                holders = {parameter.arg: holder(parameter.arg, self.scope_of(callee)) for parameter, _ in parameters_of(callee)}
-                return dict(zip(given, holders.values())) | {part: holders.get(part.arg, ANYWHERE) for part in named}
-        return {}
-
-    @functools.cached_property
-    def may_lose_entries(self):
-        """Has each dict as it's written, if any code in the file could take an entry out of it."""
-        sources, pending = {}, [(self.tree, self.file, NOWHERE)]
-        while pending:
-            node, scope, destination = pending.pop()
-            match node:
-                case ast.Dict():
-                    sources.setdefault(destination, []).append(node)
-                case ast.Name(name, ast.Load()) if (source := holder(name, scope)) != ANYWHERE:
-                    sources.setdefault(destination, []).append(source)
-                case ast.Global(names) | ast.Nonlocal(names):
-                    sources.setdefault(ANYWHERE, []).extend(holder(name, around) for name in names for around in (scope, scope.outer or scope))
-            if node in self.positions:
-                inner = self.scope_of(node)
-                pending += [(default, scope, holder(parameter.arg, inner)) for parameter, default in parameters_of(node) if default]
-                pending += [(decorator, scope, ANYWHERE) for decorator in node.decorator_list]
-                pending += [(statement, inner, NOWHERE) for statement in node.body]
-            else:
-                known = self.destinations(node, scope, destination)
-                pending += [(part, scope, known.get(part, ANYWHERE)) for part in ast.iter_child_nodes(node)]
-
-        exposed, pending = set(), [ANYWHERE]
-        while pending:
-            exposed.update(found := sources.pop(pending.pop(), []))
-            pending += found
-        return exposed
 
     def quote(self, node):
         lines = self.lines[node.lineno - 1:node.end_lineno]
@@ -567,7 +371,7 @@ class Translator:
                 return loop(Header.for_each(value(target), value(source)))
             case ast.While(test):
                 return loop(Header.while_true(value(test)))
-            case ast.Return(ast.Name(name)) if scope.names.get(name) in self.instances:
+            case ast.Return(ast.Name(name)) if scope.names.get(name) in self.outline.instances:
                 return Action.give(self.made(node, Form.other_constant))
             case ast.Return(inner):
                 return Action.give(value(inner) if inner else self.made(node, Form.other_constant))
@@ -659,7 +463,7 @@ class Translator:
 
     def name(self, name, scope):
         meaning = scope.find(name)
-        if meaning in self.instances:
+        if meaning in self.outline.instances:
             refuse(f"working on `{name}`, which may run the class's other methods,")
         if isinstance(meaning, Variable):
             return Form.variable(meaning)
@@ -703,7 +507,7 @@ class Translator:
 
         match node.func:
             case ast.Name(name) if isinstance(definition := scope.find(name), DEFINITIONS):
-                return Form.call(self.positions[definition], arguments())
+                return Form.call(self.outline.definitions[definition].position, arguments())
             case ast.Name(name) if isinstance(builtin := scope.find(name), str):
                 has_type = builtin == "isinstance" and all(map(is_type, node.args[1:]))
                 return Form.builtin(builtin, arguments(node.args[:1] if has_type else node.args))
@@ -787,7 +591,7 @@ def parse(source: bytes) -> Module:
         raise NotPython(None, "it's nested too deeply for Python") from None
 
     lines = text.split("\n")
-    translator = Translator(tree, lines, {node.name for node in ast.walk(tree) if isinstance(node, ast.ClassDef)})
-    translator.declare(tree.body, translator.file)
-    functions = [translator.function(*definition) for definition in translator.definitions]
+    outline = Outline(tree)
+    translator = Translator(outline, lines)
+    functions = list(map(translator.function, outline.definitions.values()))
     return Module(lines, functions, translator.constants, list(translator.dicts.values()), translator.starting_keys)
