@@ -2,26 +2,23 @@
 from __future__ import annotations
 
 import ast
-import functools
-import itertools
 import re
 import string
 import warnings
-from collections import ChainMap
 from importlib.util import decode_source
 
+from parsing.defaults import Defaults
 from parsing.dicts import LastingDicts, whole_keys
-from parsing.kinds import annotated, shown_by, type_name
-from parsing.nodes import (COMPREHENSIONS, DEFINITIONS, DISPLAYS, MAX_INTEGER, arguments_of, assignments, bindings,
-                           is_fixed, is_none, is_type, own_nodes, parameters_of)
+from parsing.kinds import annotated, type_name
+from parsing.nodes import (COMPREHENSIONS, DEFINITIONS, DISPLAYS, MAX_INTEGER, arguments_of, bindings, is_fixed, is_type,
+                           own_nodes)
 from parsing.scopes import FileDict, Outline, Scope, is_plain_dict
-from stet import (Action, Arguments, Cache, Comprehension, Conversion, Declared, Expression, Form, Function, Header,
-                  Kind, Loop, Module, NotPython, Operator, Parameter, Relation, Slice, Statement, Variable)
+from stet import (Action, Arguments, Cache, Comprehension, Conversion, Expression, Form, Function, Header, Kind, Loop,
+                  Module, NotPython, Operator, Parameter, Relation, Slice, Statement, Variable)
 
 MAX_DEPTH = 100  # Deeper code would overflow Python's stack here.
 MAX_HEIGHT = 256  # Stet refuses a value whose records, cases and tuples nest any deeper.
 MAX_QUOTE = 60
-MAX_NESTING = 8  # The analysis follows nothing that's inside more collections than this.
 TOO_HIGH = "code that's nested this deeply isn't supported"
 
 STARRED_WIDTH = re.compile(r"%[-+ #0-9.]*\*[0-9.*]*[a-zA-Z]")
@@ -38,8 +35,6 @@ RELATIONS = {
     ast.GtE: Relation.at_least, ast.Eq: Relation.equal, ast.In: Relation.member, ast.Is: Relation.same,
 }
 OPPOSITES = {ast.NotEq: Relation.equal, ast.NotIn: Relation.member, ast.IsNot: Relation.same}
-STRING_MAKERS = {"str", "repr", "chr", "bin", "hex", "oct", "format", "join", "lower", "upper", "title", "capitalize",
-                 "strip", "lstrip", "rstrip", "replace"}
 DESCRIPTIONS = {
     ast.Try: "`try`", ast.TryStar: "`try`", ast.With: "`with`", ast.Match: "`match`",
     ast.ClassDef: "a class", ast.Global: "`global`", ast.Nonlocal: "`nonlocal`", ast.Yield: "`yield`",
@@ -85,113 +80,6 @@ def has_chain(node):
     return any(isinstance(part, ast.Compare) and len(part.ops) > 1 for part in ast.walk(node))
 
 
-class Contents:
-    """Works out what a default holds, from how it's written. `names` are bound around it."""
-
-    def __init__(self, names, file_values):
-        self.names, self.values = names, ChainMap({}, file_values)
-
-    def bind(self, clause):
-        match clause:
-            case ast.comprehension(ast.Name(name), source):
-                self.values[name] = self.items(source)
-            case ast.comprehension(ast.Tuple([*_, ast.Name(name)]), source):
-                self.values[name] = self.paired(source)
-
-    def shown(self, node):
-        match node:
-            case ast.Constant(bytes()):
-                return Declared.other_class
-            case ast.Call(ast.Name(name) | ast.Attribute(_, name)) if name in STRING_MAKERS:
-                return Declared.collection(Kind.text)
-            case ast.Call(ast.Name("sorted") | ast.Attribute(_, "split")):
-                return Declared.collection(Kind.list)
-            case ast.Call(ast.Attribute(_, "fromkeys")):
-                return Declared.collection(Kind.dict)
-        return shown_by(node, self.names, ())
-
-    def sources(self, node):
-        """Returns the collections that a value may be, or be cut or joined from."""
-        pending, seen = [node], {node: None}
-        for part in pending:
-            match part:
-                case ast.Name(name):
-                    parts = self.values.get(name, [])
-                case ast.BinOp(whole, ast.Mod()) | ast.Subscript(whole, ast.Slice()) | ast.Call(ast.Attribute(whole, "copy")):
-                    parts = [whole]
-                case ast.BinOp(a, _, b) | ast.IfExp(_, a, b):
-                    parts = [a, b]
-                case _:
-                    parts = []
-            pending += [new for new in parts if new not in seen]
-            seen.update(dict.fromkeys(parts))
-        return list(filter(self.shown, seen))
-
-    def paired(self, node):
-        """Returns the values that a dict would get from this."""
-        match node:
-            case ast.Call(ast.Name("enumerate"), [whole, *_]) | ast.Call(ast.Name("zip"), [*_, whole]):
-                return self.items(whole)
-            case ast.List(pairs) | ast.Tuple(pairs):
-                return [item for pair in pairs for item in self.items(pair)[-1:]]
-        return self.items(node)
-
-    def items(self, node):
-        """Returns what a collection is written with. A dict's items are its values."""
-        match node:
-            case ast.List(items) | ast.Tuple(items) | ast.Set(items) | ast.Dict(_, items):
-                return items
-            case ast.ListComp(item) | ast.SetComp(item) | ast.GeneratorExp(item) | ast.DictComp(_, item):
-                for clause in node.generators:
-                    self.bind(clause)
-                return [item]
-            case ast.Constant(str()) | ast.Call(ast.Attribute(_, "split")):
-                return [ast.Constant("")]
-            case ast.Call(ast.Attribute(_, "fromkeys"), [_, item]):
-                return [item]
-            case ast.Call(_, given, named) if self.shown(node) == Declared.collection(Kind.dict):
-                return [item for whole in given for item in self.paired(whole)] + [part.value for part in named]
-            case ast.Call(_, [whole, *_]) if self.shown(node):
-                return self.items(whole)
-        return []
-
-    def kinds(self, default):
-        """Yields the kind of its items, then of theirs, until they're small. None means that there's no one kind."""
-        wholes = self.sources(default)
-        for _ in range(MAX_NESTING):
-            items = [self.sources(item) for whole in wholes for item in self.items(whole) if not is_none(item)]
-            wholes = list(dict.fromkeys(itertools.chain(*items)))
-            if not wholes:
-                return
-            shown = list(map(self.shown, wholes))
-            kind = next((kind for kind in Kind if all(each == Declared.collection(kind) for each in shown)), None)
-            yield kind if all(items) else None
-            if kind in (None, Kind.text) or not all(items):
-                return
-
-
-def fallbacks(node):
-    """Yields each name that a statement gives a value if it's missing, with that value."""
-    match node:
-        case ast.If(ast.Compare(ast.Name(tested), [ast.Is() | ast.Eq()], [ast.Constant(None)])
-                    | ast.UnaryOp(ast.Not(), ast.Name(tested)), body):
-            yield from ((name, value) for line in body for name, value in assignments(line) if name == tested)
-    for name, value in assignments(node):
-        match value:
-            case ast.BoolOp(ast.Or(), [ast.Name(kept), other, *more]) if kept == name:
-                yield name, value if more else other
-            case (ast.IfExp(ast.Compare(ast.Name(tested), [ast.Is()], [ast.Constant(None)]), other, ast.Name(kept))
-                  | ast.IfExp(ast.Compare(ast.Name(tested), [ast.IsNot()], [ast.Constant(None)]), ast.Name(kept), other)
-                  ) if tested == kept == name:
-                yield name, other
-
-
-def first_fallbacks(body):
-    """Returns the first value that a function puts in place of each missing name."""
-    found = [pair for node in own_nodes(body) for pair in fallbacks(node)]
-    return dict(sorted(found, key=lambda pair: (pair[1].lineno, pair[1].col_offset), reverse=True))
-
-
 def height(translated):
     """Returns how deeply the records, cases and tuples nest in a piece of the tree."""
     level, count = [translated], 0
@@ -218,57 +106,26 @@ class Translator:
         self.outline, self.ids = outline, outline.ids
         self.lines = [line.encode() for line in lines]  # ast counts columns in bytes.
         self.lasting = LastingDicts(outline)
+        self.defaults = Defaults(outline, self.lasting)
         self.constants = []
         self.constant_forms = {}  # What each constant's name is translated to.
         self.dicts = {}  # The variable and the translation of each dict that outlives a call.
         self.starting_keys = {}  # The whole-number keys of each dict that's written with some, by its id.
         self.depth = 0
 
+    def parameter(self, definition, node, default, reading):
+        variable, scope = Variable(definition.scope_id, node.arg), definition.scope
+        declared = annotated(node.annotation, lambda part: type_name(part, scope.outer.names, self.outline.classes))
+        return Parameter(variable, default and self.expression(default, scope, self.default), list(declared),
+                         reading.shows, reading.keys, reading.holds, variable in self.outline.assigned)
+
     def function(self, definition):
-        node, scope, scope_id = definition.node, definition.scope, definition.scope_id
-        written = parameters_of(node)
-        replacements = first_fallbacks(node.body) if any(is_none(default) for _, default in written) else {}
-
-        def default_shows(default, name):
-            if is_none(default):
-                return shown_by(replacements.get(name), ChainMap(scope.names, scope.outer.names), self.outline.classes)
-            return shown_by(default, scope.outer.names, self.outline.classes)
-
-        def default_keys(default, name):
-            if is_none(default):
-                return whole_keys(replacements.get(name))
-            meaning = isinstance(default, ast.Name) and scope.outer.find(default.id)
-            return self.lasting.sure_keys(meaning.value if isinstance(meaning, FileDict) else default)
-
-        def default_holds(default, name):
-            value = replacements.get(name) if is_none(default) else default
-            return list(Contents(scope.outer.names, self.file_values).kinds(value)) if value else []
-
-        parameters = [
-            Parameter(
-                Variable(scope_id, parameter.arg),
-                default and self.expression(default, scope, self.default),
-                list(annotated(parameter.annotation, lambda part: type_name(part, scope.outer.names, self.outline.classes))),
-                default_shows(default, parameter.arg),
-                default_keys(default, parameter.arg),
-                default_holds(default, parameter.arg),
-                Variable(scope_id, parameter.arg) in self.outline.assigned,
-            )
-            for parameter, default in written
-        ]
+        node, scope = definition.node, definition.scope
+        parameters = [self.parameter(definition, *each) for each in self.defaults.read(definition)]
         refusals = [self.statement(part, Action.unsupported(f"{what} isn't supported"))
                     for part, what in self.refusals(node)]
         return Function(definition.name, node.lineno, node.end_lineno, definition.is_nested, self.cache(definition), parameters,
                         refusals[:1] or list(map(within_height, self.block(node.body, scope))))
-
-    @functools.cached_property
-    def file_values(self):
-        """Has each expression that the top of the file assigns to a name."""
-        values = {}
-        for node in own_nodes(self.outline.tree.body):
-            for name, value in assignments(node):
-                values.setdefault(name, []).append(value)
-        return values
 
     def other_decorators(self, node):
         return self.outline.definitions[node].other_decorators()
