@@ -19,7 +19,7 @@ part savings
 part items
 part seeds
 part purposes
-part surveys
+part reach
 part fractions
 part equations
 

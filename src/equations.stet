@@ -9,18 +9,12 @@ data BaseCases {
 
 // Returns the inequality that each equation which stops a recursion could be widened to, by its id.
 pub fn survey_base_cases(module: Module, function: Size, edit setup: Setup) -> Map<Int, Relation> {
-  until_settled(edit setup, known => {
-    start = Start(known, module.functions[function], module.source(function))
-    var analysis = Analysis(module, :base_cases(BaseCases {}), known, start)
-    _ = analysis.run_survey(function, start)
-    :base_cases(found) = analysis.purpose else panic("its purpose never changes")
-    found.widenings
-  })
+  survey(module, function, edit setup, []).1.widenings
 }
 
 // Returns the inequality that's to be tested in place of this one's `gap == 0`, if any.
 fn Analysis.widening(edit self, condition: Expression, gap: Linear) -> Relation? {
-  if edit @purpose is :base_cases(found) { found.gaps[condition.id] = gap }
+  if edit @purpose is :survey(_, found) { found.gaps[condition.id] = gap }
   @setup.switches.widened.get(condition.id)
 }
 
@@ -58,7 +52,7 @@ fn passed(gap: Linear, cycle: Cycle, turns: [Turn]) -> Relation? {
 fn Analysis.note_base_cases(edit self, frame: Frame, mark: Mark) {
   turns = @sites[mark.sites..].map(site => site.turn(frame.cycle))
   ids = bases.equations(@module, frame.function) + memos.own_lookups(@module, frame.function)
-  :base_cases(found) = edit @purpose else panic("it's a survey of them")
+  :survey(_, found) = edit @purpose else panic("it's a survey")
   for id in ids {
     gap = found.gaps.get(id) else continue
     if passed(gap, frame.cycle, turns) is some(relation) { found.widenings[id] = relation }

@@ -155,3 +155,15 @@ test "nor does work that no fraction reaches either" {
     """)
     == "O(n)"
 }
+
+test "a base case whose numbers are too large ends the search for work that a fraction reaches" {
+  expect bound("""
+    def f(xs, n, p, q):
+      if 0 < p < 1: g(n, n)
+      if 0 < q < 1: xs.sort()
+    def g(n, k):
+      if n * 2**40 == k: return
+      g(n * 2**40, k)
+    """)
+    == "unknown at line 6"
+}

@@ -1,12 +1,35 @@
-// Code is followed for one of three purposes. An explanation adds up its costs. The other two are
-// surveys, which don't, and so aren't stopped by a size or a loop that has no bound. Apart from the
-// notes that each survey takes, every step that differs is here, so the rest needn't ask.
+// Code is followed for one of two purposes. An explanation adds up its costs. A survey doesn't, and
+// so isn't stopped by a size or a loop that has no bound. Apart from the notes that a survey takes,
+// every step that differs is here, so the rest needn't ask.
 part of analysis
 
-type Purpose =
-  | explanation
-  | reach(Reach)           // surveys.stet finds where the code can go.
-  | base_cases(BaseCases)  // equations.stet finds what stops each recursion.
+// A survey's two sets of notes share nothing, and each has its own file and its own callers. One
+// pass takes both, because numbers that are too large for either end the survey, and where it ends
+// can decide which line is blamed.
+type Purpose = explanation | survey(Reach, BaseCases)
+
+// Follows the function as far as it can, with the inputs in `fractions` not taken to be whole.
+fn survey(
+  module: Module,
+  function: Size,
+  edit setup: Setup,
+  fractions: [Input],
+) -> (Reach, BaseCases) {
+  until_settled(edit setup, known => {
+    start =
+      with_fractions(Start(known, module.functions[function], module.source(function)), fractions)
+    var analysis = Analysis(module, :survey(Reach { fractions }, BaseCases {}), known, start)
+    var is_complete = true
+    _ = analysis.run_first(function, start) catch failure {
+      if failure is StartAgain(again) { fail again }
+      analysis.note_work()  // Code that can't be followed may cost anything.
+      is_complete = false
+    }
+
+    :survey(reach, base_cases) = analysis.purpose else panic("its purpose never changes")
+    (Reach { ..reach, is_complete, has_dead_end: analysis.has_dead_end }, base_cases)
+  })
+}
 
 // Ends an explanation. A survey goes on, with whatever the caller puts in place of what's unknown.
 fn Analysis.stop_explaining(self, unknown: Unknown) {
@@ -18,14 +41,14 @@ fn Analysis.charge(edit self, work: Growth, expression: Expression, what: Str) {
   if work.is_constant() { return }
   match @purpose {
     :explanation => @add_hidden_cost(work, expression, what)
-    :reach(_) | :base_cases(_) => @note_work()
+    :survey(_, _) => @note_work()
   }
 }
 
 fn Analysis.charge_recursive_call(edit self, call: Expression) {
   match @purpose {
     :explanation => @add_recursive_call(call)
-    :reach(_) | :base_cases(_) => @note_work()
+    :survey(_, _) => @note_work()
   }
 }
 
@@ -40,7 +63,7 @@ fn Analysis.finish_loop(
 ) -> Flow? {
   match @purpose {
     :explanation => @add_up_loop(header, source, trip, cycle, mark)
-    :reach(_) | :base_cases(_) => @survey_loop(trip, source?.count, cycle)
+    :survey(_, _) => @survey_loop(trip, source?.count, cycle)
   }
 }
 
@@ -51,8 +74,7 @@ fn Analysis.finish_recursion(edit self, edit frame: Frame, each_call: Cost, mark
       some(saving) => @conclude_saving(edit frame, saving, each_call, mark)
       none => @conclude(edit frame, each_call, mark)
     }
-    :reach(_) => Growth {}
-    :base_cases(_) => {
+    :survey(_, _) => {
       @note_base_cases(frame, mark)
       Growth {}
     }
@@ -64,7 +86,7 @@ fn Analysis.finish_recursion(edit self, edit frame: Frame, each_call: Cost, mark
 fn Analysis.run_memo(edit self, memo: Memo) -> Path {
   match @purpose {
     :explanation => @run_with_best_bound(memo)
-    :reach(_) | :base_cases(_) => {
+    :survey(_, _) => {
       @edited_frame().saving = Saving { memo, items: Items { lists: @setup.learned.followed } }
       @run_frame()
     }

@@ -15,34 +15,21 @@ pub fn survey_reach(
   edit setup: Setup,
   fractions: [Input],
 ) -> Reach {
-  until_settled(edit setup, known => {
-    var start = Start(known, module.functions[function], module.source(function))
-    for variable, value in copy start.state.variables {
-      if value is :number(number, [input]) and fractions.has(input) {
-        start.state.variables[variable] = values.fraction(number, [input])
-      }
-    }
-
-    var analysis = Analysis(module, :reach(Reach { fractions }), known, start)
-    is_complete = analysis.run_survey(function, start)
-    :reach(reach) = analysis.purpose else panic("its purpose never changes")
-    Reach { ..reach, is_complete, has_dead_end: analysis.has_dead_end }
-  })
+  survey(module, function, edit setup, fractions).0
 }
 
-// Returns false if it met code that it can't follow, which may then cost anything.
-fn Analysis.run_survey(edit self, function: Size, start: Start) -> Bool {
-  _ = @run_first(function, start) catch failure {
-    if failure is StartAgain(again) { fail again }
-    @note_work()
-    return false
+fn with_fractions(take start: Start, fractions: [Input]) -> Start {
+  for _, edit value in start.state.variables {
+    if value is :number(number, [input]) and fractions.has(input) {
+      value = values.fraction(number, [copy input])
+    }
   }
 
-  true
+  start
 }
 
 fn Analysis.is_followed_as_fraction(self, input: Input) -> Bool {
-  @purpose is :reach(reach) and reach.fractions.has(input)
+  @purpose is :survey(reach, _) and reach.fractions.has(input)
 }
 
 // Follows the statement or the conditional operand that has this id. If that fails, `place` is left
@@ -56,12 +43,12 @@ fn Analysis.inside<T, E>(edit self, id: Int, follow: fn(edit Analysis) -> T fail
 
 // Notes that the current place is reached. Returns false if the code there is to be left out.
 fn Analysis.visit(edit self) -> Bool {
-  if edit @purpose is :reach(reach) { reach.reached.add(@place) }
+  if edit @purpose is :survey(reach, _) { reach.reached.add(@place) }
   @setup.switches.left_out.is_empty() or not @setup.switches.left_out.has(@place)
 }
 
 fn Analysis.note_work(edit self) {
-  if edit @purpose is :reach(reach) { reach.costly.add(@place) }
+  if edit @purpose is :survey(reach, _) { reach.costly.add(@place) }
 }
 
 // Going round again is a place of its own, since a loop may reach all of its lines in one trip.
